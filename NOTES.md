@@ -1,0 +1,22 @@
+# Notes
+
+## Open questions about the spec
+- **Can one message go to several receivers?** If one of them merged it and another rejected it, no
+  remainder could be right for both. So a Sender's messages go to one Receiver, and a Receiver takes
+  messages from any number of Senders. A worker that feeds several Receivers needs a Sender for each.
+- **What does "rejected" mean when a message can arrive twice?** If a late copy could still be merged,
+  returning the message would count it twice. So a rejection is the Receiver's verdict, and is final.
+  A message that's lost or damaged has no verdict, and stays in flight until it gets one.
+- **Does the state outlive the process?** The spec doesn't say so, and nothing is saved. A Sender
+  that's started again needs a new id, or its messages would be taken for copies of the old ones.
+
+## Rules that must always hold
+1. **Nothing is lost or invented.** For every coordinate, what's delivered, plus what's in flight,
+   plus what's still held, is exactly what was submitted.
+2. **The largest changes go first.** No unsent entry is larger in magnitude than one that was chosen
+   for the same message.
+3. **Nothing is counted twice.** A message that's delivered twice is merged once, and a message is
+   never both merged and returned to the remainder.
+4. **A message is never longer than my byte limit.**
+5. **Small changes do arrive.** If I stop submitting and keep sending, the remainder reaches zero.
+6. **A call that fails changes nothing,** and no bytes from the network can crash a receiver.
