@@ -1,0 +1,63 @@
+// Rounds values to a few significant bits, and numbers the magnitudes that can result.
+//
+// A magnitude's number is its level. Levels are like the bits of a tiny float: they count the
+// rounded magnitudes in order, so values of a similar size have levels that are close together.
+
+must not panic
+
+// How many significant bits a value keeps.
+pub type Precision = Int where 1 <= it <= 16
+
+// The most bits that a level can take, which it does at the highest precision.
+pub const max_level_width = 21
+
+pub type Level = Int where 0 <= it < 1 << max_level_width
+
+// Unlike abs, this has an answer for the most negative Int.
+pub inline fn magnitude(value: Int) -> u64 {
+  claim Int(result) == if value < 0 { -value } else { value }
+
+  if value < 0 { u64(0) -% u64.wrap(value) } else { u64(value) }
+}
+
+// Keeps the value's highest bits. Rounding toward zero means that no more is sent than was held, so
+// what's left behind can't overflow or change its sign.
+pub inline fn rounded(value: Int, precision: Precision) -> Int {
+  claim if value < 0 { value <= result < 0 } else { 0 <= result <= value }
+
+  // At least half goes, so sending again and again soon leaves nothing.
+  claim value == 0 or 2 * magnitude(result) > magnitude(value)
+
+  // What's left behind is less than one part in 2^(precision - 1).
+  claim value == 0 or magnitude(value) - magnitude(result) <= magnitude(value) >> (precision - 1)
+
+  size = magnitude(value)
+  shift = dropped_bits(size, precision)
+  with_sign((size >> shift) <<% shift, value < 0)
+}
+
+// Returns the level of a value's rounded magnitude.
+pub inline fn level_of(value: Int, precision: Precision) -> Level {
+  size = magnitude(value)
+  shift = dropped_bits(size, precision)
+  (shift << (precision - 1)) + Int(size >> shift)
+}
+
+// Returns the value with this level and sign, or none if it would be zero or wouldn't fit in an
+// Int.
+pub inline fn value_at(level: Size, is_negative: Bool, precision: Precision) -> Int? {
+  shift = max((level >> (precision - 1)) - 1, 0)
+  if level == 0 or shift + precision > 64 { return none }
+  size = u64(level - (shift << (precision - 1))) <<% shift
+  value = with_sign(size, is_negative)
+  if (value < 0) == is_negative { value } else { none }
+}
+
+inline fn dropped_bits(size: u64, precision: Precision) -> Int {
+  max(size.bit_width() - precision, 0)
+}
+
+// The subtraction wraps so that a magnitude of 2^63 gives the most negative Int.
+inline fn with_sign(size: u64, is_negative: Bool) -> Int {
+  Int.wrap(if is_negative { u64(0) -% size } else { size })
+}
