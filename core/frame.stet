@@ -1,0 +1,37 @@
+// What surrounds everything that's sent: a byte that says what it is, and a checksum at the end.
+
+must not panic
+
+import crc
+
+// The bytes are cut short, changed, or not what they were taken for.
+pub data Damaged {}
+
+Damaged is Shown {
+  fn text(self) -> Text { "the bytes are damaged, or aren't in the expected format" }
+}
+
+// A later version of a format has to use a new tag.
+pub table Kind | tag: u8 {
+  message      | 'M'
+  receipt      | 'R'
+}
+
+// The tag and the checksum take this many bytes.
+pub const overhead = 5
+
+pub fn start(kind: Kind) -> List<u8> { [kind.tag] }
+
+// Ends what `start` began, by appending its CRC-32C.
+pub fn seal(take bytes: List<u8>) -> List<u8> {
+  bytes.put_le32(crc.crc32c(0, bytes))
+  bytes
+}
+
+// Returns what's between the tag and the checksum.
+pub fn open(bytes: [u8], kind: Kind) -> [u8] fails Damaged {
+  if bytes.size < overhead or bytes[0] != kind.tag { fail Damaged {} }
+  end = bytes.size - 4
+  if crc.crc32c(0, bytes[..end]) != bytes.load_le32(end) { fail Damaged {} }
+  bytes[1..end]
+}
