@@ -1,0 +1,157 @@
+// Writes and reads the positions in one section of a vector, as gap codes or as a bitmap.
+//
+//   count      an Elias gamma code: z zeros, a one, and the z bits below the count's highest
+//   coding     4 bits, which are 0 for a bitmap, and otherwise the parameter r of the gap codes
+//   positions  either a bit for each of the section's coordinates, or a Rice code for each gap:
+//              gap >> r zeros, a one, and the gap's low r bits
+//
+// A gap is the number of coordinates that are skipped before an entry.
+
+import cursor/low_bits { Reader, Writer }
+import ./frame { Damaged }
+import ./vector { Entry }
+
+// A shorter section would follow clusters more closely, but spend more on headers.
+pub const length_bits = 14
+pub const full_length = 1 << length_bits
+
+const coding_width = 4
+const codings = 1 << coding_width
+const bitmap = 0
+
+// The last section of a vector may be short.
+pub type Length = Int where 0 <= it <= full_length
+pub type Coding = Int where 0 <= it < codings
+
+// What a section's size depends on: how many gaps it has, and the sum of gap >> r for each r. The
+// sums wrap only to spare the guards, since none can be more than a section's length.
+pub type Tally { pub readonly count: Int = 0, quotients: [u32; codings] = [0; codings] }
+
+pub inline fn Tally.add_gap(edit self, gap: Int) {
+  @count += 1
+  for r in 0..codings { @quotients[r] = @quotients[r] +% (u32.wrap(gap) >> r) }
+}
+
+pub inline fn Tally.remove_gap(edit self, gap: Int) {
+  @count -= 1
+  for r in 0..codings { @quotients[r] = @quotients[r] -% (u32.wrap(gap) >> r) }
+}
+
+// How many bits `write` takes for a section with these gaps, of which there's at least one.
+pub inline fn Tally.size_in_bits(self, length: Length) -> Int {
+  (_, position_bits) = @shortest(length)
+  2 * @count.bit_width() - 1 + coding_width + position_bits
+}
+
+// Returns the coding that takes the fewest bits, and how many. A tie goes to the lower coding.
+inline fn Tally.shortest(self, length: Length) -> (Coding, Int) {
+  count = u32(@count)
+  var best = u32.max_value()
+  for r in 0..codings {
+    bits = if r == bitmap { u32(length) } else { @quotients[r] +% count *% u32(r + 1) }
+    best = min(best, (bits <<% coding_width) | u32(r))
+  }
+
+  (Int(best % codings), Int(best / codings))
+}
+
+// Writes the entries' positions, which are in order, and in the section that begins at `start`.
+pub simd fn write(edit writer: Writer, entries: [Entry], start: Size, length: Length) {
+  require not entries.is_empty()
+
+  var tally = Tally {}, next: Int = start
+  for entry in entries {
+    tally.add_gap(entry.position - next)
+    next = entry.position + 1
+  }
+
+  (coding, _) = tally.shortest(length)
+  low_width = entries.size.bit_width() - 1
+  writer.unary(u32(low_width))
+  writer.put(entries.size, low_width)
+  writer.put(coding, coding_width)
+  if coding == bitmap {
+    write_bitmap(edit writer, entries, start, length)
+  } else {
+    write_gaps(edit writer, entries, start, coding)
+  }
+}
+
+inline fn write_bitmap(edit writer: Writer, entries: [Entry], start: Size, length: Length) {
+  var words = [u32(0); full_length / 32]
+  for entry in entries {
+    offset = entry.position - start
+    words[offset >> 5] |= u32(1) << (offset & 31)
+  }
+
+  for offset in 0..length by 32 { writer.put(words[offset / 32], min(length - offset, 32)) }
+}
+
+inline fn write_gaps(edit writer: Writer, entries: [Entry], start: Size, r: Coding) {
+  var next: Int = start
+  for entry in entries {
+    gap = entry.position - next
+    zeros = gap >> r
+    if zeros <= 16 {
+      writer.put((2 * gap + 1) << zeros, zeros + 1 + r)
+    } else {
+      writer.unary(u32(zeros))
+      writer.put(gap, r)
+    }
+
+    next = entry.position + 1
+  }
+}
+
+// Reads what `write` wrote, and appends an entry with a value of 0 for each position.
+pub fn read(edit reader: Reader, edit entries: List<Entry>, start: Size, length: Length) {
+  require start + length <= 1 << 56
+
+  claim never panics
+
+  low_width = reader.unary()
+  if low_width > length_bits { fail Damaged {} }
+  count = (1 << low_width) + reader.unsigned(low_width)
+  coding = reader.unsigned(coding_width)
+  size_before = entries.size
+  if coding == bitmap {
+    read_bitmap(edit reader, edit entries, start, length)
+  } else {
+    read_gaps(edit reader, edit entries, start, length, count, coding)
+  }
+
+  if entries.size - size_before != count { fail Damaged {} }
+}
+
+fn read_bitmap(edit reader: Reader, edit entries: List<Entry>, start: Size, length: Length) {
+  require start + length <= 1 << 56
+
+  for offset in 0..length by 32 {
+    var word = reader.unsigned(min(length - offset, 32))
+    while word != 0 {
+      entries.push(Entry { position: start + offset + word.trailing_zeros(), value: 0 })
+      word &= word - 1
+    }
+  }
+}
+
+fn read_gaps(
+  edit reader: Reader,
+  edit entries: List<Entry>,
+  start: Size,
+  length: Length,
+  count: Int,
+  r: Coding,
+) {
+  require start + length <= 1 << 56
+
+  var next = 0
+  for _ in 0..count {
+    zeros = reader.unary()
+    if zeros >= length { fail Damaged {} }
+    offset = next + (zeros << r) + reader.unsigned(r)
+    if offset >= length { fail Damaged {} }
+    entries.push(Entry { position: start + offset, value: 0 })
+    next = offset + 1
+  }
+}
