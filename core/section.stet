@@ -9,10 +9,10 @@
 
 import cursor/low_bits { Reader, Writer }
 import ./frame { Damaged }
-import ./vector { Entry }
+import ./vector { Entry, are_below }
 
 // A shorter section would follow clusters more closely, but spend more on headers.
-pub const length_bits = 14
+const length_bits = 14
 pub const full_length = 1 << length_bits
 
 const coding_width = 4
@@ -21,7 +21,15 @@ const bitmap = 0
 
 // The last section of a vector may be short.
 pub type Length = Int where 0 <= it <= full_length
-pub type Coding = Int where 0 <= it < codings
+type Coding = Int where 0 <= it < codings
+
+pub inline fn index_of(position: Size) -> Size { position / full_length }
+
+pub inline fn length_from(start: Size, dimension: Size) -> Length {
+  require start <= dimension
+
+  min(dimension - start, full_length)
+}
 
 // What a section's size depends on: how many gaps it has, and the sum of gap >> r for each r. The
 // sums wrap only to spare the guards, since none can be more than a section's length.
@@ -107,6 +115,7 @@ inline fn write_gaps(edit writer: Writer, entries: [Entry], start: Size, r: Codi
 pub fn read(edit reader: Reader, edit entries: List<Entry>, start: Size, length: Length) {
   require start + length <= 1 << 56
 
+  claim if are_below(old entries, start + length) { are_below(entries, start + length) }
   claim never panics
 
   low_width = reader.unary()
@@ -126,9 +135,15 @@ pub fn read(edit reader: Reader, edit entries: List<Entry>, start: Size, length:
 fn read_bitmap(edit reader: Reader, edit entries: List<Entry>, start: Size, length: Length) {
   require start + length <= 1 << 56
 
+  claim if are_below(old entries, start + length) { are_below(entries, start + length) }
+
   for offset in 0..length by 32 {
-    var word = reader.unsigned(min(length - offset, 32))
+    width = min(length - offset, 32)
+    var word = reader.unsigned(width)
     while word != 0 {
+      invariant 0 <= word < 1 << width
+
+      prove word.trailing_zeros() < width by bits
       entries.push(Entry { position: start + offset + word.trailing_zeros(), value: 0 })
       word &= word - 1
     }
@@ -144,6 +159,8 @@ fn read_gaps(
   r: Coding,
 ) {
   require start + length <= 1 << 56
+
+  claim if are_below(old entries, start + length) { are_below(entries, start + length) }
 
   var next = 0
   for _ in 0..count {

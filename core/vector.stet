@@ -15,7 +15,11 @@ pub spec fn amount_at(entries: [Entry], position: Int) -> Int {
   entries.sum(entry => if entry.position == position { entry.value } else { 0 })
 }
 
-pub spec fn fits_in_int(n: Int) -> Bool { Int.min_value() <= n <= Int.max_value() }
+pub spec fn are_below(entries: [Entry], end: Int) -> Bool {
+  every entry in entries { entry.position < end }
+}
+
+spec fn fits_in_int(n: Int) -> Bool { Int.min_value() <= n <= Int.max_value() }
 
 // Adds a dense update. Overflow is rare, so this makes one pass, and undoes it if it has to.
 pub simd fn add_dense(edit values: [Int], update: [Int]) fails Overflow {

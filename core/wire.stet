@@ -1,0 +1,151 @@
+// The format of a message. Inside its frame (frame.stet) are four LEB128 numbers:
+//
+//   sender, sequence, dimension, count of entries
+//
+// and then fields of bits, each with its lowest bit first, padded with zeros to a whole byte:
+//
+//   4 bits    the precision, less 1
+//   21 bits   the base, which is the lowest level of any value (rounding.stet)
+//   5 bits    the width in bits of the highest level, less the base
+//   sections  those that have entries, in order. Each is its index, in as many bits as the
+//             vector's last index needs, and then its positions (section.stet)
+//   values    for each entry, a bit that's 1 if it's negative, and then its level less the base
+
+import leb128
+import cursor/low_bits { Reader, Writer }
+import ./frame { Damaged }
+import ./rounding { Precision, level_of, max_level_width, value_at }
+import ./section
+import ./vector { Entry, are_below }
+
+const precision_width = 4
+const width_width = 5
+
+// A sender numbers its messages from 0.
+pub data MessageId { sender: u64, sequence: Size }
+
+pub data Header { id: MessageId, dimension: Size }
+
+// A message whose checksum and header have been read, and whose entries haven't.
+pub type Opened { pub readonly header: Header, count: Size, body: [u8] }
+
+// Writes entries that are nonzero and in order of position. Their values are rounded.
+pub fn encode(header: Header, entries: [Entry], precision: Precision) -> List<u8> {
+  require not entries.is_empty()
+
+  var bytes = frame.start(:message)
+  put_id(edit bytes, header.id)
+  leb128.put(edit bytes, u64(header.dimension))
+  leb128.put(edit bytes, u64(entries.size))
+
+  levels = entries.map(entry => level_of(entry.value, precision))
+  var base = levels[0], top = levels[0]
+  for level in levels {
+    base = min(base, level)
+    top = max(top, level)
+  }
+
+  width = (top - base).bit_width()
+  var writer = Writer.append_to(bytes)
+  writer.put(precision - 1, precision_width)
+  writer.put(base, max_level_width)
+  writer.put(width, width_width)
+  write_sections(edit writer, entries, header.dimension)
+  for i, entry in entries {
+    writer.put(2 * (levels[i] - base) + Int(entry.value < 0), width + 1)
+  }
+
+  frame.seal(writer.finish())
+}
+
+fn write_sections(edit writer: Writer, entries: [Entry], dimension: Size) {
+  width = index_width(dimension)
+  var first = 0
+  while first < entries.size {
+    index = section.index_of(entries[first].position)
+    var end = first + 1
+    while end < entries.size and section.index_of(entries[end].position) == index { end += 1 }
+
+    // The writer takes at most 32 bits at a time.
+    writer.put(index, min(width, 32))
+    writer.put(index >> 32, max(width - 32, 0))
+    start = index * section.full_length
+    section.write(edit writer, entries[first..end], start, section.length_from(start, dimension))
+    first = end
+  }
+}
+
+pub fn open(bytes: [u8]) -> Opened fails Damaged {
+  claim never panics
+
+  contents = frame.open(bytes, :message)
+  var at = 0
+  id = read_id(contents, edit at)
+  dimension = read_size(contents, edit at)
+  count = read_size(contents, edit at)
+  Opened { header: Header { id, dimension }, count, body: contents[at..] }
+}
+
+// Returns the entries, in order of position.
+pub fn Opened.entries(self) -> List<Entry> fails Damaged {
+  claim never panics
+  claim if succeeds { are_below(result, @header.dimension) }
+
+  read_body(@body, @count, @header.dimension) catch _ { fail Damaged {} }
+}
+
+fn read_body(body: [u8], count: Size, dimension: Size) -> List<Entry> {
+  claim if succeeds { are_below(result, dimension) }
+
+  // An entry takes at least two bits, so a short message can't ask for a lot of memory.
+  if count > 4 * body.size { fail Damaged {} }
+
+  var reader = low_bits.reader(body)
+  precision = reader.unsigned(precision_width) + 1
+  base = reader.unsigned(max_level_width)
+  width = reader.unsigned(width_width)
+  var entries = read_sections(edit reader, count, dimension)
+  for edit entry in entries {
+    code = reader.unsigned(width + 1)
+    entry.value = value_at(base + code / 2, code % 2 == 1, precision) else fail Damaged {}
+  }
+
+  if reader.align() != 0 or reader.remaining() > 0 { fail Damaged {} }
+  entries
+}
+
+fn read_sections(edit reader: Reader, count: Size, dimension: Size) -> List<Entry> {
+  claim if succeeds { are_below(result, dimension) }
+
+  var entries = List<Entry>(), previous = -1
+  entries.reserve(count)
+  while entries.size < count {
+    index = reader.unsigned(index_width(dimension))
+    if index <= previous or index > last_index(dimension) { fail Damaged {} }
+    start = index * section.full_length
+    section.read(edit reader, edit entries, start, section.length_from(start, dimension))
+    previous = index
+  }
+
+  if entries.size != count { fail Damaged {} }
+  entries
+}
+
+pub fn put_id(edit bytes: List<u8>, id: MessageId) {
+  leb128.put(edit bytes, id.sender)
+  leb128.put(edit bytes, u64(id.sequence))
+}
+
+pub fn read_id(bytes: [u8], edit at: Int) -> MessageId fails Damaged {
+  sender = leb128.read(bytes, edit at) else fail Damaged {}
+  MessageId { sender, sequence: read_size(bytes, edit at) }
+}
+
+fn read_size(bytes: [u8], edit at: Int) -> Size fails Damaged {
+  number = leb128.read(bytes, edit at) else fail Damaged {}
+  Size.of(number) else fail Damaged {}
+}
+
+fn last_index(dimension: Size) -> Size { section.index_of(max(dimension - 1, 0)) }
+
+pub fn index_width(dimension: Size) -> Int { last_index(dimension).bit_width() }
