@@ -33,7 +33,9 @@ pub inline fn length_from(start: Size, dimension: Size) -> Length {
 
 // What a section's size depends on: how many gaps it has, and the sum of gap >> r for each r. The
 // sums wrap only to spare the guards, since none can be more than a section's length.
-pub type Tally { pub readonly count: Int = 0, quotients: [u32; codings] = [0; codings] }
+pub type Tally { pub readonly count: Int, quotients: [u32; codings] }
+
+pub inline fn Tally.new() -> Tally { Tally { count: 0, quotients: [0; codings] } }
 
 pub inline fn Tally.add_gap(edit self, gap: Int) {
   @count += 1
@@ -67,7 +69,7 @@ inline fn Tally.shortest(self, length: Length) -> (Coding, Int) {
 pub simd fn write(edit writer: Writer, entries: [Entry], start: Size, length: Length) {
   require not entries.is_empty()
 
-  var tally = Tally {}, next: Int = start
+  var tally = Tally(), next: Int = start
   for entry in entries {
     tally.add_gap(entry.position - next)
     next = entry.position + 1

@@ -38,7 +38,7 @@ test "the shortest coding is used, and reads back" (seed: Int) {
     if i == 0 { positions[0] } else { positions[i] - positions[i - 1] - 1 }
   })
 
-  var shortest: Int = length, tally = Tally {}
+  var shortest: Int = length, tally = Tally()
   for r in 1..16 {
     shortest = min(shortest, gaps.sum(gap => gap / (1 << r) + 1 + r))
   }

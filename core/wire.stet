@@ -75,6 +75,20 @@ fn write_sections(edit writer: Writer, entries: [Entry], dimension: Size) {
   }
 }
 
+// How many bytes `encode` returns for `count` entries, given the bits that their sections take, and
+// their highest level less their lowest.
+pub fn encoded_size(header: Header, count: Size, section_bits: Int, level_range: Size) -> Int {
+  numbers = number_size(header.id.sender)
+    + number_size(u64(header.id.sequence))
+    + number_size(u64(header.dimension))
+    + number_size(u64(count))
+  value_bits = count * (level_range.bit_width() + 1)
+  bits = precision_width + max_level_width + width_width + section_bits + value_bits
+  frame.overhead + numbers + bits.ceil_div(8)
+}
+
+fn number_size(number: u64) -> Int { (number | 1).bit_width().ceil_div(7) }
+
 pub fn open(bytes: [u8]) -> Opened fails Damaged {
   claim never panics
 

@@ -1,0 +1,149 @@
+// Chooses the entries of a message: as many of the largest as fit within a limit on its bytes.
+//
+// It selects a few more than can fit, and then drops the smallest until the rest do. The exact size
+// is kept up to date in constant time for each one that's dropped. Adding an entry never makes a
+// message shorter, so no longer run of the largest entries would fit.
+
+import ./rounding { Precision, level_of, magnitude }
+import ./section { Tally }
+import ./select
+import ./vector { Entry }
+import ./wire { Header }
+
+// Not even the largest entry fits. A limit of `needed` bytes would be enough for it.
+pub data LimitTooSmall { needed: Int }
+
+LimitTooSmall is Shown {
+  fn text(self) -> Text {
+    "the byte limit is too small: one entry needs {@needed} bytes"
+  }
+}
+
+// Returns entries in order of position, with their exact values. It's empty if every value is zero.
+pub fn choose(values: [Int], header: Header, precision: Precision, limit: Size) -> List<Entry>
+    fails LimitTooSmall {
+  require header.dimension == values.size
+
+  var count = first_guess(values.size, precision, limit)
+
+  // An entry takes from 2 to about 90 bits, so the count can only grow a few times.
+  loop {
+    draft = Draft(select.largest(values, count), header, precision)
+    if draft.count == 0 { return [] }
+    size = draft.size()
+    if size > limit { return draft.cut_to(limit) }
+    if draft.count < count { return take draft.entries }
+
+    // They all fit, as when they're close together, so there may be room for more.
+    count = min(count * (limit / size) * 2, values.size + 1)
+  }
+}
+
+// Returns a little more than the number of entries that would fit if they were spread evenly.
+fn first_guess(dimension: Size, precision: Precision, limit: Size) -> Size {
+  position_bits = (dimension / (limit / 2 + 1)).bit_width()
+  min(8 * limit / (position_bits + precision + 1) + 16, dimension + 1)
+}
+
+// The indexes of an entry's neighbors among those that are left. They may be just out of range.
+data Link { before: Int, after: Int }
+
+// A message that's being cut down to size. An entry that has been dropped has a value of 0.
+type Draft {
+  header: Header,
+  precision: Precision,
+  entries: List<Entry>,
+  links: List<Link>,
+  count: Size,
+  tallies: List<Tally>,
+  section_bits: Int,
+  base_level: Int,
+  top_level: Int,
+}
+
+simd fn Draft.new(take entries: List<Entry>, header: Header, precision: Precision) -> Draft {
+  var tallies = List.filled(section.index_of(header.dimension) + 1, Tally())
+  var previous = -1, least = u64.max_value(), most = u64(0)
+  for entry in entries {
+    tallies[section.index_of(entry.position)].add_gap(gap_between(previous, entry.position))
+    previous = entry.position
+    least = min(least, magnitude(entry.value))
+    most = max(most, magnitude(entry.value))
+  }
+
+  var section_bits = 0
+  for index, tally in tallies {
+    section_bits += bits_of_section(tally, index, header.dimension)
+  }
+
+  Draft {
+    header,
+    precision,
+    links: List.filled_by(entries.size, i => Link { before: i - 1, after: i + 1 }),
+    count: entries.size,
+    entries,
+    tallies,
+    section_bits,
+    base_level: level_of(Int.wrap(least), precision),
+    top_level: level_of(Int.wrap(most), precision),
+  }
+}
+
+fn Draft.size(self) -> Int {
+  wire.encoded_size(@header, @count, @section_bits, @top_level - @base_level)
+}
+
+// Drops the smallest entries until the rest fit, and returns those.
+simd fn Draft.cut_to(take self, limit: Size) -> List<Entry> fails LimitTooSmall {
+  for index in smallest_first(@entries) {
+    @base_level = level_of(@entries[index].value, @precision)
+    size = @size()
+    if size <= limit { break }
+    if @count == 1 { fail LimitTooSmall { needed: size } }
+    @drop(index)
+  }
+
+  @entries.retain(entry => entry.value != 0)
+  take @entries
+}
+
+// Removes an entry, which joins the gaps on either side of it.
+inline fn Draft.drop(edit self, index: Size) {
+  Link { before, after } = @links[index]
+  position = @entries[index].position
+  previous = if before < 0 { -1 } else { @entries[before].position }
+  home = section.index_of(position)
+
+  edit tally = @tallies[home]
+  @section_bits -= bits_of_section(tally, home, @header.dimension)
+  tally.remove_gap(gap_between(previous, position))
+  if after < @entries.size and section.index_of(@entries[after].position) == home {
+    tally.remove_gap(gap_between(position, @entries[after].position))
+    tally.add_gap(gap_between(previous, @entries[after].position))
+  }
+
+  @section_bits += bits_of_section(tally, home, @header.dimension)
+
+  if before >= 0 { @links[before].after = after }
+  if after < @links.size { @links[after].before = before }
+  @entries[index].value = 0
+  @count -= 1
+}
+
+// Returns the entries' indexes in the order that they're dropped. Of a tie, the last goes first.
+fn smallest_first(entries: [Entry]) -> List<Size> {
+  var order = List<Size>.filled_by(entries.size, i => entries.size - 1 - i)
+  order.sort_by_int(index => Int(magnitude(entries[index].value) - 1))  // A radix sort.
+  order
+}
+
+// A section's first gap begins at the section's start.
+inline fn gap_between(previous: Int, position: Size) -> Int {
+  min(position - previous - 1, position % section.full_length)
+}
+
+inline fn bits_of_section(tally: Tally, index: Size, dimension: Size) -> Int {
+  if tally.count == 0 { return 0 }
+  length = section.length_from(index * section.full_length, dimension)
+  wire.index_width(dimension) + tally.size_in_bits(length)
+}
