@@ -1,0 +1,36 @@
+// The verdicts that a receiver has given on one sender's messages.
+
+import ./receipt { Verdict }
+
+// Every message before `first_open` has a verdict, which is `merged` unless it's listed. So memory
+// is only needed for rejections, and for messages that came ahead of one that's still missing.
+pub type History { first_open: Int, listed: Map<Int, Verdict> }
+
+pub fn History.new() -> History {
+  claim every sequence: Size { result.verdict(sequence) is none }
+
+  History { first_open: 0, listed: Map() }
+}
+
+pub fn History.verdict(self, sequence: Size) -> Verdict? {
+  if @listed.get(sequence) is some(verdict) { return verdict }
+  if sequence < @first_open { :merged } else { none }
+}
+
+pub fn History.record(edit self, sequence: Size, verdict: Verdict) {
+  claim @verdict(sequence) == verdict
+  claim every other: Size {
+    other == sequence or @verdict(other) == (old self).verdict(other)
+  }
+
+  @listed[sequence] = verdict
+  while @listed.get(@first_open) is some(first) {
+    invariant @verdict(sequence) == verdict
+    invariant every other: Size {
+      other == sequence or @verdict(other) == (old self).verdict(other)
+    }
+
+    if first is :merged { _ = @listed.swap_remove(@first_open) }
+    @first_open += 1
+  }
+}

@@ -1,0 +1,26 @@
+// A receiver's answer to a message. Inside its frame (frame.stet) are the sender and the sequence
+// as LEB128 numbers, and then a byte that's 0 for merged or 1 for rejected.
+
+import ./frame { Damaged }
+import ./wire { MessageId }
+
+pub type Verdict = merged | rejected
+
+pub data Receipt { id: MessageId, verdict: Verdict }
+
+pub fn Receipt.encode(self) -> List<u8> {
+  var bytes = frame.start(:receipt)
+  wire.put_id(edit bytes, @id)
+  bytes.push(u8(Int(@verdict)))
+  frame.seal(bytes)
+}
+
+pub fn Receipt.decode(bytes: [u8]) -> Receipt fails Damaged {
+  claim never panics
+
+  contents = frame.open(bytes, :receipt)
+  var at = 0
+  id = wire.read_id(contents, edit at)
+  [code] = contents[at..] else fail Damaged {}
+  Receipt { id, verdict: Verdict.all.get(code) else fail Damaged {} }
+}
