@@ -1,0 +1,74 @@
+fn sender_with(update: [Int]) -> Sender {
+  var sender = Sender(1, update.size)
+  sender.add(update)
+  sender
+}
+
+fn Sender.next(edit self, byte_limit: Size = 1000) -> Message {
+  @send(byte_limit) else panic("there's nothing to send")
+}
+
+test "what doesn't fit, and what's rounded off, stays in the remainder" {
+  var sender = sender_with([3, -1000, 0, 70])
+  expect sender.next(14).bytes.size == 14
+  expect sender.remainder == [3, -40, 0, 70]
+  _ = sender.next()
+  expect sender.remainder == [0, 0, 0, 6]
+  _ = sender.next()
+  expect sender.send(1000) is none
+}
+
+test "an empty vector has nothing to send" {
+  var sender = sender_with([])
+  expect sender.send(0) is none
+}
+
+test "a limit that's too small says what would do, and changes nothing" {
+  var sender = sender_with([3, -1000])
+  expect sender.send(each(0, 13)) fails LimitTooSmall { needed: 14 }
+  expect sender.remainder == [3, -1000] and sender.unsettled() == []
+}
+
+test "a bad update changes nothing" {
+  var sender = sender_with([1, Int.max_value()])
+  expect sender.add([1]) fails WrongDimension { expected: 2, found: 1 }
+  expect sender.add([1, 1]) fails Overflow { position: 1 }
+  expect sender.remainder == [1, Int.max_value()]
+}
+
+test "a rejected message is returned once" {
+  var sender = sender_with([3, -1000, Int.min_value()])
+  answer = Receipt { id: sender.next().id, verdict: :rejected }
+  sender.add([1, 1, 1])
+  sender.settle(answer)
+  sender.settle(answer)
+  expect sender.remainder == [4, -999, Int.min_value() + 1] and sender.unsettled() == []
+}
+
+test "a message that can't be returned yet stays in flight" {
+  var sender = sender_with([5, 1 << 62])
+  answer = Receipt { id: sender.next().id, verdict: :rejected }
+  sender.add([0, 1 << 62])
+  expect sender.settle(answer) fails Overflow { position: 1 }
+  expect sender.remainder == [0, 1 << 62] and sender.unsettled() == [answer.id]
+  _ = sender.next()
+  sender.settle(answer)
+  expect sender.remainder == [5, 1 << 62]
+}
+
+test "a message can be sent again until it's settled" {
+  var sender = sender_with([0xffff])
+  messages = [sender.next(), sender.next(), sender.next()]
+  sender.settle(Receipt { id: messages[0].id, verdict: :merged })
+  expect sender.unsettled() == [messages[1].id, messages[2].id]
+  expect sender.resend(messages[0].id) is none and sender.resend(messages[1].id) == messages[1]
+  expect sender.resend(MessageId { sender: 2, sequence: 1 }) is none
+}
+
+test "a receipt for a message that wasn't sent from here is refused" {
+  var sender = sender_with([5])
+  sent = sender.next().id
+  id = each(MessageId { sender: 2, sequence: 0 }, MessageId { sender: 1, sequence: 1 })
+  expect sender.settle(Receipt { id, verdict: :rejected }) fails NeverSent { .. }
+  expect sender.unsettled() == [sent]
+}
