@@ -8,6 +8,7 @@ pub module
 
 import ./core/budget
 import ./core/frame
+import ./core/history { History }
 import ./core/receipt
 import ./core/rounding { rounded }
 import ./core/vector { Entry, amount_at }
@@ -58,6 +59,7 @@ pub unique type Sender {
   in_flight: Map<Size, List<Entry>>,
 }
   claim every sequence, _ in @in_flight { sequence < @next_sequence }
+  claim every pub method { @remainder.size == old @remainder.size }
 
 // No other Sender may ever use this id with the same Receiver, even after a restart. Its messages
 // would be taken for copies of this one's.
@@ -169,3 +171,87 @@ fn Sender.message(self, sequence: Size, entries: [Entry]) -> Message {
   header = @header(sequence)
   Message { id: header.id, bytes: wire.encode(header, entries, @precision) }
 }
+
+// Adds up the messages of any number of Senders. It can't be copied, since two copies could give
+// one message different verdicts.
+pub unique type Receiver {
+  pub readonly total: List<Int>,  // The sum of what has been merged since the last `take_total`.
+  histories: Map<u64, History>,
+}
+  claim every pub method { @total.size == old @total.size }
+
+  // A verdict is final.
+  claim every pub method {
+    every id: MessageId {
+      (old self).verdict(id) is none or @verdict(id) == (old self).verdict(id)
+    }
+  }
+
+pub fn Receiver.new(dimension: Size) -> Receiver {
+  claim result.total.size == dimension and every sum in result.total { sum == 0 }
+  claim every id: MessageId { result.verdict(id) is none }
+
+  Receiver { total: List.filled(dimension, 0), histories: Map() }
+}
+
+// Adds a message to the total, unless it already has a verdict, and returns the receipt for its
+// Sender. If this fails, the message gets no verdict, so it can still be merged or rejected.
+pub fn Receiver.merge(edit self, bytes: [u8]) -> Receipt fails Damaged | WrongDimension | Overflow {
+  claim if succeeds {
+    result.id == id_of(bytes)
+      and result.verdict == ((old self).verdict(result.id) else :merged)
+      and @verdict(result.id) == result.verdict
+  }
+
+  claim if succeeds and (old self).verdict(result.id) is none {
+    every i, sum in @total {
+      sum == (old @total)[i] + amount_at(wire.open(bytes).entries(), i)
+    }
+  } else {
+    @total == old @total
+  }
+
+  claim every id: MessageId {
+    (succeeds and id == result.id) or @verdict(id) == (old self).verdict(id)
+  }
+
+  opened = wire.open(bytes)
+  Header { id, dimension } = opened.header
+  if @verdict(id) is some(verdict) { return Receipt { id, verdict } }
+  if dimension != @total.size {
+    fail WrongDimension { expected: @total.size, found: dimension }
+  }
+
+  vector.add_entries(edit @total, opened.entries())
+  @histories.get_or_insert(id.sender, History()).record(id.sequence, :merged)
+  Receipt { id, verdict: :merged }
+}
+
+// Refuses a message for good, whether or not it has arrived, so that its Sender can take it back.
+// If it has already been merged, it's too late, and the receipt says so.
+pub fn Receiver.reject(edit self, id: MessageId) -> Receipt {
+  claim result.id == id and result.verdict == ((old self).verdict(id) else :rejected)
+  claim @verdict(id) == result.verdict and @total == old @total
+  claim every other: MessageId { other == id or @verdict(other) == (old self).verdict(other) }
+
+  if @verdict(id) is some(verdict) { return Receipt { id, verdict } }
+  @histories.get_or_insert(id.sender, History()).record(id.sequence, :rejected)
+  Receipt { id, verdict: :rejected }
+}
+
+// Returns none for a message that hasn't been merged or rejected.
+pub fn Receiver.verdict(self, id: MessageId) -> Verdict? {
+  (try @histories.get(id.sender)).verdict(id.sequence)
+}
+
+// Returns the total, and starts it again from zero. The verdicts are kept.
+pub fn Receiver.take_total(edit self) -> List<Int> {
+  claim result == old @total
+  claim every sum in @total { sum == 0 }
+  claim every id: MessageId { @verdict(id) == (old self).verdict(id) }
+
+  replace(edit @total, List.filled(@total.size, 0))
+}
+
+// Reads a message's id, so that a caller can decide whether to merge it or reject it.
+pub fn id_of(bytes: [u8]) -> MessageId fails Damaged { wire.open(bytes).header.id }

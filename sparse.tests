@@ -72,3 +72,63 @@ test "a receipt for a message that wasn't sent from here is refused" {
   expect sender.settle(Receipt { id, verdict: :rejected }) fails NeverSent { .. }
   expect sender.unsettled() == [sent]
 }
+
+test "messages from several senders add up, in any order" {
+  var ann = Sender(1, 3), bo = Sender(2, 3), receiver = Receiver(3)
+  ann.add([1000, 0, -2])
+  bo.add([-8, 5, 0])
+  for message in reverse [ann.next(), ann.next(), bo.next()] {
+    expect id_of(message.bytes) == message.id
+    expect receiver.merge(message.bytes) == Receipt { id: message.id, verdict: :merged }
+  }
+
+  expect receiver.total == [992, 5, -2]
+}
+
+test "a message that's delivered twice is counted once, even after the total is taken" {
+  var sender = sender_with([5, -6]), receiver = Receiver(2)
+  bytes = sender.next().bytes
+  first = receiver.merge(bytes)
+  expect receiver.merge(bytes) == first and receiver.take_total() == [5, -6]
+  expect receiver.merge(bytes) == first and receiver.total == [0, 0]
+}
+
+test "a late copy of a rejected message isn't merged" {
+  var sender = sender_with([5, -6]), receiver = Receiver(2)
+  message = sender.next()
+  sender.settle(receiver.reject(message.id))
+  expect receiver.merge(message.bytes).verdict == :rejected
+  expect receiver.total == [0, 0] and sender.remainder == [5, -6]
+}
+
+test "a message that has been merged can't be rejected" {
+  var sender = sender_with([5, -6]), receiver = Receiver(2)
+  message = sender.next()
+  _ = receiver.merge(message.bytes)
+  sender.settle(receiver.reject(message.id))
+  expect receiver.total == [5, -6] and sender.remainder == [0, 0]
+}
+
+test "a message that's damaged or of another length gets no verdict" {
+  var sender = sender_with([5, -6]), receiver = Receiver(3)
+  message = sender.next()
+  expect receiver.merge(message.bytes[1..]) fails Damaged {}
+  expect receiver.merge(message.bytes) fails WrongDimension { expected: 3, found: 2 }
+  expect receiver.total == [0, 0, 0] and receiver.verdict(message.id) is none
+}
+
+test "a message that would overflow the total can be merged once there's room" {
+  var sender = sender_with([1, 1 << 62]), receiver = Receiver(2)
+  _ = receiver.merge(sender.next().bytes)
+  sender.add([1, 1 << 62])
+  bytes = sender.next().bytes
+  expect receiver.merge(bytes) fails Overflow { position: 1 }
+  expect receiver.take_total() == [1, 1 << 62]
+  expect receiver.merge(bytes).verdict == :merged and receiver.total == [1, 1 << 62]
+}
+
+test "failures say what went wrong" {
+  expect "{Damaged {}}" == "the bytes are damaged, or aren't in the expected format"
+  expect "{Overflow { position: 4 }}" == "the sum at position 4 doesn't fit in 64 bits"
+  expect "{LimitTooSmall { needed: 14 }}" == "the byte limit is too small: one entry needs 14 bytes"
+}
