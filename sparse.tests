@@ -131,4 +131,8 @@ test "failures say what went wrong" {
   expect "{Damaged {}}" == "the bytes are damaged, or aren't in the expected format"
   expect "{Overflow { position: 4 }}" == "the sum at position 4 doesn't fit in 64 bits"
   expect "{LimitTooSmall { needed: 14 }}" == "the byte limit is too small: one entry needs 14 bytes"
+  wrong = WrongDimension { expected: 3, found: 2 }
+  expect "{wrong}" == "expected a vector of length 3, but found one of 2"
+  unknown = NeverSent { id: MessageId { sender: 2, sequence: 9 } }
+  expect "{unknown}" == "message 9 of sender 2 wasn't sent from here"
 }

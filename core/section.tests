@@ -58,3 +58,7 @@ test "a position past the section's end is refused" {
 test "a bitmap that doesn't match its count is refused" {
   expect read_back([0b1_0000_110, 0b00000_111], 4) fails Damaged {}
 }
+
+test "a count that no section could hold is refused" {
+  expect read_back([0, 0, 0xff, 0xff, 0xff, 0xff], full_length) fails Damaged {}
+}

@@ -66,3 +66,18 @@ test "a message that's changed and sealed again is refused, or is still well for
   expect found.all(entry => entry.value != 0 and entry.position < opened.header.dimension)
   for i in 1..found.size { expect found[i - 1].position < found[i].position }
 }
+
+test "a header with an impossible number is refused" {
+  var bytes = frame.start(:message)
+  for number in [1, 0, 1 << 60, 1] { leb128.put(edit bytes, u64(number)) }
+  expect open(frame.seal(bytes)) fails Damaged {}
+}
+
+test "one entry never needs more than 46 bytes" {
+  header = Header {
+    id: MessageId { sender: u64.max_value(), sequence: 1 << 56 },
+    dimension: 1 << 56,
+  }
+
+  expect encode(header, [Entry { position: (1 << 56) - 1, value: Int.min_value() }], 16).size == 46
+}

@@ -1,0 +1,184 @@
+// Two workers and a receiver, on a network that loses, repeats, reorders and damages messages and
+// receipts. This sees only what a user of the package would, and checks the spec's rules at each
+// step.
+
+import sparse { Message, MessageId, Precision, Receipt, Receiver, Sender }
+
+const dimension = 12
+
+type Worker = ann | bo
+type Limit = Int where 18 <= it <= 40
+
+// A u8 picks one of everything that has ever been sent, so some are picked often and some never.
+type Step =
+  | submit(Worker, [i32; dimension])
+  | send(Worker, Limit)
+  | deliver(u8)
+  | deliver_damaged(u8, u8)
+  | reject(u8)
+  | deliver_receipt(u8)
+  | take_total
+
+type World {
+  senders: List<Sender>,
+  receiver: Receiver,
+  messages: List<Message> = [],
+  receipts: List<List<u8>> = [],
+  submitted: List<Int> = List.filled(dimension, 0),
+  taken: List<Int> = List.filled(dimension, 0),
+  merged: Set<MessageId> = Set(),
+  rejected: Set<MessageId> = Set(),
+}
+
+fn World.new(precision: Precision) -> World {
+  var senders = List<Sender>()
+  for worker in Worker.all { senders.push(Sender(u64(Int(worker)), dimension, precision)) }
+  World { senders, receiver: Receiver(dimension) }
+}
+
+fn contents(message: Message) -> List<Int> {
+  var receiver = Receiver(dimension)
+  _ = receiver.merge(message.bytes)
+  receiver.take_total()
+}
+
+fn add_to(edit sums: [Int], values: [Int]) {
+  for i, value in values { sums[i] += value }
+}
+
+// Returns false if there was nothing to send.
+fn World.send(edit self, worker: Worker, limit: Size) -> Bool {
+  edit sender = @senders[Int(worker)]
+  held = copy sender.remainder
+  message = sender.send(limit) else {
+    expect held.all(value => value == 0)
+    return false
+  }
+
+  expect message.bytes.size <= limit
+  sent = contents(message)
+  for chosen in 0..dimension {
+    if sent[chosen] == 0 { continue }
+    for other in 0..dimension {
+      expect sent[other] != 0 or held[other].abs() <= held[chosen].abs()
+    }
+  }
+
+  @messages.push(message)
+  true
+}
+
+// The model of the receiver: whichever of a delivery and a rejection comes first decides.
+fn World.answer(edit self, message: Message, is_delivery: Bool) {
+  id = message.id
+  if not @merged.has(id) and not @rejected.has(id) {
+    if is_delivery { @merged.add(id) } else { @rejected.add(id) }
+  }
+
+  receipt = if is_delivery { @receiver.merge(message.bytes) } else { @receiver.reject(id) }
+  expect receipt == Receipt { id, verdict: if @merged.has(id) { :merged } else { :rejected } }
+  @receipts.push(receipt.encode())
+}
+
+fn World.deliver_receipt(edit self, index: Size) {
+  receipt = Receipt.decode(@receipts[index])
+  @senders[Int(receipt.id.sender)].settle(receipt)
+}
+
+fn World.pick_message(self, pick: u8) -> Message? {
+  if @messages.is_empty() { none } else { @messages[Int(pick) % @messages.size] }
+}
+
+fn World.run(edit self, step: Step) {
+  match step {
+    :submit(worker, values) => {
+      update = values.map(value => Int(value))
+      @senders[Int(worker)].add(update)
+      add_to(edit @submitted, update)
+    }
+    :send(worker, limit) => _ = @send(worker, limit)
+    :deliver(pick) => if @pick_message(pick) is some(message) { @answer(message, true) }
+    :reject(pick) => if @pick_message(pick) is some(message) { @answer(message, false) }
+    :deliver_damaged(pick, at) => if @pick_message(pick) is some(message) {
+      var bytes = copy message.bytes
+      bytes[Int(at) % bytes.size] ^= 0x11
+      expect @receiver.merge(bytes) fails sparse.Damaged {}
+    }
+    :deliver_receipt(pick) => if not @receipts.is_empty() {
+      @deliver_receipt(Int(pick) % @receipts.size)
+    }
+    :take_total => add_to(edit @taken, @receiver.take_total())
+  }
+}
+
+fn World.delivered(self) -> List<Int> {
+  List.filled_by(dimension, i => @taken[i] + @receiver.total[i])
+}
+
+fn World.expect_balance(self) {
+  var merged = List.filled(dimension, 0)
+  for message in @messages {
+    if @merged.has(message.id) { add_to(edit merged, contents(message)) }
+  }
+
+  expect @delivered() == merged
+
+  var sums = @delivered()
+  for sender in @senders {
+    add_to(edit sums, sender.remainder)
+
+    // A message that's merged counts as delivered, even while its receipt is on the way.
+    for id in sender.unsettled() {
+      message = sender.resend(id) else panic("a message in flight can be sent again")
+      expect @messages.has(message)
+      if not @merged.has(id) { add_to(edit sums, contents(message)) }
+    }
+  }
+
+  expect sums == @submitted
+}
+
+// The network recovers, and each worker sends until it has nothing left.
+fn World.flush(edit self) {
+  for worker in Worker.all {
+    loop {
+      for id in @senders[Int(worker)].unsettled() {
+        @answer(@senders[Int(worker)].resend(id) else panic("it's in flight"), true)
+        @deliver_receipt(@receipts.size - 1)
+      }
+
+      if not @send(worker, 30) { break }
+    }
+  }
+}
+
+test "the books always balance, and everything arrives in the end" (
+  precision: Precision,
+  first_update: [i32; dimension],
+  steps: List<Step>,
+) {
+  var world = World(precision)
+  for worker in Worker.all {
+    world.run(:submit(worker, first_update))
+    world.run(:send(worker, 20))
+  }
+
+  for step in steps {
+    world.run(step)
+    world.expect_balance()
+  }
+
+  world.flush()
+  expect world.delivered() == world.submitted
+}
+
+test "a small, steady change gets through beside a large one" {
+  var sender = Sender(1, 2), receiver = Receiver(2)
+  for _ in 0..2000 {
+    sender.add([1024, 1])
+    message = sender.send(15) else panic("there's always something to send")
+    sender.settle(receiver.merge(message.bytes))
+  }
+
+  expect receiver.total[1] >= 1024
+}
