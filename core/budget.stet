@@ -48,6 +48,9 @@ fn first_guess(dimension: Size, precision: Precision, limit: Size) -> Size {
 // The indexes of an entry's neighbors among those that are left. They may be just out of range.
 data Link { before: Int, after: Int }
 
+// An entry that may be dropped. The key is its magnitude less 1, which always fits in an Int.
+data Candidate { key: Int, index: Size }
+
 // A message that's being cut down to size. An entry that has been dropped has a value of 0.
 type Draft {
   header: Header,
@@ -63,13 +66,15 @@ type Draft {
 
 simd fn Draft.new(take entries: List<Entry>, header: Header, precision: Precision) -> Draft {
   var tallies = List.filled(section.index_of(header.dimension) + 1, Tally())
-  var previous = -1, least = u64.max_value(), most = u64(0)
+  var least = u64.max_value(), most = u64(0)
   for entry in entries {
-    tallies[section.index_of(entry.position)].add_gap(gap_between(previous, entry.position))
-    previous = entry.position
     least = min(least, magnitude(entry.value))
     most = max(most, magnitude(entry.value))
   }
+
+  section.each_run(entries, (index, run) => {
+    tallies[index] = Tally.of(run, index * section.full_length)
+  })
 
   var section_bits = 0
   for index, tally in tallies {
@@ -95,16 +100,23 @@ fn Draft.size(self) -> Int {
 
 // Drops the smallest entries until the rest fit, and returns those.
 simd fn Draft.cut_to(take self, limit: Size) -> List<Entry> fails LimitTooSmall {
-  for index in smallest_first(@entries) {
-    @base_level = level_of(@entries[index].value, @precision)
-    size = @size()
-    if size <= limit { break }
-    if @count == 1 { fail LimitTooSmall { needed: size } }
-    @drop(index)
-  }
+  // Sorting is the slow part, so it's done in batches, and the first is usually enough.
+  var batch = @count / 8 + 1
+  loop {
+    for candidate in smallest_first(@entries, min(batch, @entries.size)) {
+      @base_level = level_of(@entries[candidate.index].value, @precision)
+      size = @size()
+      if size <= limit {
+        @entries.retain(entry => entry.value != 0)
+        return take @entries
+      }
 
-  @entries.retain(entry => entry.value != 0)
-  take @entries
+      if @count == 1 { fail LimitTooSmall { needed: size } }
+      @drop(candidate.index)
+    }
+
+    batch *= 2
+  }
 }
 
 // Removes an entry, which joins the gaps on either side of it.
@@ -130,10 +142,17 @@ inline fn Draft.drop(edit self, index: Size) {
   @count -= 1
 }
 
-// Returns the entries' indexes in the order that they're dropped. Of a tie, the last goes first.
-fn smallest_first(entries: [Entry]) -> List<Size> {
-  var order = List<Size>.filled_by(entries.size, i => entries.size - 1 - i)
-  order.sort_by_int(index => Int(magnitude(entries[index].value) - 1))  // A radix sort.
+// Returns those of the `count` smallest entries that haven't been dropped, and any that tie with
+// them, in the order that they should go. Of a tie, the last goes first.
+fn smallest_first(entries: [Entry], count: Size) -> List<Candidate> {
+  ceiling = select.magnitude_at_rank(entries, entries.size - count + 1)
+  var order = List<Candidate>()
+  for index, entry in reverse entries {
+    size = magnitude(entry.value)
+    if 0 < size <= ceiling { order.push(Candidate { key: Int(size - 1), index }) }
+  }
+
+  order.sort_by_int(candidate => candidate.key)  // This is a stable radix sort.
   order
 }
 

@@ -31,11 +31,33 @@ pub inline fn length_from(start: Size, dimension: Size) -> Length {
   min(dimension - start, full_length)
 }
 
+// Calls `visit` with the index and the entries of each section that has any.
+pub inline fn each_run(entries: [Entry], visit: fn(Size, [Entry])) {
+  var first = 0
+  while first < entries.size {
+    index = index_of(entries[first].position)
+    var end = first + 1
+    while end < entries.size and index_of(entries[end].position) == index { end += 1 }
+    visit(index, entries[first..end])
+    first = end
+  }
+}
+
 // What a section's size depends on: how many gaps it has, and the sum of gap >> r for each r. The
 // sums wrap only to spare the guards, since none can be more than a section's length.
 pub type Tally { pub readonly count: Int, quotients: [u32; codings] }
 
 pub inline fn Tally.new() -> Tally { Tally { count: 0, quotients: [0; codings] } }
+
+pub inline fn Tally.of(entries: [Entry], start: Size) -> Tally {
+  var tally = Tally(), next: Int = start
+  for entry in entries {
+    tally.add_gap(entry.position - next)
+    next = entry.position + 1
+  }
+
+  tally
+}
 
 pub inline fn Tally.add_gap(edit self, gap: Int) {
   @count += 1
@@ -69,13 +91,7 @@ inline fn Tally.shortest(self, length: Length) -> (Coding, Int) {
 pub simd fn write(edit writer: Writer, entries: [Entry], start: Size, length: Length) {
   require not entries.is_empty()
 
-  var tally = Tally(), next: Int = start
-  for entry in entries {
-    tally.add_gap(entry.position - next)
-    next = entry.position + 1
-  }
-
-  (coding, _) = tally.shortest(length)
+  (coding, _) = Tally.of(entries, start).shortest(length)
   low_width = entries.size.bit_width() - 1
   writer.unary(u32(low_width))
   writer.put(entries.size, low_width)

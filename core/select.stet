@@ -86,7 +86,7 @@ simd fn gather(values: [Int], count: Size, first_floor: u64) -> List<Entry> {
 fn keep_largest(edit entries: List<Entry>, count: Size) -> u64 {
   require 1 <= count <= entries.size
 
-  cutoff = find_cutoff(entries.map(entry => magnitude(entry.value)), count)
+  cutoff = find_cutoff(magnitudes(entries), count)
   var ties = cutoff.ties, kept = 0
   for i in 0..entries.size {
     entry = entries[i]
@@ -100,6 +100,13 @@ fn keep_largest(edit entries: List<Entry>, count: Size) -> u64 {
   entries.truncate(kept)
   cutoff.magnitude
 }
+
+// Returns the magnitude that a sort, largest first, would put at this rank. The first rank is 1.
+pub fn magnitude_at_rank(entries: [Entry], rank: Size) -> u64 {
+  find_cutoff(magnitudes(entries), rank).magnitude
+}
+
+simd fn magnitudes(entries: [Entry]) -> List<u64> { entries.map(entry => magnitude(entry.value)) }
 
 // Finds the cutoff for the `count` largest keys, by radix selection. Each round narrows the range
 // by eight bits, so no input takes more than eight of them.

@@ -60,19 +60,13 @@ pub fn encode(header: Header, entries: [Entry], precision: Precision) -> List<u8
 
 fn write_sections(edit writer: Writer, entries: [Entry], dimension: Size) {
   width = index_width(dimension)
-  var first = 0
-  while first < entries.size {
-    index = section.index_of(entries[first].position)
-    var end = first + 1
-    while end < entries.size and section.index_of(entries[end].position) == index { end += 1 }
-
+  section.each_run(entries, (index, run) => {
     // The writer takes at most 32 bits at a time.
     writer.put(index, min(width, 32))
     writer.put(index >> 32, max(width - 32, 0))
     start = index * section.full_length
-    section.write(edit writer, entries[first..end], start, section.length_from(start, dimension))
-    first = end
-  }
+    section.write(edit writer, run, start, section.length_from(start, dimension))
+  })
 }
 
 // How many bytes `encode` returns for `count` entries, given the bits that their sections take, and
