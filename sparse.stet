@@ -6,7 +6,7 @@
 
 pub module
 
-import ./core/budget
+import ./core/budget { Density }
 import ./core/frame
 import ./core/history { History }
 import ./core/receipt
@@ -57,6 +57,7 @@ pub unique type Sender {
   pub readonly remainder: List<Int>,  // What has been submitted and is still held.
   next_sequence: Size,
   in_flight: Map<Size, List<Entry>>,
+  last_density: Density = budget.typical_density,
 }
   claim every sequence, _ in @in_flight { sequence < @next_sequence }
   claim every pub method { @remainder.size == old @remainder.size }
@@ -105,12 +106,13 @@ pub fn Sender.send(edit self, byte_limit: Size) -> Message? fails LimitTooSmall 
   }
 
   sequence = @next_sequence
-  var entries = budget.choose(@remainder, @header(sequence), @precision, byte_limit)
+  var entries = budget.choose(@remainder, @header(sequence), @precision, byte_limit, @last_density)
   if entries.is_empty() { return none }
   for edit entry in entries { entry.value = rounded(entry.value, @precision) }
   message = @message(sequence, entries)
   if message.bytes.size > byte_limit { panic("a message is longer than it was planned to be") }
 
+  @last_density = Density { entries: entries.size, bytes: message.bytes.size }
   vector.subtract_entries(edit @remainder, entries)
   @in_flight[sequence] = entries
   @next_sequence += 1

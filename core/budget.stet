@@ -19,14 +19,25 @@ LimitTooSmall is Shown {
   }
 }
 
+// How many entries a message held in how many bytes. The next is usually much the same, so this
+// says how many to select. It only affects the speed, and never what's chosen.
+pub data Density { entries: Size, bytes: Size } where bytes > 0
+
+pub const typical_density = Density { entries: 2, bytes: 3 }
+
 // Returns entries in order of position, with their exact values. It's empty if every value is zero.
-pub fn choose(values: [Int], header: Header, precision: Precision, limit: Size) -> List<Entry>
-    fails LimitTooSmall {
+pub fn choose(
+  values: [Int],
+  header: Header,
+  precision: Precision,
+  limit: Size,
+  likely: Density = typical_density,
+) -> List<Entry> fails LimitTooSmall {
   require header.dimension == values.size
 
-  var count = first_guess(values.size, precision, limit)
+  var count = guess(likely, limit, values.size, 4)
 
-  // An entry takes from 2 to about 90 bits, so the count can only grow a few times.
+  // An entry takes from 2 bits to 46 bytes, which bounds how often the count can grow by 30%.
   loop {
     draft = Draft(select.largest(values, count), header, precision)
     if draft.count == 0 { return [] }
@@ -35,14 +46,15 @@ pub fn choose(values: [Int], header: Header, precision: Precision, limit: Size) 
     if draft.count < count { return take draft.entries }
 
     // They all fit, as when they're close together, so there may be room for more.
-    count = min(count * (limit / size) * 2, values.size + 1)
+    count = guess(Density { entries: count, bytes: size }, limit, values.size, 30)
   }
 }
 
-// Returns a little more than the number of entries that would fit if they were spread evenly.
-fn first_guess(dimension: Size, precision: Precision, limit: Size) -> Size {
-  position_bits = (dimension / (limit / 2 + 1)).bit_width()
-  min(8 * limit / (position_bits + precision + 1) + 16, dimension + 1)
+// Returns a few more entries than would fit at this density. It's at most one more than the
+// dimension, which is enough to show that every entry has been found.
+fn guess(density: Density, limit: Size, dimension: Size, margin_percent: u8) -> Size {
+  expected = i128(limit) * density.entries / density.bytes
+  Int(min(expected + expected * margin_percent / 100 + 16, i128(dimension) + 1))
 }
 
 // The indexes of an entry's neighbors among those that are left. They may be just out of range.

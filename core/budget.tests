@@ -48,3 +48,14 @@ test "the size stays exact, and never grows, as entries are dropped" {
     expect draft.cut_to(limit).size == sizes.count(size => size <= limit)
   }
 }
+
+test "a wrong idea of the density doesn't change what's chosen" {
+  values = sample_vector(each(Shape.all), 6000, 5)
+  likely = each(Density { entries: 1, bytes: 46 }, Density { entries: 4, bytes: 1 })
+  header = header_for(values)
+  expect choose(values, header, 4, 900, likely) == choose(values, header, 4, 900)
+}
+
+test "the largest limit takes everything" {
+  expect choose([1, 0, -2], header_for([1, 0, -2]), 4, 1 << 56).size == 2
+}
