@@ -1,0 +1,41 @@
+// Checks the rules on ten million coordinates, with messages from one packet to several megabytes.
+
+import random
+import sparse { Receiver, Sender }
+
+const dimension = 10_000_000
+
+fn insist(holds: Bool, rule: Str) {
+  if not holds { panic("{rule}") }
+}
+
+fn main() {
+  var rng = random.new(1), sender = Sender(1, dimension), receiver = Receiver(dimension)
+  update = List.filled_by(dimension, i => rng.between(-1_000_000, 1_000_000) * (1 + i / 50_000 % 3))
+  for limit in [1400, 160_000, 4_000_000] {
+    sender.add(update)
+    held = copy sender.remainder
+
+    refused = sender.send(limit) else panic("there's plenty to send")
+    sender.settle(receiver.reject(refused.id))
+    _ = receiver.merge(refused.bytes)
+    insist(sender.remainder == held, "a rejected message goes back in full")
+
+    message = sender.send(limit) else panic("there's plenty to send")
+    insist(limit * 9 / 10 <= message.bytes.size <= limit, "a message fills its limit, and no more")
+    _ = receiver.merge(message.bytes)
+    sender.settle(receiver.merge(message.bytes))
+
+    var least_sent = Int.max_value(), most_unsent = 0
+    for i, delivered in receiver.take_total() {
+      insist(delivered + sender.remainder[i] == held[i], "nothing is lost or counted twice")
+      if delivered == 0 {
+        most_unsent = max(most_unsent, held[i].abs())
+      } else {
+        least_sent = min(least_sent, held[i].abs())
+      }
+    }
+
+    insist(most_unsent <= least_sent, "the largest entries go first")
+  }
+}
