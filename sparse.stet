@@ -217,6 +217,9 @@ pub fn Receiver.merge(edit self, bytes: [u8]) -> Receipt fails Damaged | WrongDi
     (succeeds and id == result.id) or @verdict(id) == (old self).verdict(id)
   }
 
+  // No bytes can crash a receiver.
+  claim never panics
+
   opened = wire.open(bytes)
   Header { id, dimension } = opened.header
   if @verdict(id) is some(verdict) { return Receipt { id, verdict } }

@@ -4,7 +4,7 @@ import ./receipt { Verdict }
 
 // Every message before `first_open` has a verdict, which is `merged` unless it's listed. So memory
 // is only needed for rejections, and for messages that came ahead of one that's still missing.
-pub type History { first_open: Int, listed: Map<Int, Verdict> }
+pub type History { first_open: Int, listed: Map<Size, Verdict> }
 
 pub fn History.new() -> History {
   claim every sequence: Size { result.verdict(sequence) is none }
@@ -24,13 +24,13 @@ pub fn History.record(edit self, sequence: Size, verdict: Verdict) {
   }
 
   @listed[sequence] = verdict
-  while @listed.get(@first_open) is some(first) {
+  while Size.of(@first_open) is some(next) and @listed.get(next) is some(first) {
     invariant @verdict(sequence) == verdict
     invariant every other: Size {
       other == sequence or @verdict(other) == (old self).verdict(other)
     }
 
-    if first is :merged { _ = @listed.swap_remove(@first_open) }
-    @first_open += 1
+    if first is :merged { _ = @listed.swap_remove(next) }
+    @first_open = next + 1
   }
 }

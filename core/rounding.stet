@@ -28,7 +28,7 @@ pub inline fn rounded(value: Int, precision: Precision) -> Int {
   // At least half goes, so sending again and again soon leaves nothing.
   claim value == 0 or 2 * magnitude(result) > magnitude(value)
 
-  // What's left behind is less than one part in 2^(precision - 1).
+  // What's left behind is at most one part in 2^(precision - 1).
   claim value == 0 or magnitude(value) - magnitude(result) <= magnitude(value) >> (precision - 1)
 
   size = magnitude(value)

@@ -77,8 +77,21 @@ pub fn add_entries(edit values: [Int], entries: [Entry]) fails Overflow {
       values[i] == (old values)[i] + amount_at(entries[..done], i)
     }
 
+    invariant are_below(entries[..done], values.size)
+    invariant every j in 0..done {
+      fits_in_int((old values)[entries[j].position] + amount_at(entries[..j], entries[j].position))
+    }
+
     values[entry.position] = values[entry.position].checked_add(entry.value) else {
-      subtract_entries(edit values, entries[..done])
+      // Going backward only passes through sums that have already fitted.
+      for j in reverse 0..done {
+        invariant every i in 0..values.size {
+          values[i] == (old values)[i] + amount_at(entries[..j], i)
+        }
+
+        values[entries[j].position] -= entries[j].value
+      }
+
       fail Overflow { position: entry.position }
     }
   }
