@@ -20,3 +20,13 @@
 4. **A message is never longer than my byte limit.**
 5. **Small changes do arrive.** If I stop submitting and keep sending, the remainder reaches zero.
 6. **A call that fails changes nothing,** and no bytes from the network can crash a receiver.
+
+## Other rules that a user would notice
+- Entries are ranked by their exact magnitudes, before rounding. A tie goes to the lower position.
+- Zeros are never sent.
+- A message that would overflow the total, or is of another dimension, isn't rejected by itself. It
+  has no verdict until the caller merges it again or rejects it.
+- A rejected message that would overflow the remainder stays in flight. Its receipt can be settled
+  again once more has been sent.
+- A Receiver remembers every sender's id and every rejection for as long as it lives. Merged messages
+  take no memory once all the earlier ones from their sender have verdicts.
