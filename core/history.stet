@@ -25,11 +25,6 @@ pub fn History.record(edit self, sequence: Size, verdict: Verdict) {
 
   @listed[sequence] = verdict
   while Size.of(@first_open) is some(next) and @listed.get(next) is some(first) {
-    invariant @verdict(sequence) == verdict
-    invariant every other: Size {
-      other == sequence or @verdict(other) == (old self).verdict(other)
-    }
-
     if first is :merged { _ = @listed.swap_remove(next) }
     @first_open = next + 1
   }

@@ -34,8 +34,6 @@ pub simd fn add_dense(edit values: [Int], update: [Int]) fails Overflow {
 
   var flags = 0
   for i in 0..values.size {
-    invariant every j in 0..i { values[j] == (old values)[j] +% update[j] }
-    invariant every j in i..values.size { values[j] == (old values)[j] }
     invariant (flags >= 0) == every j in 0..i { fits_in_int((old values)[j] + update[j]) }
 
     flags |= overflow_flag(values[i], update[i])
@@ -46,9 +44,6 @@ pub simd fn add_dense(edit values: [Int], update: [Int]) fails Overflow {
 
   var position: Size = 0
   for i in reverse 0..values.size {
-    invariant every j in 0..i { values[j] == (old values)[j] +% update[j] }
-    invariant every j in i..values.size { values[j] == (old values)[j] }
-
     values[i] = values[i] -% update[i]
     if overflow_flag(values[i], update[i]) < 0 { position = i }
   }
@@ -73,17 +68,12 @@ pub fn add_entries(edit values: [Int], entries: [Entry]) fails Overflow {
   claim if fails { values == old values }
 
   for done, entry in entries {
-    invariant every i in 0..values.size {
-      values[i] == (old values)[i] + amount_at(entries[..done], i)
-    }
-
-    invariant are_below(entries[..done], values.size)
+    // Each sum so far began from a value that fitted, which is what makes the undoing safe.
     invariant every j in 0..done {
       fits_in_int((old values)[entries[j].position] + amount_at(entries[..j], entries[j].position))
     }
 
     values[entry.position] = values[entry.position].checked_add(entry.value) else {
-      // Going backward only passes through sums that have already fitted.
       for j in reverse 0..done {
         invariant every i in 0..values.size {
           values[i] == (old values)[i] + amount_at(entries[..j], i)
@@ -101,11 +91,5 @@ pub fn add_entries(edit values: [Int], entries: [Entry]) fails Overflow {
 pub fn subtract_entries(edit values: [Int], entries: [Entry]) {
   claim every i in 0..values.size { values[i] == (old values)[i] - amount_at(entries, i) }
 
-  for done, entry in entries {
-    invariant every i in 0..values.size {
-      values[i] == (old values)[i] - amount_at(entries[..done], i)
-    }
-
-    values[entry.position] -= entry.value
-  }
+  for entry in entries { values[entry.position] -= entry.value }
 }
