@@ -205,7 +205,7 @@ pub fn Receiver.merge(edit self, bytes: [u8]) -> Receipt fails Damaged | WrongDi
       and @verdict(result.id) == result.verdict
   }
 
-  claim if succeeds and (old self).verdict(result.id) is none {
+  tested claim if succeeds and (old self).verdict(result.id) is none {
     every i, sum in @total {
       sum == (old @total)[i] + amount_at(wire.open(bytes).entries(), i)
     }
@@ -218,7 +218,7 @@ pub fn Receiver.merge(edit self, bytes: [u8]) -> Receipt fails Damaged | WrongDi
   }
 
   // No bytes can crash a receiver.
-  claim never panics
+  tested claim never panics
 
   opened = wire.open(bytes)
   Header { id, dimension } = opened.header
@@ -227,7 +227,7 @@ pub fn Receiver.merge(edit self, bytes: [u8]) -> Receipt fails Damaged | WrongDi
     fail WrongDimension { expected: @total.size, found: dimension }
   }
 
-  vector.add_entries(edit @total, opened.entries())
+  opened.contents().add_to(edit @total)
   @histories.get_or_insert(id.sender, History()).record(id.sequence, :merged)
   Receipt { id, verdict: :merged }
 }

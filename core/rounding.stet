@@ -46,18 +46,23 @@ pub inline fn level_of(value: Int, precision: Precision) -> Level {
 // Returns the value with this level and sign, or none if it would be zero or wouldn't fit in an
 // Int.
 pub inline fn value_at(level: Size, is_negative: Bool, precision: Precision) -> Int? {
-  shift = max((level >> (precision - 1)) - 1, 0)
-  if level == 0 or shift + precision > 64 { return none }
-  size = u64(level - (shift << (precision - 1))) <<% shift
-  value = with_sign(size, is_negative)
+  if level == 0 or (level >> (precision - 1)) - 1 + precision > 64 { return none }
+  value = with_sign(magnitude_at(level, precision), is_negative)
   if (value < 0) == is_negative { value } else { none }
+}
+
+// The answer only means something for a level that `value_at` accepts.
+pub inline fn magnitude_at(level: Size, precision: Precision) -> u64 {
+  shift = max((level >> (precision - 1)) - 1, 0) & 63
+  u64.wrap(level - (shift << (precision - 1))) <<% shift
 }
 
 inline fn dropped_bits(size: u64, precision: Precision) -> Int {
   max(size.bit_width() - precision, 0)
 }
 
-// The subtraction wraps so that a magnitude of 2^63 gives the most negative Int.
-inline fn with_sign(size: u64, is_negative: Bool) -> Int {
-  Int.wrap(if is_negative { u64(0) -% size } else { size })
+// A sign can't be predicted, so this has no branch. The sum wraps so that a magnitude of 2^63 gives
+// the most negative Int.
+pub inline fn with_sign(size: u64, is_negative: Bool) -> Int {
+  (Int.wrap(size) ^ -Int(is_negative)) +% Int(is_negative)
 }

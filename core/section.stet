@@ -9,7 +9,7 @@
 
 import cursor/low_bits { Reader, Writer }
 import ./frame { Damaged }
-import ./vector { Entry, are_below }
+import ./vector { Entry }
 
 // A shorter section would follow clusters more closely, but spend more on headers.
 const length_bits = 14
@@ -22,6 +22,19 @@ const bitmap = 0
 // The last section of a vector may be short.
 pub type Length = Int where 0 <= it <= full_length
 type Coding = Int where 0 <= it < codings
+
+// Some of a vector's positions, in order. Each is kept as an offset from the start of its section.
+pub data Positions { runs: List<Run> = [], offsets: List<u16> = [] }
+
+// The offsets from `first` up to `end` are in the section that begins at the position `start`.
+pub data Run { start: Size, first: Size, end: Size }
+
+pub inline fn Positions.offsets_in(self, run: Run) -> [u16] { @offsets[run.first..run.end] }
+
+pub fn Positions.runs_between(self, start: Size, end: Int) -> [Run] {
+  later = @runs[@runs.partition_point(run => run.start < start)..]
+  later[..later.partition_point(run => run.start < end)]
+}
 
 pub inline fn index_of(position: Size) -> Size { position / full_length }
 
@@ -129,64 +142,90 @@ inline fn write_gaps(edit writer: Writer, entries: [Entry], start: Size, r: Codi
   }
 }
 
-// Reads what `write` wrote, and appends an entry with a value of 0 for each position.
-pub fn read(edit reader: Reader, edit entries: List<Entry>, start: Size, length: Length) {
-  require start + length <= 1 << 56
-
-  claim if are_below(old entries, start + length) { are_below(entries, start + length) }
-  claim never panics
-
+// Reads what `write` wrote, and appends it to the positions. `body` is what the reader is reading.
+pub fn read(
+  edit reader: Reader,
+  body: [u8],
+  edit positions: Positions,
+  start: Size,
+  length: Length,
+) {
   low_width = reader.unary()
   if low_width > length_bits { fail Damaged {} }
   count = (1 << low_width) + reader.unsigned(low_width)
   coding = reader.unsigned(coding_width)
-  size_before = entries.size
+  first = positions.offsets.size
+  positions.offsets.grow_by(count, 0)
   if coding == bitmap {
-    read_bitmap(edit reader, edit entries, start, length)
+    read_bitmap(edit reader, edit positions.offsets[first..], length)
   } else {
-    read_gaps(edit reader, edit entries, start, length, count, coding)
+    read_gaps(edit reader, body, edit positions.offsets[first..], length, coding)
   }
 
-  if entries.size - size_before != count { fail Damaged {} }
+  positions.runs.push(Run { start, first, end: positions.offsets.size })
 }
 
-fn read_bitmap(edit reader: Reader, edit entries: List<Entry>, start: Size, length: Length) {
-  require start + length <= 1 << 56
-
-  claim if are_below(old entries, start + length) { are_below(entries, start + length) }
-
-  for offset in 0..length by 32 {
-    width = min(length - offset, 32)
-    var word = reader.unsigned(width)
+simd fn read_bitmap(edit reader: Reader, edit offsets: [u16], length: Length) {
+  var done = 0
+  for base in 0..length by 56 {
+    var word = reader.unsigned(min(length - base, 56))
     while word != 0 {
-      invariant 0 <= word < 1 << width
-
-      prove word.trailing_zeros() < width by bits
-      entries.push(Entry { position: start + offset + word.trailing_zeros(), value: 0 })
+      if done == offsets.size { fail Damaged {} }
+      offsets[done] = u16(base + word.trailing_zeros())
+      done += 1
       word &= word - 1
     }
   }
+
+  if done != offsets.size { fail Damaged {} }
 }
 
-fn read_gaps(
-  edit reader: Reader,
-  edit entries: List<Entry>,
-  start: Size,
-  length: Length,
-  count: Int,
-  r: Coding,
-) {
-  require start + length <= 1 << 56
+simd fn read_gaps(edit reader: Reader, body: [u8], edit offsets: [u16], length: Length, r: Coding) {
+  var done: Size = 0, next: Length = 0
+  while done < offsets.size {
+    (count, bits) = read_groups(body, reader.position, edit offsets[done..], edit next, length, r)
+    reader.skip(bits)
+    done += count
+    if done == offsets.size { break }
 
-  claim if are_below(old entries, start + length) { are_below(entries, start + length) }
-
-  var next = 0
-  for _ in 0..count {
     zeros = reader.unary()
     if zeros >= length { fail Damaged {} }
     offset = next + (zeros << r) + reader.unsigned(r)
     if offset >= length { fail Damaged {} }
-    entries.push(Entry { position: start + offset, value: 0 })
-    next = offset + 1
+    offsets[done] = u16(offset)
+    (done, next) = (done + 1, offset + 1)
   }
+}
+
+// How many gap codes nearly always fit in 56 bits, for each r.
+const group_sizes: [u8; codings] = [16, 12, 10, 8, 7, 6, 5, 5, 4, 4, 4, 3, 3, 3, 3, 3]
+
+// Reads several codes from each word that it loads, and checks them together. It stops before a
+// group that's too long or goes out of the section, and returns how many codes and bits it read.
+simd fn read_groups(
+  body: [u8],
+  position: Size,
+  edit offsets: [u16],
+  edit next: Length,
+  length: Length,
+  r: Coding,
+) -> (Size, Int) {
+  mask = (u64(1) << r) - 1
+  var done: Size = 0, at: Int = position, offset = next - 1
+  while done < offsets.size {
+    end = min(done + group_sizes[r], offsets.size)
+    var word = low_bits.peek_at(body, at), bits = (end - done) * (r + 1)
+    for edit slot in offsets[done..end] {
+      zeros = word.trailing_zeros()
+      offset = offset +% (zeros << r) +% Int((word >> 1 >> (zeros & 63)) & mask) +% 1
+      word = word >> (r + 1) >> (zeros & 63)
+      bits = bits +% zeros
+      slot = u16.wrap(offset)
+    }
+
+    if bits > 57 or not 0 <= offset < length { break }
+    (done, at, next) = (end, at + bits, offset + 1)
+  }
+
+  (done, at - position)
 }

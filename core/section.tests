@@ -12,9 +12,9 @@ fn written(positions: [Size], length: Length) -> List<u8> {
 }
 
 fn read_back(bytes: [u8], length: Length) -> List<Size> {
-  var reader = low_bits.reader(bytes), entries = List<Entry>()
-  read(edit reader, edit entries, 0, length)
-  entries.map(entry => entry.position)
+  var reader = low_bits.reader(bytes), positions = Positions {}
+  read(edit reader, bytes, edit positions, 0, length)
+  positions.offsets.map(offset => Int(offset))
 }
 
 // Each byte is filled from its right.

@@ -52,7 +52,7 @@ pub simd fn add_dense(edit values: [Int], update: [Int]) fails Overflow {
 }
 
 // Returns a number that's negative if a + b overflows. Unlike checked_add, it can be vectorized.
-inline fn overflow_flag(a: Int, b: Int) -> Int {
+pub inline fn overflow_flag(a: Int, b: Int) -> Int {
   claim (result >= 0) == fits_in_int(a + b)
 
   sum = a +% b

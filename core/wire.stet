@@ -13,9 +13,11 @@
 
 import leb128
 import cursor/low_bits { Reader, Writer }
+import ./contents { Contents }
 import ./frame { Damaged }
-import ./rounding { Precision, level_of, max_level_width, value_at }
-import ./section
+import ./rounding { Precision, level_of, max_level_width }
+import ./scale { Scale }
+import ./section { Positions }
 import ./vector { Entry, are_below }
 
 const precision_width = 4
@@ -86,57 +88,64 @@ fn number_size(number: u64) -> Int { (number | 1).bit_width().ceil_div(7) }
 pub fn open(bytes: [u8]) -> Opened fails Damaged {
   claim never panics
 
-  contents = frame.open(bytes, :message)
+  inside = frame.open(bytes, :message)
   var at = 0
-  id = read_id(contents, edit at)
-  dimension = read_size(contents, edit at)
-  count = read_size(contents, edit at)
-  Opened { header: Header { id, dimension }, count, body: contents[at..] }
+  id = read_id(inside, edit at)
+  dimension = read_size(inside, edit at)
+  count = read_size(inside, edit at)
+  Opened { header: Header { id, dimension }, count, body: inside[at..] }
 }
 
-// Returns the entries, in order of position.
-pub fn Opened.entries(self) -> List<Entry> fails Damaged {
-  claim never panics
-  claim if succeeds { are_below(result, @header.dimension) }
+pub fn Opened.contents(self) -> Contents fails Damaged {
+  tested claim never panics
 
   read_body(@body, @count, @header.dimension) catch _ { fail Damaged {} }
 }
 
-fn read_body(body: [u8], count: Size, dimension: Size) -> List<Entry> {
-  claim if succeeds { are_below(result, dimension) }
+// Returns the entries, in order of position.
+pub fn Opened.entries(self) -> List<Entry> fails Damaged {
+  tested claim if succeeds { are_below(result, @header.dimension) }
 
+  @contents().entries()
+}
+
+fn read_body(body: [u8], count: Size, dimension: Size) -> Contents {
   // An entry takes at least two bits, so a short message can't ask for a lot of memory.
   if count > 4 * body.size { fail Damaged {} }
 
   var reader = low_bits.reader(body)
-  precision = reader.unsigned(precision_width) + 1
-  base = reader.unsigned(max_level_width)
-  width = reader.unsigned(width_width)
-  var entries = read_sections(edit reader, count, dimension)
-  for edit entry in entries {
-    code = reader.unsigned(width + 1)
-    entry.value = value_at(base + code / 2, code % 2 == 1, precision) else fail Damaged {}
+  scale = Scale {
+    precision: reader.unsigned(precision_width) + 1,
+    base: reader.unsigned(max_level_width),
+    width: reader.unsigned(width_width),
   }
 
+  positions = read_sections(edit reader, body, count, dimension)
+  found = Contents { positions, scale, bytes: body, codes_at: reader.position }
+  reader.skip(count * (scale.width + 1))
   if reader.align() != 0 or reader.remaining() > 0 { fail Damaged {} }
-  entries
+  if not scale.is_complete() {
+    for i in 0..count {
+      if not scale.has_value(found.code(i)) { fail Damaged {} }
+    }
+  }
+
+  found
 }
 
-fn read_sections(edit reader: Reader, count: Size, dimension: Size) -> List<Entry> {
-  claim if succeeds { are_below(result, dimension) }
-
-  var entries = List<Entry>(), previous = -1
-  entries.reserve(count)
-  while entries.size < count {
+fn read_sections(edit reader: Reader, body: [u8], count: Size, dimension: Size) -> Positions {
+  var positions = Positions {}, previous = -1
+  positions.offsets.reserve(count)
+  while positions.offsets.size < count {
     index = reader.unsigned(index_width(dimension))
     if index <= previous or index > last_index(dimension) { fail Damaged {} }
     start = index * section.full_length
-    section.read(edit reader, edit entries, start, section.length_from(start, dimension))
+    section.read(edit reader, body, edit positions, start, section.length_from(start, dimension))
     previous = index
   }
 
-  if entries.size != count { fail Damaged {} }
-  entries
+  if positions.offsets.size != count { fail Damaged {} }
+  positions
 }
 
 pub fn put_id(edit bytes: List<u8>, id: MessageId) {

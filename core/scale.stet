@@ -1,0 +1,23 @@
+// How one message turns its values into codes. A code's lowest bit is 1 if the value is negative,
+// and the rest is its level (rounding.stet) less the message's lowest.
+
+import ./rounding { Level, Precision, level_of }
+
+// How many bits a code has, apart from its sign.
+pub type Width = Int where 0 <= it < 32
+
+pub data Scale { precision: Precision, base: Level, width: Width }
+
+// Whether every code of this width stands for a value, so that none needs to be checked.
+pub fn Scale.is_complete(self) -> Bool {
+  @base > 0 and @base + (1 << @width) <= level_of(Int.min_value(), @precision)
+}
+
+pub fn Scale.has_value(self, code: u32) -> Bool {
+  rounding.value_at(@base + code / 2, code % 2 == 1, @precision) is not none
+}
+
+// The answer only means something if the code has a value.
+pub inline fn Scale.value_of(self, code: u32) -> Int {
+  rounding.with_sign(rounding.magnitude_at(@base + code / 2, @precision), code % 2 == 1)
+}
