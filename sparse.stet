@@ -7,6 +7,7 @@
 pub module
 
 import ./core/budget { Density }
+import ./core/contents { Contents }
 import ./core/frame
 import ./core/history { History }
 import ./core/receipt
@@ -56,7 +57,7 @@ pub unique type Sender {
   pub readonly precision: Precision,
   pub readonly remainder: List<Int>,  // What has been submitted and is still held.
   next_sequence: Size,
-  in_flight: Map<Size, List<Entry>>,
+  in_flight: Map<Size, List<u8>>,  // The bytes of each message, by its sequence.
   last_density: Density = budget.typical_density,
 }
   claim every sequence, _ in @in_flight { sequence < @next_sequence }
@@ -95,7 +96,7 @@ pub fn Sender.add(edit self, update: [Int]) fails WrongDimension | Overflow {
 // Moves as many of the largest entries as fit into a message, which is in flight until it's
 // settled. Returns none if the remainder is all zeros.
 pub fn Sender.send(edit self, byte_limit: Size) -> Message? fails LimitTooSmall {
-  claim every i, held in @remainder {
+  tested claim every i, held in @remainder {
     held + @in_flight_at(i) == (old @remainder)[i] + (old self).in_flight_at(i)
   }
 
@@ -114,7 +115,7 @@ pub fn Sender.send(edit self, byte_limit: Size) -> Message? fails LimitTooSmall 
 
   @last_density = Density { entries: entries.size, bytes: message.bytes.size }
   vector.subtract_entries(edit @remainder, entries)
-  @in_flight[sequence] = entries
+  @in_flight[sequence] = message.bytes
   @next_sequence += 1
   message
 }
@@ -123,15 +124,26 @@ pub fn Sender.send(edit self, byte_limit: Size) -> Message? fails LimitTooSmall 
 // comes again does nothing. After an Overflow the message is still in flight, so send more, and try
 // again.
 pub fn Sender.settle(edit self, answer: Receipt) fails NeverSent | Overflow {
-  spec entries = (old @in_flight).get(answer.id.sequence) else []
-
-  claim if succeeds {
+  tested claim if succeeds {
     every i, held in @remainder {
-      @in_flight_at(i) == (old self).in_flight_at(i) - amount_at(entries, i)
+      @in_flight_at(i) == (old self).in_flight_at(i) - (old self).sent_at(answer.id.sequence, i)
         and held
           == (old @remainder)[i]
-            + if answer.verdict is :rejected { amount_at(entries, i) } else { 0 }
+            + if answer.verdict is :rejected {
+              (old self).sent_at(answer.id.sequence, i)
+            } else {
+              0
+            }
     }
+  }
+
+  // Only the first rejection of a message moves anything.
+  claim if answer.verdict is :merged or not (old @in_flight).has(answer.id.sequence) {
+    @remainder == old @remainder
+  }
+
+  claim every other: Size {
+    other == answer.id.sequence or @in_flight.get(other) == (old @in_flight).get(other)
   }
 
   claim if succeeds {
@@ -145,7 +157,7 @@ pub fn Sender.settle(edit self, answer: Receipt) fails NeverSent | Overflow {
   sequence = answer.id.sequence
   if answer.id.sender != @id or sequence >= @next_sequence { fail NeverSent { id: answer.id } }
   sent = @in_flight.get(sequence) else return
-  if answer.verdict is :rejected { vector.add_entries(edit @remainder, sent) }
+  if answer.verdict is :rejected { own_contents(sent).add_to(edit @remainder) }
   _ = @in_flight.swap_remove(sequence)
 }
 
@@ -157,12 +169,25 @@ pub fn Sender.unsettled(self) -> List<MessageId> {
 // Returns a message that's in flight, with the same bytes as before. Use it when no receipt comes.
 pub fn Sender.resend(self, id: MessageId) -> Message? {
   if id.sender != @id { return none }
-  @message(id.sequence, try @in_flight.get(id.sequence))
+  Message { id, bytes: try @in_flight.get(id.sequence) }
 }
 
 // What the messages in flight hold for one coordinate.
 pub spec fn Sender.in_flight_at(self, position: Int) -> Int {
-  @in_flight.values().sum(entries => amount_at(entries, position))
+  @in_flight.values().sum(bytes => amount_in(bytes, position))
+}
+
+// What one message holds for a coordinate, or 0 if it isn't in flight.
+spec fn Sender.sent_at(self, sequence: Size, position: Int) -> Int {
+  if @in_flight.get(sequence) is some(bytes) { amount_in(bytes, position) } else { 0 }
+}
+
+spec fn amount_in(bytes: [u8], position: Int) -> Int {
+  amount_at(own_contents(bytes).entries(), position)
+}
+
+fn own_contents(bytes: [u8]) -> Contents {
+  wire.open(bytes).contents() catch _ { panic("a Sender can't read a message of its own") }
 }
 
 fn Sender.header(self, sequence: Size) -> Header {

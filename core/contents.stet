@@ -34,6 +34,8 @@ pub fn Contents.entries(self) -> List<Entry> {
 
 // Overflow is rare, so this makes one pass, and undoes it if it has to.
 pub fn Contents.add_to(self, edit values: [Int]) fails Overflow {
+  require @positions.are_in_order(values.size)
+
   tested claim if succeeds {
     every i in 0..values.size { values[i] == (old values)[i] + amount_at(@entries(), i) }
   }

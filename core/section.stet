@@ -31,6 +31,17 @@ pub data Run { start: Size, first: Size, end: Size }
 
 pub inline fn Positions.offsets_in(self, run: Run) -> [u16] { @offsets[run.first..run.end] }
 
+// Whether each run is for a section of a vector this long, and comes after the one before.
+pub fn Positions.are_in_order(self, dimension: Size) -> Bool {
+  var previous = -1
+  for run in @runs {
+    if not previous < run.start < dimension or run.start % full_length != 0 { return false }
+    previous = run.start
+  }
+
+  true
+}
+
 pub fn Positions.runs_between(self, start: Size, end: Int) -> [Run] {
   later = @runs[@runs.partition_point(run => run.start < start)..]
   later[..later.partition_point(run => run.start < end)]

@@ -59,34 +59,6 @@ pub inline fn overflow_flag(a: Int, b: Int) -> Int {
   (a ^ sum) & (b ^ sum)
 }
 
-// Adds a sparse update, in one pass that's undone if a sum overflows.
-pub fn add_entries(edit values: [Int], entries: [Entry]) fails Overflow {
-  claim if succeeds {
-    every i in 0..values.size { values[i] == (old values)[i] + amount_at(entries, i) }
-  }
-
-  claim if fails { values == old values }
-
-  for done, entry in entries {
-    // Each sum so far began from a value that fitted, which is what makes the undoing safe.
-    invariant every j in 0..done {
-      fits_in_int((old values)[entries[j].position] + amount_at(entries[..j], entries[j].position))
-    }
-
-    values[entry.position] = values[entry.position].checked_add(entry.value) else {
-      for j in reverse 0..done {
-        invariant every i in 0..values.size {
-          values[i] == (old values)[i] + amount_at(entries[..j], i)
-        }
-
-        values[entries[j].position] -= entries[j].value
-      }
-
-      fail Overflow { position: entry.position }
-    }
-  }
-}
-
 // Takes out entries that the values are known to contain, so that nothing can overflow.
 pub fn subtract_entries(edit values: [Int], entries: [Entry]) {
   claim every i in 0..values.size { values[i] == (old values)[i] - amount_at(entries, i) }

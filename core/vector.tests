@@ -10,16 +10,3 @@ test "a dense sum is exact, or changes nothing" (pairs: List<(Int, Int)>) {
     expect values == pairs.map(((a, b)) => a + b)
   }
 }
-
-test "a sparse sum changes only its own positions" {
-  var values = [10, 20, 30]
-  add_entries(edit values, [Entry { position: 0, value: -1 }, Entry { position: 2, value: 5 }])
-  expect values == [9, 20, 35]
-}
-
-test "a sparse sum that overflows partway is undone" {
-  var values = [10, Int.min_value(), 30]
-  entries = List.filled_by(3, position => Entry { position, value: -1 })
-  expect add_entries(edit values, entries) fails Overflow { position: 1 }
-  expect values == [10, Int.min_value(), 30]
-}
