@@ -11,8 +11,8 @@ import ./core/contents { Contents }
 import ./core/frame
 import ./core/history { History }
 import ./core/receipt
-import ./core/rounding { rounded }
-import ./core/vector { Entry, amount_at }
+import ./core/rounding
+import ./core/vector { amount_at }
 import ./core/wire { Header }
 
 // How many significant bits of a value are sent, from 1 to 16. The other bits stay behind.
@@ -107,14 +107,14 @@ pub fn Sender.send(edit self, byte_limit: Size) -> Message? fails LimitTooSmall 
   }
 
   sequence = @next_sequence
-  var entries = budget.choose(@remainder, @header(sequence), @precision, byte_limit, @last_density)
+  entries = budget.choose(@remainder, @header(sequence), @precision, byte_limit, @last_density)
   if entries.is_empty() { return none }
-  for edit entry in entries { entry.value = rounded(entry.value, @precision) }
-  message = @message(sequence, entries)
+  header = @header(sequence)
+  choice = budget.choice_of(entries, @remainder.size, @precision)
+  message = Message { id: header.id, bytes: choice.move_out(edit @remainder, header) }
   if message.bytes.size > byte_limit { panic("a message is longer than it was planned to be") }
 
   @last_density = Density { entries: entries.size, bytes: message.bytes.size }
-  vector.subtract_entries(edit @remainder, entries)
   @in_flight[sequence] = message.bytes
   @next_sequence += 1
   message
@@ -192,11 +192,6 @@ fn own_contents(bytes: [u8]) -> Contents {
 
 fn Sender.header(self, sequence: Size) -> Header {
   Header { id: MessageId { sender: @id, sequence }, dimension: @remainder.size }
-}
-
-fn Sender.message(self, sequence: Size, entries: [Entry]) -> Message {
-  header = @header(sequence)
-  Message { id: header.id, bytes: wire.encode(header, entries, @precision) }
 }
 
 // Adds up the messages of any number of Senders. It can't be copied, since two copies could give

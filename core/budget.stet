@@ -4,8 +4,11 @@
 // is kept up to date in constant time for each one that's dropped. Adding an entry never makes a
 // message shorter, so no longer run of the largest entries would fit.
 
+import ./choice { Choice, Share }
+import ./pieces
+import ./scale { Scale }
 import ./rounding { Precision, level_of, magnitude }
-import ./section { Tally }
+import ./section { Positions, Run, Tally }
 import ./select
 import ./vector { Entry }
 import ./wire { Header }
@@ -84,9 +87,7 @@ simd fn Draft.new(take entries: List<Entry>, header: Header, precision: Precisio
     most = max(most, magnitude(entry.value))
   }
 
-  section.each_run(entries, (index, run) => {
-    tallies[index] = Tally.of(run, index * section.full_length)
-  })
+  section.each_run(entries, (index, run) => { tallies[index] = Tally.of(offsets_of(run)) })
 
   var section_bits = 0
   for index, tally in tallies {
@@ -177,4 +178,24 @@ inline fn bits_of_section(tally: Tally, index: Size, dimension: Size) -> Int {
   if tally.count == 0 { return 0 }
   length = section.length_from(index * section.full_length, dimension)
   wire.index_width(dimension) + tally.size_in_bits(length)
+}
+
+// Deals entries out to the vector's pieces.
+pub fn choice_of(entries: [Entry], dimension: Size, precision: Precision) -> Choice {
+  var all = List.filled(pieces.count_for(dimension), Positions {})
+  section.each_run(entries, (index, run) => {
+    start = index * section.full_length
+    edit positions = all[start / pieces.length_for(dimension)]
+    first = positions.offsets.size
+    positions.runs.push(Run { start, first, end: first + run.size })
+    positions.offsets.append(offsets_of(run))
+  })
+
+  sizes = entries.map(entry => magnitude(entry.value))
+  scale = Scale(sizes.min() else 0, sizes.max() else 0, precision)
+  Choice { shares: all.map(positions => Share(positions)), scale }
+}
+
+fn offsets_of(run: [Entry]) -> List<u16> {
+  run.map(entry => u16(entry.position % section.full_length))
 }

@@ -1,3 +1,4 @@
+import ./plain
 import ./samples { Shape, first_by_position, ranked, sample_vector }
 import ./wire { MessageId }
 
@@ -7,7 +8,7 @@ fn header_for(values: [Int]) -> Header {
 
 // The size of the real message that has the first `count` of the ranked entries.
 fn real_size(values: [Int], order: [Entry], count: Size, precision: Precision) -> Int {
-  wire.encode(header_for(values), first_by_position(order, count), precision).size
+  plain.encode(header_for(values), first_by_position(order, count), precision).size
 }
 
 test "it agrees with trying every count" (values: List<Int>, precision: Precision, limit: u8) {

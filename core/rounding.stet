@@ -17,7 +17,7 @@ pub type Level = Int where 0 <= it < 1 << max_level_width
 pub inline fn magnitude(value: Int) -> u64 {
   claim Int(result) == if value < 0 { -value } else { value }
 
-  if value < 0 { u64(0) -% u64.wrap(value) } else { u64(value) }
+  u64.wrap(max(value, 0 -% value))
 }
 
 // Keeps the value's highest bits. Rounding toward zero means that no more is sent than was held, so

@@ -8,6 +8,19 @@ pub type Width = Int where 0 <= it < 32
 
 pub data Scale { precision: Precision, base: Level, width: Width }
 
+// Returns the scale for values with magnitudes from `least` to `most`.
+pub inline fn Scale.new(least: u64, most: u64, precision: Precision) -> Scale {
+  require least <= most
+
+  base = level_of(Int.wrap(least), precision)
+  Scale { precision, base, width: (level_of(Int.wrap(most), precision) - base).bit_width() }
+}
+
+// The value has to be in the range that the scale was made for.
+pub inline fn Scale.code_of(self, value: Int) -> u32 {
+  u32.wrap(2 * (level_of(value, @precision) - @base) + Int(value < 0))
+}
+
 // Whether every code of this width stands for a value, so that none needs to be checked.
 pub fn Scale.is_complete(self) -> Bool {
   @base > 0 and @base + (1 << @width) <= level_of(Int.min_value(), @precision)

@@ -7,7 +7,8 @@
 //
 // A gap is the number of coordinates that are skipped before an entry.
 
-import cursor/low_bits { Reader, Writer }
+import cursor/low_bits { Reader }
+import ./bits { Writer, max_width }
 import ./frame { Damaged }
 import ./vector { Entry }
 
@@ -18,6 +19,12 @@ pub const full_length = 1 << length_bits
 const coding_width = 4
 const codings = 1 << coding_width
 const bitmap = 0
+
+// How many gaps are tallied side by side.
+const lanes = 32
+
+// How many gap codes nearly always fit in 56 bits, for each r.
+const group_sizes: [u8; codings] = [16, 12, 10, 8, 7, 6, 5, 5, 4, 4, 4, 3, 3, 3, 3, 3]
 
 // The last section of a vector may be short.
 pub type Length = Int where 0 <= it <= full_length
@@ -69,15 +76,43 @@ pub inline fn each_run(entries: [Entry], visit: fn(Size, [Entry])) {
 
 // What a section's size depends on: how many gaps it has, and the sum of gap >> r for each r. The
 // sums wrap only to spare the guards, since none can be more than a section's length.
-pub type Tally { pub readonly count: Int, quotients: [u32; codings] }
+pub type Tally { pub readonly count: Int, quotients: [u16; codings] }
 
 pub inline fn Tally.new() -> Tally { Tally { count: 0, quotients: [0; codings] } }
 
-pub inline fn Tally.of(entries: [Entry], start: Size) -> Tally {
-  var tally = Tally(), next: Int = start
-  for entry in entries {
-    tally.add_gap(entry.position - next)
-    next = entry.position + 1
+pub simd fn Tally.of(offsets: [u16]) -> Tally {
+  var tally = Tally(), next = 0
+  if offsets.size <= lanes {
+    for offset in offsets {
+      tally.add_gap(offset - next)
+      next = offset + 1
+    }
+
+    return tally
+  }
+
+  var sums = [[u16(0); lanes]; length_bits]
+  for done in 1..offsets.size by lanes {
+    // The last row overlaps the one before, so some of its gaps have been counted already.
+    at = min(done, offsets.size - lanes)
+    counted = u16.wrap(done - at)
+    var gaps = [u16(0); lanes]
+    for k in 0..lanes { gaps[k] = offsets[at + k] -% offsets[at + k - 1] -% 1 }
+    for k in 0..lanes {
+      gaps[k] = if u16(k) < counted { 0 } else { gaps[k] }
+    }
+
+    for r in 1..length_bits {
+      for k in 0..lanes { sums[r][k] = sums[r][k] +% (gaps[k] >> r) }
+    }
+  }
+
+  tally.add_gap(offsets[0])
+  tally.count = offsets.size
+  for r in 1..length_bits {
+    var sum = u16(0)
+    for k in 0..lanes { sum = sum +% sums[r][k] }
+    tally.quotients[r] = tally.quotients[r] +% sum
   }
 
   tally
@@ -85,12 +120,16 @@ pub inline fn Tally.of(entries: [Entry], start: Size) -> Tally {
 
 pub inline fn Tally.add_gap(edit self, gap: Int) {
   @count += 1
-  for r in 0..codings { @quotients[r] = @quotients[r] +% (u32.wrap(gap) >> r) }
+  for r in 0..codings {
+    @quotients[r] = @quotients[r] +% u16.wrap(u32.wrap(gap) >> r)
+  }
 }
 
 pub inline fn Tally.remove_gap(edit self, gap: Int) {
   @count -= 1
-  for r in 0..codings { @quotients[r] = @quotients[r] -% (u32.wrap(gap) >> r) }
+  for r in 0..codings {
+    @quotients[r] = @quotients[r] -% u16.wrap(u32.wrap(gap) >> r)
+  }
 }
 
 // How many bits `write` takes for a section with these gaps, of which there's at least one.
@@ -104,52 +143,60 @@ inline fn Tally.shortest(self, length: Length) -> (Coding, Int) {
   count = u32(@count)
   var best = u32.max_value()
   for r in 0..codings {
-    bits = if r == bitmap { u32(length) } else { @quotients[r] +% count *% u32(r + 1) }
-    best = min(best, (bits <<% coding_width) | u32(r))
+    size = if r == bitmap { u32(length) } else { u32(@quotients[r]) +% count *% u32(r + 1) }
+    best = min(best, (size <<% coding_width) | u32(r))
   }
 
   (Int(best % codings), Int(best / codings))
 }
 
-// Writes the entries' positions, which are in order, and in the section that begins at `start`.
-pub simd fn write(edit writer: Writer, entries: [Entry], start: Size, length: Length) {
-  require not entries.is_empty()
+// Writes the offsets, which are in order, and are the ones that were tallied.
+pub simd fn write(edit writer: Writer, offsets: [u16], tally: Tally, length: Length) {
+  require not offsets.is_empty()
 
-  (coding, _) = Tally.of(entries, start).shortest(length)
-  low_width = entries.size.bit_width() - 1
-  writer.unary(u32(low_width))
-  writer.put(entries.size, low_width)
+  (coding, _) = tally.shortest(length)
+  writer.reserve(tally.size_in_bits(length))
+  low_width = offsets.size.bit_width() - 1
+  writer.put((2 * offsets.size + 1) << low_width, 2 * low_width + 1)
   writer.put(coding, coding_width)
   if coding == bitmap {
-    write_bitmap(edit writer, entries, start, length)
+    writer.put_bitmap(offsets, length)
   } else {
-    write_gaps(edit writer, entries, start, coding)
+    write_gaps(edit writer, offsets, coding)
   }
 }
 
-inline fn write_bitmap(edit writer: Writer, entries: [Entry], start: Size, length: Length) {
-  var words = [u32(0); full_length / 32]
-  for entry in entries {
-    offset = entry.position - start
-    words[offset >> 5] |= u32(1) << (offset & 31)
-  }
-
-  for offset in 0..length by 32 { writer.put(words[offset / 32], min(length - offset, 32)) }
-}
-
-inline fn write_gaps(edit writer: Writer, entries: [Entry], start: Size, r: Coding) {
-  var next: Int = start
-  for entry in entries {
-    gap = entry.position - next
-    zeros = gap >> r
-    if zeros <= 16 {
-      writer.put((2 * gap + 1) << zeros, zeros + 1 + r)
-    } else {
-      writer.unary(u32(zeros))
-      writer.put(gap, r)
+inline fn write_gaps(edit writer: Writer, offsets: [u16], r: Coding) {
+  mask = (u64(2) << r) - 1
+  var done: Size = 0, previous = -1
+  while done < offsets.size {
+    group = offsets[done..min(done + group_sizes[r], offsets.size)]
+    var word = u64(0), used = 0, last = previous
+    for offset in group {
+      marked = u64.wrap(2 *% (Int(offset) -% last) -% 1)  // The gap, above a one.
+      used = used +% Int(marked >> (r + 1))
+      word |= (marked & mask) <<% (used & 63)
+      used = used +% (r + 1)
+      last = offset
     }
 
-    next = entry.position + 1
+    if used <= max_width {
+      writer.put(Int.wrap(word), used)
+    } else {
+      write_long_gaps(edit writer, group, previous, r)
+    }
+
+    (done, previous) = (done + group.size, last)
+  }
+}
+
+fn write_long_gaps(edit writer: Writer, offsets: [u16], previous: Int, r: Coding) {
+  var next = previous + 1
+  for offset in offsets {
+    gap = offset - next
+    writer.put_zeros(gap >> r)
+    writer.put(2 * gap + 1, r + 1)
+    next = offset + 1
   }
 }
 
@@ -194,8 +241,8 @@ simd fn read_bitmap(edit reader: Reader, edit offsets: [u16], length: Length) {
 simd fn read_gaps(edit reader: Reader, body: [u8], edit offsets: [u16], length: Length, r: Coding) {
   var done: Size = 0, next: Length = 0
   while done < offsets.size {
-    (count, bits) = read_groups(body, reader.position, edit offsets[done..], edit next, length, r)
-    reader.skip(bits)
+    (count, used) = read_groups(body, reader.position, edit offsets[done..], edit next, length, r)
+    reader.skip(used)
     done += count
     if done == offsets.size { break }
 
@@ -207,9 +254,6 @@ simd fn read_gaps(edit reader: Reader, body: [u8], edit offsets: [u16], length: 
     (done, next) = (done + 1, offset + 1)
   }
 }
-
-// How many gap codes nearly always fit in 56 bits, for each r.
-const group_sizes: [u8; codings] = [16, 12, 10, 8, 7, 6, 5, 5, 4, 4, 4, 3, 3, 3, 3, 3]
 
 // Reads several codes from each word that it loads, and checks them together. It stops before a
 // group that's too long or goes out of the section, and returns how many codes and bits it read.
@@ -225,17 +269,17 @@ simd fn read_groups(
   var done: Size = 0, at: Int = position, offset = next - 1
   while done < offsets.size {
     end = min(done + group_sizes[r], offsets.size)
-    var word = low_bits.peek_at(body, at), bits = (end - done) * (r + 1)
+    var word = low_bits.peek_at(body, at), used = (end - done) * (r + 1)
     for edit slot in offsets[done..end] {
       zeros = word.trailing_zeros()
       offset = offset +% (zeros << r) +% Int((word >> 1 >> (zeros & 63)) & mask) +% 1
       word = word >> (r + 1) >> (zeros & 63)
-      bits = bits +% zeros
+      used = used +% zeros
       slot = u16.wrap(offset)
     }
 
-    if bits > 57 or not 0 <= offset < length { break }
-    (done, at, next) = (end, at + bits, offset + 1)
+    if used > 57 or not 0 <= offset < length { break }
+    (done, at, next) = (end, at + used, offset + 1)
   }
 
   (done, at - position)

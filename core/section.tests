@@ -1,13 +1,10 @@
 import random
 import cursor/low_bits
 
-fn entries_at(positions: [Size]) -> List<Entry> {
-  positions.map(position => Entry { position, value: 0 })
-}
-
 fn written(positions: [Size], length: Length) -> List<u8> {
   var writer = Writer.new()
-  write(edit writer, entries_at(positions), 0, length)
+  offsets = positions.map(position => u16(position))
+  write(edit writer, offsets, Tally.of(offsets), length)
   writer.finish()
 }
 

@@ -58,10 +58,3 @@ pub inline fn overflow_flag(a: Int, b: Int) -> Int {
   sum = a +% b
   (a ^ sum) & (b ^ sum)
 }
-
-// Takes out entries that the values are known to contain, so that nothing can overflow.
-pub fn subtract_entries(edit values: [Int], entries: [Entry]) {
-  claim every i in 0..values.size { values[i] == (old values)[i] - amount_at(entries, i) }
-
-  for entry in entries { values[entry.position] -= entry.value }
-}

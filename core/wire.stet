@@ -12,16 +12,18 @@
 //   values    for each entry, a bit that's 1 if it's negative, and then its level less the base
 
 import leb128
-import cursor/low_bits { Reader, Writer }
+import cursor/low_bits { Reader }
+import ./bits { Writer }
 import ./contents { Contents }
 import ./frame { Damaged }
-import ./rounding { Precision, level_of, max_level_width }
+import ./rounding { max_level_width }
 import ./scale { Scale }
-import ./section { Positions }
+import ./section { Positions, Tally }
 import ./vector { Entry, are_below }
 
 const precision_width = 4
 const width_width = 5
+const scale_width = precision_width + max_level_width + width_width
 
 // A sender numbers its messages from 0.
 pub data MessageId { sender: u64, sequence: Size }
@@ -31,44 +33,31 @@ pub data Header { id: MessageId, dimension: Size }
 // A message whose checksum and header have been read, and whose entries haven't.
 pub type Opened { pub readonly header: Header, count: Size, body: [u8] }
 
-// Writes entries that are nonzero and in order of position. Their values are rounded.
-pub fn encode(header: Header, entries: [Entry], precision: Precision) -> List<u8> {
-  require not entries.is_empty()
+// The sections and the values' codes for one piece of the vector.
+pub data Part { count: Size = 0, sections: Writer = Writer(), codes: Writer = Writer() }
 
+// Writes the positions in the section that begins at `start`. The caller writes their codes.
+pub fn Part.add_section(edit self, start: Size, offsets: [u16], tally: Tally, dimension: Size) {
+  @count += offsets.size
+  @sections.put(section.index_of(start), index_width(dimension))
+  section.write(edit @sections, offsets, tally, section.length_from(start, dimension))
+}
+
+// Joins parts, which are in order of position, into a message.
+pub fn encode(header: Header, scale: Scale, parts: [Part]) -> List<u8> {
   var bytes = frame.start(:message)
   put_id(edit bytes, header.id)
   leb128.put(edit bytes, u64(header.dimension))
-  leb128.put(edit bytes, u64(entries.size))
+  leb128.put(edit bytes, u64(parts.sum(part => part.count)))
 
-  levels = entries.map(entry => level_of(entry.value, precision))
-  var base = levels[0], top = levels[0]
-  for level in levels {
-    base = min(base, level)
-    top = max(top, level)
-  }
-
-  width = (top - base).bit_width()
-  var writer = Writer.append_to(bytes)
-  writer.put(precision - 1, precision_width)
-  writer.put(base, max_level_width)
-  writer.put(width, width_width)
-  write_sections(edit writer, entries, header.dimension)
-  for i, entry in entries {
-    writer.put(2 * (levels[i] - base) + Int(entry.value < 0), width + 1)
-  }
-
+  var writer = Writer(bytes)
+  writer.reserve(scale_width + parts.sum(part => part.sections.size + part.codes.size))
+  writer.put(scale.precision - 1, precision_width)
+  writer.put(scale.base, max_level_width)
+  writer.put(scale.width, width_width)
+  for part in parts { writer.append(part.sections) }
+  for part in parts { writer.append(part.codes) }
   frame.seal(writer.finish())
-}
-
-fn write_sections(edit writer: Writer, entries: [Entry], dimension: Size) {
-  width = index_width(dimension)
-  section.each_run(entries, (index, run) => {
-    // The writer takes at most 32 bits at a time.
-    writer.put(index, min(width, 32))
-    writer.put(index >> 32, max(width - 32, 0))
-    start = index * section.full_length
-    section.write(edit writer, run, start, section.length_from(start, dimension))
-  })
 }
 
 // How many bytes `encode` returns for `count` entries, given the bits that their sections take, and
@@ -79,8 +68,7 @@ pub fn encoded_size(header: Header, count: Size, section_bits: Int, level_range:
     + number_size(u64(header.dimension))
     + number_size(u64(count))
   value_bits = count * (level_range.bit_width() + 1)
-  bits = precision_width + max_level_width + width_width + section_bits + value_bits
-  frame.overhead + numbers + bits.ceil_div(8)
+  frame.overhead + numbers + (scale_width + section_bits + value_bits).ceil_div(8)
 }
 
 fn number_size(number: u64) -> Int { (number | 1).bit_width().ceil_div(7) }

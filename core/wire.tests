@@ -1,14 +1,31 @@
-import ./rounding { rounded }
+import ./plain
+import ./rounding { Precision, magnitude, rounded }
 import ./samples { Shape, first_by_position, ranked, sample_vector }
 
 fn header_for(dimension: Size) -> Header {
   Header { id: MessageId { sender: 7, sequence: 300 }, dimension }
 }
 
+// This needs no vector, so it can try any dimension. Each section gets a part of its own.
+fn encoded(header: Header, entries: [Entry], precision: Precision) -> List<u8> {
+  sizes = entries.map(entry => magnitude(entry.value))
+  scale = Scale(sizes.min() else 0, sizes.max() else 0, precision)
+  parts = entries.chunks_by(entry => section.index_of(entry.position)).map(run => {
+    offsets = run.map(entry => u16(entry.position % section.full_length))
+    var part = Part {}
+    part.add_section(run[0].position - offsets[0], offsets, Tally.of(offsets), header.dimension)
+    for entry in run { part.codes.put(scale.code_of(entry.value), scale.width + 1) }
+    part
+  })
+
+  encode(header, scale, parts)
+}
+
 fn decode(bytes: [u8]) -> List<Entry> { open(bytes).entries() }
 
 fn expect_round_trip(header: Header, entries: [Entry], precision: Precision) {
-  bytes = encode(header, entries, precision)
+  bytes = encoded(header, entries, precision)
+  expect bytes == plain.encode(header, entries, precision)
   opened = open(bytes)
   expect opened.header == header
   expect opened.entries()
@@ -17,7 +34,7 @@ fn expect_round_trip(header: Header, entries: [Entry], precision: Precision) {
 
 test "the format, worked by hand" {
   entries = [Entry { position: 6, value: 9 }, Entry { position: 10, value: -17 }]
-  bytes = encode(header_for(100), entries, 4)
+  bytes = encoded(header_for(100), entries, 4)
   expect bytes[..6] == ['M', 7, 0xac, 0x02, 100, 2]
 
   // From the right: the precision, a base of 9, a width of 3, the section that section.tests works
@@ -53,7 +70,7 @@ test "long vectors of every shape read back" {
 test "a message that's changed and sealed again is refused, or is still well formed" {
   positions: List<Size> = [3, 900, 16_384, 16_385, 32_768, 32_769, 32_771]
   entries = positions.map(position => Entry { position, value: (position - 1000) * (1 << 40) })
-  bytes = encode(header_for(32_772), entries, 4)
+  bytes = encoded(header_for(32_772), entries, 4)
   var contents = copy bytes[..bytes.size - 4]
   at = each(0..contents.size)
   expect decode(frame.seal(copy contents[..at])) fails Damaged {}
@@ -79,5 +96,5 @@ test "one entry never needs more than 46 bytes" {
     dimension: 1 << 56,
   }
 
-  expect encode(header, [Entry { position: (1 << 56) - 1, value: Int.min_value() }], 16).size == 46
+  expect encoded(header, [Entry { position: (1 << 56) - 1, value: Int.min_value() }], 16).size == 46
 }
