@@ -6,8 +6,9 @@
 
 pub module
 
-import ./core/budget { Density }
+import ./core/budget { Budget }
 import ./core/contents { Contents }
+import ./core/density { Density }
 import ./core/frame
 import ./core/history { History }
 import ./core/receipt
@@ -58,7 +59,7 @@ pub unique type Sender {
   pub readonly remainder: List<Int>,  // What has been submitted and is still held.
   next_sequence: Size,
   in_flight: Map<Size, List<u8>>,  // The bytes of each message, by its sequence.
-  last_density: Density = budget.typical_density,
+  last_density: Density = density.typical,
 }
   claim every sequence, _ in @in_flight { sequence < @next_sequence }
   claim every pub method { @remainder.size == old @remainder.size }
@@ -107,14 +108,12 @@ pub fn Sender.send(edit self, byte_limit: Size) -> Message? fails LimitTooSmall 
   }
 
   sequence = @next_sequence
-  entries = budget.choose(@remainder, @header(sequence), @precision, byte_limit, @last_density)
-  if entries.is_empty() { return none }
-  header = @header(sequence)
-  choice = budget.choice_of(entries, @remainder.size, @precision)
+  header = Header { id: MessageId { sender: @id, sequence }, dimension: @remainder.size }
+  allowed = Budget { header, precision: @precision, limit: byte_limit }
+  choice = try allowed.choose(@remainder, edit @last_density)
   message = Message { id: header.id, bytes: choice.move_out(edit @remainder, header) }
   if message.bytes.size > byte_limit { panic("a message is longer than it was planned to be") }
 
-  @last_density = Density { entries: entries.size, bytes: message.bytes.size }
   @in_flight[sequence] = message.bytes
   @next_sequence += 1
   message
@@ -188,10 +187,6 @@ spec fn amount_in(bytes: [u8], position: Int) -> Int {
 
 fn own_contents(bytes: [u8]) -> Contents {
   wire.open(bytes).contents() catch _ { panic("a Sender can't read a message of its own") }
-}
-
-fn Sender.header(self, sequence: Size) -> Header {
-  Header { id: MessageId { sender: @id, sequence }, dimension: @remainder.size }
 }
 
 // Adds up the messages of any number of Senders. It can't be copied, since two copies could give

@@ -1,16 +1,17 @@
 // Chooses the entries of a message: as many of the largest as fit within a limit on its bytes.
 //
-// It selects a few more than can fit, and then drops the smallest until the rest do. The exact size
-// is kept up to date in constant time for each one that's dropped. Adding an entry never makes a
-// message shorter, so no longer run of the largest entries would fit.
+// From a shortlist, it drafts a few more than should fit, and then drops the smallest until the
+// rest do. Adding an entry never makes a message shorter, so once one has been dropped, no longer
+// run of the largest entries would fit.
 
-import ./choice { Choice, Share }
-import ./pieces
+import ./choice { Choice }
+import ./density { Density }
+import ./draft { Draft }
+import ./floor
+import ./keys { Bound }
+import ./rounding { Precision, magnitude }
 import ./scale { Scale }
-import ./rounding { Precision, level_of, magnitude }
-import ./section { Positions, Run, Tally }
-import ./select
-import ./vector { Entry }
+import ./select { Shortlist }
 import ./wire { Header }
 
 // Not even the largest entry fits. A limit of `needed` bytes would be enough for it.
@@ -22,180 +23,135 @@ LimitTooSmall is Shown {
   }
 }
 
-// How many entries a message held in how many bytes. The next is usually much the same, so this
-// says how many to select. It only affects the speed, and never what's chosen.
-pub data Density { entries: Size, bytes: Size } where bytes > 0
+pub data Budget { header: Header, precision: Precision, limit: Size }
 
-pub const typical_density = Density { entries: 2, bytes: 3 }
+// Returns none if every value is zero. It updates `likely`, which only affects the speed.
+pub fn Budget.choose(self, values: [Int], edit likely: Density) -> Choice? fails LimitTooSmall {
+  require @header.dimension == values.size
 
-// Returns entries in order of position, with their exact values. It's empty if every value is zero.
-pub fn choose(
-  values: [Int],
-  header: Header,
-  precision: Precision,
-  limit: Size,
-  likely: Density = typical_density,
-) -> List<Entry> fails LimitTooSmall {
-  require header.dimension == values.size
+  tested claim if succeeds {
+    (result is none) == every value in values { value == 0 }
+  }
 
-  var count = guess(likely, limit, values.size, 4)
+  tested claim if succeeds and result is some(chosen) { are_largest(chosen.positions(), values) }
 
-  // An entry takes from 2 bits to 46 bytes, which bounds how often the count can grow by 30%.
+  var wanted = likely.count_for(@limit, values.size)
+  var shortlist = select.shortlist(values, floor.estimate(values, wanted))
+
+  // The growth is squared each time, so no input takes more than eight scans.
+  var growth = 2
   loop {
-    draft = Draft(select.largest(values, count), header, precision)
-    if draft.count == 0 { return [] }
-    size = draft.size()
-    if size > limit { return draft.cut_to(limit) }
-    if draft.count < count { return take draft.entries }
-
-    // They all fit, as when they're close together, so there may be room for more.
-    count = guess(Density { entries: count, bytes: size }, limit, values.size, 30)
-  }
-}
-
-// Returns a few more entries than would fit at this density. It's at most one more than the
-// dimension, which is enough to show that every entry has been found.
-fn guess(density: Density, limit: Size, dimension: Size, margin_percent: u8) -> Size {
-  expected = i128(limit) * density.entries / density.bytes
-  Int(min(expected + expected * margin_percent / 100 + 16, i128(dimension) + 1))
-}
-
-// The indexes of an entry's neighbors among those that are left. They may be just out of range.
-data Link { before: Int, after: Int }
-
-// An entry that may be dropped. The key is its magnitude less 1, which always fits in an Int.
-data Candidate { key: Int, index: Size }
-
-// A message that's being cut down to size. An entry that has been dropped has a value of 0.
-type Draft {
-  header: Header,
-  precision: Precision,
-  entries: List<Entry>,
-  links: List<Link>,
-  count: Size,
-  tallies: List<Tally>,
-  section_bits: Int,
-  base_level: Int,
-  top_level: Int,
-}
-
-simd fn Draft.new(take entries: List<Entry>, header: Header, precision: Precision) -> Draft {
-  var tallies = List.filled(section.index_of(header.dimension) + 1, Tally())
-  var least = u64.max_value(), most = u64(0)
-  for entry in entries {
-    least = min(least, magnitude(entry.value))
-    most = max(most, magnitude(entry.value))
-  }
-
-  section.each_run(entries, (index, run) => { tallies[index] = Tally.of(offsets_of(run)) })
-
-  var section_bits = 0
-  for index, tally in tallies {
-    section_bits += bits_of_section(tally, index, header.dimension)
-  }
-
-  Draft {
-    header,
-    precision,
-    links: List.filled_by(entries.size, i => Link { before: i - 1, after: i + 1 }),
-    count: entries.size,
-    entries,
-    tallies,
-    section_bits,
-    base_level: level_of(Int.wrap(least), precision),
-    top_level: level_of(Int.wrap(most), precision),
-  }
-}
-
-fn Draft.size(self) -> Int {
-  wire.encoded_size(@header, @count, @section_bits, @top_level - @base_level)
-}
-
-// Drops the smallest entries until the rest fit, and returns those.
-simd fn Draft.cut_to(take self, limit: Size) -> List<Entry> fails LimitTooSmall {
-  // Sorting is the slow part, so it's done in batches, and the first is usually enough.
-  var batch = @count / 8 + 1
-  loop {
-    for candidate in smallest_first(@entries, min(batch, @entries.size)) {
-      @base_level = level_of(@entries[candidate.index].value, @precision)
-      size = @size()
-      if size <= limit {
-        @entries.retain(entry => entry.value != 0)
-        return take @entries
-      }
-
-      if @count == 1 { fail LimitTooSmall { needed: size } }
-      @drop(candidate.index)
+    if shortlist.most() == 0 {
+      if shortlist.is_complete() { return none }
+    } else if @choose_from(shortlist, values, edit likely) is some(chosen) {
+      return chosen
     }
 
-    batch *= 2
+    more = max(wanted, shortlist.count_from(0)).saturating_mul(growth)
+    wanted = max(min(more, values.size), likely.count_for(@limit, values.size))
+    growth = growth.saturating_mul(growth)
+    shortlist = select.shortlist(values, floor.estimate(values, wanted))
   }
 }
 
-// Removes an entry, which joins the gaps on either side of it.
-inline fn Draft.drop(edit self, index: Size) {
-  Link { before, after } = @links[index]
-  position = @entries[index].position
-  previous = if before < 0 { -1 } else { @entries[before].position }
-  home = section.index_of(position)
-
-  edit tally = @tallies[home]
-  @section_bits -= bits_of_section(tally, home, @header.dimension)
-  tally.remove_gap(gap_between(previous, position))
-  if after < @entries.size and section.index_of(@entries[after].position) == home {
-    tally.remove_gap(gap_between(position, @entries[after].position))
-    tally.add_gap(gap_between(previous, @entries[after].position))
+// Whether the positions are in order, and nothing left out is larger than the value at any of them.
+spec fn are_largest(positions: [Size], values: [Int]) -> Bool {
+  var rest = values
+  for i, position in positions {
+    if (values.get(position) else 0) == 0 { return false }
+    if i > 0 and positions[i - 1] >= position { return false }
+    rest = rest.with_item_at(position, 0)
   }
 
-  @section_bits += bits_of_section(tally, home, @header.dimension)
-
-  if before >= 0 { @links[before].after = after }
-  if after < @links.size { @links[after].before = before }
-  @entries[index].value = 0
-  @count -= 1
+  smallest = positions.map(position => magnitude(values[position])).min() else return false
+  every value in rest { magnitude(value) <= smallest }
 }
 
-// Returns those of the `count` smallest entries that haven't been dropped, and any that tie with
-// them, in the order that they should go. Of a tie, the last goes first.
-fn smallest_first(entries: [Entry], count: Size) -> List<Candidate> {
-  ceiling = select.magnitude_at_rank(entries, entries.size - count + 1)
-  var order = List<Candidate>()
-  for index, entry in reverse entries {
-    size = magnitude(entry.value)
-    if 0 < size <= ceiling { order.push(Candidate { key: Int(size - 1), index }) }
+// Returns none if the whole shortlist fits, and there may be room for entries that it lacks.
+fn Budget.choose_from(self, shortlist: Shortlist, values: [Int], edit likely: Density) -> Choice?
+    fails LimitTooSmall {
+  var key = @aim(shortlist, likely, 0), drafted = Draft(shortlist, key, values.size)
+
+  // Dropping an entry costs far more than drafting one, so a draft that's much too long is redone.
+  rough = @rough_scale(key, shortlist.most())
+  if @excess(drafted, rough) > drafted.count / 32 + 16 {
+    better = @aim(shortlist, density_of(drafted, rough), 0)
+    if better > key {
+      (key, drafted) = (better, Draft(shortlist, better, values.size))
+    }
   }
 
-  order.sort_by_int(candidate => candidate.key)  // This is a stable radix sort.
-  order
+  var extra = drafted.count / 256 + 1
+  loop {
+    count = drafted.count
+    fitted = @cut(edit drafted, shortlist, values, key)
+    likely = density_of(drafted, fitted)
+    has_all = drafted.count == count and count == shortlist.count_from(0)
+    if has_all and not shortlist.is_complete() { return none }
+    if has_all or drafted.count < count {
+      return Choice { shares: drafted.into_shares(), scale: fitted }
+    }
+
+    // Nothing had to be dropped, so there may be room for more.
+    key = @aim(shortlist, likely, count + extra)
+    drafted = Draft(shortlist, key, values.size)
+    extra *= 4
+  }
 }
 
-// A section's first gap begins at the section's start.
-inline fn gap_between(previous: Int, position: Size) -> Int {
-  min(position - previous - 1, position % section.full_length)
-}
-
-inline fn bits_of_section(tally: Tally, index: Size, dimension: Size) -> Int {
-  if tally.count == 0 { return 0 }
-  length = section.length_from(index * section.full_length, dimension)
-  wire.index_width(dimension) + tally.size_in_bits(length)
-}
-
-// Deals entries out to the vector's pieces.
-pub fn choice_of(entries: [Entry], dimension: Size, precision: Precision) -> Choice {
-  var all = List.filled(pieces.count_for(dimension), Positions {})
-  section.each_run(entries, (index, run) => {
-    start = index * section.full_length
-    edit positions = all[start / pieces.length_for(dimension)]
-    first = positions.offsets.size
-    positions.runs.push(Run { start, first, end: first + run.size })
-    positions.offsets.append(offsets_of(run))
+// Returns a key that's reached by a few more entries than should fit, and by at least `fewest`, or
+// else one that the whole shortlist reaches.
+fn Budget.aim(self, shortlist: Shortlist, likely: Density, fewest: Int) -> u16 {
+  most = shortlist.most()
+  room = 8.0 * F64(@limit - wire.encoded_size(@header, 0, 0, 0))
+  too_many_bits = room + 1.5 * room.abs().sqrt()
+  keys.last_where(keys.of(Int.wrap(shortlist.floor.least)), keys.of(Int.wrap(most)), key => {
+    count = shortlist.count_from(key)
+    count >= fewest and likely.bits_for(count, @rough_scale(key, most).width) > too_many_bits
   })
-
-  sizes = entries.map(entry => magnitude(entry.value))
-  scale = Scale(sizes.min() else 0, sizes.max() else 0, precision)
-  Choice { shares: all.map(positions => Share(positions)), scale }
 }
 
-fn offsets_of(run: [Entry]) -> List<u16> {
-  run.map(entry => u16(entry.position % section.full_length))
+// Drops the smallest entries of a draft that began at this key, until the rest fit. Returns their
+// scale.
+fn Budget.cut(self, edit drafted: Draft, shortlist: Shortlist, values: [Int], key: u16) -> Scale
+    fails LimitTooSmall {
+  most = shortlist.most()
+
+  // Sorting is the slow part, so it's done in batches, and the first is usually enough.
+  var batch = max(@excess(drafted, @rough_scale(key, most)), 0) * 5 / 4 + 4, low: Bound = key
+  loop {
+    var end = low + 1
+    while end < keys.limit and drafted.count - shortlist.count_from(end) < batch {
+      end = min(2 * end - low, keys.limit)
+    }
+
+    for candidate in shortlist.smallest_first(values, u16(low), u16(end - 1)) {
+      exact = Scale(u64(candidate.order) + 1, most, @precision)
+      size = @size_of(drafted, exact)
+      if size <= @limit { return exact }
+      if drafted.count == 1 { fail LimitTooSmall { needed: size } }
+      drafted.drop(candidate.position)
+    }
+
+    (low, batch) = (end, 4 * batch)
+  }
+}
+
+inline fn Budget.size_of(self, drafted: Draft, scaled: Scale) -> Int {
+  wire.encoded_size(@header, drafted.count, drafted.section_bits, scaled.width)
+}
+
+// Returns about how many entries a draft has to lose.
+fn Budget.excess(self, drafted: Draft, scaled: Scale) -> Int {
+  size = @size_of(drafted, scaled)
+  Int(i128(size - @limit) * drafted.count / size)
+}
+
+// Returns about the scale of the entries from this key up.
+fn Budget.rough_scale(self, key: u16, most: u64) -> Scale {
+  Scale(min(keys.magnitude_at(key), most), most, @precision)
+}
+
+fn density_of(drafted: Draft, scaled: Scale) -> Density {
+  Density { entries: drafted.count, section_bits: drafted.section_bits, width: scaled.width }
 }

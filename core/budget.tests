@@ -1,14 +1,37 @@
 import ./plain
 import ./samples { Shape, first_by_position, ranked, sample_vector }
 import ./wire { MessageId }
+import ./section
+import ./vector { Entry }
 
 fn header_for(values: [Int]) -> Header {
   Header { id: MessageId { sender: 1 << 40, sequence: 0 }, dimension: values.size }
 }
 
+fn choose(
+  values: [Int],
+  header: Header,
+  precision: Precision,
+  limit: Size,
+  likely: Density = density.typical,
+) -> List<Entry> {
+  var guess = likely
+  chosen = Budget { header, precision, limit }.choose(values, edit guess) else return []
+  chosen.positions().map(position => Entry { position, value: values[position] })
+}
+
 // The size of the real message that has the first `count` of the ranked entries.
 fn real_size(values: [Int], order: [Entry], count: Size, precision: Precision) -> Int {
   plain.encode(header_for(values), first_by_position(order, count), precision).size
+}
+
+test "signs don't matter, zeros are left out, and a tie goes to the lower position" {
+  values = [3, 0, -9, -3, 5, 3].map(value => value * 1000)
+  for (count, positions) in [(3, [0, 2, 4].list()), (5, [0, 2, 3, 4, 5].list())] {
+    limit = real_size(values, ranked(values), count, 16)
+    expect choose(values, header_for(values), 16, limit).map(entry => Int(entry.position))
+      == positions
+  }
 }
 
 test "it agrees with trying every count" (values: List<Int>, precision: Precision, limit: u8) {
@@ -42,19 +65,42 @@ test "in a long vector, the largest entries fit, and one more wouldn't" {
 test "the size stays exact, and never grows, as entries are dropped" {
   values = sample_vector(each(Shape.all), 3 * section.full_length, 4)
   order = ranked(values).first_items(100)
-  draft = Draft(first_by_position(order, order.size), header_for(values), 4)
+  var few = List.filled(values.size, 0)
+  for entry in order { few[entry.position] = entry.value }
+  shortlist = select.shortlist(few, floor.lowest)
   sizes = List.filled_by(order.size, i => real_size(values, order, i + 1, 4))
-  expect sizes.is_sorted() and draft.size() == sizes.last()
-  for limit in sizes[0]..draft.size() {
-    expect draft.cut_to(limit).size == sizes.count(size => size <= limit)
+  expect sizes.is_sorted()
+  for limit in sizes[0]..=sizes[sizes.size - 1] {
+    allowed = Budget { header: header_for(values), precision: 4, limit }
+    var drafted = Draft(shortlist, 0, few.size)
+    fitted = allowed.cut(edit drafted, shortlist, few, 0)
+    expect drafted.count == sizes.count(size => size <= limit)
+    expect allowed.size_of(drafted, fitted) == sizes[drafted.count - 1]
   }
 }
 
 test "a wrong idea of the density doesn't change what's chosen" {
   values = sample_vector(each(Shape.all), 6000, 5)
-  likely = each(Density { entries: 1, bytes: 46 }, Density { entries: 4, bytes: 1 })
+  likely = each(
+    Density { entries: 1, section_bits: 368, width: 21 },
+    Density { entries: 600, section_bits: 4200, width: 0 },
+    Density { entries: 4, section_bits: 4, width: 0 },
+  )
   header = header_for(values)
   expect choose(values, header, 4, 900, likely) == choose(values, header, 4, 900)
+}
+
+test "a misleading sample doesn't change the answer" {
+  sampled = each(1_000_000, 0)
+  var values = List.filled_by(10_000, i => i)
+  for row in 0..100 {
+    for k in 0..8 {
+      values[floor.row_start(row, 100) + k] = sampled * (8 * row + k)
+    }
+  }
+
+  header = header_for(values)
+  expect choose(values, header, 4, 400) == plain.choose(values, header, 4, 400)
 }
 
 test "the largest limit takes everything" {

@@ -17,6 +17,8 @@ pub simd fn Share.new(take positions: Positions) -> Share {
   Share { tallies: positions.runs.map(run => Tally.of(positions.offsets_in(run))), positions }
 }
 
+pub fn Choice.positions(self) -> List<Size> { @shares.flat_map(share => share.positions.list()) }
+
 // Subtracts the chosen entries, rounded, from the values, and returns the message that holds them.
 pub fn Choice.move_out(self, edit values: [Int], header: Header) -> List<u8> {
   length = pieces.length_for(values.size)

@@ -10,7 +10,6 @@
 import cursor/low_bits { Reader }
 import ./bits { Writer, max_width }
 import ./frame { Damaged }
-import ./vector { Entry }
 
 // A shorter section would follow clusters more closely, but spend more on headers.
 const length_bits = 14
@@ -38,6 +37,10 @@ pub data Run { start: Size, first: Size, end: Size }
 
 pub inline fn Positions.offsets_in(self, run: Run) -> [u16] { @offsets[run.first..run.end] }
 
+pub fn Positions.list(self) -> List<Size> {
+  @runs.flat_map(run => @offsets_in(run).map(offset => Size(run.start + offset)))
+}
+
 // Whether each run is for a section of a vector this long, and comes after the one before.
 pub fn Positions.are_in_order(self, dimension: Size) -> Bool {
   var previous = -1
@@ -60,18 +63,6 @@ pub inline fn length_from(start: Size, dimension: Size) -> Length {
   require start <= dimension
 
   min(dimension - start, full_length)
-}
-
-// Calls `visit` with the index and the entries of each section that has any.
-pub inline fn each_run(entries: [Entry], visit: fn(Size, [Entry])) {
-  var first = 0
-  while first < entries.size {
-    index = index_of(entries[first].position)
-    var end = first + 1
-    while end < entries.size and index_of(entries[end].position) == index { end += 1 }
-    visit(index, entries[first..end])
-    first = end
-  }
 }
 
 // What a section's size depends on: how many gaps it has, and the sum of gap >> r for each r. The

@@ -1,144 +1,167 @@
-// Finds the largest entries of a vector in linear time, usually in one pass.
-//
-// A sample gives a magnitude that's a little under the one we're looking for, and a vectorized scan
-// gathers what reaches it. The sample only affects the speed, and never the answer.
+// Makes a shortlist of a vector's largest entries, in one vectorized pass on all cores.
 
-import masks
+import parallel
+import ./floor { Floor }
+import ./keys { Bound }
+import ./pieces
 import ./rounding { magnitude }
-import ./vector { Entry }
+import ./section { Positions, Run }
 
-// A prime, so that a vector with a regular layout is unlikely to be in step with the sample.
-const sample_stride = 251
+// How many values are tested at once, which is one for each bit of a mask.
+const block_length = 64
 
-// Gathering allows at least this many extra entries, so that a small count isn't trimmed too often.
-const min_slack = 1024
+// All of a vector's entries that reach a floor, with a Found for each of its pieces.
+pub data Shortlist { floor: Floor, pieces: List<Found> }
 
-const radix_bits = 8
+// Each section has a run, even if it's empty, and each offset has a key.
+pub data Found { positions: Positions = Positions {}, keys: List<u16> = [], most: u64 = 0 }
 
-// Marks off the largest few of a list: all that are over `magnitude`, and the first `ties` that
-// equal it.
-data Cutoff { magnitude: u64, ties: Int }
+// An entry, with its magnitude less 1, which always fits in an Int.
+pub data Candidate { position: Size, order: Int }
 
-// Returns the `count` largest entries by magnitude, in order of position. A tie goes to the lower
-// position. Zeros are left out, so there may be fewer.
-pub fn largest(values: [Int], count: Size) -> List<Entry> {
-  tested claim result.size == min(count, values.count(value => value != 0))
-  tested claim are_largest(result, values)
+pub fn shortlist(values: [Int], cutoff: Floor) -> Shortlist {
+  length = pieces.length_for(values.size)
+  found = parallel.filled_by(pieces.count_for(values.size), k => {
+    scan(values.chunk_up_to(k, length), k * length, cutoff)
+  })
 
-  if count == 0 { return [] }
-  floor = estimated_floor(values, count)
-  found = gather(values, count, floor)
-  if found.size == count or floor == 1 { found } else { gather(values, count, 1) }
+  Shortlist { floor: cutoff, pieces: found }
 }
 
-// Whether the entries are from the vector, in order, and nothing left out is larger than any of
-// them.
-spec fn are_largest(entries: [Entry], values: [Int]) -> Bool {
-  var rest = values
-  for i, entry in entries {
-    if values.get(entry.position) != entry.value { return false }
-    if i > 0 and entries[i - 1].position >= entry.position { return false }
-    rest = rest.with_item_at(entry.position, 0)
-  }
-
-  smallest = entries.map(entry => magnitude(entry.value)).min() else return true
-  every value in rest { magnitude(value) <= smallest }
-}
-
-// Returns a magnitude that at least `count` values very likely reach.
-fn estimated_floor(values: [Int], count: Size) -> u64 {
-  sample = List.filled_by(values.size / sample_stride, i => magnitude(values[i * sample_stride]))
-  expected = count / sample_stride + 1
-  rank = expected + 3 * expected.isqrt() + 2  // This allows for three standard deviations.
-  if rank > sample.size { 1 } else { max(find_cutoff(sample, rank).magnitude, 1) }
-}
-
-// Does what `largest` does, among the values whose magnitudes are at least `first_floor`.
-//
-// Whenever twice as many have been found as are wanted, it drops the smaller half and raises the
-// floor. That bounds the memory, and costs a constant amount for each entry in any order of input.
-simd fn gather(values: [Int], count: Size, first_floor: u64) -> List<Entry> {
-  var found = List<Entry>(), floor = first_floor, start: Size = 0
-  while start + 64 <= values.size {
-    block = values[start..start + 64]
-    var hits = masks.bitmask_x64(k => magnitude(block[k]) >= floor)
-    while hits != 0 {
-      k = masks.first_set_bit(hits)
-      found.push(Entry { position: start + k, value: block[k] })
-      hits = masks.clear_first_set_bit(hits)
+simd fn scan(piece: [Int], piece_start: Size, cutoff: Floor) -> Found {
+  var found = Found {}, offsets = scratch_for(piece.size)
+  for start in 0..piece.size by section.full_length {
+    values = piece[start..].first_items(section.full_length)
+    bound = cutoff.most_left_out(piece_start + start)
+    var count: Size = 0
+    for block in 0..values.size / block_length {
+      hits = hits_in(values.chunk(block, block_length), bound)
+      list_hits(hits, block * block_length, edit offsets, edit count)
     }
 
-    // A later value that only equals the cutoff would lose the tie.
-    if found.size >= 2 * count + min_slack { floor = keep_largest(edit found, count) + 1 }
-    start += 64
+    list_last_hits(values, bound, edit offsets, edit count)
+    found.add_run(piece_start + start, values, offsets[..count])
   }
 
-  for position in start..values.size {
-    value = values[position]
-    if magnitude(value) >= floor { found.push(Entry { position, value }) }
-  }
-
-  if found.size > count { _ = keep_largest(edit found, count) }
   found
 }
 
-// Keeps the largest entries in the order that they're in, and returns the least magnitude it kept.
-fn keep_largest(edit entries: List<Entry>, count: Size) -> u64 {
-  require 1 <= count <= entries.size
-
-  cutoff = find_cutoff(magnitudes(entries), count)
-  var ties = cutoff.ties, kept = 0
-  for i in 0..entries.size {
-    entry = entries[i]
-    size = magnitude(entry.value)
-    wins_tie = (size == cutoff.magnitude) & (ties > 0)
-    ties -= Int(wins_tie)
-    entries[kept] = entry
-    kept += Int((size > cutoff.magnitude) | wins_tie)
-  }
-
-  entries.truncate(kept)
-  cutoff.magnitude
+// Returns room for one section's offsets, and for what `list_hits` writes past them.
+fn scratch_for(piece_length: Size) -> List<u16> {
+  List.filled(min(piece_length, section.full_length) + 16, 0)
 }
 
-// Returns the magnitude that a sort, largest first, would put at this rank. The first rank is 1.
-pub fn magnitude_at_rank(entries: [Entry], rank: Size) -> u64 {
-  find_cutoff(magnitudes(entries), rank).magnitude
+// Returns a bit for each value whose magnitude is over the bound.
+inline fn hits_in(block: [Int], bound: u64) -> u64 {
+  require block.size == block_length
+
+  // Adding the bound moves the values that are left out to the range from 0 to twice the bound.
+  span = bound.saturating_add(bound)
+  var hits = u64(0)
+  for row in 0..8 {
+    var row_hits = u64(0)
+    for k in 0..8 {
+      row_hits |= if u64.wrap(block[8 * row + k]) +% bound > span { u64(1) << k } else { 0 }
+    }
+
+    hits |= row_hits <<% (8 * row)
+  }
+
+  hits
 }
 
-simd fn magnitudes(entries: [Entry]) -> List<u64> { entries.map(entry => magnitude(entry.value)) }
-
-// Finds the cutoff for the `count` largest keys, by radix selection. Each round narrows the range
-// by eight bits, so no input takes more than eight of them.
-simd fn find_cutoff(take keys: List<u64>, count: Size) -> Cutoff {
-  require 1 <= count <= keys.size
-
-  var wanted: Int = count
-  loop {
-    var low = u64.max_value(), high = u64(0)
-    for key in keys {
-      low = min(low, key)
-      high = max(high, key)
-    }
-
-    if low == high { return Cutoff { magnitude: low, ties: wanted } }
-    shift = max((high - low).bit_width() - radix_bits, 0)
-    var counts = [0; 1 << radix_bits]
-    for key in keys { counts[Int((key - low) >> shift)] += 1 }
-
-    var bucket = counts.size - 1
-    while counts[bucket] < wanted {
-      wanted -= counts[bucket]
-      bucket -= 1
-    }
-
-    var kept = 0
-    for i in 0..keys.size {
-      key = keys[i]
-      keys[kept] = key
-      kept += Int((key - low) >> shift == u64(bucket))
-    }
-
-    keys.truncate(kept)
+// Appends the offsets of the bits that are set. Their number can't be predicted, so this writes
+// several at a time, whether or not there are that many.
+inline fn list_hits(hits: u64, start: Size, edit offsets: [u16], edit count: Size) {
+  var rest = hits, at: Int = count
+  count += hits.count_ones()
+  for edit offset in offsets[at..][..4] {
+    offset = u16.wrap(start + rest.trailing_zeros())
+    rest &= rest -% 1
   }
+
+  while rest != 0 {
+    for edit offset in offsets[at + 4..][..12] {
+      offset = u16.wrap(start + rest.trailing_zeros())
+      rest &= rest -% 1
+    }
+
+    at += 12
+  }
+}
+
+// Does the same for the values after the last whole block.
+inline fn list_last_hits(values: [Int], bound: u64, edit offsets: [u16], edit count: Size) {
+  for offset in values.size / block_length * block_length..values.size {
+    offsets[count] = u16(offset)
+    count += Int(magnitude(values[offset]) > bound)
+  }
+}
+
+simd fn Found.add_run(edit self, start: Size, values: [Int], offsets: [u16]) {
+  first = @keys.size
+  @positions.runs.push(Run { start, first, end: first + offsets.size })
+  @positions.offsets.extend(offsets)
+  @keys.grow_by(offsets.size, 0)
+  edit new_keys = @keys[first..][..offsets.size]
+  var most = @most
+  for i, offset in offsets {
+    new_keys[i] = keys.of(values[offset])
+    most = max(most, magnitude(values[offset]))
+  }
+
+  @most = most
+}
+
+// Whether it has every entry that isn't zero.
+pub fn Shortlist.is_complete(self) -> Bool { @floor == floor.lowest }
+
+// Returns the largest magnitude, or 0 if the shortlist is empty.
+pub fn Shortlist.most(self) -> u64 { @pieces.max_by(found => found.most)?.most else 0 }
+
+// Returns how many entries have at least this key.
+pub fn Shortlist.count_from(self, least: Bound) -> Size {
+  @pieces.sum(found => keys.count_from(found.keys, least))
+}
+
+// Returns the positions of the entries that have at least this key.
+pub simd fn Found.positions_from(self, least: u16) -> Positions {
+  var offsets = List.filled(keys.count_from(@keys, least) + 1, u16(0)), runs = copy @positions.runs
+  var kept = 0
+  for edit run in runs {
+    from = @positions.offsets_in(run)
+    run_keys = @keys[run.first..][..from.size]
+    run.first = kept
+    for i, offset in from {
+      offsets[kept] = offset
+      kept += Int(run_keys[i] >= least)
+    }
+
+    run.end = kept
+  }
+
+  offsets.truncate(kept)
+  Positions { runs, offsets }
+}
+
+// Returns the entries with keys from `low` to `high`, smallest first. Of a tie, the last is first.
+pub simd fn Shortlist.smallest_first(self, values: [Int], low: u16, high: u16) -> List<Candidate> {
+  var candidates = List<Candidate>()
+  for found in @pieces {
+    var run = 0
+    keys.each_between(found.keys, low, high, i => {
+      while found.positions.runs[run].end <= i { run += 1 }
+      position = found.positions.runs[run].start + found.positions.offsets[i]
+      values.prefetch(position)
+      candidates.push(Candidate { position, order: 0 })
+    })
+  }
+
+  for edit candidate in candidates {
+    candidate.order = Int(magnitude(values[candidate.position]) - 1)
+  }
+
+  candidates.reverse()
+  candidates.sort_by_int(candidate => candidate.order)  // This is a stable radix sort.
+  candidates
 }

@@ -1,25 +1,41 @@
 import ./samples { Shape, first_by_position, ranked, sample_vector }
 
-test "signs don't matter, zeros are left out, and a tie goes to the lower position" {
-  values = [3, 0, -9, -3, 5, 3]
-  expect largest(values, 3).map(entry => entry.position) == [0, 2, 4]
-  expect largest(values, 9).map(entry => entry.position) == [0, 2, 3, 4, 5]
+fn positions_in(found: Shortlist) -> List<Size> {
+  found.pieces.flat_map(piece => piece.positions.list())
+}
+
+// Returns the shortlist's length.
+fn expect_largest(values: [Int], count: Size) -> Size {
+  found = shortlist(values, floor.estimate(values, count))
+  positions = positions_in(found)
+  order = ranked(values)
+  expect positions == first_by_position(order, positions.size).map(entry => entry.position)
+  expect not found.is_complete() or positions.size == order.size
+  expect found.smallest_first(values, 0, u16.max_value()).reversed().map(entry => entry.position)
+    == order[..positions.size].map(entry => entry.position)
+  positions.size
 }
 
 test "it agrees with a sort on short vectors" (values: List<Int>, count: u8) {
-  expect largest(values, count) == first_by_position(ranked(values), count)
+  _ = expect_largest(values, count)
 }
 
 test "it agrees with a sort on long vectors of every shape" {
   values = sample_vector(each(Shape.all), 10_007, 1)
-  order = ranked(values)
-  for count in [1, 40, 1500, 10_006, 10_008] {
-    expect largest(values, count) == first_by_position(order, count)
-  }
+  for count in [1, 40, 1500, 10_006, 10_008] { _ = expect_largest(values, count) }
 }
 
-test "a misleading sample doesn't change the answer" {
-  sampled = each(1_000_000, 0)
-  values = List.filled_by(10_000, i => if i % sample_stride == 0 { sampled } else { i })
-  expect largest(values, 300) == first_by_position(ranked(values), 300)
+test "it finds exactly what reaches a floor, up to the ends of an Int's range" {
+  least = each(u64(1), 2, 1 << 62, (1 << 63) - 1, 1 << 63)
+  edges = [0, 1, -1, 2, -2, 1 << 62, -(1 << 62), Int.max_value(), -Int.max_value(), Int.min_value()]
+  values = edges.repeat(1650)
+  expected = List<Size>.filled_by(values.size, i => i).filter(i => {
+    magnitude(values[i]) > least or (magnitude(values[i]) == least and i < section.full_length)
+  })
+
+  expect positions_in(shortlist(values, Floor { least, last_tie: 5 })) == expected
+}
+
+test "a vector of ties isn't all shortlisted" {
+  expect expect_largest(List.filled(100_000, -7), 1000) == section.full_length
 }

@@ -17,7 +17,7 @@ import ./bits { Writer }
 import ./contents { Contents }
 import ./frame { Damaged }
 import ./rounding { max_level_width }
-import ./scale { Scale }
+import ./scale { Scale, Width }
 import ./section { Positions, Tally }
 import ./vector { Entry, are_below }
 
@@ -61,13 +61,13 @@ pub fn encode(header: Header, scale: Scale, parts: [Part]) -> List<u8> {
 }
 
 // How many bytes `encode` returns for `count` entries, given the bits that their sections take, and
-// their highest level less their lowest.
-pub fn encoded_size(header: Header, count: Size, section_bits: Int, level_range: Size) -> Int {
+// their scale's width.
+pub fn encoded_size(header: Header, count: Size, section_bits: Int, width: Width) -> Int {
   numbers = number_size(header.id.sender)
     + number_size(u64(header.id.sequence))
     + number_size(u64(header.dimension))
     + number_size(u64(count))
-  value_bits = count * (level_range.bit_width() + 1)
+  value_bits = count * (width + 1)
   frame.overhead + numbers + (scale_width + section_bits + value_bits).ceil_div(8)
 }
 

@@ -1,0 +1,56 @@
+// Guesses from a sample how large an entry has to be to make a shortlist. The guess only affects
+// the speed, and never what's sent.
+
+import ./keys
+import ./rounding { magnitude }
+
+// Marks off a vector's largest entries: all that are over `least`, and those that equal it up to
+// the end of the section that has the position `last_tie`.
+pub data Floor { least: u64, last_tie: Size } where 1 <= least <= 1 << 63
+
+// Every entry but the zeros reaches this.
+pub const lowest = Floor { least: 1, last_tie: 1 << 56 }
+
+// The sample is taken in rows, since a row costs one cache miss, as a single value would.
+const row_length = 8
+
+// Returns the largest magnitude that's left out in the section that begins at `start`.
+pub fn Floor.most_left_out(self, start: Size) -> u64 {
+  if start <= @last_tie { @least - 1 } else { @least }
+}
+
+// Returns a floor that `count` of the values very likely reach.
+pub simd fn estimate(values: [Int], count: Size) -> Floor {
+  rows = min(values.size.isqrt(), values.size / (8 * row_length))
+  if rows == 0 { return lowest }
+  stride = values.size / rows
+  expected = count * row_length / stride + 1
+  rank = expected + 3 * expected.isqrt() + 2  // This allows for three standard deviations.
+  if rank > rows * row_length { return lowest }
+
+  var sample = List.filled(rows * row_length, u16(0))
+  for row in 0..rows {
+    values.prefetch(row_start(row + 32, stride))
+    from = values[row_start(row, stride)..][..row_length]
+    edit to = sample.chunk(row, row_length)
+    for k in 0..row_length { to[k] = keys.of(from[k]) }
+  }
+
+  // The keys nearly settle which value has that rank, and exact magnitudes do the rest.
+  key = keys.last_where(0, u16.max_value(), least => keys.count_from(sample, least) >= rank)
+  var close = List<Floor>()
+  keys.each_between(sample, key, key, i => {
+    position = row_start(i / row_length, stride) + i % row_length
+    size = magnitude(values[position])
+    if size > 0 { close.push(Floor { least: size, last_tie: position }) }
+  })
+
+  close.sort_by_int(floor => -Int(floor.least - 1))
+  close.get(rank - keys.count_from(sample, Int(key) + 1) - 1) else lowest
+}
+
+// Each row is at a scattered place in its stride, so that no regular layout is in step with them.
+pub inline fn row_start(row: Size, stride: Size) -> Int {
+  scatter = (u64(row) *% 0x9e37_79b9_7f4a_7c15).mul_high(u64(stride - row_length))
+  row * stride + Int(scatter)
+}
