@@ -9,10 +9,12 @@ pub module
 import ./core/budget { Budget }
 import ./core/contents { Contents }
 import ./core/density { Density }
+import ./core/floor
 import ./core/frame
 import ./core/history { History }
 import ./core/receipt
 import ./core/rounding
+import ./core/select { Shortlist }
 import ./core/vector { amount_at }
 import ./core/wire { Header }
 
@@ -59,10 +61,18 @@ pub unique type Sender {
   pub readonly remainder: List<Int>,  // What has been submitted and is still held.
   next_sequence: Size,
   in_flight: Map<Size, List<u8>>,  // The bytes of each message, by its sequence.
+  // The rest only affect the speed.
   last_density: Density = density.typical,
+  forecast: Forecast? = none,
+  adds_since_send: Size = 0,
+  shortlist: Shortlist? = none,  // Anything that changes the remainder has to replace this.
 }
   claim every sequence, _ in @in_flight { sequence < @next_sequence }
   claim every pub method { @remainder.size == old @remainder.size }
+  tested claim select.is_current(@shortlist, @remainder)
+
+// The next send will probably come after as many adds as the last did, and have the same limit.
+data Forecast { adds: Size, byte_limit: Size }
 
 // No other Sender may ever use this id with the same Receiver, even after a restart. Its messages
 // would be taken for copies of this one's.
@@ -91,7 +101,17 @@ pub fn Sender.add(edit self, update: [Int]) fails WrongDimension | Overflow {
     fail WrongDimension { expected: @remainder.size, found: update.size }
   }
 
-  vector.add_dense(edit @remainder, update)
+  // If a send is likely to come next, this pass over the remainder saves it from making one.
+  if @forecast is some(next) and next.adds == @adds_since_send + 1 {
+    wanted = @last_density.count_for(next.byte_limit, update.size)
+    cutoff = floor.estimate(@remainder, wanted, update)
+    @shortlist = select.add_and_shortlist(edit @remainder, update, cutoff)
+  } else {
+    vector.add_dense(edit @remainder, update)
+    @shortlist = none
+  }
+
+  @adds_since_send += 1
 }
 
 // Moves as many of the largest entries as fit into a message, which is in flight until it's
@@ -107,10 +127,13 @@ pub fn Sender.send(edit self, byte_limit: Size) -> Message? fails LimitTooSmall 
     @remainder == old @remainder and identical(@in_flight, old @in_flight)
   }
 
+  if @adds_since_send > 0 { @forecast = Forecast { adds: @adds_since_send, byte_limit } }
+  @adds_since_send = 0
+
   sequence = @next_sequence
   header = Header { id: MessageId { sender: @id, sequence }, dimension: @remainder.size }
   allowed = Budget { header, precision: @precision, limit: byte_limit }
-  choice = try allowed.choose(@remainder, edit @last_density)
+  choice = try allowed.choose(@remainder, edit @last_density, @shortlist.take())
   message = Message { id: header.id, bytes: choice.move_out(edit @remainder, header) }
   if message.bytes.size > byte_limit { panic("a message is longer than it was planned to be") }
 
@@ -156,7 +179,11 @@ pub fn Sender.settle(edit self, answer: Receipt) fails NeverSent | Overflow {
   sequence = answer.id.sequence
   if answer.id.sender != @id or sequence >= @next_sequence { fail NeverSent { id: answer.id } }
   sent = @in_flight.get(sequence) else return
-  if answer.verdict is :rejected { own_contents(sent).add_to(edit @remainder) }
+  if answer.verdict is :rejected {
+    own_contents(sent).add_to(edit @remainder)
+    @shortlist = none
+  }
+
   _ = @in_flight.swap_remove(sequence)
 }
 

@@ -25,18 +25,25 @@ LimitTooSmall is Shown {
 
 pub data Budget { header: Header, precision: Precision, limit: Size }
 
-// Returns none if every value is zero. It updates `likely`, which only affects the speed.
-pub fn Budget.choose(self, values: [Int], edit likely: Density) -> Choice? fails LimitTooSmall {
+// Returns none if every value is zero. It updates `likely`, and starts from a shortlist of these
+// values if one is ready. Those only affect the speed.
+pub fn Budget.choose(
+  self,
+  values: [Int],
+  edit likely: Density,
+  take ready: Shortlist? = none,
+) -> Choice? fails LimitTooSmall {
   require @header.dimension == values.size
 
-  tested claim if succeeds {
-    (result is none) == every value in values { value == 0 }
+  tested claim if succeeds and select.is_current(old ready, values) {
+    match result {
+      some(chosen) => are_largest(chosen.positions(), values)
+      none => values.all(value => value == 0)
+    }
   }
 
-  tested claim if succeeds and result is some(chosen) { are_largest(chosen.positions(), values) }
-
   var wanted = likely.count_for(@limit, values.size)
-  var shortlist = select.shortlist(values, floor.estimate(values, wanted))
+  var shortlist = ready else select.shortlist(values, floor.estimate(values, wanted))
 
   // The growth is squared each time, so no input takes more than eight scans.
   var growth = 2

@@ -19,8 +19,8 @@ pub fn Floor.most_left_out(self, start: Size) -> u64 {
   if start <= @last_tie { @least - 1 } else { @least }
 }
 
-// Returns a floor that `count` of the values very likely reach.
-pub simd fn estimate(values: [Int], count: Size) -> Floor {
+// Returns a floor that `count` of the values very likely reach, once any update has been added.
+pub simd fn estimate(values: [Int], count: Size, update: [Int]? = none) -> Floor {
   rows = min(values.size.isqrt(), values.size / (8 * row_length))
   if rows == 0 { return lowest }
   stride = values.size / rows
@@ -30,10 +30,19 @@ pub simd fn estimate(values: [Int], count: Size) -> Floor {
 
   var sample = List.filled(rows * row_length, u16(0))
   for row in 0..rows {
-    values.prefetch(row_start(row + 32, stride))
-    from = values[row_start(row, stride)..][..row_length]
+    ahead = row_start(row + 32, stride)
+    values.prefetch(ahead)
+    start = row_start(row, stride)
+    var sums = [0; row_length]
+    sums.copy_from(values[start..][..row_length])
+    if update is some(changes) {
+      changes.prefetch(ahead)
+      more = changes[start..][..row_length]
+      for k in 0..row_length { sums[k] = sums[k] +% more[k] }
+    }
+
     edit to = sample.chunk(row, row_length)
-    for k in 0..row_length { to[k] = keys.of(from[k]) }
+    for k in 0..row_length { to[k] = keys.of(sums[k]) }
   }
 
   // The keys nearly settle which value has that rank, and exact magnitudes do the rest.
@@ -41,7 +50,8 @@ pub simd fn estimate(values: [Int], count: Size) -> Floor {
   var close = List<Floor>()
   keys.each_between(sample, key, key, i => {
     position = row_start(i / row_length, stride) + i % row_length
-    size = magnitude(values[position])
+    size =
+      magnitude(values[position] +% if update is some(changes) { changes[position] } else { 0 })
     if size > 0 { close.push(Floor { least: size, last_tie: position }) }
   })
 
@@ -52,5 +62,5 @@ pub simd fn estimate(values: [Int], count: Size) -> Floor {
 // Each row is at a scattered place in its stride, so that no regular layout is in step with them.
 pub inline fn row_start(row: Size, stride: Size) -> Int {
   scatter = (u64(row) *% 0x9e37_79b9_7f4a_7c15).mul_high(u64(stride - row_length))
-  row * stride + Int(scatter)
+  (row * stride + Int(scatter)) / row_length * row_length
 }

@@ -1,4 +1,6 @@
 // Makes a shortlist of a vector's largest entries, in one vectorized pass on all cores.
+//
+// Reading a long vector takes far longer than testing it, so the pass can add an update as it goes.
 
 import parallel
 import ./floor { Floor }
@@ -6,9 +8,7 @@ import ./keys { Bound }
 import ./pieces
 import ./rounding { magnitude }
 import ./section { Positions, Run }
-
-// How many values are tested at once, which is one for each bit of a mask.
-const block_length = 64
+import ./vector { Overflow, block_length }
 
 // All of a vector's entries that reach a floor, with a Found for each of its pieces.
 pub data Shortlist { floor: Floor, pieces: List<Found> }
@@ -28,6 +28,30 @@ pub fn shortlist(values: [Int], cutoff: Floor) -> Shortlist {
   Shortlist { floor: cutoff, pieces: found }
 }
 
+pub spec fn is_current(ready: Shortlist?, values: [Int]) -> Bool {
+  if ready is some(made) { made == shortlist(values, made.floor) } else { true }
+}
+
+// Adds an update as `vector.add_dense` does, and returns the shortlist of the sums.
+pub fn add_and_shortlist(edit values: [Int], update: [Int], cutoff: Floor) -> Shortlist
+    fails Overflow {
+  require update.size == values.size
+
+  tested claim if succeeds { result == shortlist(values, cutoff) }
+
+  length = pieces.length_for(values.size)
+  var found = List.filled(pieces.count_for(values.size), Found {})
+  var fitted = List.filled(found.size, true)
+  parallel.each_index(found.size, k => {
+    changes = update.chunk_up_to(k, length)
+    (found[k], fitted[k]) =
+      add_and_scan(edit values.chunk_up_to(k, length), changes, k * length, cutoff)
+  })
+
+  if fitted.has(false) { fail vector.undo(edit values, update) }
+  Shortlist { floor: cutoff, pieces: found }
+}
+
 simd fn scan(piece: [Int], piece_start: Size, cutoff: Floor) -> Found {
   var found = Found {}, offsets = scratch_for(piece.size)
   for start in 0..piece.size by section.full_length {
@@ -44,6 +68,37 @@ simd fn scan(piece: [Int], piece_start: Size, cutoff: Floor) -> Found {
   }
 
   found
+}
+
+// Also returns whether every sum fitted.
+simd fn add_and_scan(
+  edit piece: [Int],
+  update: [Int],
+  piece_start: Size,
+  cutoff: Floor,
+) -> (Found, Bool) {
+  require update.size == piece.size
+
+  var found = Found {}, offsets = scratch_for(piece.size), flags = [0; 8]
+  blocks_end = piece.size / block_length * block_length
+  rest_fitted = vector.add_wrapping(edit piece[blocks_end..], update[blocks_end..])
+  for start in 0..piece.size by section.full_length {
+    length = section.length_from(start, piece.size)
+    bound = cutoff.most_left_out(piece_start + start)
+    var count: Size = 0
+    for block in 0..length / block_length {
+      offset = block * block_length
+      vector.add_block(edit piece, update, start + offset, edit flags)
+      hits = hits_in(piece[start + offset..][..block_length], bound)
+      list_hits(hits, offset, edit offsets, edit count)
+    }
+
+    values = piece[start..][..length]
+    list_last_hits(values, bound, edit offsets, edit count)
+    found.add_run(piece_start + start, values, offsets[..count])
+  }
+
+  (found, rest_fitted and flags.all(flag => flag >= 0))
 }
 
 // Returns room for one section's offsets, and for what `list_hits` writes past them.

@@ -1,5 +1,14 @@
 // Exact sums on a long vector. Each is done in full, or fails and leaves the vector as it was.
 
+import parallel
+import ./pieces
+
+// How many values are added at once.
+pub const block_length = 64
+
+// How many values ahead of a sum to ask for memory. The processor doesn't look past a page itself.
+const lookahead = 512
+
 // One coordinate of a sparse vector.
 pub data Entry { position: Size, value: Int }
 
@@ -22,25 +31,57 @@ pub spec fn are_below(entries: [Entry], end: Int) -> Bool {
 spec fn fits_in_int(n: Int) -> Bool { Int.min_value() <= n <= Int.max_value() }
 
 // Adds a dense update. Overflow is rare, so this makes one pass, and undoes it if it has to.
-pub simd fn add_dense(edit values: [Int], update: [Int]) fails Overflow {
+pub fn add_dense(edit values: [Int], update: [Int]) fails Overflow {
   require update.size == values.size
 
-  claim succeeds == every i in 0..values.size { fits_in_int((old values)[i] + update[i]) }
-  claim if succeeds {
+  tested claim succeeds == every i in 0..values.size { fits_in_int((old values)[i] + update[i]) }
+  tested claim if succeeds {
     every i in 0..values.size { values[i] == (old values)[i] + update[i] }
   }
 
-  claim if fails { values == old values }
+  tested claim if fails { values == old values }
+
+  length = pieces.length_for(values.size)
+  var fitted = List.filled(pieces.count_for(values.size), true)
+  parallel.each_index(fitted.size, k => {
+    fitted[k] = add_wrapping(edit values.chunk_up_to(k, length), update.chunk_up_to(k, length))
+  })
+
+  if fitted.has(false) { fail undo(edit values, update) }
+}
+
+// Returns whether every sum fitted.
+pub simd fn add_wrapping(edit values: [Int], update: [Int]) -> Bool {
+  require update.size == values.size
 
   var flags = 0
   for i in 0..values.size {
-    invariant (flags >= 0) == every j in 0..i { fits_in_int((old values)[j] + update[j]) }
-
     flags |= overflow_flag(values[i], update[i])
     values[i] = values[i] +% update[i]
   }
 
-  if flags >= 0 { return }
+  flags >= 0
+}
+
+// Adds the block that begins at `start`. If a sum wraps, one of the flags becomes negative.
+pub inline fn add_block(edit values: [Int], update: [Int], start: Size, edit flags: [Int; 8]) {
+  for row in 0..block_length by 8 { values.prefetch(start + row + lookahead) }
+  edit block = values[start..][..block_length]
+  changes = update[start..][..block_length]
+  for row in 0..8 {
+    var sums = [0; 8]
+    for k in 0..8 { sums[k] = block[8 * row + k] +% changes[8 * row + k] }
+    for k in 0..8 {
+      flags[k] |= overflow_flag(block[8 * row + k], changes[8 * row + k])
+    }
+
+    for k in 0..8 { block[8 * row + k] = sums[k] }
+  }
+}
+
+// Takes back an update whose sums wrapped, and returns the first place where one did.
+pub fn undo(edit values: [Int], update: [Int]) -> Overflow {
+  require update.size == values.size
 
   var position: Size = 0
   for i in reverse 0..values.size {
@@ -48,7 +89,7 @@ pub simd fn add_dense(edit values: [Int], update: [Int]) fails Overflow {
     if overflow_flag(values[i], update[i]) < 0 { position = i }
   }
 
-  fail Overflow { position }
+  Overflow { position }
 }
 
 // Returns a number that's negative if a + b overflows. Unlike checked_add, it can be vectorized.

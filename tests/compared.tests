@@ -84,6 +84,14 @@ test "calls in any order" (dimension: Dimension, precision: Precision, steps: Li
   for step in steps { pair.run(step) }
 }
 
+test "whatever comes between an add and a send is seen by the send" {
+  between: Step = each(:reject, :merge, :add(:heavy_tails, 3), :add_too_much, :send(46))
+  var pair = Pair(2000, 4)
+  for step in [Step.add(:noise, 1), :send(100), :add(:sparse, 2), between, :send(100)] {
+    pair.run(step)
+  }
+}
+
 test "a few rounds on a vector that's long enough to be split among threads" {
   set_time_limit(120s)
   shape = each(Shape.all)
