@@ -2,6 +2,8 @@
 // many fields at once, and can append another writer's bits, so that threads can write side by
 // side.
 
+import cursor/low_bits
+
 // The most bits that one store can add, since up to 7 of its 64 may be in use already.
 pub const max_width = 56
 
@@ -48,23 +50,31 @@ pub inline fn Writer.put_bitmap(edit self, offsets: [u16], count: Size) {
   }
 }
 
-// Writes `count` fields of one width, several to a store. Each has to fit in that width.
-pub inline fn Writer.put_each(edit self, count: Size, width: Width, field_at: fn(Size) -> u32) {
-  require width > 0
+// Writes `count` fields into room that has been reserved, with `group` of them to a store. `pack`
+// joins a range of the fields, and returns their bits and how many there are. If that's more than
+// `max_width`, this stops before them. It returns how many fields it wrote.
+pub inline fn Writer.put_groups(
+  edit self,
+  count: Size,
+  group: Size,
+  pack: fn(Size, Size) -> (u64, Int),
+) -> Size {
+  require group > 0
 
-  group = max_width / width
-  var done: Size = 0
+  edit out = @bytes[..]
+  var done: Size = 0, at: Int = @size / 8, waiting: Int = @size % 8, word = u64(out[at])
   while done < count {
     end = min(done + group, count)
-    var word = u64(0), used = 0
-    for i in done..end {
-      word |= u64(field_at(i)) <<% (used & 63)
-      used = used +% width
-    }
-
-    @put(Int.wrap(word), used)
+    (fields, width) = pack(done, end)
+    if not 0 <= width <= max_width { break }
+    word |= fields <<% waiting
+    waiting += width
+    low_bits.flush_bytes(edit out, edit at, edit word, edit waiting)
     done = end
   }
+
+  @size = 8 * at + waiting
+  done
 }
 
 pub simd fn Writer.append(edit self, other: Writer) {

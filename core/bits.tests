@@ -21,7 +21,8 @@ test "fields of one width match a plain writer" (lead: Narrow, numbers: List<u32
   fields = numbers.map(number => number >> (32 - width))
   var writer = Writer(), model = low_bits.Writer.new()
   writer.put(-1, lead)
-  writer.put_each(fields.size, width, i => fields[i])
+  writer.reserve(fields.size * width)
+  expect writer.put_groups(fields.size, 1, (i, _) => (u64(fields[i]), Int(width))) == fields.size
   model.put(-1, lead)
   for field in fields { model.put(field, width) }
   expect writer.finish() == model.finish()

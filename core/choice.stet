@@ -1,9 +1,11 @@
 // The entries that have been chosen for a message, and how they're moved out of the vector into it.
 
+import hint
 import parallel
+import ./bits { Writer }
 import ./pieces
 import ./rounding { rounded }
-import ./scale { Scale }
+import ./scale { Scale, lanes }
 import ./section { Positions, Tally }
 import ./wire { Header, Part }
 
@@ -31,10 +33,11 @@ pub fn Choice.move_out(self, edit values: [Int], header: Header) -> List<u8> {
   wire.encode(header, @scale, parts)
 }
 
-simd fn Share.move_out(self, edit piece: [Int], start: Size, header: Header, scale: Scale) -> Part {
+fn Share.move_out(self, edit piece: [Int], start: Size, header: Header, scale: Scale) -> Part {
   var part = Part {}
   part.codes.reserve(@positions.offsets.size * (scale.width + 1))
   runs = @positions.runs
+  var held = List.filled(section.longest(runs) + lanes, 0), left = copy held
   for r, run in runs {
     offsets = @positions.offsets_in(run)
     if offsets.is_empty() { continue }
@@ -42,15 +45,49 @@ simd fn Share.move_out(self, edit piece: [Int], start: Size, header: Header, sca
 
     edit values = piece[run.start - start..]
     next = runs[min(r + 1, runs.size - 1)]
-    coming = @positions.offsets_in(next)
-    distance = next.start - run.start
-    part.codes.put_each(offsets.size, scale.width + 1, i => {
-      if i < coming.size { values.prefetch(distance + coming[i]) }
-      value = values[offsets[i]]
-      values[offsets[i]] = value -% rounded(value, scale.precision)
-      scale.code_of(value)
-    })
+    gather(values, offsets, edit held, next.start - run.start, @positions.offsets_in(next))
+    write_codes(edit part.codes, held[..offsets.size + lanes], edit left, scale)
+    scatter(edit values, offsets, left)
   }
 
   part
+}
+
+// Copies the values at the offsets, and prefetches those of the run that's `distance` further on.
+fn gather(values: [Int], offsets: [u16], edit held: [Int], distance: Int, coming: [u16]) {
+  require offsets.size <= held.size
+
+  hint.no_inline()
+  for i, offset in offsets {
+    if i < coming.size { values.prefetch(distance +% coming[i]) }
+    held[i] = values[offset]
+  }
+}
+
+fn scatter(edit values: [Int], offsets: [u16], left: [Int]) {
+  require offsets.size <= left.size
+
+  hint.no_inline()
+  for i, offset in offsets { values[offset] = left[i] }
+}
+
+// Writes the code of each held value, and stores what its rounding leaves. The last `lanes` of them
+// are only padding.
+simd fn write_codes(edit writer: Writer, held: [Int], edit left: [Int], scale: Scale) {
+  require lanes <= held.size <= left.size
+
+  width = scale.width + 1
+  _ = writer.put_groups(held.size - lanes, min(bits.max_width / width, lanes), (first, end) => {
+    var row = [0; lanes], codes = [u64(0); lanes], word = u64(0)
+    row.copy_from(held[first..first + lanes])
+    for k in 0..lanes {
+      codes[k] = scale.code_of(row[k]) <<% min(k * width, 63)
+      row[k] = row[k] -% rounded(row[k], scale.precision)
+    }
+
+    left[first..first + lanes].copy_from(row)
+    for k in 0..lanes { word |= codes[k] }
+    used = (end - first) * width
+    (word & ((u64(1) << used) - 1), used)
+  })
 }

@@ -1,11 +1,12 @@
 // The entries of a message that has been read and checked, and how they're added to a vector. The
 // values stay in the message's own bytes until they're added.
 
+import hint
 import parallel
 import cursor/low_bits
 import ./pieces
-import ./scale { Scale }
-import ./section { Positions }
+import ./scale { Scale, lanes }
+import ./section { Positions, Run }
 import ./vector { Entry, Overflow, amount_at, overflow_flag }
 
 // Fewer entries than this are added before another thread could wake up.
@@ -14,9 +15,9 @@ const min_shared_count = 8192
 // The first value's code is at the bit `codes_at` of `bytes`.
 pub data Contents { positions: Positions, scale: Scale, bytes: [u8], codes_at: Size }
 
-pub inline fn Contents.code(self, index: Size) -> u32 {
+pub inline fn Contents.code(self, index: Size) -> u64 {
   width = @scale.width + 1
-  u32.wrap(low_bits.peek_at(@bytes, @codes_at + index * width) & ((u64(1) << width) - 1))
+  low_bits.peek_at(@bytes, @codes_at + index * width) & ((u64(1) << width) - 1)
 }
 
 // Returns the entries, in order of position.
@@ -64,21 +65,49 @@ fn Contents.add_wrapping(self, edit values: [Int]) -> Bool {
   not fitted.has(false)
 }
 
-simd fn Contents.add_to_piece(self, edit piece: [Int], start: Size) -> Bool {
+fn Contents.add_to_piece(self, edit piece: [Int], start: Size) -> Bool {
   runs = @positions.runs_between(start, start + piece.size)
-  var flags = 0
+  var changes = List.filled(section.longest(runs) + lanes, 0), fitted = true
   for r, run in runs {
-    edit values = piece[run.start - start..]
+    @unpack(run, edit changes)
     next = runs[min(r + 1, runs.size - 1)]
-    coming = @positions.offsets_in(next)
-    distance = next.start - run.start
-    for i, offset in @positions.offsets_in(run) {
-      if i < coming.size { values.prefetch(distance + coming[i]) }
-      value = @scale.value_of(@code(run.first + i))
-      flags |= overflow_flag(values[offset], value)
-      values[offset] = values[offset] +% value
+    fitted &= add_run(edit piece[run.start - start..], @positions, run, next, changes)
+  }
+
+  fitted
+}
+
+// Writes the values of a run's entries, and up to `lanes` more that mean nothing.
+simd fn Contents.unpack(self, run: Run, edit values: [Int]) {
+  width = @scale.width + 1
+  group = min(57 / width, lanes)
+  mask = (u64(1) << width) - 1
+  for i in run.first..run.end by group {
+    word = low_bits.peek_at(@bytes, @codes_at + i * width)
+    var row = [0; lanes]
+    for k in 0..lanes {
+      row[k] = @scale.value_of((word >> ((k * width) & 63)) & mask)
+    }
+
+    values[i - run.first..][..lanes].copy_from(row)
+  }
+}
+
+// Returns whether every sum fitted.
+fn add_run(edit values: [Int], positions: Positions, run: Run, next: Run, changes: [Int]) -> Bool {
+  hint.no_inline()
+  offsets = positions.offsets_in(run)
+  coming = positions.offsets_in(next)
+  distance = next.start - run.start
+  var fitted = true
+  for i, change in changes[..offsets.size] {
+    if i < coming.size { values.prefetch(distance + coming[i]) }
+    edit value = values[offsets[i]]
+    value = value.checked_add(change) else {
+      fitted = false
+      value +% change
     }
   }
 
-  flags >= 0
+  fitted
 }

@@ -25,23 +25,15 @@ pub simd fn count_from(keys: [u16], least: Bound) -> Int {
   tested claim result == keys.count(key => key >= least)
 
   floor = u16.of(least) else return 0
+  if keys.size < 64 { return keys.count(key => key >= floor) }
   var count = 0
-
-  // A chunk is short enough for its count to fit in 16 bits.
-  for chunk in keys.chunks(1 << 15) {
-    var counts = [u16(0); 32], sum = u16(0)
-    for row in 0..chunk.size / 32 {
-      for k in 0..32 {
-        counts[k] = counts[k] +% u16(Int(chunk[32 * row + k] >= floor))
-      }
-    }
-
-    for k in 0..32 { sum = sum +% counts[k] }
-    for key in chunk[chunk.size / 32 * 32..] { sum = sum +% u16(Int(key >= floor)) }
-    count += sum
+  for row in 0..(keys.size - 1) / 64 {
+    count += masks.bitmask_x64(k => keys[64 * row + k] >= floor).count_ones()
   }
 
-  count
+  // The last row overlaps the one before.
+  last = masks.bitmask_x64(k => keys[keys.size - 64 + k] >= floor)
+  count + (last >> (-keys.size & 63)).count_ones()
 }
 
 // Calls `visit` with the index of each key from `low` to `high`, in order.

@@ -6,6 +6,11 @@ import ./rounding { Level, Precision, level_of }
 // How many bits a code has, apart from its sign.
 pub type Width = Int where 0 <= it < 32
 
+type Code = u64 where it < 1 << 32
+
+// How many values are converted side by side.
+pub const lanes = 8
+
 pub data Scale { precision: Precision, base: Level, width: Width }
 
 // Returns the scale for values with magnitudes from `least` to `most`.
@@ -17,8 +22,8 @@ pub inline fn Scale.new(least: u64, most: u64, precision: Precision) -> Scale {
 }
 
 // The value has to be in the range that the scale was made for.
-pub inline fn Scale.code_of(self, value: Int) -> u32 {
-  u32.wrap(2 * (level_of(value, @precision) - @base) + Int(value < 0))
+pub inline fn Scale.code_of(self, value: Int) -> u64 {
+  u64.wrap(2 * (level_of(value, @precision) - @base) + Int(value < 0))
 }
 
 // Whether every code of this width stands for a value, so that none needs to be checked.
@@ -26,11 +31,11 @@ pub fn Scale.is_complete(self) -> Bool {
   @base > 0 and @base + (1 << @width) <= level_of(Int.min_value(), @precision)
 }
 
-pub fn Scale.has_value(self, code: u32) -> Bool {
-  rounding.value_at(@base + code / 2, code % 2 == 1, @precision) is not none
+pub fn Scale.has_value(self, code: Code) -> Bool {
+  rounding.value_at(@base + Int(code >> 1), code & 1 == 1, @precision) is not none
 }
 
 // The answer only means something if the code has a value.
-pub inline fn Scale.value_of(self, code: u32) -> Int {
-  rounding.with_sign(rounding.magnitude_at(@base + code / 2, @precision), code % 2 == 1)
+pub inline fn Scale.value_of(self, code: Code) -> Int {
+  rounding.with_sign(rounding.magnitude_at(@base + Int(code >> 1), @precision), code & 1 == 1)
 }

@@ -7,6 +7,7 @@
 //
 // A gap is the number of coordinates that are skipped before an entry.
 
+import hint
 import cursor/low_bits { Reader }
 import ./bits { Writer, max_width }
 import ./frame { Damaged }
@@ -55,6 +56,13 @@ pub fn Positions.are_in_order(self, dimension: Size) -> Bool {
 pub fn Positions.runs_between(self, start: Size, end: Int) -> [Run] {
   later = @runs[@runs.partition_point(run => run.start < start)..]
   later[..later.partition_point(run => run.start < end)]
+}
+
+// Returns the most offsets that any of the runs has.
+pub fn longest(runs: [Run]) -> Size {
+  var most: Size = 0
+  for run in runs { most = max(most, run.end - run.first) }
+  most
 }
 
 pub inline fn index_of(position: Size) -> Size { position / full_length }
@@ -157,38 +165,33 @@ pub simd fn write(edit writer: Writer, offsets: [u16], tally: Tally, length: Len
   }
 }
 
-inline fn write_gaps(edit writer: Writer, offsets: [u16], r: Coding) {
-  mask = (u64(2) << r) - 1
-  var done: Size = 0, previous = -1
+fn write_gaps(edit writer: Writer, offsets: [u16], r: Coding) {
+  var done: Size = 0
   while done < offsets.size {
-    group = offsets[done..min(done + group_sizes[r], offsets.size)]
-    var word = u64(0), used = 0, last = previous
-    for offset in group {
-      marked = u64.wrap(2 *% (Int(offset) -% last) -% 1)  // The gap, above a one.
+    gap = if done == 0 { Int(offsets[0]) } else { Int(offsets[done]) - offsets[done - 1] - 1 }
+    writer.put_zeros(gap >> r)
+    writer.put(2 * gap + 1, r + 1)
+    done += 1 + write_groups(edit writer, offsets[done], offsets[done + 1..], r)
+  }
+}
+
+// Writes several codes at a time, until a group is too long for that. Returns how many it wrote.
+simd fn write_groups(edit writer: Writer, previous: u16, offsets: [u16], r: Coding) -> Size {
+  hint.no_inline()
+  mask = (u64(2) << r) - 1
+  var last = previous
+  writer.put_groups(offsets.size, group_sizes[r], (first, end) => {
+    var word = u64(0), used = 0
+    for offset in offsets[first..end] {
+      marked = u64.wrap(2 * (Int(offset) - last) - 1)  // The gap, above a one.
       used = used +% Int(marked >> (r + 1))
       word |= (marked & mask) <<% (used & 63)
       used = used +% (r + 1)
       last = offset
     }
 
-    if used <= max_width {
-      writer.put(Int.wrap(word), used)
-    } else {
-      write_long_gaps(edit writer, group, previous, r)
-    }
-
-    (done, previous) = (done + group.size, last)
-  }
-}
-
-fn write_long_gaps(edit writer: Writer, offsets: [u16], previous: Int, r: Coding) {
-  var next = previous + 1
-  for offset in offsets {
-    gap = offset - next
-    writer.put_zeros(gap >> r)
-    writer.put(2 * gap + 1, r + 1)
-    next = offset + 1
-  }
+    (word, used)
+  })
 }
 
 // Reads what `write` wrote, and appends it to the positions. `body` is what the reader is reading.
@@ -230,19 +233,19 @@ simd fn read_bitmap(edit reader: Reader, edit offsets: [u16], length: Length) {
 }
 
 simd fn read_gaps(edit reader: Reader, body: [u8], edit offsets: [u16], length: Length, r: Coding) {
-  var done: Size = 0, next: Length = 0
+  var done: Size = 0
   while done < offsets.size {
-    (count, used) = read_groups(body, reader.position, edit offsets[done..], edit next, length, r)
-    reader.skip(used)
-    done += count
-    if done == offsets.size { break }
-
     zeros = reader.unary()
     if zeros >= length { fail Damaged {} }
+    next = if done == 0 { 0 } else { Int(offsets[done - 1]) + 1 }
     offset = next + (zeros << r) + reader.unsigned(r)
     if offset >= length { fail Damaged {} }
     offsets[done] = u16(offset)
-    (done, next) = (done + 1, offset + 1)
+
+    (count, used) =
+      read_groups(body, reader.position, u16(offset), edit offsets[done + 1..], length, r)
+    reader.skip(used)
+    done += 1 + count
   }
 }
 
@@ -251,26 +254,30 @@ simd fn read_gaps(edit reader: Reader, body: [u8], edit offsets: [u16], length: 
 simd fn read_groups(
   body: [u8],
   position: Size,
+  previous: u16,
   edit offsets: [u16],
-  edit next: Length,
   length: Length,
   r: Coding,
 ) -> (Size, Int) {
-  mask = (u64(1) << r) - 1
-  var done: Size = 0, at: Int = position, offset = next - 1
-  while done < offsets.size {
-    end = min(done + group_sizes[r], offsets.size)
-    var word = low_bits.peek_at(body, at), used = (end - done) * (r + 1)
-    for edit slot in offsets[done..end] {
+  hint.no_inline()
+  mask = (u64(2) << r) - 1
+  group = group_sizes[r]
+
+  // A code ends with a one and the gap's low bits, so it takes less work to sum twice the gaps.
+  var done: Size = 0, at: Int = position, doubled = 2 * u64(previous)
+  while done < offsets.size and 0 <= at >> 3 <= body.size - 8 {
+    end = min(done + group, offsets.size)
+    var word = body.load_le64(at >> 3) >> (at & 7), used = (end - done) * (r + 1)
+    for edit offset in offsets[done..end] {
       zeros = word.trailing_zeros()
-      offset = offset +% (zeros << r) +% Int((word >> 1 >> (zeros & 63)) & mask) +% 1
+      doubled = doubled +% (u64(zeros) << (r + 1)) +% ((word >> (zeros & 63)) & mask) +% 1
       word = word >> (r + 1) >> (zeros & 63)
       used = used +% zeros
-      slot = u16.wrap(offset)
+      offset = u16.wrap(doubled >> 1)
     }
 
-    if used > 57 or not 0 <= offset < length { break }
-    (done, at, next) = (end, at + used, offset + 1)
+    if used > 57 or doubled >= u64(2 * length) { break }
+    (done, at) = (end, at + used)
   }
 
   (done, at - position)

@@ -14,7 +14,10 @@ fn encoded(header: Header, entries: [Entry], precision: Precision) -> List<u8> {
     offsets = run.map(entry => u16(entry.position % section.full_length))
     var part = Part {}
     part.add_section(run[0].position - offsets[0], offsets, Tally.of(offsets), header.dimension)
-    for entry in run { part.codes.put(scale.code_of(entry.value), scale.width + 1) }
+    for entry in run {
+      part.codes.put(Int(scale.code_of(entry.value)), scale.width + 1)
+    }
+
     part
   })
 
