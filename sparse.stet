@@ -80,7 +80,9 @@ pub fn Sender.new(id: u64, dimension: Size, precision: Precision = 4) -> Sender 
   claim result.remainder.size == dimension
   claim every i in 0..dimension { result.remainder[i] == 0 and result.in_flight_at(i) == 0 }
 
-  Sender { id, precision, remainder: List.filled(dimension, 0), next_sequence: 0, in_flight: Map() }
+  var remainder = List.filled(dimension, 0)
+  vector.touch_pages(edit remainder)
+  Sender { id, precision, remainder, next_sequence: 0, in_flight: Map() }
 }
 
 // Adds an update to the remainder.
@@ -221,7 +223,11 @@ fn own_contents(bytes: [u8]) -> Contents {
 pub unique type Receiver {
   pub readonly total: List<Int>,  // The sum of what has been merged since the last `take_total`.
   histories: Map<u64, History>,
+  is_untouched: Bool = true,  // Whether the total's memory is still unused.
 }
+  claim if @is_untouched {
+    every sum in @total { sum == 0 }
+  }
   claim every pub method { @total.size == old @total.size }
 
   // A verdict is final.
@@ -269,7 +275,13 @@ pub fn Receiver.merge(edit self, bytes: [u8]) -> Receipt fails Damaged | WrongDi
     fail WrongDimension { expected: @total.size, found: dimension }
   }
 
-  opened.contents().add_to(edit @total)
+  found = opened.contents()
+  if @is_untouched and found.positions.offsets.size >= @total.size / vector.page_length {
+    vector.touch_pages(edit @total)
+  }
+
+  @is_untouched = false
+  found.add_to(edit @total)
   @histories.get_or_insert(id.sender, History()).record(id.sequence, :merged)
   Receipt { id, verdict: :merged }
 }
@@ -297,6 +309,7 @@ pub fn Receiver.take_total(edit self) -> List<Int> {
   claim every sum in @total { sum == 0 }
   claim every id: MessageId { @verdict(id) == (old self).verdict(id) }
 
+  @is_untouched = true
   replace(edit @total, List.filled(@total.size, 0))
 }
 

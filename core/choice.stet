@@ -19,6 +19,15 @@ pub simd fn Share.new(take positions: Positions) -> Share {
   Share { tallies: positions.runs.map(run => Tally.of(positions.offsets_in(run))), positions }
 }
 
+pub simd fn Share.section_bits(self, dimension: Size) -> Size {
+  var sum = 0
+  for r, tally in @tallies {
+    sum += wire.bits_of_section(tally, @positions.runs[r].start, dimension)
+  }
+
+  sum
+}
+
 pub fn Choice.positions(self) -> List<Size> { @shares.flat_map(share => share.positions.list()) }
 
 // Subtracts the chosen entries, rounded, from the values, and returns the message that holds them.
@@ -36,6 +45,7 @@ pub fn Choice.move_out(self, edit values: [Int], header: Header) -> List<u8> {
 fn Share.move_out(self, edit piece: [Int], start: Size, header: Header, scale: Scale) -> Part {
   var part = Part {}
   part.codes.reserve(@positions.offsets.size * (scale.width + 1))
+  part.sections.reserve(@section_bits(header.dimension))
   runs = @positions.runs
   var held = List.filled(section.longest(runs) + lanes, 0), left = copy held
   for r, run in runs {

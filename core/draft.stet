@@ -4,7 +4,7 @@
 import parallel
 import ./choice { Share }
 import ./pieces
-import ./section { Tally }
+import ./section
 import ./select { Shortlist }
 import ./wire
 
@@ -19,14 +19,8 @@ pub type Draft {
 // Starts with the shortlist's entries that have at least this key.
 pub simd fn Draft.new(shortlist: Shortlist, least: u16, dimension: Size) -> Draft {
   shares = parallel.map(shortlist.pieces, found => Share(found.positions_from(least)))
-  var count = 0, section_bits = 0
-  for share in shares {
-    for r, tally in share.tallies {
-      count += tally.count
-      section_bits += bits_of_section(tally, share.positions.runs[r].start, dimension)
-    }
-  }
-
+  count = shares.sum(share => share.positions.offsets.size)
+  section_bits = shares.sum(share => share.section_bits(dimension))
   Draft { dimension, piece_length: pieces.length_for(dimension), shares, count, section_bits }
 }
 
@@ -41,14 +35,14 @@ pub simd fn Draft.drop(edit self, position: Size) {
   previous = if at == 0 { -1 } else { Int(offsets[at - 1]) }
 
   edit tally = share.tallies[index]
-  @section_bits -= bits_of_section(tally, run.start, @dimension)
+  @section_bits -= wire.bits_of_section(tally, run.start, @dimension)
   tally.remove_gap(offset - previous - 1)
   if offsets.get(at + 1) is some(next) {
     tally.remove_gap(next - offset - 1)
     tally.add_gap(next - previous - 1)
   }
 
-  @section_bits += bits_of_section(tally, run.start, @dimension)
+  @section_bits += wire.bits_of_section(tally, run.start, @dimension)
 
   offsets.copy_items(at + 1, at, offsets.size - at - 1)
   share.positions.runs[index].end -= 1
@@ -56,8 +50,3 @@ pub simd fn Draft.drop(edit self, position: Size) {
 }
 
 pub fn Draft.into_shares(take self) -> List<Share> { take @shares }
-
-inline fn bits_of_section(tally: Tally, start: Size, dimension: Size) -> Int {
-  if tally.count == 0 { return 0 }
-  wire.index_width(dimension) + tally.size_in_bits(section.length_from(start, dimension))
-}

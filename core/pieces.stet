@@ -7,7 +7,7 @@ import ./section
 const max_unsplit_length = 1 << 17
 
 // More pieces would share the work more evenly, but each needs its own lists.
-const max_count = 64
+const max_count = 32
 
 // Returns the length of every piece but the last, which is a whole number of sections.
 pub fn length_for(dimension: Size) -> Size {

@@ -64,7 +64,12 @@ simd fn scan(piece: [Int], piece_start: Size, cutoff: Floor) -> Found {
     }
 
     list_last_hits(values, bound, edit offsets, edit count)
-    found.add_run(piece_start + start, values, offsets[..count])
+    found.add_run(
+      piece_start + start,
+      values,
+      offsets[..count],
+      (piece.size - start).ceil_div(section.full_length),
+    )
   }
 
   found
@@ -95,7 +100,12 @@ simd fn add_and_scan(
 
     values = piece[start..][..length]
     list_last_hits(values, bound, edit offsets, edit count)
-    found.add_run(piece_start + start, values, offsets[..count])
+    found.add_run(
+      piece_start + start,
+      values,
+      offsets[..count],
+      (piece.size - start).ceil_div(section.full_length),
+    )
   }
 
   (found, rest_fitted and flags.all(flag => flag >= 0))
@@ -153,19 +163,32 @@ inline fn list_last_hits(values: [Int], bound: u64, edit offsets: [u16], edit co
   }
 }
 
-simd fn Found.add_run(edit self, start: Size, values: [Int], offsets: [u16]) {
+// `sections` counts this section and those after it in the piece.
+simd fn Found.add_run(edit self, start: Size, values: [Int], offsets: [u16], sections: Size) {
   first = @keys.size
-  @positions.runs.push(Run { start, first, end: first + offsets.size })
-  @positions.offsets.extend(offsets)
-  @keys.grow_by(offsets.size, 0)
-  edit new_keys = @keys[first..][..offsets.size]
-  var most = @most
-  for i, offset in offsets {
-    new_keys[i] = keys.of(values[offset])
-    most = max(most, magnitude(values[offset]))
+  if first == 0 {
+    // The piece's other sections probably have about as many.
+    @positions.offsets.reserve(sections * (offsets.size + offsets.size / 8))
+    @keys.reserve(sections * (offsets.size + offsets.size / 8))
   }
 
-  @most = most
+  @positions.runs.push(Run { start, first, end: first + offsets.size })
+  @positions.offsets.extend(offsets)
+  var batch = [0; block_length], most = [u64(0); 8]
+  for some_offsets in offsets.chunks(block_length) {
+    // In a short batch, the other values are zeros or have been seen already.
+    for i, offset in some_offsets { batch[i] = values[offset] }
+    var new_keys = [u16(0); block_length]
+    for k in 0..block_length { new_keys[k] = keys.of(batch[k]) }
+    for row in 0..8 {
+      for k in 0..8 { most[k] = max(most[k], magnitude(batch[8 * row + k])) }
+    }
+
+    @keys.extend(new_keys)
+  }
+
+  @keys.truncate(first + offsets.size)
+  for size in most { @most = max(@most, size) }
 }
 
 // Whether it has every entry that isn't zero.

@@ -7,7 +7,10 @@ import ./pieces
 pub const block_length = 64
 
 // How many values ahead of a sum to ask for memory. The processor doesn't look past a page itself.
-const lookahead = 512
+const lookahead = 1024
+
+// How many values fill a page of memory.
+pub const page_length = 512
 
 // One coordinate of a sparse vector.
 pub data Entry { position: Size, value: Int }
@@ -29,6 +32,16 @@ pub spec fn are_below(entries: [Entry], end: Int) -> Bool {
 }
 
 spec fn fits_in_int(n: Int) -> Bool { Int.min_value() <= n <= Int.max_value() }
+
+// Writes to each page of a vector that's all zeros. A new page that's read first faults twice, and
+// the second fault interrupts every thread.
+pub fn touch_pages(edit zeros: [Int]) {
+  claim every i in 0..zeros.size { zeros[i] == 0 or zeros[i] == (old zeros)[i] }
+
+  zeros.parallel_chunks(1 << 20, (_, edit stretch) => {
+    for i in 0..stretch.size by page_length { stretch[i] = 0 }
+  })
+}
 
 // Adds a dense update. Overflow is rare, so this makes one pass, and undoes it if it has to.
 pub fn add_dense(edit values: [Int], update: [Int]) fails Overflow {

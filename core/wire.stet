@@ -71,6 +71,12 @@ pub fn encoded_size(header: Header, count: Size, section_bits: Int, width: Width
   frame.overhead + numbers + (scale_width + section_bits + value_bits).ceil_div(8)
 }
 
+// How many bits `Part.add_section` takes for the gaps that were tallied, or 0 if there are none.
+pub inline fn bits_of_section(tally: Tally, start: Size, dimension: Size) -> Int {
+  if tally.count == 0 { return 0 }
+  index_width(dimension) + tally.size_in_bits(section.length_from(start, dimension))
+}
+
 fn number_size(number: u64) -> Int { (number | 1).bit_width().ceil_div(7) }
 
 pub fn open(bytes: [u8]) -> Opened fails Damaged {
@@ -153,4 +159,4 @@ fn read_size(bytes: [u8], edit at: Int) -> Size fails Damaged {
 
 fn last_index(dimension: Size) -> Size { section.index_of(max(dimension - 1, 0)) }
 
-pub fn index_width(dimension: Size) -> Int { last_index(dimension).bit_width() }
+fn index_width(dimension: Size) -> Int { last_index(dimension).bit_width() }
