@@ -14,6 +14,9 @@ import ./scale { Scale }
 import ./select { Shortlist }
 import ./wire { Header }
 
+// It takes less time to drop this many entries than to aim a draft.
+const few_entries = 16
+
 // Not even the largest entry fits. A limit of `needed` bytes would be enough for it.
 pub data LimitTooSmall { needed: Int }
 
@@ -54,7 +57,7 @@ pub fn Budget.choose(
       return chosen
     }
 
-    more = max(wanted, shortlist.count_from(0)).saturating_mul(growth)
+    more = max(wanted, shortlist.count()).saturating_mul(growth)
     wanted = max(min(more, values.size), likely.count_for(@limit, values.size))
     growth = growth.saturating_mul(growth)
     shortlist = select.shortlist(values, floor.estimate(values, wanted))
@@ -81,7 +84,7 @@ fn Budget.choose_from(self, shortlist: Shortlist, values: [Int], edit likely: De
 
   // Dropping an entry costs far more than drafting one, so a draft that's much too long is redone.
   rough = @rough_scale(key, shortlist.most())
-  if @excess(drafted, rough) > drafted.count / 32 + 16 {
+  if @excess(drafted, rough) > drafted.count / 32 + few_entries {
     better = @aim(shortlist, density_of(drafted, rough), 0)
     if better > key {
       (key, drafted) = (better, Draft(shortlist, better, values.size))
@@ -93,7 +96,7 @@ fn Budget.choose_from(self, shortlist: Shortlist, values: [Int], edit likely: De
     count = drafted.count
     fitted = @cut(edit drafted, shortlist, values, key)
     likely = density_of(drafted, fitted)
-    has_all = drafted.count == count and count == shortlist.count_from(0)
+    has_all = drafted.count == count and count == shortlist.count()
     if has_all and not shortlist.is_complete() { return none }
     if has_all or drafted.count < count {
       return Choice { shares: drafted.into_shares(), scale: fitted }
@@ -109,10 +112,13 @@ fn Budget.choose_from(self, shortlist: Shortlist, values: [Int], edit likely: De
 // Returns a key that's reached by a few more entries than should fit, and by at least `fewest`, or
 // else one that the whole shortlist reaches.
 fn Budget.aim(self, shortlist: Shortlist, likely: Density, fewest: Int) -> u16 {
+  first_key = keys.of(Int.wrap(shortlist.floor.least))
+  if shortlist.count() <= few_entries { return first_key }
+
   most = shortlist.most()
   room = 8.0 * F64(@limit - wire.encoded_size(@header, 0, 0, 0))
-  too_many_bits = room + 1.5 * room.abs().sqrt()
-  keys.last_where(keys.of(Int.wrap(shortlist.floor.least)), keys.of(Int.wrap(most)), key => {
+  too_many_bits = room + 1.5 * room.abs().sqrt()  // The gaps vary by chance.
+  keys.last_where(first_key, keys.of(Int.wrap(most)), key => {
     count = shortlist.count_from(key)
     count >= fewest and likely.bits_for(count, @rough_scale(key, most).width) > too_many_bits
   })

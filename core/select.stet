@@ -168,8 +168,9 @@ simd fn Found.add_run(edit self, start: Size, values: [Int], offsets: [u16], sec
   first = @keys.size
   if first == 0 {
     // The piece's other sections probably have about as many.
-    @positions.offsets.reserve(sections * (offsets.size + offsets.size / 8))
-    @keys.reserve(sections * (offsets.size + offsets.size / 8))
+    likely = sections * (offsets.size + offsets.size / 8)
+    @positions.offsets.reserve(likely)
+    @keys.reserve(likely + block_length)
   }
 
   @positions.runs.push(Run { start, first, end: first + offsets.size })
@@ -196,6 +197,8 @@ pub fn Shortlist.is_complete(self) -> Bool { @floor == floor.lowest }
 
 // Returns the largest magnitude, or 0 if the shortlist is empty.
 pub fn Shortlist.most(self) -> u64 { @pieces.max_by(found => found.most)?.most else 0 }
+
+pub fn Shortlist.count(self) -> Size { @pieces.sum(found => found.keys.size) }
 
 // Returns how many entries have at least this key.
 pub fn Shortlist.count_from(self, least: Bound) -> Size {
