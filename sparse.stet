@@ -15,7 +15,7 @@ import ./core/history { History }
 import ./core/receipt
 import ./core/rounding
 import ./core/select { Shortlist }
-import ./core/vector { amount_at }
+import ./core/vector { Entry, amount_at }
 import ./core/wire { Header }
 
 // How many significant bits of a value are sent, from 1 to 16. The other bits stay behind.
@@ -174,15 +174,15 @@ pub fn Sender.settle(edit self, answer: Receipt) fails NeverSent | Overflow {
     answer.id.sender == @id and not @in_flight.has(answer.id.sequence)
   }
 
-  claim if fails {
-    @remainder == old @remainder and identical(@in_flight, old @in_flight)
-  }
+  claim if fails { identical(@in_flight, old @in_flight) }
+  claim if fails NeverSent { @remainder == old @remainder }
+  tested claim if fails Overflow { @remainder == old @remainder }
 
   sequence = answer.id.sequence
   if answer.id.sender != @id or sequence >= @next_sequence { fail NeverSent { id: answer.id } }
   sent = @in_flight.get(sequence) else return
   if answer.verdict is :rejected {
-    own_contents(sent).add_to(edit @remainder)
+    own_contents(sent, @remainder.size).add_to(edit @remainder)
     @shortlist = none
   }
 
@@ -210,13 +210,21 @@ spec fn Sender.sent_at(self, sequence: Size, position: Int) -> Int {
   if @in_flight.get(sequence) is some(bytes) { amount_in(bytes, position) } else { 0 }
 }
 
-spec fn amount_in(bytes: [u8], position: Int) -> Int {
-  amount_at(own_contents(bytes).entries(), position)
+spec fn amount_in(bytes: [u8], position: Int) -> Int { amount_at(own_entries(bytes), position) }
+
+fn own_entries(bytes: [u8]) -> List<Entry> {
+  wire.open(bytes).entries() catch _ { unreadable() }
 }
 
-fn own_contents(bytes: [u8]) -> Contents {
-  wire.open(bytes).contents() catch _ { panic("a Sender can't read a message of its own") }
+fn own_contents(bytes: [u8], dimension: Size) -> Contents {
+  claim result.is_for(dimension)
+
+  opened = wire.open(bytes) catch _ { unreadable() }
+  if opened.header.dimension != dimension { unreadable() }
+  opened.contents() catch _ { unreadable() }
 }
+
+fn unreadable() -> never { panic("a Sender can't read a message of its own") }
 
 // Adds up the messages of any number of Senders. It can't be copied, since two copies could give
 // one message different verdicts.
@@ -257,16 +265,18 @@ pub fn Receiver.merge(edit self, bytes: [u8]) -> Receipt fails Damaged | WrongDi
     every i, sum in @total {
       sum == (old @total)[i] + amount_at(wire.open(bytes).entries(), i)
     }
-  } else {
-    @total == old @total
   }
+
+  claim if succeeds and (old self).verdict(result.id) is not none { @total == old @total }
+  claim if fails Damaged or fails WrongDimension { @total == old @total }
+  tested claim if fails Overflow { @total == old @total }
 
   claim every id: MessageId {
     (succeeds and id == result.id) or @verdict(id) == (old self).verdict(id)
   }
 
   // No bytes can crash a receiver.
-  tested claim never panics
+  claim never panics
 
   opened = wire.open(bytes)
   Header { id, dimension } = opened.header

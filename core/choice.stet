@@ -64,12 +64,12 @@ fn Share.move_out(self, edit piece: [Int], start: Size, header: Header, scale: S
 }
 
 // Copies the values at the offsets, and prefetches those of the run that's `distance` further on.
-fn gather(values: [Int], offsets: [u16], edit held: [Int], distance: Int, coming: [u16]) {
+fn gather(values: [Int], offsets: [u16], edit held: [Int], distance: Size, coming: [u16]) {
   require offsets.size <= held.size
 
   hint.no_inline()
   for i, offset in offsets {
-    if i < coming.size { values.prefetch(distance +% coming[i]) }
+    if i < coming.size { values.prefetch(distance + coming[i]) }
     held[i] = values[offset]
   }
 }

@@ -7,13 +7,15 @@ import cursor/low_bits
 import ./pieces
 import ./scale { Scale, lanes }
 import ./section { Positions, Run }
-import ./vector { Entry, Overflow, amount_at, overflow_flag }
+import ./vector { Entry, Overflow, amount_at, are_below, overflow_flag }
 
 // Fewer entries than this are added before another thread could wake up.
 const min_shared_count = 8192
 
 // The first value's code is at the bit `codes_at` of `bytes`.
 pub data Contents { positions: Positions, scale: Scale, bytes: [u8], codes_at: Size }
+
+pub spec fn Contents.is_for(self, dimension: Int) -> Bool { @positions.are_within(dimension) }
 
 pub inline fn Contents.code(self, index: Size) -> u64 {
   width = @scale.width + 1
@@ -22,6 +24,14 @@ pub inline fn Contents.code(self, index: Size) -> u64 {
 
 // Returns the entries, in order of position.
 pub fn Contents.entries(self) -> List<Entry> {
+  proved require @is_for(1 << 56)
+
+  claim every dimension: Size {
+    if @is_for(dimension) { are_below(result, dimension) }
+  }
+
+  claim never panics
+
   var entries = List<Entry>()
   for run in @positions.runs {
     for i in run.first..run.end {
@@ -35,8 +45,9 @@ pub fn Contents.entries(self) -> List<Entry> {
 
 // Overflow is rare, so this makes one pass, and undoes it if it has to.
 pub fn Contents.add_to(self, edit values: [Int]) fails Overflow {
-  require @positions.are_in_order(values.size)
+  proved require @is_for(values.size)
 
+  claim never panics
   tested claim if succeeds {
     every i in 0..values.size { values[i] == (old values)[i] + amount_at(@entries(), i) }
   }
@@ -55,6 +66,10 @@ pub fn Contents.add_to(self, edit values: [Int]) fails Overflow {
 
 // Returns whether every sum fitted.
 fn Contents.add_wrapping(self, edit values: [Int]) -> Bool {
+  proved require @is_for(values.size)
+
+  claim never panics
+
   if @positions.offsets.size < min_shared_count { return @add_to_piece(edit values, 0) }
   length = pieces.length_for(values.size)
   var fitted = List.filled(pieces.count_for(values.size), true)
@@ -66,6 +81,11 @@ fn Contents.add_wrapping(self, edit values: [Int]) -> Bool {
 }
 
 fn Contents.add_to_piece(self, edit piece: [Int], start: Size) -> Bool {
+  proved require @is_for(1 << 56), start + piece.size <= 1 << 56
+  proved require (start + piece.size) % section.full_length == 0 or @is_for(start + piece.size)
+
+  claim never panics
+
   runs = @positions.runs_between(start, start + piece.size)
   var changes = List.filled(section.longest(runs) + lanes, 0), fitted = true
   for r, run in runs {
@@ -79,6 +99,8 @@ fn Contents.add_to_piece(self, edit piece: [Int], start: Size) -> Bool {
 
 // Writes the values of a run's entries, and up to `lanes` more that mean nothing.
 simd fn Contents.unpack(self, run: Run, edit values: [Int]) {
+  require run.end - run.first + lanes <= values.size
+
   width = @scale.width + 1
   group = min(57 / width, lanes)
   mask = (u64(1) << width) - 1

@@ -42,15 +42,17 @@ pub fn Positions.list(self) -> List<Size> {
   @runs.flat_map(run => @offsets_in(run).map(offset => Size(run.start + offset)))
 }
 
-// Whether each run is for a section of a vector this long, and comes after the one before.
-pub fn Positions.are_in_order(self, dimension: Size) -> Bool {
-  var previous = -1
-  for run in @runs {
-    if not previous < run.start < dimension or run.start % full_length != 0 { return false }
-    previous = run.start
+// Whether each run is inside a section of a vector this long, and comes after those before it.
+pub spec fn Positions.are_within(self, dimension: Int) -> Bool {
+  every r, run in @runs {
+    run.start % full_length == 0
+      and run.start < dimension
+      and run.first <= run.end <= @offsets.size
+      and (every i in run.first..run.end {
+        @offsets[i] < full_length and run.start + @offsets[i] < dimension
+      })
+      and every earlier in 0..r { @runs[earlier].start < run.start }
   }
-
-  true
 }
 
 pub fn Positions.runs_between(self, start: Size, end: Int) -> [Run] {
@@ -60,6 +62,8 @@ pub fn Positions.runs_between(self, start: Size, end: Int) -> [Run] {
 
 // Returns the most offsets that any of the runs has.
 pub fn longest(runs: [Run]) -> Size {
+  claim every run in runs { run.end - run.first <= result }
+
   var most: Size = 0
   for run in runs { most = max(most, run.end - run.first) }
   most
@@ -184,9 +188,9 @@ simd fn write_groups(edit writer: Writer, previous: u16, offsets: [u16], r: Codi
     var word = u64(0), used = 0
     for offset in offsets[first..end] {
       marked = u64.wrap(2 * (Int(offset) - last) - 1)  // The gap, above a one.
-      used = used +% Int(marked >> (r + 1))
+      used += Int(marked >> (r + 1))
       word |= (marked & mask) <<% (used & 63)
-      used = used +% (r + 1)
+      used += r + 1
       last = offset
     }
 
@@ -202,6 +206,22 @@ pub fn read(
   start: Size,
   length: Length,
 ) {
+  claim if succeeds {
+    positions.runs
+        == old positions.runs
+          + [Run { start, first: old positions.offsets.size, end: positions.offsets.size }]
+      and positions.offsets.size >= old positions.offsets.size
+      and every i, offset in positions.offsets {
+        if i < old positions.offsets.size {
+          offset == (old positions.offsets)[i]
+        } else {
+          offset < length
+        }
+      }
+  }
+
+  claim never panics
+
   low_width = reader.unary()
   if low_width > length_bits { fail Damaged {} }
   count = (1 << low_width) + reader.unsigned(low_width)
@@ -218,10 +238,18 @@ pub fn read(
 }
 
 simd fn read_bitmap(edit reader: Reader, edit offsets: [u16], length: Length) {
+  claim if succeeds {
+    every offset in offsets { offset < length }
+  }
+
   var done = 0
-  for base in 0..length by 56 {
-    var word = reader.unsigned(min(length - base, 56))
+  for base in 0..length by max_width {
+    width = min(length - base, max_width)
+    var word = reader.unsigned(width)
     while word != 0 {
+      invariant 0 <= word < 1 << width
+
+      prove word.trailing_zeros() < width by bits
       if done == offsets.size { fail Damaged {} }
       offsets[done] = u16(base + word.trailing_zeros())
       done += 1
@@ -233,6 +261,10 @@ simd fn read_bitmap(edit reader: Reader, edit offsets: [u16], length: Length) {
 }
 
 simd fn read_gaps(edit reader: Reader, body: [u8], edit offsets: [u16], length: Length, r: Coding) {
+  claim if succeeds {
+    every offset in offsets { offset < length }
+  }
+
   var done: Size = 0
   while done < offsets.size {
     zeros = reader.unary()
@@ -259,6 +291,8 @@ simd fn read_groups(
   length: Length,
   r: Coding,
 ) -> (Size, Int) {
+  claim result.0 <= offsets.size and every i in 0..result.0 { offsets[i] < length }
+
   hint.no_inline()
   mask = (u64(2) << r) - 1
   group = group_sizes[r]
@@ -268,15 +302,18 @@ simd fn read_groups(
   while done < offsets.size and 0 <= at >> 3 <= body.size - 8 {
     end = min(done + group, offsets.size)
     var word = body.load_le64(at >> 3) >> (at & 7), used = (end - done) * (r + 1)
-    for edit offset in offsets[done..end] {
-      zeros = word.trailing_zeros()
-      doubled = doubled +% (u64(zeros) << (r + 1)) +% ((word >> (zeros & 63)) & mask) +% 1
+    for i in done..end {
+      invariant every j in 0..done { offsets[j] < length }
+      invariant every j in done..i { offsets[j] <= doubled / 2 }
+
+      zeros = word.trailing_zeros()  // If this is 64, the group is thrown away.
+      doubled += (u64(zeros) << (r + 1)) + ((word >> (zeros & 63)) & mask) + 1
       word = word >> (r + 1) >> (zeros & 63)
-      used = used +% zeros
-      offset = u16.wrap(doubled >> 1)
+      used += zeros
+      offsets[i] = u16.wrap(doubled >> 1)
     }
 
-    if used > 57 or doubled >= u64(2 * length) { break }
+    if not 0 <= used <= 57 or doubled >= u64(2 * length) { break }
     (done, at) = (end, at + used)
   }
 

@@ -8,7 +8,7 @@ import ./keys { Bound }
 import ./pieces
 import ./rounding { magnitude }
 import ./section { Positions, Run }
-import ./vector { Overflow, block_length }
+import ./vector { Overflow, all_fit, are_clear, block_length, fits_in_int }
 
 // All of a vector's entries that reach a floor, with a Found for each of its pieces.
 pub data Shortlist { floor: Floor, pieces: List<Found> }
@@ -37,12 +37,26 @@ pub fn add_and_shortlist(edit values: [Int], update: [Int], cutoff: Floor) -> Sh
     fails Overflow {
   require update.size == values.size
 
+  claim succeeds == all_fit(old values, update)
+  claim if succeeds {
+    every i in 0..values.size { values[i] == (old values)[i] + update[i] }
+  }
+
+  claim if fails { values == old values }
   tested claim if succeeds { result == shortlist(values, cutoff) }
 
   length = pieces.length_for(values.size)
   var found = List.filled(pieces.count_for(values.size), Found {})
   var fitted = List.filled(found.size, true)
   parallel.each_index(found.size, k => {
+    invariant every i in 0..values.size {
+      values[i] == if i < k * length { (old values)[i] +% update[i] } else { (old values)[i] }
+    }
+
+    invariant every j in k..fitted.size { fitted[j] }
+    invariant (not fitted.has(false))
+      == every i in 0..min(k * length, values.size) { fits_in_int((old values)[i] + update[i]) }
+
     changes = update.chunk_up_to(k, length)
     (found[k], fitted[k]) =
       add_and_scan(edit values.chunk_up_to(k, length), changes, k * length, cutoff)
@@ -54,7 +68,9 @@ pub fn add_and_shortlist(edit values: [Int], update: [Int], cutoff: Floor) -> Sh
 
 simd fn scan(piece: [Int], piece_start: Size, cutoff: Floor) -> Found {
   var found = Found {}, offsets = scratch_for(piece.size)
-  for start in 0..piece.size by section.full_length {
+  sections = piece.size.ceil_div(section.full_length)
+  for index in 0..sections {
+    start = index * section.full_length
     values = piece[start..].first_items(section.full_length)
     bound = cutoff.most_left_out(piece_start + start)
     var count: Size = 0
@@ -64,12 +80,7 @@ simd fn scan(piece: [Int], piece_start: Size, cutoff: Floor) -> Found {
     }
 
     list_last_hits(values, bound, edit offsets, edit count)
-    found.add_run(
-      piece_start + start,
-      values,
-      offsets[..count],
-      (piece.size - start).ceil_div(section.full_length),
-    )
+    found.add_run(piece_start + start, values, offsets[..count], sections - index)
   }
 
   found
@@ -84,14 +95,45 @@ simd fn add_and_scan(
 ) -> (Found, Bool) {
   require update.size == piece.size
 
+  claim result.1 == all_fit(old piece, update)
+  claim every i in 0..piece.size { piece[i] == (old piece)[i] +% update[i] }
+
   var found = Found {}, offsets = scratch_for(piece.size), flags = [0; 8]
   blocks_end = piece.size / block_length * block_length
   rest_fitted = vector.add_wrapping(edit piece[blocks_end..], update[blocks_end..])
-  for start in 0..piece.size by section.full_length {
+  sections = piece.size.ceil_div(section.full_length)
+  for index in 0..sections {
+    invariant every i in 0..piece.size {
+      piece[i]
+        == if index * section.full_length <= i < blocks_end {
+          (old piece)[i]
+        } else {
+          (old piece)[i] +% update[i]
+        }
+    }
+
+    invariant are_clear(flags) == every i in 0..min(index * section.full_length, blocks_end) {
+      fits_in_int((old piece)[i] + update[i])
+    }
+
+    start = index * section.full_length
     length = section.length_from(start, piece.size)
     bound = cutoff.most_left_out(piece_start + start)
     var count: Size = 0
     for block in 0..length / block_length {
+      invariant every i in 0..piece.size {
+        piece[i]
+          == if start + block * block_length <= i < blocks_end {
+            (old piece)[i]
+          } else {
+            (old piece)[i] +% update[i]
+          }
+      }
+
+      invariant are_clear(flags) == every i in 0..min(start + block * block_length, blocks_end) {
+        fits_in_int((old piece)[i] + update[i])
+      }
+
       offset = block * block_length
       vector.add_block(edit piece, update, start + offset, edit flags)
       hits = hits_in(piece[start + offset..][..block_length], bound)
@@ -100,12 +142,7 @@ simd fn add_and_scan(
 
     values = piece[start..][..length]
     list_last_hits(values, bound, edit offsets, edit count)
-    found.add_run(
-      piece_start + start,
-      values,
-      offsets[..count],
-      (piece.size - start).ceil_div(section.full_length),
-    )
+    found.add_run(piece_start + start, values, offsets[..count], sections - index)
   }
 
   (found, rest_fitted and flags.all(flag => flag >= 0))

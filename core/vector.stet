@@ -31,7 +31,15 @@ pub spec fn are_below(entries: [Entry], end: Int) -> Bool {
   every entry in entries { entry.position < end }
 }
 
-spec fn fits_in_int(n: Int) -> Bool { Int.min_value() <= n <= Int.max_value() }
+pub spec fn fits_in_int(n: Int) -> Bool { Int.min_value() <= n <= Int.max_value() }
+
+pub spec fn all_fit(values: [Int], update: [Int]) -> Bool {
+  every i in 0..values.size { fits_in_int(values[i] + update[i]) }
+}
+
+pub spec fn are_clear(flags: [Int]) -> Bool {
+  every flag in flags { flag >= 0 }
+}
 
 // Writes to each page of a vector that's all zeros. A new page that's read first faults twice, and
 // the second fault interrupts every thread.
@@ -47,16 +55,24 @@ pub fn touch_pages(edit zeros: [Int]) {
 pub fn add_dense(edit values: [Int], update: [Int]) fails Overflow {
   require update.size == values.size
 
-  tested claim succeeds == every i in 0..values.size { fits_in_int((old values)[i] + update[i]) }
-  tested claim if succeeds {
+  claim succeeds == all_fit(old values, update)
+  claim if succeeds {
     every i in 0..values.size { values[i] == (old values)[i] + update[i] }
   }
 
-  tested claim if fails { values == old values }
+  claim if fails { values == old values }
 
   length = pieces.length_for(values.size)
   var fitted = List.filled(pieces.count_for(values.size), true)
   parallel.each_index(fitted.size, k => {
+    invariant every i in 0..values.size {
+      values[i] == if i < k * length { (old values)[i] +% update[i] } else { (old values)[i] }
+    }
+
+    invariant every j in k..fitted.size { fitted[j] }
+    invariant (not fitted.has(false))
+      == every i in 0..min(k * length, values.size) { fits_in_int((old values)[i] + update[i]) }
+
     fitted[k] = add_wrapping(edit values.chunk_up_to(k, length), update.chunk_up_to(k, length))
   })
 
@@ -67,8 +83,13 @@ pub fn add_dense(edit values: [Int], update: [Int]) fails Overflow {
 pub simd fn add_wrapping(edit values: [Int], update: [Int]) -> Bool {
   require update.size == values.size
 
+  claim result == all_fit(old values, update)
+  claim every i in 0..values.size { values[i] == (old values)[i] +% update[i] }
+
   var flags = 0
   for i in 0..values.size {
+    invariant (flags >= 0) == every j in 0..i { fits_in_int((old values)[j] + update[j]) }
+
     flags |= overflow_flag(values[i], update[i])
     values[i] = values[i] +% update[i]
   }
@@ -78,13 +99,42 @@ pub simd fn add_wrapping(edit values: [Int], update: [Int]) -> Bool {
 
 // Adds the block that begins at `start`. If a sum wraps, one of the flags becomes negative.
 pub inline fn add_block(edit values: [Int], update: [Int], start: Size, edit flags: [Int; 8]) {
+  require update.size == values.size, start + block_length <= values.size
+
+  claim every i in 0..values.size {
+    values[i]
+      == if start <= i < start + block_length {
+        (old values)[i] +% update[i]
+      } else {
+        (old values)[i]
+      }
+  }
+
+  claim are_clear(flags)
+    == (are_clear(old flags)
+      and every i in start..start + block_length { fits_in_int((old values)[i] + update[i]) })
+
   for row in 0..block_length by 8 { values.prefetch(start + row + lookahead) }
   edit block = values[start..][..block_length]
   changes = update[start..][..block_length]
+  spec before = block
   for row in 0..8 {
+    invariant every i in 0..block_length {
+      block[i] == if i < 8 * row { before[i] +% changes[i] } else { before[i] }
+    }
+
+    invariant are_clear(flags)
+      == (are_clear(old flags) and every i in 0..8 * row { fits_in_int(before[i] + changes[i]) })
+
     var sums = [0; 8]
     for k in 0..8 { sums[k] = block[8 * row + k] +% changes[8 * row + k] }
+    spec flags_before = flags
     for k in 0..8 {
+      invariant every j in k..8 { flags[j] == flags_before[j] }
+      invariant are_clear(flags)
+        == (are_clear(old flags)
+          and every i in 0..8 * row + k { fits_in_int(before[i] + changes[i]) })
+
       flags[k] |= overflow_flag(block[8 * row + k], changes[8 * row + k])
     }
 
@@ -95,6 +145,8 @@ pub inline fn add_block(edit values: [Int], update: [Int], start: Size, edit fla
 // Takes back an update whose sums wrapped, and returns the first place where one did.
 pub fn undo(edit values: [Int], update: [Int]) -> Overflow {
   require update.size == values.size
+
+  claim every i in 0..values.size { values[i] == (old values)[i] -% update[i] }
 
   var position: Size = 0
   for i in reverse 0..values.size {

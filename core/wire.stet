@@ -91,19 +91,22 @@ pub fn open(bytes: [u8]) -> Opened fails Damaged {
 }
 
 pub fn Opened.contents(self) -> Contents fails Damaged {
-  tested claim never panics
+  claim never panics
+  claim if succeeds { result.is_for(@header.dimension) }
 
   read_body(@body, @count, @header.dimension) catch _ { fail Damaged {} }
 }
 
 // Returns the entries, in order of position.
 pub fn Opened.entries(self) -> List<Entry> fails Damaged {
-  tested claim if succeeds { are_below(result, @header.dimension) }
+  claim if succeeds { are_below(result, @header.dimension) }
 
   @contents().entries()
 }
 
 fn read_body(body: [u8], count: Size, dimension: Size) -> Contents {
+  claim if succeeds { result.is_for(dimension) }
+
   // An entry takes at least two bits, so a short message can't ask for a lot of memory.
   if count > 4 * body.size { fail Damaged {} }
 
@@ -128,9 +131,16 @@ fn read_body(body: [u8], count: Size, dimension: Size) -> Contents {
 }
 
 fn read_sections(edit reader: Reader, body: [u8], count: Size, dimension: Size) -> Positions {
+  claim if succeeds {
+    result.are_within(dimension) and result.offsets.size == count
+  }
+
   var positions = Positions {}, previous = -1
   positions.offsets.reserve(count)
   while positions.offsets.size < count {
+    invariant positions.are_within(dimension)
+    invariant every run in positions.runs { run.start <= previous * section.full_length }
+
     index = reader.unsigned(index_width(dimension))
     if index <= previous or index > last_index(dimension) { fail Damaged {} }
     start = index * section.full_length
