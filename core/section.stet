@@ -303,7 +303,6 @@ simd fn read_groups(
     end = min(done + group, offsets.size)
     var word = body.load_le64(at >> 3) >> (at & 7), used = (end - done) * (r + 1)
     for i in done..end {
-      invariant every j in 0..done { offsets[j] < length }
       invariant every j in done..i { offsets[j] <= doubled / 2 }
 
       zeros = word.trailing_zeros()  // If this is 64, the group is thrown away.

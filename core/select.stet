@@ -53,7 +53,6 @@ pub fn add_and_shortlist(edit values: [Int], update: [Int], cutoff: Floor) -> Sh
       values[i] == if i < k * length { (old values)[i] +% update[i] } else { (old values)[i] }
     }
 
-    invariant every j in k..fitted.size { fitted[j] }
     invariant (not fitted.has(false))
       == every i in 0..min(k * length, values.size) { fits_in_int((old values)[i] + update[i]) }
 
@@ -103,15 +102,6 @@ simd fn add_and_scan(
   rest_fitted = vector.add_wrapping(edit piece[blocks_end..], update[blocks_end..])
   sections = piece.size.ceil_div(section.full_length)
   for index in 0..sections {
-    invariant every i in 0..piece.size {
-      piece[i]
-        == if index * section.full_length <= i < blocks_end {
-          (old piece)[i]
-        } else {
-          (old piece)[i] +% update[i]
-        }
-    }
-
     invariant are_clear(flags) == every i in 0..min(index * section.full_length, blocks_end) {
       fits_in_int((old piece)[i] + update[i])
     }

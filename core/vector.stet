@@ -69,7 +69,6 @@ pub fn add_dense(edit values: [Int], update: [Int]) fails Overflow {
       values[i] == if i < k * length { (old values)[i] +% update[i] } else { (old values)[i] }
     }
 
-    invariant every j in k..fitted.size { fitted[j] }
     invariant (not fitted.has(false))
       == every i in 0..min(k * length, values.size) { fits_in_int((old values)[i] + update[i]) }
 
@@ -88,8 +87,6 @@ pub simd fn add_wrapping(edit values: [Int], update: [Int]) -> Bool {
 
   var flags = 0
   for i in 0..values.size {
-    invariant (flags >= 0) == every j in 0..i { fits_in_int((old values)[j] + update[j]) }
-
     flags |= overflow_flag(values[i], update[i])
     values[i] = values[i] +% update[i]
   }
