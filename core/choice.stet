@@ -1,6 +1,5 @@
 // The entries that have been chosen for a message, and how they're moved out of the vector into it.
 
-import hint
 import parallel
 import ./bits { Writer }
 import ./pieces
@@ -64,20 +63,18 @@ fn Share.move_out(self, edit piece: [Int], start: Size, header: Header, scale: S
 }
 
 // Copies the values at the offsets, and prefetches those of the run that's `distance` further on.
-fn gather(values: [Int], offsets: [u16], edit held: [Int], distance: Size, coming: [u16]) {
+simd fn gather(values: [Int], offsets: [u16], edit held: [Int], distance: Size, coming: [u16]) {
   require offsets.size <= held.size
 
-  hint.no_inline()
   for i, offset in offsets {
     if i < coming.size { values.prefetch(distance + coming[i]) }
     held[i] = values[offset]
   }
 }
 
-fn scatter(edit values: [Int], offsets: [u16], left: [Int]) {
+simd fn scatter(edit values: [Int], offsets: [u16], left: [Int]) {
   require offsets.size <= left.size
 
-  hint.no_inline()
   for i, offset in offsets { values[offset] = left[i] }
 }
 

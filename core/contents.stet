@@ -1,7 +1,6 @@
 // The entries of a message that has been read and checked, and how they're added to a vector. The
 // values stay in the message's own bytes until they're added.
 
-import hint
 import parallel
 import cursor/low_bits
 import ./pieces
@@ -116,8 +115,13 @@ simd fn Contents.unpack(self, run: Run, edit values: [Int]) {
 }
 
 // Returns whether every sum fitted.
-fn add_run(edit values: [Int], positions: Positions, run: Run, next: Run, changes: [Int]) -> Bool {
-  hint.no_inline()
+simd fn add_run(
+  edit values: [Int],
+  positions: Positions,
+  run: Run,
+  next: Run,
+  changes: [Int],
+) -> Bool {
   offsets = positions.offsets_in(run)
   coming = positions.offsets_in(next)
   distance = next.start - run.start

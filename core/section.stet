@@ -7,7 +7,6 @@
 //
 // A gap is the number of coordinates that are skipped before an entry.
 
-import hint
 import cursor/low_bits { Reader }
 import ./bits { Writer, max_width }
 import ./frame { Damaged }
@@ -181,7 +180,6 @@ fn write_gaps(edit writer: Writer, offsets: [u16], r: Coding) {
 
 // Writes several codes at a time, until a group is too long for that. Returns how many it wrote.
 simd fn write_groups(edit writer: Writer, previous: u16, offsets: [u16], r: Coding) -> Size {
-  hint.no_inline()
   mask = (u64(2) << r) - 1
   var last = previous
   writer.put_groups(offsets.size, group_sizes[r], (first, end) => {
@@ -260,7 +258,7 @@ simd fn read_bitmap(edit reader: Reader, edit offsets: [u16], length: Length) {
   if done != offsets.size { fail Damaged {} }
 }
 
-simd fn read_gaps(edit reader: Reader, body: [u8], edit offsets: [u16], length: Length, r: Coding) {
+fn read_gaps(edit reader: Reader, body: [u8], edit offsets: [u16], length: Length, r: Coding) {
   claim if succeeds {
     every offset in offsets { offset < length }
   }
@@ -293,7 +291,6 @@ simd fn read_groups(
 ) -> (Size, Int) {
   claim result.0 <= offsets.size and every i in 0..result.0 { offsets[i] < length }
 
-  hint.no_inline()
   mask = (u64(2) << r) - 1
   group = group_sizes[r]
 
