@@ -61,7 +61,8 @@ pub unique type Sender {
   pub readonly remainder: List<Int>,  // What has been submitted and is still held.
   next_sequence: Size,
   in_flight: Map<Size, List<u8>>,  // The bytes of each message, by its sequence.
-  // The rest only affect the speed.
+
+  // The rest are only here for speed.
   last_density: Density = density.typical,
   forecast: Forecast? = none,
   adds_since_send: Size = 0,
