@@ -54,7 +54,9 @@ test "any entries read back, rounded" (
 ) {
   var entries: List<Entry> = [Entry { position: 0, value: 1 }], position: Size = 0
   for (gap, value) in steps {
-    position += 1 + ((Int(gap) << 16) >> (spread % 48))
+    next = position + 1 + ((Int(gap) << 16) >> (spread % 48))
+    if next >= 1 << 56 { break }  // No vector is longer than this.
+    position = next
     if value != 0 { entries.push(Entry { position, value }) }
   }
 
