@@ -53,29 +53,47 @@ to do three things:
 - **Authenticate your peers, if you need to.** The checksum only catches accidents.
 
 ## How it works
-A sample of the remainder gives a threshold, and one vectorized scan gathers what reaches it. Radix
-selection then finds the exact largest entries, in time that's linear for any input. Each section of
-16,384 coordinates has its positions written as Rice-coded gaps or as a bitmap, whichever is shorter.
-core/wire.stet and core/section.stet give the format.
+A sample of the remainder gives a threshold, and one vectorized scan shortlists what reaches it. If a
+`send` is likely to come next, `add` makes that scan as it adds. `send` drafts a few more entries than
+should fit, and drops the smallest until the rest do, in time that's linear for any input. Each section
+of 16,384 coordinates has its positions written as Rice-coded gaps or as a bitmap, whichever is
+shorter. core/wire.stet and core/section.stet give the format.
 
-These are median times on one core of an AMD EPYC, for bell-shaped noise. To time other sizes and
-shapes, run `stet build bench/main.stet -o tmp/bench && tmp/bench 10000000 160000`.
+A vector of more than 131,072 coordinates is shared among the cores, which `STET_CORES` limits. The
+answers are the same on any number of them. A Sender or a Receiver takes 8 bytes a coordinate, and a
+message in flight takes only its own bytes.
+
+## Speed
+These times are for four cores of an AMD EPYC. `stet build bench/fits.stet -o tmp/fits && tmp/fits`
+runs three whole fits, with rejections and resends:
+
+| Workers | Coordinates | Byte limit | Rounds | Time in the package |
+|-:|-:|-:|-:|-:|
+| 4 | 10 million | 160,000 | 30 | 0.5 s |
+| 8 | 1 million | 120,000 | 50 | 0.4 s |
+| 16 | 100,000 | 1,400 | 1,000 | 0.8 s |
+
+Over half of that is `add`, which waits for memory. On one core, or when other programs keep the cores
+busy, the three take about twice as long. They peak at 472 MB, of which 458 MB is the vectors.
+
+These are median times for one call, on bell-shaped noise. To time other sizes and shapes, run
+`stet build bench/main.stet -o tmp/bench && tmp/bench 10000000 160000`.
 
 | Coordinates | Byte limit | Entries sent | Bits each | `add` | `send` | `merge` |
 |-:|-:|-:|-:|-:|-:|-:|
-| 10 million | 1,400 | 426 | 26.3 | 5 ms | 3 ms | 0.3 ms |
-| 10 million | 160,000 | 115,817 | 11.1 | 5 ms | 6 ms | 1.4 ms |
-| 10 million | 4,000,000 | 4,395,204 | 7.3 | 4 ms | 190 ms | 25 ms |
-| 100 million | 1,600,000 | 1,156,589 | 11.1 | 44 ms | 63 ms | 12 ms |
+| 10 million | 1,400 | 426 | 26.3 | 3 ms | 0.1 ms | 0.1 ms |
+| 10 million | 160,000 | 115,817 | 11.1 | 3 ms | 0.6 ms | 0.5 ms |
+| 10 million | 4,000,000 | 4,395,204 | 7.3 | 4 ms | 16 ms | 7 ms |
 
 ## What's proved
-- `add` adds exactly the update, and fails only if its length is wrong or a sum wouldn't fit.
-- `send` leaves each coordinate's held amount plus its amount in flight as it was.
-- `settle` takes a message out of flight, and adds exactly its entries to the remainder if it was
-  rejected. A receipt for a message that's no longer in flight moves nothing.
-- `merge` adds exactly the entries that it decodes, and only if the message has no verdict yet. A
-  verdict never changes. So no message is merged twice, or after it's been rejected.
-- A call that fails leaves the remainder, the messages in flight, the total and the verdicts alone.
+- `add` adds exactly the update. It fails only if the length is wrong or a sum wouldn't fit, and then
+  leaves the remainder alone.
+- `merge` leaves the total alone if the message already has a verdict, and a verdict never changes.
+  So no message is merged twice, or after it's been rejected.
+- `settle` takes its own message out of flight, and no other. It only changes the remainder for a
+  rejected message that was still in flight, so no message is returned twice.
+- A call that fails leaves the messages in flight and the verdicts alone. It leaves the remainder and
+  the total alone too, though that's only tested for an `Overflow` in `merge` or `settle`.
 - No bytes can make `merge` or `Receipt.decode` panic.
 - Rounding keeps a value's sign, never overshoots, and leaves behind at most one part in
   2^(precision - 1).
@@ -83,12 +101,14 @@ shapes, run `stet build bench/main.stet -o tmp/bench && tmp/bench 10000000 16000
 That a message is within its byte limit is checked on every call.
 
 ## What's only tested
-- **That a message or a receipt decodes to what was encoded.** The whole sum, delivered + in flight +
-  held = submitted, rests on this as well as on the proofs. It's tested end to end, on a network that
+- **That delivered + in flight + held = submitted.** For that, `send` has to take from the remainder
+  exactly what its message decodes to, `merge` and a rejection have to add exactly that, and a receipt
+  has to decode to what was encoded. Each is tested, and so is the whole sum, on a network that
   misbehaves in each of the ways above. A message that's been merged counts as delivered, even while
   its receipt is on the way.
-- That no unsent entry is larger than a chosen one, and that one more wouldn't have fitted. These are
-  compared with a plain sort, and the first is also checked on ten million coordinates.
+- That no unsent entry is larger than a chosen one, and that one more wouldn't have fitted. Messages
+  are compared byte for byte with those of a plain version that sorts (core/plain.tests), and the
+  first rule is also checked on ten million coordinates.
 - That each section gets its shortest coding, that damage is noticed, and that the remainder drains
   to zero if you keep sending.
 
