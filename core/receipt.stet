@@ -1,6 +1,8 @@
 // A receiver's answer to a message. Inside its frame (frame.stet) are the sender and the sequence
 // as LEB128 numbers, and then a byte that's 0 for merged or 1 for rejected.
 
+import leb128
+import ./format
 import ./frame { Damaged }
 import ./wire { MessageId }
 
@@ -9,6 +11,9 @@ pub type Verdict = merged | rejected
 pub data Receipt { id: MessageId, verdict: Verdict }
 
 pub fn Receipt.encode(self) -> List<u8> {
+  claim frame.is_sealed(result, :receipt)
+  claim frame.inside(result) == wire.id_bytes(@id) + [u8(Int(@verdict))]
+
   var bytes = frame.start(:receipt)
   wire.put_id(edit bytes, @id)
   bytes.push(u8(Int(@verdict)))
@@ -23,4 +28,13 @@ pub fn Receipt.decode(bytes: [u8]) -> Receipt fails Damaged {
   id = wire.read_id(contents, edit at)
   [code] = contents[at..] else fail Damaged {}
   Receipt { id, verdict: Verdict.all.get(code) else fail Damaged {} }
+}
+
+// A receipt decodes to what was encoded.
+pub proof fn reads_back(answer: Receipt) {
+  claim Receipt.decode(answer.encode()) == answer
+
+  last = [u8(Int(answer.verdict))]
+  format.number_reads_back(u64(answer.id.sequence), last)
+  format.number_reads_back(answer.id.sender, leb128.encoding(answer.id.sequence) + last)
 }

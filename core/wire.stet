@@ -15,6 +15,7 @@ import leb128
 import cursor/low_bits { Reader }
 import ./bits { Writer }
 import ./contents { Contents }
+import ./format { after_number, has_number, has_size }
 import ./frame { Damaged }
 import ./rounding { max_level_width }
 import ./scale { Scale, Width }
@@ -152,17 +153,43 @@ fn read_sections(edit reader: Reader, body: [u8], count: Size, dimension: Size) 
   positions
 }
 
+pub spec fn id_bytes(id: MessageId) -> [u8] {
+  leb128.encoding(Int(id.sender)) + leb128.encoding(id.sequence)
+}
+
 pub fn put_id(edit bytes: List<u8>, id: MessageId) {
+  claim bytes == old bytes + id_bytes(id)
+
   leb128.put(edit bytes, id.sender)
   leb128.put(edit bytes, u64(id.sequence))
 }
 
 pub fn read_id(bytes: [u8], edit at: Int) -> MessageId fails Damaged {
+  proved require 0 <= at <= bytes.size
+  spec first = bytes[old at..]
+  spec second = after_number(first)
+
+  claim succeeds == (has_number(first) and has_size(second))
+  claim if succeeds {
+    result.sender == leb128.first(first)
+      and result.sequence == leb128.first(second)
+      and 0 <= at <= bytes.size
+      and bytes[at..] == after_number(second)
+  }
+
   sender = leb128.read(bytes, edit at) else fail Damaged {}
   MessageId { sender, sequence: read_size(bytes, edit at) }
 }
 
 fn read_size(bytes: [u8], edit at: Int) -> Size fails Damaged {
+  proved require 0 <= at <= bytes.size
+  spec rest = bytes[old at..]
+
+  claim succeeds == has_size(rest)
+  claim if succeeds {
+    result == leb128.first(rest) and 0 <= at <= bytes.size and bytes[at..] == after_number(rest)
+  }
+
   number = leb128.read(bytes, edit at) else fail Damaged {}
   Size.of(number) else fail Damaged {}
 }
