@@ -7,9 +7,14 @@
 //
 // A gap is the number of coordinates that are skipped before an entry.
 
-import cursor/low_bits { Reader }
+import masks
+import cursor/low_bits { bit_at, word_matches }
 import ./bits { Writer, max_width }
+import ./format { gap_at, gaps_end, gaps_span, ones_at, zeros_at }
 import ./frame { Damaged }
+import ./reader { Reader, trailing_zeros_match }
+
+part proofs/section
 
 // A shorter section would follow clusters more closely, but spend more on headers.
 const length_bits = 14
@@ -196,87 +201,140 @@ simd fn write_groups(edit writer: Writer, previous: u16, offsets: [u16], r: Codi
   })
 }
 
-// Reads what `write` wrote, and appends it to the positions. `body` is what the reader is reading.
-pub fn read(
-  edit reader: Reader,
-  body: [u8],
-  edit positions: Positions,
-  start: Size,
-  length: Length,
-) {
-  claim if succeeds {
-    positions.runs
-        == old positions.runs
-          + [Run { start, first: old positions.offsets.size, end: positions.offsets.size }]
-      and positions.offsets.size >= old positions.offsets.size
-      and every i, offset in positions.offsets {
-        if i < old positions.offsets.size {
-          offset == (old positions.offsets)[i]
-        } else {
-          offset < length
-        }
-      }
+// The offsets, as the format's numbers.
+pub spec fn widened(offsets: [u16]) -> List<Int> {
+  opaque
+
+  claim result.size == offsets.size and every i, offset in offsets { result[i] == offset }
+
+  offsets.map(offset => Int(offset))
+}
+
+// Reads what `write` wrote, and appends it to the offsets.
+pub fn read(edit input: Reader, edit offsets: List<u16>, length: Length) fails Damaged {
+  spec wanted = format.section_at(old input.bytes, old input.position, length)
+
+  claim succeeds == (wanted is not none) and input.bytes == old input.bytes
+  claim if succeeds and wanted is some(found) {
+    widened(offsets) == widened(old offsets) + found.positions and input.position == found.end
   }
 
   claim never panics
 
-  low_width = reader.unary()
+  proof unfold format.section_at(input.bytes, input.position, length)
+  low_width = input.unary()
   if low_width > length_bits { fail Damaged {} }
-  count = (1 << low_width) + reader.unsigned(low_width)
-  coding = reader.unsigned(coding_width)
-  first = positions.offsets.size
-  positions.offsets.grow_by(count, 0)
+  count = (1 << low_width) + input.unsigned(low_width)
+  coding = input.unsigned(coding_width)
+  first = offsets.size
+  offsets.grow_by(count, 0)
+  proof unfold format.offsets_at(input.bytes, input.position, coding, count, length)
   if coding == bitmap {
-    read_bitmap(edit reader, edit positions.offsets[first..], length)
+    read_bitmap(edit input, edit offsets[first..], length)
   } else {
-    read_gaps(edit reader, body, edit positions.offsets[first..], length, coding)
+    read_gaps(edit input, edit offsets[first..], length, coding)
   }
-
-  positions.runs.push(Run { start, first, end: positions.offsets.size })
 }
 
-simd fn read_bitmap(edit reader: Reader, edit offsets: [u16], length: Length) {
+simd fn read_bitmap(edit input: Reader, edit offsets: [u16], length: Length) fails Damaged {
+  spec body = old input.bytes
+  spec at = old input.position
+
+  claim succeeds
+    == (ones_at(body, at, length).size == offsets.size and at + length <= 8 * body.size)
+  claim input.bytes == body
   claim if succeeds {
-    every offset in offsets { offset < length }
+    widened(offsets) == ones_at(body, at, length) and input.position == at + length
   }
 
   var done = 0
   for base in 0..length by max_width {
-    width = min(length - base, max_width)
-    var word = reader.unsigned(width)
-    while word != 0 {
-      invariant 0 <= word < 1 << width
+    invariant input.bytes == body and input.position == at + base
+    invariant 0 <= done <= offsets.size and widened(offsets[..done]) == ones_at(body, at, base)
 
-      prove word.trailing_zeros() < width by bits
+    width = min(length - base, max_width)
+    var word = reader.field_at(input.bytes, input.position, width)
+    proof field_has_bits(body, at + base, width)
+    input.skip(width)
+    spec var seen = 0
+    while word != 0 {
+      invariant 0 <= seen <= width and has_ones_left(word, body, at + base, seen, width)
+      invariant 0 <= done <= offsets.size
+        and widened(offsets[..done]) == ones_at(body, at, base + seen)
+
+      bit = masks.first_set_bit(word)
+      proof next_one(word, body, at, base, seen, width, bit)
+      proof format.ones_only_grow(body, at, base + bit + 1, length)
       if done == offsets.size { fail Damaged {} }
-      offsets[done] = u16(base + word.trailing_zeros())
+      offsets[done] = u16(base + bit)
       done += 1
-      word &= word - 1
+      word = masks.clear_first_set_bit(word)
+      spec seen = bit + 1
     }
+
+    proof no_more_ones(body, at, base, seen, width)
   }
 
   if done != offsets.size { fail Damaged {} }
 }
 
-fn read_gaps(edit reader: Reader, body: [u8], edit offsets: [u16], length: Length, r: Coding) {
+fn read_gaps(edit input: Reader, edit offsets: [u16], length: Length, r: Coding) fails Damaged {
+  spec body = old input.bytes
+  spec at = old input.position
+
+  claim succeeds
+    == (gaps_span(body, at, r, offsets.size) <= length
+      and gaps_end(body, at, r, offsets.size) <= 8 * body.size)
+
+  claim input.bytes == body
   claim if succeeds {
-    every offset in offsets { offset < length }
+    input.position == gaps_end(body, at, r, offsets.size)
+      and every i, offset in offsets { offset == gaps_span(body, at, r, i + 1) - 1 }
   }
 
+  proof format.gaps_rise(body, at, r, offsets.size)
   var done: Size = 0
   while done < offsets.size {
-    zeros = reader.unary()
-    if zeros >= length { fail Damaged {} }
-    next = if done == 0 { 0 } else { Int(offsets[done - 1]) + 1 }
-    offset = next + (zeros << r) + reader.unsigned(r)
+    invariant done <= offsets.size and gaps_span(body, at, r, done) <= length
+    invariant input.bytes == body and input.position == gaps_end(body, at, r, done)
+    invariant every i in 0..done { offsets[i] == gaps_span(body, at, r, i + 1) - 1 }
+
+    prove gaps_end(body, at, r, done + 1) == input.position + zeros_at(body, input.position) + 1 + r
+    prove gaps_end(body, at, r, done + 1) <= gaps_end(body, at, r, offsets.size)
+    prove gaps_span(body, at, r, done + 1) <= gaps_span(body, at, r, offsets.size)
+    gap = read_gap(edit input, length, r)
+    offset = if done == 0 { gap } else { Int(offsets[done - 1]) + 1 + gap }
+    prove offset == gaps_span(body, at, r, done + 1) - 1
     if offset >= length { fail Damaged {} }
     offsets[done] = u16(offset)
 
     (count, used) =
-      read_groups(body, reader.position, u16(offset), edit offsets[done + 1..], length, r)
-    reader.skip(used)
+      read_groups(input.bytes, input.position, u16(offset), edit offsets[done + 1..], length, r)
+    proof format.gaps_continue(body, at, r, done + 1, count)
+    prove every i in done + 1..done + 1 + count {
+      offsets[i] == gaps_span(body, at, r, i + 1) - 1
+    } by {
+      format.gaps_continue(body, at, r, done + 1, i - done)
+    }
+
+    input.skip(used)
     done += 1 + count
   }
+}
+
+// It may fail for a gap that no section of this length could have.
+inline fn read_gap(edit input: Reader, length: Length, r: Coding) -> Size fails Damaged {
+  spec gap = gap_at(old input.bytes, old input.position, r)
+  spec end = old input.position + zeros_at(old input.bytes, old input.position) + 1 + r
+
+  claim input.bytes == old input.bytes
+  claim if succeeds { result == gap and input.position == end and result < 1 << 30 }
+  claim if fails { gap >= length or end > 8 * input.bytes.size }
+
+  proof unfold gap_at(input.bytes, input.position, r)
+  zeros = input.unary()
+  if zeros >= length { fail Damaged {} }
+  (zeros << r) + input.unsigned(r)
 }
 
 // Reads several codes from each word that it loads, and checks them together. It stops before a
@@ -289,7 +347,11 @@ simd fn read_groups(
   length: Length,
   r: Coding,
 ) -> (Size, Int) {
-  claim result.0 <= offsets.size and every i in 0..result.0 { offsets[i] < length }
+  proved require previous < length
+
+  claim result.0 <= offsets.size and position + result.1 == gaps_end(body, position, r, result.0)
+  claim previous + gaps_span(body, position, r, result.0) < length
+  claim every i in 0..result.0 { offsets[i] == previous + gaps_span(body, position, r, i + 1) }
 
   mask = (u64(2) << r) - 1
   group = group_sizes[r]
@@ -297,12 +359,31 @@ simd fn read_groups(
   // A code ends with a one and the gap's low bits, so it takes less work to sum twice the gaps.
   var done: Size = 0, at: Int = position, doubled = 2 * u64(previous)
   while done < offsets.size and 0 <= at >> 3 <= body.size - 8 {
+    invariant done <= offsets.size and at == gaps_end(body, position, r, done)
+    invariant doubled == 2 * (previous + gaps_span(body, position, r, done))
+      and doubled < 2 * length
+    invariant every i in 0..done { offsets[i] == previous + gaps_span(body, position, r, i + 1) }
+
     end = min(done + group, offsets.size)
     var word = body.load_le64(at >> 3) >> (at & 7), used = (end - done) * (r + 1)
+    proof low_bits.shifted_load_matches(body, at)
     for i in done..end {
-      invariant every j in done..i { offsets[j] <= doubled / 2 }
+      spec next = gaps_end(body, position, r, i)
+
+      invariant 0 <= used <= 256 + 64 * (i - done) and doubled <= (1 + i - done) << 24
+      invariant every j in 0..done { offsets[j] == previous + gaps_span(body, position, r, j + 1) }
+      invariant if used <= 57 {
+        used == next - at + (end - i) * (r + 1)
+          and word_matches(word, body, next, 0, 57 - (next - at))
+          and doubled == 2 * (previous + gaps_span(body, position, r, i))
+      }
+
+      invariant if used <= 57 and doubled < 2 * length {
+        every j in done..i { offsets[j] == previous + gaps_span(body, position, r, j + 1) }
+      }
 
       zeros = word.trailing_zeros()  // If this is 64, the group is thrown away.
+      proof if used + zeros <= 57 { code_is_in_word(word, body, next, 57 - (next - at), r) }
       doubled += (u64(zeros) << (r + 1)) + ((word >> (zeros & 63)) & mask) + 1
       word = word >> (r + 1) >> (zeros & 63)
       used += zeros

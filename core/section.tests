@@ -1,5 +1,4 @@
 import random
-import cursor/low_bits
 
 fn written(positions: [Size], length: Length) -> List<u8> {
   var writer = Writer.new()
@@ -9,9 +8,9 @@ fn written(positions: [Size], length: Length) -> List<u8> {
 }
 
 fn read_back(bytes: [u8], length: Length) -> List<Size> {
-  var reader = low_bits.reader(bytes), positions = Positions {}
-  read(edit reader, bytes, edit positions, 0, length)
-  positions.offsets.map(offset => Int(offset))
+  var input = Reader { bytes }, offsets = List<u16>()
+  read(edit input, edit offsets, length)
+  offsets.map(offset => Int(offset))
 }
 
 // Each byte is filled from its right.

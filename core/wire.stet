@@ -12,14 +12,14 @@
 //   values    for each entry, a bit that's 1 if it's negative, and then its level less the base
 
 import leb128
-import cursor/low_bits { Reader }
 import ./bits { Writer }
 import ./contents { Contents }
 import ./format { after_number, has_number, has_size }
 import ./frame { Damaged }
+import ./reader { Reader }
 import ./rounding { max_level_width }
 import ./scale { Scale, Width }
-import ./section { Positions, Tally }
+import ./section { Positions, Run, Tally }
 import ./vector { Entry, are_below }
 
 const precision_width = 4
@@ -95,7 +95,7 @@ pub fn Opened.contents(self) -> Contents fails Damaged {
   claim never panics
   claim if succeeds { result.is_for(@header.dimension) }
 
-  read_body(@body, @count, @header.dimension) catch _ { fail Damaged {} }
+  read_body(@body, @count, @header.dimension)
 }
 
 // Returns the entries, in order of position.
@@ -111,17 +111,17 @@ fn read_body(body: [u8], count: Size, dimension: Size) -> Contents {
   // An entry takes at least two bits, so a short message can't ask for a lot of memory.
   if count > 4 * body.size { fail Damaged {} }
 
-  var reader = low_bits.reader(body)
+  var input = Reader { bytes: body }
   scale = Scale {
-    precision: reader.unsigned(precision_width) + 1,
-    base: reader.unsigned(max_level_width),
-    width: reader.unsigned(width_width),
+    precision: input.unsigned(precision_width) + 1,
+    base: input.unsigned(max_level_width),
+    width: input.unsigned(width_width),
   }
 
-  positions = read_sections(edit reader, body, count, dimension)
-  found = Contents { positions, scale, bytes: body, codes_at: reader.position }
-  reader.skip(count * (scale.width + 1))
-  if reader.align() != 0 or reader.remaining() > 0 { fail Damaged {} }
+  positions = read_sections(edit input, count, dimension)
+  found = Contents { positions, scale, bytes: body, codes_at: input.position }
+  input.skip(count * (scale.width + 1))
+  if input.remaining() >= 8 or input.unsigned(input.remaining()) != 0 { fail Damaged {} }
   if not scale.is_complete() {
     for i in 0..count {
       if not scale.has_value(found.code(i)) { fail Damaged {} }
@@ -131,7 +131,7 @@ fn read_body(body: [u8], count: Size, dimension: Size) -> Contents {
   found
 }
 
-fn read_sections(edit reader: Reader, body: [u8], count: Size, dimension: Size) -> Positions {
+fn read_sections(edit input: Reader, count: Size, dimension: Size) -> Positions {
   claim if succeeds {
     result.are_within(dimension) and result.offsets.size == count
   }
@@ -142,10 +142,12 @@ fn read_sections(edit reader: Reader, body: [u8], count: Size, dimension: Size) 
     invariant positions.are_within(dimension)
     invariant every run in positions.runs { run.start <= previous * section.full_length }
 
-    index = reader.unsigned(index_width(dimension))
+    index = input.unsigned(index_width(dimension))
     if index <= previous or index > last_index(dimension) { fail Damaged {} }
     start = index * section.full_length
-    section.read(edit reader, body, edit positions, start, section.length_from(start, dimension))
+    first = positions.offsets.size
+    section.read(edit input, edit positions.offsets, section.length_from(start, dimension))
+    positions.runs.push(Run { start, first, end: positions.offsets.size })
     previous = index
   }
 
