@@ -3,37 +3,59 @@
 
 import parallel
 import cursor/low_bits
+import ./format { Entries, are_rising }
 import ./pieces
+import ./reader
 import ./scale { Scale, lanes }
 import ./section { Positions, Run }
-import ./vector { Entry, Overflow, amount_at, are_below, overflow_flag }
+import ./vector { Entry, Overflow, overflow_flag }
 
 // Fewer entries than this are added before another thread could wake up.
 const min_shared_count = 8192
 
 // The first value's code is at the bit `codes_at` of `bytes`.
-pub data Contents { positions: Positions, scale: Scale, bytes: [u8], codes_at: Size }
+pub data Contents {
+  positions: Positions,
+  scale: Scale,
+  bytes: [u8],
+  codes_at: Size,
+  meaning: ProofOnly<Entries>,
+}
 
-pub spec fn Contents.is_for(self, dimension: Int) -> Bool { @positions.are_within(dimension) }
+// Whether the other fields hold just the entries in `meaning`, and those fit a vector this long.
+pub spec fn Contents.is_for(self, dimension: Int) -> Bool {
+  @positions.are_just(@meaning.positions)
+    and are_rising(@meaning.positions, 0, dimension)
+    and dimension <= 1 << 56
+    and @scale == format.scale_of(@bytes)
+    and @codes_at <= 8 * @bytes.size
+    and every i, value in @meaning.values {
+      value == @scale.value_of(format.code_at(@bytes, @codes_at, i))
+    }
+}
 
 pub inline fn Contents.code(self, index: Size) -> u64 {
+  claim if @scale == format.scale_of(@bytes) { result == format.code_at(@bytes, @codes_at, index) }
+
+  proof unfold format.code_at(@bytes, @codes_at, index)
   width = @scale.width + 1
-  low_bits.peek_at(@bytes, @codes_at + index * width) & ((u64(1) << width) - 1)
+  reader.field_at(@bytes, @codes_at + index * width, width)
 }
 
 // Returns the entries, in order of position.
 pub fn Contents.entries(self) -> List<Entry> {
   proved require @is_for(1 << 56)
 
-  claim every dimension: Size {
-    if @is_for(dimension) { are_below(result, dimension) }
-  }
-
+  claim are_listed(result, @meaning) and result.size == @meaning.positions.size
   claim never panics
 
   var entries = List<Entry>()
-  for run in @positions.runs {
+  for r, run in @positions.runs {
+    invariant are_listed(entries, @meaning) and entries.size == @positions.end_of_runs(r)
+
     for i in run.first..run.end {
+      invariant are_listed(entries, @meaning) and entries.size == i
+
       position = run.start + @positions.offsets[i]
       entries.push(Entry { position, value: @scale.value_of(@code(i)) })
     }
@@ -42,13 +64,20 @@ pub fn Contents.entries(self) -> List<Entry> {
   entries
 }
 
+// Whether the list has the first few of the entries.
+pub spec fn are_listed(list: [Entry], all: Entries) -> Bool {
+  list.size <= all.positions.size and every i, entry in list {
+    entry.position == all.positions[i] and entry.value == all.values[i]
+  }
+}
+
 // Overflow is rare, so this makes one pass, and undoes it if it has to.
 pub fn Contents.add_to(self, edit values: [Int]) fails Overflow {
   proved require @is_for(values.size)
 
   claim never panics
   tested claim if succeeds {
-    every i in 0..values.size { values[i] == (old values)[i] + amount_at(@entries(), i) }
+    every i in 0..values.size { values[i] == (old values)[i] + @meaning.amount_at(i) }
   }
 
   tested claim if fails { values == old values }
@@ -85,7 +114,7 @@ fn Contents.add_to_piece(self, edit piece: [Int], start: Size) -> Bool {
 
   claim never panics
 
-  runs = @positions.runs_between(start, start + piece.size)
+  runs = @positions.runs[@positions.runs_before(start)..@positions.runs_before(start + piece.size)]
   var changes = List.filled(section.longest(runs) + lanes, 0), fitted = true
   for r, run in runs {
     @unpack(run, edit changes)

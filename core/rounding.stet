@@ -5,6 +5,8 @@
 
 must not panic
 
+part proofs/rounding
+
 // How many significant bits a value keeps.
 pub type Precision = Int where 1 <= it <= 16
 

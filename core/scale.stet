@@ -28,6 +28,12 @@ pub inline fn Scale.code_of(self, value: Int) -> u64 {
 
 // Whether every code of this width stands for a value, so that none needs to be checked.
 pub fn Scale.is_complete(self) -> Bool {
+  claim every code: Code {
+    if result and code < 2 << @width { @has_value(code) }
+  } by {
+    rounding.level_has_value(@base + Int(code >> 1), code & 1 == 1, @precision)
+  }
+
   @base > 0 and @base + (1 << @width) <= level_of(Int.min_value(), @precision)
 }
 

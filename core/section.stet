@@ -46,22 +46,33 @@ pub fn Positions.list(self) -> List<Size> {
   @runs.flat_map(run => @offsets_in(run).map(offset => Size(run.start + offset)))
 }
 
-// Whether each run is inside a section of a vector this long, and comes after those before it.
-pub spec fn Positions.are_within(self, dimension: Int) -> Bool {
-  every r, run in @runs {
+// Whether these are just the positions in `all`, with no room between the runs.
+pub spec fn Positions.are_just(self, all: [Int]) -> Bool {
+  all.size == @offsets.size and @end_of_runs(@runs.size) == all.size and every r, run in @runs {
     run.start % full_length == 0
-      and run.start < dimension
-      and run.first <= run.end <= @offsets.size
-      and (every i in run.first..run.end {
-        @offsets[i] < full_length and run.start + @offsets[i] < dimension
+      and @end_of_runs(r) == run.first <= run.end <= all.size
+      and (every i in run.first..run.end { all[i] == run.start + @offsets[i] })
+      and (every i, position in all {
+        (i < run.first) == (position < run.start)
+          and (i < run.end) == (position < run.start + full_length)
       })
+      and run.first < run.end
       and every earlier in 0..r { @runs[earlier].start < run.start }
   }
 }
 
-pub fn Positions.runs_between(self, start: Size, end: Int) -> [Run] {
-  later = @runs[@runs.partition_point(run => run.start < start)..]
-  later[..later.partition_point(run => run.start < end)]
+// Where the first few runs end among the offsets.
+pub spec fn Positions.end_of_runs(self, count: Int) -> Int {
+  if 0 < count <= @runs.size { @runs[count - 1].end } else { 0 }
+}
+
+// Returns how many runs start before a position.
+pub fn Positions.runs_before(self, position: Int) -> Size {
+  claim result <= @runs.size
+  claim result == 0 or @runs[result - 1].start < position
+  claim result == @runs.size or @runs[result].start >= position
+
+  @runs.partition_point(run => run.start < position)
 }
 
 // Returns the most offsets that any of the runs has.

@@ -27,10 +27,6 @@ pub spec fn amount_at(entries: [Entry], position: Int) -> Int {
   entries.sum(entry => if entry.position == position { entry.value } else { 0 })
 }
 
-pub spec fn are_below(entries: [Entry], end: Int) -> Bool {
-  every entry in entries { entry.position < end }
-}
-
 pub spec fn fits_in_int(n: Int) -> Bool { Int.min_value() <= n <= Int.max_value() }
 
 pub spec fn all_fit(values: [Int], update: [Int]) -> Bool {

@@ -13,14 +13,14 @@
 
 import leb128
 import ./bits { Writer }
-import ./contents { Contents }
-import ./format { after_number, has_number, has_size }
+import ./contents { Contents, are_listed }
+import ./format { Entries, after_number, has_number, has_size }
 import ./frame { Damaged }
 import ./reader { Reader }
 import ./rounding { max_level_width }
 import ./scale { Scale, Width }
 import ./section { Positions, Run, Tally }
-import ./vector { Entry, are_below }
+import ./vector { Entry }
 
 const precision_width = 4
 const width_width = 5
@@ -80,9 +80,28 @@ pub inline fn bits_of_section(tally: Tally, start: Size, dimension: Size) -> Int
 
 fn number_size(number: u64) -> Int { (number | 1).bit_width().ceil_div(7) }
 
+// Whether a message's checksum is right, and it has this header.
+pub spec fn Header.is_on(self, bytes: [u8]) -> Bool {
+  @id.is_on(bytes) and format.dimension_in(bytes) == @dimension
+}
+
+pub spec fn MessageId.is_on(self, bytes: [u8]) -> Bool {
+  format.has_header(bytes)
+    and format.sender_in(bytes) == @sender
+    and format.sequence_in(bytes) == @sequence
+}
+
+pub spec fn Opened.meaning(self) -> Entries? { format.entries_of(@body, @count, @header.dimension) }
+
 pub fn open(bytes: [u8]) -> Opened fails Damaged {
+  claim succeeds == format.has_header(bytes)
+  claim if succeeds {
+    result.header.is_on(bytes) and identical(result.meaning(), format.entries_in(bytes))
+  }
+
   claim never panics
 
+  proof unfold format.after_numbers(bytes, 4) 5
   inside = frame.open(bytes, :message)
   var at = 0
   id = read_id(inside, edit at)
@@ -92,63 +111,96 @@ pub fn open(bytes: [u8]) -> Opened fails Damaged {
 }
 
 pub fn Opened.contents(self) -> Contents fails Damaged {
+  claim succeeds == (@meaning() is not none)
+  claim if succeeds {
+    @meaning() == some(result.meaning) and result.is_for(@header.dimension)
+  }
+
   claim never panics
-  claim if succeeds { result.is_for(@header.dimension) }
 
-  read_body(@body, @count, @header.dimension)
-}
-
-// Returns the entries, in order of position.
-pub fn Opened.entries(self) -> List<Entry> fails Damaged {
-  claim if succeeds { are_below(result, @header.dimension) }
-
-  @contents().entries()
-}
-
-fn read_body(body: [u8], count: Size, dimension: Size) -> Contents {
-  claim if succeeds { result.is_for(dimension) }
+  proof unfold format.entries_of(@body, @count, @header.dimension)
 
   // An entry takes at least two bits, so a short message can't ask for a lot of memory.
-  if count > 4 * body.size { fail Damaged {} }
+  prove @count * (format.scale_of(@body).width + 1) >= @count
+  if @count > 4 * @body.size { fail Damaged {} }
 
-  var input = Reader { bytes: body }
+  var input = Reader { bytes: @body }
   scale = Scale {
     precision: input.unsigned(precision_width) + 1,
     base: input.unsigned(max_level_width),
     width: input.unsigned(width_width),
   }
 
-  positions = read_sections(edit input, count, dimension)
-  found = Contents { positions, scale, bytes: body, codes_at: input.position }
-  input.skip(count * (scale.width + 1))
+  prove scale == format.scale_of(@body)
+  positions = read_sections(edit input, @count, @header.dimension)
+  meaning: ProofOnly<Entries> = proof_only(@meaning() else Entries { positions: [], values: [] })
+  found = Contents { positions, scale, bytes: @body, codes_at: input.position, meaning }
+  input.skip(@count * (scale.width + 1))
   if input.remaining() >= 8 or input.unsigned(input.remaining()) != 0 { fail Damaged {} }
   if not scale.is_complete() {
-    for i in 0..count {
+    for i in 0..@count {
+      invariant every j in 0..i { scale.has_value(format.code_at(@body, found.codes_at, j)) }
+
       if not scale.has_value(found.code(i)) { fail Damaged {} }
     }
   }
 
+  prove every i in 0..@count { scale.has_value(format.code_at(@body, found.codes_at, i)) }
   found
 }
 
-fn read_sections(edit input: Reader, count: Size, dimension: Size) -> Positions {
-  claim if succeeds {
-    result.are_within(dimension) and result.offsets.size == count
+// Returns the entries, in order of position.
+pub fn Opened.entries(self) -> List<Entry> fails Damaged {
+  claim succeeds == (@meaning() is not none)
+  claim if succeeds and @meaning() is some(all) {
+    are_listed(result, all) and result.size == all.positions.size
   }
 
-  var positions = Positions {}, previous = -1
+  claim if succeeds {
+    every entry in result { entry.position < @header.dimension }
+  }
+
+  claim never panics
+
+  @contents().entries()
+}
+
+fn read_sections(edit input: Reader, count: Size, dimension: Size) -> Positions fails Damaged {
+  spec body = old input.bytes
+  spec wanted = format.sections_at(body, old input.position, count, 0, dimension)
+
+  claim succeeds == (wanted is not none) and input.bytes == body
+  claim if succeeds and wanted is some(all) {
+    result.are_just(all.positions) and input.position == all.end
+  }
+
+  var positions = Positions {}, least = 0
+  spec var done: List<Int> = []
   positions.offsets.reserve(count)
   while positions.offsets.size < count {
-    invariant positions.are_within(dimension)
-    invariant every run in positions.runs { run.start <= previous * section.full_length }
+    spec rest = format.sections_at(body, input.position, count - done.size, least, dimension)
 
-    index = input.unsigned(index_width(dimension))
-    if index <= previous or index > last_index(dimension) { fail Damaged {} }
-    start = index * section.full_length
+    invariant input.bytes == body and least >= 0 and positions.are_just(done)
+    invariant every position in done { position < least }
+    invariant every run in positions.runs { run.start + section.full_length <= least }
+    invariant (wanted is not none) == (rest is not none)
+    invariant if wanted is some(all) and rest is some(later) {
+      all.positions == done + later.positions and all.end == later.end
+    }
+
+    proof unfold format.sections_at(body, input.position, count - done.size, least, dimension)
+    start = input.unsigned(index_width(dimension)) * section.full_length
+    if not least <= start < dimension { fail Damaged {} }
+    length = section.length_from(start, dimension)
+    spec before = positions
+    spec found = format.section_at(body, input.position, length)
     first = positions.offsets.size
-    section.read(edit input, edit positions.offsets, section.length_from(start, dimension))
+    section.read(edit input, edit positions.offsets, length)
     positions.runs.push(Run { start, first, end: positions.offsets.size })
-    previous = index
+    least = start + section.full_length
+    spec offsets = found?.positions else []
+    proof section.run_is_added(before, positions, done, offsets, start)
+    spec done = done + format.shifted(offsets, start)
   }
 
   if positions.offsets.size != count { fail Damaged {} }
@@ -196,6 +248,8 @@ fn read_size(bytes: [u8], edit at: Int) -> Size fails Damaged {
   Size.of(number) else fail Damaged {}
 }
 
-fn last_index(dimension: Size) -> Size { section.index_of(max(dimension - 1, 0)) }
+fn index_width(dimension: Size) -> Int {
+  claim result == format.index_width(dimension)
 
-fn index_width(dimension: Size) -> Int { last_index(dimension).bit_width() }
+  section.index_of(max(dimension - 1, 0)).bit_width()
+}

@@ -66,3 +66,27 @@ proof fn code_is_in_word(word: u64, body: [u8], at: Int, known: Int, r: Int) {
   low_bits.right_shift_matches(word, body, at, known, r + 1)
   low_bits.right_shift_matches(word >> (r + 1), body, at + r + 1, known - r - 1, zeros)
 }
+
+pub proof fn run_is_added(
+  before: Positions,
+  after: Positions,
+  done: [Int],
+  offsets: [Int],
+  start: Size,
+) {
+  require before.are_just(done), start % full_length == 0
+  require every position in done { position < start }
+  require every run in before.runs { run.start + full_length <= start }
+  require offsets.size > 0, format.are_rising(offsets, 0, full_length)
+  require widened(after.offsets) == widened(before.offsets) + offsets
+  require after.runs
+    == before.runs + [Run { start, first: before.offsets.size, end: after.offsets.size }]
+
+  claim after.are_just(done + format.shifted(offsets, start))
+
+  prove every i, offset in after.offsets {
+    if i < done.size { offset == before.offsets[i] } else { offset == offsets[i - done.size] }
+  } by {
+    prove widened(after.offsets)[i] == offset
+  }
+}
