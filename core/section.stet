@@ -212,6 +212,13 @@ simd fn write_groups(edit writer: Writer, previous: u16, offsets: [u16], r: Codi
   })
 }
 
+// Whether each offset is below `end`, and is larger than those before it.
+pub spec fn are_rising(offsets: [u16], end: Int) -> Bool {
+  every i, offset in offsets {
+    offset < end and every earlier in 0..i { offsets[earlier] < offset }
+  }
+}
+
 // The offsets, as the format's numbers.
 pub spec fn widened(offsets: [u16]) -> List<Int> {
   opaque

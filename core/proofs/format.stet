@@ -58,3 +58,27 @@ pub proof fn ones_only_grow(body: [u8], at: Int, from: Int, to: Int) {
 
   if from < to { ones_only_grow(body, at, from, to - 1) }
 }
+
+pub proof fn others_add_nothing(entries: Entries, from: Int, to: Int, position: Int) {
+  require 0 <= from <= to <= entries.positions.size
+  require every i in from..to { entries.positions[i] != position }
+  decreases to - from
+
+  claim entries.amount_of_first(to, position) == entries.amount_of_first(from, position)
+
+  if from < to { others_add_nothing(entries, from, to - 1, position) }
+}
+
+// No other entry adds to an entry's coordinate.
+pub proof fn entry_is_alone(entries: Entries, index: Int, count: Int) {
+  require are_rising(entries.positions, 0, 1 << 56)
+  require 0 <= index < entries.positions.size, 0 <= count <= entries.positions.size
+
+  claim entries.amount_of_first(count, entries.positions[index])
+    == if index < count { entries.values[index] } else { 0 }
+
+  others_add_nothing(entries, 0, min(index, count), entries.positions[index])
+  if index < count {
+    others_add_nothing(entries, index + 1, count, entries.positions[index])
+  }
+}
