@@ -10,12 +10,13 @@ import ./core/budget { Budget }
 import ./core/contents { Contents }
 import ./core/density { Density }
 import ./core/floor
+import ./core/format { amount_in }
 import ./core/frame
 import ./core/history { History }
 import ./core/receipt
 import ./core/rounding
 import ./core/select { Shortlist }
-import ./core/vector { Entry, amount_at }
+import ./core/vector { fits_in_int }
 import ./core/wire { Header }
 
 // How many significant bits of a value are sent, from 1 to 16. The other bits stay behind.
@@ -149,7 +150,16 @@ pub fn Sender.send(edit self, byte_limit: Size) -> Message? fails LimitTooSmall 
 // comes again does nothing. After an Overflow the message is still in flight, so send more, and try
 // again.
 pub fn Sender.settle(edit self, answer: Receipt) fails NeverSent | Overflow {
-  tested claim if succeeds {
+  // A receipt is only refused if it's for a message that was never sent, or can't be returned yet.
+  claim (fails NeverSent) == not (old self).has_sent(answer.id)
+  claim (fails Overflow)
+    == ((old self).has_sent(answer.id)
+      and answer.verdict is :rejected
+      and any i, held in old @remainder {
+        not fits_in_int(held + (old self).sent_at(answer.id.sequence, i))
+      })
+
+  claim if succeeds {
     every i, held in @remainder {
       @in_flight_at(i) == (old self).in_flight_at(i) - (old self).sent_at(answer.id.sequence, i)
         and held
@@ -175,9 +185,7 @@ pub fn Sender.settle(edit self, answer: Receipt) fails NeverSent | Overflow {
     answer.id.sender == @id and not @in_flight.has(answer.id.sequence)
   }
 
-  claim if fails { identical(@in_flight, old @in_flight) }
-  claim if fails NeverSent { @remainder == old @remainder }
-  tested claim if fails Overflow { @remainder == old @remainder }
+  claim if fails { identical(self, old self) }
 
   sequence = answer.id.sequence
   if answer.id.sender != @id or sequence >= @next_sequence { fail NeverSent { id: answer.id } }
@@ -211,14 +219,12 @@ spec fn Sender.sent_at(self, sequence: Size, position: Int) -> Int {
   if @in_flight.get(sequence) is some(bytes) { amount_in(bytes, position) } else { 0 }
 }
 
-spec fn amount_in(bytes: [u8], position: Int) -> Int { amount_at(own_entries(bytes), position) }
-
-fn own_entries(bytes: [u8]) -> List<Entry> {
-  wire.open(bytes).entries() catch _ { unreadable() }
+spec fn Sender.has_sent(self, id: MessageId) -> Bool {
+  id.sender == @id and id.sequence < @next_sequence
 }
 
 fn own_contents(bytes: [u8], dimension: Size) -> Contents {
-  claim result.is_for(dimension)
+  claim result.is_for(dimension) and format.entries_in(bytes) == some(result.meaning)
 
   opened = wire.open(bytes) catch _ { unreadable() }
   if opened.header.dimension != dimension { unreadable() }
@@ -262,15 +268,27 @@ pub fn Receiver.merge(edit self, bytes: [u8]) -> Receipt fails Damaged | WrongDi
       and @verdict(result.id) == result.verdict
   }
 
-  tested claim if succeeds and (old self).verdict(result.id) is none {
-    every i, sum in @total {
-      sum == (old @total)[i] + amount_at(wire.open(bytes).entries(), i)
-    }
+  claim if succeeds and (old self).verdict(result.id) is none {
+    every i, sum in @total { sum == (old @total)[i] + amount_in(bytes, i) }
   }
 
   claim if succeeds and (old self).verdict(result.id) is not none { @total == old @total }
-  claim if fails Damaged or fails WrongDimension { @total == old @total }
-  tested claim if fails Overflow { @total == old @total }
+  claim if fails { @total == old @total }
+
+  // Each refusal has its reason, so any other message is accepted.
+  claim if not format.has_header(bytes) {
+    fails Damaged
+  } else if (old self).verdict(id_of(bytes)) is not none {
+    succeeds
+  } else if format.dimension_in(bytes) != old @total.size {
+    fails WrongDimension
+  } else if format.entries_in(bytes) is none {
+    fails Damaged
+  } else if any i, sum in old @total { not fits_in_int(sum + amount_in(bytes, i)) } {
+    fails Overflow
+  } else {
+    succeeds
+  }
 
   claim every id: MessageId {
     (succeeds and id == result.id) or @verdict(id) == (old self).verdict(id)
@@ -325,4 +343,10 @@ pub fn Receiver.take_total(edit self) -> List<Int> {
 }
 
 // Reads a message's id, so that a caller can decide whether to merge it or reject it.
-pub fn id_of(bytes: [u8]) -> MessageId fails Damaged { wire.open(bytes).header.id }
+pub fn id_of(bytes: [u8]) -> MessageId fails Damaged {
+  claim succeeds == format.has_header(bytes)
+  claim if succeeds { result.is_on(bytes) }
+  claim never panics
+
+  wire.open(bytes).header.id
+}

@@ -22,11 +22,6 @@ Overflow is Shown {
   fn text(self) -> Text { "the sum at position {@position} doesn't fit in 64 bits" }
 }
 
-// What the entries add to one coordinate.
-pub spec fn amount_at(entries: [Entry], position: Int) -> Int {
-  entries.sum(entry => if entry.position == position { entry.value } else { 0 })
-}
-
 pub spec fn fits_in_int(n: Int) -> Bool { Int.min_value() <= n <= Int.max_value() }
 
 pub spec fn all_fit(values: [Int], update: [Int]) -> Bool {
