@@ -48,12 +48,12 @@ pub simd fn estimate(values: [Int], count: Size, update: [Int]? = none) -> Floor
   // The keys nearly settle which value has that rank, and exact magnitudes do the rest.
   key = keys.last_where(0, u16.max_value(), least => keys.count_from(sample, least) >= rank)
   var close = List<Floor>()
-  keys.each_between(sample, key, key, i => {
+  for i in keys.indexes_between(sample, key, key) {
     position = row_start(i / row_length, stride) + i % row_length
     size =
       magnitude(values[position] +% if update is some(changes) { changes[position] } else { 0 })
     if size > 0 { close.push(Floor { least: size, last_tie: position }) }
-  })
+  }
 
   close.sort_by_int(floor => -Int(floor.least - 1))
   close.get(rank - keys.count_from(sample, Int(key) + 1) - 1) else lowest

@@ -2,6 +2,11 @@
 // larger magnitude, and values with equal keys are within about a thousandth of each other.
 
 import masks
+import ./format { are_rising }
+import ./rounding { magnitude }
+import ./vector
+
+part proofs/keys
 
 // A key is a float with 6 bits of exponent and this many of fraction.
 const fraction_bits = 10
@@ -22,38 +27,86 @@ pub fn magnitude_at(key: u16) -> u64 {
 }
 
 pub simd fn count_from(keys: [u16], least: Bound) -> Int {
-  tested claim result == keys.count(key => key >= least)
+  claim result == keys.count(key => key >= least)
+  claim never panics
 
   floor = u16.of(least) else return 0
   if keys.size < 64 { return keys.count(key => key >= floor) }
   var count = 0
   for row in 0..(keys.size - 1) / 64 {
-    count += masks.bitmask_x64(k => keys[64 * row + k] >= floor).count_ones()
+    invariant count == keys[..64 * row].count(key => key >= least)
+
+    hits = masks.bitmask_x64(k => keys[64 * row + k] >= floor)
+    proof ones_are_counted(hits, keys, 64 * row, 64, least)
+    count += hits.count_ones()
   }
 
   // The last row overlaps the one before.
   last = masks.bitmask_x64(k => keys[keys.size - 64 + k] >= floor)
-  count + (last >> (-keys.size & 63)).count_ones()
+  overlap = -keys.size & 63
+  prove every k in 0..64 { has_bit(last >> overlap, k) == has_bit(last, k + overlap) } by bits
+  proof ones_are_counted(last >> overlap, keys, keys.size - 64 + overlap, 64 - overlap, least)
+  count + (last >> overlap).count_ones()
 }
 
-// Calls `visit` with the index of each key from `low` to `high`, in order.
-pub inline fn each_between(keys: [u16], low: u16, high: u16, visit: fn(Size)) {
+// Returns the index of each key from `low` to `high`, in order.
+pub inline fn indexes_between(keys: [u16], low: u16, high: u16) -> List<Size> {
+  require low <= high
+
+  claim are_found(result, keys, low, high, keys.size)
+
   span = high - low
+  var found = List<Size>()
   for row in 0..keys.size / 32 {
+    invariant are_found(found, keys, low, high, 32 * row)
+
     var hits = u64(masks.bitmask_x32(k => keys[32 * row + k] -% low <= span))
+    spec var seen = 0
     while hits != 0 {
-      visit(32 * row + masks.first_set_bit(hits))
+      invariant 0 <= seen <= 32 and are_found(found, keys, low, high, 32 * row + seen)
+      invariant every k in 0..64 {
+        has_bit(hits, k) == (seen <= k < 32 and low <= keys[32 * row + k] <= high)
+      }
+
+      bit = masks.first_set_bit(hits)
+      prove every i in 32 * row + seen..32 * row + bit { not low <= keys[i] <= high } by {
+        prove not has_bit(hits, i - 32 * row)
+      }
+
+      found.push(32 * row + bit)
       hits = masks.clear_first_set_bit(hits)
+      spec seen = bit + 1
+    }
+
+    prove every i in 32 * row + seen..32 * row + 32 { not low <= keys[i] <= high } by {
+      prove not has_bit(hits, i - 32 * row)
     }
   }
 
   for i in keys.size / 32 * 32..keys.size {
-    if keys[i] -% low <= span { visit(i) }
+    invariant are_found(found, keys, low, high, i)
+
+    if keys[i] -% low <= span { found.push(i) }
   }
+
+  found
+}
+
+// Whether these are, in order, the indexes below `end` of the keys from `low` to `high`.
+pub spec fn are_found(indexes: [Int], keys: [u16], low: Int, high: Int, end: Int) -> Bool {
+  end <= keys.size
+    and are_rising(indexes, 0, end)
+    and (every i in indexes { low <= keys[i] <= high })
+    and every i in 0..end {
+      if low <= keys[i] <= high { indexes.has(i) }
+    }
 }
 
 // Returns a key from `low` to `high` that passes the test while the next doesn't, or else `low`.
 pub inline fn last_where(low: u16, high: u16, passes: fn(u16) -> Bool) -> u16 {
+  claim low <= result <= max(low, high)
+  claim result == low or passes(result)
+
   var passing: Int = low, failing = Int(high) + 1
   while passing + 1 < failing {
     middle = (passing + failing) / 2

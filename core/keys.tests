@@ -1,5 +1,3 @@
-import ./rounding { magnitude }
-
 test "a larger magnitude never has a smaller key" (a: Int, b: Int) {
   shift = each(0..64)
   for other in [b, b >> shift, (a >> shift) +% 1, 0, Int.min_value()] {

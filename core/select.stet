@@ -257,12 +257,12 @@ pub simd fn Shortlist.smallest_first(self, values: [Int], low: u16, high: u16) -
   var candidates = List<Candidate>()
   for found in @pieces {
     var run = 0
-    keys.each_between(found.keys, low, high, i => {
+    for i in keys.indexes_between(found.keys, low, high) {
       while found.positions.runs[run].end <= i { run += 1 }
       position = found.positions.runs[run].start + found.positions.offsets[i]
       values.prefetch(position)
       candidates.push(Candidate { position, order: 0 })
-    })
+    }
   }
 
   for edit candidate in candidates {
