@@ -71,7 +71,7 @@ pub unique type Sender {
 }
   claim every sequence, _ in @in_flight { sequence < @next_sequence }
   claim every pub method { @remainder.size == old @remainder.size }
-  tested claim select.is_current(@shortlist, @remainder)
+  claim select.is_current(@shortlist, @remainder)
 
 // The next send will probably come after as many adds as the last did, and have the same limit.
 data Forecast { adds: Size, byte_limit: Size }

@@ -3,6 +3,7 @@
 
 import ./keys
 import ./rounding { magnitude }
+import ./section
 
 // Marks off a vector's largest entries: all that are over `least`, and those that equal it up to
 // the end of the section that has the position `last_tie`.
@@ -17,6 +18,11 @@ const row_length = 8
 // Returns the largest magnitude that's left out in the section that begins at `start`.
 pub fn Floor.most_left_out(self, start: Size) -> u64 {
   if start <= @last_tie { @least - 1 } else { @least }
+}
+
+pub spec fn Floor.is_reached(self, position: Int, value: Int) -> Bool {
+  size = max(value, -value)
+  size > @least or (size == @least and position - position % section.full_length <= @last_tie)
 }
 
 // Returns a floor that `count` of the values very likely reach, once any update has been added.

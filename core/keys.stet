@@ -20,6 +20,11 @@ pub type Bound = Int where 0 <= it <= limit
 // The doubling makes the low six bits of the exponent 0 for both 0 and 1.
 pub inline fn of(value: Int) -> u16 { u16.wrap((2.0 * F64(value)).bits() >> dropped_bits) }
 
+// The same, for a number that needn't fit in an Int.
+pub spec fn key_of(value: Int) -> u16 {
+  if vector.fits_in_int(value) { of(value) } else { 0 }
+}
+
 // Returns about the least magnitude that has this key.
 pub fn magnitude_at(key: u16) -> u64 {
   fraction = (u64(key) | (1 << fraction_bits)) <<% (63 - fraction_bits)

@@ -61,6 +61,33 @@ pub spec fn Positions.are_just(self, all: [Int]) -> Bool {
   }
 }
 
+// Whether there's a run for each section of the `length` coordinates from `start`, in order.
+pub spec fn Positions.cover(self, start: Int, length: Int) -> Bool {
+  @runs.size == (length + full_length - 1) / full_length and every r, run in @runs {
+    run.start == start + r * full_length
+      and run.first <= run.end <= @offsets.size
+      and are_rising(@offsets[run.first..run.end], min(length - r * full_length, full_length))
+      and every earlier in 0..r { @runs[earlier].end <= run.first }
+  }
+}
+
+// Whether positions that cover a stretch have the one that's this far into it.
+pub spec fn Positions.has(self, at: Int) -> Bool {
+  at >= 0 and @run_at(at / full_length).has(u16(at % full_length))
+}
+
+// A run's offsets, or none if there's no such run.
+pub spec fn Positions.run_at(self, r: Int) -> [u16] {
+  run = @runs.get(r) else return []
+  if run.first <= run.end <= @offsets.size { @offsets[run.first..run.end] } else { [] }
+}
+
+// Whether every offset is in a run.
+pub spec fn Positions.are_packed(self) -> Bool {
+  @end_of_runs(@runs.size) == @offsets.size
+    and every r, run in @runs { run.first == @end_of_runs(r) }
+}
+
 // Where the first few runs end among the offsets.
 pub spec fn Positions.end_of_runs(self, count: Int) -> Int {
   if 0 < count <= @runs.size { @runs[count - 1].end } else { 0 }

@@ -4,11 +4,14 @@
 
 import parallel
 import ./floor { Floor }
+import ./format
 import ./keys { Bound }
 import ./pieces
 import ./rounding { magnitude }
 import ./section { Positions, Run }
 import ./vector { Overflow, all_fit, are_clear, block_length, fits_in_int }
+
+part proofs/select
 
 // All of a vector's entries that reach a floor, with a Found for each of its pieces.
 pub data Shortlist { floor: Floor, pieces: List<Found> }
@@ -19,9 +22,45 @@ pub data Found { positions: Positions = Positions {}, keys: List<u16> = [], most
 // An entry, with its magnitude less 1, which always fits in an Int.
 pub data Candidate { position: Size, order: Int }
 
+// Whether it's the shortlist of these values, for its floor.
+pub spec fn Shortlist.is_for(self, values: [Int]) -> Bool {
+  values.size <= 1 << 56
+    and @pieces.size == pieces.count_for(values.size)
+    and every k, found in @pieces {
+      found.is_for(pieces.piece_of(values, k), pieces.start_of(values.size, k), @floor)
+    }
+}
+
+// Whether it has just the entries that reach the floor, in a piece that begins at `start`.
+pub spec fn Found.is_for(self, piece: [Int], start: Int, cutoff: Floor) -> Bool {
+  opaque
+  @positions.cover(start, piece.size)
+    and @positions.are_packed()
+    and @has_keys_of(piece)
+    and (every at, value in piece { @positions.has(at) == cutoff.is_reached(start + at, value) })
+    and (every at, value in piece { not @positions.has(at) or max(value, -value) <= @most })
+    and (@most == 0
+      or any at, value in piece { @positions.has(at) and max(value, -value) == @most })
+}
+
+pub spec fn Found.has_keys_of(self, piece: [Int]) -> Bool {
+  @keys.size == @positions.offsets.size
+    and @keys.size <= piece.size
+    and every r, run in @positions.runs {
+      run.end <= @keys.size and every i in run.first..run.end {
+        piece.get(r * section.full_length + @positions.offsets[i]) is some(value)
+          and @keys[i] == keys.key_of(value)
+      }
+    }
+}
+
 pub fn shortlist(values: [Int], cutoff: Floor) -> Shortlist {
+  claim result.floor == cutoff and result.is_for(values)
+  claim never panics
+
   length = pieces.length_for(values.size)
   found = parallel.filled_by(pieces.count_for(values.size), k => {
+    proof pieces.are_in_order(values.size, k)
     scan(values.chunk_up_to(k, length), k * length, cutoff)
   })
 
@@ -29,7 +68,7 @@ pub fn shortlist(values: [Int], cutoff: Floor) -> Shortlist {
 }
 
 pub spec fn is_current(ready: Shortlist?, values: [Int]) -> Bool {
-  if ready is some(made) { made == shortlist(values, made.floor) } else { true }
+  if ready is some(made) { made.is_for(values) } else { true }
 }
 
 // Adds an update as `vector.add_dense` does, and returns the shortlist of the sums.
@@ -43,12 +82,17 @@ pub fn add_and_shortlist(edit values: [Int], update: [Int], cutoff: Floor) -> Sh
   }
 
   claim if fails { values == old values }
-  tested claim if succeeds { result == shortlist(values, cutoff) }
+  claim if succeeds { result.floor == cutoff and result.is_for(values) }
 
   length = pieces.length_for(values.size)
   var found = List.filled(pieces.count_for(values.size), Found {})
   var fitted = List.filled(found.size, true)
+  spec sums = vector.wrapped_sums(values, update)
   parallel.each_index(found.size, k => {
+    invariant every j in 0..k {
+      found[j].is_for(pieces.piece_of(sums, j), pieces.start_of(values.size, j), cutoff)
+    }
+
     invariant every i in 0..values.size {
       values[i] == if i < k * length { (old values)[i] +% update[i] } else { (old values)[i] }
     }
@@ -56,30 +100,61 @@ pub fn add_and_shortlist(edit values: [Int], update: [Int], cutoff: Floor) -> Sh
     invariant (not fitted.has(false))
       == every i in 0..min(k * length, values.size) { fits_in_int((old values)[i] + update[i]) }
 
+    proof pieces.are_in_order(values.size, k)
     changes = update.chunk_up_to(k, length)
     (found[k], fitted[k]) =
       add_and_scan(edit values.chunk_up_to(k, length), changes, k * length, cutoff)
+    prove values.chunk_up_to(k, length) == pieces.piece_of(sums, k)
   })
 
+  prove values == sums
   if fitted.has(false) { fail vector.undo(edit values, update) }
   Shortlist { floor: cutoff, pieces: found }
 }
 
 simd fn scan(piece: [Int], piece_start: Size, cutoff: Floor) -> Found {
+  proved require piece_start % section.full_length == 0, piece_start + piece.size <= 1 << 56
+
+  claim result.is_for(piece, piece_start, cutoff)
+  claim never panics
+
   var found = Found {}, offsets = scratch_for(piece.size)
   sections = piece.size.ceil_div(section.full_length)
+  proof nothing_is_found(found, piece_start, cutoff)
   for index in 0..sections {
+    invariant found.is_for(
+      piece[..min(index * section.full_length, piece.size)],
+      piece_start,
+      cutoff,
+    )
+
     start = index * section.full_length
     values = piece[start..].first_items(section.full_length)
     bound = cutoff.most_left_out(piece_start + start)
     var count: Size = 0
     for block in 0..values.size / block_length {
+      invariant are_hits(offsets, count, values, bound, block * block_length)
+
       hits = hits_in(values.chunk(block, block_length), bound)
+      spec (before, count_before) = (offsets, count)
       list_hits(hits, block * block_length, edit offsets, edit count)
+      proof block_is_listed(
+        before,
+        count_before,
+        offsets,
+        count,
+        values,
+        bound,
+        block * block_length,
+        hits,
+      )
     }
 
     list_last_hits(values, bound, edit offsets, edit count)
+    spec before = found
+    proof unfold found.is_for(piece[..start], piece_start, cutoff)
     found.add_run(piece_start + start, values, offsets[..count], sections - index)
+    proof section_is_found(before, found, piece, piece_start, cutoff, start, offsets, count)
   }
 
   found
@@ -93,15 +168,24 @@ simd fn add_and_scan(
   cutoff: Floor,
 ) -> (Found, Bool) {
   require update.size == piece.size
+  proved require piece_start % section.full_length == 0, piece_start + piece.size <= 1 << 56
 
+  claim result.0.is_for(piece, piece_start, cutoff)
   claim result.1 == all_fit(old piece, update)
   claim every i in 0..piece.size { piece[i] == (old piece)[i] +% update[i] }
 
   var found = Found {}, offsets = scratch_for(piece.size), flags = [0; 8]
+  spec sums = vector.wrapped_sums(piece, update)
+  proof nothing_is_found(found, piece_start, cutoff)
   blocks_end = piece.size / block_length * block_length
   rest_fitted = vector.add_wrapping(edit piece[blocks_end..], update[blocks_end..])
   sections = piece.size.ceil_div(section.full_length)
   for index in 0..sections {
+    invariant found.is_for(
+      sums[..min(index * section.full_length, piece.size)],
+      piece_start,
+      cutoff,
+    )
     invariant are_clear(flags) == every i in 0..min(index * section.full_length, blocks_end) {
       fits_in_int((old piece)[i] + update[i])
     }
@@ -110,7 +194,9 @@ simd fn add_and_scan(
     length = section.length_from(start, piece.size)
     bound = cutoff.most_left_out(piece_start + start)
     var count: Size = 0
+    spec section_sums = sums[start..][..length]
     for block in 0..length / block_length {
+      invariant are_hits(offsets, count, section_sums, bound, block * block_length)
       invariant every i in 0..piece.size {
         piece[i]
           == if start + block * block_length <= i < blocks_end {
@@ -126,15 +212,23 @@ simd fn add_and_scan(
 
       offset = block * block_length
       vector.add_block(edit piece, update, start + offset, edit flags)
+      prove piece[start + offset..][..block_length] == section_sums[offset..][..block_length]
       hits = hits_in(piece[start + offset..][..block_length], bound)
+      spec (before, count_before) = (offsets, count)
       list_hits(hits, offset, edit offsets, edit count)
+      proof block_is_listed(before, count_before, offsets, count, section_sums, bound, offset, hits)
     }
 
     values = piece[start..][..length]
+    prove values == section_sums
     list_last_hits(values, bound, edit offsets, edit count)
+    spec before = found
+    proof unfold found.is_for(sums[..start], piece_start, cutoff)
     found.add_run(piece_start + start, values, offsets[..count], sections - index)
+    proof section_is_found(before, found, sums, piece_start, cutoff, start, offsets, count)
   }
 
+  prove piece == sums
   (found, rest_fitted and flags.all(flag => flag >= 0))
 }
 
@@ -146,16 +240,26 @@ fn scratch_for(piece_length: Size) -> List<u16> {
 // Returns a bit for each value whose magnitude is over the bound.
 inline fn hits_in(block: [Int], bound: u64) -> u64 {
   require block.size == block_length
+  proved require bound <= 1 << 63
+
+  claim marks_hits(result, block, bound, block_length)
 
   // Adding the bound moves the values that are left out to the range from 0 to twice the bound.
   span = bound.saturating_add(bound)
   var hits = u64(0)
   for row in 0..8 {
+    invariant marks_hits(hits, block, bound, 8 * row)
+
     var row_hits = u64(0)
     for k in 0..8 {
+      invariant marks_hits(row_hits, block[8 * row..], bound, k)
+
+      prove (u64.wrap(block[8 * row + k]) +% bound > span) == is_over(block[8 * row + k], bound)
+      proof set_bit_if(row_hits, k, is_over(block[8 * row + k], bound))
       row_hits |= if u64.wrap(block[8 * row + k]) +% bound > span { u64(1) << k } else { 0 }
     }
 
+    proof row_is_marked(hits, row_hits, block, bound, 8 * row)
     hits |= row_hits <<% (8 * row)
   }
 
@@ -165,33 +269,71 @@ inline fn hits_in(block: [Int], bound: u64) -> u64 {
 // Appends the offsets of the bits that are set. Their number can't be predicted, so this writes
 // several at a time, whether or not there are that many.
 inline fn list_hits(hits: u64, start: Size, edit offsets: [u16], edit count: Size) {
+  proved require start + block_length <= section.full_length
+  proved require count + block_length + 16 <= offsets.size
+
+  claim count == old count + ones_of(hits).size
+  claim has_listed(offsets, old offsets, old count, hits, start, ones_of(hits).size)
+
+  proof ones_are_counted(hits)
   var rest = hits, at: Int = count
   count += hits.count_ones()
-  for edit offset in offsets[at..][..4] {
-    offset = u16.wrap(start + rest.trailing_zeros())
-    rest &= rest -% 1
-  }
-
+  list_next(edit rest, start, edit offsets[at..][..4])
   while rest != 0 {
-    for edit offset in offsets[at + 4..][..12] {
-      offset = u16.wrap(start + rest.trailing_zeros())
-      rest &= rest -% 1
-    }
+    spec done = min(at + 4 - old count, ones_of(hits).size)
 
+    invariant old count <= at and ones_of(rest) == ones_of(hits)[done..]
+    invariant has_listed(offsets, old offsets, old count, hits, start, done)
+    decreases offsets.size - at
+
+    list_next(edit rest, start, edit offsets[at + 4..][..12])
     at += 12
+  }
+}
+
+// Moves a word's lowest ones to the slots. If it runs out, the other slots mean nothing.
+inline fn list_next(edit rest: u64, start: Size, edit slots: [u16]) {
+  proved require start + block_length <= section.full_length
+  spec all = ones_of(old rest)
+
+  claim ones_of(rest) == all[min(slots.size, all.size)..]
+  claim every k in 0..min(slots.size, all.size) { slots[k] == start + all[k] }
+
+  for k in 0..slots.size {
+    invariant ones_of(rest) == all[min(k, all.size)..]
+    invariant every j in 0..min(k, all.size) { slots[j] == start + all[j] }
+
+    proof lowest_one_is_first(rest)
+    slots[k] = u16.wrap(start + rest.trailing_zeros())
+    rest &= rest -% 1
   }
 }
 
 // Does the same for the values after the last whole block.
 inline fn list_last_hits(values: [Int], bound: u64, edit offsets: [u16], edit count: Size) {
+  proved require values.size <= min(offsets.size, section.full_length)
+  proved require are_hits(offsets, count, values, bound, values.size / block_length * block_length)
+
+  claim are_hits(offsets, count, values, bound, values.size)
+
   for offset in values.size / block_length * block_length..values.size {
+    invariant are_hits(offsets, count, values, bound, offset)
+
+    spec (before, count_before) = (offsets, count)
     offsets[count] = u16(offset)
     count += Int(magnitude(values[offset]) > bound)
+    proof value_is_listed(before, count_before, offsets, count, values, bound, offset)
   }
 }
 
 // `sections` counts this section and those after it in the piece.
 simd fn Found.add_run(edit self, start: Size, values: [Int], offsets: [u16], sections: Size) {
+  proved require section.are_rising(offsets, values.size), @keys.size == @positions.offsets.size
+  proved require offsets.size <= section.full_length, sections <= 1 << 35
+
+  claim has_new_run(self, old self, start, values, offsets)
+  claim never panics
+
   first = @keys.size
   if first == 0 {
     // The piece's other sections probably have about as many.
@@ -202,21 +344,87 @@ simd fn Found.add_run(edit self, start: Size, values: [Int], offsets: [u16], sec
 
   @positions.runs.push(Run { start, first, end: first + offsets.size })
   @positions.offsets.extend(offsets)
+  @most = add_keys(edit @keys, values, offsets, @most)
+}
+
+// Appends the key of the value at each offset. Returns the largest of their magnitudes and `least`.
+inline fn add_keys(edit all_keys: List<u16>, values: [Int], offsets: [u16], least: u64) -> u64 {
+  proved require section.are_rising(offsets, values.size)
+  spec first = old all_keys.size
+
+  claim all_keys.size == first + offsets.size
+  claim has_new_keys(all_keys, old all_keys, values, offsets, offsets.size)
+  claim result >= least and every offset in offsets { magnitude(values[offset]) <= result }
+  claim result == least or is_seen(result, values, offsets)
+
+  size = all_keys.size + offsets.size
   var batch = [0; block_length], most = [u64(0); 8]
-  for some_offsets in offsets.chunks(block_length) {
+  for row in 0..offsets.size.ceil_div(block_length) {
+    spec done = min(row * block_length, offsets.size)
+
+    invariant all_keys.size == first + row * block_length
+    invariant has_new_keys(all_keys, old all_keys, values, offsets, done)
+    invariant every value in batch { is_seen(magnitude(value), values, offsets) }
+    invariant every lane in most { is_seen(lane, values, offsets) }
+    invariant every i in 0..done { magnitude(values[offsets[i]]) <= most[i % 8] }
+
     // In a short batch, the other values are zeros or have been seen already.
-    for i, offset in some_offsets { batch[i] = values[offset] }
-    var new_keys = [u16(0); block_length]
-    for k in 0..block_length { new_keys[k] = keys.of(batch[k]) }
-    for row in 0..8 {
-      for k in 0..8 { most[k] = max(most[k], magnitude(batch[8 * row + k])) }
+    some_offsets = offsets.chunk_up_to(row, block_length)
+    for i, offset in some_offsets {
+      invariant every j in 0..i { batch[j] == values[offsets[done + j]] }
+      invariant every value in batch { is_seen(magnitude(value), values, offsets) }
+
+      batch[i] = values[offset]
     }
 
-    @keys.extend(new_keys)
+    var new_keys = [u16(0); block_length]
+    for k in 0..block_length {
+      invariant every j in 0..k { new_keys[j] == keys.key_of(batch[j]) }
+
+      new_keys[k] = keys.of(batch[k])
+    }
+
+    raise_lanes(edit most, batch)
+    prove every i in done..done + some_offsets.size {
+      magnitude(values[offsets[i]]) <= most[i % 8]
+    } by {
+      prove magnitude(batch[i - done]) <= most[(i - done) % 8]
+    }
+
+    all_keys.extend(new_keys)
   }
 
-  @keys.truncate(first + offsets.size)
-  for size in most { @most = max(@most, size) }
+  all_keys.truncate(size)
+  var largest = least
+  for k, lane in most {
+    invariant largest >= least and every j in 0..k { most[j] <= largest }
+    invariant largest == least or is_seen(largest, values, offsets)
+
+    largest = max(largest, lane)
+  }
+
+  largest
+}
+
+// Raises each lane to the largest magnitude in its column of the batch.
+inline fn raise_lanes(edit most: [u64; 8], batch: [Int; block_length]) {
+  claim every i, value in batch { magnitude(value) <= most[i % 8] }
+  claim every k, lane in most {
+    lane == (old most)[k]
+      or (lane > (old most)[k] and any value in batch { magnitude(value) == lane })
+  }
+
+  for row in 0..8 {
+    for k in 0..8 {
+      invariant every i in 0..8 * row + k { magnitude(batch[i]) <= most[i % 8] }
+      invariant every j, lane in most {
+        lane == (old most)[j]
+          or (lane > (old most)[j] and any value in batch { magnitude(value) == lane })
+      }
+
+      most[k] = max(most[k], magnitude(batch[8 * row + k]))
+    }
+  }
 }
 
 // Whether it has every entry that isn't zero.

@@ -28,6 +28,17 @@ pub spec fn all_fit(values: [Int], update: [Int]) -> Bool {
   every i in 0..values.size { fits_in_int(values[i] + update[i]) }
 }
 
+pub spec fn wrapped_sums(values: [Int], update: [Int]) -> List<Int> {
+  opaque
+
+  require update.size == values.size
+  require every i, value in values { fits_in_int(value) and fits_in_int(update[i]) }
+
+  claim result.size == values.size and every i, sum in result { sum == values[i] +% update[i] }
+
+  range_list(0, values.size).map(i => values[i] +% update[i])
+}
+
 pub spec fn are_clear(flags: [Int]) -> Bool {
   every flag in flags { flag >= 0 }
 }
