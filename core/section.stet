@@ -123,12 +123,50 @@ pub inline fn length_from(start: Size, dimension: Size) -> Length {
 // sums wrap only to spare the guards, since none can be more than a section's length.
 pub type Tally { pub readonly count: Int, quotients: [u16; codings] }
 
+// Whether it's the tally of these offsets.
+pub spec fn Tally.is_for(self, offsets: [u16]) -> Bool {
+  @count == offsets.size and every r in 1..codings {
+    @quotients[r] == quotient_sum(gaps_of(offsets), r) % (1 << 16)
+  }
+}
+
+// How many bits the positions take in one coding.
+pub spec fn Tally.cost(self, coding: Int, length: Int) -> Int {
+  if 0 < coding < codings { @quotients[coding] + @count * (coding + 1) } else { length }
+}
+
+// The least that they take in any of the codings up to `last`.
+pub spec fn Tally.least_cost(self, last: Int, length: Int) -> Int {
+  claim every coding in 0..last + 1 { result <= @cost(coding, length) }
+  claim any coding in 0..max(last, 0) + 1 { result == @cost(coding, length) }
+
+  if last <= 0 { length } else { min(@least_cost(last - 1, length), @cost(last, length)) }
+}
+
+// How many bits the whole section takes, in its shortest coding.
+pub spec fn Tally.bits(self, length: Int) -> Int {
+  opaque
+  2 * @count.bit_width() - 1 + coding_width + @least_cost(codings - 1, length)
+}
+
 pub inline fn Tally.new() -> Tally { Tally { count: 0, quotients: [0; codings] } }
 
 pub simd fn Tally.of(offsets: [u16]) -> Tally {
+  proved require are_rising(offsets, full_length)
+  spec all = gaps_of(offsets)
+
+  claim result.is_for(offsets)
+  claim never panics
+
   var tally = Tally(), next = 0
   if offsets.size <= lanes {
-    for offset in offsets {
+    for i, offset in offsets {
+      invariant tally.count == i and next == if i == 0 { 0 } else { offsets[i - 1] + 1 }
+      invariant every r in 1..codings {
+        tally.quotients[r] == quotient_sum(all[..i], r) % (1 << 16)
+      }
+
+      proof sums_grow(all, i, i + 1)
       tally.add_gap(offset - next)
       next = offset + 1
     }
@@ -138,32 +176,77 @@ pub simd fn Tally.of(offsets: [u16]) -> Tally {
 
   var sums = [[u16(0); lanes]; length_bits]
   for done in 1..offsets.size by lanes {
+    invariant have_lanes(sums, all[1..min(done, offsets.size)])
+
     // The last row overlaps the one before, so some of its gaps have been counted already.
     at = min(done, offsets.size - lanes)
     counted = u16.wrap(done - at)
     var gaps = [u16(0); lanes]
-    for k in 0..lanes { gaps[k] = offsets[at + k] -% offsets[at + k - 1] -% 1 }
     for k in 0..lanes {
+      invariant every j in 0..k { gaps[j] == all[at + j] }
+
+      gaps[k] = offsets[at + k] -% offsets[at + k - 1] -% 1
+    }
+
+    for k in 0..lanes {
+      invariant every j in 0..lanes {
+        gaps[j] == if j < min(k, counted) { 0 } else { all[at + j] }
+      }
+
       gaps[k] = if u16(k) < counted { 0 } else { gaps[k] }
     }
 
-    for r in 1..length_bits {
-      for k in 0..lanes { sums[r][k] = sums[r][k] +% (gaps[k] >> r) }
-    }
+    spec before = sums
+    add_row(edit sums, gaps)
+    proof row_is_tallied(before, sums, all, gaps, at, done)
   }
 
   tally.add_gap(offsets[0])
   tally.count = offsets.size
+  spec first = tally
   for r in 1..length_bits {
+    invariant tally.count == offsets.size
+    invariant every q in 1..r { tally.quotients[q] == quotient_sum(all, q) % (1 << 16) }
+    invariant every q in r..codings { tally.quotients[q] == first.quotients[q] }
+
     var sum = u16(0)
-    for k in 0..lanes { sum = sum +% sums[r][k] }
+    for k in 0..lanes {
+      invariant sum == lane_sum(sums[r], k) % (1 << 16)
+
+      sum = sum +% sums[r][k]
+    }
+
+    proof first_gap_is_apart(all, r)
     tally.quotients[r] = tally.quotients[r] +% sum
   }
 
+  proof long_codes_have_no_zeros(offsets)
   tally
 }
 
+inline fn add_row(edit sums: [[u16; lanes]; length_bits], gaps: [u16; lanes]) {
+  claim every r in 1..length_bits { has_row(sums[r], (old sums)[r], gaps, r, lanes) }
+
+  for r in 1..length_bits {
+    invariant every q in 1..r { has_row(sums[q], (old sums)[q], gaps, q, lanes) }
+    invariant every q in r..length_bits { sums[q] == (old sums)[q] }
+
+    spec before = sums
+    for k in 0..lanes {
+      invariant has_row(sums[r], before[r], gaps, r, k)
+      invariant every q in 0..length_bits { q == r or sums[q] == before[q] }
+
+      sums[r][k] = sums[r][k] +% (gaps[k] >> r)
+    }
+  }
+}
+
 pub inline fn Tally.add_gap(edit self, gap: Int) {
+  proved require 0 <= gap < full_length
+
+  claim @count == old @count + 1
+  claim every r in 0..codings { @quotients[r] == (old @quotients)[r] +% quotient(gap, r) }
+
   @count += 1
   for r in 0..codings {
     @quotients[r] = @quotients[r] +% u16.wrap(u32.wrap(gap) >> r)
@@ -171,6 +254,11 @@ pub inline fn Tally.add_gap(edit self, gap: Int) {
 }
 
 pub inline fn Tally.remove_gap(edit self, gap: Int) {
+  proved require 0 <= gap < full_length
+
+  claim @count == old @count - 1
+  claim every r in 0..codings { @quotients[r] == (old @quotients)[r] -% quotient(gap, r) }
+
   @count -= 1
   for r in 0..codings {
     @quotients[r] = @quotients[r] -% u16.wrap(u32.wrap(gap) >> r)
@@ -179,16 +267,34 @@ pub inline fn Tally.remove_gap(edit self, gap: Int) {
 
 // How many bits `write` takes for a section with these gaps, of which there's at least one.
 pub inline fn Tally.size_in_bits(self, length: Length) -> Int {
+  proved require 0 < @count <= full_length
+
+  claim result == @bits(length) and 0 < result <= 2 * full_length
+
+  proof unfold @bits(length)
   (_, position_bits) = @shortest(length)
   2 * @count.bit_width() - 1 + coding_width + position_bits
 }
 
 // Returns the coding that takes the fewest bits, and how many. A tie goes to the lower coding.
 inline fn Tally.shortest(self, length: Length) -> (Coding, Int) {
+  proved require 0 <= @count <= full_length
+
+  claim result.1 == @cost(result.0, length) and result.1 == @least_cost(codings - 1, length)
+
   count = u32(@count)
   var best = u32.max_value()
   for r in 0..codings {
+    invariant if r == 0 {
+      best == u32.max_value()
+    } else {
+      best / codings == @least_cost(r - 1, length)
+        and best / codings == @cost(best % codings, length)
+    }
+
     size = if r == bitmap { u32(length) } else { u32(@quotients[r]) +% count *% u32(r + 1) }
+    prove size == @cost(r, length) and size < 1 << 20
+    prove (size <<% coding_width) | u32(r) == size * codings + r
     best = min(best, (size <<% coding_width) | u32(r))
   }
 

@@ -90,3 +90,133 @@ pub proof fn run_is_added(
     prove widened(after.offsets)[i] == offset
   }
 }
+
+// The number of coordinates that are skipped before each offset.
+pub spec fn gaps_of(offsets: [u16]) -> List<Int> {
+  opaque
+
+  claim result.size == offsets.size and every i, gap in result {
+    gap == offsets[i] - if i == 0 { 0 } else { offsets[i - 1] + 1 }
+  }
+
+  range_list(0, offsets.size).map(i => offsets[i] - if i == 0 { 0 } else { offsets[i - 1] + 1 })
+}
+
+// How many zeros a gap's code starts with.
+pub spec fn quotient(gap: Int, r: Int) -> u16 {
+  claim result <= max(gap, 0)
+
+  if 0 <= gap < 1 << 16 and 0 <= r < codings { u16(gap) >> r } else { 0 }
+}
+
+pub spec fn quotient_sum(gaps: [Int], r: Int) -> Int {
+  claim result >= 0
+
+  gaps.sum(gap => Int(quotient(gap, r)))
+}
+
+proof fn sums_grow(gaps: [Int], from: Int, to: Int) {
+  require 0 <= from <= to <= gaps.size
+
+  claim every r in 0..codings {
+    quotient_sum(gaps[..to], r) == quotient_sum(gaps[..from], r) + quotient_sum(gaps[from..to], r)
+  }
+}
+
+proof fn first_gap_is_apart(gaps: [Int], r: Int) {
+  require gaps.size > 0
+
+  claim quotient_sum(gaps, r) == quotient(gaps[0], r) + quotient_sum(gaps[1..], r)
+}
+
+spec fn lane_sum(row: [u16], count: Int) -> Int {
+  if 0 < count <= row.size { lane_sum(row, count - 1) + row[count - 1] } else { 0 }
+}
+
+// Whether the lanes for each r add up to the gaps' quotients, apart from wrapping.
+spec fn have_lanes(sums: [[u16; lanes]; length_bits], gaps: [Int]) -> Bool {
+  every r in 1..length_bits {
+    (lane_sum(sums[r], lanes) - quotient_sum(gaps, r)) % (1 << 16) == 0
+  }
+}
+
+// Whether the first `count` lanes have had their gaps' quotients added.
+spec fn has_row(
+  row: [u16; lanes],
+  before: [u16; lanes],
+  gaps: [u16; lanes],
+  r: Int,
+  count: Int,
+) -> Bool {
+  every k in 0..lanes {
+    row[k] == if k < count { before[k] +% quotient(gaps[k], r) } else { before[k] }
+  }
+}
+
+proof fn lanes_add_up(
+  row: [u16; lanes],
+  before: [u16; lanes],
+  gaps: [u16; lanes],
+  all: [Int],
+  at: Int,
+  done: Int,
+  r: Int,
+  count: Int,
+) {
+  require 1 <= at <= done, at + lanes <= all.size, done <= all.size, 0 <= count <= lanes
+  require has_row(row, before, gaps, r, lanes)
+  require every k in 0..lanes {
+    gaps[k] == if at + k < done { 0 } else { all[at + k] }
+  }
+
+  spec added = quotient_sum(all[1..max(at + count, done)], r) - quotient_sum(all[1..done], r)
+
+  claim (lane_sum(row, count) - lane_sum(before, count) - added) % (1 << 16) == 0
+
+  if count > 0 {
+    lanes_add_up(row, before, gaps, all, at, done, r, count - 1)
+    prove quotient_sum(all[1..max(at + count, done)], r)
+      == quotient_sum(all[1..max(at + count - 1, done)], r) + quotient(gaps[count - 1], r)
+  }
+}
+
+proof fn row_is_tallied(
+  before: [[u16; lanes]; length_bits],
+  sums: [[u16; lanes]; length_bits],
+  all: [Int],
+  gaps: [u16; lanes],
+  at: Int,
+  done: Int,
+) {
+  require 1 <= at <= done <= at + lanes <= all.size, have_lanes(before, all[1..done])
+  require every r in 1..length_bits { has_row(sums[r], before[r], gaps, r, lanes) }
+  require every k in 0..lanes {
+    gaps[k] == if at + k < done { 0 } else { all[at + k] }
+  }
+
+  claim have_lanes(sums, all[1..at + lanes])
+
+  prove every r in 1..length_bits {
+    (lane_sum(sums[r], lanes) - quotient_sum(all[1..at + lanes], r)) % (1 << 16) == 0
+  } by {
+    lanes_add_up(sums[r], before[r], gaps, all, at, done, r, lanes)
+  }
+}
+
+// No gap is as long as a section.
+proof fn long_codes_have_no_zeros(offsets: [u16]) {
+  require are_rising(offsets, full_length)
+
+  claim every r in length_bits..codings { quotient_sum(gaps_of(offsets), r) == 0 } by {
+    prove every gap in gaps_of(offsets) { quotient(gap, r) == 0 }
+  }
+}
+
+// The gaps and the entries all fit in the section, so no tally wraps.
+pub proof fn gaps_fit(offsets: [u16], count: Int, r: Int) {
+  require are_rising(offsets, full_length), 0 < count <= offsets.size
+
+  claim quotient_sum(gaps_of(offsets)[..count], r) + count <= offsets[count - 1] + 1
+
+  if count > 1 { gaps_fit(offsets, count - 1, r) }
+}
