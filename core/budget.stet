@@ -37,8 +37,9 @@ pub fn Budget.choose(
   take ready: Shortlist? = none,
 ) -> Choice? fails LimitTooSmall {
   require @header.dimension == values.size
+  proved require select.is_current(ready, values)
 
-  tested claim if succeeds and select.is_current(old ready, values) {
+  tested claim if succeeds {
     match result {
       some(chosen) => are_largest(chosen.positions(), values)
       none => values.all(value => value == 0)
@@ -80,15 +81,13 @@ spec fn are_largest(positions: [Size], values: [Int]) -> Bool {
 // Returns none if the whole shortlist fits, and there may be room for entries that it lacks.
 fn Budget.choose_from(self, shortlist: Shortlist, values: [Int], edit likely: Density) -> Choice?
     fails LimitTooSmall {
-  var key = @aim(shortlist, likely, 0), drafted = Draft(shortlist, key, values.size)
+  var key = @aim(shortlist, likely, 0), drafted = Draft(shortlist, key, values)
 
   // Dropping an entry costs far more than drafting one, so a draft that's much too long is redone.
   rough = @rough_scale(key, shortlist.most())
   if @excess(drafted, rough) > drafted.count / 32 + few_entries {
     better = @aim(shortlist, density_of(drafted, rough), 0)
-    if better > key {
-      (key, drafted) = (better, Draft(shortlist, better, values.size))
-    }
+    if better > key { (key, drafted) = (better, Draft(shortlist, better, values)) }
   }
 
   var extra = drafted.count / 256 + 1
@@ -104,7 +103,7 @@ fn Budget.choose_from(self, shortlist: Shortlist, values: [Int], edit likely: De
 
     // Nothing had to be dropped, so there may be room for more.
     key = @aim(shortlist, likely, count + extra)
-    drafted = Draft(shortlist, key, values.size)
+    drafted = Draft(shortlist, key, values)
     extra *= 4
   }
 }

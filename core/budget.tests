@@ -72,7 +72,7 @@ test "the size stays exact, and never grows, as entries are dropped" {
   expect sizes.is_sorted()
   for limit in sizes[0]..=sizes[sizes.size - 1] {
     allowed = Budget { header: header_for(values), precision: 4, limit }
-    var drafted = Draft(shortlist, 0, few.size)
+    var drafted = Draft(shortlist, 0, few)
     fitted = allowed.cut(edit drafted, shortlist, few, 0)
     expect drafted.count == sizes.count(size => size <= limit)
     expect allowed.size_of(drafted, fitted) == sizes[drafted.count - 1]

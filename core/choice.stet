@@ -2,11 +2,14 @@
 
 import parallel
 import ./bits { Writer }
+import ./format
 import ./pieces
 import ./rounding { rounded }
 import ./scale { Scale, lanes }
 import ./section { Positions, Tally }
 import ./wire { Header, Part }
+
+part proofs/choice
 
 // There's a share for each of the vector's pieces.
 pub data Choice { shares: List<Share>, scale: Scale }
@@ -14,13 +17,75 @@ pub data Choice { shares: List<Share>, scale: Scale }
 // What's chosen from one piece. Each run has a tally, and may be empty.
 pub data Share { positions: Positions, tallies: List<Tally> }
 
+// Whether there's a share for each piece of a vector this long.
+pub spec fn are_for(shares: [Share], dimension: Size) -> Bool {
+  dimension <= pieces.max_dimension
+    and shares.size == pieces.count_for(dimension)
+    and every k, share in shares {
+      share.is_for(pieces.start_of(dimension, k), pieces.size_of(dimension, k))
+    }
+}
+
+pub spec fn Share.is_for(self, start: Int, length: Int) -> Bool {
+  opaque
+  @positions.cover(start, length) and @is_tallied()
+}
+
+pub spec fn Share.is_tallied(self) -> Bool {
+  @tallies.size == @positions.runs.size
+    and every r, tally in @tallies { tally.is_for(@positions.run_at(r)) }
+}
+
+// Whether the shares of a vector this long have a position.
+pub spec fn have(shares: [Share], dimension: Size, position: Int) -> Bool {
+  k = pieces.index_of(dimension, position)
+  0 <= position < dimension
+    and shares.get(k) is some(share)
+    and share.positions.has(position - pieces.start_of(dimension, k))
+}
+
+// How many entries the shares have.
+pub spec fn count_of(shares: [Share]) -> Int { shares.sum(share => share.count()) }
+
+pub spec fn Share.count(self) -> Int { @tallies.sum(tally => tally.count) }
+
+// How many bits their sections take.
+pub spec fn bits_of(shares: [Share], dimension: Size) -> Int {
+  shares.sum(share => share.bits(dimension))
+}
+
+pub spec fn Share.bits(self, dimension: Size) -> Int { @bits_of_first(@tallies.size, dimension) }
+
+pub spec fn Share.bits_of_first(self, count: Int, dimension: Size) -> Int {
+  if not 0 < count <= min(@tallies.size, @positions.runs.size) { return 0 }
+  last = wire.section_cost(@tallies[count - 1], @positions.runs[count - 1].start, dimension)
+  @bits_of_first(count - 1, dimension) + last
+}
+
 pub simd fn Share.new(take positions: Positions) -> Share {
-  Share { tallies: positions.runs.map(run => Tally.of(positions.offsets_in(run))), positions }
+  proved require every r, run in positions.runs {
+    run.first <= run.end <= positions.offsets.size
+      and section.are_rising(positions.run_at(r), section.full_length)
+  }
+
+  claim result.positions == old positions and result.is_tallied()
+  claim never panics
+
+  tallies =
+    List.filled_by(positions.runs.size, r => Tally.of(positions.offsets_in(positions.runs[r])))
+  Share { tallies, positions }
 }
 
 pub simd fn Share.section_bits(self, dimension: Size) -> Size {
+  proved require @has_sections_in(dimension)
+
+  claim result == @bits(dimension)
+  claim never panics
+
   var sum = 0
   for r, tally in @tallies {
+    invariant sum == @bits_of_first(r, dimension) and 0 <= sum <= r << 16
+
     sum += wire.bits_of_section(tally, @positions.runs[r].start, dimension)
   }
 

@@ -9,6 +9,9 @@ const max_unsplit_length = 1 << 17
 // More pieces would share the work more evenly, but each needs its own lists.
 const max_count = 32
 
+// No list can be longer than this.
+pub const max_dimension = 1 << 48
+
 // Returns the length of every piece but the last, which is a whole number of sections.
 pub fn length_for(dimension: Size) -> Size {
   claim result > 0 and result % section.full_length == 0

@@ -93,6 +93,35 @@ pub spec fn Positions.end_of_runs(self, count: Int) -> Int {
   if 0 < count <= @runs.size { @runs[count - 1].end } else { 0 }
 }
 
+// Takes an offset out of a run, and leaves the other runs where they are.
+pub inline fn Positions.remove(edit self, r: Size, at: Size) {
+  proved require r < @runs.size, at < @run_at(r).size
+  proved require every later, run in @runs {
+    run.first <= run.end <= @offsets.size
+      and every earlier in 0..later { @runs[earlier].end <= run.first }
+  }
+
+  claim @has_lost(old self, r, at)
+
+  edit run = @runs[r]
+  @offsets[run.first..run.end].copy_items(at + 1, at, run.end - run.first - at - 1)
+  run.end -= 1
+}
+
+pub spec fn Positions.has_lost(self, before: Positions, r: Int, at: Int) -> Bool {
+  @runs.size == before.runs.size
+    and @offsets.size == before.offsets.size
+    and 0 <= at < before.run_at(r).size
+    and @run_at(r) == before.run_at(r).without(at)
+    and every other, run in @runs {
+      was = before.runs[other]
+      run.start == was.start
+        and run.first == was.first
+        and run.end == was.end - Int(other == r)
+        and (other == r or @run_at(other) == before.run_at(other))
+    }
+}
+
 // Returns how many runs start before a position.
 pub fn Positions.runs_before(self, position: Int) -> Size {
   claim result <= @runs.size
@@ -146,6 +175,7 @@ pub spec fn Tally.least_cost(self, last: Int, length: Int) -> Int {
 // How many bits the whole section takes, in its shortest coding.
 pub spec fn Tally.bits(self, length: Int) -> Int {
   opaque
+  if not 0 < @count <= full_length { return 0 }
   2 * @count.bit_width() - 1 + coding_width + @least_cost(codings - 1, length)
 }
 
@@ -262,6 +292,27 @@ pub inline fn Tally.remove_gap(edit self, gap: Int) {
   @count -= 1
   for r in 0..codings {
     @quotients[r] = @quotients[r] -% u16.wrap(u32.wrap(gap) >> r)
+  }
+}
+
+// Leaves one of the tallied offsets out, which joins the gaps on either side of it.
+pub inline fn Tally.leave_out(edit self, offsets: [u16], at: Size) {
+  proved require at < offsets.size, are_rising(offsets, full_length), @is_for(offsets)
+
+  claim @is_for(offsets.without(at))
+
+  offset = Int(offsets[at])
+  previous = if at == 0 { -1 } else { Int(offsets[at - 1]) }
+  @remove_gap(offset - previous - 1)
+  if offsets.get(at + 1) is some(next) {
+    @remove_gap(next - offset - 1)
+    @add_gap(next - previous - 1)
+  }
+
+  prove every r in 1..codings {
+    @quotients[r] == quotient_sum(gaps_of(offsets.without(at)), r) % (1 << 16)
+  } by {
+    gaps_are_joined(offsets, at, r)
   }
 }
 

@@ -24,11 +24,18 @@ pub data Candidate { position: Size, order: Int }
 
 // Whether it's the shortlist of these values, for its floor.
 pub spec fn Shortlist.is_for(self, values: [Int]) -> Bool {
-  values.size <= 1 << 56
+  values.size <= pieces.max_dimension
     and @pieces.size == pieces.count_for(values.size)
     and every k, found in @pieces {
       found.is_for(pieces.piece_of(values, k), pieces.start_of(values.size, k), @floor)
     }
+}
+
+// Whether a shortlist of these values has a position, with at least this key.
+pub spec fn Shortlist.has(self, values: [Int], position: Int, least: Int) -> Bool {
+  values.get(position) is some(value)
+    and @floor.is_reached(position, value)
+    and keys.key_of(value) >= least
 }
 
 // Whether it has just the entries that reach the floor, in a piece that begins at `start`.
@@ -431,24 +438,78 @@ inline fn raise_lanes(edit most: [u64; 8], batch: [Int; block_length]) {
 pub fn Shortlist.is_complete(self) -> Bool { @floor == floor.lowest }
 
 // Returns the largest magnitude, or 0 if the shortlist is empty.
-pub fn Shortlist.most(self) -> u64 { @pieces.max_by(found => found.most)?.most else 0 }
+pub fn Shortlist.most(self) -> u64 {
+  claim @has_most(result)
+  claim never panics
 
-pub fn Shortlist.count(self) -> Size { @pieces.sum(found => found.keys.size) }
+  @pieces.max_by(found => found.most)?.most else 0
+}
+
+pub spec fn Shortlist.has_most(self, most: u64) -> Bool {
+  (every found in @pieces { found.most <= most })
+    and (most == 0 or any found in @pieces { found.most == most })
+}
+
+pub fn Shortlist.count(self) -> Size {
+  proved require @has_room()
+
+  claim result == @count_of(0)
+  claim never panics
+
+  proof counts_are_bounded(self, 0)
+  @pieces.sum(found => found.keys.size)
+}
 
 // Returns how many entries have at least this key.
 pub fn Shortlist.count_from(self, least: Bound) -> Size {
-  @pieces.sum(found => keys.count_from(found.keys, least))
+  proved require @has_room()
+
+  claim result == @count_of(least)
+  claim never panics
+
+  var count = 0
+  for k, found in @pieces {
+    invariant count == @pieces[..k].sum(earlier => earlier.count_of(least))
+    invariant 0 <= count <= k * pieces.max_dimension
+
+    count += keys.count_from(found.keys, least)
+  }
+
+  count
 }
+
+pub spec fn Shortlist.count_of(self, least: Int) -> Int {
+  @pieces.sum(found => found.count_of(least))
+}
+
+pub spec fn Found.count_of(self, least: Int) -> Int { @keys.count(key => key >= least) }
 
 // Returns the positions of the entries that have at least this key.
 pub simd fn Found.positions_from(self, least: u16) -> Positions {
+  proved require @positions.are_packed(), @keys.size == @positions.offsets.size
+  proved require every run in @positions.runs { run.first <= run.end <= @keys.size }
+
+  claim result.runs.size == @positions.runs.size
+    and @has_kept(result.runs, result.offsets, least, result.runs.size)
+  claim result.offsets.size == @count_of(least)
+  claim never panics
+
   var offsets = List.filled(keys.count_from(@keys, least) + 1, u16(0)), runs = copy @positions.runs
   var kept = 0
-  for edit run in runs {
+  for r, edit run in runs {
+    invariant kept == @count_before(@positions.end_of_runs(r), least)
+    invariant @has_kept(runs, offsets[..kept], least, r)
+    invariant every later in r..runs.size { runs[later] == @positions.runs[later] }
+
     from = @positions.offsets_in(run)
     run_keys = @keys[run.first..][..from.size]
+    spec (first, before) = (run.first, offsets[..kept])
     run.first = kept
     for i, offset in from {
+      invariant kept == @count_before(first + i, least) and kept < offsets.size
+      invariant offsets[..kept] == before + kept_offsets(from, run_keys, least, i)
+
+      proof count_grows(self, first + i, least)
       offsets[kept] = offset
       kept += Int(run_keys[i] >= least)
     }
@@ -462,22 +523,105 @@ pub simd fn Found.positions_from(self, least: u16) -> Positions {
 
 // Returns the entries with keys from `low` to `high`, smallest first. Of a tie, the last is first.
 pub simd fn Shortlist.smallest_first(self, values: [Int], low: u16, high: u16) -> List<Candidate> {
+  proved require @is_for(values), low <= high
+
+  claim @has_ranked(result, values, low, high)
+  claim never panics
+  claim terminates
+
   var candidates = List<Candidate>()
-  for found in @pieces {
+  for k, found in @pieces {
+    spec start = pieces.start_of(values.size, k)
+
+    invariant @has_gathered(candidates, values, low, high, start)
+
+    proof piece_is_in_order(self, values, k)
     var run = 0
-    for i in keys.indexes_between(found.keys, low, high) {
-      while found.positions.runs[run].end <= i { run += 1 }
+    spec var seen = 0
+    indexes = keys.indexes_between(found.keys, low, high)
+    for n, i in indexes {
+      invariant seen == (if n == 0 { 0 } else { indexes[n - 1] + 1 })
+      invariant 0 <= run < found.positions.runs.size and found.positions.runs[run].first <= seen
+      invariant @has_gathered(candidates, values, low, high, found.position_after(seen, start))
+
+      while found.positions.runs[run].end <= i {
+        invariant 0 <= run < found.positions.runs.size and found.positions.runs[run].first <= i
+        decreases found.positions.runs.size - run
+
+        run += 1
+      }
+
       position = found.positions.runs[run].start + found.positions.offsets[i]
+      prove position == found.position_of(i)
+      proof none_are_missed(self, values, k, low, high, seen, i)
       values.prefetch(position)
+      spec before = candidates
       candidates.push(Candidate { position, order: 0 })
+      proof one_is_gathered(
+        self,
+        candidates,
+        before,
+        values,
+        low,
+        high,
+        found.position_after(seen, start),
+        position,
+      )
+      spec seen = i + 1
     }
+
+    proof none_are_missed(self, values, k, low, high, seen, found.keys.size)
   }
 
-  for edit candidate in candidates {
+  spec gathered = candidates
+  for i, edit candidate in candidates {
+    invariant every j, other in candidates {
+      other.position == gathered[j].position
+        and (j >= i or other.order == magnitude(values[other.position]) - 1)
+    }
+
     candidate.order = Int(magnitude(values[candidate.position]) - 1)
+  }
+
+  spec measured = candidates
+  prove every position in 0..values.size {
+    if @has_between(values, position, low, high) {
+      any candidate in measured { candidate.position == position }
+    }
+  } by {
+    if gathered.find_where(candidate => candidate.position == position) is some(i) {
+      prove measured[i].position == position
+    }
   }
 
   candidates.reverse()
   candidates.sort_by_int(candidate => candidate.order)  // This is a stable radix sort.
   candidates
+}
+
+pub spec fn Shortlist.has_between(self, values: [Int], position: Int, low: Int, high: Int) -> Bool {
+  @has(values, position, low) and not @has(values, position, high + 1)
+}
+
+// Whether the candidates are its entries with keys from `low` to `high`, once each, smallest first.
+pub spec fn Shortlist.has_ranked(
+  self,
+  candidates: [Candidate],
+  values: [Int],
+  low: Int,
+  high: Int,
+) -> Bool {
+  (every i, candidate in candidates {
+    Candidate { position, order } = candidate
+    @has_between(values, position, low, high)
+      and order == max(values[position], -values[position]) - 1
+      and every earlier in 0..i {
+        candidates[earlier].position != position and candidates[earlier].order <= order
+      }
+  })
+    and every position in 0..values.size {
+      if @has_between(values, position, low, high) {
+        any candidate in candidates { candidate.position == position }
+      }
+    }
 }

@@ -74,8 +74,17 @@ pub fn encoded_size(header: Header, count: Size, section_bits: Int, width: Width
 
 // How many bits `Part.add_section` takes for the gaps that were tallied, or 0 if there are none.
 pub inline fn bits_of_section(tally: Tally, start: Size, dimension: Size) -> Int {
+  proved require 0 <= tally.count <= section.full_length, start <= dimension
+
+  claim result == section_cost(tally, start, dimension) and 0 <= result < 1 << 16
+
   if tally.count == 0 { return 0 }
   index_width(dimension) + tally.size_in_bits(section.length_from(start, dimension))
+}
+
+pub spec fn section_cost(tally: Tally, start: Int, dimension: Size) -> Int {
+  if tally.count == 0 { return 0 }
+  format.index_width(dimension) + tally.bits(min(dimension - start, section.full_length))
 }
 
 fn number_size(number: u64) -> Int { (number | 1).bit_width().ceil_div(7) }

@@ -220,3 +220,59 @@ pub proof fn gaps_fit(offsets: [u16], count: Int, r: Int) {
 
   if count > 1 { gaps_fit(offsets, count - 1, r) }
 }
+
+proof fn gaps_are_joined(offsets: [u16], at: Int, r: Int) {
+  require 0 <= at < offsets.size
+
+  spec all = gaps_of(offsets)
+  spec change = if at + 1 == offsets.size {
+    0
+  } else {
+    Int(quotient(all[at] + 1 + all[at + 1], r)) - quotient(all[at + 1], r)
+  }
+
+  claim quotient_sum(gaps_of(offsets.without(at)), r)
+    == quotient_sum(all, r) - quotient(all[at], r) + change
+
+  if at + 1 == offsets.size {
+    prove gaps_of(offsets.without(at)) == all.without(at)
+  } else {
+    prove gaps_of(offsets.without(at))
+      == all.with_item_at(at + 1, all[at] + 1 + all[at + 1]).without(at)
+  }
+}
+
+// What's left of a run is in order, and lacks just that one offset.
+pub proof fn one_offset_is_lost(offsets: [u16], at: Int, end: Int) {
+  require 0 <= at < offsets.size, are_rising(offsets, end)
+
+  claim are_rising(offsets.without(at), end)
+  claim every offset: u16 {
+    offsets.without(at).has(offset) == (offsets.has(offset) and offset != offsets[at])
+  } by {
+    if offsets.find(offset) is some(i) and i != at {
+      prove offsets.without(at)[i - Int(i > at)] == offset
+    }
+  }
+}
+
+pub proof fn offsets_fit(offsets: [u16], end: Int) {
+  require are_rising(offsets, end), 0 <= end <= full_length
+
+  claim offsets.size <= end
+
+  if offsets.size > 0 { gaps_fit(offsets, offsets.size, 0) }
+}
+
+// The longest code would take 15 bits for each entry, and a count takes less than 2.
+pub proof fn bits_are_bounded(tally: Tally, offsets: [u16], length: Int) {
+  require tally.is_for(offsets), are_rising(offsets, full_length), offsets.size > 0, length >= 0
+
+  claim tally.count <= full_length and 0 < tally.bits(length) <= 20 * tally.count
+
+  offsets_fit(offsets, full_length)
+  long_codes_have_no_zeros(offsets)
+  unfold tally.bits(length)
+  prove tally.least_cost(codings - 1, length) <= tally.cost(length_bits, length)
+  prove 0 < tally.count.bit_width() <= tally.count
+}

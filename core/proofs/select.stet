@@ -258,3 +258,349 @@ proof fn section_is_found(
     }
   }
 }
+
+// Whether its counts are sure to fit in a Size.
+pub spec fn Shortlist.has_room(self) -> Bool {
+  @pieces.size <= 32 and every found in @pieces { found.keys.size <= pieces.max_dimension }
+}
+
+pub proof fn counts_are_bounded(made: Shortlist, least: Int) {
+  require made.has_room()
+
+  claim 0 <= made.count_of(least) <= made.count_of(0) <= 32 * pieces.max_dimension
+  claim made.count_of(0) == made.pieces.sum(found => found.keys.size)
+
+  prove every found in made.pieces { found.count_of(0) == found.keys.size }
+
+  sum_bounds(made.pieces, found => found.count_of(0), 0, pieces.max_dimension)
+}
+
+spec fn Found.count_before(self, end: Int, least: Int) -> Int {
+  claim 0 <= result <= @count_of(least)
+
+  @keys[..min(max(end, 0), @keys.size)].count(key => key >= least)
+}
+
+proof fn count_grows(found: Found, at: Int, least: Int) {
+  require 0 <= at < found.keys.size
+
+  claim found.count_before(at + 1, least)
+    == found.count_before(at, least) + Int(found.keys[at] >= least)
+}
+
+// Of the first `count` offsets, those that have at least this key.
+spec fn kept_offsets(offsets: [u16], run_keys: [u16], least: Int, count: Int) -> List<u16> {
+  if not 0 < count <= min(offsets.size, run_keys.size) { return [] }
+  earlier = kept_offsets(offsets, run_keys, least, count - 1)
+  if run_keys[count - 1] >= least { earlier + [offsets[count - 1]] } else { earlier }
+}
+
+// Whether the first `count` runs have what this keeps of its own, one after another.
+pub spec fn Found.has_kept(self, runs: [Run], offsets: [u16], least: Int, count: Int) -> Bool {
+  0 <= count <= min(runs.size, @positions.runs.size)
+    and offsets.size == (if count == 0 { 0 } else { runs[count - 1].end })
+    and every r in 0..count {
+      run = runs[r]
+      from = @positions.runs[r]
+      run.start == from.start
+        and run.first == (if r == 0 { 0 } else { runs[r - 1].end })
+        and run.first <= run.end <= offsets.size
+        and from.first <= from.end <= @keys.size
+        and (every earlier in 0..r { runs[earlier].end <= run.first })
+        and offsets[run.first..run.end] == kept_offsets(
+          @positions.run_at(r),
+          @keys[from.first..from.end],
+          least,
+          from.end - from.first,
+        )
+    }
+}
+
+proof fn what_is_kept(offsets: [u16], run_keys: [u16], least: Int, count: Int, end: Int) {
+  require 0 <= count <= offsets.size,
+    run_keys.size == offsets.size,
+    section.are_rising(offsets, end)
+
+  spec kept = kept_offsets(offsets, run_keys, least, count)
+
+  claim section.are_rising(kept, end)
+  claim every offset in kept {
+    any i in 0..count { offsets[i] == offset and run_keys[i] >= least }
+  }
+
+  claim every i in 0..count { run_keys[i] < least or kept.has(offsets[i]) }
+
+  if count > 0 { what_is_kept(offsets, run_keys, least, count - 1, end) }
+}
+
+// What's kept of a piece's shortlist is what reaches both the floor and the key.
+pub proof fn kept_is_for(
+  found: Found,
+  kept: Positions,
+  piece: [Int],
+  start: Int,
+  cutoff: Floor,
+  least: Int,
+) {
+  require found.is_for(piece, start, cutoff), kept.runs.size == found.positions.runs.size
+  require found.has_kept(kept.runs, kept.offsets, least, kept.runs.size)
+
+  claim kept.cover(start, piece.size) and kept.are_packed()
+  claim every at, value in piece {
+    kept.has(at) == (cutoff.is_reached(start + at, value) and keys.key_of(value) >= least)
+  } by {
+    r = at / section.full_length
+    run = found.positions.runs[r]
+    offsets = found.positions.run_at(r)
+    run_keys = found.keys[run.first..run.end]
+    what_is_kept(offsets, run_keys, least, offsets.size, section.full_length)
+    prove every i, offset in offsets {
+      offset != at % section.full_length or run_keys[i] == keys.key_of(value)
+    } by {
+      prove found.positions.offsets[run.first + i] == offset
+    }
+
+    prove found.positions.has(at) == cutoff.is_reached(start + at, value)
+  }
+
+  unfold found.is_for(piece, start, cutoff)
+  prove every r, _ in kept.runs {
+    section.are_rising(
+      kept.run_at(r),
+      min(piece.size - r * section.full_length, section.full_length),
+    )
+  } by {
+    run = found.positions.runs[r]
+    end = min(piece.size - r * section.full_length, section.full_length)
+    what_is_kept(
+      found.positions.run_at(r),
+      found.keys[run.first..run.end],
+      least,
+      run.end - run.first,
+      end,
+    )
+  }
+}
+
+// The position of the entry at an index of the offsets.
+spec fn Found.position_of(self, index: Int) -> Int {
+  opaque
+  run = @positions.runs.first_where(run => index < run.end) else return 0
+  run.start + (@positions.offsets.get(index) else 0)
+}
+
+// The position that follows the first `count` entries of a piece that begins at `start`.
+spec fn Found.position_after(self, count: Int, start: Int) -> Int {
+  if count <= 0 { start } else { @position_of(count - 1) + 1 }
+}
+
+// Whether the indexes of piece k go through its entries in order, and each has its entry's key.
+spec fn Shortlist.is_in_order(self, values: [Int], k: Int) -> Bool {
+  require values.size <= pieces.max_dimension, 0 <= k < @pieces.size
+
+  found = @pieces[k]
+  start = pieces.start_of(values.size, k)
+  end = pieces.start_of(values.size, k + 1)
+  (every i, key in found.keys {
+    start <= found.position_of(i) < end
+      and @has(values, found.position_of(i), 0)
+      and key == keys.key_of(values[found.position_of(i)])
+      and every earlier in 0..i { found.position_of(earlier) < found.position_of(i) }
+  })
+    and every position in start..end {
+      if @has(values, position, 0) {
+        any i in 0..found.keys.size { found.position_of(i) == position }
+      }
+    }
+}
+
+proof fn index_has_run(positions: Positions, index: Int, count: Int) {
+  require positions.are_packed(), 0 <= count <= positions.runs.size
+  require 0 <= index < positions.end_of_runs(count)
+
+  claim any r in 0..count { positions.runs[r].first <= index < positions.runs[r].end }
+
+  if index < positions.end_of_runs(count - 1) { index_has_run(positions, index, count - 1) }
+}
+
+proof fn piece_is_in_order(made: Shortlist, values: [Int], k: Int) {
+  require made.is_for(values), 0 <= k < made.pieces.size
+
+  spec found = made.pieces[k]
+  spec runs = found.positions.runs
+  spec start = pieces.start_of(values.size, k)
+  spec piece = pieces.piece_of(values, k)
+
+  claim made.is_in_order(values, k) and start < pieces.start_of(values.size, k + 1)
+  claim runs.size > 0
+    and found.positions.are_packed()
+    and found.keys.size == found.positions.offsets.size
+  claim every run in runs {
+    every i in run.first..run.end {
+      i < found.keys.size and found.position_of(i) == run.start + found.positions.offsets[i]
+    }
+  }
+
+  pieces.are_in_order(values.size, k)
+  unfold found.is_for(piece, start, made.floor)
+  prove every run in runs {
+    every i in run.first..run.end {
+      found.position_of(i) == run.start + found.positions.offsets[i]
+    }
+  } by {
+    unfold found.position_of(i)
+  }
+
+  prove every i, key in found.keys {
+    start <= found.position_of(i) < start + piece.size
+      and made.has(values, found.position_of(i), 0)
+      and key == keys.key_of(values[found.position_of(i)])
+      and (i == 0 or found.position_of(i - 1) < found.position_of(i))
+  } by {
+    index_has_run(found.positions, i, runs.size)
+    if runs.find_where(run => run.first <= i < run.end) is some(r) {
+      at = found.position_of(i) - start
+      prove found.positions.run_at(r)[i - runs[r].first] == found.positions.offsets[i]
+      prove at / section.full_length == r and at < piece.size
+      prove found.positions.has(at) and piece[at] == values[start + at]
+      if i > runs[r].first {
+        prove found.positions.run_at(r)[i - 1 - runs[r].first] == found.positions.offsets[i - 1]
+      } else if i > 0 {
+        index_has_run(found.positions, i - 1, r)
+        if runs[..r].find_where(run => run.first <= i - 1 < run.end) is some(q) {
+          prove found.positions.run_at(q)[i - 1 - runs[q].first] == found.positions.offsets[i - 1]
+        }
+      }
+    }
+  }
+
+  prove every i in 0..found.keys.size {
+    every earlier in 0..i { found.position_of(earlier) < found.position_of(i) }
+  }
+
+  prove every position in start..start + piece.size {
+    if made.has(values, position, 0) {
+      any i in 0..found.keys.size { found.position_of(i) == position }
+    }
+  } by {
+    r = (position - start) / section.full_length
+    prove piece[position - start] == values[position] and found.positions.has(position - start)
+    if found.positions.run_at(r).find(u16(position % section.full_length)) is some(i) {
+      prove found.position_of(runs[r].first + i) == position
+    }
+  }
+}
+
+// Whether the candidates are, in order, its entries before `end` with keys from `low` to `high`.
+spec fn Shortlist.has_gathered(
+  self,
+  candidates: [Candidate],
+  values: [Int],
+  low: Int,
+  high: Int,
+  end: Int,
+) -> Bool {
+  (every i, candidate in candidates {
+    candidate.position < end
+      and @has_between(values, candidate.position, low, high)
+      and every earlier in 0..i { candidates[earlier].position < candidate.position }
+  })
+    and every position in 0..end {
+      if @has_between(values, position, low, high) {
+        any candidate in candidates { candidate.position == position }
+      }
+    }
+}
+
+proof fn none_are_missed(
+  made: Shortlist,
+  values: [Int],
+  k: Int,
+  low: Int,
+  high: Int,
+  from: Int,
+  to: Int,
+) {
+  require values.size <= pieces.max_dimension,
+    0 <= k < made.pieces.size,
+    made.is_in_order(values, k)
+
+  spec found = made.pieces[k]
+  spec start = pieces.start_of(values.size, k)
+  spec end = if to < found.keys.size {
+    found.position_of(to)
+  } else {
+    pieces.start_of(values.size, k + 1)
+  }
+
+  require 0 <= from <= to <= found.keys.size,
+    every i in from..to { not low <= found.keys[i] <= high }
+
+  claim every position in found.position_after(from, start)..end {
+    not made.has_between(values, position, low, high)
+  }
+}
+
+proof fn one_is_gathered(
+  made: Shortlist,
+  candidates: [Candidate],
+  before: [Candidate],
+  values: [Int],
+  low: Int,
+  high: Int,
+  from: Int,
+  position: Size,
+) {
+  require made.has_gathered(before, values, low, high, from), from <= position
+  require every skipped in from..position { not made.has_between(values, skipped, low, high) }
+  require made.has_between(values, position, low, high)
+  require candidates == before + [Candidate { position, order: 0 }]
+
+  claim made.has_gathered(candidates, values, low, high, position + 1)
+}
+
+// What `most` says of the values, and what its counts need.
+pub proof fn most_is_largest(made: Shortlist, values: [Int], most: u64) {
+  require made.is_for(values), made.has_most(most)
+
+  claim made.has_room()
+  claim every position, value in values {
+    not made.has(values, position, 0) or not is_over(value, most)
+  } by {
+    k = pieces.index_of(values.size, position)
+    start = pieces.start_of(values.size, k)
+    unfold made.pieces[k].is_for(pieces.piece_of(values, k), start, made.floor)
+    prove pieces.piece_of(values, k)[position - start] == value
+  }
+
+  claim most == 0 or any position, value in values {
+    made.has(values, position, 0) and max(value, -value) == most
+  }
+
+  prove every k, found in made.pieces { found.keys.size <= pieces.max_dimension } by {
+    unfold found.is_for(pieces.piece_of(values, k), pieces.start_of(values.size, k), made.floor)
+  }
+
+  if most > 0 and made.pieces.find_where(found => found.most == most) is some(k) {
+    piece = pieces.piece_of(values, k)
+    start = pieces.start_of(values.size, k)
+    unfold made.pieces[k].is_for(piece, start, made.floor)
+    prove every at, value in piece { values[start + at] == value }
+  }
+}
+
+// Every entry has at least the floor's key.
+pub proof fn all_reach_first_key(made: Shortlist, values: [Int]) {
+  require made.is_for(values), every value in values { fits_in_int(value) }
+
+  spec first_key = keys.of(Int.wrap(made.floor.least))
+
+  claim made.count_of(first_key) == made.count_of(0)
+
+  prove every k, found in made.pieces { found.count_of(first_key) == found.count_of(0) } by {
+    piece_is_in_order(made, values, k)
+    prove every i, key in found.keys { key >= first_key } by {
+      keys.keep_order(Int.wrap(made.floor.least), values[found.position_of(i)])
+    }
+  }
+}
