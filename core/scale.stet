@@ -1,7 +1,8 @@
 // How one message turns its values into codes. A code's lowest bit is 1 if the value is negative,
 // and the rest is its level (rounding.stet) less the message's lowest.
 
-import ./rounding { Level, Precision, level_of }
+import ./rounding { Level, Precision, level_of, magnitude, rounded }
+import ./vector { fits_in_int }
 
 // How many bits a code has, apart from its sign.
 pub type Width = Int where 0 <= it < 32
@@ -13,10 +14,27 @@ pub const lanes = 8
 
 pub data Scale { precision: Precision, base: Level, width: Width }
 
+// Whether it has a code for a value. No scale has one for 0.
+pub spec fn Scale.fits(self, value: Int) -> Bool {
+  opaque
+  value != 0 and fits_in_int(value) and 0 <= level_of(value, @precision) - @base < 1 << @width
+}
+
 // Returns the scale for values with magnitudes from `least` to `most`.
 pub inline fn Scale.new(least: u64, most: u64, precision: Precision) -> Scale {
   require least <= most
+  proved require most <= 1 << 63
 
+  claim result.precision == precision and result.width <= rounding.max_level_width
+  claim every value: Int {
+    if value != 0 and least <= magnitude(value) <= most { result.fits(value) }
+  } by {
+    rounding.levels_keep_order(Int.wrap(least), value, precision)
+    rounding.levels_keep_order(value, Int.wrap(most), precision)
+    unfold result.fits(value)
+  }
+
+  proof rounding.levels_keep_order(Int.wrap(least), Int.wrap(most), precision)
   base = level_of(Int.wrap(least), precision)
   Scale { precision, base, width: (level_of(Int.wrap(most), precision) - base).bit_width() }
 }
@@ -24,6 +42,20 @@ pub inline fn Scale.new(least: u64, most: u64, precision: Precision) -> Scale {
 // The value has to be in the range that the scale was made for.
 pub inline fn Scale.code_of(self, value: Int) -> u64 {
   u64.wrap(2 * (level_of(value, @precision) - @base) + Int(value < 0))
+}
+
+// A value's code stands for that value, rounded.
+pub proof fn code_reads_back(scale: Scale, value: Int) {
+  require scale.fits(value), fits_in_int(value)
+
+  spec code = scale.code_of(value)
+
+  claim code < 2 << scale.width and code < 1 << 32 and value != 0
+  claim scale.has_value(code) and scale.value_of(code) == rounded(value, scale.precision)
+
+  unfold scale.fits(value)
+  rounding.level_reads_back(value, scale.precision)
+  prove code == 2 * (level_of(value, scale.precision) - scale.base) + Int(value < 0)
 }
 
 // Whether every code of this width stands for a value, so that none needs to be checked.
