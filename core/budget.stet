@@ -11,8 +11,10 @@ import ./floor
 import ./keys { Bound }
 import ./rounding { Precision, magnitude }
 import ./scale { Scale }
-import ./select { Shortlist }
+import ./select { Candidate, Shortlist }
 import ./wire { Header }
+
+part proofs/budget
 
 // It takes less time to drop this many entries than to aim a draft.
 const few_entries = 16
@@ -39,12 +41,16 @@ pub fn Budget.choose(
   require @header.dimension == values.size
   proved require select.is_current(ready, values)
 
-  tested claim if succeeds {
+  claim if succeeds {
     match result {
-      some(chosen) => are_largest(chosen.positions(), values)
-      none => values.all(value => value == 0)
+      some(chosen) => @allows(chosen, values)
+      none => every value in values { value == 0 }
     }
   }
+
+  claim if fails LimitTooSmall { needed } { @lacks(needed, values) }
+  claim never panics
+  claim terminates
 
   var wanted = likely.count_for(@limit, values.size)
   var shortlist = ready else select.shortlist(values, floor.estimate(values, wanted))
@@ -52,6 +58,12 @@ pub fn Budget.choose(
   // The growth is squared each time, so no input takes more than eight scans.
   var growth = 2
   loop {
+    invariant shortlist.is_for(values)
+      and growth >= 2
+      and min(values.size, 1) <= wanted <= values.size
+    decreases if shortlist.is_complete() { 0 } else { 1 + values.size - wanted }
+
+    proof select.most_is_largest(shortlist, values, shortlist.most())
     if shortlist.most() == 0 {
       if shortlist.is_complete() { return none }
     } else if @choose_from(shortlist, values, edit likely) is some(chosen) {
@@ -65,23 +77,39 @@ pub fn Budget.choose(
   }
 }
 
-// Whether the positions are in order, and nothing left out is larger than the value at any of them.
-spec fn are_largest(positions: [Size], values: [Int]) -> Bool {
-  var rest = values
-  for i, position in positions {
-    if (values.get(position) else 0) == 0 { return false }
-    if i > 0 and positions[i - 1] >= position { return false }
-    rest = rest.with_item_at(position, 0)
-  }
+// Whether the choice is some of the largest values, and its message is within the limit.
+pub spec fn Budget.allows(self, chosen: Choice, values: [Int]) -> Bool {
+  chosen.is_for(values)
+    and chosen.has_largest(values)
+    and chosen.scale.precision == @precision
+    and chosen.size(@header) <= @limit
+}
 
-  smallest = positions.map(position => magnitude(values[position])).min() else return false
-  every value in rest { magnitude(value) <= smallest }
+// Whether there's something to send, and the limit is below what one entry needs.
+pub spec fn Budget.lacks(self, needed: Int, values: [Int]) -> Bool {
+  @limit < needed <= wire.max_size_of_one and any value in values { value != 0 }
 }
 
 // Returns none if the whole shortlist fits, and there may be room for entries that it lacks.
 fn Budget.choose_from(self, shortlist: Shortlist, values: [Int], edit likely: Density) -> Choice?
     fails LimitTooSmall {
+  proved require @header.dimension == values.size, shortlist.is_for(values), shortlist.most() > 0
+
+  claim if succeeds {
+    match result {
+      some(chosen) => @allows(chosen, values)
+      none => not shortlist.is_complete()
+    }
+  }
+
+  claim if fails LimitTooSmall { needed } { @lacks(needed, values) }
+  claim never panics
+  claim terminates
+
+  proof select.most_is_largest(shortlist, values, shortlist.most())
+  proof select.all_reach_first_key(shortlist, values)
   var key = @aim(shortlist, likely, 0), drafted = Draft(shortlist, key, values)
+  proof draft_has_entry(drafted, shortlist, values, key)
 
   // Dropping an entry costs far more than drafting one, so a draft that's much too long is redone.
   rough = @rough_scale(key, shortlist.most())
@@ -90,8 +118,16 @@ fn Budget.choose_from(self, shortlist: Shortlist, values: [Int], edit likely: De
     if better > key { (key, drafted) = (better, Draft(shortlist, better, values)) }
   }
 
+  proof select.counts_are_bounded(shortlist, key)
   var extra = drafted.count / 256 + 1
   loop {
+    invariant is_draft_of(drafted, shortlist, values, key) and key <= top_key(shortlist)
+    invariant drafted.count == shortlist.count_of(key) and drafted.count <= shortlist.count_of(0)
+    invariant 0 < extra <= 1 << 58
+      and (extra <= 4 * drafted.count + 1 or drafted.count == shortlist.count_of(0))
+    decreases shortlist.count_of(0) - drafted.count
+
+    proof draft_has_entry(drafted, shortlist, values, key)
     count = drafted.count
     fitted = @cut(edit drafted, shortlist, values, key)
     likely = density_of(drafted, fitted)
@@ -104,6 +140,7 @@ fn Budget.choose_from(self, shortlist: Shortlist, values: [Int], edit likely: De
     // Nothing had to be dropped, so there may be room for more.
     key = @aim(shortlist, likely, count + extra)
     drafted = Draft(shortlist, key, values)
+    proof select.counts_are_bounded(shortlist, key)
     extra *= 4
   }
 }
@@ -111,6 +148,14 @@ fn Budget.choose_from(self, shortlist: Shortlist, values: [Int], edit likely: De
 // Returns a key that's reached by a few more entries than should fit, and by at least `fewest`, or
 // else one that the whole shortlist reaches.
 fn Budget.aim(self, shortlist: Shortlist, likely: Density, fewest: Int) -> u16 {
+  proved require shortlist.has_room(), shortlist.floor.least <= shortlist.most() <= 1 << 63
+
+  claim result <= top_key(shortlist)
+  claim result == keys.of(Int.wrap(shortlist.floor.least)) or shortlist.count_of(result) >= fewest
+  claim never panics
+  claim terminates
+
+  proof keys.keep_order(Int.wrap(shortlist.floor.least), Int.wrap(shortlist.most()))
   first_key = keys.of(Int.wrap(shortlist.floor.least))
   if shortlist.count() <= few_entries { return first_key }
 
@@ -127,25 +172,57 @@ fn Budget.aim(self, shortlist: Shortlist, likely: Density, fewest: Int) -> u16 {
 // scale.
 fn Budget.cut(self, edit drafted: Draft, shortlist: Shortlist, values: [Int], key: u16) -> Scale
     fails LimitTooSmall {
+  proved require @header.dimension == values.size, shortlist.is_for(values)
+  proved require is_draft_of(drafted, shortlist, values, key), drafted.count > 0
+
+  claim if succeeds {
+    @allows(Choice { shares: drafted.shares, scale: result }, values)
+      and drafted.count <= old drafted.count
+  }
+
+  claim if fails LimitTooSmall { needed } { @lacks(needed, values) }
+  claim never panics
+  claim terminates
+
   most = shortlist.most()
+  proof select.most_is_largest(shortlist, values, most)
 
   // Sorting is the slow part, so it's done in batches, and the first is usually enough.
   var batch = max(@excess(drafted, @rough_scale(key, most)), 0) * 5 / 4 + 4, low: Bound = key
   loop {
+    invariant batch > 0
+      and is_draft_of(drafted, shortlist, values, low)
+      and 0 < drafted.count <= old drafted.count
+    decreases keys.limit - low
+
+    proof choice.count_has_entry(drafted.shares, drafted.dimension)
     var end = low + 1
     while end < keys.limit and drafted.count - shortlist.count_from(end) < batch {
+      invariant low < end <= keys.limit
+      decreases keys.limit - end
+
       end = min(2 * end - low, keys.limit)
     }
 
-    for candidate in shortlist.smallest_first(values, u16(low), u16(end - 1)) {
+    candidates = shortlist.smallest_first(values, u16(low), u16(end - 1))
+    for i, candidate in candidates {
+      invariant has_dropped(drafted, shortlist, values, low, candidates, i)
+      invariant 0 < drafted.count <= old drafted.count
+
+      proof next_is_smallest(drafted, shortlist, values, low, end, candidates, i)
       exact = Scale(u64(candidate.order) + 1, most, @precision)
       size = @size_of(drafted, exact)
       if size <= @limit { return exact }
-      if drafted.count == 1 { fail LimitTooSmall { needed: size } }
+      if drafted.count == 1 {
+        proof choice.shares_are_bounded(drafted.shares, drafted.dimension)
+        proof wire.one_entry_fits(@header, drafted.section_bits, exact.width)
+        fail LimitTooSmall { needed: size }
+      }
+
       drafted.drop(candidate.position)
     }
 
-    (low, batch) = (end, 4 * batch)
+    (low, batch) = (end, 4 * min(batch, drafted.count))
   }
 }
 
@@ -155,12 +232,22 @@ inline fn Budget.size_of(self, drafted: Draft, scaled: Scale) -> Int {
 
 // Returns about how many entries a draft has to lose.
 fn Budget.excess(self, drafted: Draft, scaled: Scale) -> Int {
+  proved require drafted.count > 0
+
+  claim result <= drafted.count
+  claim never panics
+
   size = @size_of(drafted, scaled)
+  prove -8 * @limit * size <= (size - @limit) * drafted.count <= drafted.count * size
   Int(i128(size - @limit) * drafted.count / size)
 }
 
 // Returns about the scale of the entries from this key up.
 fn Budget.rough_scale(self, key: u16, most: u64) -> Scale {
+  proved require most <= 1 << 63
+
+  claim never panics
+
   Scale(min(keys.magnitude_at(key), most), most, @precision)
 }
 

@@ -17,6 +17,32 @@ pub data Choice { shares: List<Share>, scale: Scale }
 // What's chosen from one piece. Each run has a tally, and may be empty.
 pub data Share { positions: Positions, tallies: List<Tally> }
 
+// Whether it has some of these values, and has a code for each of those.
+pub spec fn Choice.is_for(self, values: [Int]) -> Bool {
+  values.size <= pieces.max_dimension
+    and are_for(@shares, values.size)
+    and count_of(@shares) > 0
+    and every position, value in values {
+      not have(@shares, values.size, position) or @scale.fits(value)
+    }
+}
+
+// Whether no value that's left out is larger than one that's chosen.
+pub spec fn Choice.has_largest(self, values: [Int]) -> Bool {
+  values.size <= pieces.max_dimension and every chosen, a in values {
+    every other, b in values {
+      if have(@shares, values.size, chosen) and not have(@shares, values.size, other) {
+        max(b, -b) <= max(a, -a)
+      }
+    }
+  }
+}
+
+// How many bytes its message takes.
+pub spec fn Choice.size(self, header: Header) -> Int {
+  wire.size_of(header, count_of(@shares), bits_of(@shares, header.dimension), @scale.width)
+}
+
 // Whether there's a share for each piece of a vector this long.
 pub spec fn are_for(shares: [Share], dimension: Size) -> Bool {
   dimension <= pieces.max_dimension

@@ -18,6 +18,9 @@ pub fn Density.bits_for(self, count: Size, width: Width) -> F64 {
 // Returns how many entries would fit in `limit` bytes if their codes were a bit narrower, as the
 // next message's may be. It's at most the dimension.
 pub fn Density.count_for(self, limit: Size, dimension: Size) -> Size {
+  claim min(dimension, 1) <= result <= dimension
+  claim never panics
+
   bits = i128(@section_bits) + i128(@entries) * max(@width, 1)
   Int(min(8 * i128(limit) * @entries / bits + 16, i128(dimension)))
 }

@@ -27,15 +27,24 @@ pub spec fn Floor.is_reached(self, position: Int, value: Int) -> Bool {
 
 // Returns a floor that `count` of the values very likely reach, once any update has been added.
 pub simd fn estimate(values: [Int], count: Size, update: [Int]? = none) -> Floor {
+  proved require if update is some(changes) { changes.size == values.size }
+
+  claim if count >= values.size { result == lowest }
+  claim never panics
+  claim terminates
+
   rows = min(values.size.isqrt(), values.size / (8 * row_length))
   if rows == 0 { return lowest }
   stride = values.size / rows
+  prove stride >= 8 * row_length and rows * stride <= values.size
   expected = count * row_length / stride + 1
+  prove if count >= values.size { expected > rows * row_length }
   rank = expected + 3 * expected.isqrt() + 2  // This allows for three standard deviations.
   if rank > rows * row_length { return lowest }
 
   var sample = List.filled(rows * row_length, u16(0))
   for row in 0..rows {
+    prove (row + 1) * stride <= values.size and (row + 32) * stride <= 33 * values.size
     ahead = row_start(row + 32, stride)
     values.prefetch(ahead)
     start = row_start(row, stride)
@@ -55,6 +64,7 @@ pub simd fn estimate(values: [Int], count: Size, update: [Int]? = none) -> Floor
   key = keys.last_where(0, u16.max_value(), least => keys.count_from(sample, least) >= rank)
   var close = List<Floor>()
   for i in keys.indexes_between(sample, key, key) {
+    prove (i / row_length + 1) * stride <= values.size
     position = row_start(i / row_length, stride) + i % row_length
     size =
       magnitude(values[position] +% if update is some(changes) { changes[position] } else { 0 })
@@ -67,6 +77,10 @@ pub simd fn estimate(values: [Int], count: Size, update: [Int]? = none) -> Floor
 
 // Each row is at a scattered place in its stride, so that no regular layout is in step with them.
 pub inline fn row_start(row: Size, stride: Size) -> Int {
+  proved require stride >= row_length, row * stride <= 1 << 60
+
+  claim 0 <= result <= (row + 1) * stride - row_length
+
   scatter = (u64(row) *% 0x9e37_79b9_7f4a_7c15).mul_high(u64(stride - row_length))
   (row * stride + Int(scatter)) / row_length * row_length
 }

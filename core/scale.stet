@@ -34,9 +34,15 @@ pub inline fn Scale.new(least: u64, most: u64, precision: Precision) -> Scale {
     unfold result.fits(value)
   }
 
-  proof rounding.levels_keep_order(Int.wrap(least), Int.wrap(most), precision)
+  claim never panics
+
   base = level_of(Int.wrap(least), precision)
-  Scale { precision, base, width: (level_of(Int.wrap(most), precision) - base).bit_width() }
+  top = level_of(Int.wrap(most), precision)
+  prove base <= top by {
+    rounding.levels_keep_order(Int.wrap(least), Int.wrap(most), precision)
+  }
+
+  Scale { precision, base, width: (top - base).bit_width() }
 }
 
 // The value has to be in the range that the scale was made for.

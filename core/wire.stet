@@ -22,9 +22,14 @@ import ./scale { Scale, Width }
 import ./section { Positions, Run, Tally }
 import ./vector { Entry }
 
+part proofs/wire
+
 const precision_width = 4
 const width_width = 5
 const scale_width = precision_width + max_level_width + width_width
+
+// Whatever the header and the entry, a message of one entry takes no more bytes than this.
+pub const max_size_of_one = 46
 
 // A sender numbers its messages from 0.
 pub data MessageId { sender: u64, sequence: Size }
@@ -64,12 +69,30 @@ pub fn encode(header: Header, scale: Scale, parts: [Part]) -> List<u8> {
 // How many bytes `encode` returns for `count` entries, given the bits that their sections take, and
 // their scale's width.
 pub fn encoded_size(header: Header, count: Size, section_bits: Int, width: Width) -> Int {
+  proved require 0 <= section_bits <= 1 << 56
+
+  claim result == size_of(header, count, section_bits, width) and count <= 8 * result < 1 << 62
+  claim never panics
+
+  prove count <= count * (width + 1) <= 32 * count
   numbers = number_size(header.id.sender)
     + number_size(u64(header.id.sequence))
     + number_size(u64(header.dimension))
     + number_size(u64(count))
   value_bits = count * (width + 1)
   frame.overhead + numbers + (scale_width + section_bits + value_bits).ceil_div(8)
+}
+
+pub spec fn size_of(header: Header, count: Int, section_bits: Int, width: Int) -> Int {
+  bits = scale_width + section_bits + count * (width + 1)
+  frame.overhead + numbers_of(header, max(count, 0)).size + (bits + 7) / 8
+}
+
+// The four numbers that a message starts with.
+pub spec fn numbers_of(header: Header, count: Int) -> [u8] {
+  require count >= 0
+
+  id_bytes(header.id) + leb128.encoding(header.dimension) + leb128.encoding(count)
 }
 
 // How many bits `Part.add_section` takes for the gaps that were tallied, or 0 if there are none.
@@ -87,7 +110,12 @@ pub spec fn section_cost(tally: Tally, start: Int, dimension: Size) -> Int {
   format.index_width(dimension) + tally.bits(min(dimension - start, section.full_length))
 }
 
-fn number_size(number: u64) -> Int { (number | 1).bit_width().ceil_div(7) }
+fn number_size(number: u64) -> Int {
+  claim result == leb128.encoding(Int(number)).size and 0 < result <= 10
+
+  proof number_has_size(Int(number))
+  (number | 1).bit_width().ceil_div(7)
+}
 
 // Whether a message's checksum is right, and it has this header.
 pub spec fn Header.is_on(self, bytes: [u8]) -> Bool {
