@@ -22,8 +22,9 @@ test "fields of one width match a plain writer" (lead: Narrow, numbers: List<u32
   var writer = Writer(), model = low_bits.Writer.new()
   writer.put(-1, lead)
   writer.reserve(fields.size * width)
-  expect writer.put_groups(fields.size, 1, (i, _) => (u64(fields[i]), Int(width))) == fields.size
+  var last = writer.last_byte()
+  for number in fields { writer.put_reserved(edit last, number, width) }
   model.put(-1, lead)
-  for field in fields { model.put(field, width) }
+  for number in fields { model.put(number, width) }
   expect writer.finish() == model.finish()
 }

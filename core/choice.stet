@@ -175,7 +175,10 @@ simd fn write_codes(edit writer: Writer, held: [Int], edit left: [Int], scale: S
   require lanes <= held.size <= left.size
 
   width = scale.width + 1
-  _ = writer.put_groups(held.size - lanes, min(bits.max_width / width, lanes), (first, end) => {
+  count = held.size - lanes
+  group = min(bits.max_width / width, lanes)
+  var last = writer.last_byte()
+  for first in 0..count by group {
     var row = [0; lanes], codes = [u64(0); lanes], word = u64(0)
     row.copy_from(held[first..first + lanes])
     for k in 0..lanes {
@@ -185,7 +188,7 @@ simd fn write_codes(edit writer: Writer, held: [Int], edit left: [Int], scale: S
 
     left[first..first + lanes].copy_from(row)
     for k in 0..lanes { word |= codes[k] }
-    used = (end - first) * width
-    (word & ((u64(1) << used) - 1), used)
-  })
+    used = min(group, count - first) * width
+    writer.put_reserved(edit last, word & ((u64(1) << used) - 1), used)
+  }
 }

@@ -381,19 +381,25 @@ fn write_gaps(edit writer: Writer, offsets: [u16], r: Coding) {
 // Writes several codes at a time, until a group is too long for that. Returns how many it wrote.
 simd fn write_groups(edit writer: Writer, previous: u16, offsets: [u16], r: Coding) -> Size {
   mask = (u64(2) << r) - 1
-  var last = previous
-  writer.put_groups(offsets.size, group_sizes[r], (first, end) => {
+  group = group_sizes[r]
+  var done: Size = 0, next = Int(previous), last = writer.last_byte()
+  while done < offsets.size {
+    end = min(done + group, offsets.size)
     var word = u64(0), used = 0
-    for offset in offsets[first..end] {
-      marked = u64.wrap(2 * (Int(offset) - last) - 1)  // The gap, above a one.
+    for offset in offsets[done..end] {
+      marked = u64.wrap(2 * (Int(offset) - next) - 1)  // The gap, above a one.
       used += Int(marked >> (r + 1))
       word |= (marked & mask) <<% (used & 63)
       used += r + 1
-      last = offset
+      next = offset
     }
 
-    (word, used)
-  })
+    if not 0 <= used <= max_width { break }
+    writer.put_reserved(edit last, word, used)
+    done = end
+  }
+
+  done
 }
 
 // Whether each offset is below `end`, and is larger than those before it.
