@@ -9,12 +9,12 @@
 
 import masks
 import cursor/low_bits { bit_at, word_matches }
-import ./bits { Writer, max_width }
+import ./bits { Writer, field, has_at, max_width }
 import ./format { gap_at, gaps_end, gaps_span, ones_at, zeros_at }
 import ./frame { Damaged }
 import ./reader { Reader, trailing_zeros_match }
 
-part proofs/section
+part proofs/section, proofs/section_bits
 
 // A shorter section would follow clusters more closely, but spend more on headers.
 const length_bits = 14
@@ -170,6 +170,18 @@ pub spec fn Tally.least_cost(self, last: Int, length: Int) -> Int {
   claim any coding in 0..max(last, 0) + 1 { result == @cost(coding, length) }
 
   if last <= 0 { length } else { min(@least_cost(last - 1, length), @cost(last, length)) }
+}
+
+// The lowest of those codings that takes that few.
+pub spec fn Tally.best_coding(self, last: Int, length: Int) -> Int {
+  claim 0 <= result <= max(last, 0) and @cost(result, length) == @least_cost(last, length)
+
+  if last <= 0 { return 0 }
+  if @cost(last, length) < @least_cost(last - 1, length) {
+    last
+  } else {
+    @best_coding(last - 1, length)
+  }
 }
 
 // How many bits the whole section takes, in its shortest coding.
@@ -331,7 +343,8 @@ pub inline fn Tally.size_in_bits(self, length: Length) -> Int {
 inline fn Tally.shortest(self, length: Length) -> (Coding, Int) {
   proved require 0 <= @count <= full_length
 
-  claim result.1 == @cost(result.0, length) and result.1 == @least_cost(codings - 1, length)
+  claim result.0 == @best_coding(codings - 1, length)
+    and result.1 == @least_cost(codings - 1, length)
 
   count = u32(@count)
   var best = u32.max_value()
@@ -339,8 +352,7 @@ inline fn Tally.shortest(self, length: Length) -> (Coding, Int) {
     invariant if r == 0 {
       best == u32.max_value()
     } else {
-      best / codings == @least_cost(r - 1, length)
-        and best / codings == @cost(best % codings, length)
+      best / codings == @least_cost(r - 1, length) and best % codings == @best_coding(r - 1, length)
     }
 
     size = if r == bitmap { u32(length) } else { u32(@quotients[r]) +% count *% u32(r + 1) }
@@ -352,11 +364,20 @@ inline fn Tally.shortest(self, length: Length) -> (Coding, Int) {
   (Int(best % codings), Int(best / codings))
 }
 
-// Writes the offsets, which are in order, and are the ones that were tallied.
+// Writes the offsets, in their shortest coding.
 pub simd fn write(edit writer: Writer, offsets: [u16], tally: Tally, length: Length) {
   require not offsets.is_empty()
+  proved require are_rising(offsets, length), tally.is_for(offsets)
 
+  claim writer.bits() == (old writer).bits() + bits_of(offsets, tally.coding(length), length)
+  claim writer.size == old writer.size + tally.bits(length)
+  claim never panics
+  claim terminates
+
+  proof offsets_fit(offsets, length)
+  proof size_is_tallied(tally, offsets, length)
   (coding, _) = tally.shortest(length)
+  proof unfold bits_of(offsets, coding, length)
   writer.reserve(tally.size_in_bits(length))
   low_width = offsets.size.bit_width() - 1
   writer.put((2 * offsets.size + 1) << low_width, 2 * low_width + 1)
@@ -369,32 +390,86 @@ pub simd fn write(edit writer: Writer, offsets: [u16], tally: Tally, length: Len
 }
 
 fn write_gaps(edit writer: Writer, offsets: [u16], r: Coding) {
+  spec all = gap_codes(offsets, r, offsets.size)
+  proved require are_rising(offsets, full_length),
+    writer.has_room(gap_codes(offsets, r, offsets.size).size)
+
+  claim writer.bits() == (old writer).bits() + all
+  claim never panics
+  claim terminates
+
   var done: Size = 0
   while done < offsets.size {
+    invariant done <= offsets.size
+      and writer.bits() == (old writer).bits() + gap_codes(offsets, r, done)
+    invariant writer.capacity() >= (old writer).capacity()
+    decreases offsets.size - done
+
     gap = if done == 0 { Int(offsets[0]) } else { Int(offsets[done]) - offsets[done - 1] - 1 }
+    prove gap == gaps_of(offsets)[done] and gap >> r == quotient(gap, r)
+    proof unfold gap_code(gap, r)
     writer.put_zeros(gap >> r)
     writer.put(2 * gap + 1, r + 1)
-    done += 1 + write_groups(edit writer, offsets[done], offsets[done + 1..], r)
+    spec before = writer.bits()
+    prove before == (old writer).bits() + gap_codes(offsets, r, done + 1)
+    done = write_groups(edit writer, offsets, done + 1, r, proof_only((old writer).bits()))
   }
 }
 
-// Writes several codes at a time, until a group is too long for that. Returns how many it wrote.
-simd fn write_groups(edit writer: Writer, previous: u16, offsets: [u16], r: Coding) -> Size {
+// Goes on from `first` with several codes at a time, until a group is too long for that. Returns
+// how far it got. `start` is what came before the first code.
+simd fn write_groups(
+  edit writer: Writer,
+  offsets: [u16],
+  first: Size,
+  r: Coding,
+  start: ProofOnly<List<Int>>,
+) -> Size {
+  require 0 < first <= offsets.size
+  proved require are_rising(offsets, full_length),
+    writer.bits() == start + gap_codes(offsets, r, first)
+  proved require writer.has_room(
+    start.size + gap_codes(offsets, r, offsets.size).size - writer.size
+  )
+
+  claim first <= result <= offsets.size and writer.bits() == start + gap_codes(offsets, r, result)
+  claim writer.capacity() == (old writer).capacity()
+  claim never panics
+  claim terminates
+
+  proof codes_only_grow(offsets, r, first, offsets.size)
   mask = (u64(2) << r) - 1
   group = group_sizes[r]
-  var done: Size = 0, next = Int(previous), last = writer.last_byte()
+  var done = first, previous = offsets[first - 1], last = writer.last_byte()
   while done < offsets.size {
+    invariant first <= done <= offsets.size and previous == offsets[done - 1]
+    invariant writer.bits() == start + gap_codes(offsets, r, done)
+    invariant writer.capacity() == (old writer).capacity()
+      and writer.has_room(0)
+      and last == writer.last_byte()
+    decreases offsets.size - done
+
     end = min(done + group, offsets.size)
     var word = u64(0), used = 0
-    for offset in offsets[done..end] {
-      marked = u64.wrap(2 * (Int(offset) - next) - 1)  // The gap, above a one.
+    for i in done..end {
+      invariant previous == offsets[i - 1] and 0 <= used <= (i - done) << 15
+      invariant if used <= max_width {
+        word >> used == 0
+          and gap_codes(offsets, r, i) == gap_codes(offsets, r, done) + field(word, used)
+      }
+
+      spec gap = gaps_of(offsets)[i]
+      marked = u64.wrap(2 * (Int(offsets[i]) - previous) - 1)  // The gap, above a one.
+      prove marked == 2 * gap + 1 and marked >> (r + 1) == quotient(gap, r)
+      proof if used + quotient(gap, r) + r + 1 <= max_width { code_is_joined(word, used, gap, r) }
       used += Int(marked >> (r + 1))
       word |= (marked & mask) <<% (used & 63)
       used += r + 1
-      next = offset
+      previous = offsets[i]
     }
 
     if not 0 <= used <= max_width { break }
+    proof codes_only_grow(offsets, r, end, offsets.size)
     writer.put_reserved(edit last, word, used)
     done = end
   }
