@@ -51,17 +51,17 @@ pub inline fn Scale.code_of(self, value: Int) -> u64 {
 }
 
 // A value's code stands for that value, rounded.
-pub proof fn code_reads_back(scale: Scale, value: Int) {
-  require scale.fits(value), fits_in_int(value)
+pub proof fn Scale.code_has_value(self, value: Int) {
+  require @fits(value), fits_in_int(value)
 
-  spec code = scale.code_of(value)
+  spec code = @code_of(value)
 
-  claim code < 2 << scale.width and code < 1 << 32 and value != 0
-  claim scale.has_value(code) and scale.value_of(code) == rounded(value, scale.precision)
+  claim code < 2 << @width and code < 1 << 32 and value != 0
+  claim @has_value(code) and @value_of(code) == rounded(value, @precision)
 
-  unfold scale.fits(value)
-  rounding.level_reads_back(value, scale.precision)
-  prove code == 2 * (level_of(value, scale.precision) - scale.base) + Int(value < 0)
+  unfold @fits(value)
+  rounding.level_reads_back(value, @precision)
+  prove code == 2 * (level_of(value, @precision) - @base) + Int(value < 0)
 }
 
 // Whether every code of this width stands for a value, so that none needs to be checked.

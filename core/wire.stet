@@ -12,15 +12,15 @@
 //   values    for each entry, a bit that's 1 if it's negative, and then its level less the base
 
 import leb128
-import ./bits { Writer }
+import ./bits { Writer, field, has_at }
 import ./contents { Contents, are_listed }
 import ./format { Entries, after_number, has_number, has_size }
 import ./frame { Damaged }
 import ./reader { Reader }
-import ./rounding { max_level_width }
+import ./rounding { Precision, max_level_width, rounded }
 import ./scale { Scale, Width }
 import ./section { Positions, Run, Tally }
-import ./vector { Entry }
+import ./vector { Entry, fits_in_int }
 
 part proofs/wire
 
@@ -40,10 +40,36 @@ pub data Header { id: MessageId, dimension: Size }
 pub type Opened { pub readonly header: Header, count: Size, body: [u8] }
 
 // The sections and the values' codes for one piece of the vector.
-pub data Part { count: Size = 0, sections: Writer = Writer(), codes: Writer = Writer() }
+pub data Part {
+  count: Size = 0,
+  sections: Writer = Writer(),
+  codes: Writer = Writer(),
+  listed: ProofOnly<List<Section>> = proof_only([]),
+}
+
+// Whether it has the bits of just the sections that it lists.
+pub spec fn Part.is_for(self, dimension: Size, scale: Scale) -> Bool {
+  @count == positions_of(@listed).size
+    and @sections.bits() == bits_of(@listed, dimension)
+    and @codes.bits() == codes_of(held_in(@listed), scale)
+}
 
 // Writes the positions in the section that begins at `start`. The caller writes their codes.
 pub fn Part.add_section(edit self, start: Size, offsets: [u16], tally: Tally, dimension: Size) {
+  spec length = min(dimension - start, section.full_length)
+  proved require start < dimension, @count + offsets.size <= 1 << 56
+  proved require offsets.size > 0, section.are_rising(offsets, length), tally.is_for(offsets)
+
+  claim @count == old @count + offsets.size
+    and identical(@codes, old @codes)
+    and @listed == old @listed
+  claim @sections.size == old @sections.size + section_cost(tally, start, dimension)
+  claim @sections.bits()
+    == (old @sections).bits() + section_bits(start, offsets, tally.coding(length), dimension)
+  claim never panics
+  claim terminates
+
+  proof unfold section_bits(start, offsets, tally.coding(length), dimension)
   @count += offsets.size
   @sections.put(section.index_of(start), index_width(dimension))
   section.write(edit @sections, offsets, tally, section.length_from(start, dimension))
@@ -51,19 +77,59 @@ pub fn Part.add_section(edit self, start: Size, offsets: [u16], tally: Tally, di
 
 // Joins parts, which are in order of position, into a message.
 pub fn encode(header: Header, scale: Scale, parts: [Part]) -> List<u8> {
+  spec all = listed_in(parts)
+  spec count = parts.sum(part => part.count)
+  spec position_bits = parts.sum(part => part.sections.size)
+  proved require every part in parts { part.is_for(header.dimension, scale) }
+  proved require are_in_order(all, 0, header.dimension, header.dimension, scale)
+  proved require count <= 1 << 48, position_bits <= 1 << 54
+
+  claim header.is_on(result) and reads_as(result, all, scale.precision)
+  claim result.size == size_of(header, count, position_bits, scale.width)
+  claim never panics
+
+  proof parts_add_up(parts, header.dimension, scale)
+  proof values_fit(all, header.dimension, scale)
   var bytes = frame.start(:message)
   put_id(edit bytes, header.id)
   leb128.put(edit bytes, u64(header.dimension))
   leb128.put(edit bytes, u64(parts.sum(part => part.count)))
+  spec start = bytes
+  prove start == ['M'] + numbers_of(header, count)
 
   var writer = Writer(bytes)
   writer.reserve(scale_width + parts.sum(part => part.sections.size + part.codes.size))
   writer.put(scale.precision - 1, precision_width)
   writer.put(scale.base, max_level_width)
   writer.put(scale.width, width_width)
-  for part in parts { writer.append(part.sections) }
-  for part in parts { writer.append(part.codes) }
-  frame.seal(writer.finish())
+  spec with_scale = bits.bits_in(start, 8 * start.size) + scale_bits(scale)
+  for k, part in parts {
+    invariant writer.bits() == with_scale + parts[..k].flat_map(earlier => earlier.sections.bits())
+
+    writer.append(part.sections)
+  }
+
+  spec with_sections = writer.bits()
+  for k, part in parts {
+    invariant writer.bits() == with_sections + parts[..k].flat_map(earlier => earlier.codes.bits())
+
+    writer.append(part.codes)
+  }
+
+  spec padding = -writer.size & 7
+  unsealed = writer.finish()
+  proof bits.bytes_split(unsealed, start, body_bits(all, header.dimension, scale, padding))
+  spec body = unsealed[start.size..]
+  proof body_reads_back(body, all, header.dimension, scale, padding)
+  prove unsealed[1..] == numbers_of(header, count) + body
+  message = frame.seal(unsealed)
+  proof header_reads_back(message, header, count, body)
+  message
+}
+
+// Whether the format reads the bytes as the sections' positions, with their values rounded.
+pub spec fn reads_as(bytes: [u8], sections: [Section], precision: Precision) -> Bool {
+  format.entries_in(bytes) is some(found) and are_rounded(found, sections, precision)
 }
 
 // How many bytes `encode` returns for `count` entries, given the bits that their sections take, and
