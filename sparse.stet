@@ -7,6 +7,7 @@
 pub module
 
 import ./core/budget { Budget }
+import ./core/choice
 import ./core/contents { Contents }
 import ./core/density { Density }
 import ./core/floor
@@ -69,8 +70,20 @@ pub unique type Sender {
   adds_since_send: Size = 0,
   shortlist: Shortlist? = none,  // Anything that changes the remainder has to replace this.
 }
-  claim every sequence, _ in @in_flight { sequence < @next_sequence }
-  claim every pub method { @remainder.size == old @remainder.size }
+  // What's in flight under an id is an undamaged message that has that id.
+  claim every sequence, bytes in @in_flight {
+    sequence < @next_sequence
+      and Header { id: MessageId { sender: @id, sequence }, dimension: @remainder.size }.is_on(
+        bytes
+      )
+      and format.entries_in(bytes) is not none
+  }
+
+  claim every pub method {
+    @id == old @id and @precision == old @precision and @remainder.size == old @remainder.size
+  }
+
+  claim every pub method except [send] { @next_sequence == old @next_sequence }
   claim select.is_current(@shortlist, @remainder)
 
 // The next send will probably come after as many adds as the last did, and have the same limit.
@@ -81,6 +94,7 @@ data Forecast { adds: Size, byte_limit: Size }
 pub fn Sender.new(id: u64, dimension: Size, precision: Precision = 4) -> Sender {
   claim result.remainder.size == dimension
   claim every i in 0..dimension { result.remainder[i] == 0 and result.in_flight_at(i) == 0 }
+  claim result.id == id and result.precision == precision and result.sent_count() == 0
 
   var remainder = List.filled(dimension, 0)
   vector.touch_pages(edit remainder)
@@ -121,30 +135,80 @@ pub fn Sender.add(edit self, update: [Int]) fails WrongDimension | Overflow {
 // Moves as many of the largest entries as fit into a message, which is in flight until it's
 // settled. Returns none if the remainder is all zeros.
 pub fn Sender.send(edit self, byte_limit: Size) -> Message? fails LimitTooSmall {
-  tested claim every i, held in @remainder {
+  // Nothing is lost or invented.
+  claim every i, held in @remainder {
     held + @in_flight_at(i) == (old @remainder)[i] + (old self).in_flight_at(i)
   }
 
+  // The bytes have a new id, and are just what's put in flight under it.
   claim if succeeds and result is some(message) {
-    message.bytes.size <= byte_limit and not (old @in_flight).has(message.id.sequence)
+    message.id == MessageId { sender: @id, sequence: old @next_sequence }
+      and @next_sequence == old @next_sequence + 1
+      and not (old @in_flight).has(message.id.sequence)
+      and @in_flight.get(message.id.sequence) == message.bytes
+      and every other: Size {
+        other == message.id.sequence or @in_flight.get(other) == (old @in_flight).get(other)
+      }
   } else {
-    @remainder == old @remainder and identical(@in_flight, old @in_flight)
+    @remainder == old @remainder
+      and identical(@in_flight, old @in_flight)
+      and @next_sequence == old @next_sequence
   }
 
+  // They hold just what left the remainder, which is some of its entries, rounded.
+  claim if succeeds and result is some(message) {
+    every i, held in old @remainder {
+      sent = amount_in(message.bytes, i)
+      @remainder[i] == held - sent and (sent == 0 or sent == rounding.rounded(held, @precision))
+    }
+  }
+
+  // No unsent entry is larger than one that's sent.
+  claim if succeeds and result is some(message) {
+    every i, chosen in old @remainder {
+      every j, unsent in old @remainder {
+        if amount_in(message.bytes, i) != 0 and amount_in(message.bytes, j) == 0 {
+          max(unsent, -unsent) <= max(chosen, -chosen)
+        }
+      }
+    }
+  }
+
+  claim if succeeds and result is some(message) { message.bytes.size <= byte_limit }
+
+  // If anything is held, some of it is sent, unless the limit is too small for one entry.
+  claim (succeeds and result is none) == every held in old @remainder { held == 0 }
+  claim if fails LimitTooSmall { needed } { byte_limit < needed <= 46 }
+  claim if succeeds and result is some(message) {
+    any i in 0..@remainder.size { amount_in(message.bytes, i) != 0 }
+  }
+
+  claim never panics except [out_of_ids]
+  claim terminates
+
+  sequence = @next_sequence
+  next_sequence = Size.of(sequence + 1) else out_of_ids()
   if @adds_since_send > 0 { @forecast = Forecast { adds: @adds_since_send, byte_limit } }
   @adds_since_send = 0
 
-  sequence = @next_sequence
   header = Header { id: MessageId { sender: @id, sequence }, dimension: @remainder.size }
   allowed = Budget { header, precision: @precision, limit: byte_limit }
-  choice = try allowed.choose(@remainder, edit @last_density, @shortlist.take())
-  message = Message { id: header.id, bytes: choice.move_out(edit @remainder, header) }
-  if message.bytes.size > byte_limit { panic("a message is longer than it was planned to be") }
+  chosen = try allowed.choose(@remainder, edit @last_density, @shortlist.take())
+  proof choice.count_has_entry(chosen.shares, @remainder.size)
+  prove every i, held in @remainder {
+    held != 0 or not choice.have(chosen.shares, @remainder.size, i)
+  } by {
+    unfold chosen.scale.fits(held)
+  }
 
+  message = Message { id: header.id, bytes: chosen.move_out(edit @remainder, header) }
   @in_flight[sequence] = message.bytes
-  @next_sequence += 1
+  @next_sequence = next_sequence
   message
 }
+
+// At a message a microsecond, this would take 2,000 years.
+fn out_of_ids() -> never { panic("a Sender has sent 2^56 messages") }
 
 // Forgets a message that was merged, or returns a rejected one to the remainder. A receipt that
 // comes again does nothing. After an Overflow the message is still in flight, so send more, and try
@@ -186,6 +250,7 @@ pub fn Sender.settle(edit self, answer: Receipt) fails NeverSent | Overflow {
   }
 
   claim if fails { identical(self, old self) }
+  claim never panics
 
   sequence = answer.id.sequence
   if answer.id.sender != @id or sequence >= @next_sequence { fail NeverSent { id: answer.id } }
@@ -200,11 +265,20 @@ pub fn Sender.settle(edit self, answer: Receipt) fails NeverSent | Overflow {
 
 // Returns the ids of the messages in flight, oldest first.
 pub fn Sender.unsettled(self) -> List<MessageId> {
+  claim every id: MessageId {
+    result.has(id) == (id.sender == @id and @in_flight.has(id.sequence))
+  }
+
   @in_flight.keys().sorted().map(sequence => MessageId { sender: @id, sequence })
 }
 
 // Returns a message that's in flight, with the same bytes as before. Use it when no receipt comes.
 pub fn Sender.resend(self, id: MessageId) -> Message? {
+  claim (result is not none) == (id.sender == @id and @in_flight.has(id.sequence))
+  claim if result is some(message) {
+    message.id == id and @in_flight.get(id.sequence) == message.bytes
+  }
+
   if id.sender != @id { return none }
   Message { id, bytes: try @in_flight.get(id.sequence) }
 }
@@ -213,6 +287,9 @@ pub fn Sender.resend(self, id: MessageId) -> Message? {
 pub spec fn Sender.in_flight_at(self, position: Int) -> Int {
   @in_flight.values().sum(bytes => amount_in(bytes, position))
 }
+
+// How many messages it has made, which is also the next one's sequence.
+pub spec fn Sender.sent_count(self) -> Int { @next_sequence }
 
 // What one message holds for a coordinate, or 0 if it isn't in flight.
 spec fn Sender.sent_at(self, sequence: Size, position: Int) -> Int {

@@ -75,9 +75,15 @@ pub spec fn code_bits(value: Int, scale: Scale) -> List<Int> {
 }
 
 pub spec fn codes_of(values: [Int], scale: Scale) -> List<Int> {
-  claim result.size == values.size * (scale.width + 1)
+  claim result.size == values.size * (scale.width + 1) by { codes_have_size(values, scale) }
 
   values.flat_map(value => code_bits(value, scale))
+}
+
+proof fn codes_have_size(values: [Int], scale: Scale) {
+  claim values.flat_map(value => code_bits(value, scale)).size == values.size * (scale.width + 1)
+
+  if values.size > 0 { codes_have_size(values[..values.size - 1], scale) }
 }
 
 spec fn body_bits(sections: [Section], dimension: Size, scale: Scale, padding: Int) -> List<Int> {
