@@ -291,6 +291,9 @@ pub spec fn Sender.in_flight_at(self, position: Int) -> Int {
 // How many messages it has made, which is also the next one's sequence.
 pub spec fn Sender.sent_count(self) -> Int { @next_sequence }
 
+// The bytes that are in flight under one of its sequences.
+pub spec fn Sender.bytes_in_flight(self, sequence: Size) -> List<u8>? { @in_flight.get(sequence) }
+
 // What one message holds for a coordinate, or 0 if it isn't in flight.
 spec fn Sender.sent_at(self, sequence: Size, position: Int) -> Int {
   if @in_flight.get(sequence) is some(bytes) { amount_in(bytes, position) } else { 0 }

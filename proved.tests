@@ -1,0 +1,34 @@
+// The proofs would hold of a Link that could never get anywhere, so this takes each kind of step.
+test "a Link delivers what was submitted, despite a rejection, copies and damage" {
+  var link = Link(1, 3, 16), other = Sender(2, 3)
+  link.submit([5, -700, 0])
+  expect link.send(46)
+  link.reject(MessageId { sender: 1, sequence: 0 })
+  link.deliver(0)
+  for index in [0, 1, 0] { link.deliver_receipt(index) }
+  expect link.sender.remainder == [5, -700, 0] and link.receiver.total == [0, 0, 0]
+
+  expect link.send(46)
+  damaged = copy link.messages[1][1..]
+  expect link.deliver_other(damaged) fails sparse.Damaged {}
+  for _ in 0..2 { link.deliver(1) }
+  other.add([1, 1, 1])
+  link.deliver_other((other.send(46) else panic("it holds something")).bytes)
+  link.deliver_receipt(3)
+  expect link.receiver.total == [6, -699, 1] and link.sender.unsettled() == []
+  expect not link.send(46)
+
+  link.take_total()
+  expect link.receiver.total == [0, 0, 0]
+}
+
+test "any remainder drains" (id: u64, update: List<Int>, precision: Precision) {
+  var sender = Sender(id, update.size, precision), receiver = Receiver(update.size)
+  sender.add(update)
+  drain(edit sender, 46)
+  for sent in sender.unsettled() {
+    _ = receiver.merge((sender.resend(sent) else panic("it's in flight")).bytes)
+  }
+
+  expect receiver.total == update
+}
