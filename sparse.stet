@@ -114,6 +114,8 @@ pub fn Sender.add(edit self, update: [Int]) fails WrongDimension | Overflow {
 
   claim if fails { @remainder == old @remainder }
   claim identical(@in_flight, old @in_flight)
+  claim never panics
+  claim terminates
 
   if update.size != @remainder.size {
     fail WrongDimension { expected: @remainder.size, found: update.size }
@@ -129,7 +131,7 @@ pub fn Sender.add(edit self, update: [Int]) fails WrongDimension | Overflow {
     @shortlist = none
   }
 
-  @adds_since_send += 1
+  @adds_since_send = Size.of(@adds_since_send + 1) else 0  // It's only a hint.
 }
 
 // Moves as many of the largest entries as fit into a message, which is in flight until it's
@@ -251,6 +253,7 @@ pub fn Sender.settle(edit self, answer: Receipt) fails NeverSent | Overflow {
 
   claim if fails { identical(self, old self) }
   claim never panics
+  claim terminates
 
   sequence = answer.id.sequence
   if answer.id.sender != @id or sequence >= @next_sequence { fail NeverSent { id: answer.id } }
@@ -374,8 +377,9 @@ pub fn Receiver.merge(edit self, bytes: [u8]) -> Receipt fails Damaged | WrongDi
     (succeeds and id == result.id) or @verdict(id) == (old self).verdict(id)
   }
 
-  // No bytes can crash a receiver.
+  // No bytes can crash a receiver, or hang it.
   claim never panics
+  claim terminates
 
   opened = wire.open(bytes)
   Header { id, dimension } = opened.header
@@ -401,6 +405,7 @@ pub fn Receiver.reject(edit self, id: MessageId) -> Receipt {
   claim result.id == id and result.verdict == ((old self).verdict(id) else :rejected)
   claim @verdict(id) == result.verdict and @total == old @total
   claim every other: MessageId { other == id or @verdict(other) == (old self).verdict(other) }
+  claim never panics
 
   if @verdict(id) is some(verdict) { return Receipt { id, verdict } }
   @histories.get_or_insert(id.sender, History()).record(id.sequence, :rejected)

@@ -25,6 +25,8 @@ pub fn History.record(edit self, sequence: Size, verdict: Verdict) {
 
   @listed[sequence] = verdict
   while Size.of(@first_open) is some(next) and @listed.get(next) is some(first) {
+    decreases (1 << 56) + 1 - @first_open
+
     if first is :merged { _ = @listed.swap_remove(next) }
     @first_open = next + 1
   }
