@@ -62,8 +62,9 @@ pub simd fn estimate(values: [Int], count: Size, update: [Int]? = none) -> Floor
 
   // The keys nearly settle which value has that rank, and exact magnitudes do the rest.
   key = keys.last_where(0, u16.max_value(), least => keys.count_from(sample, least) >= rank)
-  var close = List<Floor>()
-  for i in keys.indexes_between(sample, key, key) {
+  var close = List<Floor>(), indexes = List<Size>()
+  keys.find_between(sample, key, key, edit indexes)
+  for i in indexes {
     prove (i / row_length + 1) * stride <= values.size
     position = row_start(i / row_length, stride) + i % row_length
     size =

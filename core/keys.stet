@@ -54,14 +54,14 @@ pub simd fn count_from(keys: [u16], least: Bound) -> Int {
   count + (last >> overlap).count_ones()
 }
 
-// Returns the index of each key from `low` to `high`, in order.
-pub inline fn indexes_between(keys: [u16], low: u16, high: u16) -> List<Size> {
+// Replaces what's in `found` with the index of each key from `low` to `high`, in order.
+pub inline fn find_between(keys: [u16], low: u16, high: u16, edit found: List<Size>) {
   require low <= high
 
-  claim are_found(result, keys, low, high, keys.size)
+  claim are_found(found, keys, low, high, keys.size)
 
   span = high - low
-  var found = List<Size>()
+  found.clear()
   for row in 0..keys.size / 32 {
     invariant are_found(found, keys, low, high, 32 * row)
 
@@ -93,8 +93,6 @@ pub inline fn indexes_between(keys: [u16], low: u16, high: u16) -> List<Size> {
 
     if keys[i] -% low <= span { found.push(i) }
   }
-
-  found
 }
 
 // Whether these are, in order, the indexes below `end` of the keys from `low` to `high`.

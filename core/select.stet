@@ -529,7 +529,8 @@ pub simd fn Shortlist.smallest_first(self, values: [Int], low: u16, high: u16) -
   claim never panics
   claim terminates
 
-  var candidates = List<Candidate>()
+  // A new list of indexes for each piece would keep the candidates from growing in place.
+  var candidates = List<Candidate>(), indexes = List<Size>()
   for k, found in @pieces {
     spec start = pieces.start_of(values.size, k)
 
@@ -538,7 +539,7 @@ pub simd fn Shortlist.smallest_first(self, values: [Int], low: u16, high: u16) -
     proof piece_is_in_order(self, values, k)
     var run = 0
     spec var seen = 0
-    indexes = keys.indexes_between(found.keys, low, high)
+    keys.find_between(found.keys, low, high, edit indexes)
     for n, i in indexes {
       invariant seen == (if n == 0 { 0 } else { indexes[n - 1] + 1 })
       invariant 0 <= run < found.positions.runs.size and found.positions.runs[run].first <= seen
