@@ -10,9 +10,19 @@ fn insist(holds: Bool, rule: Str) {
 }
 
 fn main() {
-  var rng = random.new(1), sender = Sender(1, dimension), receiver = Receiver(dimension)
-  update = List.filled_by(dimension, i => rng.between(-1_000_000, 1_000_000) * (1 + i / 50_000 % 3))
-  for limit in [1400, 160_000, 4_000_000] {
+  var rng = random.new(1)
+  noise = List.filled_by(dimension, i => rng.between(-1_000_000, 1_000_000) * (1 + i / 50_000 % 3))
+  check(noise, [1400, 160_000, 4_000_000])
+
+  // Ties and sorted values are the worst cases for choosing. At two bits an entry, the largest of
+  // them can't fill 4 MB, and one smaller entry would widen every code.
+  check(List.filled(dimension, -7), [1400, 160_000, 2_000_000])
+  check(List.filled_by(dimension, i => (1 << 50) + i), [1400, 160_000, 2_000_000])
+}
+
+fn check(update: [Int], limits: [Size]) {
+  var sender = Sender(1, dimension), receiver = Receiver(dimension)
+  for limit in limits {
     sender.add(update)
     held = copy sender.remainder
 

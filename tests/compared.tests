@@ -92,6 +92,24 @@ test "whatever comes between an add and a send is seen by the send" {
   }
 }
 
+// Values this close have the same key, so only the exact sort can tell which go first.
+test "near ties, at each end of an Int's range" (seed: Int, precision: Precision, limit: Limit) {
+  edge = each(Int.max_value() - 9, Int.min_value() + 9, 1 << 53, 10)
+  var rng = random.new(seed), pair = Pair(300, precision)
+  pair.add(List.filled_by(300, _ => edge + rng.between(-9, 9)))
+  for step in [Step.send(limit), :reject, :send(46), :send(limit), :merge] { pair.run(step) }
+}
+
+// With this many sections, a piece has more than the fewest, and the last piece is short.
+test "entries on each side of every boundary between sections and pieces" {
+  set_time_limit(120s)
+  dimension = 65 * 16_384 + 1
+  var update = List.filled(dimension, 0), pair = Pair(dimension, 4)
+  for start in 16_384..dimension by 16_384 { (update[start - 1], update[start]) = (start, -start) }
+  pair.add(update)
+  for step in [Step.send(200), :reject, :send(400), :merge] { pair.run(step) }
+}
+
 test "a few rounds on a vector that's long enough to be split among threads" {
   set_time_limit(120s)
   shape = each(Shape.all)
