@@ -37,7 +37,6 @@ pub inline fn Writer.reserve(edit self, more: Size) {
 
   needed = (@size + more) / 8 + 8
   if @bytes.size < needed { @bytes.grow_to(needed, 0) }
-  prove every i in 0..8 * @bytes.size { bit_at(@bytes, i) == bit_at(old @bytes, i) }
 }
 
 // Writes the low bits of the value.
@@ -47,7 +46,6 @@ pub inline fn Writer.put(edit self, value: Int, width: Width) {
 
   @reserve(width)
   var last = @last_byte()
-  proof masked_field(u64.wrap(value), width)
   @put_reserved(edit last, u64.wrap(value) & ((u64(1) << width) - 1), width)
 }
 
@@ -99,21 +97,14 @@ pub inline fn Writer.put_bitmap(edit self, offsets: [u16], count: Size) {
     var word = u64(0)
     spec first = done
     while done < offsets.size and offsets[done] < start + width {
-      invariant first <= done <= offsets.size
-        and every i in first..done { offsets[i] < start + width }
       invariant every k in 0..64 {
         has_bit(word, k) == any i in first..done { offsets[i] == start + k }
       }
 
       decreases offsets.size - done
 
-      proof set_bit_if(word, offsets[done] - start, true)
       word |= u64(1) << (offsets[done] - start)
       done += 1
-    }
-
-    prove every k in 0..width {
-      has_bit(word, k) == any offset in offsets { offset == start + k }
     }
 
     prove bitmap_of(offsets, start + width) == bitmap_of(offsets, start) + field(word, width)
@@ -130,11 +121,7 @@ pub simd fn Writer.append(edit self, other: Writer) {
   @put_from(other, 0, done)
   words = max(min(other.size - done, 8 * other.bytes.size - 64), 0) / 64
   @reserve(64 * words)
-  spec before = @bytes
   copy_words(edit @bytes[@size / 8..][..8 * words], other.bytes, done & 7)
-  proof if words > 0 {
-    words_are_copied(@bytes, before, @size / 8, 8 * words, other.bytes, done)
-  }
 
   @size += 64 * words
   for at in done + 64 * words..other.size by max_width {
@@ -151,7 +138,6 @@ inline fn Writer.put_from(edit self, other: Writer, at: Size, width: Width) {
 
   word = low_bits.peek_at(other.bytes, at)
   proof reader.peeked_word_matches(other.bytes, at)
-  prove field(word, width) == bits_in(other.bytes, at + width)[at..]
   @put(Int.wrap(word), width)
 }
 
@@ -181,6 +167,5 @@ pub fn Writer.finish(take self) -> List<u8> {
   claim bits_in(result, 8 * result.size) == (old self).bits() + field(0, padding)
 
   @bytes.truncate(@size.ceil_div(8))
-  prove every i in 0..8 * @bytes.size { bit_at(@bytes, i) == bit_at(old @bytes, i) }
   take @bytes
 }

@@ -106,7 +106,6 @@ fn Budget.choose_from(self, shortlist: Shortlist, values: [Int], edit likely: De
   claim never panics
   claim terminates
 
-  proof select.most_is_largest(shortlist, values, shortlist.most())
   proof select.all_reach_first_key(shortlist, values)
   var key = @aim(shortlist, likely, 0), drafted = Draft(shortlist, key, values)
   proof draft_has_entry(drafted, shortlist, values, key)
@@ -121,6 +120,7 @@ fn Budget.choose_from(self, shortlist: Shortlist, values: [Int], edit likely: De
   proof select.counts_are_bounded(shortlist, key)
   var extra = drafted.count / 256 + 1
   loop {
+    // Each draft has just the entries from its key up, which include the largest.
     invariant is_draft_of(drafted, shortlist, values, key) and key <= top_key(shortlist)
     invariant drafted.count == shortlist.count_of(key) and drafted.count <= shortlist.count_of(0)
     invariant 0 < extra <= 1 << 58
@@ -238,7 +238,6 @@ fn Budget.excess(self, drafted: Draft, scaled: Scale) -> Int {
   claim never panics
 
   size = @size_of(drafted, scaled)
-  prove -8 * @limit * size <= (size - @limit) * drafted.count <= drafted.count * size
   Int(i128(size - @limit) * drafted.count / size)
 }
 

@@ -111,8 +111,6 @@ pub simd fn Share.section_bits(self, dimension: Size) -> Size {
 
   var sum = 0
   for r, tally in @tallies {
-    invariant sum == @bits_of_first(r, dimension) and 0 <= sum <= r << 16
-
     sum += wire.bits_of_section(tally, @positions.runs[r].start, dimension)
   }
 
@@ -141,7 +139,6 @@ pub fn Choice.move_out(self, edit values: [Int], header: Header) -> List<u8> {
   length = pieces.length_for(values.size)
   var parts = List.filled(@shares.size, Part {})
   parallel.each_index(parts.size, k => {
-    invariant every j in 0..k { @has_part(parts[j], j, old values) }
     invariant every i, value in old values {
       values[i]
         == if i < k * length {
@@ -151,8 +148,6 @@ pub fn Choice.move_out(self, edit values: [Int], header: Header) -> List<u8> {
         }
     }
 
-    proof pieces.are_in_order(values.size, k)
-    prove values.chunk_up_to(k, length) == pieces.piece_of(old values, k)
     piece_start = k * length
     parts[k] = @shares[k].move_out(edit values.chunk_up_to(k, length), piece_start, header, @scale)
   })
@@ -234,11 +229,7 @@ simd fn scatter(edit values: [Int], offsets: [u16], left: [Int]) {
 
   claim has_scattered(values, old values, offsets, left, offsets.size)
 
-  for i, offset in offsets {
-    invariant has_scattered(values, old values, offsets, left, i)
-
-    values[offset] = left[i]
-  }
+  for i, offset in offsets { values[offset] = left[i] }
 }
 
 // Writes the code of each held value, and stores what its rounding leaves. The last `lanes` of them
@@ -263,32 +254,17 @@ simd fn write_codes(edit writer: Writer, held: [Int], edit left: [Int], scale: S
   group = min(bits.max_width / width, lanes)
   var last = writer.last_byte()
   for first in 0..count by group {
-    invariant if all_fit {
-      writer.bits() == (old writer).bits() + codes_of(held[..first], scale)
-    }
-
     invariant writer.size == old writer.size + first * width
-    invariant writer.capacity() == (old writer).capacity()
-      and writer.has_room(0)
-      and last == writer.last_byte()
-    invariant every i in 0..first { left[i] == left_of(held[i], true, scale) }
 
     var row = [0; lanes], codes = [u64(0); lanes]
     row.copy_from(held[first..first + lanes])
     for k in 0..lanes {
-      invariant every j in 0..k {
-        codes[j] == scale.code_of(held[first + j]) <<% min(j * width, 63)
-      }
-
-      invariant every j in 0..lanes { row[j] == left_of(held[first + j], j < k, scale) }
-
       codes[k] = scale.code_of(row[k]) <<% min(k * width, 63)
       row[k] = row[k] -% rounded(row[k], scale.precision)
     }
 
     left[first..first + lanes].copy_from(row)
     taken = min(group, count - first)
-    prove 0 < taken * width <= bits.max_width and (first + taken) * width <= count * width
     word = join_codes(codes, taken * width)
     proof if all_fit { codes_are_joined(codes, held, first, taken, scale) }
     writer.put_reserved(edit last, word, taken * width)
@@ -300,11 +276,7 @@ inline fn join_codes(codes: [u64; lanes], width: bits.Width) -> u64 {
   claim result == joined(codes, lanes) & ((u64(1) << width) - 1) and result >> width == 0
 
   var word = u64(0)
-  for k in 0..lanes {
-    invariant word == joined(codes, k)
-
-    word |= codes[k]
-  }
+  for k in 0..lanes { word |= codes[k] }
 
   word & ((u64(1) << width) - 1)
 }

@@ -39,7 +39,6 @@ pub spec fn Contents.is_for(self, dimension: Int) -> Bool {
 pub inline fn Contents.code(self, index: Size) -> u64 {
   claim if @scale == format.scale_of(@bytes) { result == format.code_at(@bytes, @codes_at, index) }
 
-  proof unfold format.code_at(@bytes, @codes_at, index)
   width = @scale.width + 1
   reader.field_at(@bytes, @codes_at + index * width, width)
 }
@@ -111,16 +110,6 @@ fn Contents.add_wrapping(self, edit values: [Int]) -> Bool {
   length = pieces.length_for(values.size)
   var fitted = List.filled(pieces.count_for(values.size), true)
   parallel.each_index(fitted.size, k => {
-    invariant every i in 0..values.size {
-      values[i]
-        == if i < k * length {
-          wrapped((old values)[i] + @meaning.amount_at(i))
-        } else {
-          (old values)[i]
-        }
-    }
-
-    invariant every j in k..fitted.size { fitted[j] }
     invariant (not fitted.has(false)) == every i in 0..min(k * length, values.size) {
       fits_in_int((old values)[i] + @meaning.amount_at(i))
     }
@@ -211,9 +200,6 @@ simd fn add_run(
   distance = next.start - run.start
   var fitted = true
   for i, change in changes[..offsets.size] {
-    invariant has_changed(values, old values, places, changes, i)
-    invariant fitted == every j in 0..i { fits_in_int((old values)[places[j]] + changes[j]) }
-
     if i < coming.size { values.prefetch(distance + coming[i]) }
     edit value = values[offsets[i]]
     value = value.checked_add(change) else {

@@ -34,14 +34,12 @@ pub simd fn Draft.new(shortlist: Shortlist, least: u16, values: [Int]) -> Draft 
 
   dimension = values.size
   shares = parallel.filled_by(shortlist.pieces.size, k => share_of(shortlist, k, least, values))
-  prove choice.are_for(shares, dimension)
   proof choice.shares_are_bounded(shares, dimension)
   var count = 0, section_bits = 0
   for k, share in shares {
     invariant count == choice.count_of(shares[..k])
       and section_bits == choice.bits_of(shares[..k], dimension)
     invariant count == shortlist.pieces[..k].sum(found => found.count_of(least))
-    invariant 0 <= count <= k << 48 and 0 <= section_bits <= k << 56
 
     count += share.positions.offsets.size
     section_bits += share.section_bits(dimension)
@@ -65,7 +63,6 @@ inline fn share_of(shortlist: Shortlist, k: Size, least: u16, _values: [Int]) ->
       == (cutoff.is_reached(start + at, value) and keys.key_of(value) >= least)
   }
 
-  proof unfold found.is_for(piece, start, cutoff)
   kept = shortlist.pieces[k].positions_from(least)
   proof select.kept_is_for(found, kept, piece, start, cutoff, least)
   share = Share(kept)
@@ -73,7 +70,6 @@ inline fn share_of(shortlist: Shortlist, k: Size, least: u16, _values: [Int]) ->
     share.tallies[..n].sum(tally => tally.count) == share.positions.end_of_runs(n)
   }
 
-  proof unfold share.is_for(start, piece.size)
   share
 }
 

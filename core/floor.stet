@@ -36,15 +36,12 @@ pub simd fn estimate(values: [Int], count: Size, update: [Int]? = none) -> Floor
   rows = min(values.size.isqrt(), values.size / (8 * row_length))
   if rows == 0 { return lowest }
   stride = values.size / rows
-  prove stride >= 8 * row_length and rows * stride <= values.size
   expected = count * row_length / stride + 1
-  prove if count >= values.size { expected > rows * row_length }
   rank = expected + 3 * expected.isqrt() + 2  // This allows for three standard deviations.
   if rank > rows * row_length { return lowest }
 
   var sample = List.filled(rows * row_length, u16(0))
   for row in 0..rows {
-    prove (row + 1) * stride <= values.size and (row + 32) * stride <= 33 * values.size
     ahead = row_start(row + 32, stride)
     values.prefetch(ahead)
     start = row_start(row, stride)
@@ -65,7 +62,6 @@ pub simd fn estimate(values: [Int], count: Size, update: [Int]? = none) -> Floor
   var close = List<Floor>(), indexes = List<Size>()
   keys.find_between(sample, key, key, edit indexes)
   for i in indexes {
-    prove (i / row_length + 1) * stride <= values.size
     position = row_start(i / row_length, stride) + i % row_length
     size =
       magnitude(values[position] +% if update is some(changes) { changes[position] } else { 0 })

@@ -49,7 +49,6 @@ pub simd fn count_from(keys: [u16], least: Bound) -> Int {
   // The last row overlaps the one before.
   last = masks.bitmask_x64(k => keys[keys.size - 64 + k] >= floor)
   overlap = -keys.size & 63
-  prove every k in 0..64 { has_bit(last >> overlap, k) == has_bit(last, k + overlap) } by bits
   proof ones_are_counted(last >> overlap, keys, keys.size - 64 + overlap, 64 - overlap, least)
   count + (last >> overlap).count_ones()
 }
@@ -63,8 +62,6 @@ pub inline fn find_between(keys: [u16], low: u16, high: u16, edit found: List<Si
   span = high - low
   found.clear()
   for row in 0..keys.size / 32 {
-    invariant are_found(found, keys, low, high, 32 * row)
-
     var hits = u64(masks.bitmask_x32(k => keys[32 * row + k] -% low <= span))
     spec var seen = 0
     while hits != 0 {
@@ -74,17 +71,10 @@ pub inline fn find_between(keys: [u16], low: u16, high: u16, edit found: List<Si
       }
 
       bit = masks.first_set_bit(hits)
-      prove every i in 32 * row + seen..32 * row + bit { not low <= keys[i] <= high } by {
-        prove not has_bit(hits, i - 32 * row)
-      }
 
       found.push(32 * row + bit)
       hits = masks.clear_first_set_bit(hits)
       spec seen = bit + 1
-    }
-
-    prove every i in 32 * row + seen..32 * row + 32 { not low <= keys[i] <= high } by {
-      prove not has_bit(hits, i - 32 * row)
     }
   }
 

@@ -69,7 +69,5 @@ pub proof fn are_in_order(dimension: Size, k: Int) {
   claim every position in 0..dimension {
     (index_of(dimension, position) == k) == (start <= position < start + size_of(dimension, k))
       and (index_of(dimension, position) < k) == (position < start)
-  } by {
-    unfold index_of(dimension, position)
   }
 }

@@ -49,8 +49,6 @@ pub fn Reader.unary(edit self) -> Size fails Damaged {
 
   start = @position
   loop {
-    invariant @bytes == old @bytes and start <= @position
-    invariant every i in start..@position { bit_at(@bytes, i) == 0 }
     decreases @remaining()
 
     word = low_bits.peek_at(@bytes, @position)
@@ -58,7 +56,6 @@ pub fn Reader.unary(edit self) -> Size fails Damaged {
     proof peeked_word_matches(@bytes, @position)
     proof trailing_zeros_match(word, @bytes, @position, max_width)
     if more < max_width {
-      proof format.zeros_end_at(@bytes, start, @position + more - start)
       @skip(more + 1)
       return @position - start - 1
     }
@@ -82,15 +79,6 @@ pub proof fn peeked_word_matches(bytes: [u8], at: Int) {
   require at >= 0
 
   claim low_bits.word_matches(low_bits.peek_at(bytes, at), bytes, at, 0, max_width)
-
-  low_bits.word_at_matches(bytes, 8 * (at >> 3))
-  low_bits.right_shift_matches(
-    low_bits.word_at(bytes, 8 * (at >> 3)),
-    bytes,
-    8 * (at >> 3),
-    64,
-    at & 7,
-  )
 }
 
 // A word that has `known` of the bits from `at` on shows where their first one is.
@@ -101,13 +89,4 @@ pub proof fn trailing_zeros_match(word: u64, bytes: [u8], at: Int, known: Int) {
 
   claim every i in at..at + min(zeros, known) { bit_at(bytes, i) == 0 }
   claim if zeros < known { bit_at(bytes, at + zeros) == 1 }
-
-  prove every k in 0..64 {
-    if k < zeros { not has_bit(word, k) }
-  } by bits
-
-  prove if zeros < 64 { has_bit(word, zeros) } by bits
-  prove every i in at..at + min(zeros, known) { bit_at(bytes, i) == 0 } by {
-    prove not has_bit(word, i - at)
-  }
 }

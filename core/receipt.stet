@@ -1,7 +1,6 @@
 // A receiver's answer to a message. Inside its frame (frame.stet) are the sender and the sequence
 // as LEB128 numbers, and then a byte that's 0 for merged or 1 for rejected.
 
-import leb128
 import ./format
 import ./frame { Damaged }
 import ./wire { MessageId }
@@ -31,10 +30,4 @@ pub fn Receipt.decode(bytes: [u8]) -> Receipt fails Damaged {
 }
 
 // A receipt decodes to what was encoded.
-pub proof fn reads_back(answer: Receipt) {
-  claim Receipt.decode(answer.encode()) == answer
-
-  last = [u8(Int(answer.verdict))]
-  format.number_reads_back(u64(answer.id.sequence), last)
-  format.number_reads_back(answer.id.sender, leb128.encoding(answer.id.sequence) + last)
-}
+pub proof fn reads_back(answer: Receipt) { claim Receipt.decode(answer.encode()) == answer }

@@ -31,7 +31,6 @@ pub inline fn Scale.new(least: u64, most: u64, precision: Precision) -> Scale {
   } by {
     rounding.levels_keep_order(Int.wrap(least), value, precision)
     rounding.levels_keep_order(value, Int.wrap(most), precision)
-    unfold result.fits(value)
   }
 
   claim never panics
@@ -59,9 +58,7 @@ pub proof fn Scale.code_has_value(self, value: Int) {
   claim code < 2 << @width and code < 1 << 32 and value != 0
   claim @has_value(code) and @value_of(code) == rounded(value, @precision)
 
-  unfold @fits(value)
   rounding.level_reads_back(value, @precision)
-  prove code == 2 * (level_of(value, @precision) - @base) + Int(value < 0)
 }
 
 // Whether every code of this width stands for a value, so that none needs to be checked.

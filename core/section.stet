@@ -208,7 +208,6 @@ pub simd fn Tally.of(offsets: [u16]) -> Tally {
         tally.quotients[r] == quotient_sum(all[..i], r) % (1 << 16)
       }
 
-      proof sums_grow(all, i, i + 1)
       tally.add_gap(offset - next)
       next = offset + 1
     }
@@ -218,23 +217,13 @@ pub simd fn Tally.of(offsets: [u16]) -> Tally {
 
   var sums = [[u16(0); lanes]; length_bits]
   for done in 1..offsets.size by lanes {
-    invariant have_lanes(sums, all[1..min(done, offsets.size)])
-
     // The last row overlaps the one before, so some of its gaps have been counted already.
     at = min(done, offsets.size - lanes)
     counted = u16.wrap(done - at)
     var gaps = [u16(0); lanes]
-    for k in 0..lanes {
-      invariant every j in 0..k { gaps[j] == all[at + j] }
-
-      gaps[k] = offsets[at + k] -% offsets[at + k - 1] -% 1
-    }
+    for k in 0..lanes { gaps[k] = offsets[at + k] -% offsets[at + k - 1] -% 1 }
 
     for k in 0..lanes {
-      invariant every j in 0..lanes {
-        gaps[j] == if j < min(k, counted) { 0 } else { all[at + j] }
-      }
-
       gaps[k] = if u16(k) < counted { 0 } else { gaps[k] }
     }
 
@@ -247,7 +236,6 @@ pub simd fn Tally.of(offsets: [u16]) -> Tally {
   tally.count = offsets.size
   spec first = tally
   for r in 1..length_bits {
-    invariant tally.count == offsets.size
     invariant every q in 1..r { tally.quotients[q] == quotient_sum(all, q) % (1 << 16) }
     invariant every q in r..codings { tally.quotients[q] == first.quotients[q] }
 
@@ -262,7 +250,6 @@ pub simd fn Tally.of(offsets: [u16]) -> Tally {
     tally.quotients[r] = tally.quotients[r] +% sum
   }
 
-  proof long_codes_have_no_zeros(offsets)
   tally
 }
 
@@ -270,13 +257,11 @@ inline fn add_row(edit sums: [[u16; lanes]; length_bits], gaps: [u16; lanes]) {
   claim every r in 1..length_bits { has_row(sums[r], (old sums)[r], gaps, r, lanes) }
 
   for r in 1..length_bits {
-    invariant every q in 1..r { has_row(sums[q], (old sums)[q], gaps, q, lanes) }
     invariant every q in r..length_bits { sums[q] == (old sums)[q] }
 
     spec before = sums
     for k in 0..lanes {
       invariant has_row(sums[r], before[r], gaps, r, k)
-      invariant every q in 0..length_bits { q == r or sums[q] == before[q] }
 
       sums[r][k] = sums[r][k] +% (gaps[k] >> r)
     }
@@ -334,7 +319,6 @@ pub inline fn Tally.size_in_bits(self, length: Length) -> Int {
 
   claim result == @bits(length) and 0 < result <= 2 * full_length
 
-  proof unfold @bits(length)
   (_, position_bits) = @shortest(length)
   2 * @count.bit_width() - 1 + coding_width + position_bits
 }
@@ -357,7 +341,6 @@ inline fn Tally.shortest(self, length: Length) -> (Coding, Int) {
 
     size = if r == bitmap { u32(length) } else { u32(@quotients[r]) +% count *% u32(r + 1) }
     prove size == @cost(r, length) and size < 1 << 20
-    prove (size <<% coding_width) | u32(r) == size * codings + r
     best = min(best, (size <<% coding_width) | u32(r))
   }
 
@@ -377,7 +360,6 @@ pub simd fn write(edit writer: Writer, offsets: [u16], tally: Tally, length: Len
   proof offsets_fit(offsets, length)
   proof size_is_tallied(tally, offsets, length)
   (coding, _) = tally.shortest(length)
-  proof unfold bits_of(offsets, coding, length)
   writer.reserve(tally.size_in_bits(length))
   low_width = offsets.size.bit_width() - 1
   writer.put((2 * offsets.size + 1) << low_width, 2 * low_width + 1)
@@ -511,7 +493,6 @@ pub fn read(edit input: Reader, edit offsets: List<u16>, length: Length) fails D
   coding = input.unsigned(coding_width)
   first = offsets.size
   offsets.grow_by(count, 0)
-  proof unfold format.offsets_at(input.bytes, input.position, coding, count, length)
   if coding == bitmap {
     read_bitmap(edit input, edit offsets[first..], length)
   } else {
@@ -541,7 +522,6 @@ simd fn read_bitmap(edit input: Reader, edit offsets: [u16], length: Length) fai
     input.skip(width)
     spec var seen = 0
     while word != 0 {
-      invariant 0 <= seen <= width and has_ones_left(word, body, at + base, seen, width)
       invariant 0 <= done <= offsets.size
         and widened(offsets[..done]) == ones_at(body, at, base + seen)
 
@@ -578,13 +558,11 @@ fn read_gaps(edit input: Reader, edit offsets: [u16], length: Length, r: Coding)
   proof format.gaps_rise(body, at, r, offsets.size)
   var done: Size = 0
   while done < offsets.size {
-    invariant done <= offsets.size and gaps_span(body, at, r, done) <= length
     invariant input.bytes == body and input.position == gaps_end(body, at, r, done)
     invariant every i in 0..done { offsets[i] == gaps_span(body, at, r, i + 1) - 1 }
 
     prove gaps_end(body, at, r, done + 1) == input.position + zeros_at(body, input.position) + 1 + r
     prove gaps_end(body, at, r, done + 1) <= gaps_end(body, at, r, offsets.size)
-    prove gaps_span(body, at, r, done + 1) <= gaps_span(body, at, r, offsets.size)
     gap = read_gap(edit input, length, r)
     offset = if done == 0 { gap } else { Int(offsets[done - 1]) + 1 + gap }
     prove offset == gaps_span(body, at, r, done + 1) - 1
@@ -614,7 +592,6 @@ inline fn read_gap(edit input: Reader, length: Length, r: Coding) -> Size fails 
   claim if succeeds { result == gap and input.position == end and result < 1 << 30 }
   claim if fails { gap >= length or end > 8 * input.bytes.size }
 
-  proof unfold gap_at(input.bytes, input.position, r)
   zeros = input.unary()
   if zeros >= length { fail Damaged {} }
   (zeros << r) + input.unsigned(r)
@@ -642,10 +619,8 @@ simd fn read_groups(
   // A code ends with a one and the gap's low bits, so it takes less work to sum twice the gaps.
   var done: Size = 0, at: Int = position, doubled = 2 * u64(previous)
   while done < offsets.size and 0 <= at >> 3 <= body.size - 8 {
-    invariant done <= offsets.size and at == gaps_end(body, position, r, done)
     invariant doubled == 2 * (previous + gaps_span(body, position, r, done))
       and doubled < 2 * length
-    invariant every i in 0..done { offsets[i] == previous + gaps_span(body, position, r, i + 1) }
 
     end = min(done + group, offsets.size)
     var word = body.load_le64(at >> 3) >> (at & 7), used = (end - done) * (r + 1)
@@ -654,7 +629,6 @@ simd fn read_groups(
       spec next = gaps_end(body, position, r, i)
 
       invariant 0 <= used <= 256 + 64 * (i - done) and doubled <= (1 + i - done) << 24
-      invariant every j in 0..done { offsets[j] == previous + gaps_span(body, position, r, j + 1) }
       invariant if used <= 57 {
         used == next - at + (end - i) * (r + 1)
           and word_matches(word, body, next, 0, 57 - (next - at))

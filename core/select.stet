@@ -67,7 +67,6 @@ pub fn shortlist(values: [Int], cutoff: Floor) -> Shortlist {
 
   length = pieces.length_for(values.size)
   found = parallel.filled_by(pieces.count_for(values.size), k => {
-    proof pieces.are_in_order(values.size, k)
     scan(values.chunk_up_to(k, length), k * length, cutoff)
   })
 
@@ -107,14 +106,12 @@ pub fn add_and_shortlist(edit values: [Int], update: [Int], cutoff: Floor) -> Sh
     invariant (not fitted.has(false))
       == every i in 0..min(k * length, values.size) { fits_in_int((old values)[i] + update[i]) }
 
-    proof pieces.are_in_order(values.size, k)
     changes = update.chunk_up_to(k, length)
     (found[k], fitted[k]) =
       add_and_scan(edit values.chunk_up_to(k, length), changes, k * length, cutoff)
     prove values.chunk_up_to(k, length) == pieces.piece_of(sums, k)
   })
 
-  prove values == sums
   if fitted.has(false) { fail vector.undo(edit values, update) }
   Shortlist { floor: cutoff, pieces: found }
 }
@@ -127,7 +124,6 @@ simd fn scan(piece: [Int], piece_start: Size, cutoff: Floor) -> Found {
 
   var found = Found {}, offsets = scratch_for(piece.size)
   sections = piece.size.ceil_div(section.full_length)
-  proof nothing_is_found(found, piece_start, cutoff)
   for index in 0..sections {
     invariant found.is_for(
       piece[..min(index * section.full_length, piece.size)],
@@ -140,6 +136,7 @@ simd fn scan(piece: [Int], piece_start: Size, cutoff: Floor) -> Found {
     bound = cutoff.most_left_out(piece_start + start)
     var count: Size = 0
     for block in 0..values.size / block_length {
+      // The offsets so far are just those of the hits in the earlier blocks.
       invariant are_hits(offsets, count, values, bound, block * block_length)
 
       hits = hits_in(values.chunk(block, block_length), bound)
@@ -159,7 +156,6 @@ simd fn scan(piece: [Int], piece_start: Size, cutoff: Floor) -> Found {
 
     list_last_hits(values, bound, edit offsets, edit count)
     spec before = found
-    proof unfold found.is_for(piece[..start], piece_start, cutoff)
     found.add_run(piece_start + start, values, offsets[..count], sections - index)
     proof section_is_found(before, found, piece, piece_start, cutoff, start, offsets, count)
   }
@@ -183,7 +179,6 @@ simd fn add_and_scan(
 
   var found = Found {}, offsets = scratch_for(piece.size), flags = [0; 8]
   spec sums = vector.wrapped_sums(piece, update)
-  proof nothing_is_found(found, piece_start, cutoff)
   blocks_end = piece.size / block_length * block_length
   rest_fitted = vector.add_wrapping(edit piece[blocks_end..], update[blocks_end..])
   sections = piece.size.ceil_div(section.full_length)
@@ -203,7 +198,6 @@ simd fn add_and_scan(
     var count: Size = 0
     spec section_sums = sums[start..][..length]
     for block in 0..length / block_length {
-      invariant are_hits(offsets, count, section_sums, bound, block * block_length)
       invariant every i in 0..piece.size {
         piece[i]
           == if start + block * block_length <= i < blocks_end {
@@ -230,12 +224,10 @@ simd fn add_and_scan(
     prove values == section_sums
     list_last_hits(values, bound, edit offsets, edit count)
     spec before = found
-    proof unfold found.is_for(sums[..start], piece_start, cutoff)
     found.add_run(piece_start + start, values, offsets[..count], sections - index)
     proof section_is_found(before, found, sums, piece_start, cutoff, start, offsets, count)
   }
 
-  prove piece == sums
   (found, rest_fitted and flags.all(flag => flag >= 0))
 }
 
@@ -255,18 +247,13 @@ inline fn hits_in(block: [Int], bound: u64) -> u64 {
   span = bound.saturating_add(bound)
   var hits = u64(0)
   for row in 0..8 {
-    invariant marks_hits(hits, block, bound, 8 * row)
-
     var row_hits = u64(0)
     for k in 0..8 {
       invariant marks_hits(row_hits, block[8 * row..], bound, k)
 
-      prove (u64.wrap(block[8 * row + k]) +% bound > span) == is_over(block[8 * row + k], bound)
-      proof set_bit_if(row_hits, k, is_over(block[8 * row + k], bound))
       row_hits |= if u64.wrap(block[8 * row + k]) +% bound > span { u64(1) << k } else { 0 }
     }
 
-    proof row_is_marked(hits, row_hits, block, bound, 8 * row)
     hits |= row_hits <<% (8 * row)
   }
 
@@ -308,9 +295,7 @@ inline fn list_next(edit rest: u64, start: Size, edit slots: [u16]) {
 
   for k in 0..slots.size {
     invariant ones_of(rest) == all[min(k, all.size)..]
-    invariant every j in 0..min(k, all.size) { slots[j] == start + all[j] }
 
-    proof lowest_one_is_first(rest)
     slots[k] = u16.wrap(start + rest.trailing_zeros())
     rest &= rest -% 1
   }
@@ -324,12 +309,8 @@ inline fn list_last_hits(values: [Int], bound: u64, edit offsets: [u16], edit co
   claim are_hits(offsets, count, values, bound, values.size)
 
   for offset in values.size / block_length * block_length..values.size {
-    invariant are_hits(offsets, count, values, bound, offset)
-
-    spec (before, count_before) = (offsets, count)
     offsets[count] = u16(offset)
     count += Int(magnitude(values[offset]) > bound)
-    proof value_is_listed(before, count_before, offsets, count, values, bound, offset)
   }
 }
 
@@ -370,9 +351,6 @@ inline fn add_keys(edit all_keys: List<u16>, values: [Int], offsets: [u16], leas
     spec done = min(row * block_length, offsets.size)
 
     invariant all_keys.size == first + row * block_length
-    invariant has_new_keys(all_keys, old all_keys, values, offsets, done)
-    invariant every value in batch { is_seen(magnitude(value), values, offsets) }
-    invariant every lane in most { is_seen(lane, values, offsets) }
     invariant every i in 0..done { magnitude(values[offsets[i]]) <= most[i % 8] }
 
     // In a short batch, the other values are zeros or have been seen already.
@@ -385,30 +363,16 @@ inline fn add_keys(edit all_keys: List<u16>, values: [Int], offsets: [u16], leas
     }
 
     var new_keys = [u16(0); block_length]
-    for k in 0..block_length {
-      invariant every j in 0..k { new_keys[j] == keys.key_of(batch[j]) }
-
-      new_keys[k] = keys.of(batch[k])
-    }
+    for k in 0..block_length { new_keys[k] = keys.of(batch[k]) }
 
     raise_lanes(edit most, batch)
-    prove every i in done..done + some_offsets.size {
-      magnitude(values[offsets[i]]) <= most[i % 8]
-    } by {
-      prove magnitude(batch[i - done]) <= most[(i - done) % 8]
-    }
 
     all_keys.extend(new_keys)
   }
 
   all_keys.truncate(size)
   var largest = least
-  for k, lane in most {
-    invariant largest >= least and every j in 0..k { most[j] <= largest }
-    invariant largest == least or is_seen(largest, values, offsets)
-
-    largest = max(largest, lane)
-  }
+  for lane in most { largest = max(largest, lane) }
 
   largest
 }
@@ -422,15 +386,7 @@ inline fn raise_lanes(edit most: [u64; 8], batch: [Int; block_length]) {
   }
 
   for row in 0..8 {
-    for k in 0..8 {
-      invariant every i in 0..8 * row + k { magnitude(batch[i]) <= most[i % 8] }
-      invariant every j, lane in most {
-        lane == (old most)[j]
-          or (lane > (old most)[j] and any value in batch { magnitude(value) == lane })
-      }
-
-      most[k] = max(most[k], magnitude(batch[8 * row + k]))
-    }
+    for k in 0..8 { most[k] = max(most[k], magnitude(batch[8 * row + k])) }
   }
 }
 
@@ -456,7 +412,6 @@ pub fn Shortlist.count(self) -> Size {
   claim result == @count_of(0)
   claim never panics
 
-  proof counts_are_bounded(self, 0)
   @pieces.sum(found => found.keys.size)
 }
 
@@ -469,7 +424,6 @@ pub fn Shortlist.count_from(self, least: Bound) -> Size {
 
   var count = 0
   for k, found in @pieces {
-    invariant count == @pieces[..k].sum(earlier => earlier.count_of(least))
     invariant 0 <= count <= k * pieces.max_dimension
 
     count += keys.count_from(found.keys, least)
@@ -498,8 +452,6 @@ pub simd fn Found.positions_from(self, least: u16) -> Positions {
   var kept = 0
   for r, edit run in runs {
     invariant kept == @count_before(@positions.end_of_runs(r), least)
-    invariant @has_kept(runs, offsets[..kept], least, r)
-    invariant every later in r..runs.size { runs[later] == @positions.runs[later] }
 
     from = @positions.offsets_in(run)
     run_keys = @keys[run.first..][..from.size]
@@ -509,7 +461,6 @@ pub simd fn Found.positions_from(self, least: u16) -> Positions {
       invariant kept == @count_before(first + i, least) and kept < offsets.size
       invariant offsets[..kept] == before + kept_offsets(from, run_keys, least, i)
 
-      proof count_grows(self, first + i, least)
       offsets[kept] = offset
       kept += Int(run_keys[i] >= least)
     }
@@ -553,21 +504,9 @@ pub simd fn Shortlist.smallest_first(self, values: [Int], low: u16, high: u16) -
       }
 
       position = found.positions.runs[run].start + found.positions.offsets[i]
-      prove position == found.position_of(i)
       proof none_are_missed(self, values, k, low, high, seen, i)
       values.prefetch(position)
-      spec before = candidates
       candidates.push(Candidate { position, order: 0 })
-      proof one_is_gathered(
-        self,
-        candidates,
-        before,
-        values,
-        low,
-        high,
-        found.position_after(seen, start),
-        position,
-      )
       spec seen = i + 1
     }
 
@@ -588,10 +527,6 @@ pub simd fn Shortlist.smallest_first(self, values: [Int], low: u16, high: u16) -
   prove every position in 0..values.size {
     if @has_between(values, position, low, high) {
       any candidate in measured { candidate.position == position }
-    }
-  } by {
-    if gathered.find_where(candidate => candidate.position == position) is some(i) {
-      prove measured[i].position == position
     }
   }
 

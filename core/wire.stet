@@ -69,7 +69,6 @@ pub fn Part.add_section(edit self, start: Size, offsets: [u16], tally: Tally, di
   claim never panics
   claim terminates
 
-  proof unfold section_bits(start, offsets, tally.coding(length), dimension)
   @count += offsets.size
   @sections.put(section.index_of(start), index_width(dimension))
   section.write(edit @sections, offsets, tally, section.length_from(start, dimension))
@@ -140,7 +139,6 @@ pub fn encoded_size(header: Header, count: Size, section_bits: Int, width: Width
   claim result == size_of(header, count, section_bits, width) and count <= 8 * result < 1 << 62
   claim never panics
 
-  prove count <= count * (width + 1) <= 32 * count
   numbers = number_size(header.id.sender)
     + number_size(u64(header.id.sequence))
     + number_size(u64(header.dimension))
@@ -204,7 +202,6 @@ pub fn open(bytes: [u8]) -> Opened fails Damaged {
 
   claim never panics
 
-  proof unfold format.after_numbers(bytes, 4) 5
   inside = frame.open(bytes, :message)
   var at = 0
   id = read_id(inside, edit at)
@@ -248,7 +245,6 @@ pub fn Opened.contents(self) -> Contents fails Damaged {
     }
   }
 
-  prove every i in 0..@count { scale.has_value(format.code_at(@body, found.codes_at, i)) }
   found
 }
 
@@ -283,15 +279,12 @@ fn read_sections(edit input: Reader, count: Size, dimension: Size) -> Positions 
   while positions.offsets.size < count {
     spec rest = format.sections_at(body, input.position, count - done.size, least, dimension)
 
-    invariant input.bytes == body and least >= 0 and positions.are_just(done)
-    invariant every position in done { position < least }
     invariant every run in positions.runs { run.start + section.full_length <= least }
     invariant (wanted is not none) == (rest is not none)
     invariant if wanted is some(all) and rest is some(later) {
       all.positions == done + later.positions and all.end == later.end
     }
 
-    proof unfold format.sections_at(body, input.position, count - done.size, least, dimension)
     start = input.unsigned(index_width(dimension)) * section.full_length
     if not least <= start < dimension { fail Damaged {} }
     length = section.length_from(start, dimension)

@@ -51,10 +51,7 @@ pub proof fn field_reads_back(bytes: [u8], at: Int, word: u64, width: Int) {
   claim low_bits.number_at(bytes, at, width) == word % (1 << width)
   claim if word < 1 << width { low_bits.number_at(bytes, at, width) == word }
 
-  prove every i in 0..width { Int(has_bit(word, i)) == bit_at(bytes, at + i) }
-
   low_bits.field_is_number(word, bytes, at, 0, width)
-  prove word & low_bits.low_mask(width) == word % (1 << width) by bits
 }
 
 pub proof fn masked_field(word: u64, width: Int) {
@@ -63,8 +60,6 @@ pub proof fn masked_field(word: u64, width: Int) {
   spec masked = word & ((u64(1) << width) - 1)
 
   claim field(masked, width) == field(word, width) and masked >> width == 0
-
-  prove every k in 0..64 { has_bit(masked, k) == (k < width and has_bit(word, k)) } by bits
 }
 
 // A field can be put above those that a word has already.
@@ -75,10 +70,6 @@ pub proof fn fields_join(word: u64, used: Int, more: u64, width: Int) {
 
   claim field(joined, used + width) == field(word, used) + field(more, width)
   claim joined >> (used + width) == 0
-
-  prove every k in 0..64 {
-    has_bit(joined, k) == if k < used { has_bit(word, k) } else { has_bit(more, k - used) }
-  } by bits
 }
 
 // Whether a word has been stored at the byte `at`, and nothing else has changed.
@@ -114,17 +105,6 @@ proof fn field_is_stored(bytes: [u8], before: [u8], size: Int, word: u64, width:
   waiting = size % 8
   word_is_stored(bytes, before, size / 8, joined)
   prove every k in 0..8 { Int(has_bit(last, k)) == bit_at(before, size - waiting + k) }
-  prove every k in waiting..8 { not has_bit(last, k) }
-  prove last >> waiting == 0 by { cases waiting }
-  fields_join(last, waiting, word, width)
-  prove every k in 0..64 { k < waiting + width or not has_bit(joined, k) } by bits
-  prove every k in 0..waiting + width {
-    has_bit(joined, k) == if k < waiting { has_bit(last, k) } else { has_bit(word, k - waiting) }
-  } by {
-    prove field(joined, waiting + width)[k] == (field(last, waiting) + field(word, width))[k]
-  }
-
-  prove byte_of(joined, (waiting + width) / 8) == joined >> ((waiting + width) & 56) by bits
 }
 
 // Two loads, a byte apart, give the 64 bits from any position in the first byte.
@@ -139,33 +119,6 @@ proof fn word_is_shifted(from: [u8], at: Int, shift: Int) {
 
   low_bits.load_matches(from, at)
   low_bits.load_matches(from, at + 1)
-  prove every k in 0..64 {
-    has_bit(word, k) == (has_bit(low, k + shift) or has_bit(high, k + shift - 8))
-  } by bits
-}
-
-proof fn words_are_copied(bytes: [u8], before: [u8], at: Int, count: Int, from: [u8], shift: Int) {
-  require bytes.size == before.size, 0 <= at <= at + count <= bytes.size, shift >= 0
-  require is_clear_from(before, 8 * at)
-  require every i, byte in bytes { at <= i < at + count or byte == before[i] }
-  require every i in 0..8 * count { bit_at(bytes[at..][..count], i) == bit_at(from, shift + i) }
-
-  claim is_clear_from(bytes, 8 * (at + count))
-  claim bits_in(bytes, 8 * (at + count))
-    == bits_in(before, 8 * at) + bits_in(from, shift + 8 * count)[shift..]
-
-  prove every i in 0..8 * bytes.size {
-    bit_at(bytes, i)
-      == if 8 * at <= i < 8 * (at + count) {
-        bit_at(from, shift + i - 8 * at)
-      } else {
-        bit_at(before, i)
-      }
-  } by {
-    if 8 * at <= i < 8 * (at + count) {
-      prove bit_at(bytes, i) == bit_at(bytes[at..][..count], i - 8 * at)
-    }
-  }
 }
 
 // Bytes whose bits start with those of some others start with those bytes.
@@ -175,19 +128,7 @@ pub proof fn bytes_split(bytes: [u8], start: [u8], rest: [Int]) {
   claim 8 * bytes.size == 8 * start.size + rest.size and bytes[..start.size] == start
   claim has_at(bytes[start.size..], 0, rest)
 
-  prove every i in 0..8 * bytes.size {
-    bit_at(bytes, i) == if i < 8 * start.size { bit_at(start, i) } else { rest[i - 8 * start.size] }
-  } by {
-    prove bits_in(bytes, 8 * bytes.size)[i] == bit_at(bytes, i)
-  }
-
   prove every i, byte in start { bytes[i] == byte } by {
     low_bits.same_bits_give_same_number(bytes, 8 * i, start, 8 * i, 8)
-    low_bits.byte_is_number(bytes, i)
-    low_bits.byte_is_number(start, i)
-  }
-
-  prove every i in 0..rest.size {
-    bit_at(bytes[start.size..], i) == bit_at(bytes, 8 * start.size + i)
   }
 }

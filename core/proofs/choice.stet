@@ -20,7 +20,6 @@ pub proof fn share_is_bounded(share: Share, start: Int, length: Int, dimension: 
   claim 0 <= share.count() <= length
     and 0 <= share.bits(dimension) <= max_bits_per_entry * share.count()
 
-  unfold share.is_for(start, length)
   prove every r, tally in share.tallies {
     0 <= tally.count <= min(length - r * section.full_length, section.full_length)
   } by {
@@ -30,7 +29,6 @@ pub proof fn share_is_bounded(share: Share, start: Int, length: Int, dimension: 
     )
   }
 
-  prove format.index_width(dimension) <= 34
   prove every n in 0..share.tallies.size + 1 {
     count = share.tallies[..n].sum(tally => tally.count)
     0 <= count <= min(n * section.full_length, length)
@@ -64,8 +62,6 @@ pub proof fn shares_are_bounded(shares: [Share], dimension: Size) {
   prove every n in 0..shares.size + 1 {
     0 <= count_of(shares[..n]) <= pieces.start_of(dimension, n)
       and 0 <= bits_of(shares[..n], dimension) <= max_bits_per_entry * count_of(shares[..n])
-  } by {
-    if n > 0 { pieces.are_in_order(dimension, n - 1) }
   }
 }
 
@@ -79,8 +75,6 @@ pub proof fn entry_is_counted(shares: [Share], dimension: Size, position: Int) {
   share = shares[k]
   shares_are_bounded(shares, dimension)
   unfold share.is_for(pieces.start_of(dimension, k), pieces.size_of(dimension, k))
-  prove share.tallies[(position - pieces.start_of(dimension, k)) / section.full_length].count > 0
-  prove share.count() > 0
 }
 
 // Returns one of the positions that the shares count.
@@ -95,7 +89,6 @@ pub proof fn count_has_entry(shares: [Share], dimension: Size) {
     unfold share.is_for(pieces.start_of(dimension, k), pieces.size_of(dimension, k))
     if share.tallies.find_where(tally => tally.count > 0) is some(r) {
       at = r * section.full_length + share.positions.run_at(r)[0]
-      prove share.positions.has(at) and at < pieces.size_of(dimension, k)
       prove have(shares, dimension, pieces.start_of(dimension, k) + at)
     }
   }
@@ -133,16 +126,8 @@ pub proof fn entry_is_dropped(
         and place != r * section.full_length + before.positions.run_at(r)[at])
   }
 
-  unfold before.is_for(start, length)
-  unfold share.is_for(start, length)
   end = min(length - r * section.full_length, section.full_length)
   section.one_offset_is_lost(before.positions.run_at(r), at, end)
-  prove every other, _ in share.positions.runs {
-    section.are_rising(
-      share.positions.run_at(other),
-      min(length - other * section.full_length, section.full_length),
-    )
-  }
 
   change = wire.section_cost(share.tallies[r], run_start, dimension)
     - wire.section_cost(before.tallies[r], run_start, dimension)

@@ -97,7 +97,6 @@ proof fn run_is_added(
     entries.amount_of_first(run.first, start + skipped + offset) == 0
       and entries.amount_of_first(run.end, start + skipped + offset) == changes[i]
   } by {
-    prove entries.positions[run.first + i] == start + skipped + offset
     format.entry_is_alone(entries, run.first + i, run.first)
     format.entry_is_alone(entries, run.first + i, run.end)
   }
@@ -109,14 +108,7 @@ proof fn run_is_added(
           == entries.amount_of_first(run.first, start + at))
   } by {
     if every offset in offsets { skipped + offset != at } {
-      prove every i in run.first..run.end { entries.positions[i] != start + at } by {
-        prove skipped + offsets[i - run.first] != at
-      }
-
       format.others_add_nothing(entries, run.first, run.end, start + at)
-      if at >= skipped {
-        prove piece[skipped..][at - skipped] == before[skipped..][at - skipped]
-      }
     }
   }
 }
@@ -131,8 +123,6 @@ proof fn code_is_in_word(body: [u8], codes_at: Int, index: Int, k: Int, width: I
   claim (word >> ((k * width) & 63)) & ((u64(1) << width) - 1)
     == format.code_at(body, codes_at, index + k)
 
-  prove 0 <= k * width <= 57 - width
   reader.peeked_word_matches(body, codes_at + index * width)
   low_bits.field_is_number(word, body, codes_at + index * width, k * width, width)
-  unfold format.code_at(body, codes_at, index + k)
 }

@@ -4,8 +4,6 @@ pub proof fn number_reads_back(number: u64, rest: [u8]) {
   spec bytes = leb128.encoding(Int(number)) + rest
 
   claim has_number(bytes) and leb128.first(bytes) == number and after_number(bytes) == rest
-
-  leb128.reads_back(bytes, number)
 }
 
 // Each gap code ends later than those before it, and gives a later position.
@@ -76,9 +74,4 @@ pub proof fn entry_is_alone(entries: Entries, index: Int, count: Int) {
 
   claim entries.amount_of_first(count, entries.positions[index])
     == if index < count { entries.values[index] } else { 0 }
-
-  others_add_nothing(entries, 0, min(index, count), entries.positions[index])
-  if index < count {
-    others_add_nothing(entries, index + 1, count, entries.positions[index])
-  }
 }

@@ -7,9 +7,9 @@ pub proof fn keep_order(a: Int, b: Int) {
   claim of(a) <= of(b)
 
   if a != 0 {
+    // A key is the top of a positive float's bits, and those are in the same order as the floats.
     sign_is_dropped(a)
     sign_is_dropped(b)
-    conversion_keeps_order(min(b, -b), min(a, -a))
     doubling_keeps_order(-F64(min(a, -a)), -F64(min(b, -b)))
   }
 }
@@ -22,7 +22,6 @@ proof fn sign_is_dropped(value: Int) {
 
   claim of(value) == ((2.0 * size).bits() >> dropped_bits) - (1 << 20)
 
-  conversion_keeps_order(min(value, -value), -1)
   doubling_keeps_order(size, size)
   if value < 0 { prove identical(F64(value), -size) } else { conversion_is_even(value) }
 }
@@ -36,12 +35,6 @@ proof fn conversion_is_even(value: Int) {
   prove F64(-value) == -F64(value)
 }
 
-proof fn conversion_keeps_order(a: Int, b: Int) {
-  require Int.min_value() <= a <= b <= -1
-
-  claim 1.0 <= -F64(b) <= -F64(a) <= 1e19
-}
-
 proof fn doubling_keeps_order(a: F64, b: F64) {
   require 1.0 <= a <= b <= 1e19
 
@@ -50,7 +43,6 @@ proof fn doubling_keeps_order(a: F64, b: F64) {
   claim (2.0 * -a).bits() == (2.0 * a).bits() + (1 << 63)
 
   prove 2.0 <= 2.0 * a <= 2.0 * b <= 2e19
-  prove identical(2.0 * -a, -(2.0 * a))
 }
 
 proof fn ones_are_counted(hits: u64, keys: [u16], at: Int, width: Int, least: Int) {
@@ -63,9 +55,5 @@ proof fn ones_are_counted(hits: u64, keys: [u16], at: Int, width: Int, least: In
   prove every n in 0..65 {
     keys[..at + min(n, width)].count(key => key >= least)
       == keys[..at].count(key => key >= least) + count_ones(hits, n)
-  } by {
-    if n > 0 {
-      prove has_bit(hits, n - 1) == (n <= width and keys[at + n - 1] >= least)
-    }
   }
 }

@@ -36,17 +36,10 @@ proof fn first_codes_are_joined(codes: [u64], values: [Int], taken: Int, scale: 
     code = scale.code_of(values[count - 1])
     shift = min((count - 1) * width, 63)
     if count <= taken {
-      prove count * width <= taken * width
-      scale.code_has_value(values[count - 1])
       unfold wire.code_bits(values[count - 1], scale)
       bits.fields_join(word, shift, code, width)
-      prove codes_of(values[..count], scale)
-        == codes_of(values[..count - 1], scale) + field(code, width)
     } else {
       prove taken * width <= shift
-      prove every k in 0..64 {
-        k >= shift or has_bit(word | (code <<% shift), k) == has_bit(word, k)
-      } by bits
     }
   }
 }
@@ -69,8 +62,6 @@ proof fn codes_are_joined(codes: [u64], held: [Int], first: Int, taken: Int, sca
 
   row = held[first..first + lanes]
   first_codes_are_joined(codes, row, taken, scale, lanes)
-  bits.masked_field(joined(codes, lanes), taken * width)
-  prove held[..first + taken] == held[..first] + row[..taken]
 }
 
 // Whether the first `count` offsets have been given their new values, and nothing else has changed.
@@ -153,8 +144,6 @@ proof fn nothing_is_moved(
   require part.count == 0, part.listed.size == 0, part.sections.size == 0, part.codes.size == 0
 
   claim share.has_part(part, piece, start, dimension, scale, 0)
-
-  unfold share.has_part(part, piece, start, dimension, scale, 0)
 }
 
 // What `Share.move_out` needs to know of its next run.
@@ -180,10 +169,6 @@ proof fn run_is_ready(
   claim if offsets.size > 0 and share.fits(piece, scale) {
     share.section_at(r, piece, dimension).is_for(dimension, scale)
   }
-
-  unfold share.is_for(start, piece.size)
-  unfold share.has_part(part, piece, start, dimension, scale, r)
-  prove every offset in offsets { share.positions.has(r * section.full_length + offset) }
 }
 
 proof fn run_is_skipped(
@@ -201,10 +186,6 @@ proof fn run_is_skipped(
   require share.has_part(part, piece, start, dimension, scale, r)
 
   claim share.has_part(part, piece, start, dimension, scale, r + 1)
-
-  unfold share.is_for(start, piece.size)
-  unfold share.has_part(part, piece, start, dimension, scale, r)
-  unfold share.has_part(part, piece, start, dimension, scale, r + 1)
 }
 
 proof fn run_is_moved(
@@ -281,11 +262,6 @@ proof fn run_is_subtracted(
   claim every at, value in first {
     piece[at]
       == left_of(value, at < skipped + section.full_length and share.positions.has(at), scale)
-  } by {
-    if at >= skipped {
-      prove piece[at] == piece[skipped..][at - skipped]
-        and before[at] == before[skipped..][at - skipped]
-    }
   }
 }
 
@@ -323,13 +299,6 @@ proof fn piece_fits(chosen: Choice, values: [Int], k: Int) {
   require chosen.is_for(values), 0 <= k < chosen.shares.size
 
   claim chosen.shares[k].fits(pieces.piece_of(values, k), chosen.scale)
-
-  pieces.are_in_order(values.size, k)
-  start = pieces.start_of(values.size, k)
-  prove every at, value in pieces.piece_of(values, k) {
-    values[start + at] == value
-      and chosen.shares[k].positions.has(at) == have(chosen.shares, values.size, start + at)
-  }
 }
 
 proof fn parts_have_all(chosen: Choice, parts: [Part], values: [Int], count: Int) {
@@ -357,12 +326,7 @@ proof fn parts_have_all(chosen: Choice, parts: [Part], values: [Int], count: Int
     piece_fits(chosen, values, k)
     unfold share.is_for(start, piece.size)
     unfold share.has_part(parts[k], piece, start, values.size, chosen.scale, share.tallies.size)
-    prove all == earlier + parts[k].listed
     wire.sections_join(earlier, parts[k].listed, values.size, chosen.scale)
-    prove every position in start..end {
-      piece[position - start] == values[position]
-        and share.positions.has(position - start) == have(chosen.shares, values.size, position)
-    }
   }
 }
 
@@ -377,7 +341,6 @@ proof fn message_has_chosen(chosen: Choice, message: [u8], sections: [Section], 
     if format.entries_in(message) is some(found) {
       if found.positions.find(position) is some(i) {
         format.entry_is_alone(found, i, found.positions.size)
-        prove wire.held_in(sections)[i] == value
       } else {
         format.others_add_nothing(found, 0, found.positions.size, position)
       }

@@ -7,14 +7,14 @@ pub proof fn level_has_value(level: Size, is_negative: Bool, precision: Precisio
   claim value_at(level, is_negative, precision) is not none
 
   prove level < (65 - precision + 1) << (precision - 1) by { cases precision }
-  prove 0 < magnitude_at(level, precision) < 1 << 63 by { cases precision }
+  prove 0 < magnitude_at(level, precision) < 1 << 63
 }
 
 // A larger magnitude never has a lower level.
 pub proof fn levels_keep_order(a: Int, b: Int, precision: Precision) {
   require magnitude(a) <= magnitude(b)
 
-  claim level_of(a, precision) <= level_of(b, precision) by { cases precision }
+  claim level_of(a, precision) <= level_of(b, precision)
 
   level_is_in_row(a, precision)
   level_is_in_row(b, precision)
@@ -41,6 +41,6 @@ pub proof fn level_reads_back(value: Int, precision: Precision) {
 
   level_is_in_row(value, precision)
   shift = dropped_bits(magnitude(value), precision)
-  prove max((level >> (precision - 1)) - 1, 0) == shift by { cases precision }
+  prove max((level >> (precision - 1)) - 1, 0) == shift
   prove magnitude_at(level, precision) == (magnitude(value) >> shift) <<% shift
 }

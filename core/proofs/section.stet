@@ -12,11 +12,7 @@ proof fn field_has_bits(body: [u8], at: Int, width: Int) {
 
   claim has_ones_left(reader.field_at(body, at, width), body, at, 0, width)
 
-  word = low_bits.peek_at(body, at)
   reader.peeked_word_matches(body, at)
-  prove every k in 0..64 {
-    has_bit(word & ((u64(1) << width) - 1), k) == (k < width and has_bit(word, k))
-  } by bits
 }
 
 proof fn next_one(word: u64, body: [u8], at: Int, base: Int, seen: Int, width: Int, bit: Int) {
@@ -26,10 +22,6 @@ proof fn next_one(word: u64, body: [u8], at: Int, base: Int, seen: Int, width: I
   claim seen <= bit < width
   claim ones_at(body, at, base + bit + 1) == ones_at(body, at, base + seen) + [base + bit]
 
-  prove every i in at + base + seen..at + base + bit { bit_at(body, i) == 0 } by {
-    prove not has_bit(word, i - at - base)
-  }
-
   format.zeros_add_no_ones(body, at, base + seen, base + bit)
 }
 
@@ -37,12 +29,6 @@ proof fn no_more_ones(body: [u8], at: Int, base: Int, seen: Int, width: Int) {
   require base >= 0, 0 <= seen <= width <= 64, has_ones_left(0, body, at + base, seen, width)
 
   claim ones_at(body, at, base + width) == ones_at(body, at, base + seen)
-
-  prove every i in at + base + seen..at + base + width { bit_at(body, i) == 0 } by {
-    prove not has_bit(0, i - at - base)
-  }
-
-  format.zeros_add_no_ones(body, at, base + seen, base + width)
 }
 
 // One step of `read_groups`, on a word that has `known` of the bits from `at` on.
@@ -56,15 +42,10 @@ proof fn code_is_in_word(word: u64, body: [u8], at: Int, known: Int, r: Int) {
   claim (zeros << (r + 1)) + ((word >> zeros) & ((u64(2) << r) - 1)) == 2 * gap_at(body, at, r) + 1
   claim word_matches(word >> (r + 1) >> zeros, body, at + zeros + 1 + r, 0, known - zeros - 1 - r)
 
-  trailing_zeros_match(word, body, at, known)
-  format.zeros_end_at(body, at, zeros)
   low_bits.field_is_number(word, body, at, zeros, r + 1)
   prove low_bits.low_mask(r + 1) == (u64(2) << r) - 1
   prove low_bits.number_at(body, at + zeros, r + 1)
     == 1 + 2 * low_bits.number_at(body, at + zeros + 1, r)
-  unfold gap_at(body, at, r)
-  low_bits.right_shift_matches(word, body, at, known, r + 1)
-  low_bits.right_shift_matches(word >> (r + 1), body, at + r + 1, known - r - 1, zeros)
 }
 
 pub proof fn run_is_added(
@@ -83,12 +64,6 @@ pub proof fn run_is_added(
     == before.runs + [Run { start, first: before.offsets.size, end: after.offsets.size }]
 
   claim after.are_just(done + format.shifted(offsets, start))
-
-  prove every i, offset in after.offsets {
-    if i < done.size { offset == before.offsets[i] } else { offset == offsets[i - done.size] }
-  } by {
-    prove widened(after.offsets)[i] == offset
-  }
 }
 
 // The number of coordinates that are skipped before each offset.
@@ -113,14 +88,6 @@ pub spec fn quotient_sum(gaps: [Int], r: Int) -> Int {
   claim result >= 0
 
   gaps.sum(gap => Int(quotient(gap, r)))
-}
-
-proof fn sums_grow(gaps: [Int], from: Int, to: Int) {
-  require 0 <= from <= to <= gaps.size
-
-  claim every r in 0..codings {
-    quotient_sum(gaps[..to], r) == quotient_sum(gaps[..from], r) + quotient_sum(gaps[from..to], r)
-  }
 }
 
 proof fn first_gap_is_apart(gaps: [Int], r: Int) {
@@ -173,11 +140,7 @@ proof fn lanes_add_up(
 
   claim (lane_sum(row, count) - lane_sum(before, count) - added) % (1 << 16) == 0
 
-  if count > 0 {
-    lanes_add_up(row, before, gaps, all, at, done, r, count - 1)
-    prove quotient_sum(all[1..max(at + count, done)], r)
-      == quotient_sum(all[1..max(at + count - 1, done)], r) + quotient(gaps[count - 1], r)
-  }
+  if count > 0 { lanes_add_up(row, before, gaps, all, at, done, r, count - 1) }
 }
 
 proof fn row_is_tallied(
@@ -207,9 +170,7 @@ proof fn row_is_tallied(
 proof fn long_codes_have_no_zeros(offsets: [u16]) {
   require are_rising(offsets, full_length)
 
-  claim every r in length_bits..codings { quotient_sum(gaps_of(offsets), r) == 0 } by {
-    prove every gap in gaps_of(offsets) { quotient(gap, r) == 0 }
-  }
+  claim every r in length_bits..codings { quotient_sum(gaps_of(offsets), r) == 0 }
 }
 
 // The gaps and the entries all fit in the section, so no tally wraps.
@@ -234,9 +195,7 @@ proof fn gaps_are_joined(offsets: [u16], at: Int, r: Int) {
   claim quotient_sum(gaps_of(offsets.without(at)), r)
     == quotient_sum(all, r) - quotient(all[at], r) + change
 
-  if at + 1 == offsets.size {
-    prove gaps_of(offsets.without(at)) == all.without(at)
-  } else {
+  if at + 1 == offsets.size {} else {
     prove gaps_of(offsets.without(at))
       == all.with_item_at(at + 1, all[at] + 1 + all[at + 1]).without(at)
   }
@@ -249,10 +208,6 @@ pub proof fn one_offset_is_lost(offsets: [u16], at: Int, end: Int) {
   claim are_rising(offsets.without(at), end)
   claim every offset: u16 {
     offsets.without(at).has(offset) == (offsets.has(offset) and offset != offsets[at])
-  } by {
-    if offsets.find(offset) is some(i) and i != at {
-      prove offsets.without(at)[i - Int(i > at)] == offset
-    }
   }
 }
 
@@ -272,7 +227,4 @@ pub proof fn bits_are_bounded(tally: Tally, offsets: [u16], length: Int) {
 
   offsets_fit(offsets, full_length)
   long_codes_have_no_zeros(offsets)
-  unfold tally.bits(length)
-  prove tally.least_cost(codings - 1, length) <= tally.cost(length_bits, length)
-  prove 0 < tally.count.bit_width() <= tally.count
 }

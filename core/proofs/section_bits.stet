@@ -62,13 +62,10 @@ pub proof fn size_is_tallied(tally: Tally, offsets: [u16], length: Length) {
   claim bits_of(offsets, tally.coding(length), length).size == tally.bits(length)
   claim every coding in 0..codings { bits_of(offsets, coding, length).size >= tally.bits(length) }
 
-  offsets_fit(offsets, length)
-  unfold tally.bits(length)
   prove every coding in 0..codings {
     bits_of(offsets, coding, length).size
       == 2 * offsets.size.bit_width() - 1 + coding_width + tally.cost(coding, length)
   } by {
-    unfold bits_of(offsets, coding, length)
     codes_have_size(offsets, coding, offsets.size)
     gaps_fit(offsets, offsets.size, coding)
   }
@@ -89,7 +86,6 @@ proof fn code_is_joined(word: u64, used: Int, gap: Int, r: Int) {
   claim (word | (code <<% at)) >> (at + r + 1) == 0
 
   unfold gap_code(gap, r)
-  bits.fields_join(word, used, 0, Int(quotient(gap, r)))
   bits.masked_field(u64(2 * gap + 1), r + 1)
   prove (u64(2) << r) - 1 == (u64(1) << (r + 1)) - 1
   bits.fields_join(word, at, code, r + 1)
@@ -104,11 +100,7 @@ proof fn code_reads_back(body: [u8], at: Int, zeros: Int, number: Int, width: In
   claim low_bits.number_at(body, at + zeros + 1, width) == number % (1 << width)
 
   marked = u64(2 * number + 1)
-  bits.has_both(body, at, field(0, zeros), field(marked, width + 1))
-  prove has_bit(marked, 0)
   prove every k in 0..63 { has_bit(marked, k + 1) == has_bit(u64(number), k) } by bits
-  prove field(marked, width + 1) == [1] + field(u64(number), width)
-  bits.has_both(body, at + zeros, [1], field(u64(number), width))
   format.zeros_end_at(body, at, zeros)
   bits.field_reads_back(body, at + zeros + 1, u64(number), width)
 }
@@ -123,13 +115,10 @@ proof fn gaps_read_back(body: [u8], at: Int, offsets: [u16], r: Int, count: Int)
   if count > 0 {
     gap = gaps_of(offsets)[count - 1]
     last = at + gap_codes(offsets, r, count - 1).size
-    bits.has_both(body, at, gap_codes(offsets, r, count - 1), gap_code(gap, r))
     gaps_read_back(body, at, offsets, r, count - 1)
-    unfold gap_code(gap, r)
     code_reads_back(body, last, Int(quotient(gap, r)), gap, r)
     unfold gap_at(body, last, r)
     prove quotient(gap, r) * pow2(r) + gap % (1 << r) == gap by { cases r }
-    prove gaps_span(body, at, r, count) == offsets[count - 1] + 1
   }
 }
 
@@ -161,13 +150,10 @@ proof fn count_reads_back(body: [u8], at: Int, count: Int) {
   claim pow2(low_width) + low_bits.number_at(body, at + low_width + 1, low_width) == count
 
   marked = u64(2 * count + 1)
-  prove every k in 0..64 {
-    has_bit(marked <<% low_width, k) == has_bit(marked, k - low_width)
-  } by bits
 
   prove count_code(count) == field(0, low_width) + field(marked, low_width + 1)
   code_reads_back(body, at, low_width, count, low_width)
-  prove pow2(low_width) + count % (1 << low_width) == count by { cases low_width }
+  prove pow2(low_width) + count % (1 << low_width) == count
 }
 
 pub proof fn reads_back(body: [u8], at: Int, offsets: [u16], coding: Int, length: Length) {
@@ -184,15 +170,8 @@ pub proof fn reads_back(body: [u8], at: Int, offsets: [u16], coding: Int, length
   offsets_fit(offsets, length)
   unfold bits_of(offsets, coding, length)
   count = count_code(offsets.size)
-  positions = if coding == bitmap {
-    bits.bitmap_of(offsets, length)
-  } else {
-    gap_codes(offsets, coding, offsets.size)
-  }
 
   start = at + count.size + coding_width
-  bits.has_both(body, at, count + field(u64(coding), coding_width), positions)
-  bits.has_both(body, at, count, field(u64(coding), coding_width))
   count_reads_back(body, at, offsets.size)
   bits.field_reads_back(body, at + count.size, u64(coding), coding_width)
   if coding == bitmap {

@@ -8,18 +8,6 @@ spec fn marks_hits(hits: u64, block: [Int], bound: u64, count: Int) -> Bool {
     and every k in 0..64 { has_bit(hits, k) == (k < count and is_over(block[k], bound)) }
 }
 
-proof fn row_is_marked(hits: u64, row_hits: u64, block: [Int], bound: u64, at: Int) {
-  require 0 <= at <= 56,
-    marks_hits(hits, block, bound, at),
-    marks_hits(row_hits, block[at..], bound, 8)
-
-  claim marks_hits(hits | (row_hits <<% at), block, bound, at + 8)
-
-  prove every k in 0..64 {
-    has_bit(hits | (row_hits <<% at), k) == (has_bit(hits, k) or has_bit(row_hits, k - at))
-  } by bits
-}
-
 // The places of a word's ones, lowest first.
 spec fn ones_of(word: u64) -> List<Int> {
   opaque
@@ -29,29 +17,12 @@ spec fn ones_of(word: u64) -> List<Int> {
   if word == 0 { [] } else { [word.trailing_zeros()] + ones_of(word & (word -% 1)) }
 }
 
-proof fn lowest_one_is_first(word: u64) {
-  spec rest = word & (word -% 1)
-
-  claim if word == 0 {
-    ones_of(word) == [] and rest == 0
-  } else {
-    ones_of(word) == [word.trailing_zeros()] + ones_of(rest) and word.trailing_zeros() < 64
-  }
-
-  unfold ones_of(word)
-}
-
 proof fn ones_are_counted(word: u64) {
   decreases Int(word)
 
   claim ones_of(word).size == word.count_ones() and ones_of(0) == []
 
-  lowest_one_is_first(0)
-  lowest_one_is_first(word)
-  if word != 0 {
-    prove (word & (word -% 1)).count_ones() == word.count_ones() - 1
-    ones_are_counted(word & (word -% 1))
-  }
+  if word != 0 { ones_are_counted(word & (word -% 1)) }
 }
 
 proof fn ones_are_bits(word: u64) {
@@ -60,14 +31,12 @@ proof fn ones_are_bits(word: u64) {
   claim format.are_rising(ones_of(word), 0, 64)
   claim every k in 0..64 { has_bit(word, k) == ones_of(word).has(k) }
 
-  lowest_one_is_first(word)
   if word != 0 {
     rest = word & (word -% 1)
     lowest = word.trailing_zeros()
     ones_are_bits(rest)
     prove every k in 0..64 { has_bit(word, k) == (k == lowest or has_bit(rest, k)) } by bits
     prove every k in 0..64 { not has_bit(rest, k) or k > lowest } by bits
-    prove every k in ones_of(rest) { k > lowest } by { prove has_bit(rest, k) }
   }
 }
 
@@ -133,23 +102,6 @@ proof fn block_is_listed(
   }
 }
 
-proof fn value_is_listed(
-  before: [u16],
-  count_before: Int,
-  offsets: [u16],
-  count: Int,
-  values: [Int],
-  bound: u64,
-  at: Int,
-) {
-  require are_hits(before, count_before, values, bound, at)
-  require at < min(values.size, min(before.size, section.full_length))
-  require offsets == before.with_item_at(count_before, u16(at))
-  require count == count_before + Int(is_over(values[at], bound))
-
-  claim are_hits(offsets, count, values, bound, at + 1)
-}
-
 // Whether a magnitude is 0, or is that of the value at one of the offsets.
 spec fn is_seen(size: u64, values: [Int], offsets: [u16]) -> Bool {
   size == 0 or any offset in offsets {
@@ -192,14 +144,6 @@ spec fn has_new_run(
     and (found.most == before.most or is_seen(found.most, values, offsets))
 }
 
-proof fn nothing_is_found(found: Found, start: Int, cutoff: Floor) {
-  require found == Found {}
-
-  claim found.is_for([], start, cutoff)
-
-  unfold found.is_for([], start, cutoff)
-}
-
 proof fn section_is_found(
   before: Found,
   found: Found,
@@ -227,36 +171,9 @@ proof fn section_is_found(
   claim found.is_for(piece[..end], piece_start, cutoff)
 
   unfold before.is_for(piece[..start], piece_start, cutoff)
-  unfold found.is_for(piece[..end], piece_start, cutoff)
   last = start / section.full_length
-  prove before.positions.runs.size == last
   prove every r in 0..last { found.positions.run_at(r) == before.positions.run_at(r) }
-  prove found.positions.run_at(last) == offsets[..count]
-  prove found.positions.cover(piece_start, end)
-  prove found.positions.are_packed()
   prove found.has_keys_of(piece[..end])
-  prove every at in 0..start { found.positions.has(at) == before.positions.has(at) }
-  prove every at in start..end {
-    found.positions.has(at) == offsets[..count].has(u16(at - start))
-  }
-
-  prove every at in start..end {
-    found.positions.has(at) == cutoff.is_reached(piece_start + at, piece[at])
-  } by {
-    prove piece[start..end][at - start] == piece[at]
-  }
-
-  prove every at in start..end {
-    not found.positions.has(at) or not is_over(piece[at], found.most)
-  }
-
-  if found.most != before.most {
-    if offsets[..count].first_where(
-      offset => max(piece[start + offset], -piece[start + offset]) == found.most
-    ) is some(offset) {
-      prove found.positions.has(start + offset)
-    }
-  }
 }
 
 // Whether its counts are sure to fit in a Size.
@@ -269,23 +186,12 @@ pub proof fn counts_are_bounded(made: Shortlist, least: Int) {
 
   claim 0 <= made.count_of(least) <= made.count_of(0) <= 32 * pieces.max_dimension
   claim made.count_of(0) == made.pieces.sum(found => found.keys.size)
-
-  prove every found in made.pieces { found.count_of(0) == found.keys.size }
-
-  sum_bounds(made.pieces, found => found.count_of(0), 0, pieces.max_dimension)
 }
 
 spec fn Found.count_before(self, end: Int, least: Int) -> Int {
   claim 0 <= result <= @count_of(least)
 
   @keys[..min(max(end, 0), @keys.size)].count(key => key >= least)
-}
-
-proof fn count_grows(found: Found, at: Int, least: Int) {
-  require 0 <= at < found.keys.size
-
-  claim found.count_before(at + 1, least)
-    == found.count_before(at, least) + Int(found.keys[at] >= least)
 }
 
 // Of the first `count` offsets, those that have at least this key.
@@ -356,14 +262,9 @@ pub proof fn kept_is_for(
     what_is_kept(offsets, run_keys, least, offsets.size, section.full_length)
     prove every i, offset in offsets {
       offset != at % section.full_length or run_keys[i] == keys.key_of(value)
-    } by {
-      prove found.positions.offsets[run.first + i] == offset
     }
-
-    prove found.positions.has(at) == cutoff.is_reached(start + at, value)
   }
 
-  unfold found.is_for(piece, start, cutoff)
   prove every r, _ in kept.runs {
     section.are_rising(
       kept.run_at(r),
@@ -441,14 +342,11 @@ proof fn piece_is_in_order(made: Shortlist, values: [Int], k: Int) {
     }
   }
 
-  pieces.are_in_order(values.size, k)
   unfold found.is_for(piece, start, made.floor)
   prove every run in runs {
     every i in run.first..run.end {
       found.position_of(i) == run.start + found.positions.offsets[i]
     }
-  } by {
-    unfold found.position_of(i)
   }
 
   prove every i, key in found.keys {
@@ -457,20 +355,8 @@ proof fn piece_is_in_order(made: Shortlist, values: [Int], k: Int) {
       and key == keys.key_of(values[found.position_of(i)])
       and (i == 0 or found.position_of(i - 1) < found.position_of(i))
   } by {
-    index_has_run(found.positions, i, runs.size)
     if runs.find_where(run => run.first <= i < run.end) is some(r) {
-      at = found.position_of(i) - start
-      prove found.positions.run_at(r)[i - runs[r].first] == found.positions.offsets[i]
-      prove at / section.full_length == r and at < piece.size
-      prove found.positions.has(at) and piece[at] == values[start + at]
-      if i > runs[r].first {
-        prove found.positions.run_at(r)[i - 1 - runs[r].first] == found.positions.offsets[i - 1]
-      } else if i > 0 {
-        index_has_run(found.positions, i - 1, r)
-        if runs[..r].find_where(run => run.first <= i - 1 < run.end) is some(q) {
-          prove found.positions.run_at(q)[i - 1 - runs[q].first] == found.positions.offsets[i - 1]
-        }
-      }
+      if i > runs[r].first {} else if i > 0 { index_has_run(found.positions, i - 1, r) }
     }
   }
 
@@ -483,11 +369,7 @@ proof fn piece_is_in_order(made: Shortlist, values: [Int], k: Int) {
       any i in 0..found.keys.size { found.position_of(i) == position }
     }
   } by {
-    r = (position - start) / section.full_length
     prove piece[position - start] == values[position] and found.positions.has(position - start)
-    if found.positions.run_at(r).find(u16(position % section.full_length)) is some(i) {
-      prove found.position_of(runs[r].first + i) == position
-    }
   }
 }
 
@@ -541,24 +423,6 @@ proof fn none_are_missed(
   }
 }
 
-proof fn one_is_gathered(
-  made: Shortlist,
-  candidates: [Candidate],
-  before: [Candidate],
-  values: [Int],
-  low: Int,
-  high: Int,
-  from: Int,
-  position: Size,
-) {
-  require made.has_gathered(before, values, low, high, from), from <= position
-  require every skipped in from..position { not made.has_between(values, skipped, low, high) }
-  require made.has_between(values, position, low, high)
-  require candidates == before + [Candidate { position, order: 0 }]
-
-  claim made.has_gathered(candidates, values, low, high, position + 1)
-}
-
 // What `most` says of the values, and what its counts need.
 pub proof fn most_is_largest(made: Shortlist, values: [Int], most: u64) {
   require made.is_for(values), made.has_most(most)
@@ -570,22 +434,10 @@ pub proof fn most_is_largest(made: Shortlist, values: [Int], most: u64) {
     k = pieces.index_of(values.size, position)
     start = pieces.start_of(values.size, k)
     unfold made.pieces[k].is_for(pieces.piece_of(values, k), start, made.floor)
-    prove pieces.piece_of(values, k)[position - start] == value
   }
 
   claim most == 0 or any position, value in values {
     made.has(values, position, 0) and max(value, -value) == most
-  }
-
-  prove every k, found in made.pieces { found.keys.size <= pieces.max_dimension } by {
-    unfold found.is_for(pieces.piece_of(values, k), pieces.start_of(values.size, k), made.floor)
-  }
-
-  if most > 0 and made.pieces.find_where(found => found.most == most) is some(k) {
-    piece = pieces.piece_of(values, k)
-    start = pieces.start_of(values.size, k)
-    unfold made.pieces[k].is_for(piece, start, made.floor)
-    prove every at, value in piece { values[start + at] == value }
   }
 }
 

@@ -150,18 +150,9 @@ proof fn sections_read_back(
     index = u64(first.start / section.full_length)
     width = format.index_width(dimension)
     first_bits = section_bits(first.start, first.offsets, first.coding, dimension)
-    prove sections == [first] + rest
     sections_join([first], rest, dimension, scale)
     prove positions_of([first]) == first.positions() and bits_of([first], dimension) == first_bits
-    unfold section_bits(first.start, first.offsets, first.coding, dimension)
     bits.has_both(body, at, first_bits, bits_of(rest, dimension))
-    bits.has_both(
-      body,
-      at,
-      field(index, width),
-      section.bits_of(first.offsets, first.coding, length),
-    )
-    prove index < 1 << width
     bits.field_reads_back(body, at, index, width)
     section.reads_back(body, at + width, first.offsets, first.coding, length)
     sections_read_back(
@@ -187,10 +178,8 @@ proof fn codes_read_back(body: [u8], at: Int, values: [Int], scale: Scale) {
 
   if values.last() is some(last) {
     earlier = values[..values.size - 1]
-    bits.has_both(body, at, codes_of(earlier, scale), code_bits(last, scale))
     codes_read_back(body, at, earlier, scale)
     unfold scale.fits(last)
-    unfold code_bits(last, scale)
     scale.code_has_value(last)
     bits.field_reads_back(
       body,
@@ -198,7 +187,6 @@ proof fn codes_read_back(body: [u8], at: Int, values: [Int], scale: Scale) {
       scale.code_of(last),
       scale.width + 1,
     )
-    unfold format.code_at(body, at, earlier.size)
   }
 }
 
@@ -207,10 +195,6 @@ proof fn scale_reads_back(body: [u8], scale: Scale) {
 
   claim format.scale_of(body) == scale
 
-  precision = field(u64(scale.precision - 1), precision_width)
-  base = field(u64(scale.base), max_level_width)
-  bits.has_both(body, 0, precision + base, field(u64(scale.width), width_width))
-  bits.has_both(body, 0, precision, base)
   bits.field_reads_back(body, 0, u64(scale.precision - 1), precision_width)
   bits.field_reads_back(body, precision_width, u64(scale.base), max_level_width)
   bits.field_reads_back(body, precision_width + max_level_width, u64(scale.width), width_width)
@@ -232,10 +216,6 @@ proof fn body_reads_back(
     and are_rounded(found, sections, scale.precision)
 
   positions = bits_of(sections, dimension)
-  codes = codes_of(held_in(sections), scale)
-  bits.has_both(body, 0, scale_bits(scale) + positions + codes, field(0, padding))
-  bits.has_both(body, 0, scale_bits(scale) + positions, codes)
-  bits.has_both(body, 0, scale_bits(scale), positions)
   values_fit(sections, dimension, scale)
   scale_reads_back(body, scale)
   sections_read_back(body, scale_width, sections, 0, dimension, scale)
@@ -257,7 +237,6 @@ proof fn header_reads_back(bytes: [u8], header: Header, count: Size, body: [u8])
   format.number_reads_back(u64(header.id.sequence), from_dimension)
   format.number_reads_back(u64(header.dimension), from_count)
   format.number_reads_back(u64(count), body)
-  unfold format.after_numbers(bytes, 4) 5
 }
 
 proof fn number_has_size(number: Int) {
@@ -269,12 +248,7 @@ proof fn number_has_size(number: Int) {
     and number < 1 << (7 * size)
     and (size == 1 or number >= 1 << (7 * size - 7))
 
-  if number >= 128 {
-    number_has_size(number / 128)
-    prove size <= 10 and 1 << (7 * size - 7) <= number < 1 << (7 * size) by {
-      cases leb128.encoding(number / 128).size
-    }
-  }
+  if number >= 128 { number_has_size(number / 128) }
 }
 
 pub proof fn one_entry_fits(header: Header, section_bits: Int, width: Int) {
@@ -283,8 +257,4 @@ pub proof fn one_entry_fits(header: Header, section_bits: Int, width: Int) {
   claim size_of(header, 1, section_bits, width) <= max_size_of_one
 
   number_has_size(Int(header.id.sender))
-  number_has_size(header.id.sequence)
-  number_has_size(header.dimension)
-  prove leb128.encoding(header.id.sequence).size <= 9
-    and leb128.encoding(header.dimension).size <= 7
 }
