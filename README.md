@@ -86,30 +86,48 @@ These are median times for one call, on bell-shaped noise. To time other sizes a
 | 10 million | 4,000,000 | 4,395,204 | 7.3 | 4 ms | 16 ms | 7 ms |
 
 ## What's proved
-- `add` adds exactly the update. It fails only if the length is wrong or a sum wouldn't fit, and then
-  leaves the remainder alone.
-- `merge` leaves the total alone if the message already has a verdict, and a verdict never changes.
-  So no message is merged twice, or after it's been rejected.
-- `settle` takes its own message out of flight, and no other. It only changes the remainder for a
-  rejected message that was still in flight, so no message is returned twice.
-- A call that fails leaves the messages in flight and the verdicts alone. It leaves the remainder and
-  the total alone too, though that's only tested for an `Overflow` in `merge` or `settle`.
-- No bytes can make `merge` or `Receipt.decode` panic.
+The claims are in sparse.stet, and those about several calls are in proved.stet. They're about the
+tuned code itself. What a message "holds" is defined by core/format.stet, a plain reading of its bytes.
+
+**From end to end,** for a Sender and a Receiver on a network that loses, repeats, reorders or damages
+messages and receipts, with other Senders' messages arriving in between:
+- For every coordinate, delivered + in flight + held = submitted, after every call, even one that
+  fails. A message that's been merged counts as delivered, even while its receipt is on the way.
+- If you only keep sending, with a limit of 46 or more, the remainder reaches zero.
+
+**Of each call:**
+- `add` adds exactly the update. It fails only if the length is wrong or a sum wouldn't fit.
+- `send` takes from the remainder exactly what its message holds, which is some of the entries,
+  rounded. No unsent entry is larger than one of those, and the message is within its byte limit.
+- `send` returns none only if nothing is held, and never fails with a limit of 46 or more. A message
+  always holds something.
+- The bytes from `send` and `resend` are those in flight under their id, and carry that id.
+  `unsettled` lists just the ids in flight.
+- `merge` adds exactly what a new message holds. It leaves the total alone if the message already has
+  a verdict, and a verdict never changes. So no message is merged twice, or after it's been rejected.
+- `merge` fails only if the bytes are damaged, the length is wrong or a sum wouldn't fit.
+- `settle` takes its own message out of flight, and no other. It returns exactly what a rejected
+  message holds, once. It fails only if the message was never sent from here, or a sum wouldn't fit.
+- A receipt decodes to what was encoded.
+- A call that fails leaves the remainder, the total, the messages in flight and the verdicts alone.
+- `add`, `send`, `settle` and `merge` always end. They never panic, whatever bytes arrive, and nor do
+  `reject`, `id_of` and `Receipt.decode`. The one exception is checked at run time: after 2^56
+  messages a Sender has no more ids, and `send` panics before it changes anything.
+- Each section is written in the shortest of its codings.
 - Rounding keeps a value's sign, never overshoots, and leaves behind at most one part in
   2^(precision - 1).
 
-That a message is within its byte limit is checked on every call.
+**Where the proofs stop.** The sum assumes that damage spoils the checksum, that no other Sender has
+the same id, and that every receipt comes from the one Receiver. Nothing covers running out of memory.
+The claims of Stet's own libraries, such as its sort, are taken as given.
 
 ## What's only tested
-- **That delivered + in flight + held = submitted.** For that, `send` has to take from the remainder
-  exactly what its message decodes to, `merge` and a rejection have to add exactly that, and a receipt
-  has to decode to what was encoded. Each is tested, and so is the whole sum, on a network that
-  misbehaves in each of the ways above. A message that's been merged counts as delivered, even while
-  its receipt is on the way.
-- That no unsent entry is larger than a chosen one, and that one more wouldn't have fitted. Messages
-  are compared byte for byte with those of a plain version that sorts (core/plain.tests), and the
-  first rule is also checked on ten million coordinates.
-- That each section gets its shortest coding, that damage is noticed, and that the remainder drains
-  to zero if you keep sending.
+- That a message is as full as it can be, so that one more entry wouldn't have fitted, and that a tie
+  goes to the lower position. The proofs would allow a message of just the largest entry. Messages are
+  compared byte for byte with those of a plain version that sorts (core/plain.tests), and are checked
+  to be nearly full on ten million coordinates.
+- That the bytes are laid out as core/wire.stet says. It's proved that the writer and the reader agree.
+- That the checksum notices damage.
+- That `unsettled` lists the oldest first, and that merged messages stop taking memory.
 
 The linear time is measured, and not proved.
