@@ -97,10 +97,10 @@ pub spec fn are_found(indexes: [Int], keys: [u16], low: Int, high: Int, end: Int
 
 // Returns a key from `low` to `high` that passes the test while the next doesn't, or else `low`.
 pub inline fn last_where(low: u16, high: u16, passes: fn(u16) -> Bool) -> u16 {
-  claim low <= result <= max(low, high)
-
   var passing: Int = low, failing = Int(high) + 1
   while passing + 1 < failing {
+    invariant low <= passing <= max(low, high) and failing <= high + 1
+
     middle = (passing + failing) / 2
     if passes(u16(middle)) { passing = middle } else { failing = middle }
   }
