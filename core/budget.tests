@@ -1,3 +1,4 @@
+import random
 import ./plain
 import ./samples { Shape, first_by_position, ranked, sample_vector }
 import ./wire { MessageId }
@@ -105,4 +106,24 @@ test "a misleading sample doesn't change the answer" {
 
 test "the largest limit takes everything" {
   expect choose([1, 0, -2], header_for([1, 0, -2]), 4, 1 << 56).size == 2
+}
+
+// Dropping an entry moves the rest of its section, and everything else is a few passes. So the
+// number of drops says whether the time is linear, without a clock. A floor can't divide the ties
+// in one section, but they go from its end.
+fn choose_with_few_drops(
+  values: [Int],
+  precision: Precision,
+  limit: Size,
+  likely: Density,
+) -> Size {
+  tested claim Draft.drop.calls.size <= values.size / 8 + section.full_length
+
+  choose(values, header_for(values), precision, limit, likely).size
+}
+
+test "steps of nearly one size aren't dropped one by one" {
+  var rng = random.new(1)
+  values = List.filled_by(140_000, _ => 1_000_000_000 - rng.below(100_000))
+  expect choose_with_few_drops(values, 4, 28_000, density.typical) > 0
 }
