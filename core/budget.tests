@@ -116,14 +116,39 @@ fn choose_with_few_drops(
   precision: Precision,
   limit: Size,
   likely: Density,
-) -> Size {
+) -> List<Entry> {
   tested claim Draft.drop.calls.size <= values.size / 8 + section.full_length
 
-  choose(values, header_for(values), precision, limit, likely).size
+  choose(values, header_for(values), precision, limit, likely)
 }
 
 test "steps of nearly one size aren't dropped one by one" {
   var rng = random.new(1)
   values = List.filled_by(140_000, _ => 1_000_000_000 - rng.below(100_000))
-  expect choose_with_few_drops(values, 4, 28_000, density.typical) > 0
+  expect choose_with_few_drops(values, 4, 28_000, density.typical).size > 0
+}
+
+// Values in a few bands, each anywhere from exact ties to as wide as the space between bands.
+fn banded_vector(size: Size, edit rng: random.Rng) -> List<Int> {
+  unit = rng.between(1 << 30, 1 << 31)
+  bands = rng.between(1, 3)
+  spread = 1 << rng.below(31)
+  period = [1, 1000, section.full_length, size][rng.below(4)]
+  List.filled_by(size, i => {
+    within = if period == 1 { rng.below(spread) } else { i % period * spread / period }
+    (2 * rng.below(2) - 1) * (unit * rng.between(1, bands) + within)
+  })
+}
+
+test "however close the values are, the message is full after few drops" (seed: Int) {
+  set_time_limit(120s)
+  var rng = random.new(seed)
+  values = banded_vector(rng.between(80_000, 140_000), edit rng)
+  precision = rng.between(1, 16)
+  limit = rng.between(46, values.size / 3)
+  likely = Density { entries: 1, section_bits: rng.between(1, 12), width: rng.below(4) }
+  chosen = choose_with_few_drops(values, precision, limit, likely)
+  order = ranked(values)
+  expect chosen == first_by_position(order, chosen.size)
+  expect chosen.size == order.size or real_size(values, order, chosen.size + 1, precision) > limit
 }
