@@ -55,9 +55,10 @@ to do three things:
 ## How it works
 A sample of the remainder gives a threshold, and one vectorized scan shortlists what reaches it. If a
 `send` is likely to come next, `add` makes that scan as it adds. `send` drafts a few more entries than
-should fit, and drops the smallest until the rest do, in time that's linear for any input. Each section
-of 16,384 coordinates has its positions written as Rice-coded gaps or as a bitmap, whichever is
-shorter. core/wire.stet and core/section.stet give the format.
+should fit, and drops the smallest until the rest do. If near ties would leave many to drop, it first
+narrows the threshold with up to seven more scans. Each section of 16,384 coordinates has its
+positions written as Rice-coded gaps or as a bitmap, whichever is shorter. core/wire.stet and
+core/section.stet give the format.
 
 A vector of more than 131,072 coordinates is shared among the cores, which `STET_CORES` limits. The
 answers are the same on any number of them. A Sender or a Receiver takes 8 bytes a coordinate, and a
@@ -84,6 +85,11 @@ These are median times for one call, on bell-shaped noise. To time other sizes a
 | 10 million | 1,400 | 426 | 26.3 | 3 ms | 0.1 ms | 0.1 ms |
 | 10 million | 160,000 | 115,817 | 11.1 | 3 ms | 0.6 ms | 0.5 ms |
 | 10 million | 4,000,000 | 4,395,204 | 7.3 | 4 ms | 16 ms | 7 ms |
+
+The time is linear for any input, but some cost far more than noise. With a limit of megabytes on ten
+million coordinates, a `send` takes up to 0.3 s if the largest entries are tied, and about 1 s if
+they're within a thousandth of each other. The sample's positions are fixed, and a vector that's built
+to mislead it can take several seconds, whatever the limit.
 
 ## What's proved
 The claims are in sparse.stet, and those about several calls are in proved.stet. They're about the
@@ -129,5 +135,6 @@ The claims of Stet's own libraries, such as its sort, are taken as given.
 - That the bytes are laid out as core/wire.stet says. It's proved that the writer and the reader agree.
 - That the checksum notices damage.
 - That `unsettled` lists the oldest first, and that merged messages stop taking memory.
+- That `send` drops few entries one by one, however close their values are.
 
 The linear time is measured, and not proved.

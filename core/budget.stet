@@ -2,15 +2,17 @@
 //
 // From a shortlist, it drafts a few more than should fit, and then drops the smallest until the
 // rest do. Adding an entry never makes a message shorter, so once one has been dropped, no longer
-// run of the largest entries would fit.
+// run of the largest entries would fit. If many would have to be dropped, as when they're nearly
+// tied, it first looks for a shorter shortlist.
 
 import ./choice { Choice }
 import ./density { Density }
 import ./draft { Draft }
-import ./floor
+import ./floor { Floor }
 import ./keys { Bound }
 import ./rounding { Precision, magnitude }
 import ./scale { Scale }
+import ./section
 import ./select { Candidate, Shortlist }
 import ./wire { Header }
 
@@ -129,6 +131,11 @@ fn Budget.choose_from(self, shortlist: Shortlist, values: [Int], edit likely: De
 
     proof draft_has_entry(drafted, shortlist, values, key)
     count = drafted.count
+    if @has_many_to_drop(drafted, shortlist, key)
+        and @choose_by_floor(values, count, edit likely) is some(chosen) {
+      return chosen
+    }
+
     fitted = @cut(edit drafted, shortlist, values, key)
     likely = density_of(drafted, fitted)
     has_all = drafted.count == count and count == shortlist.count()
@@ -143,6 +150,84 @@ fn Budget.choose_from(self, shortlist: Shortlist, values: [Int], edit likely: De
     proof select.counts_are_bounded(shortlist, key)
     extra *= 4
   }
+}
+
+// Dropping an entry moves the rest of its section. Dropping this many takes as long as a few scans.
+fn many_entries(dimension: Size) -> Size { dimension / 64 + few_entries }
+
+// Whether a draft that began at this key is so long that it's quicker to start again.
+fn Budget.has_many_to_drop(self, drafted: Draft, shortlist: Shortlist, key: u16) -> Bool {
+  proved require drafted.count > 0, shortlist.has_room(), shortlist.most() <= 1 << 63
+
+  claim never panics
+  claim terminates
+
+  // A floor takes a whole section's ties, so it might be no shorter than this.
+  if drafted.count <= section.full_length { return false }
+
+  many = many_entries(drafted.dimension)
+  most = shortlist.most()
+  if @excess(drafted, @rough_scale(key, most)) <= many { return false }
+
+  // Losing just a few may be enough, if that narrows every code.
+  later_key = keys.last_where(key, u16.max_value(), least => {
+    shortlist.count_from(least) + many >= drafted.count
+  })
+
+  @excess(drafted, @rough_scale(later_key, most)) > many
+}
+
+// Starts again from a floor, which can divide entries that have the same key. Returns none unless
+// it finds one that fewer than `too_many` entries reach, though still more than fit.
+fn Budget.choose_by_floor(self, values: [Int], too_many: Size, edit likely: Density) -> Choice?
+    fails LimitTooSmall {
+  proved require @header.dimension == values.size
+
+  claim if succeeds and result is some(chosen) { @allows(chosen, values) }
+  claim if fails LimitTooSmall { needed } { @lacks(needed, values) }
+  claim never panics
+  claim terminates
+
+  shortlist = select.shortlist(values, @floor_to_cut_from(values, too_many))
+  key = keys.of(Int.wrap(shortlist.floor.least))
+  var drafted = Draft(shortlist, key, values)
+  count = drafted.count
+  if not 0 < count < too_many { return none }
+  fitted = @cut(edit drafted, shortlist, values, key)
+  if drafted.count == count { return none }  // The sample misled, so more may fit.
+  likely = density_of(drafted, fitted)
+  Choice { shares: drafted.into_shares(), scale: fitted }
+}
+
+// Searches for a floor that's reached by a few more entries than fit. It takes at most six scans.
+fn Budget.floor_to_cut_from(self, values: [Int], too_many: Size) -> Floor {
+  claim never panics
+  claim terminates
+
+  var low: Size = 0, high = too_many
+  while high - low > many_entries(values.size) {
+    decreases high - low
+
+    middle = (low + high) / 2
+    if @fits_all_from(floor.estimate(values, middle), values) {
+      low = middle
+    } else {
+      high = middle
+    }
+  }
+
+  floor.estimate(values, high)
+}
+
+fn Budget.fits_all_from(self, cutoff: Floor, values: [Int]) -> Bool {
+  claim never panics
+  claim terminates
+
+  shortlist = select.shortlist(values, cutoff)
+  most = shortlist.most()
+  proof select.most_is_largest(shortlist, values, most)
+  scaled = Scale(min(cutoff.least, most), most, @precision)
+  @size_of(Draft(shortlist, 0, values), scaled) <= @limit
 }
 
 // Returns a key that's reached by a few more entries than should fit, and by at least `fewest`, or

@@ -104,6 +104,18 @@ test "a misleading sample doesn't change the answer" {
   expect choose(values, header, 4, 400) == plain.choose(values, header, 4, 400)
 }
 
+test "a sample that overrates near ties doesn't leave the message short" {
+  var values = List.filled_by(40_000, i => if i % 4 == 0 { 1 } else { (1 << 40) + i })
+  for row in 0..200 {
+    for k in 0..8 {
+      values[floor.row_start(row, 200) + k] = (1 << 40) + 50_000 + 8 * row + k
+    }
+  }
+
+  header = header_for(values)
+  expect choose(values, header, 4, 7000) == plain.choose(values, header, 4, 7000)
+}
+
 test "the largest limit takes everything" {
   expect choose([1, 0, -2], header_for([1, 0, -2]), 4, 1 << 56).size == 2
 }
