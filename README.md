@@ -114,7 +114,7 @@ messages and receipts, with other Senders' messages arriving in between:
 - `merge` fails only if the bytes are damaged, the length is wrong or a sum wouldn't fit.
 - `settle` takes its own message out of flight, and no other. It returns exactly what a rejected
   message holds, once. It fails only if the message was never sent from here, or a sum wouldn't fit.
-- A receipt decodes to what was encoded.
+- A receipt decodes to what was encoded, and is refused if its checksum is wrong.
 - A call that fails leaves the remainder, the total, the messages in flight and the verdicts alone.
 - `add`, `send`, `settle` and `merge` always end. They never panic, whatever bytes arrive, and nor do
   `reject`, `id_of` and `Receipt.decode`. The one exception is checked at run time: after 2^56

@@ -6,9 +6,12 @@
 // checksum, and that nobody else uses this Sender's id.
 
 import ./core/format { amount_in }
+import ./core/frame
 import ./core/receipt
 import ./core/wire { Header }
-import ./sparse { LimitTooSmall, MessageId, Overflow, Precision, Receipt, Receiver, Sender }
+import ./sparse {
+  Damaged, LimitTooSmall, MessageId, Overflow, Precision, Receipt, Receiver, Sender,
+}
 
 // Exact totals for each coordinate, of what has gone in and out.
 spec data Books {
@@ -122,6 +125,9 @@ pub fn Link.deliver(edit self, sequence: Size) {
   require sequence < @messages.size
 
   claim succeeds or fails Overflow
+  claim if succeeds {
+    @receiver.verdict(@id_of(sequence)) == ((old @receiver).verdict(@id_of(sequence)) else :merged)
+  }
 
   @receipts.push(@receiver.merge(@messages[sequence]))
   proof one_changes(@messages, @on_the_way(), old @messages, (old self).on_the_way(), sequence)
@@ -156,6 +162,15 @@ pub fn Link.deliver_receipt(edit self, index: Size) {
     (old self).on_the_way(),
     answer.id.sequence,
   )
+}
+
+// Bytes arrive in place of a receipt, and are damaged or are something else, such as a message.
+pub fn Link.deliver_damaged_receipt(edit self, bytes: [u8]) {
+  proved require not frame.is_sealed(bytes, :receipt)
+
+  claim fails Damaged and identical(self, old self)
+
+  @sender.settle(Receipt.decode(bytes))
 }
 
 pub fn Link.take_total(edit self) {

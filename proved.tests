@@ -10,10 +10,11 @@ test "a Link delivers what was submitted, despite a rejection, copies and damage
 
   expect link.send(46)
   damaged = copy link.messages[1][1..]
-  expect link.deliver_other(damaged) fails sparse.Damaged {}
+  expect link.deliver_other(damaged) fails Damaged {}
   for _ in 0..2 { link.deliver(1) }
   other.add([1, 1, 1])
   link.deliver_other((other.send(46) else panic("it holds something")).bytes)
+  expect link.deliver_damaged_receipt(damaged) fails Damaged {}
   link.deliver_receipt(3)
   expect link.receiver.total == [6, -699, 1] and link.sender.unsettled() == []
   expect not link.send(46)

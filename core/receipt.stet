@@ -20,6 +20,8 @@ pub fn Receipt.encode(self) -> List<u8> {
 }
 
 pub fn Receipt.decode(bytes: [u8]) -> Receipt fails Damaged {
+  // One flipped bit could turn a merge into a rejection, so a wrong checksum is always refused.
+  claim frame.is_sealed(bytes, :receipt) or fails Damaged
   claim never panics
 
   contents = frame.open(bytes, :receipt)

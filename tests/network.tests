@@ -17,6 +17,7 @@ type Step =
   | deliver_damaged(u8, u8)
   | reject(u8)
   | deliver_receipt(u8)
+  | deliver_damaged_receipt(u8, u8)
   | take_total
 
 type World {
@@ -106,6 +107,11 @@ fn World.run(edit self, step: Step) {
     }
     :deliver_receipt(pick) => if not @receipts.is_empty() {
       @deliver_receipt(Int(pick) % @receipts.size)
+    }
+    :deliver_damaged_receipt(pick, bit) => if not @receipts.is_empty() {
+      var bytes = copy @receipts[Int(pick) % @receipts.size]
+      bytes[Int(bit) / 8 % bytes.size] ^= u8(1) << (bit % 8)
+      expect Receipt.decode(bytes) fails sparse.Damaged {}
     }
     :take_total => add_to(edit @taken, @receiver.take_total())
   }
