@@ -1,3 +1,5 @@
+import codec
+
 fn sender_with(update: [Int]) -> Sender {
   var sender = Sender(1, update.size)
   sender.add(update)
@@ -125,6 +127,22 @@ test "a message that would overflow the total can be merged once there's room" {
   expect receiver.merge(bytes) fails Overflow { position: 1 }
   expect receiver.take_total() == [1, 1 << 62]
   expect receiver.merge(bytes).verdict == :merged and receiver.total == [1, 1 << 62]
+}
+
+// These bytes came from a writer in another language, which was made from the format's description
+// and shares no code with this. The first section has gap codes, and the second is a bitmap.
+test "a whole message and its receipt, as another implementation wrote them" {
+  message = "4dac0200888001080302000aed024091a5b0ed07488495000e4f18d6d5"
+  var update = List.filled(16_392, 0), sender = Sender(300, 16_392), receiver = Receiver(16_392)
+  (update[5], update[9000]) = (1000, -70)
+  update[16_384..].copy_from([96, -128, 0, 200, -333, 0, 64, 777])
+  sender.add(update)
+  expect codec.hex(sender.next().bytes) == message
+
+  answer = receiver.merge(codec.from_hex(message) else panic("it's hex"))
+  expect codec.hex(answer.encode()) == "52ac020000bc7fafca"
+  expect receiver.total.filter(sum => sum != 0) == [960, -64, 96, -128, 192, -320, 64, 768]
+  for i, sum in receiver.total { expect sum + sender.remainder[i] == update[i] }
 }
 
 test "failures say what went wrong" {
