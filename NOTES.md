@@ -9,6 +9,14 @@
   A message that's lost or damaged has no verdict, and stays in flight until it gets one.
 - **Does the state outlive the process?** The spec doesn't say so, and nothing is saved. A Sender
   that's started again needs a new id, or its messages would be taken for copies of the old ones.
+  A Receiver that's started again has forgotten its verdicts, and would merge a resent message again.
+- **Should a reused id be detected?** It isn't: the new messages get `merged` receipts and are lost,
+  with no error. The Receiver could keep each message's checksum and refuse one that differs, but its
+  memory would then grow with every message. Or a Sender could draw a random id, which takes 10 bytes
+  of each message and receipt.
+- **Must a Receiver's memory stay bounded if a message never gets a verdict?** It doesn't: every later
+  message from that Sender takes about 25 bytes. That happens if a worker makes up a rejection for a
+  message that never left. Keeping ranges of verdicts would bound it by the number of gaps.
 
 ## Rules that must always hold
 1. **Nothing is lost or invented.** For every coordinate, what's delivered, plus what's in flight,
@@ -24,6 +32,8 @@
 ## Other rules that a user would notice
 - Entries are ranked by their exact magnitudes, before rounding. A tie goes to the lower position.
 - Zeros are never sent.
+- All of a message's values take the same number of bits. So a message can be far under its limit, if
+  one more entry would widen them all.
 - A message that would overflow the total, or is of another dimension, isn't rejected by itself. It
   has no verdict until the caller merges it again or rejects it.
 - A rejected message that would overflow the remainder stays in flight. Its receipt can be settled

@@ -47,9 +47,13 @@ A call can fail with `WrongDimension`, `Overflow`, `LimitTooSmall`, `Damaged` or
 then changes nothing. The network may lose, repeat, reorder or damage messages and receipts. You have
 to do three things:
 - **Give each Sender an id that has never been used,** even before a restart, and send all of its
-  messages to one Receiver. A reused id makes new messages look like copies of old ones.
+  messages to one Receiver. A reused id makes new messages look like copies of old ones, so their
+  receipts say `merged` and their changes are silently lost. The example's `id: 1` is only safe because
+  its Sender and Receiver start and end together.
 - **If no receipt comes, resend the message.** Don't make up a rejection, unless the message never
-  left: it may have been merged. A message is kept in memory until it's settled.
+  left: it may have been merged. Even then, have the Receiver `reject` that id too, since until it has a
+  verdict, each later message from that Sender takes about 25 bytes there. A Sender keeps a message in
+  memory until it's settled.
 - **Authenticate your peers, if you need to.** The checksum only catches accidents.
 
 ## How it works
@@ -124,8 +128,9 @@ messages and receipts, with other Senders' messages arriving in between:
   2^(precision - 1).
 
 **Where the proofs stop.** The sum assumes that damage spoils the checksum, that no other Sender has
-the same id, and that every receipt comes from the one Receiver. Nothing covers running out of memory.
-The claims of Stet's own libraries, such as its sort, are taken as given.
+the same id, and that every receipt comes from the one Receiver, so it doesn't cover one that you make
+up. Nothing covers running out of memory. The claims of Stet's own libraries, such as its sort, are
+taken as given.
 
 ## What's only tested
 - That a message is as full as it can be, so that one more entry wouldn't have fitted, and that a tie
@@ -133,8 +138,12 @@ The claims of Stet's own libraries, such as its sort, are taken as given.
   compared byte for byte with those of a plain version that sorts (core/plain.tests), and are checked
   to be nearly full on ten million coordinates.
 - That the bytes are laid out as core/wire.stet says. It's proved that the writer and the reader agree.
-- That the checksum notices damage.
-- That `unsettled` lists the oldest first, and that merged messages stop taking memory.
+- That the checksum notices damage. It's a CRC-32C, so about one random change in four billion passes.
+- That a limit under 46 is only refused if the largest entry doesn't fit, and that the numbers in a
+  failure, such as `needed` and `position`, are the right ones.
+- That `unsettled` lists the oldest first, and that merged messages stop taking memory once the earlier
+  ones have verdicts.
+- That a Sender or a Receiver can't be copied.
 - That `send` drops few entries one by one, however close their values are.
 
 The linear time is measured, and not proved.
