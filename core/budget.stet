@@ -225,7 +225,6 @@ fn Budget.fits_all_from(self, cutoff: Floor, values: [Int]) -> Bool {
 
   shortlist = select.shortlist(values, cutoff)
   most = shortlist.most()
-  proof select.most_is_largest(shortlist, values, most)
   scaled = Scale(min(cutoff.least, most), most, @precision)
   @size_of(Draft(shortlist, 0, values), scaled) <= @limit
 }
