@@ -1,22 +1,10 @@
 # Notes
 
 ## Open questions about the spec
-- **Can one message go to several receivers?** If one of them merged it and another rejected it, no
-  remainder could be right for both. So a Sender's messages go to one Receiver, and a Receiver takes
-  messages from any number of Senders. A worker that feeds several Receivers needs a Sender for each.
-- **What does "rejected" mean when a message can arrive twice?** If a late copy could still be merged,
-  returning the message would count it twice. So a rejection is the Receiver's verdict, and is final.
-  A message that's lost or damaged has no verdict, and stays in flight until it gets one.
-- **Does the state outlive the process?** The spec doesn't say so, and nothing is saved. A Sender
-  that's started again needs a new id, or its messages would be taken for copies of the old ones.
-  A Receiver that's started again has forgotten its verdicts, and would merge a resent message again.
-- **Should a reused id be detected?** It isn't: the new messages get `merged` receipts and are lost,
-  with no error. The Receiver could keep each message's checksum and refuse one that differs, but its
-  memory would then grow with every message. Or a Sender could draw a random id, which takes 10 bytes
-  of each message and receipt.
-- **Must a Receiver's memory stay bounded if a message never gets a verdict?** It doesn't: every later
-  message from that Sender takes about 25 bytes. That happens if a worker makes up a rejection for a
-  message that never left. Keeping ranges of verdicts would bound it by the number of gaps.
+- **How should a coordinator recover a rejection that came after its save?** Merging a worker's log
+  cures "Receiver behind", but would also merge a message that was rejected and returned, which then
+  counts twice. A greeting can't notice, since a Sender doesn't remember how a message was settled. So
+  README.md has the coordinator log each rejection before its receipt leaves, and repeat those first.
 
 ## Rules that must always hold
 1. **Nothing is lost or invented.** For every coordinate, what's delivered, plus what's in flight,
@@ -27,9 +15,15 @@
    never both merged and returned to the remainder.
 4. **A message is never longer than my byte limit.**
 5. **Small changes do arrive.** If I stop submitting and keep sending, the remainder reaches zero.
-6. **A call that fails changes nothing,** and no bytes from the network can crash a receiver.
+6. **A call that fails changes nothing,** and no bytes can crash or hang a call that reads them.
+7. **A restart from a save can't be noticed.** Saving changes nothing, and a restored Sender or Receiver
+   answers every later call exactly as the saved one would have, byte for byte.
+8. **An older save loses only the updates since.** After a worker restores and catches up on its whole
+   log, rule 1 holds of what was submitted before the save and since the restore.
 
 ## Other rules that a user would notice
+- A Sender has one Receiver, which takes messages from any number of Senders. A rejection is that
+  Receiver's verdict, and is final. A lost or damaged message stays in flight until it gets a verdict.
 - Entries are ranked by their exact magnitudes, before rounding. A tie goes to the lower position.
 - Zeros are never sent.
 - All of a message's values take the same number of bits. So a message can be far under its limit, if
@@ -39,4 +33,11 @@
 - A rejected message that would overflow the remainder stays in flight. Its receipt can be settled
   again once more has been sent.
 - A Receiver remembers every sender's id and every rejection for as long as it lives. Merged messages
-  take no memory once all the earlier ones from their sender have verdicts.
+  take no memory once all the earlier ones from their sender have verdicts. Until then its memory may grow.
+- The greeting is the only check for a reused id.
+- Catching up checks in merging's order: the checksum, the id, the dimension, the entries, the sums. So
+  a message with an earlier number does nothing, whatever its dimension or entries. Its precision
+  needn't be the Sender's. One numbered 2^56, which no Sender can make, is damaged.
+- A save is only refused as the wrong dimension if its checksum and its kind are right.
+- A saved message in flight isn't that Sender's if it has another sender's id or another dimension, or
+  a number that it isn't saved under or that the Sender hadn't reached.
