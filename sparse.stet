@@ -14,8 +14,11 @@ import ./core/floor
 import ./core/format { amount_in }
 import ./core/frame
 import ./core/history { History }
+import ./core/packed { Packed }
 import ./core/receipt
 import ./core/rounding
+import ./core/saves { SavedSender }
+import ./core/sealed
 import ./core/select { Shortlist }
 import ./core/vector { fits_in_int }
 import ./core/wire { Header }
@@ -34,7 +37,7 @@ pub type Damaged = frame.Damaged
 pub type LimitTooSmall = budget.LimitTooSmall
 pub type Overflow = vector.Overflow
 
-// An update or a message is for a vector of another length.
+// An update, a message or a save is for a vector of another length.
 pub data WrongDimension { expected: Size, found: Size }
 
 WrongDimension is Shown {
@@ -284,6 +287,94 @@ pub fn Sender.resend(self, id: MessageId) -> Message? {
 
   if id.sender != @id { return none }
   Message { id, bytes: try @in_flight.get(id.sequence) }
+}
+
+// Returns its state as bytes, for the caller to store.
+pub fn Sender.save(self) -> List<u8> {
+  claim any state: SavedSender {
+    sealed.holds(result, :sender_save, state) and @is_saved_as(state) and state.owns_messages()
+  }
+
+  claim never panics
+  claim terminates
+
+  saved = SavedSender {
+    id: @id,
+    precision: @precision,
+    remainder: Packed(@remainder),
+    next_sequence: @next_sequence,
+    in_flight: @in_flight,
+  }
+
+  sealed.encode(saved, :sender_save)
+}
+
+// Returns the Sender that was saved. The old one mustn't be used again.
+pub fn Sender.restore(bytes: [u8], dimension: Size) -> Sender fails Damaged | WrongDimension {
+  claim frame.is_sealed(bytes, :sender_save) or fails Damaged
+  claim every state: SavedSender {
+    if sealed.holds(bytes, :sender_save, state) {
+      if state.remainder.dimension != dimension {
+        fails WrongDimension
+      } else if state.remainder.is_whole() and state.owns_messages() {
+        succeeds and result.is_saved_as(state)
+      } else {
+        fails Damaged
+      }
+    }
+  }
+
+  claim if succeeds { result.remainder.size == dimension }
+  claim never panics
+  claim terminates
+
+  saved = sealed.decode<SavedSender>(bytes, :sender_save)
+  prove every state: SavedSender {
+    if sealed.holds(bytes, :sender_save, state) { saved.remainder == state.remainder }
+  }
+
+  remainder = unpack(saved.remainder, dimension)
+  saved.check_messages()
+  Sender {
+    id: saved.id,
+    precision: saved.precision,
+    remainder,
+    next_sequence: saved.next_sequence,
+    in_flight: saved.in_flight,
+  }
+}
+
+spec fn Sender.is_saved_as(self, saved: SavedSender) -> Bool {
+  saved.id == @id
+    and saved.precision == @precision
+    and saved.remainder.holds(@remainder)
+    and saved.next_sequence == @next_sequence
+    and saved.in_flight.entry_list() == @in_flight.entry_list()
+}
+
+// A save is always accepted, and gives back all of the state. With another dimension, it's refused.
+pub proof fn Sender.is_restored(self, other: Size) {
+  require other != @remainder.size
+
+  claim Sender.restore(@save(), @remainder.size).has_state_of(self)
+  claim Sender.restore(@save(), other) fails WrongDimension
+}
+
+// Whether the two differ only in the fields that are there for speed.
+pub spec fn Sender.has_state_of(self, other: Sender) -> Bool {
+  @id == other.id
+    and @precision == other.precision
+    and @remainder == other.remainder
+    and @next_sequence == other.next_sequence
+    and @in_flight.entry_list() == other.in_flight.entry_list()
+}
+
+fn unpack(saved: Packed, dimension: Size) -> List<Int> fails Damaged | WrongDimension {
+  if saved.dimension != dimension {
+    fail WrongDimension { expected: dimension, found: saved.dimension }
+  }
+
+  saved.unpack()
 }
 
 // What the messages in flight hold for one coordinate.

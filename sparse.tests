@@ -154,3 +154,49 @@ test "failures say what went wrong" {
   unknown = NeverSent { id: MessageId { sender: 2, sequence: 9 } }
   expect "{unknown}" == "message 9 of sender 2 wasn't sent from here"
 }
+
+test "a restored Sender has what the saved one had" (
+  id: u64,
+  precision: Precision,
+  update: List<Int>,
+) {
+  var sender = Sender(id, update.size, precision)
+  sender.add(update)
+  for _ in 0..3 { _ = sender.send(46) }
+  if sender.unsettled() is [first, ..] { sender.settle(Receipt { id: first, verdict: :merged }) }
+
+  var restored = Sender.restore(sender.save(), update.size)
+  expect restored.id == id and restored.precision == precision
+  expect restored.remainder == sender.remainder and restored.unsettled() == sender.unsettled()
+  for sent in sender.unsettled() { expect restored.resend(sent) == sender.resend(sent) }
+  expect restored.send(46) == sender.send(46)
+  expect restored.save() == sender.save()
+}
+
+type Forgery = other_sender | other_dimension | other_number | not_made_yet | cut | bad_entries
+
+test "a save with a good checksum is refused if a message in flight is unreadable, or isn't its own" {
+  var sender = sender_with([3, -1000, 0, 70])
+  message = sender.next(16).bytes
+  var saved = sealed.decode<SavedSender>(sender.save(), :sender_save)
+  match each(Forgery.all) {
+    :other_sender => saved.id = 2
+    :other_dimension => {
+      var longer = sender_with([3, -1000, 0, 70, 0])
+      saved.in_flight[0] = longer.next().bytes
+    }
+    :other_number => (saved.next_sequence, saved.in_flight) = (2, Map.of_pairs([(1, message)]))
+    :not_made_yet => saved.next_sequence = 0
+    :cut => saved.in_flight[0].truncate(message.size - 1)
+    :bad_entries => saved.in_flight[0] = frame.seal(message[..message.size - 5])
+  }
+
+  expect Sender.restore(sealed.encode(saved, :sender_save), 4) fails Damaged {}
+}
+
+test "a save of a huge vector is refused before it takes any memory" {
+  var saved = sealed.decode<SavedSender>(Sender(1, 4).save(), :sender_save)
+  runs = [packed.Run { zeros: 1 << 56, count: 0 }]
+  saved.remainder = Packed { dimension: 1 << 56, runs, values: [] }
+  expect Sender.restore(sealed.encode(saved, :sender_save), 4) fails WrongDimension { .. }
+}

@@ -15,6 +15,7 @@ Damaged is Shown {
 pub table Kind | tag: u8 {
   message      | 'M'
   receipt      | 'R'
+  sender_save  | 'S'
 }
 
 // The tag and the checksum take this many bytes.

@@ -11,7 +11,7 @@ import /core/wire { Header }
 
 type Limit = Int where 46 <= it <= 400
 type Dimension = Int where 0 <= it <= 700
-type Step = add(Shape, u8) | add_too_much | send(Limit) | merge | reject
+type Step = add(Shape, u8) | add_too_much | send(Limit) | merge | reject | restart
 
 // A Sender and a Receiver, beside what they should hold.
 type Pair {
@@ -50,6 +50,9 @@ fn Pair.run(edit self, step: Step) {
       @sender.settle(@receiver.reject(sparse.id_of(bytes)))
       for entry in entries { @held[entry.position] += entry.value }
     }
+
+    // The plain version just carries on, so nothing that follows may differ.
+    :restart => @sender = Sender.restore(@sender.save(), @held.size)
   }
 
   expect @sender.remainder == @held and @receiver.total == @total
@@ -85,7 +88,7 @@ test "calls in any order" (dimension: Dimension, precision: Precision, steps: Li
 }
 
 test "whatever comes between an add and a send is seen by the send" {
-  between: Step = each(:reject, :merge, :add(:heavy_tails, 3), :add_too_much, :send(46))
+  between: Step = each(:reject, :merge, :add(:heavy_tails, 3), :add_too_much, :send(46), :restart)
   var pair = Pair(2000, 4)
   for step in [Step.add(:noise, 1), :send(100), :add(:sparse, 2), between, :send(100)] {
     pair.run(step)
