@@ -17,7 +17,7 @@ import ./core/history { History }
 import ./core/packed { Packed }
 import ./core/receipt
 import ./core/rounding
-import ./core/saves { SavedSender }
+import ./core/saves { SavedReceiver, SavedSender }
 import ./core/sealed
 import ./core/select { Shortlist }
 import ./core/vector { fits_in_int }
@@ -369,14 +369,6 @@ pub spec fn Sender.has_state_of(self, other: Sender) -> Bool {
     and @in_flight.entry_list() == other.in_flight.entry_list()
 }
 
-fn unpack(saved: Packed, dimension: Size) -> List<Int> fails Damaged | WrongDimension {
-  if saved.dimension != dimension {
-    fail WrongDimension { expected: dimension, found: saved.dimension }
-  }
-
-  saved.unpack()
-}
-
 // What the messages in flight hold for one coordinate.
 pub spec fn Sender.in_flight_at(self, position: Int) -> Int {
   @in_flight.values().sum(bytes => amount_in(bytes, position))
@@ -516,6 +508,73 @@ pub fn Receiver.take_total(edit self) -> List<Int> {
 
   @is_untouched = true
   replace(edit @total, List.filled(@total.size, 0))
+}
+
+// Returns its state as bytes, for the caller to store.
+pub fn Receiver.save(self) -> List<u8> {
+  claim any state: SavedReceiver {
+    sealed.holds(result, :receiver_save, state) and @is_saved_as(state)
+  }
+
+  claim never panics
+  claim terminates
+
+  sealed.encode(SavedReceiver { total: Packed(@total), histories: @histories }, :receiver_save)
+}
+
+// Returns the Receiver that was saved. The old one mustn't be used again.
+pub fn Receiver.restore(bytes: [u8], dimension: Size) -> Receiver fails Damaged | WrongDimension {
+  claim frame.is_sealed(bytes, :receiver_save) or fails Damaged
+  claim every state: SavedReceiver {
+    if sealed.holds(bytes, :receiver_save, state) {
+      if state.total.dimension != dimension {
+        fails WrongDimension
+      } else if state.total.is_whole() {
+        succeeds and result.is_saved_as(state)
+      } else {
+        fails Damaged
+      }
+    }
+  }
+
+  claim if succeeds { result.total.size == dimension }
+  claim never panics
+  claim terminates
+
+  saved = sealed.decode<SavedReceiver>(bytes, :receiver_save)
+  prove every state: SavedReceiver {
+    if sealed.holds(bytes, :receiver_save, state) { saved.total == state.total }
+  }
+
+  Receiver {
+    total: unpack(saved.total, dimension),
+    histories: saved.histories,
+    is_untouched: false,
+  }
+}
+
+spec fn Receiver.is_saved_as(self, saved: SavedReceiver) -> Bool {
+  saved.total.holds(@total) and every id: MessageId { saved.verdict(id) == @verdict(id) }
+}
+
+// A save is always accepted, and gives back all of the state. With another dimension, it's refused.
+pub proof fn Receiver.is_restored(self, other: Size) {
+  require other != @total.size
+
+  claim Receiver.restore(@save(), @total.size).has_state_of(self)
+  claim Receiver.restore(@save(), other) fails WrongDimension
+}
+
+pub spec fn Receiver.has_state_of(self, other: Receiver) -> Bool {
+  @total == other.total and every id: MessageId { @verdict(id) == other.verdict(id) }
+}
+
+fn unpack(saved: Packed, dimension: Size) -> List<Int> fails Damaged | WrongDimension {
+  if saved.dimension != dimension {
+    fail WrongDimension { expected: dimension, found: saved.dimension }
+  }
+
+  saved.unpack()
 }
 
 // Reads a message's id, so that a caller can decide whether to merge it or reject it.

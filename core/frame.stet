@@ -12,10 +12,11 @@ Damaged is Shown {
 }
 
 // A later version of a format has to use a new tag.
-pub table Kind | tag: u8 {
-  message      | 'M'
-  receipt      | 'R'
-  sender_save  | 'S'
+pub table Kind  | tag: u8 {
+  message       | 'M'
+  receipt       | 'R'
+  sender_save   | 'S'
+  receiver_save | 'T'
 }
 
 // The tag and the checksum take this many bytes.

@@ -1,10 +1,16 @@
 // The verdicts that a receiver has given on one sender's messages.
 
+import bytes { Bytes }
 import ./receipt { Verdict }
+
+// A sequence, or the number after the last one.
+type Mark = Int where 0 <= it <= (1 << 56) + 1
 
 // Every message before `first_open` has a verdict, which is `merged` unless it's listed. So memory
 // is only needed for rejections, and for messages that came ahead of one that's still missing.
-pub type History { first_open: Int, listed: Map<Size, Verdict> }
+pub type History { first_open: Mark, listed: Map<Size, Verdict> }
+
+pub History is Bytes
 
 pub fn History.new() -> History {
   claim every sequence: Size { result.verdict(sequence) is none }

@@ -4,7 +4,9 @@
 import bytes as binary { Bytes }
 import ./format
 import ./frame { Damaged }
+import ./history { History }
 import ./packed { Packed }
+import ./receipt { Verdict }
 import ./rounding { Precision }
 import ./wire { Header, MessageId }
 
@@ -39,4 +41,12 @@ pub fn SavedSender.check_messages(self) fails Damaged {
 
 fn SavedSender.header_of(self, sequence: Size) -> Header {
   Header { id: MessageId { sender: @id, sequence }, dimension: @remainder.dimension }
+}
+
+pub data SavedReceiver { total: Packed, histories: Map<u64, History> }
+
+pub SavedReceiver is Bytes
+
+pub spec fn SavedReceiver.verdict(self, id: MessageId) -> Verdict? {
+  (try @histories.get(id.sender)).verdict(id.sequence)
 }

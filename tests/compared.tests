@@ -52,7 +52,10 @@ fn Pair.run(edit self, step: Step) {
     }
 
     // The plain version just carries on, so nothing that follows may differ.
-    :restart => @sender = Sender.restore(@sender.save(), @held.size)
+    :restart => {
+      @sender = Sender.restore(@sender.save(), @held.size)
+      @receiver = Receiver.restore(@receiver.save(), @held.size)
+    }
   }
 
   expect @sender.remainder == @held and @receiver.total == @total
