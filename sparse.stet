@@ -55,6 +55,16 @@ NeverSent is Shown {
   }
 }
 
+// A logged message is another Sender's, or skips a number.
+pub data WrongMessage { expected: MessageId, found: MessageId }
+
+WrongMessage is Shown {
+  fn text(self) -> Text {
+    "expected message {@expected.sequence} of sender {@expected.sender}, "
+      + "but found message {@found.sequence} of sender {@found.sender}"
+  }
+}
+
 // Only the bytes need to be sent, since the id is in them too.
 pub data Message { id: MessageId, bytes: List<u8> }
 
@@ -86,7 +96,7 @@ pub unique type Sender {
     @id == old @id and @precision == old @precision and @remainder.size == old @remainder.size
   }
 
-  claim every pub method except [send] { @next_sequence == old @next_sequence }
+  claim every pub method except [send, catch_up] { @next_sequence == old @next_sequence }
   claim select.is_current(@shortlist, @remainder)
 
 // The next send will probably come after as many adds as the last did, and have the same limit.
@@ -367,6 +377,65 @@ pub spec fn Sender.has_state_of(self, other: Sender) -> Bool {
     and @remainder == other.remainder
     and @next_sequence == other.next_sequence
     and @in_flight.entry_list() == other.in_flight.entry_list()
+}
+
+// Takes a message that was sent and logged after this Sender's save, and puts it back in flight.
+// One with an earlier number does nothing, so a whole log can be replayed.
+pub fn Sender.catch_up(edit self, bytes: [u8])
+    fails Damaged | WrongMessage | WrongDimension | Overflow {
+  spec next = old @next_sequence
+
+  // Nothing is lost or invented.
+  claim every i, held in @remainder {
+    held + @in_flight_at(i) == (old @remainder)[i] + (old self).in_flight_at(i)
+  }
+
+  claim if succeeds and format.sequence_in(bytes) == next {
+    @next_sequence == next + 1
+      and @in_flight.get(next) == bytes
+      and (every other: Size {
+        other == next or @in_flight.get(other) == (old @in_flight).get(other)
+      })
+      and every i, held in @remainder { held == (old @remainder)[i] - amount_in(bytes, i) }
+  } else {
+    identical(self, old self)
+  }
+
+  // Each refusal has its reason, so any other message is accepted.
+  claim if not format.has_header(bytes) {
+    fails Damaged
+  } else if format.sender_in(bytes) != @id or format.sequence_in(bytes) > next {
+    fails WrongMessage { expected, .. } and expected == MessageId { sender: @id, sequence: next }
+  } else if format.sequence_in(bytes) < next {
+    succeeds
+  } else if format.dimension_in(bytes) != @remainder.size {
+    fails WrongDimension
+  } else if format.entries_in(bytes) is none or next == 1 << 56 {
+    fails Damaged
+  } else if any i, held in old @remainder { not fits_in_int(held - amount_in(bytes, i)) } {
+    fails Overflow
+  } else {
+    succeeds
+  }
+
+  claim never panics
+  claim terminates
+
+  opened = wire.open(bytes)
+  Header { id, dimension } = opened.header
+  if id.sender == @id and id.sequence < @next_sequence { return }
+  next_id = MessageId { sender: @id, sequence: @next_sequence }
+  if id != next_id { fail WrongMessage { expected: next_id, found: id } }
+  if dimension != @remainder.size {
+    fail WrongDimension { expected: @remainder.size, found: dimension }
+  }
+
+  next_sequence = Size.of(id.sequence + 1) else fail Damaged {}  // `send` never uses the last id.
+  opened.contents().subtract_from(edit @remainder)
+  @shortlist = none
+  @adds_since_send = 0
+  @in_flight[id.sequence] = bytes
+  @next_sequence = next_sequence
 }
 
 // What the messages in flight hold for one coordinate.

@@ -1,4 +1,5 @@
 import codec
+import ./core/plain
 
 fn sender_with(update: [Int]) -> Sender {
   var sender = Sender(1, update.size)
@@ -153,6 +154,8 @@ test "failures say what went wrong" {
   expect "{wrong}" == "expected a vector of length 3, but found one of 2"
   unknown = NeverSent { id: MessageId { sender: 2, sequence: 9 } }
   expect "{unknown}" == "message 9 of sender 2 wasn't sent from here"
+  skipped = WrongMessage { expected: MessageId { sender: 1, sequence: 0 }, found: unknown.id }
+  expect "{skipped}" == "expected message 0 of sender 1, but found message 9 of sender 2"
 }
 
 test "a restored Sender has what the saved one had" (
@@ -199,4 +202,13 @@ test "a save of a huge vector is refused before it takes any memory" {
   runs = [packed.Run { zeros: 1 << 56, count: 0 }]
   saved.remainder = Packed { dimension: 1 << 56, runs, values: [] }
   expect Sender.restore(sealed.encode(saved, :sender_save), 4) fails WrongDimension { .. }
+}
+
+test "catching up can't run out of ids" {
+  var sender = Sender(1, 1)
+  sender.next_sequence = 1 << 56
+  header = Header { id: MessageId { sender: 1, sequence: 1 << 56 }, dimension: 1 }
+  last = plain.encode(header, [vector.Entry { position: 0, value: 1 }], 4)
+  expect sender.catch_up(last) fails Damaged {}
+  expect sender.remainder == [0] and sender.unsettled() == []
 }

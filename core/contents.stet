@@ -97,6 +97,38 @@ pub fn Contents.add_to(self, edit values: [Int]) fails Overflow {
   fail Overflow { position: first }
 }
 
+// This can't just add the negated values, since the most negative Int has no negation.
+pub fn Contents.subtract_from(self, edit values: [Int]) fails Overflow {
+  proved require @is_for(values.size)
+
+  claim succeeds == every i, value in old values { fits_in_int(value - @meaning.amount_at(i)) }
+  claim if succeeds {
+    every i in 0..values.size { values[i] == (old values)[i] - @meaning.amount_at(i) }
+  }
+
+  claim if fails { values == old values }
+  claim never panics
+
+  entries = @entries()
+  for k, Entry { position, value } in entries {
+    invariant every i, held in values { fits_in_int(held - @meaning.amount_of_first(k, i)) }
+
+    proof format.entry_is_alone(@meaning, k, k)
+    proof format.entry_is_alone(@meaning, k, entries.size)
+    if values[position].checked_sub(value) is none { fail Overflow { position } }
+  }
+
+  for k, Entry { position, value } in entries {
+    invariant every i in 0..values.size {
+      values[i] == (old values)[i] - @meaning.amount_of_first(k, i)
+    }
+
+    proof format.entry_is_alone(@meaning, k, k)
+    proof format.entry_is_alone(@meaning, k, entries.size)
+    values[position] -= value
+  }
+}
+
 // Returns whether every sum fitted.
 fn Contents.add_wrapping(self, edit values: [Int]) -> Bool {
   proved require @is_for(values.size)

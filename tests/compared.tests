@@ -11,7 +11,7 @@ import /core/wire { Header }
 
 type Limit = Int where 46 <= it <= 400
 type Dimension = Int where 0 <= it <= 700
-type Step = add(Shape, u8) | add_too_much | send(Limit) | merge | reject | restart
+type Step = add(Shape, u8) | add_too_much | send(Limit) | merge | reject | restart | catch_up(Limit)
 
 // A Sender and a Receiver, beside what they should hold.
 type Pair {
@@ -42,6 +42,15 @@ fn Pair.run(edit self, step: Step) {
         and position == first
     }
     :send(limit) => @send(limit)
+
+    // A twin sends in its place, and catching up has to leave it as if it had sent that itself.
+    :catch_up(limit) => {
+      twin = Sender.restore(@sender.save(), @held.size)
+      var behind = replace(edit @sender, twin)
+      @send(limit)
+      for (bytes, _) in @in_flight { behind.catch_up(bytes) }
+      @sender = behind
+    }
     :merge => if @in_flight.pop() is some((bytes, entries)) {
       @sender.settle(@receiver.merge(bytes))
       for entry in entries { @total[entry.position] += entry.value }
@@ -91,7 +100,8 @@ test "calls in any order" (dimension: Dimension, precision: Precision, steps: Li
 }
 
 test "whatever comes between an add and a send is seen by the send" {
-  between: Step = each(:reject, :merge, :add(:heavy_tails, 3), :add_too_much, :send(46), :restart)
+  between: Step =
+    each(:reject, :merge, :add(:heavy_tails, 3), :add_too_much, :send(46), :restart, :catch_up(46))
   var pair = Pair(2000, 4)
   for step in [Step.add(:noise, 1), :send(100), :add(:sparse, 2), between, :send(100)] {
     pair.run(step)

@@ -1,6 +1,8 @@
-// Worked cases of saving and restoring, as a user of the package sees them.
+// Worked cases of restarts, as a user of the package sees them.
 
-import sparse { Damaged, Message, MessageId, Receiver, Sender, WrongDimension }
+import sparse {
+  Damaged, Message, MessageId, Overflow, Receiver, Sender, WrongDimension, WrongMessage,
+}
 import /core/frame
 
 fn new_pair() -> (Sender, Receiver) {
@@ -96,4 +98,70 @@ test "a save that's damaged, or of another kind or version, is refused" {
 test "a save of another dimension is refused" {
   expect Sender.restore(samples().sender_save, 5) fails WrongDimension { expected: 5, found: 4 }
   expect Receiver.restore(samples().receiver_save, 5) fails WrongDimension { expected: 5, found: 4 }
+}
+
+test "an older save" {
+  var (sender, receiver) = new_pair()
+  save = sender.save()
+  first = next(edit sender)
+  sender.add([0, 0, 500, 0])
+  second = next(edit sender)
+  expect contents(second) == [0, -40, 480, 0]
+  for message in [first, second] { sender.settle(receiver.merge(message.bytes)) }
+
+  sender = Sender.restore(save, 4)
+  expect sender.catch_up(second.bytes) fails WrongMessage { expected, found }
+    and expected == MessageId { sender: 1, sequence: 0 }
+    and found == second.id
+  for message in [first, first, second] { sender.catch_up(message.bytes) }
+  expect sender.remainder == [3, 0, -480, 6] and sender.unsettled() == [first.id, second.id]
+
+  for message in [first, second] {
+    expect sender.resend(message.id) == message
+    sender.settle(receiver.merge(message.bytes))
+  }
+
+  expect receiver.total == [0, -1000, 480, 64] and sender.unsettled() == []
+  sender.add([0, 0, 500, 0])
+  expect sender.remainder == [3, 0, 20, 6]
+}
+
+test "catching up overflows until the update is added again" {
+  var sender = Sender(1, 1)
+  save = sender.save()
+  sender.add([Int.min_value()])
+  message = next(edit sender, 46)
+
+  sender = Sender.restore(save, 1)
+  expect sender.catch_up(message.bytes) fails Overflow { position: 0 }
+  expect sender.remainder == [0] and sender.unsettled() == []
+  sender.add([Int.min_value()])
+  sender.catch_up(message.bytes)
+  expect sender.remainder == [0] and sender.unsettled() == [message.id]
+}
+
+fn first_message(id: u64, update: [Int]) -> List<u8> {
+  var sender = Sender(id, update.size)
+  sender.add(update)
+  next(edit sender, 100).bytes
+}
+
+test "a logged message that's refused changes nothing" {
+  var (sender, _) = new_pair()
+  before = sender.save()
+  own = first_message(1, [1, 2, 3, 4])
+  expect sender.catch_up(own[..each(0..own.size)]) fails Damaged {}
+  expect sender.catch_up(frame.seal(own[..own.size - 5])) fails Damaged {}
+  expect sender.catch_up(first_message(2, [1, 2, 3, 4])) fails WrongMessage { .. }
+  expect sender.catch_up(first_message(1, [1, 2])) fails WrongDimension { expected: 4, found: 2 }
+  too_much = first_message(1, [1, 2, Int.min_value(), Int.min_value()])
+  expect sender.catch_up(too_much) fails Overflow { position: 2 }
+  expect sender.save() == before
+}
+
+test "another Sender's message is refused even if its number is an earlier one" {
+  var (sender, _) = new_pair()
+  _ = next(edit sender)
+  expect sender.catch_up(first_message(2, [1, 2, 3, 4])) fails WrongMessage { expected, .. }
+    and expected == MessageId { sender: 1, sequence: 1 }
 }
