@@ -13,6 +13,7 @@ import ./core/density { Density }
 import ./core/floor
 import ./core/format { amount_in }
 import ./core/frame
+import ./core/greeting { Greeting }
 import ./core/history { History }
 import ./core/packed { Packed }
 import ./core/receipt
@@ -32,6 +33,10 @@ pub type MessageId = wire.MessageId
 // A Receiver's final verdict on one message. It has `encode` and `decode`, to cross a network.
 pub type Receipt = receipt.Receipt
 pub type Verdict = receipt.Verdict
+
+// A Receiver's answer to a greeting: `sender_behind`, `receiver_behind` or `in_step`. It has
+// `encode` and `decode` too.
+pub type Answer = greeting.Answer
 
 pub type Damaged = frame.Damaged
 pub type LimitTooSmall = budget.LimitTooSmall
@@ -102,8 +107,8 @@ pub unique type Sender {
 // The next send will probably come after as many adds as the last did, and have the same limit.
 data Forecast { adds: Size, byte_limit: Size }
 
-// No other Sender may ever use this id with the same Receiver, even after a restart. Its messages
-// would be taken for copies of this one's.
+// No other Sender may ever use this id with the same Receiver, since its messages would be taken
+// for copies of this one's. To carry on after a restart, use `restore`.
 pub fn Sender.new(id: u64, dimension: Size, precision: Precision = 4) -> Sender {
   claim result.remainder.size == dimension
   claim every i in 0..dimension { result.remainder[i] == 0 and result.in_flight_at(i) == 0 }
@@ -438,6 +443,22 @@ pub fn Sender.catch_up(edit self, bytes: [u8])
   @next_sequence = next_sequence
 }
 
+// Returns bytes for `Receiver.answer`, which says whether the two sides fit together.
+pub fn Sender.greeting(self) -> List<u8> {
+  claim any said: Greeting {
+    sealed.holds(result, :greeting, said)
+      and said.sender == @id
+      and said.next_sequence == @next_sequence
+      and every sequence: Size { said.in_flight.has(sequence) == @in_flight.has(sequence) }
+  }
+
+  claim never panics
+  claim terminates
+
+  in_flight = Set.of(@in_flight.keys().sorted())
+  sealed.encode(Greeting { sender: @id, next_sequence: @next_sequence, in_flight }, :greeting)
+}
+
 // What the messages in flight hold for one coordinate.
 pub spec fn Sender.in_flight_at(self, position: Int) -> Int {
   @in_flight.values().sum(bytes => amount_in(bytes, position))
@@ -636,6 +657,59 @@ pub proof fn Receiver.is_restored(self, other: Size) {
 
 pub spec fn Receiver.has_state_of(self, other: Receiver) -> Bool {
   @total == other.total and every id: MessageId { @verdict(id) == other.verdict(id) }
+}
+
+// Reads a Sender's greeting, and says whether either side has forgotten something.
+pub fn Receiver.answer(self, bytes: [u8]) -> Answer fails Damaged {
+  claim frame.is_sealed(bytes, :greeting) or fails Damaged
+  claim every sent: Greeting {
+    if sealed.holds(bytes, :greeting, sent) {
+      succeeds
+        and result
+          == if @has_merged_beyond(sent) {
+            Answer.sender_behind
+          } else if @has_forgotten(sent) {
+            Answer.receiver_behind
+          } else {
+            Answer.in_step
+          }
+    }
+  }
+
+  claim never panics
+  claim terminates
+
+  said = sealed.decode<Greeting>(bytes, :greeting)
+  prove every sent: Greeting {
+    if sealed.holds(bytes, :greeting, sent) { said == sent }
+  }
+
+  unknown = History()
+  verdicts = @histories.get(said.sender) else unknown
+  prove every sequence: Size {
+    verdicts.verdict(sequence) == @verdict(MessageId { sender: said.sender, sequence })
+  }
+
+  if verdicts.has_merged_from(said.next_sequence) { return :sender_behind }
+  if verdicts.has_gap_before(said.next_sequence, said.in_flight) { return :receiver_behind }
+  :in_step
+}
+
+// Whether it has merged a message that the greeting's Sender hasn't made yet.
+spec fn Receiver.has_merged_beyond(self, said: Greeting) -> Bool {
+  any sequence: Size {
+    sequence >= said.next_sequence
+      and @verdict(MessageId { sender: said.sender, sequence }) is some(:merged)
+  }
+}
+
+// Whether it has no verdict on a message that the greeting's Sender has settled.
+spec fn Receiver.has_forgotten(self, said: Greeting) -> Bool {
+  any sequence: Size {
+    sequence < said.next_sequence
+      and not said.in_flight.has(sequence)
+      and @verdict(MessageId { sender: said.sender, sequence }) is none
+  }
 }
 
 fn unpack(saved: Packed, dimension: Size) -> List<Int> fails Damaged | WrongDimension {

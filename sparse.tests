@@ -212,3 +212,10 @@ test "catching up can't run out of ids" {
   expect sender.catch_up(last) fails Damaged {}
   expect sender.remainder == [0] and sender.unsettled() == []
 }
+
+test "a greeting is short, and is answered at once, however many messages there have been" {
+  var sender = Sender(u64.max_value(), 1)
+  sender.next_sequence = 1 << 56
+  expect sender.greeting().size < 50
+  expect Receiver(1).answer(sender.greeting()) == :receiver_behind
+}

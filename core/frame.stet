@@ -17,6 +17,8 @@ pub table Kind  | tag: u8 {
   receipt       | 'R'
   sender_save   | 'S'
   receiver_save | 'T'
+  greeting      | 'G'
+  answer        | 'A'
 }
 
 // The tag and the checksum take this many bytes.

@@ -37,3 +37,31 @@ pub fn History.record(edit self, sequence: Size, verdict: Verdict) {
     @first_open = next + 1
   }
 }
+
+// Whether this message, or a later one, has been merged.
+pub fn History.has_merged_from(self, first: Size) -> Bool {
+  claim result == any sequence: Size { sequence >= first and @verdict(sequence) is some(:merged) }
+
+  prove every sequence, verdict in @listed { @verdict(sequence) == verdict }
+  if @listed.any((sequence, verdict) => sequence >= first and verdict is :merged) { return true }
+
+  // However long the range, this only gets past the messages that are listed.
+  for sequence in first..@first_open {
+    if @verdict(sequence) is some(:merged) { return true }
+  }
+
+  false
+}
+
+// Whether a message before `end` has no verdict, apart from those that are excused.
+pub fn History.has_gap_before(self, end: Size, excused: Set<Size>) -> Bool {
+  claim result
+    == any sequence in 0..end { @verdict(sequence) is none and not excused.has(sequence) }
+
+  // However long the range, this only gets past the messages that are listed or excused.
+  for sequence in @first_open..end {
+    if @verdict(sequence) is none and not excused.has(sequence) { return true }
+  }
+
+  false
+}

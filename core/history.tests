@@ -16,3 +16,12 @@ test "merged messages take no memory once the gaps are filled" {
   for sequence in 0..3 { history.record(sequence, :merged) }
   expect history.listed.size == 1
 }
+
+test "the longest history is searched at once, and can be saved" {
+  last = 1 << 56
+  var history = History { first_open: last, listed: Map.of_pairs([(0, Verdict.rejected)]) }
+  history.record(last, :rejected)
+  expect history.has_merged_from(0) and not history.has_merged_from(last)
+  expect not history.has_gap_before(last, Set())
+  expect bytes.try_decode<History>(bytes.encode(history)) == history
+}

@@ -1,7 +1,7 @@
 // Worked cases of restarts, as a user of the package sees them.
 
 import sparse {
-  Damaged, Message, MessageId, Overflow, Receiver, Sender, WrongDimension, WrongMessage,
+  Answer, Damaged, Message, MessageId, Overflow, Receiver, Sender, WrongDimension, WrongMessage,
 }
 import /core/frame
 
@@ -21,6 +21,10 @@ fn contents(message: Message) -> List<Int> {
   receiver.take_total()
 }
 
+fn greet(sender: Sender, receiver: Receiver) -> Answer {
+  Answer.decode(receiver.answer(sender.greeting()).encode())
+}
+
 test "a lost receipt" {
   var (sender, receiver) = new_pair()
   first = next(edit sender)
@@ -28,7 +32,7 @@ test "a lost receipt" {
   sender = Sender.restore(sender.save(), 4)
   receiver = Receiver.restore(receiver.save(), 4)
   expect sender.remainder == [3, -40, 0, 6] and sender.unsettled() == [first.id]
-  expect sender.resend(first.id) == first
+  expect greet(sender, receiver) == :in_step and sender.resend(first.id) == first
   expect receiver.merge(first.bytes).verdict == :merged and receiver.total == [0, -960, 0, 64]
 
   later = [next(edit sender), next(edit sender)]
@@ -58,7 +62,11 @@ fn samples() -> Samples {
   var (sender, receiver) = new_pair()
   message = next(edit sender).bytes
   receipt = receiver.merge(message).encode()
-  Samples { sender_save: sender.save(), receiver_save: receiver.save(), others: [message, receipt] }
+  Samples {
+    sender_save: sender.save(),
+    receiver_save: receiver.save(),
+    others: [message, receipt, sender.greeting(), greet(sender, receiver).encode()],
+  }
 }
 
 // The bytes with each bit flipped, cut to each shorter length, and with a zero added. Then, with a
@@ -110,11 +118,13 @@ test "an older save" {
   for message in [first, second] { sender.settle(receiver.merge(message.bytes)) }
 
   sender = Sender.restore(save, 4)
+  expect greet(sender, receiver) == :sender_behind
   expect sender.catch_up(second.bytes) fails WrongMessage { expected, found }
     and expected == MessageId { sender: 1, sequence: 0 }
     and found == second.id
   for message in [first, first, second] { sender.catch_up(message.bytes) }
   expect sender.remainder == [3, 0, -480, 6] and sender.unsettled() == [first.id, second.id]
+  expect greet(sender, receiver) == :in_step
 
   for message in [first, second] {
     expect sender.resend(message.id) == message
@@ -164,4 +174,47 @@ test "another Sender's message is refused even if its number is an earlier one" 
   _ = next(edit sender)
   expect sender.catch_up(first_message(2, [1, 2, 3, 4])) fails WrongMessage { expected, .. }
     and expected == MessageId { sender: 1, sequence: 1 }
+}
+
+test "an older Receiver" {
+  var (sender, receiver) = new_pair()
+  var restored = Receiver.restore(receiver.save(), 4)
+  logged = next(edit sender).bytes
+  receipt = receiver.merge(logged)
+  expect greet(sender, restored) == :in_step
+  sender.settle(receipt)
+  expect greet(sender, restored) == :receiver_behind
+  _ = restored.merge(logged)
+  expect greet(sender, restored) == :in_step
+}
+
+test "a reused id" {
+  var (sender, merging) = new_pair()
+  var rejecting = Receiver(4)
+  first = next(edit sender)
+  _ = merging.merge(first.bytes)
+  expect greet(Sender(1, 4), merging) == :sender_behind and greet(Sender(2, 4), merging) == :in_step
+  _ = rejecting.reject(first.id)
+  expect greet(Sender(each(1, 2), 4), rejecting) == :in_step
+}
+
+test "if both sides are behind, the Sender is named first" {
+  var (sender, receiver) = new_pair()
+  var forgetful = Receiver(4)
+  sender.settle(receiver.merge(next(edit sender).bytes))
+  var restored = Sender.restore(sender.save(), 4)
+  second = next(edit sender).bytes
+  _ = forgetful.merge(second)
+  expect greet(restored, forgetful) == :sender_behind
+  restored.catch_up(second)
+  expect greet(restored, forgetful) == :receiver_behind
+}
+
+test "a damaged greeting or answer is refused" {
+  var (sender, receiver) = new_pair()
+  _ = next(edit sender)
+  greeting = sender.greeting()
+  answer = each(Answer.all).encode()
+  for bytes in spoiled(greeting) + [answer] { expect receiver.answer(bytes) fails Damaged {} }
+  for bytes in spoiled(answer) + [greeting] { expect Answer.decode(bytes) fails Damaged {} }
 }
