@@ -10,18 +10,20 @@ import ./core/frame
 import ./core/receipt
 import ./core/wire { Header }
 import ./sparse {
-  Damaged, LimitTooSmall, MessageId, Overflow, Precision, Receipt, Receiver, Sender,
+  Answer, Damaged, LimitTooSmall, MessageId, Overflow, Precision, Receipt, Receiver, Sender,
 }
 
 // Exact totals for each coordinate, of what has gone in and out.
 spec data Books {
   submitted: List<Int>,
+  submitted_at_save: List<Int>,
   from_others: List<Int>,  // What other Senders' messages have added to the Receiver's total.
   taken: List<Int>,        // What `take_total` has returned.
 }
 
 pub unique type Link {
   sender: Sender,
+  saved: Sender,  // The Sender as it was at the worker's last save.
   receiver: Receiver,
   messages: List<List<u8>>,  // Every message that's been sent, by its sequence.
   receipts: List<Receipt>,   // Every receipt that's been given.
@@ -51,10 +53,30 @@ pub unique type Link {
 
   claim every answer in @receipts { @receiver.verdict(answer.id) == answer.verdict }
 
+  // The rest are why a worker can recover. What's delivered is just the messages that were merged.
+  claim every i, sum in @receiver.total {
+    sum + @books.taken[i] - @books.from_others[i] == sum_at(@messages, @merged(), i, @messages.size)
+  }
+
+  // The save accounts for all that was submitted before it.
+  claim @saved.id == @sender.id and @saved.sent_count() <= @messages.size
+  claim every i, held in @saved.remainder {
+    held + sum_at(@messages, @spent(), i, @saved.sent_count()) == @books.submitted_at_save[i]
+  }
+
+  claim every sequence, bytes in @messages {
+    match @saved.bytes_in_flight(sequence) {
+      some(kept) => kept == bytes
+      none => sequence >= @saved.sent_count() or @receiver.verdict(@id_of(sequence)) is not none
+    }
+  }
+
 spec fn Link.has_one_dimension(self) -> Bool {
   size = @sender.remainder.size
   @receiver.total.size == size
+    and @saved.remainder.size == size
     and @books.submitted.size == size
+    and @books.submitted_at_save.size == size
     and @books.from_others.size == size
     and @books.taken.size == size
 }
@@ -77,10 +99,34 @@ spec fn is_on_the_way(sender: Sender, receiver: Receiver, sequence: Int) -> Bool
     and receiver.verdict(MessageId { sender: sender.id, sequence }) is not some(:merged)
 }
 
+spec fn Link.is_merged(self, sequence: Int) -> Bool {
+  0 <= sequence <= 1 << 56 and @receiver.verdict(@id_of(sequence)) is some(:merged)
+}
+
+spec fn Link.merged(self) -> List<Bool> {
+  range_list(0, @messages.size).map(sequence => @is_merged(sequence))
+}
+
+// Whether each message would be out of the remainder after a recovery. They all would, but for
+// those that had been returned by the time of the save.
+spec fn Link.spent(self) -> List<Bool> {
+  range_list(0, @messages.size).map(sequence => {
+    sequence >= @saved.sent_count()
+      or @is_merged(sequence)
+      or is_on_the_way(@saved, @receiver, sequence)
+  })
+}
+
 spec fn sum_at(messages: [List<u8>], counted: [Bool], position: Int, count: Int) -> Int {
   if not 0 < count <= min(messages.size, counted.size) { return 0 }
   last = if counted[count - 1] { amount_in(messages[count - 1], position) } else { 0 }
   sum_at(messages, counted, position, count - 1) + last
+}
+
+// The same, of every message from `first` on.
+spec fn sum_from(messages: [List<u8>], first: Int, position: Int, count: Int) -> Int {
+  if not max(first, 0) < count <= messages.size { return 0 }
+  sum_from(messages, first, position, count - 1) + amount_in(messages[count - 1], position)
 }
 
 spec fn plus(sums: [Int], more: [Int]) -> List<Int> {
@@ -94,10 +140,13 @@ pub fn Link.new(id: u64, dimension: Size, precision: Precision) -> Link {
   spec zeros = range_list(0, dimension).map(_ => 0)
   Link {
     sender: Sender(id, dimension, precision),
+    saved: Sender(id, dimension, precision),
     receiver: Receiver(dimension),
     messages: [],
     receipts: [],
-    books: proof_only(Books { submitted: zeros, from_others: zeros, taken: zeros }),
+    books: proof_only(
+      Books { submitted: zeros, submitted_at_save: zeros, from_others: zeros, taken: zeros }
+    ),
   }
 }
 
@@ -117,6 +166,8 @@ pub fn Link.send(edit self, byte_limit: Size) -> Bool fails LimitTooSmall {
     (old self).on_the_way(),
     old @messages.size,
   )
+  proof one_changes(@messages, @merged(), old @messages, (old self).merged(), old @messages.size)
+  proof same_start(@messages, @spent(), old @messages, (old self).spent(), @saved.sent_count())
   true
 }
 
@@ -131,6 +182,8 @@ pub fn Link.deliver(edit self, sequence: Size) {
 
   @receipts.push(@receiver.merge(@messages[sequence]))
   proof one_changes(@messages, @on_the_way(), old @messages, (old self).on_the_way(), sequence)
+  proof one_changes(@messages, @merged(), old @messages, (old self).merged(), sequence)
+  prove @spent() == (old self).spent()
 }
 
 // Bytes arrive that are damaged, or are from another Sender.
@@ -176,6 +229,81 @@ pub fn Link.deliver_damaged_receipt(edit self, bytes: [u8]) {
 pub fn Link.take_total(edit self) {
   _total = @receiver.take_total()
   @books = proof_only(Books { ..@books, taken: plus(@books.taken, _total) })
+}
+
+// Both sides stop, and carry on from saves that are up to date.
+pub fn Link.restart(edit self) {
+  claim succeeds
+
+  @sender = Sender.restore(@sender.save(), @receiver.total.size)
+  @receiver = Receiver.restore(@receiver.save(), @receiver.total.size)
+  prove @on_the_way() == (old self).on_the_way()
+  prove @merged() == (old self).merged()
+  prove @spent() == (old self).spent()
+}
+
+pub fn Link.save_worker(edit self) {
+  claim succeeds
+
+  @saved = Sender.restore(@sender.save(), @receiver.total.size)
+  @books = proof_only(Books { ..@books, submitted_at_save: @books.submitted })
+  proof sums_add(@messages, @spent(), @merged(), @on_the_way())
+}
+
+// The worker restores its last save, however old, and catches up on its whole log. Just the updates
+// since that save are gone.
+pub fn Link.recover_worker(edit self) {
+  claim succeeds or fails Overflow
+
+  @sender = caught_up(@saved, @messages)
+  @books = proof_only(Books { ..@books, submitted: @books.submitted_at_save })
+  proof sums_add(@messages, @spent(), @merged(), @on_the_way())
+  proof rest_is_counted(@messages, @spent(), @saved.sent_count())
+}
+
+fn caught_up(saved: Sender, log: [List<u8>]) -> Sender {
+  proved require saved.sent_count() <= log.size
+  proved require every sequence, bytes in log {
+    Header { id: MessageId { sender: saved.id, sequence }, dimension: saved.remainder.size }.is_on(
+      bytes
+    ) and format.entries_in(bytes) is not none
+  }
+
+  claim succeeds or fails Overflow
+  claim if succeeds { has_replayed(result, saved, log, log.size) }
+
+  var sender = Sender.restore(saved.save(), saved.remainder.size)
+  for k, bytes in log {
+    invariant has_replayed(sender, saved, log, max(k, saved.sent_count()))
+
+    sender.catch_up(bytes)
+  }
+
+  sender
+}
+
+spec fn has_replayed(sender: Sender, saved: Sender, log: [List<u8>], count: Int) -> Bool {
+  first = saved.sent_count()
+  sender.id == saved.id
+    and sender.sent_count() == count
+    and sender.remainder.size == saved.remainder.size
+    and (every i, held in sender.remainder {
+      held == saved.remainder[i] - sum_from(log, first, i, count)
+    })
+    and every sequence: Size {
+      if first <= sequence < min(count, log.size) {
+        sender.bytes_in_flight(sequence) == log[sequence]
+      } else {
+        sender.bytes_in_flight(sequence) == saved.bytes_in_flight(sequence)
+      }
+    }
+}
+
+// Neither side has forgotten anything, so a greeting never raises a false alarm.
+pub fn Link.greet(self) -> Answer {
+  claim succeeds and result == :in_step
+
+  @receiver.answer(@sender.greeting())
 }
 
 // If nothing more is submitted or returned, sending again and again leaves nothing held.
@@ -243,6 +371,60 @@ proof fn one_changes(
       sum_at(messages, counted, position, n)
         == sum_at(messages_before, counted_before, position, min(n, messages_before.size))
           + if 0 <= sequence < n { change * amount_in(bytes, position) } else { 0 }
+    }
+  }
+}
+
+// A sum of the first few messages doesn't depend on the later ones.
+proof fn same_start(
+  messages: [List<u8>],
+  counted: [Bool],
+  messages_before: [List<u8>],
+  counted_before: [Bool],
+  count: Int,
+) {
+  require messages_before.is_prefix_of(messages), counted_before.is_prefix_of(counted)
+  require count <= min(messages_before.size, counted_before.size)
+
+  claim every position in 0..1 << 56 {
+    sum_at(messages, counted, position, count)
+      == sum_at(messages_before, counted_before, position, count)
+  }
+
+  if count > 0 {
+    same_start(messages, counted, messages_before, counted_before, count - 1)
+  }
+}
+
+proof fn sums_add(messages: [List<u8>], both: [Bool], one: [Bool], other: [Bool]) {
+  spec count = messages.size
+
+  require both.size == count, one.size == count, other.size == count
+  require every k in 0..count { Int(both[k]) == Int(one[k]) + Int(other[k]) }
+
+  claim every position in 0..1 << 56 {
+    sum_at(messages, both, position, count)
+      == sum_at(messages, one, position, count) + sum_at(messages, other, position, count)
+  } by {
+    prove every n in 0..count + 1 {
+      sum_at(messages, both, position, n)
+        == sum_at(messages, one, position, n) + sum_at(messages, other, position, n)
+    }
+  }
+}
+
+proof fn rest_is_counted(messages: [List<u8>], counted: [Bool], first: Int) {
+  spec count = messages.size
+
+  require counted.size == count, 0 <= first <= count, every k in first..count { counted[k] }
+
+  claim every position in 0..1 << 56 {
+    sum_at(messages, counted, position, count)
+      == sum_at(messages, counted, position, first) + sum_from(messages, first, position, count)
+  } by {
+    prove every n in first..count + 1 {
+      sum_at(messages, counted, position, n)
+        == sum_at(messages, counted, position, first) + sum_from(messages, first, position, n)
     }
   }
 }

@@ -33,3 +33,21 @@ test "any remainder drains" (id: u64, update: List<Int>, precision: Precision) {
 
   expect receiver.total == update
 }
+
+test "a Link's worker recovers from an older save, and loses just the updates since" {
+  var link = Link(1, 2, 4)
+  link.submit([1000, 0])
+  expect link.send(46)
+  link.save_worker()
+  link.reject(MessageId { sender: 1, sequence: 0 })
+  link.deliver_receipt(0)
+  link.submit([0, 64])
+  expect link.send(46)
+  link.deliver(1)
+
+  link.recover_worker()
+  link.restart()
+  expect link.greet() == :in_step
+  for index in 0..2 { link.deliver_receipt(index) }
+  expect link.receiver.total == [960, 64] and link.sender.remainder == [40, -64]
+}

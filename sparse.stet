@@ -318,7 +318,7 @@ pub fn Sender.save(self) -> List<u8> {
     precision: @precision,
     remainder: Packed(@remainder),
     next_sequence: @next_sequence,
-    in_flight: @in_flight,
+    in_flight: copy @in_flight,
   }
 
   sealed.encode(saved, :sender_save)
