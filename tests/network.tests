@@ -1,8 +1,8 @@
 // Two workers and a receiver, on a network that loses, repeats, reorders and damages messages and
-// receipts. This sees only what a user of the package would, and checks the spec's rules at each
-// step.
+// receipts. Any of them may restart from an older save, and recovers as README.md says. This sees
+// only what a user of the package would, and checks the spec's rules at each step.
 
-import sparse { Message, MessageId, Precision, Receipt, Receiver, Sender }
+import sparse { Answer, Message, MessageId, Precision, Receipt, Receiver, Sender }
 
 const dimension = 12
 
@@ -19,10 +19,28 @@ type Step =
   | deliver_receipt(u8)
   | deliver_damaged_receipt(u8, u8)
   | take_total
+  | save_worker(Worker)
+  | restart_worker(Worker)
+  | save_coordinator
+  | restart_coordinator
+
+data WorkerSave {
+  bytes: List<u8>,
+  log_size: Size = 0,
+  submitted_since: List<Int> = List.filled(dimension, 0),
+}
+
+data CoordinatorSave {
+  bytes: List<u8>,
+  taken: List<Int> = List.filled(dimension, 0),
+  merged: Set<MessageId> = Set(),
+}
 
 type World {
   senders: List<Sender>,
   receiver: Receiver,
+  worker_saves: List<WorkerSave>,
+  coordinator_save: CoordinatorSave,
   messages: List<Message> = [],
   receipts: List<List<u8>> = [],
   submitted: List<Int> = List.filled(dimension, 0),
@@ -34,7 +52,10 @@ type World {
 fn World.new(precision: Precision) -> World {
   var senders = List<Sender>()
   for worker in Worker.all { senders.push(Sender(u64(Int(worker)), dimension, precision)) }
-  World { senders, receiver: Receiver(dimension) }
+  receiver = Receiver(dimension)
+  worker_saves = senders.map(sender => WorkerSave { bytes: sender.save() })
+  coordinator_save = CoordinatorSave { bytes: receiver.save() }
+  World { senders, receiver, worker_saves, coordinator_save }
 }
 
 fn contents(message: Message) -> List<Int> {
@@ -90,12 +111,69 @@ fn World.pick_message(self, pick: u8) -> Message? {
   if @messages.is_empty() { none } else { @messages[Int(pick) % @messages.size] }
 }
 
+fn World.resend_all(edit self, worker: Worker) {
+  for id in @senders[Int(worker)].unsettled() {
+    @answer(@senders[Int(worker)].resend(id) else panic("it's in flight"), true)
+    @deliver_receipt(@receipts.size - 1)
+  }
+}
+
+fn World.log_of(self, worker: Worker) -> List<Message> {
+  @messages.filter(message => message.id.sender == u64(Int(worker)))
+}
+
+// Checks the answer for a worker that has made the first `count` messages of its log.
+fn World.greet(self, worker: Worker, count: Size) -> Answer {
+  sender = @senders[Int(worker)]
+  ids = @log_of(worker).map(message => message.id)
+  settled = ids[..count].filter(id => not sender.unsettled().has(id))
+  answer = @receiver.answer(sender.greeting())
+  if ids[count..].any(id => @merged.has(id)) {
+    expect answer == :sender_behind
+  } else if settled.any(id => not @merged.has(id) and not @rejected.has(id)) {
+    expect answer == :receiver_behind
+  } else {
+    expect answer == :in_step
+  }
+
+  answer
+}
+
+fn World.restart_worker(edit self, worker: Worker) {
+  save = copy @worker_saves[Int(worker)]
+  @senders[Int(worker)] = Sender.restore(save.bytes, dimension)
+  for k, message in @log_of(worker) {
+    _ = @greet(worker, max(k, save.log_size))
+    @senders[Int(worker)].catch_up(message.bytes)
+  }
+
+  expect @greet(worker, @log_of(worker).size) == :in_step
+  add_to(edit @submitted, save.submitted_since.map(value => -value))
+  @worker_saves[Int(worker)].submitted_since.fill(0)
+}
+
+fn World.restart_coordinator(edit self) {
+  @receiver = Receiver.restore(@coordinator_save.bytes, dimension)
+  (@taken, @merged) = (@coordinator_save.taken, @coordinator_save.merged)
+  for id in @rejected { _ = @receiver.reject(id) }
+  for worker in Worker.all {
+    log = @log_of(worker)
+    if @greet(worker, log.size) == :receiver_behind {
+      for message in log { @answer(message, true) }
+    }
+
+    expect @greet(worker, log.size) == :in_step
+    @resend_all(worker)
+  }
+}
+
 fn World.run(edit self, step: Step) {
   match step {
     :submit(worker, values) => {
       update = values.map(value => Int(value))
       @senders[Int(worker)].add(update)
       add_to(edit @submitted, update)
+      add_to(edit @worker_saves[Int(worker)].submitted_since, update)
     }
     :send(worker, limit) => _ = @send(worker, limit)
     :deliver(pick) => if @pick_message(pick) is some(message) { @answer(message, true) }
@@ -114,6 +192,17 @@ fn World.run(edit self, step: Step) {
       expect Receipt.decode(bytes) fails sparse.Damaged {}
     }
     :take_total => add_to(edit @taken, @receiver.take_total())
+    :save_worker(worker) => @worker_saves[Int(worker)] = WorkerSave {
+      bytes: @senders[Int(worker)].save(),
+      log_size: @log_of(worker).size,
+    }
+    :restart_worker(worker) => @restart_worker(worker)
+    :save_coordinator => @coordinator_save = CoordinatorSave {
+      bytes: @receiver.save(),
+      taken: @taken,
+      merged: @merged,
+    }
+    :restart_coordinator => @restart_coordinator()
   }
 }
 
@@ -148,11 +237,7 @@ fn World.expect_balance(self) {
 fn World.flush(edit self) {
   for worker in Worker.all {
     loop {
-      for id in @senders[Int(worker)].unsettled() {
-        @answer(@senders[Int(worker)].resend(id) else panic("it's in flight"), true)
-        @deliver_receipt(@receipts.size - 1)
-      }
-
+      @resend_all(worker)
       if not @send(worker, 30) { break }
     }
   }
