@@ -1,7 +1,7 @@
 // Checks the rules on ten million coordinates, with messages from one packet to several megabytes.
 
 import random
-import sparse { Receiver, Sender }
+import sparse { Message, Receiver, Sender }
 
 const dimension = 10_000_000
 
@@ -31,7 +31,9 @@ fn check(update: [Int], limits: [Size]) {
     _ = receiver.merge(refused.bytes)
     insist(sender.remainder == held, "a rejected message goes back in full")
 
+    save = sender.save()
     message = sender.send(limit) else panic("there's plenty to send")
+    check_restart(save, limit, message, sender)
     insist(limit * 9 / 10 <= message.bytes.size <= limit, "a message fills its limit, and no more")
     _ = receiver.merge(message.bytes)
     sender.settle(receiver.merge(message.bytes))
@@ -48,4 +50,14 @@ fn check(update: [Int], limits: [Size]) {
 
     insist(most_unsent <= least_sent, "the largest entries go first")
   }
+}
+
+// A restored Sender lacks the hints that guide the search, but has to find the same message.
+fn check_restart(save: [u8], limit: Size, message: Message, original: Sender) {
+  var sender = Sender.restore(save, dimension)
+  insist(sender.send(limit) == message, "a restored Sender sends the same bytes")
+
+  sender = Sender.restore(save, dimension)
+  sender.catch_up(message.bytes)
+  insist(sender.save() == original.save(), "catching up on a message is the same as sending it")
 }
