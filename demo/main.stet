@@ -1,8 +1,9 @@
 // Four workers fit a linear regression by gradient descent. Each sends the coordinator one small
-// packet a round. Some packets come twice, and some come too late and are rejected.
+// packet a round. Some packets come twice, and some come too late and are rejected. The fit is then
+// run again with a worker and the coordinator restarting, and ends with exactly the same model.
 
 import random { Rng }
-import sparse { Receipt, Receiver, Sender }
+import sparse { Answer, MessageId, Receipt, Receiver, Sender }
 
 const coefficients = 20_000
 const features_per_row = 50
@@ -11,6 +12,9 @@ const learning_rate = 0.01
 const workers = 4
 const rounds = 400
 const byte_limit = 1400
+const rounds_per_save = 25
+const worker_restart_round = 140
+const coordinator_restart_round = 290
 
 // A fixed-point 1.0.
 const one = 4_294_967_296.0
@@ -50,39 +54,125 @@ fn distance_from_truth(model: [Int]) -> F64 {
   squares.sqrt()
 }
 
-// The coordinator's side: a message's bytes come in, and a receipt's bytes go back.
-fn answer(edit coordinator: Receiver, bytes: [u8], is_late: Bool) -> List<u8> {
-  receipt = if is_late { coordinator.reject(sparse.id_of(bytes)) } else { coordinator.merge(bytes) }
+// In both of these types, a restart loses only the first field. The others stand for a disk.
+type Worker {
+  sender: Sender,
+  save: List<u8> = [],
+  log: List<List<u8>> = [],
+  steps_since_save: List<List<Int>> = [],  // A real worker would work these out again.
+}
+
+type Coordinator { receiver: Receiver, save: List<u8> = [], rejections: List<MessageId> = [] }
+
+// A message's bytes come in, and a receipt's bytes go back.
+fn Coordinator.reply(edit self, bytes: [u8], is_late: Bool = false) -> List<u8> {
+  receipt = if is_late { @receiver.reject(sparse.id_of(bytes)) } else { @receiver.merge(bytes) }
+  if receipt.verdict is :rejected { @rejections.push(receipt.id) }
   receipt.encode()
 }
 
-fn main() {
-  var rng = random.new(1), coordinator = Receiver(coefficients), senders = List<Sender>()
-  for id in 0..workers { senders.push(Sender(u64(id), coefficients)) }
+fn Coordinator.restart(edit self) {
+  @receiver = Receiver.restore(@save, coefficients)
 
-  var bytes_sent = 0
+  // These come first, or a worker's log would bring back messages that it has already taken back.
+  for id in @rejections { _ = @receiver.reject(id) }
+}
+
+fn Worker.greet(self, coordinator: Coordinator) -> Answer {
+  answer = Answer.decode(coordinator.receiver.answer(@sender.greeting()).encode())
+  Console.print("  worker {@sender.id} greets: {answer}")
+  answer
+}
+
+fn Worker.restart(edit self, edit coordinator: Coordinator) {
+  @sender = Sender.restore(@save, coefficients)
+  _ = @greet(coordinator)  // This is just for show. A worker catches up whatever the answer.
+  for step in @steps_since_save { @sender.add(step) }
+  for bytes in @log { @sender.catch_up(bytes) }
+  @rejoin(edit coordinator)
+}
+
+// What a worker does after either side has restarted, before it sends anything new.
+fn Worker.rejoin(edit self, edit coordinator: Coordinator) {
+  var answer = @greet(coordinator)
+  if answer is :receiver_behind {
+    for bytes in @log { _ = coordinator.reply(bytes) }
+    answer = @greet(coordinator)
+  }
+
+  if answer is not :in_step { panic("a log is incomplete") }
+  for id in @sender.unsettled() {
+    message = @sender.resend(id) else panic("it's in flight")
+    @sender.settle(Receipt.decode(coordinator.reply(message.bytes)))
+  }
+}
+
+data Outcome { model: List<Int>, bytes_sent: Int }
+
+fn fit(has_restarts: Bool) -> Outcome {
+  var rng = random.new(1), coordinator = Coordinator { receiver: Receiver(coefficients) }
+  var team = List<Worker>(), bytes_sent = 0
+  for id in 0..workers { team.push(Worker { sender: Sender(u64(id), coefficients) }) }
+
   for round in 0..rounds {
-    if round % 100 == 0 {
-      Console.print("round {round}: error {distance_from_truth(coordinator.total).to_fixed(3)}")
+    if round % rounds_per_save == 0 {
+      (coordinator.save, coordinator.rejections) = (coordinator.receiver.save(), [])
+      for edit worker in team {
+        (worker.save, worker.steps_since_save) = (worker.sender.save(), [])
+      }
+    }
+
+    if has_restarts and round == worker_restart_round {
+      Console.print("round {round}: worker 2 restarts from an older save")
+      team[2].restart(edit coordinator)
+    }
+
+    if has_restarts and round == coordinator_restart_round {
+      Console.print("round {round}: the coordinator restarts from an older save")
+      coordinator.restart()
+      for edit worker in team { worker.rejoin(edit coordinator) }
     }
 
     // The total of all the steps is the model.
-    model = copy coordinator.total
-    for edit sender in senders {
-      sender.add(gradient_step(model, edit rng))
-      message = sender.send(byte_limit) else continue
-      copies = if rng.chance(0.1) { 2 } else { 1 }
-      for _ in 0..copies {
-        bytes_sent += message.bytes.size
-        reply = answer(edit coordinator, message.bytes, is_late: rng.chance(0.1))
-        sender.settle(Receipt.decode(reply))
-      }
+    model = copy coordinator.receiver.total
+    if round % 100 == 0 { print_error(round, model) }
+    for edit worker in team {
+      bytes_sent += worker.run_round(model, edit coordinator, edit rng)
     }
   }
 
+  print_error(rounds, coordinator.receiver.total)
+  Outcome { model: coordinator.receiver.take_total(), bytes_sent }
+}
+
+// Returns how many bytes it sent.
+fn Worker.run_round(edit self, model: [Int], edit coordinator: Coordinator, edit rng: Rng) -> Int {
+  step = gradient_step(model, edit rng)
+  @sender.add(step)
+  @steps_since_save.push(step)
+  message = @sender.send(byte_limit) else return 0
+  @log.push(message.bytes)
+
+  copies = if rng.chance(0.1) { 2 } else { 1 }
+  for _ in 0..copies {
+    @sender.settle(Receipt.decode(coordinator.reply(message.bytes, is_late: rng.chance(0.1))))
+  }
+
+  copies * message.bytes.size
+}
+
+fn print_error(round: Int, model: [Int]) {
+  Console.print("round {round}: error {distance_from_truth(model).to_fixed(3)}")
+}
+
+fn main() {
+  Outcome { model, bytes_sent } = fit(has_restarts: false)
   dense_bytes = rounds * workers * coefficients * 4
-  Console.print("round {rounds}: error {distance_from_truth(coordinator.total).to_fixed(3)}")
   Console.print(
     "sent {bytes_sent.with_commas()} bytes, where 32-bit vectors would take {dense_bytes.with_commas()}"
   )
+
+  Console.print("\nthe same fit, with restarts:")
+  if fit(has_restarts: true).model != model { panic("the restarts changed the model") }
+  Console.print("the model is exactly the same")
 }

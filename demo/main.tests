@@ -2,13 +2,16 @@ import system { FakeLog, FakeStdout }
 import /core/plain
 import /core/wire { Header }
 
-test "the fit converges on a fiftieth of the bytes" {
+test "the fit converges on a fiftieth of the bytes, and restarts don't change it" {
   set_time_limit(120s)
   var stdout = FakeStdout.new()
   code = with Console = edit stdout, Log = FakeLog.new() { main() }
   lines = stdout.out.utf8_lossy()
   expect code == 0 and lines.starts_with("round 0: error 36.674\n")
   expect lines.contains("round 400: error 1.849\nsent 2,464,896 bytes")
+  expect lines.contains("  worker 2 greets: sender_behind\n  worker 2 greets: in_step\n")
+  expect lines.contains("  worker 0 greets: receiver_behind\n  worker 0 greets: in_step\n")
+  expect lines.ends_with("round 400: error 1.849\nthe model is exactly the same\n")
 }
 
 test "real gradients give the plain version's messages" {
