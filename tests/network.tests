@@ -154,6 +154,7 @@ fn World.restart_worker(edit self, worker: Worker) {
 
 fn World.restart_coordinator(edit self) {
   @receiver = Receiver.restore(@coordinator_save.bytes, dimension)
+  expect @receiver.save() == @coordinator_save.bytes
   (@taken, @merged) = (@coordinator_save.taken, @coordinator_save.merged)
   for id in @rejected { _ = @receiver.reject(id) }
   for worker in Worker.all {

@@ -1,5 +1,6 @@
 // Worked cases of restarts, as a user of the package sees them.
 
+import codec
 import sparse {
   Answer, Damaged, Message, MessageId, Overflow, Receiver, Sender, WrongDimension, WrongMessage,
 }
@@ -217,4 +218,37 @@ test "a damaged greeting or answer is refused" {
   answer = each(Answer.all).encode()
   for bytes in spoiled(greeting) + [answer] { expect receiver.answer(bytes) fails Damaged {} }
   for bytes in spoiled(answer) + [greeting] { expect Answer.decode(bytes) fails Damaged {} }
+}
+
+// These bytes came from a writer in another language. Saves outlive the program, so a change to
+// them needs a new tag.
+test "both saves, a greeting and an answer, as another implementation wrote them" {
+  Samples { sender_save, receiver_save, .. } = samples()
+  expect codec.hex(sender_save)
+    == "5385154ed85d7c95e096d7e083e80d7c7809f704ec0303d806a202182f45e400020101"
+      + "016200504d010004020302008a407f004c4b9a090401175e13e5"
+  expect codec.hex(receiver_save)
+    == "54822b0b2d9662018223c16ec5600183e80d7c7809f704ed0240fc4000a202182f45e4010101017f560ff2"
+  expect codec.hex(Sender.restore(sender_save, 4).greeting()) == "47833a747c95d7e001610001c66ed2ba"
+  expect codec.hex(Answer.in_step.encode()) == "41c085321673f505"
+}
+
+test "a save that's changed and sealed again is refused, or gives something that works" (
+  changes: List<(u8, u8)>,
+) {
+  Samples { sender_save, receiver_save, .. } = samples()
+  is_sender = each(true, false)
+  original = if is_sender { sender_save } else { receiver_save }
+  var unsealed = copy original[..original.size - 4]
+  for (at, byte) in changes.first_items(2) { unsealed[Int(at) % unsealed.size] = byte }
+  changed = frame.seal(unsealed)
+  var sender = Sender.restore(if is_sender { changed } else { sender_save }, 4) catch _ { return }
+  var receiver = Receiver.restore(if is_sender { receiver_save } else { changed }, 4) catch _ {
+    return
+  }
+
+  _ = greet(sender, receiver)
+  for id in sender.unsettled() { sender.settle(receiver.reject(id)) }
+  expect Sender.restore(sender.save(), 4).save() == sender.save()
+  expect Receiver.restore(receiver.save(), 4).save() == receiver.save()
 }
