@@ -27,7 +27,8 @@ delivered [3, -1000, 0, 70], held [0, 0, 0, 0]
 ```
 
 Values are 64-bit fixed-point numbers, at any scale that you choose. demo/main.stet fits a regression
-across four workers on a fiftieth of the bytes: `stet build demo/main.stet -o tmp/demo && tmp/demo`.
+across four workers on a fiftieth of the bytes, and then gets exactly the same model despite restarts:
+`stet build demo/main.stet -o tmp/demo && tmp/demo`.
 
 ## Calls
 
@@ -42,19 +43,101 @@ across four workers on a fiftieth of the bytes: `stet build demo/main.stet -o tm
 | `receiver.reject(id)` | Refuses a message for good, unless it's already merged, and returns its receipt. `sparse.id_of(bytes)` reads an id. |
 | `receiver.verdict(id)` | Says whether a message was merged, rejected or neither. |
 | `receiver.take_total()` | Returns the total, and starts it again from zero. |
+| `sender.save()`, `receiver.save()` | Give the state as bytes, for you to store. |
+| `Sender.restore(bytes, dimension)`, `Receiver.restore(bytes, dimension)` | Carry on from a save. |
+| `sender.catch_up(bytes)` | Takes the next logged message out of the remainder, and puts it in flight. An earlier one does nothing. |
+| `sender.greeting()`, `receiver.answer(bytes)` | Find out whether the two sides fit together. An `Answer` has `encode` and `decode`, as a `Receipt` does. |
 
-A call can fail with `WrongDimension`, `Overflow`, `LimitTooSmall`, `Damaged` or `NeverSent`, and
-then changes nothing. The network may lose, repeat, reorder or damage messages and receipts. You have
-to do three things:
-- **Give each Sender an id that has never been used,** even before a restart, and send all of its
-  messages to one Receiver. A reused id makes new messages look like copies of old ones, so their
-  receipts say `merged` and their changes are silently lost. The example's `id: 1` is only safe because
+A call can fail with `WrongDimension`, `Overflow`, `LimitTooSmall`, `Damaged`, `NeverSent` or
+`WrongMessage`, and then changes nothing. The network may lose, repeat, reorder or damage messages and
+receipts. You have to do three things:
+- **Give each new Sender an id that has never been used,** and send all of its messages to one
+  Receiver. A reused id makes new messages look like copies of old ones, so their receipts say `merged`
+  and their changes are lost. Only a greeting checks for that. The example's `id: 1` is safe because
   its Sender and Receiver start and end together.
 - **If no receipt comes, resend the message.** Don't make up a rejection, unless the message never
   left: it may have been merged. Even then, have the Receiver `reject` that id too, since until it has a
-  verdict, each later message from that Sender takes about 25 bytes there. A Sender keeps a message in
-  memory until it's settled.
+  verdict, each later message from that Sender takes about 25 bytes there, and a greeting gets
+  `receiver_behind`. A Sender keeps a message in memory until it's settled.
 - **Authenticate your peers, if you need to.** The checksum only catches accidents.
+
+## Restarts
+```stet
+import local/sparse { Answer, Receiver, Sender }
+
+fn greet(sender: Sender, receiver: Receiver) {
+  reply = receiver.answer(sender.greeting()).encode()
+  Console.print("{Answer.decode(reply)}: delivered {receiver.total}, held {sender.remainder}")
+}
+
+fn main() {
+  var sender = Sender.new(id: 1, dimension: 4), receiver = Receiver.new(dimension: 4)
+  sender.add([3, -1000, 0, 70])
+  (sender_save, receiver_save) = (sender.save(), receiver.save())  // These go on your disks,
+  var log = List<List<u8>>(), rejections = List<sparse.MessageId>()  // and so do these.
+
+  for is_late in [true, false] {
+    message = sender.send(byte_limit: 16) else break
+    log.push(message.bytes)  // Before the message leaves.
+    receipt = if is_late { receiver.reject(message.id) } else { receiver.merge(message.bytes) }
+    if receipt.verdict is :rejected { rejections.push(receipt.id) }  // Before the receipt leaves.
+    sender.settle(receipt)
+  }
+
+  // The worker restarts.
+  sender = Sender.restore(sender_save, dimension: 4)
+  greet(sender, receiver)
+  for bytes in log { sender.catch_up(bytes) }
+  greet(sender, receiver)
+  for id in sender.unsettled() {
+    if sender.resend(id) is some(message) { sender.settle(receiver.merge(message.bytes)) }
+  }
+
+  // The coordinator restarts.
+  receiver = Receiver.restore(receiver_save, dimension: 4)
+  for id in rejections { _ = receiver.reject(id) }
+  greet(sender, receiver)
+  for bytes in log { _ = receiver.merge(bytes) }
+  greet(sender, receiver)
+}
+```
+```text
+sender_behind: delivered [0, -960, 0, 64], held [3, -1000, 0, 70]
+in_step: delivered [0, -960, 0, 64], held [3, 920, 0, -58]
+receiver_behind: delivered [0, 0, 0, 0], held [3, -40, 0, 6]
+in_step: delivered [0, -960, 0, 64], held [3, -40, 0, 6]
+```
+
+**A worker** saves when it starts, and then as often as it can afford to.
+- Log each message straight after `send`, and have it on disk before it leaves. Keep it until both
+  sides have stored a save that was made after it was settled.
+- After a restart, restore and catch up on the whole log, in order, before you greet or send. A message
+  that skips a number, or is another Sender's, fails with `WrongMessage`, which names the `expected` id.
+- The updates since the save are gone until you add them again. If you don't, later messages take back
+  what was sent of them. If catching up overflows, add them, settle what's in flight, and try again.
+
+**The coordinator** also saves when it starts, and then as often as it can afford to.
+- Log the id of each rejection before its receipt leaves, and keep it until the next save is stored.
+  After a restore, `reject` those again before you merge anything. Otherwise a message that its worker
+  took back can be merged too, and **counts twice, which no greeting can notice.**
+- If you use `take_total`, store your model in the same write as the save, and go back to both together.
+- After a restart, have every worker greet it, and drop any receipts from before that are still to be
+  settled.
+
+| Answer | What it means | What to do |
+|-|-|-|
+| `sender_behind` | The Receiver has merged a message under this id that this Sender hasn't made. | Send nothing. Catch up on the log, and greet again. If there's no more log, the id is spent, so start a Sender with a new one. |
+| `receiver_behind` | The Sender has settled a message on which this Receiver has no verdict. | Once the logged rejections are repeated, merge the worker's log, and greet again. If it's still behind, a log is incomplete, and the total may lack those messages. |
+| `in_step` | Neither of those. | Resend what's in flight, and carry on. |
+
+**A greeting can't tell apart two messages with the same id.** If a stale Sender sends before catching
+up, it gives an old id to a new message. That one is taken for a copy and lost, and the answer may still
+be `in_step`. Nor does `in_step` mean that a Sender has caught up, since a logged message may still be on
+its way. For the same reason, never use a Sender or a Receiver beside one that's restored from it.
+
+A save takes at most a little over 8 bytes a coordinate, and almost nothing for a run of zeros, plus
+the messages in flight or the verdicts that take memory. A greeting takes under 50 bytes, plus at most 9
+for each message in flight. The first byte of each gives its kind and its format's version.
 
 ## How it works
 A sample of the remainder gives a threshold, and one vectorized scan shortlists what reaches it. If a
@@ -95,6 +178,9 @@ million coordinates, a `send` takes up to 0.3 s if the largest entries are tied,
 they're within a thousandth of each other. The sample's positions are fixed, and a vector that's built
 to mislead it can take several seconds, whatever the limit.
 
+On ten million coordinates, `save` takes up to 0.2 s and `restore` about 0.1 s. While they run, they can
+take as much memory again as the vector and its save. `catch_up` takes 7 ms for a 160,000-byte message.
+
 ## What's proved
 The claims are in sparse.stet, and those about several calls are in proved.stet. They're about the
 tuned code itself. What a message "holds" is defined by core/format.stet, a plain reading of its bytes.
@@ -103,6 +189,10 @@ tuned code itself. What a message "holds" is defined by core/format.stet, a plai
 messages and receipts, with other Senders' messages arriving in between:
 - For every coordinate, delivered + in flight + held = submitted, after every call, even one that
   fails. A message that's been merged counts as delivered, even while its receipt is on the way.
+- That still holds when both sides restart from saves that are up to date.
+- It also holds once a worker has restored an older save and caught up on its whole log, of what was
+  submitted before the save and since. That recovery can only fail by overflow.
+- Between any of those steps, a greeting gets `in_step`.
 - If you only keep sending, with a limit of 46 or more, the remainder reaches zero.
 
 **Of each call:**
@@ -118,25 +208,39 @@ messages and receipts, with other Senders' messages arriving in between:
 - `merge` fails only if the bytes are damaged, the length is wrong or a sum wouldn't fit.
 - `settle` takes its own message out of flight, and no other. It returns exactly what a rejected
   message holds, once. It fails only if the message was never sent from here, or a sum wouldn't fit.
-- A receipt decodes to what was encoded, and is refused if its checksum is wrong.
+- Restoring a Sender's save gives back its id, precision, remainder, next number and messages in
+  flight. Restoring a Receiver's gives back its total and every verdict. Another dimension is refused,
+  and so is a save whose messages in flight are unreadable or aren't its own.
+- `catch_up` subtracts exactly what the next message holds, and puts its bytes in flight. An earlier
+  one changes nothing. It fails only if the bytes are damaged, the id or the length is wrong, or a
+  difference wouldn't fit.
+- Any Sender's greeting gets the first answer in the table that applies.
+- A receipt or an answer decodes to what was encoded. Those, a save and a greeting are refused if their
+  checksum or their kind is wrong.
 - A call that fails leaves the remainder, the total, the messages in flight and the verdicts alone.
 - `add`, `send`, `settle` and `merge` always end. They never panic, whatever bytes arrive, and nor do
   `reject`, `id_of` and `Receipt.decode`. The one exception is checked at run time: after 2^56
   messages a Sender has no more ids, and `send` panics before it changes anything.
+- `save`, `restore`, `catch_up`, `greeting`, `answer` and `Answer.decode` always end, and never panic.
 - Each section is written in the shortest of its codings.
 - Rounding keeps a value's sign, never overshoots, and leaves behind at most one part in
   2^(precision - 1).
 
 **Where the proofs stop.** The sum assumes that damage spoils the checksum, that no other Sender has
 the same id, and that every receipt comes from the one Receiver, so it doesn't cover one that you make
-up. Nothing covers running out of memory. The claims of Stet's own libraries, such as its sort, are
-taken as given.
+up. Nothing covers running out of memory. The claims of Stet's own libraries, such as its sort and its
+binary format, are taken as given.
 
 ## What's only tested
 - That a message is as full as it can be, so that one more entry wouldn't have fitted, and that a tie
   goes to the lower position. The proofs would allow a message of just the largest entry. Messages are
   compared byte for byte with those of a plain version that sorts (core/plain.tests), and are checked
   to be nearly full on ten million coordinates.
+- That a restored Sender or Receiver answers later calls with the very same bytes. A save leaves out
+  the hints that speed up `send`, and it's only tested that those never change a message.
+- That the sum holds when a coordinator recovers from an older save, as described above.
+- The sizes and the layout of saves and greetings, and that a greeting is answered at once however
+  large its numbers are.
 - That the bytes are laid out as core/wire.stet says. It's proved that the writer and the reader agree.
 - That the checksum notices damage. It's a CRC-32C, so about one random change in four billion passes.
 - That a limit under 46 is only refused if the largest entry doesn't fit, and that the numbers in a
