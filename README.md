@@ -179,7 +179,7 @@ they're within a thousandth of each other. The sample's positions are fixed, and
 to mislead it can take several seconds, whatever the limit.
 
 On ten million coordinates, `save` takes up to 0.2 s and `restore` about 0.1 s. While they run, they can
-take as much memory again as the vector and its save. `catch_up` takes 7 ms for a 160,000-byte message.
+take about 12 more bytes a coordinate. `catch_up` takes 7 ms for a 160,000-byte message.
 
 ## What's proved
 The claims are in sparse.stet, and those about several calls are in proved.stet. They're about the
