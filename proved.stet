@@ -421,10 +421,5 @@ proof fn rest_is_counted(messages: [List<u8>], counted: [Bool], first: Int) {
   claim every position in 0..1 << 56 {
     sum_at(messages, counted, position, count)
       == sum_at(messages, counted, position, first) + sum_from(messages, first, position, count)
-  } by {
-    prove every n in first..count + 1 {
-      sum_at(messages, counted, position, n)
-        == sum_at(messages, counted, position, first) + sum_from(messages, first, position, n)
-    }
   }
 }

@@ -344,10 +344,6 @@ pub fn Sender.restore(bytes: [u8], dimension: Size) -> Sender fails Damaged | Wr
   claim terminates
 
   saved = sealed.decode<SavedSender>(bytes, :sender_save)
-  prove every state: SavedSender {
-    if sealed.holds(bytes, :sender_save, state) { saved.remainder == state.remainder }
-  }
-
   remainder = unpack(saved.remainder, dimension)
   saved.check_messages()
   Sender {

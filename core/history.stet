@@ -42,7 +42,6 @@ pub fn History.record(edit self, sequence: Size, verdict: Verdict) {
 pub fn History.has_merged_from(self, first: Size) -> Bool {
   claim result == any sequence: Size { sequence >= first and @verdict(sequence) is some(:merged) }
 
-  prove every sequence, verdict in @listed { @verdict(sequence) == verdict }
   if @listed.any((sequence, verdict) => sequence >= first and verdict is :merged) { return true }
 
   // However long the range, this only gets past the messages that are listed.
