@@ -1,16 +1,18 @@
 #!/bin/sh
-# Runs each example in README.md, and compares what it prints with the text that's shown under it.
+# Builds and releases each example in README.md as a user would, and compares what it prints with
+# the text that's shown under it.
 set -eu
-mkdir -p tmp
-trap 'rm -f tmp/readme.stet tmp/readme.txt' EXIT
+. test/importers/project.sh
 
-# Prints the nth block that's in a language.
-block() {
-  awk -v start="\`\`\`$1" -v n="$2" '/^```/ { on = ($0 == start && ++seen == n); next } on' README.md
+# Writes the nth block that's in a language to a file of that name.
+extract() {
+  awk -v start="\`\`\`$1" -v n="$2" '/^```/ { on = ($0 == start && ++seen == n); next } on' \
+    README.md > "$scratch/$1"
 }
 
 for n in $(seq "$(grep -c '^```stet' README.md)"); do
-  block stet "$n" | sed 's|local/sparse|sparse|' > tmp/readme.stet
-  stet run tmp/readme.stet > tmp/readme.txt
-  block text "$n" | diff - tmp/readme.txt
+  extract stet "$n"
+  extract text "$n"
+  release "example_$n" < "$scratch/stet"
+  both_print < "$scratch/text"
 done
