@@ -1,0 +1,14 @@
+#!/bin/sh
+# A program that relies on the package's claims can be released. Its release proves them again,
+# without proofs/found/, and takes less for granted than `stet prove` does here. That takes about two
+# minutes, so the gate doesn't run this. Run it from the package's folder after changing a proof.
+set -eu
+. test/importers/project.sh
+
+release claims < test/importers/claims.stet
+both_print <<'END'
+sent 16 bytes
+held -40
+sender_behind, in_step
+delivered [0, -960, 0, 64], held [3, -40, 0, 6]
+END
