@@ -8,7 +8,7 @@ import ./pieces
 import ./reader
 import ./scale { Scale, lanes }
 import ./section { Positions, Run }
-import ./vector { Entry, Overflow, fits_in_int, overflow_flag }
+import ./vector { Entry, Overflow, fits_in_int, overflow_flag, wrapped }
 
 part proofs/contents
 

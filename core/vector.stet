@@ -28,6 +28,17 @@ pub spec fn all_fit(values: [Int], update: [Int]) -> Bool {
   every i in 0..values.size { fits_in_int(values[i] + update[i]) }
 }
 
+// What `+%` makes of an exact sum of two Ints.
+pub spec fn wrapped(sum: Int) -> Int {
+  if sum > Int.max_value() {
+    sum - (1 << 64)
+  } else if sum < Int.min_value() {
+    sum + (1 << 64)
+  } else {
+    sum
+  }
+}
+
 pub spec fn wrapped_sums(values: [Int], update: [Int]) -> List<Int> {
   opaque
 
@@ -36,7 +47,7 @@ pub spec fn wrapped_sums(values: [Int], update: [Int]) -> List<Int> {
 
   claim result.size == values.size and every i, sum in result { sum == values[i] +% update[i] }
 
-  range_list(0, values.size).map(i => values[i] +% update[i])
+  range_list(0, values.size).map(i => wrapped(values[i] + update[i]))
 }
 
 pub spec fn are_clear(flags: [Int]) -> Bool {

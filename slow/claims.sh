@@ -5,7 +5,9 @@
 set -eu
 . test/importers/project.sh
 
-release claims < test/importers/claims.stet
+# The line is added here, since inside this project it would cover the package's own code too.
+{ echo 'must only panic explicitly'; cat test/importers/claims.stet; } > "$scratch/claims.stet"
+release claims < "$scratch/claims.stet"
 both_print <<'END'
 sent 16 bytes
 held -40

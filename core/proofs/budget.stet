@@ -28,15 +28,16 @@ spec fn has_dropped(
 proof fn draft_has_entry(drafted: Draft, shortlist: Shortlist, values: [Int], least: Int) {
   require shortlist.is_for(values), is_draft_of(drafted, shortlist, values, least)
   require shortlist.most() > 0, least <= top_key(shortlist)
+  require every value in values { Int.min_value() <= value <= Int.max_value() }
 
   claim drafted.count > 0
 
   most = shortlist.most()
   select.most_is_largest(shortlist, values, most)
-  if range_list(0, values.size)
-        .first_where(at => shortlist.has(values, at, 0) and magnitude(values[at]) == most)
-      is some(at) {
-    keys.keep_order(Int.wrap(most), values[at])
+  prove every at, value in values {
+    if shortlist.has(values, at, 0) and max(value, -value) == most { drafted.count > 0 }
+  } by {
+    keys.keep_order(Int.wrap(most), value)
     choice.entry_is_counted(drafted.shares, drafted.dimension, at)
   }
 }

@@ -1,16 +1,5 @@
 part of contents
 
-// What `+%` makes of an exact sum of two Ints.
-spec fn wrapped(sum: Int) -> Int {
-  if sum > Int.max_value() {
-    sum - (1 << 64)
-  } else if sum < Int.min_value() {
-    sum + (1 << 64)
-  } else {
-    sum
-  }
-}
-
 // Whether the first `count` entries have been added to a piece that begins at `start`.
 spec fn has_added(piece: [Int], before: [Int], start: Int, entries: Entries, count: Int) -> Bool {
   piece.size == before.size and every i in 0..piece.size {
@@ -116,7 +105,7 @@ proof fn run_is_added(
 // The word that's loaded for one code has the next few too.
 proof fn code_is_in_word(body: [u8], codes_at: Int, index: Int, k: Int, width: Int) {
   require codes_at >= 0, index >= 0, width == format.scale_of(body).width + 1, 0 <= k < 57 / width
-  require codes_at + index * width < 1 << 62
+  require body.size <= Size.max_items(), codes_at + index * width < 1 << 62
 
   spec word = low_bits.peek_at(body, codes_at + index * width)
 

@@ -23,6 +23,8 @@ pub proof fn levels_keep_order(a: Int, b: Int, precision: Precision) {
 
 // The bits that are kept say where a level is, among those that drop as many.
 proof fn level_is_in_row(value: Int, precision: Precision) {
+  require Int.min_value() <= value <= Int.max_value()
+
   spec shift = dropped_bits(magnitude(value), precision)
   spec kept = magnitude(value) >> shift
 
@@ -32,7 +34,7 @@ proof fn level_is_in_row(value: Int, precision: Precision) {
 
 // A level and a sign give back the rounded value.
 pub proof fn level_reads_back(value: Int, precision: Precision) {
-  require value != 0
+  require value != 0, Int.min_value() <= value <= Int.max_value()
 
   spec level = level_of(value, precision)
 

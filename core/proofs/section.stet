@@ -8,7 +8,7 @@ spec fn has_ones_left(word: u64, body: [u8], at: Int, seen: Int, width: Int) -> 
 }
 
 proof fn field_has_bits(body: [u8], at: Int, width: Int) {
-  require at >= 0, 0 <= width <= max_width
+  require body.size <= Size.max_items(), 0 <= at <= Int.max_value(), 0 <= width <= max_width
 
   claim has_ones_left(reader.field_at(body, at, width), body, at, 0, width)
 

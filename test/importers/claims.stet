@@ -2,8 +2,6 @@
 // Each function makes one or two calls, and claims what README.md says of them, as far as a user
 // can put that in words.
 
-must only panic explicitly
-
 import sparse { Answer, Damaged, Message, MessageId, NeverSent, Receipt, Receiver, Sender }
 
 // What's held and what's in flight, for one coordinate.
