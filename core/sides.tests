@@ -1,5 +1,5 @@
 import codec
-import ./core/plain
+import ./plain
 
 fn sender_with(update: [Int]) -> Sender {
   var sender = Sender(1, update.size)
