@@ -50,7 +50,7 @@ pub inline fn Writer.put(edit self, value: Int, width: Width) {
 }
 
 // Returns the byte that the next bit goes in.
-pub inline fn Writer.last_byte(self) -> u64 {
+internal inline fn Writer.last_byte(self) -> u64 {
   proved require @has_room(0)
 
   u64(@bytes[@size / 8])
@@ -58,7 +58,7 @@ pub inline fn Writer.last_byte(self) -> u64 {
 
 // Writes a field with one store. The caller keeps the last byte, so that a loop needn't load what
 // it has just stored.
-pub inline fn Writer.put_reserved(edit self, edit last: u64, word: u64, width: Width) {
+internal inline fn Writer.put_reserved(edit self, edit last: u64, word: u64, width: Width) {
   proved require @has_room(width), last == @last_byte(), word >> width == 0
 
   claim @bits() == (old self).bits() + field(word, width) and @size == old @size + width
@@ -81,7 +81,7 @@ pub inline fn Writer.put_zeros(edit self, count: Size) {
 }
 
 // Writes `count` bits, which are ones at these offsets and zeros elsewhere.
-pub inline fn Writer.put_bitmap(edit self, offsets: [u16], count: Size) {
+internal inline fn Writer.put_bitmap(edit self, offsets: [u16], count: Size) {
   proved require section.are_rising(offsets, count)
 
   claim @bits() == (old self).bits() + bitmap_of(offsets, count) and @size == old @size + count

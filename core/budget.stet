@@ -34,7 +34,7 @@ pub data Budget { header: Header, precision: Precision, limit: Size }
 
 // Returns none if every value is zero. It updates `likely`, and starts from a shortlist of these
 // values if one is ready. Those only affect the speed.
-pub fn Budget.choose(
+internal fn Budget.choose(
   self,
   values: [Int],
   edit likely: Density,

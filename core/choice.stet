@@ -89,7 +89,7 @@ pub spec fn Share.bits_of_first(self, count: Int, dimension: Size) -> Int {
   @bits_of_first(count - 1, dimension) + last
 }
 
-pub simd fn Share.new(take positions: Positions) -> Share {
+internal simd fn Share.new(take positions: Positions) -> Share {
   proved require every r, run in positions.runs {
     run.first <= run.end <= positions.offsets.size
       and section.are_rising(positions.run_at(r), section.full_length)
@@ -103,7 +103,7 @@ pub simd fn Share.new(take positions: Positions) -> Share {
   Share { tallies, positions }
 }
 
-pub simd fn Share.section_bits(self, dimension: Size) -> Size {
+internal simd fn Share.section_bits(self, dimension: Size) -> Size {
   proved require @has_sections_in(dimension)
 
   claim result == @bits(dimension)
@@ -120,7 +120,7 @@ pub simd fn Share.section_bits(self, dimension: Size) -> Size {
 pub fn Choice.positions(self) -> List<Size> { @shares.flat_map(share => share.positions.list()) }
 
 // Subtracts the chosen entries, rounded, from the values, and returns the message that holds them.
-pub fn Choice.move_out(self, edit values: [Int], header: Header) -> List<u8> {
+internal fn Choice.move_out(self, edit values: [Int], header: Header) -> List<u8> {
   proved require @is_for(values), header.dimension == values.size
 
   claim header.is_on(result)

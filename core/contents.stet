@@ -44,7 +44,7 @@ pub inline fn Contents.code(self, index: Size) -> u64 {
 }
 
 // Returns the entries, in order of position.
-pub fn Contents.entries(self) -> List<Entry> {
+internal fn Contents.entries(self) -> List<Entry> {
   proved require @is_for(1 << 56)
 
   claim are_listed(result, @meaning) and result.size == @meaning.positions.size
@@ -73,7 +73,7 @@ pub spec fn are_listed(list: [Entry], all: Entries) -> Bool {
 }
 
 // Overflow is rare, so this makes one pass, and undoes it if it has to.
-pub fn Contents.add_to(self, edit values: [Int]) fails Overflow {
+internal fn Contents.add_to(self, edit values: [Int]) fails Overflow {
   proved require @is_for(values.size)
 
   claim succeeds == every i, value in old values { fits_in_int(value + @meaning.amount_at(i)) }
@@ -98,7 +98,7 @@ pub fn Contents.add_to(self, edit values: [Int]) fails Overflow {
 }
 
 // This can't just add the negated values, since the most negative Int has no negation.
-pub fn Contents.subtract_from(self, edit values: [Int]) fails Overflow {
+internal fn Contents.subtract_from(self, edit values: [Int]) fails Overflow {
   proved require @is_for(values.size)
 
   claim succeeds == every i, value in old values { fits_in_int(value - @meaning.amount_at(i)) }

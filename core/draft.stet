@@ -22,7 +22,7 @@ pub type Draft {
 pub spec fn Draft.has(self, position: Int) -> Bool { choice.have(@shares, @dimension, position) }
 
 // Starts with the entries of the values' shortlist that have at least this key.
-pub simd fn Draft.new(shortlist: Shortlist, least: u16, values: [Int]) -> Draft {
+internal simd fn Draft.new(shortlist: Shortlist, least: u16, values: [Int]) -> Draft {
   proved require shortlist.is_for(values)
 
   claim result.dimension == values.size and result.count == shortlist.count_of(least)
@@ -74,7 +74,7 @@ inline fn share_of(shortlist: Shortlist, k: Size, least: u16, _values: [Int]) ->
 }
 
 // Removes an entry.
-pub simd fn Draft.drop(edit self, position: Size) {
+internal simd fn Draft.drop(edit self, position: Size) {
   proved require @has(position)
 
   claim @dimension == old @dimension and @count == old @count - 1

@@ -26,7 +26,7 @@ pub spec fn Floor.is_reached(self, position: Int, value: Int) -> Bool {
 }
 
 // Returns a floor that `count` of the values very likely reach, once any update has been added.
-pub simd fn estimate(values: [Int], count: Size, update: [Int]? = none) -> Floor {
+internal simd fn estimate(values: [Int], count: Size, update: [Int]? = none) -> Floor {
   proved require if update is some(changes) { changes.size == values.size }
 
   claim if count >= values.size { result == lowest }
@@ -73,7 +73,7 @@ pub simd fn estimate(values: [Int], count: Size, update: [Int]? = none) -> Floor
 }
 
 // Each row is at a scattered place in its stride, so that no regular layout is in step with them.
-pub inline fn row_start(row: Size, stride: Size) -> Int {
+internal inline fn row_start(row: Size, stride: Size) -> Int {
   proved require stride >= row_length, row * stride <= 1 << 60
 
   claim 0 <= result <= (row + 1) * stride - row_length

@@ -21,7 +21,7 @@ pub spec fn Scale.fits(self, value: Int) -> Bool {
 }
 
 // Returns the scale for values with magnitudes from `least` to `most`.
-pub inline fn Scale.new(least: u64, most: u64, precision: Precision) -> Scale {
+internal inline fn Scale.new(least: u64, most: u64, precision: Precision) -> Scale {
   require least <= most
   proved require most <= 1 << 63
 

@@ -94,7 +94,7 @@ pub spec fn Positions.end_of_runs(self, count: Int) -> Int {
 }
 
 // Takes an offset out of a run, and leaves the other runs where they are.
-pub inline fn Positions.remove(edit self, r: Size, at: Size) {
+internal inline fn Positions.remove(edit self, r: Size, at: Size) {
   proved require r < @runs.size, at < @run_at(r).size
   proved require every later, run in @runs {
     run.first <= run.end <= @offsets.size
@@ -193,7 +193,7 @@ pub spec fn Tally.bits(self, length: Int) -> Int {
 
 pub inline fn Tally.new() -> Tally { Tally { count: 0, quotients: [0; codings] } }
 
-pub simd fn Tally.of(offsets: [u16]) -> Tally {
+internal simd fn Tally.of(offsets: [u16]) -> Tally {
   proved require are_rising(offsets, full_length)
   spec all = gaps_of(offsets)
 
@@ -268,7 +268,7 @@ inline fn add_row(edit sums: [[u16; lanes]; length_bits], gaps: [u16; lanes]) {
   }
 }
 
-pub inline fn Tally.add_gap(edit self, gap: Int) {
+internal inline fn Tally.add_gap(edit self, gap: Int) {
   proved require 0 <= gap < full_length
 
   claim @count == old @count + 1
@@ -280,7 +280,7 @@ pub inline fn Tally.add_gap(edit self, gap: Int) {
   }
 }
 
-pub inline fn Tally.remove_gap(edit self, gap: Int) {
+internal inline fn Tally.remove_gap(edit self, gap: Int) {
   proved require 0 <= gap < full_length
 
   claim @count == old @count - 1
@@ -293,7 +293,7 @@ pub inline fn Tally.remove_gap(edit self, gap: Int) {
 }
 
 // Leaves one of the tallied offsets out, which joins the gaps on either side of it.
-pub inline fn Tally.leave_out(edit self, offsets: [u16], at: Size) {
+internal inline fn Tally.leave_out(edit self, offsets: [u16], at: Size) {
   proved require at < offsets.size, are_rising(offsets, full_length), @is_for(offsets)
 
   claim @is_for(offsets.without(at))
@@ -314,7 +314,7 @@ pub inline fn Tally.leave_out(edit self, offsets: [u16], at: Size) {
 }
 
 // How many bits `write` takes for a section with these gaps, of which there's at least one.
-pub inline fn Tally.size_in_bits(self, length: Length) -> Int {
+internal inline fn Tally.size_in_bits(self, length: Length) -> Int {
   proved require 0 < @count <= full_length
 
   claim result == @bits(length) and 0 < result <= 2 * full_length
@@ -348,7 +348,7 @@ inline fn Tally.shortest(self, length: Length) -> (Coding, Int) {
 }
 
 // Writes the offsets, in their shortest coding.
-pub simd fn write(edit writer: Writer, offsets: [u16], tally: Tally, length: Length) {
+internal simd fn write(edit writer: Writer, offsets: [u16], tally: Tally, length: Length) {
   require not offsets.is_empty()
   proved require are_rising(offsets, length), tally.is_for(offsets)
 

@@ -406,7 +406,7 @@ pub spec fn Shortlist.has_most(self, most: u64) -> Bool {
     and (most == 0 or any found in @pieces { found.most == most })
 }
 
-pub fn Shortlist.count(self) -> Size {
+internal fn Shortlist.count(self) -> Size {
   proved require @has_room()
 
   claim result == @count_of(0)
@@ -416,7 +416,7 @@ pub fn Shortlist.count(self) -> Size {
 }
 
 // Returns how many entries have at least this key.
-pub fn Shortlist.count_from(self, least: Bound) -> Size {
+internal fn Shortlist.count_from(self, least: Bound) -> Size {
   proved require @has_room()
 
   claim result == @count_of(least)
@@ -439,7 +439,7 @@ pub spec fn Shortlist.count_of(self, least: Int) -> Int {
 pub spec fn Found.count_of(self, least: Int) -> Int { @keys.count(key => key >= least) }
 
 // Returns the positions of the entries that have at least this key.
-pub simd fn Found.positions_from(self, least: u16) -> Positions {
+internal simd fn Found.positions_from(self, least: u16) -> Positions {
   proved require @positions.are_packed(), @keys.size == @positions.offsets.size
   proved require every run in @positions.runs { run.first <= run.end <= @keys.size }
 
@@ -473,7 +473,12 @@ pub simd fn Found.positions_from(self, least: u16) -> Positions {
 }
 
 // Returns the entries with keys from `low` to `high`, smallest first. Of a tie, the last is first.
-pub simd fn Shortlist.smallest_first(self, values: [Int], low: u16, high: u16) -> List<Candidate> {
+internal simd fn Shortlist.smallest_first(
+  self,
+  values: [Int],
+  low: u16,
+  high: u16,
+) -> List<Candidate> {
   proved require @is_for(values), low <= high
 
   claim @has_ranked(result, values, low, high)

@@ -55,7 +55,13 @@ pub spec fn Part.is_for(self, dimension: Size, scale: Scale) -> Bool {
 }
 
 // Writes the positions in the section that begins at `start`. The caller writes their codes.
-pub fn Part.add_section(edit self, start: Size, offsets: [u16], tally: Tally, dimension: Size) {
+internal fn Part.add_section(
+  edit self,
+  start: Size,
+  offsets: [u16],
+  tally: Tally,
+  dimension: Size,
+) {
   spec length = min(dimension - start, section.full_length)
   proved require start < dimension, @count + offsets.size <= 1 << 56
   proved require offsets.size > 0, section.are_rising(offsets, length), tally.is_for(offsets)
@@ -75,7 +81,7 @@ pub fn Part.add_section(edit self, start: Size, offsets: [u16], tally: Tally, di
 }
 
 // Joins parts, which are in order of position, into a message.
-pub fn encode(header: Header, scale: Scale, parts: [Part]) -> List<u8> {
+internal fn encode(header: Header, scale: Scale, parts: [Part]) -> List<u8> {
   spec all = listed_in(parts)
   spec count = parts.sum(part => part.count)
   spec position_bits = parts.sum(part => part.sections.size)
@@ -133,7 +139,7 @@ pub spec fn reads_as(bytes: [u8], sections: [Section], precision: Precision) -> 
 
 // How many bytes `encode` returns for `count` entries, given the bits that their sections take, and
 // their scale's width.
-pub fn encoded_size(header: Header, count: Size, section_bits: Int, width: Width) -> Int {
+internal fn encoded_size(header: Header, count: Size, section_bits: Int, width: Width) -> Int {
   proved require 0 <= section_bits <= 1 << 56
 
   claim result == size_of(header, count, section_bits, width) and count <= 8 * result < 1 << 62
@@ -160,7 +166,7 @@ pub spec fn numbers_of(header: Header, count: Int) -> [u8] {
 }
 
 // How many bits `Part.add_section` takes for the gaps that were tallied, or 0 if there are none.
-pub inline fn bits_of_section(tally: Tally, start: Size, dimension: Size) -> Int {
+internal inline fn bits_of_section(tally: Tally, start: Size, dimension: Size) -> Int {
   proved require 0 <= tally.count <= section.full_length, start <= dimension
 
   claim result == section_cost(tally, start, dimension) and 0 <= result < 1 << 16
@@ -314,7 +320,7 @@ pub fn put_id(edit bytes: List<u8>, id: MessageId) {
   leb128.put(edit bytes, u64(id.sequence))
 }
 
-pub fn read_id(bytes: [u8], edit at: Int) -> MessageId fails Damaged {
+internal fn read_id(bytes: [u8], edit at: Int) -> MessageId fails Damaged {
   proved require 0 <= at <= bytes.size
   spec first = bytes[old at..]
   spec second = after_number(first)
