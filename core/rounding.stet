@@ -39,7 +39,11 @@ pub inline fn rounded(value: Int, precision: Precision) -> Int {
 }
 
 // Returns the level of a value's rounded magnitude.
-pub inline fn level_of(value: Int, precision: Precision) -> Level {
+pub inline fn level_of(value: Int, precision: Precision) -> Int {
+  // As a result type, this would be a guard that some callers need claims for, and a user's
+  // `stet add` would prove the whole package to rule it out.
+  claim 0 <= result < 1 << max_level_width
+
   size = magnitude(value)
   shift = dropped_bits(size, precision)
   (shift << (precision - 1)) + Int(size >> shift)
