@@ -1,10 +1,10 @@
 # Notes
 
 ## Open questions about the spec
-- **How should a coordinator recover a rejection that came after its save?** Merging a worker's log
-  cures "Receiver behind", but would also merge a message that was rejected and returned, which then
-  counts twice. A greeting can't notice, since a Sender doesn't remember how a message was settled. So
-  README.md has the coordinator log each rejection before its receipt leaves, and repeat those first.
+- **Should a program that says `must not panic` or `must terminate` be releasable too?** Those lines ask
+  for more than a release does, and Stet doesn't accept the package's claims for them. Meeting them
+  would mean rewriting tuned loops, and giving `send` a failure for running out of ids. So they're
+  taken to be outside rule 9, and README.md says what to write in their place.
 
 ## Rules that must always hold
 1. **Nothing is lost or invented.** For every coordinate, what's delivered, plus what's in flight,
@@ -20,6 +20,8 @@
    answers every later call exactly as the saved one would have, byte for byte.
 8. **An older save loses only the updates since.** After a worker restores and catches up on its whole
    log, rule 1 holds of what was submitted before the save and since the restore.
+9. **A program that imports the package can be released,** with no further steps, whichever calls it
+   makes. The release gives the same answers as its ordinary build.
 
 ## Other rules that a user would notice
 - A Sender has one Receiver, which takes messages from any number of Senders. A rejection is that

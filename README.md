@@ -4,7 +4,8 @@
 largest changes, coarsely rounded and within a byte limit. It carries everything else forward, so a
 small change is delayed but never lost.
 
-Add it to your program with `stet add PATH/TO/THIS/FOLDER local/sparse`.
+Add it to your program with `stet add PATH/TO/THIS/FOLDER local/sparse`. Your `stet release` needs
+nothing more.
 
 ```stet
 import local/sparse { Receipt, Receiver, Sender }
@@ -231,6 +232,12 @@ the same id, and that every receipt comes from the one Receiver, so it doesn't c
 up. Nothing covers running out of memory. The claims of Stet's own libraries, such as its sort and its
 binary format, are taken as given.
 
+**In your program.** A release takes these proofs as given, unless a claim of yours or
+`must only panic explicitly` relies on one. It then proves what it needs again, which can take about two
+minutes the first time. Stet won't release most of the calls under `must not panic`, or `send` under
+`must terminate`, since it doesn't use a package's claims for those lines. Write `claim never panics` or
+`claim terminates` on your own function, as test/importers/claims.stet does.
+
 ## What's only tested
 - That a message is as full as it can be, so that one more entry wouldn't have fitted, and that a tie
   goes to the lower position. The proofs would allow a message of just the largest entry. Messages are
@@ -249,5 +256,8 @@ binary format, are taken as given.
   ones have verdicts.
 - That a Sender or a Receiver can't be copied.
 - That `send` drops few entries one by one, however close their values are.
+- That a program which imports the package can be released, and gives the answers of its ordinary build.
+  Scripts in test/ release the examples above, a worker alone and a program that makes every call, each
+  in a project of its own. slow/claims.sh, which is run by hand, releases one that relies on the claims.
 
 The linear time is measured, and not proved.
