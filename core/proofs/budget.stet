@@ -33,6 +33,8 @@ proof fn draft_has_entry(drafted: Draft, shortlist: Shortlist, values: [Int], le
   claim drafted.count > 0
 
   most = shortlist.most()
+
+  // Some entry has that magnitude, and so its key is high enough for the draft.
   select.most_is_largest(shortlist, values, most)
   prove every at, value in values {
     if shortlist.has(values, at, 0) and max(value, -value) == most { drafted.count > 0 }
