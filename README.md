@@ -236,7 +236,7 @@ binary format, are taken as given.
 `must only panic explicitly` relies on one. It then proves what it needs again, which can take about two
 minutes the first time. Stet won't release most of the calls under `must not panic`, or `send` under
 `must terminate`, since it doesn't use a package's claims for those lines. Write `claim never panics` or
-`claim terminates` on your own function, as test/importers/claims.stet does.
+`claim terminates` on your own function, as importers/claims.stet does.
 
 ## What's only tested
 - That a message is as full as it can be, so that one more entry wouldn't have fitted, and that a tie

@@ -3,10 +3,10 @@
 # without proofs/found/, and takes less for granted than `stet prove` does here. That takes about two
 # minutes, so the gate doesn't run this. Run it from the package's folder after changing a proof.
 set -eu
-. test/importers/project.sh
+. importers/project.sh
 
 # The line is added here, since inside this project it would cover the package's own code too.
-{ echo 'must only panic explicitly'; cat test/importers/claims.stet; } > "$scratch/claims.stet"
+{ echo 'must only panic explicitly'; cat importers/claims.stet; } > "$scratch/claims.stet"
 release claims < "$scratch/claims.stet"
 both_print <<'END'
 sent 16 bytes

@@ -2,7 +2,7 @@
 # Builds and releases each example in README.md as a user would, and compares what it prints with
 # the text that's shown under it.
 set -eu
-. test/importers/project.sh
+. importers/project.sh
 
 # Writes the nth block that's in a language to a file of that name.
 extract() {
