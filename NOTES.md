@@ -1,14 +1,16 @@
 # Notes
 
 ## Open questions about the spec
-- **Should a program that says `must not panic` or `must terminate` be releasable too?** Those lines ask
-  for more than a release does, and Stet doesn't accept the package's claims for them. Meeting them
-  would mean rewriting tuned loops, and giving `send` a failure for running out of ids. So they're
-  taken to be outside rule 9, and README.md says what to write in their place.
+- **Should `take_average` throw away what its division leaves over?** Its ticket says that it clears the
+  Receiver, and each of its cases divides exactly. But clearing a total of 3 after averaging it for 4
+  workers would lose those 3 for good, and a small, steady change would never reach the model. Rule 1
+  outranks the ticket, so what's left over stays in the total, and counts toward the next round. A total
+  that divides exactly is cleared. A caller who wants the rest gone can call `take_total` afterward.
 
 ## Rules that must always hold
 1. **Nothing is lost or invented.** For every coordinate, what's delivered, plus what's in flight,
-   plus what's still held, is exactly what was submitted.
+   plus what's still held, is exactly what was submitted. That includes averaging: the average times the
+   number of workers, plus what stays in the total, is exactly what the total was.
 2. **The largest changes go first.** No unsent entry is larger in magnitude than one that was chosen
    for the same message.
 3. **Nothing is counted twice.** A message that's delivered twice is merged once, and a message is
@@ -21,7 +23,10 @@
 8. **An older save loses only the updates since.** After a worker restores and catches up on its whole
    log, rule 1 holds of what was submitted before the save and since the restore.
 9. **A program that imports the package can be released,** with no further steps, whichever calls it
-   makes. The release gives the same answers as its ordinary build.
+   makes. The release gives the same answers as its ordinary build. One that says `must not panic` or
+   `must terminate` needn't be releasable.
+10. **Averaging for one worker is the same as taking the total.**
+11. **Taking an average never changes a verdict.**
 
 ## Other rules that a user would notice
 - A Sender has one Receiver, which takes messages from any number of Senders. A rejection is that
@@ -32,6 +37,10 @@
   one more entry would widen them all.
 - A message that would overflow the total, or is of another dimension, isn't rejected by itself. It
   has no verdict until the caller merges it again or rejects it.
+- What an average leaves over is part of the total like any other sum. It's saved, it can make a merge
+  overflow, and the next average divides it by that call's number of workers.
+- Averaging for zero or fewer workers is the caller's bug, and not a failure to catch. If the build
+  doesn't refuse it, it panics before it changes anything.
 - A rejected message that would overflow the remainder stays in flight. Its receipt can be settled
   again once more has been sent.
 - A Receiver remembers every sender's id and every rejection for as long as it lives. Merged messages
