@@ -44,6 +44,7 @@ across four workers on a fiftieth of the bytes, and then gets exactly the same m
 | `receiver.reject(id)` | Refuses a message for good, unless it's already merged, and returns its receipt. `sparse.id_of(bytes)` reads an id. |
 | `receiver.verdict(id)` | Says whether a message was merged, rejected or neither. |
 | `receiver.take_total()` | Returns the total, and starts it again from zero. |
+| `receiver.take_average(workers)` | Returns the total divided by `workers`, rounded toward zero, and leaves only what's left over in the total. `workers` is any number from 1 up, and a lower one panics. |
 | `sender.save()`, `receiver.save()` | Give the state as bytes, for you to store. |
 | `Sender.restore(bytes, dimension)`, `Receiver.restore(bytes, dimension)` | Carry on from a save. |
 | `sender.catch_up(bytes)` | Takes the next logged message out of the remainder, and puts it in flight. An earlier one does nothing. |
@@ -61,6 +62,10 @@ receipts. You have to do three things:
   verdict, each later message from that Sender takes about 25 bytes there, and a greeting gets
   `receiver_behind`. A Sender keeps a message in memory until it's settled.
 - **Authenticate your peers, if you need to.** The checksum only catches accidents.
+
+**An average loses nothing either.** For 4 workers, a total of `[8, -7, 3]` gives `[2, -1, 0]`, and
+`[0, -3, 3]` stays in the total and counts toward the next round. So the total is only cleared where it
+divides exactly. You can use either call in any round, and `take_total` always clears it all.
 
 ## Restarts
 ```stet
@@ -121,7 +126,8 @@ in_step: delivered [0, -960, 0, 64], held [3, -40, 0, 6]
 - Log the id of each rejection before its receipt leaves, and keep it until the next save is stored.
   After a restore, `reject` those again before you merge anything. Otherwise a message that its worker
   took back can be merged too, and **counts twice, which no greeting can notice.**
-- If you use `take_total`, store your model in the same write as the save, and go back to both together.
+- If you use `take_total` or `take_average`, store your model in the same write as the save, and go back
+  to both together.
 - After a restart, have every worker greet it, and drop any receipts from before that are still to be
   settled.
 

@@ -464,7 +464,7 @@ fn unreadable() -> never { panic("a Sender can't read a message of its own") }
 // Adds up the messages of any number of Senders. It can't be copied, since two copies could give
 // one message different verdicts.
 pub unique type Receiver {
-  pub readonly total: List<Int>,  // The sum of what has been merged since the last `take_total`.
+  pub readonly total: List<Int>,  // The sum of what has been merged and not yet taken.
   histories: Map<u64, History>,
   is_untouched: Bool = true,  // Whether the total's memory is still unused.
 }
@@ -570,6 +570,31 @@ pub fn Receiver.take_total(edit self) -> List<Int> {
 
   @is_untouched = true
   replace(edit @total, List.filled(@total.size, 0))
+}
+
+// Returns the total divided by the number of workers, rounded toward zero. What the division leaves
+// over stays in the total for the next round, so that it isn't lost. The verdicts are kept.
+pub fn Receiver.take_average(edit self, workers: Int) -> List<Int> {
+  require workers >= 1
+
+  claim result.size == @total.size and every i, sum in old @total { result[i] == sum / workers }
+
+  // Nothing is lost or invented, and less than one for each worker has to wait.
+  claim every i, sum in old @total { result[i] * workers + @total[i] == sum }
+  claim every left in @total { -workers < left < workers }
+
+  // For one worker, it's the same as `take_total`.
+  claim if workers == 1 {
+    result == old @total and every sum in @total { sum == 0 }
+  }
+
+  claim every id: MessageId { @verdict(id) == (old self).verdict(id) }
+  claim never panics
+  claim terminates
+
+  average = @total.map(sum => sum / workers)
+  for edit sum in @total { sum %= workers }
+  average
 }
 
 // Returns its state as bytes, for the caller to store.

@@ -48,6 +48,7 @@ fn main() {
     if sender.resend(id) is some(message) { sender.settle(receiver.merge(message.bytes)) }
   }
 
+  Console.print("average {receiver.take_average(workers: log.size + 1)}")
   Console.print("delivered {receiver.take_total()}, held {sender.remainder}")
 }
 
