@@ -18,7 +18,7 @@ spec data Books {
   submitted: List<Int>,
   submitted_at_save: List<Int>,
   from_others: List<Int>,  // What other Senders' messages have added to the Receiver's total.
-  taken: List<Int>,        // What `take_total` has returned.
+  taken: List<Int>,        // The totals that have been taken, and each average times its workers.
 }
 
 pub unique type Link {
@@ -229,6 +229,14 @@ pub fn Link.deliver_damaged_receipt(edit self, bytes: [u8]) {
 pub fn Link.take_total(edit self) {
   _total = @receiver.take_total()
   @books = proof_only(Books { ..@books, taken: plus(@books.taken, _total) })
+}
+
+pub fn Link.take_average(edit self, workers: Int) {
+  require workers >= 1
+
+  _average = @receiver.take_average(workers)
+  spec shared_out = _average.map(share => share * workers)
+  @books = proof_only(Books { ..@books, taken: plus(@books.taken, shared_out) })
 }
 
 // Both sides stop, and carry on from saves that are up to date.

@@ -19,6 +19,8 @@ test "a Link delivers what was submitted, despite a rejection, copies and damage
   expect link.receiver.total == [6, -699, 1] and link.sender.unsettled() == []
   expect not link.send(46)
 
+  link.take_average(4)
+  expect link.receiver.total == [2, -3, 1]
   link.take_total()
   expect link.receiver.total == [0, 0, 0]
 }

@@ -132,6 +132,19 @@ fn take_total(edit receiver: Receiver) -> List<Int> {
   receiver.take_total()
 }
 
+fn take_average(edit receiver: Receiver, workers: Int) -> List<Int> {
+  require workers >= 1
+
+  claim result.size == old receiver.total.size and every i, sum in old receiver.total {
+    result[i] == sum / workers and result[i] * workers + receiver.total[i] == sum
+  }
+
+  claim never panics
+  claim terminates
+
+  receiver.take_average(workers)
+}
+
 fn restarted_sender(sender: Sender) -> Sender {
   claim succeeds and result.has_state_of(sender)
   claim never panics
@@ -202,4 +215,5 @@ fn main() {
   var restarted = restarted_receiver(receiver)
   Console.print("{greet(saved, restarted)}, {greet(sender, restarted)}")
   Console.print("delivered {take_total(edit restarted)}, held {sender.remainder}")
+  Console.print("average {take_average(edit receiver, 7)}, left {receiver.total}")
 }

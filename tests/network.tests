@@ -8,6 +8,7 @@ const dimension = 12
 
 type Worker = ann | bo
 type Limit = Int where 18 <= it <= 40
+type Workers = Int where 1 <= it <= 1000
 
 // A u8 picks one of everything that has ever been sent, so some are picked often and some never.
 type Step =
@@ -19,6 +20,7 @@ type Step =
   | deliver_receipt(u8)
   | deliver_damaged_receipt(u8, u8)
   | take_total
+  | take_average(Workers)
   | save_worker(Worker)
   | restart_worker(Worker)
   | save_coordinator
@@ -193,6 +195,9 @@ fn World.run(edit self, step: Step) {
       expect Receipt.decode(bytes) fails sparse.Damaged {}
     }
     :take_total => add_to(edit @taken, @receiver.take_total())
+    :take_average(workers) => {
+      add_to(edit @taken, @receiver.take_average(workers).map(share => share * workers))
+    }
     :save_worker(worker) => @worker_saves[Int(worker)] = WorkerSave {
       bytes: @senders[Int(worker)].save(),
       log_size: @log_of(worker).size,
