@@ -4,6 +4,7 @@ import ./budget { Budget, LimitTooSmall }
 import ./choice
 import ./contents { Contents }
 import ./density { Density }
+import ./divisor { Divisor }
 import ./floor
 import ./format { amount_in }
 import ./frame { Damaged }
@@ -592,9 +593,8 @@ pub fn Receiver.take_average(edit self, workers: Int) -> List<Int> {
   claim never panics
   claim terminates
 
-  average = @total.map(sum => sum / workers)
-  for edit sum in @total { sum %= workers }
-  average
+  if workers == 1 or @is_untouched { return @take_total() }
+  vector.divide(edit @total, Divisor(workers))
 }
 
 // Returns its state as bytes, for the caller to store.

@@ -1,6 +1,8 @@
-// Exact sums on a long vector. Each is done in full, or fails and leaves the vector as it was.
+// Exact arithmetic on a long vector. It's done in full, or fails and leaves the vector as it was.
 
+import masks
 import parallel
+import ./divisor { Divisor }
 import ./pieces
 
 // How many values are added at once.
@@ -173,4 +175,44 @@ pub inline fn overflow_flag(a: Int, b: Int) -> Int {
 
   sum = a +% b
   (a ^ sum) & (b ^ sum)
+}
+
+// Returns the quotients, and leaves what's left over in place of the values.
+pub fn divide(edit values: [Int], divisor: Divisor) -> List<Int> {
+  claim result.size == values.size and every i, value in old values {
+    result[i] == value / divisor.value and values[i] == value % divisor.value
+  }
+
+  length = pieces.length_for(values.size)
+  var quotients = List.filled(values.size, 0)
+  parallel.each_index(pieces.count_for(values.size), k => {
+    divide_piece(edit values.chunk_up_to(k, length), divisor, edit quotients.chunk_up_to(k, length))
+  })
+
+  quotients
+}
+
+// Most values are usually too small to have a quotient, so this only visits the others. Their
+// quotients have to be zeros already.
+simd fn divide_piece(edit values: [Int], divisor: Divisor, edit quotients: [Int]) {
+  require quotients.size == values.size
+  proved require every quotient in quotients { quotient == 0 }
+
+  claim every i, value in old values {
+    quotients[i] == value / divisor.value and values[i] == value % divisor.value
+  }
+
+  whole = values.size.round_down(block_length)
+  for start in 0..whole by block_length {
+    edit block = values[start..][..block_length]
+    edit shares = quotients[start..][..block_length]
+    var large = masks.bitmask_x64(k => (block[k] >= divisor.value) | (block[k] <= -divisor.value))
+    while large != 0 {
+      k = masks.first_set_bit(large)
+      (shares[k], block[k]) = divisor.divide(block[k])
+      large = masks.clear_first_set_bit(large)
+    }
+  }
+
+  for i in whole..values.size { (quotients[i], values[i]) = divisor.divide(values[i]) }
 }

@@ -13,6 +13,7 @@ fn main() {
   var rng = random.new(1)
   noise = List.filled_by(dimension, i => rng.between(-1_000_000, 1_000_000) * (1 + i / 50_000 % 3))
   check(noise, [1400, 160_000, 4_000_000])
+  check_averages(noise)
 
   // Ties and sorted values are the worst cases for choosing. At two bits an entry, the largest of
   // them can't fill 4 MB, and one smaller entry would widen every code.
@@ -60,4 +61,21 @@ fn check_restart(save: [u8], limit: Size, message: Message, original: Sender) {
   sender = Sender.restore(save, dimension)
   sender.catch_up(message.bytes)
   insist(sender.save() == original.save(), "catching up on a message is the same as sending it")
+}
+
+// The total goes from sparse to dense, and what each average leaves over is still in it.
+fn check_averages(update: [Int]) {
+  var sender = Sender(1, dimension), receiver = Receiver(dimension)
+  for (limit, workers) in [(1400, 4), (160_000, 7), (40_000_000, 1_000_003), (1400, 3), (1400, 1)] {
+    sender.add(update)
+    message = sender.send(limit) else panic("there's plenty to send")
+    sender.settle(receiver.merge(message.bytes))
+
+    total = copy receiver.total
+    average = receiver.take_average(workers)
+    for i, sum in total {
+      insist(average[i] == sum / workers, "an average is rounded toward zero")
+      insist(average[i] * workers + receiver.total[i] == sum, "an average loses nothing")
+    }
+  }
 }
