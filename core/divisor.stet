@@ -1,6 +1,8 @@
 // Divides many numbers by the same one. Multiplying by its reciprocal is several times faster than
 // the processor's division, and is exact if the reciprocal has 64 significant bits.
 
+part proofs/divisor
+
 // The reciprocal is the first whole number above 2^(64 + shift) / value.
 pub type Divisor { pub readonly value: Int, reciprocal: u64, shift: Int where 0 <= it < 63 }
   claim 2 <= @value <= 2 << @shift
@@ -21,8 +23,14 @@ pub fn Divisor.new(value: Int) -> Divisor {
 pub inline fn Divisor.divide(self, n: Int) -> (Int, Int) {
   claim result == (n / @value, n % @value)
 
+  high = product_high(n, @reciprocal)
+  proof shift_rounds_down(n * Int(@reciprocal), high, @shift)
+  proof reciprocal_is_close(n, @value, Int(@reciprocal), 1 << @shift, high >> @shift)
+
   // A shift rounds down, which for a negative number is one too far.
-  quotient = (product_high(n, @reciprocal) >> @shift) -% (n >> 63)
+  quotient = (high >> @shift) -% (n >> 63)
+  proof is_quotient(n, @value, (high >> @shift) + Int(n < 0))
+  prove quotient == n / @value
   (quotient, n -% quotient *% @value)
 }
 

@@ -186,33 +186,81 @@ pub fn divide(edit values: [Int], divisor: Divisor) -> List<Int> {
   length = pieces.length_for(values.size)
   var quotients = List.filled(values.size, 0)
   parallel.each_index(pieces.count_for(values.size), k => {
+    invariant is_divided(values, quotients, old values, divisor.value, k * length)
+
     divide_piece(edit values.chunk_up_to(k, length), divisor, edit quotients.chunk_up_to(k, length))
   })
 
   quotients
 }
 
-// Most values are usually too small to have a quotient, so this only visits the others. Their
-// quotients have to be zeros already.
 simd fn divide_piece(edit values: [Int], divisor: Divisor, edit quotients: [Int]) {
   require quotients.size == values.size
   proved require every quotient in quotients { quotient == 0 }
 
-  claim every i, value in old values {
-    quotients[i] == value / divisor.value and values[i] == value % divisor.value
+  claim is_divided(values, quotients, old values, divisor.value, values.size)
+
+  blocks = values.size / block_length
+  for k in 0..blocks {
+    invariant is_divided(values, quotients, old values, divisor.value, k * block_length)
+
+    start = k * block_length
+    divide_block(
+      edit values[start..][..block_length],
+      divisor,
+      edit quotients[start..][..block_length],
+    )
   }
 
-  whole = values.size.round_down(block_length)
-  for start in 0..whole by block_length {
-    edit block = values[start..][..block_length]
-    edit shares = quotients[start..][..block_length]
-    var large = masks.bitmask_x64(k => (block[k] >= divisor.value) | (block[k] <= -divisor.value))
-    while large != 0 {
-      k = masks.first_set_bit(large)
-      (shares[k], block[k]) = divisor.divide(block[k])
-      large = masks.clear_first_set_bit(large)
+  for i in blocks * block_length..values.size {
+    invariant is_divided(values, quotients, old values, divisor.value, i)
+
+    (quotients[i], values[i]) = divisor.divide(values[i])
+  }
+}
+
+// Most values are usually too small to have a quotient, so this only visits the others.
+inline fn divide_block(edit values: [Int], divisor: Divisor, edit quotients: [Int]) {
+  require values.size == block_length, quotients.size == block_length
+  proved require every quotient in quotients { quotient == 0 }
+
+  claim is_divided(values, quotients, old values, divisor.value, block_length)
+
+  var large = masks.bitmask_x64(k => (values[k] >= divisor.value) | (values[k] <= -divisor.value))
+  while large != 0 {
+    invariant every k in 0..block_length {
+      if has_bit(large, k) {
+        values[k] == (old values)[k]
+      } else {
+        quotients[k] == (old values)[k] / divisor.value
+          and values[k] == (old values)[k] % divisor.value
+      }
     }
-  }
 
-  for i in whole..values.size { (quotients[i], values[i]) = divisor.divide(values[i]) }
+    decreases large
+
+    k = masks.first_set_bit(large)
+    (quotients[k], values[k]) = divisor.divide(values[k])
+    large = masks.clear_first_set_bit(large)
+  }
+}
+
+// Whether the first `count` values have been divided, and the rest haven't been touched.
+spec fn is_divided(
+  values: [Int],
+  quotients: [Int],
+  before: [Int],
+  divisor: Int,
+  count: Int,
+) -> Bool {
+  divisor > 0
+    and values.size == before.size
+    and quotients.size == before.size
+    and every i, value in before {
+      if i < count {
+        quotients[i] == value / divisor and values[i] == value % divisor
+      } else {
+        quotients[i] == 0 and values[i] == value
+      }
+    }
 }
