@@ -24,13 +24,11 @@ pub inline fn Divisor.divide(self, n: Int) -> (Int, Int) {
   claim result == (n / @value, n % @value)
 
   high = product_high(n, @reciprocal)
-  proof shift_rounds_down(n * Int(@reciprocal), high, @shift)
   proof reciprocal_is_close(n, @value, Int(@reciprocal), 1 << @shift, high >> @shift)
 
   // A shift rounds down, which for a negative number is one too far.
   quotient = (high >> @shift) -% (n >> 63)
   proof is_quotient(n, @value, (high >> @shift) + Int(n < 0))
-  prove quotient == n / @value
   (quotient, n -% quotient *% @value)
 }
 

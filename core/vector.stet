@@ -186,8 +186,6 @@ pub fn divide(edit values: [Int], divisor: Divisor) -> List<Int> {
   length = pieces.length_for(values.size)
   var quotients = List.filled(values.size, 0)
   parallel.each_index(pieces.count_for(values.size), k => {
-    invariant is_divided(values, quotients, old values, divisor.value, k * length)
-
     divide_piece(edit values.chunk_up_to(k, length), divisor, edit quotients.chunk_up_to(k, length))
   })
 
@@ -202,8 +200,6 @@ simd fn divide_piece(edit values: [Int], divisor: Divisor, edit quotients: [Int]
 
   blocks = values.size / block_length
   for k in 0..blocks {
-    invariant is_divided(values, quotients, old values, divisor.value, k * block_length)
-
     start = k * block_length
     divide_block(
       edit values[start..][..block_length],

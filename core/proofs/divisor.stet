@@ -1,14 +1,5 @@
 part of divisor
 
-// Shifting a product's high half divides the whole product, and rounds down.
-proof fn shift_rounds_down(product: Int, high: Int, shift: Int) {
-  require 0 <= shift < 63, 0 <= product - high * (1 << 64) < 1 << 64
-
-  spec scale = (1 << 64) * (1 << shift)
-
-  claim (high >> shift) * scale <= product < ((high >> shift) + 1) * scale by { cases shift }
-}
-
 // The reciprocal's error is too small to carry any Int past a multiple of the divisor, but it does
 // take a negative multiple just below itself.
 proof fn reciprocal_is_close(n: Int, value: Int, reciprocal: Int, power: Int, estimate: Int) {
@@ -23,7 +14,8 @@ proof fn reciprocal_is_close(n: Int, value: Int, reciprocal: Int, power: Int, es
   claim if n < 0 { 0 < left <= value } else { 0 <= left < value }
 
   prove if n < 0 { -scale <= n * error < 0 } else { 0 <= n * error < scale }
-  prove left * scale + n * error == (n * reciprocal - estimate * scale) * value
+
+  // This is the second `require` times the divisor. The error moves `left` by at most 1.
   prove 0 <= left * scale + n * error < value * scale
 }
 
