@@ -185,6 +185,22 @@ million coordinates, a `send` takes up to 0.3 s if the largest entries are tied,
 they're within a thousandth of each other. The sample's positions are fixed, and a vector that's built
 to mislead it can take several seconds, whatever the limit.
 
+`take_average` only divides the sums that reach the number of workers, and does that by multiplying.
+These times are for four cores of an Intel Xeon, beside `take_total` and a loop that divides in place. Run
+`stet build bench/average.stet -o tmp/average && tmp/average 4 10000000 160000`.
+
+| Workers | Coordinates | Byte limit | `take_average` | On one core | Your own loop |
+|-:|-:|-:|-:|-:|-:|
+| 4 | 10 million | 160,000 | 6 ms | 18 ms | 24 ms |
+| 4 | 10 million | 4,000,000 | 10 ms | 31 ms | 56 ms |
+| 8 | 1 million | 120,000 | 0.8 ms | 1.9 ms | 5 ms |
+| 16 | 100,000 | 1,400 | 0.1 ms | 0.1 ms | 0.3 ms |
+
+Where it has only one thread, your loop can still win in two cases. One that divides by a constant can be
+about twice as fast. And on ten million sums that are all positive, it takes 22 ms against 31, though
+the next round's merges give most of that back, since `take_total` leaves them to pay for its new memory.
+What an average leaves over also takes room in a save, where a cleared total takes almost none.
+
 On ten million coordinates, `save` takes up to 0.2 s and `restore` about 0.1 s. While they run, they can
 take about 12 more bytes a coordinate. `catch_up` takes 7 ms for a 160,000-byte message.
 
@@ -195,7 +211,8 @@ tuned code itself. What a message "holds" is defined by core/format.stet, a plai
 **From end to end,** for a Sender and a Receiver on a network that loses, repeats, reorders or damages
 messages and receipts, with other Senders' messages arriving in between:
 - For every coordinate, delivered + in flight + held = submitted, after every call, even one that
-  fails. A message that's been merged counts as delivered, even while its receipt is on the way.
+  fails. A message that's been merged counts as delivered, even while its receipt is on the way. An
+  average that's been taken counts as delivered once for each of its workers.
 - That still holds when both sides restart from saves that are up to date.
 - It also holds once a worker has restored an older save and caught up on its whole log, of what was
   submitted before the save and since. That recovery can only fail by overflow.
@@ -213,6 +230,9 @@ messages and receipts, with other Senders' messages arriving in between:
 - `merge` adds exactly what a new message holds. It leaves the total alone if the message already has
   a verdict, and a verdict never changes. So no message is merged twice, or after it's been rejected.
 - `merge` fails only if the bytes are damaged, the length is wrong or a sum wouldn't fit.
+- `take_average` returns each coordinate of the total divided by the number of workers, rounded toward
+  zero, and leaves exactly the rest in the total. For one worker that's the same as `take_total`. It
+  changes no verdict. For any total and any number from 1 up, it always ends and never panics.
 - `settle` takes its own message out of flight, and no other. It returns exactly what a rejected
   message holds, once. It fails only if the message was never sent from here, or a sum wouldn't fit.
 - Restoring a Sender's save gives back its id, precision, remainder, next number and messages in
@@ -261,9 +281,11 @@ minutes the first time. Stet won't release most of the calls under `must not pan
 - That `unsettled` lists the oldest first, and that merged messages stop taking memory once the earlier
   ones have verdicts.
 - That a Sender or a Receiver can't be copied.
+- That an average for zero or fewer workers is refused, in a release too. That's checked on every call.
 - That `send` drops few entries one by one, however close their values are.
 - That a program which imports the package can be released, and gives the answers of its ordinary build.
-  Scripts in test/ release the examples above, a worker alone and a program that makes every call, each
-  in a project of its own. slow/claims.sh, which is run by hand, releases one that relies on the claims.
+  Scripts in test/ release the examples above, a worker alone, one that takes an average and one that
+  makes every call, each in a project of its own. slow/claims.sh, which is run by hand, releases one that
+  relies on the claims.
 
 The linear time is measured, and not proved.
