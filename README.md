@@ -216,13 +216,14 @@ messages and receipts, with other Senders' messages arriving in between:
 - That still holds when both sides restart from saves that are up to date.
 - It also holds once a worker has restored an older save and caught up on its whole log, of what was
   submitted before the save and since. That recovery can only fail by overflow.
-- Between any of those steps, a greeting gets `in_step`.
+- A greeting gets `in_step` throughout, except while a worker is still catching up.
 - If you only keep sending, with a limit of 46 or more, the remainder reaches zero.
 
 **Of each call:**
 - `add` adds exactly the update. It fails only if the length is wrong or a sum wouldn't fit.
 - `send` takes from the remainder exactly what its message holds, which is some of the entries,
-  rounded. No unsent entry is larger than one of those, and the message is within its byte limit.
+  rounded. No unsent entry is larger in magnitude than any that was chosen, and the message is within
+  its byte limit.
 - `send` returns none only if nothing is held, and never fails with a limit of 46 or more. A message
   always holds something.
 - The bytes from `send` and `resend` are those in flight under their id, and carry that id.
@@ -231,8 +232,9 @@ messages and receipts, with other Senders' messages arriving in between:
   a verdict, and a verdict never changes. So no message is merged twice, or after it's been rejected.
 - `merge` fails only if the bytes are damaged, the length is wrong or a sum wouldn't fit.
 - `take_average` returns each coordinate of the total divided by the number of workers, rounded toward
-  zero, and leaves exactly the rest in the total. For one worker that's the same as `take_total`. It
-  changes no verdict. For any total and any number from 1 up, it always ends and never panics.
+  zero. It leaves exactly the rest in the total, where the next average divides it by its own number of
+  workers, even if that's far smaller. For one worker it's the same as `take_total`. It changes no
+  verdict. For any total and any number from 1 up, it always ends and never panics.
 - `settle` takes its own message out of flight, and no other. It returns exactly what a rejected
   message holds, once. It fails only if the message was never sent from here, or a sum wouldn't fit.
 - Restoring a Sender's save gives back its id, precision, remainder, next number and messages in
@@ -253,10 +255,13 @@ messages and receipts, with other Senders' messages arriving in between:
 - Rounding keeps a value's sign, never overshoots, and leaves behind at most one part in
   2^(precision - 1).
 
-**Where the proofs stop.** The sum assumes that damage spoils the checksum, that no other Sender has
-the same id, and that every receipt comes from the one Receiver, so it doesn't cover one that you make
-up. Nothing covers running out of memory. The claims of Stet's own libraries, such as its sort and its
-binary format, are taken as given.
+**Where the proofs stop.**
+- They don't cover a coordinator that goes back to an older save. It forgets its later verdicts, so a
+  message can get a different one, and be lost or counted twice.
+- The sum assumes that damage spoils the checksum, that no other Sender has the same id, and that every
+  receipt comes from the one Receiver. So it doesn't cover a receipt that you make up.
+- Nothing covers running out of memory.
+- The claims of Stet's own libraries, such as its sort and its binary format, are taken as given.
 
 **In your program.** A release takes these proofs as given, unless a claim of yours or
 `must only panic explicitly` relies on one. It then proves what it needs again, which can take about two
@@ -271,7 +276,9 @@ minutes the first time. Stet won't release most of the calls under `must not pan
   to be nearly full on ten million coordinates.
 - That a restored Sender or Receiver answers later calls with the very same bytes. A save leaves out
   the hints that speed up `send`, and it's only tested that those never change a message.
-- That the sum holds when a coordinator recovers from an older save, as described above.
+- That the sum holds when a coordinator recovers from an older save. In the tests, the workers keep
+  their whole logs, and the coordinator makes no new rejection or save until it's in step with all of
+  them. Otherwise the steps under "Restarts" can lose a message, as REVIEWS.md shows.
 - The sizes and the layout of saves and greetings, and that a greeting is answered at once however
   large its numbers are.
 - That the bytes are laid out as core/wire.stet says. It's proved that the writer and the reader agree.
