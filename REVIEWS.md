@@ -57,3 +57,67 @@ README.md or NOTES.md names each of these gaps. Each was tried, and could hurt a
   regularly spaced ids, and a save cut short at each byte.
 - Releases of two new importers: one under `must only panic explicitly`, and one whose four tasks share
   a Receiver and deliver each message twice.
+
+## 2027-01-08, a second review, of commit c054d2c
+
+Two more bugs, both in what README.md says to do with a greeting's answer. Neither needs a coordinator
+that goes back to an older save. The first review's two bugs are still open.
+
+### Bugs
+In both, the dimension is 4, and Sender 1 has precision 4, adds `[3, -1000, 0, 70]`, and sends with a
+limit of 16. It logs each message, and the first holds `[0, -960, 0, 64]`.
+
+**1. A message that never left counts twice after its worker restarts, and the greeting says `in_step`.**
+- **Input:** The link is down, so the first message never leaves. The worker makes up its rejection, as
+  README.md allows, and saves. It restarts before it can have the Receiver `reject` that id, which
+  README.md doesn't ask it to store, and which `unsettled` no longer lists. It restores, catches up and
+  greets, and gets `receiver_behind`. As the table says, the coordinator merges the worker's log. The
+  worker greets again, and sends until nothing is held.
+- **Right answer:** A total of `[3, -1000, 0, 70]`, by SPEC.md's sum. NOTES.md's rule 3 says that a
+  message is never both merged and returned to the remainder.
+- **What it did:** The second greeting gets `in_step`. The total ends as `[3, -1960, 0, 134]`, with nothing
+  held or in flight. Without the restart, and with the `reject`, the total is right.
+
+**2. A greeting that's overtaken by a message gets `sender_behind`, which tells a sound worker to give up
+its Sender.**
+- **Input:** The coordinator restarts from a save that's up to date. The worker greets it, and goes on to
+  send its first message. README.md doesn't say that it has to wait for the answer. The message arrives
+  first, and is merged and settled. Then the greeting arrives.
+- **Right answer:** `in_step`, or at least steps that lose nothing. Neither side has forgotten anything, and
+  README.md calls it proved that "a greeting gets `in_step` throughout". By its table, `sender_behind` means
+  a merged message "that this Sender hasn't made", and this Sender made it.
+- **What it did:** The answer is `sender_behind`, and catching up changes nothing. The table says that with
+  no more log "the id is spent, so start a Sender with a new one". Doing so ends with `in_step` and a total
+  of `[0, -960, 0, 64]`, so `[3, -40, 0, 6]` is lost. A worker that greets a second time before it gives up
+  gets `in_step`, and loses nothing.
+
+### For the owner to decide
+Each of these was tried, and could hurt a user.
+- **Rounds that are replayed after a coordinator's restart are averaged as one.** Two workers send `[1000]`
+  each, averaged for 2. Then one sends `[1000]`, averaged for 1, and the model is 2000. If the coordinator
+  goes back to its first save and model between those rounds, and merges the logs as README.md says, the
+  model is 3000. The sum still balances, but the first step is doubled, with no warning.
+- **A greeting or an answer doesn't say when it was made.** A late copy of a worker's first greeting got
+  `in_step` from a restored Receiver that lacked a settled message, where a new one got `receiver_behind`.
+  Carrying on delivered `[3, -40, 0, 6]` of `[3, -1000, 0, 70]`.
+- **README.md doesn't say what to do with the remainder of a Sender whose id is spent.** Take a worker that
+  saved before its first message was sent and merged, and then lost its log. Starting empty delivers
+  `[0, -960, 0, 64]`, and adding the old remainder to the new Sender delivers `[3, -1960, 0, 134]`.
+- **`take_average` is slower than a caller's loop that divides by a constant,** though its ticket says that
+  it shouldn't be slower. README.md says about twice. For 3 workers it took 0.34 ms against 0.16 on 100,000
+  coordinates, and 48 ms against 17 on ten million with one core.
+
+### What was tried, and was right
+- Long runs, in which sending shapes the remainder: 11 kinds of update, such as constant steps, signs
+  alone and steps that cancel, for up to 1,000 rounds or ten million coordinates, with rejections and
+  changing limits. The sums were exact, and no round took over 1.7 s. On 1.2 million coordinates, the
+  messages had the same digests on 1, 3 and 4 cores.
+- Larger vectors. Ties and near ties on 100 million coordinates took about ten times as long as on ten
+  million. On 545 million, a save of 4.4 GB was restored, and sent the same bytes, with the largest first.
+- Three million messages, saves, greetings and answers that were changed and sealed again, and 2 MB of
+  nesting or of huge counts, through a built program. Nothing panicked, and none took 2 ms.
+- The release of a coordinator that's a TCP server and stores `MessageId`s in a type of its own. Six
+  connections at once each delivered the same 200 messages, among cut copies, averages and restores. The
+  averages and what was left over added up to what was sent.
+- A save's memory. It peaks at 16 or 17 more bytes a coordinate, so README.md's "about 12" only holds if the
+  save's own bytes aren't counted.
