@@ -3,7 +3,7 @@
 // run again with a worker and the coordinator restarting, and ends with exactly the same model.
 
 import random { Rng }
-import sparse { Answer, MessageId, Receipt, Receiver, Sender }
+import ./steps { Coordinator, Worker }
 
 const coefficients = 20_000
 const features_per_row = 50
@@ -54,111 +54,74 @@ fn distance_from_truth(model: [Int]) -> F64 {
   squares.sqrt()
 }
 
-// In both of these types, a restart loses only the first field. The others stand for a disk.
-type Worker {
-  sender: Sender,
-  save: List<u8> = [],
-  log: List<List<u8>> = [],
-  steps_since_save: List<List<Int>> = [],  // A real worker would work these out again.
-}
-
-type Coordinator { receiver: Receiver, save: List<u8> = [], rejections: List<MessageId> = [] }
-
-// A message's bytes come in, and a receipt's bytes go back.
-fn Coordinator.reply(edit self, bytes: [u8], is_late: Bool = false) -> List<u8> {
-  receipt = if is_late { @receiver.reject(sparse.id_of(bytes)) } else { @receiver.merge(bytes) }
-  if receipt.verdict is :rejected { @rejections.push(receipt.id) }
-  receipt.encode()
-}
-
-fn Coordinator.restart(edit self) {
-  @receiver = Receiver.restore(@save, coefficients)
-
-  // These come first, or a worker's log would bring back messages that it has already taken back.
-  for id in @rejections { _ = @receiver.reject(id) }
-}
-
-fn Worker.greet(self, coordinator: Coordinator) -> Answer {
-  answer = Answer.decode(coordinator.receiver.answer(@sender.greeting()).encode())
-  Console.print("  worker {@sender.id} greets: {answer}")
-  answer
-}
-
-fn Worker.restart(edit self, edit coordinator: Coordinator) {
-  @sender = Sender.restore(@save, coefficients)
-  _ = @greet(coordinator)  // This is just for show. A worker catches up whatever the answer.
-  for step in @steps_since_save { @sender.add(step) }
-  for bytes in @log { @sender.catch_up(bytes) }
-  @rejoin(edit coordinator)
-}
-
-// What a worker does after either side has restarted, before it sends anything new.
-fn Worker.rejoin(edit self, edit coordinator: Coordinator) {
-  var answer = @greet(coordinator)
-  if answer is :receiver_behind {
-    for bytes in @log { _ = coordinator.reply(bytes) }
-    answer = @greet(coordinator)
+fn join(edit worker: Worker, edit coordinator: Coordinator) {
+  loop {
+    worker.greet()
+    steps.exchange(edit worker, edit coordinator)
+    if worker.status is not :joining { break }
   }
 
-  if answer is not :in_step { panic("a log is incomplete") }
-  for id in @sender.unsettled() {
-    message = @sender.resend(id) else panic("it's in flight")
-    @sender.settle(Receipt.decode(coordinator.reply(message.bytes)))
-  }
+  if worker.status is :stopped { panic("a log is incomplete") }
+  worker.retry()
+  steps.exchange(edit worker, edit coordinator)
 }
 
 data Outcome { model: List<Int>, bytes_sent: Int }
 
 fn fit(has_restarts: Bool) -> Outcome {
-  var rng = random.new(1), coordinator = Coordinator { receiver: Receiver(coefficients) }
+  var rng = random.new(1), coordinator = Coordinator(coefficients)
   var team = List<Worker>(), bytes_sent = 0
-  for id in 0..workers { team.push(Worker { sender: Sender(u64(id), coefficients) }) }
+  for id in 0..workers { team.push(Worker(u64(id), coefficients)) }
+  for edit worker in team { join(edit worker, edit coordinator) }
 
   for round in 0..rounds {
     if round % rounds_per_save == 0 {
-      (coordinator.save, coordinator.rejections) = (coordinator.receiver.save(), [])
-      for edit worker in team {
-        (worker.save, worker.steps_since_save) = (worker.sender.save(), [])
-      }
+      coordinator.save()
+      for edit worker in team { worker.save() }
     }
 
     if has_restarts and round == worker_restart_round {
       Console.print("round {round}: worker 2 restarts from an older save")
-      team[2].restart(edit coordinator)
+      team[2].restart()
+      join(edit team[2], edit coordinator)
     }
 
     if has_restarts and round == coordinator_restart_round {
       Console.print("round {round}: the coordinator restarts from an older save")
       coordinator.restart()
-      for edit worker in team { worker.rejoin(edit coordinator) }
+      for edit worker in team { join(edit worker, edit coordinator) }
     }
 
     // The total of all the steps is the model.
     model = copy coordinator.receiver.total
     if round % 100 == 0 { print_error(round, model) }
     for edit worker in team {
-      bytes_sent += worker.run_round(model, edit coordinator, edit rng)
+      bytes_sent += run_round(edit worker, model, edit coordinator, edit rng)
     }
   }
 
   print_error(rounds, coordinator.receiver.total)
-  Outcome { model: coordinator.receiver.take_total(), bytes_sent }
+  Outcome { model: coordinator.receiver.total, bytes_sent }
 }
 
 // Returns how many bytes it sent.
-fn Worker.run_round(edit self, model: [Int], edit coordinator: Coordinator, edit rng: Rng) -> Int {
-  step = gradient_step(model, edit rng)
-  @sender.add(step)
-  @steps_since_save.push(step)
-  message = @sender.send(byte_limit) else return 0
-  @log.push(message.bytes)
+fn run_round(
+  edit worker: Worker,
+  model: [Int],
+  edit coordinator: Coordinator,
+  edit rng: Rng,
+) -> Int {
+  worker.add(gradient_step(model, edit rng))
+  _ = worker.send(byte_limit)
+  [:message(bytes)] = worker.flush() else return 0
 
   copies = if rng.chance(0.1) { 2 } else { 1 }
   for _ in 0..copies {
-    @sender.settle(Receipt.decode(coordinator.reply(message.bytes, is_late: rng.chance(0.1))))
+    coordinator.receive(:message(bytes), is_late: rng.chance(0.1))
   }
 
-  copies * message.bytes.size
+  for response in coordinator.flush() { worker.receive(response) }
+  copies * bytes.size
 }
 
 fn print_error(round: Int, model: [Int]) {

@@ -1,3 +1,4 @@
+import sparse { Receiver, Sender }
 import system { FakeLog, FakeStdout }
 import /core/plain
 import /core/wire { Header }
@@ -9,8 +10,8 @@ test "the fit converges on a fiftieth of the bytes, and restarts don't change it
   lines = stdout.out.utf8_lossy()
   expect code == 0 and lines.starts_with("round 0: error 36.674\n")
   expect lines.contains("round 400: error 1.849\nsent 2,464,896 bytes")
-  expect lines.contains("  worker 2 greets: sender_behind\n  worker 2 greets: in_step\n")
-  expect lines.contains("  worker 0 greets: receiver_behind\n  worker 0 greets: in_step\n")
+  expect lines.contains("round 140: worker 2 restarts from an older save\n")
+  expect lines.contains("round 290: the coordinator restarts from an older save\n")
   expect lines.ends_with("round 400: error 1.849\nthe model is exactly the same\n")
 }
 

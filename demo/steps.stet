@@ -1,0 +1,127 @@
+// A worker and a coordinator that follow README.md's steps for restarts. Each acts only on what it
+// has stored and received. The demo runs them, and the tests put them on a bad network.
+
+import sparse { Answer, MessageId, Precision, Receipt, Receiver, Sender }
+
+// What crosses the network, in each direction.
+pub type Request = greeting(List<u8>) | message(List<u8>)
+pub type Response = answer(List<u8>) | receipt(List<u8>)
+
+pub type Status = joining | working | stopped
+
+pub type Worker {
+  pub readonly sender: Sender,
+  pub readonly status: Status = :joining,
+  outbox: List<Request> = [],
+
+  // These stand for a disk.
+  saved: List<u8>,
+  pub readonly log: List<List<u8>> = [],
+  updates: List<List<Int>> = [],
+}
+
+pub fn Worker.new(id: u64, dimension: Size, precision: Precision = 4) -> Worker {
+  sender = Sender(id, dimension, precision)
+  saved = sender.save()
+  Worker { sender, saved }
+}
+
+pub fn Worker.add(edit self, update: [Int]) {
+  @sender.add(update)
+  @updates.push(update)
+}
+
+// Returns false if it has nothing to send, or may not send yet.
+pub fn Worker.send(edit self, byte_limit: Size) -> Bool {
+  if @status is not :working { return false }
+  message = @sender.send(byte_limit) else return false
+  @log.push(message.bytes)
+  @outbox.push(:message(message.bytes))
+  true
+}
+
+pub fn Worker.greet(edit self) { @outbox.push(:greeting(@sender.greeting())) }
+
+// Asks for whatever it's still waiting for.
+pub fn Worker.retry(edit self) {
+  match @status {
+    :joining => @greet()
+    :working => for id in @sender.unsettled() {
+      @outbox.push(:message((@sender.resend(id) else panic("it's in flight")).bytes))
+    }
+    :stopped => {}
+  }
+}
+
+pub fn Worker.receive(edit self, response: Response) {
+  match response {
+    :receipt(bytes) => @sender.settle(Receipt.decode(bytes))
+    :answer(bytes) => match Answer.decode(bytes) {
+      :in_step => if @status is :joining { @status = :working }
+      :sender_behind => @status = :stopped  // It has already caught up, so its id is spent.
+      :receiver_behind => {
+        @status = :joining
+        for logged in @log { @outbox.push(:message(logged)) }
+      }
+    }
+  }
+}
+
+// Returns what may now leave.
+pub fn Worker.flush(edit self) -> List<Request> { replace(edit @outbox, []) }
+
+pub fn Worker.save(edit self) { (@saved, @updates) = (@sender.save(), []) }
+
+pub fn Worker.restart(edit self) {
+  (@status, @outbox) = (:joining, [])
+  @sender = Sender.restore(@saved, @sender.remainder.size)
+  for update in @updates { @sender.add(update) }
+  for bytes in @log { @sender.catch_up(bytes) }
+}
+
+pub type Coordinator {
+  pub readonly receiver: Receiver,
+  outbox: List<Response> = [],
+
+  // These stand for a disk.
+  saved: List<u8>,
+  pub readonly log: List<MessageId> = [],
+}
+
+pub fn Coordinator.new(dimension: Size) -> Coordinator {
+  receiver = Receiver(dimension)
+  saved = receiver.save()
+  Coordinator { receiver, saved }
+}
+
+pub fn Coordinator.receive(edit self, request: Request, is_late: Bool = false) {
+  match request {
+    :greeting(bytes) => @outbox.push(:answer(@receiver.answer(bytes).encode()))
+    :message(bytes) => {
+      receipt = if is_late { @receiver.reject(sparse.id_of(bytes)) } else { @receiver.merge(bytes) }
+      if receipt.verdict is :rejected { @log.push(receipt.id) }
+      @outbox.push(:receipt(receipt.encode()))
+    }
+  }
+}
+
+// Returns what may now leave.
+pub fn Coordinator.flush(edit self) -> List<Response> { replace(edit @outbox, []) }
+
+pub fn Coordinator.save(edit self) { (@saved, @log) = (@receiver.save(), []) }
+
+pub fn Coordinator.restart(edit self) {
+  @outbox = []
+  @receiver = Receiver.restore(@saved, @receiver.total.size)
+  for id in @log { _ = @receiver.reject(id) }
+}
+
+// Stands for a good network, until neither side has anything more to say.
+pub fn exchange(edit worker: Worker, edit coordinator: Coordinator) {
+  loop {
+    for request in worker.flush() { coordinator.receive(request) }
+    responses = coordinator.flush()
+    if responses.is_empty() { return }
+    for response in responses { worker.receive(response) }
+  }
+}

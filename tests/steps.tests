@@ -1,0 +1,94 @@
+// Worked cases of README.md's steps for restarts, which demo/steps.stet follows.
+
+import sparse { Receipt, Sender }
+import /demo/steps { Coordinator, Request, Response, Worker, exchange }
+
+const update = [3, -1000, 0, 70]
+
+fn start() -> (Worker, Coordinator) {
+  var worker = Worker(1, 4), coordinator = Coordinator(4)
+  worker.add(update)
+  worker.save()
+  join(edit worker, edit coordinator)
+  (worker, coordinator)
+}
+
+// The worker greets until it may send, on a good network.
+fn join(edit worker: Worker, edit coordinator: Coordinator) {
+  for _ in 0..3 {
+    worker.greet()
+    exchange(edit worker, edit coordinator)
+  }
+
+  expect worker.status == :working
+}
+
+fn next(edit worker: Worker, byte_limit: Size = 16) -> Request {
+  expect worker.send(byte_limit)
+  [request] = worker.flush() else panic("one message leaves")
+  request
+}
+
+fn ask(edit coordinator: Coordinator, request: Request, is_late: Bool = false) -> Response {
+  coordinator.receive(request, is_late)
+  [response] = coordinator.flush() else panic("one response leaves")
+  response
+}
+
+fn is_rejection(response: Response) -> Bool {
+  response is :receipt(bytes) and Receipt.decode(bytes).verdict is :rejected
+}
+
+// The worker sends until nothing is held or in flight. Returns the total.
+fn finish(edit worker: Worker, edit coordinator: Coordinator) -> List<Int> {
+  join(edit worker, edit coordinator)
+  loop {
+    worker.retry()
+    exchange(edit worker, edit coordinator)
+    if not worker.send(16) { break }
+  }
+
+  expect worker.sender.remainder == [0, 0, 0, 0] and worker.sender.unsettled() == []
+  coordinator.receiver.total
+}
+
+test "a true rejection lasts" {
+  var (worker, coordinator) = start()
+  first = next(edit worker)
+  worker.receive(ask(edit coordinator, first, is_late: true))
+  expect worker.sender.remainder == update
+  coordinator.restart()
+  expect is_rejection(ask(edit coordinator, first)) and coordinator.receiver.total == [0, 0, 0, 0]
+  expect finish(edit worker, edit coordinator) == update
+}
+
+test "a worker that's gone holds nobody up" {
+  var (worker, coordinator) = start()
+  var gone = Worker(2, 4, 16)
+  gone.add([4, 200, 0, -70])
+  join(edit gone, edit coordinator)
+  gone.receive(ask(edit coordinator, next(edit gone, 100)))
+  coordinator.save()
+
+  worker.receive(ask(edit coordinator, next(edit worker)))
+  coordinator.restart()
+  join(edit worker, edit coordinator)
+  receipt = ask(edit coordinator, next(edit worker), is_late: true)
+  expect is_rejection(receipt)
+  worker.receive(receipt)
+  coordinator.save()
+  expect coordinator.log.is_empty() and finish(edit worker, edit coordinator) == [7, -800, 0, 0]
+}
+
+test "a reused id is caught before it sends anything" {
+  var (worker, coordinator) = start()
+  _ = ask(edit coordinator, next(edit worker))
+  expect coordinator.receiver.answer(Sender(1, 4).greeting()) == :sender_behind
+
+  var other = Worker(1, 4)
+  other.add(update)
+  expect not other.send(16)
+  other.greet()
+  exchange(edit other, edit coordinator)
+  expect other.status == :stopped and not other.send(16)
+}
