@@ -52,6 +52,16 @@ fn finish(edit worker: Worker, edit coordinator: Coordinator) -> List<Int> {
   coordinator.receiver.total
 }
 
+test "a message that never left counts once" {
+  var (worker, coordinator) = start()
+  expect worker.send(16)
+  worker.fail_to_flush()
+  worker.save()
+  worker.restart()
+  if each(false, true) { coordinator.restart() }
+  expect finish(edit worker, edit coordinator) == update
+}
+
 test "a true rejection lasts" {
   var (worker, coordinator) = start()
   first = next(edit worker)
