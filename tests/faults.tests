@@ -1,0 +1,135 @@
+// Two workers and a coordinator follow README.md's steps, as demo/steps.stet has them, through any
+// mix of faults. This knows nothing of how they recover. It only checks what a user cares about.
+
+import arrays
+import random
+import sparse
+import /demo/steps { Coordinator, Request, Response, Worker, exchange }
+
+const dimension = 4
+
+type Name = ann | bo
+
+// A u8 counts back through all that has ever left, so some things arrive often, and some never.
+type Event =
+  | submit(Name, [i32; dimension])
+  | send(Name)
+  | retry(Name)
+  | flush_worker(Name)
+  | link_fails(Name)
+  | deliver(u8, Bool)
+  | hear(Name, u8)
+  | save_worker(Name)
+  | restart_worker(Name)
+  | save_coordinator
+
+type World {
+  workers: List<Worker>,
+  coordinator: Coordinator,
+  requests: List<Request> = [],
+  responses: List<Response> = [],
+  submitted: List<Int> = List.filled(dimension, 0),
+}
+
+fn World.new() -> World {
+  var workers = List<Worker>()
+  for name in Name.all { workers.push(Worker(u64(Int(name)), dimension)) }
+  var world = World { workers, coordinator: Coordinator(dimension) }
+  for name in Name.all {
+    world.run(:submit(name, [3, -1000, 0, 70]))
+    world.catch_up(name)
+  }
+
+  world
+}
+
+fn add_to(edit sums: [Int], values: [Int]) {
+  for i, value in values { sums[i] += value }
+}
+
+fn pick<T: Copy>(items: [T], back: u8) -> T? {
+  if items.is_empty() { none } else { items[items.size - 1 - Int(back) % items.size] }
+}
+
+// For a while, the network is good to one worker.
+fn World.catch_up(edit self, name: Name) {
+  for _ in 0..3 {
+    @workers[Int(name)].retry()
+    exchange(edit @workers[Int(name)], edit @coordinator)
+  }
+}
+
+fn World.run(edit self, event: Event) {
+  match event {
+    :submit(name, values) => {
+      update = values.map(value => Int(value))
+      @workers[Int(name)].add(update)
+      add_to(edit @submitted, update)
+    }
+    :send(name) => _ = @workers[Int(name)].send(20)
+    :retry(name) => @workers[Int(name)].retry()
+    :flush_worker(name) => @requests.append(@workers[Int(name)].flush())
+    :link_fails(name) => @workers[Int(name)].fail_to_flush()
+    :deliver(back, is_late) => if pick(@requests, back) is some(request) {
+      @coordinator.receive(request, is_late)
+      @responses.append(@coordinator.flush())
+    }
+    :hear(name, back) => if pick(@responses, back) is some(response) {
+      // The other worker's receipts are refused.
+      @workers[Int(name)].receive(response) catch sparse.NeverSent(_) {}
+    }
+    :save_worker(name) => @workers[Int(name)].save()
+    :restart_worker(name) => {
+      @workers[Int(name)].restart()
+      @catch_up(name)
+    }
+    :save_coordinator => @coordinator.save()
+  }
+}
+
+fn check(events: [Event]) {
+  var world = World()
+  for event in events { world.run(event) }
+
+  // The faults end, and each worker sends until it has nothing left.
+  for name in Name.all {
+    loop {
+      world.catch_up(name)
+      if not world.workers[Int(name)].send(20) { break }
+    }
+
+    expect world.workers[Int(name)].status == :working
+    expect world.workers[Int(name)].sender.unsettled() == []
+  }
+
+  expect world.coordinator.receiver.total == world.submitted
+}
+
+test "whatever goes wrong, all that was submitted arrives once, and no worker gives up" (
+  events: List<Event>,
+) {
+  check(events)
+}
+
+// A generated list is short, and seldom gets a message there and its receipt back.
+test "the same holds of long runs" (seed: Int) {
+  var rng = random.new(seed)
+  check(List.filled_by(300, _ => draw(edit rng)))
+}
+
+fn draw(edit rng: random.Rng) -> Event {
+  name = if rng.chance(0.5) { Name.ann } else { Name.bo }
+  back = u8(rng.below(if rng.chance(0.8) { 2 } else { 256 }))
+  match rng.below(20) {
+    0 => :submit(name, arrays.map([0; dimension], _ => i32(rng.between(-9999, 9999))))
+    1 | 2 => :send(name)
+    3 => :retry(name)
+    4 => :link_fails(name)
+    5 => :save_worker(name)
+    6 => :restart_worker(name)
+    7 => :save_coordinator
+    8..=10 => :flush_worker(name)
+    11..=14 => :deliver(back, rng.chance(0.3))
+    else => :hear(name, back)
+  }
+}
