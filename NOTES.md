@@ -30,7 +30,8 @@
 
 ## Other rules that a user would notice
 - A Sender has one Receiver, which takes messages from any number of Senders. A rejection is that
-  Receiver's verdict, and is final. A lost or damaged message stays in flight until it gets a verdict.
+  Receiver's verdict, and is final. A message that's lost or damaged, or that never left, stays in
+  flight until it gets a verdict.
 - Entries are ranked by their exact magnitudes, before rounding. A tie goes to the lower position.
 - Zeros are never sent.
 - All of a message's values take the same number of bits. So a message can be far under its limit, if

@@ -57,10 +57,9 @@ receipts. You have to do three things:
   Receiver. A reused id makes new messages look like copies of old ones, so their receipts say `merged`
   and their changes are lost. Only a greeting checks for that. The example's `id: 1` is safe because
   its Sender and Receiver start and end together.
-- **If no receipt comes, resend the message.** Don't make up a rejection, unless the message never
-  left: it may have been merged. Even then, have the Receiver `reject` that id too, since until it has a
-  verdict, each later message from that Sender takes about 25 bytes there, and a greeting gets
-  `receiver_behind`. A Sender keeps a message in memory until it's settled.
+- **If no receipt comes, resend the message. Never make up a receipt,** even for a message that never
+  left, since only the Receiver can keep a rejected message from being merged too. A Sender keeps a
+  message in memory until it's settled.
 - **Authenticate your peers, if you need to.** The checksum only catches accidents.
 
 **An average loses nothing either.** For 4 workers, a total of `[8, -7, 3]` gives `[2, -1, 0]`, and

@@ -4,7 +4,7 @@
 import sparse { Answer, MessageId, Precision, Receipt, Receiver, Sender }
 
 // What crosses the network, in each direction.
-pub type Request = greeting(List<u8>) | message(List<u8>) | reject(MessageId)
+pub type Request = greeting(List<u8>) | message(List<u8>)
 pub type Response = answer(List<u8>) | receipt(List<u8>)
 
 pub type Status = joining | working | stopped
@@ -13,8 +13,6 @@ pub type Worker {
   pub readonly sender: Sender,
   pub readonly status: Status = :joining,
   outbox: List<Request> = [],
-  never_left: List<MessageId> = [],
-  made_up: List<MessageId> = [],
 
   // These stand for a disk.
   saved: List<u8>,
@@ -38,7 +36,6 @@ pub fn Worker.send(edit self, byte_limit: Size) -> Bool {
   if @status is not :working { return false }
   message = @sender.send(byte_limit) else return false
   @log.push(message.bytes)
-  @never_left.push(message.id)
   @outbox.push(:message(message.bytes))
   true
 }
@@ -71,26 +68,12 @@ pub fn Worker.receive(edit self, response: Response) {
 }
 
 // Returns what may now leave.
-pub fn Worker.flush(edit self) -> List<Request> {
-  @never_left = []
-  replace(edit @made_up, []).map(id => Request.reject(id)) + replace(edit @outbox, [])
-}
-
-// The link is down, so nothing leaves. It makes up a new message's rejection, and means to tell the
-// coordinator later.
-pub fn Worker.fail_to_flush(edit self) {
-  for id in replace(edit @never_left, []) {
-    @sender.settle(Receipt { id, verdict: :rejected })
-    @made_up.push(id)
-  }
-
-  @outbox = []
-}
+pub fn Worker.flush(edit self) -> List<Request> { replace(edit @outbox, []) }
 
 pub fn Worker.save(edit self) { (@saved, @updates) = (@sender.save(), []) }
 
 pub fn Worker.restart(edit self) {
-  (@status, @outbox, @never_left, @made_up) = (:joining, [], [], [])
+  (@status, @outbox) = (:joining, [])
   @sender = Sender.restore(@saved, @sender.remainder.size)
   for update in @updates { @sender.add(update) }
   for bytes in @log { @sender.catch_up(bytes) }
@@ -114,7 +97,6 @@ pub fn Coordinator.new(dimension: Size) -> Coordinator {
 pub fn Coordinator.receive(edit self, request: Request, is_late: Bool = false) {
   match request {
     :greeting(bytes) => @outbox.push(:answer(@receiver.answer(bytes).encode()))
-    :reject(id) => if @receiver.reject(id).verdict is :rejected { @log.push(id) }
     :message(bytes) => {
       receipt = if is_late { @receiver.reject(sparse.id_of(bytes)) } else { @receiver.merge(bytes) }
       if receipt.verdict is :rejected { @log.push(receipt.id) }

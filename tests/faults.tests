@@ -69,7 +69,7 @@ fn World.run(edit self, event: Event) {
     :send(name) => _ = @workers[Int(name)].send(20)
     :retry(name) => @workers[Int(name)].retry()
     :flush_worker(name) => @requests.append(@workers[Int(name)].flush())
-    :link_fails(name) => @workers[Int(name)].fail_to_flush()
+    :link_fails(name) => _ = @workers[Int(name)].flush()
     :deliver(back, is_late) => if pick(@requests, back) is some(request) {
       @coordinator.receive(request, is_late)
       @responses.append(@coordinator.flush())

@@ -55,7 +55,7 @@ fn finish(edit worker: Worker, edit coordinator: Coordinator) -> List<Int> {
 test "a message that never left counts once" {
   var (worker, coordinator) = start()
   expect worker.send(16)
-  worker.fail_to_flush()
+  _ = worker.flush()  // The link is down.
   worker.save()
   worker.restart()
   if each(false, true) { coordinator.restart() }
