@@ -62,6 +62,19 @@ test "a message that never left counts once" {
   expect finish(edit worker, edit coordinator) == update
 }
 
+test "a late greeting doesn't make a worker give up" {
+  var (worker, coordinator) = start()
+  worker.greet()
+  [greeting] = worker.flush() else panic("one greeting leaves")
+  worker.receive(ask(edit coordinator, next(edit worker)))
+  if each(false, true) { coordinator.restart() }
+
+  // A worker that has restarted is waiting for an answer, but not for this one.
+  if each(false, true) { worker.restart() }
+  worker.receive(ask(edit coordinator, greeting))
+  expect finish(edit worker, edit coordinator) == update and worker.sender.id == 1
+}
+
 test "a true rejection lasts" {
   var (worker, coordinator) = start()
   first = next(edit worker)
