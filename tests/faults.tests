@@ -14,9 +14,11 @@ type Name = ann | bo
 type Event =
   | submit(Name, [i32; dimension])
   | send(Name)
+  | greet(Name)
   | retry(Name)
   | flush_worker(Name)
   | link_fails(Name)
+  | link_works(Name)
   | deliver(u8, Bool)
   | hear(Name, u8)
   | save_worker(Name)
@@ -37,7 +39,7 @@ fn World.new() -> World {
   var world = World { workers, coordinator: Coordinator(dimension) }
   for name in Name.all {
     world.run(:submit(name, [3, -1000, 0, 70]))
-    world.catch_up(name)
+    world.use_good_link(name)
   }
 
   world
@@ -52,7 +54,7 @@ fn pick<T: Copy>(items: [T], back: u8) -> T? {
 }
 
 // For a while, the network is good to one worker.
-fn World.catch_up(edit self, name: Name) {
+fn World.use_good_link(edit self, name: Name) {
   for _ in 0..3 {
     @workers[Int(name)].retry()
     exchange(edit @workers[Int(name)], edit @coordinator)
@@ -67,9 +69,11 @@ fn World.run(edit self, event: Event) {
       add_to(edit @submitted, update)
     }
     :send(name) => _ = @workers[Int(name)].send(20)
+    :greet(name) => @workers[Int(name)].greet()
     :retry(name) => @workers[Int(name)].retry()
     :flush_worker(name) => @requests.append(@workers[Int(name)].flush())
     :link_fails(name) => _ = @workers[Int(name)].flush()
+    :link_works(name) => @use_good_link(name)
     :deliver(back, is_late) => if pick(@requests, back) is some(request) {
       @coordinator.receive(request, is_late)
       @responses.append(@coordinator.flush())
@@ -79,10 +83,7 @@ fn World.run(edit self, event: Event) {
       @workers[Int(name)].receive(response) catch sparse.NeverSent(_) {}
     }
     :save_worker(name) => @workers[Int(name)].save()
-    :restart_worker(name) => {
-      @workers[Int(name)].restart()
-      @catch_up(name)
-    }
+    :restart_worker(name) => @workers[Int(name)].restart()
     :save_coordinator => @coordinator.save()
   }
 }
@@ -94,7 +95,7 @@ fn check(events: [Event]) {
   // The faults end, and each worker sends until it has nothing left.
   for name in Name.all {
     loop {
-      world.catch_up(name)
+      world.use_good_link(name)
       if not world.workers[Int(name)].send(20) { break }
     }
 
@@ -114,22 +115,24 @@ test "whatever goes wrong, all that was submitted arrives once, and no worker gi
 // A generated list is short, and seldom gets a message there and its receipt back.
 test "the same holds of long runs" (seed: Int) {
   var rng = random.new(seed)
-  check(List.filled_by(300, _ => draw(edit rng)))
+  check(List.filled_by(500, _ => draw(edit rng)))
 }
 
 fn draw(edit rng: random.Rng) -> Event {
   name = if rng.chance(0.5) { Name.ann } else { Name.bo }
-  back = u8(rng.below(if rng.chance(0.8) { 2 } else { 256 }))
-  match rng.below(20) {
-    0 => :submit(name, arrays.map([0; dimension], _ => i32(rng.between(-9999, 9999))))
-    1 | 2 => :send(name)
-    3 => :retry(name)
-    4 => :link_fails(name)
-    5 => :save_worker(name)
-    6 => :restart_worker(name)
-    7 => :save_coordinator
-    8..=10 => :flush_worker(name)
-    11..=14 => :deliver(back, rng.chance(0.3))
+  back = u8(rng.below(if rng.chance(0.6) { 2 } else { 256 }))
+  match rng.below(40) {
+    0 | 1 => :submit(name, arrays.map([0; dimension], _ => i32(rng.between(-9999, 9999))))
+    2 => :greet(name)
+    3 => :link_fails(name)
+    4 => :save_worker(name)
+    5 => :restart_worker(name)
+    6 => :save_coordinator
+    7 | 8 => :link_works(name)
+    9..=12 => :send(name)
+    13..=15 => :retry(name)
+    16..=20 => :flush_worker(name)
+    21..=29 => :deliver(back, rng.chance(0.3))
     else => :hear(name, back)
   }
 }
