@@ -47,6 +47,8 @@
 - A Receiver remembers every sender's id and every rejection for as long as it lives. Merged messages
   take no memory once all the earlier ones from their sender have verdicts. Until then its memory may grow.
 - The greeting is the only check for a reused id.
+- A reply is out of date once its Sender has made another message. Adding, settling and restarting
+  don't make it so.
 - Catching up checks in merging's order: the checksum, the id, the dimension, the entries, the sums. So
   a message with an earlier number does nothing, whatever its dimension or entries. Its precision
   needn't be the Sender's. One numbered 2^56, which no Sender can make, is damaged.

@@ -48,7 +48,9 @@ across four workers on a fiftieth of the bytes, and then gets exactly the same m
 | `sender.save()`, `receiver.save()` | Give the state as bytes, for you to store. |
 | `Sender.restore(bytes, dimension)`, `Receiver.restore(bytes, dimension)` | Carry on from a save. |
 | `sender.catch_up(bytes)` | Takes the next logged message out of the remainder, and puts it in flight. An earlier one does nothing. |
-| `sender.greeting()`, `receiver.answer(bytes)` | Find out whether the two sides fit together. An `Answer` has `encode` and `decode`, as a `Receipt` does. |
+| `sender.greeting()`, `receiver.reply(bytes)` | Ask whether the two sides fit together, and reply. A `Reply` has `encode` and `decode`, as a `Receipt` does. |
+| `sender.answer_in(reply)` | Gives a reply's `Answer`, or none if it's out of date or for another Sender. |
+| `receiver.answer(bytes)` | Gives the `Answer` alone, for a greeting that can't have been delayed. It has `encode` and `decode` too, but a late one looks like a new one, so across a network use `reply`. |
 
 A call can fail with `WrongDimension`, `Overflow`, `LimitTooSmall`, `Damaged`, `NeverSent` or
 `WrongMessage`, and then changes nothing. The network may lose, repeat, reorder or damage messages and
@@ -68,11 +70,12 @@ divides exactly. You can use either call in any round, and `take_total` always c
 
 ## Restarts
 ```stet
-import local/sparse { Answer, Receiver, Sender }
+import local/sparse { Receiver, Reply, Sender }
 
 fn greet(sender: Sender, receiver: Receiver) {
-  reply = receiver.answer(sender.greeting()).encode()
-  Console.print("{Answer.decode(reply)}: delivered {receiver.total}, held {sender.remainder}")
+  reply = receiver.reply(sender.greeting()).encode()
+  answer = sender.answer_in(Reply.decode(reply)) else return
+  Console.print("{answer}: delivered {receiver.total}, held {sender.remainder}")
 }
 
 fn main() {
@@ -129,6 +132,8 @@ in_step: delivered [0, -960, 0, 64], held [3, -40, 0, 6]
   to both together.
 - After a restart, have every worker greet it, and drop any receipts from before that are still to be
   settled.
+
+Read a reply with `answer_in`, and ignore it if that gives none.
 
 | Answer | What it means | What to do |
 |-|-|-|

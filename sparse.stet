@@ -39,6 +39,10 @@ pub type Verdict = receipt.Verdict
 // `encode` and `decode` too.
 pub type Answer = greeting.Answer
 
+// An Answer for crossing a network, with `encode` and `decode`. It says which greeting it's for, so
+// `Sender.answer_in` can tell if it's out of date.
+pub type Reply = greeting.Reply
+
 pub type Damaged = frame.Damaged
 pub type LimitTooSmall = budget.LimitTooSmall
 pub type Overflow = vector.Overflow

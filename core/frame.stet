@@ -19,6 +19,7 @@ pub table Kind  | tag: u8 {
   receiver_save | 'T'
   greeting      | 'G'
   answer        | 'A'
+  reply         | 'P'
 }
 
 // The tag and the checksum take this many bytes.

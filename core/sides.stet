@@ -8,7 +8,7 @@ import ./divisor { Divisor }
 import ./floor
 import ./format { amount_in }
 import ./frame { Damaged }
-import ./greeting { Answer, Greeting }
+import ./greeting { Answer, Greeting, Reply }
 import ./history { History }
 import ./packed { Packed }
 import ./receipt { Receipt, Verdict }
@@ -416,7 +416,7 @@ pub fn Sender.catch_up(edit self, bytes: [u8])
   @next_sequence = next_sequence
 }
 
-// Returns bytes for `Receiver.answer`, which says whether the two sides fit together.
+// Returns bytes for `Receiver.reply`, which says whether the two sides fit together.
 pub fn Sender.greeting(self) -> List<u8> {
   claim any said: Greeting {
     sealed.holds(result, :greeting, said)
@@ -430,6 +430,16 @@ pub fn Sender.greeting(self) -> List<u8> {
 
   in_flight = Set.of(@in_flight.keys().sorted())
   sealed.encode(Greeting { sender: @id, next_sequence: @next_sequence, in_flight }, :greeting)
+}
+
+// Returns none if the reply is to another Sender's greeting, or to one from before this Sender's
+// newest message. That message may have overtaken the greeting, and made the Sender look behind.
+pub fn Sender.answer_in(self, reply: Reply) -> Answer? {
+  claim result == reply.answer_for(@id, @next_sequence)
+  claim never panics
+  claim terminates
+
+  if reply.sender == @id and reply.next_sequence == @next_sequence { reply.answer } else { none }
 }
 
 // What the messages in flight hold for one coordinate.
@@ -657,19 +667,14 @@ pub spec fn Receiver.has_state_of(self, other: Receiver) -> Bool {
 }
 
 // Reads a Sender's greeting, and says whether either side has forgotten something.
-pub fn Receiver.answer(self, bytes: [u8]) -> Answer fails Damaged {
+pub fn Receiver.reply(self, bytes: [u8]) -> Reply fails Damaged {
   claim frame.is_sealed(bytes, :greeting) or fails Damaged
   claim every sent: Greeting {
     if sealed.holds(bytes, :greeting, sent) {
       succeeds
-        and result
-          == if @has_merged_beyond(sent) {
-            Answer.sender_behind
-          } else if @has_forgotten(sent) {
-            Answer.receiver_behind
-          } else {
-            Answer.in_step
-          }
+        and result.sender == sent.sender
+        and result.next_sequence == sent.next_sequence
+        and result.answer == @answer_to(sent)
     }
   }
 
@@ -687,9 +692,33 @@ pub fn Receiver.answer(self, bytes: [u8]) -> Answer fails Damaged {
     verdicts.verdict(sequence) == @verdict(MessageId { sender: said.sender, sequence })
   }
 
-  if verdicts.has_merged_from(said.next_sequence) { return :sender_behind }
-  if verdicts.has_gap_before(said.next_sequence, said.in_flight) { return :receiver_behind }
-  :in_step
+  answer = if verdicts.has_merged_from(said.next_sequence) {
+    Answer.sender_behind
+  } else if verdicts.has_gap_before(said.next_sequence, said.in_flight) {
+    Answer.receiver_behind
+  } else {
+    Answer.in_step
+  }
+
+  Reply { sender: said.sender, next_sequence: said.next_sequence, answer }
+}
+
+// The answer alone, which doesn't say which greeting it's for. Across a network, use `reply`.
+pub fn Receiver.answer(self, bytes: [u8]) -> Answer fails Damaged {
+  claim frame.is_sealed(bytes, :greeting) or fails Damaged
+  claim every sent: Greeting {
+    if sealed.holds(bytes, :greeting, sent) { succeeds and result == @answer_to(sent) }
+  }
+
+  claim never panics
+  claim terminates
+
+  @reply(bytes).answer
+}
+
+spec fn Receiver.answer_to(self, said: Greeting) -> Answer {
+  if @has_merged_beyond(said) { return :sender_behind }
+  if @has_forgotten(said) { :receiver_behind } else { :in_step }
 }
 
 // Whether it has merged a message that the greeting's Sender hasn't made yet.

@@ -1,11 +1,11 @@
 // A worker and a coordinator that follow README.md's steps for restarts. Each acts only on what it
 // has stored and received. The demo runs them, and the tests put them on a bad network.
 
-import sparse { Answer, MessageId, Precision, Receipt, Receiver, Sender }
+import sparse { MessageId, Precision, Receipt, Receiver, Reply, Sender }
 
 // What crosses the network, in each direction.
 pub type Request = greeting(List<u8>) | message(List<u8>)
-pub type Response = answer(List<u8>) | receipt(List<u8>)
+pub type Response = reply(List<u8>) | receipt(List<u8>)
 
 pub type Status = joining | working | stopped
 
@@ -56,7 +56,7 @@ pub fn Worker.retry(edit self) {
 pub fn Worker.receive(edit self, response: Response) {
   match response {
     :receipt(bytes) => @sender.settle(Receipt.decode(bytes))
-    :answer(bytes) => match Answer.decode(bytes) {
+    :reply(bytes) => match (@sender.answer_in(Reply.decode(bytes)) else return) {
       :in_step => if @status is :joining { @status = :working }
       :sender_behind => @status = :stopped  // It has already caught up, so its id is spent.
       :receiver_behind => {
@@ -96,7 +96,7 @@ pub fn Coordinator.new(dimension: Size) -> Coordinator {
 
 pub fn Coordinator.receive(edit self, request: Request, is_late: Bool = false) {
   match request {
-    :greeting(bytes) => @outbox.push(:answer(@receiver.answer(bytes).encode()))
+    :greeting(bytes) => @outbox.push(:reply(@receiver.reply(bytes).encode()))
     :message(bytes) => {
       receipt = if is_late { @receiver.reject(sparse.id_of(bytes)) } else { @receiver.merge(bytes) }
       if receipt.verdict is :rejected { @log.push(receipt.id) }

@@ -5,7 +5,7 @@
 
 import codec
 import random
-import sparse { Answer, Precision, Receipt, Receiver, Sender }
+import sparse { Answer, Precision, Receipt, Receiver, Reply, Sender }
 
 data BadArguments {}
 
@@ -54,8 +54,10 @@ fn main() {
 
 fn greet(sender: Sender, receiver: Receiver) {
   show("greeting", sender.greeting())
-  reply = receiver.answer(sender.greeting()).encode()
-  show("{Answer.decode(reply)}", reply)
+  answer = receiver.answer(sender.greeting()).encode()
+  show("{Answer.decode(answer)}", answer)
+  reply = receiver.reply(sender.greeting()).encode()
+  if sender.answer_in(Reply.decode(reply)) is some(heard) { show("{heard}", reply) }
 }
 
 fn show(label: Str, bytes: [u8]) { Console.print("{label}: {codec.hex(bytes)}") }

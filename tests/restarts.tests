@@ -2,7 +2,8 @@
 
 import codec
 import sparse {
-  Answer, Damaged, Message, MessageId, Overflow, Receiver, Sender, WrongDimension, WrongMessage,
+  Answer, Damaged, Message, MessageId, Overflow, Receiver, Reply, Sender, WrongDimension,
+  WrongMessage,
 }
 import /core/frame
 
@@ -23,7 +24,9 @@ fn contents(message: Message) -> List<Int> {
 }
 
 fn greet(sender: Sender, receiver: Receiver) -> Answer {
-  Answer.decode(receiver.answer(sender.greeting()).encode())
+  answer = Answer.decode(receiver.answer(sender.greeting()).encode())
+  expect sender.answer_in(Reply.decode(receiver.reply(sender.greeting()).encode())) == answer
+  answer
 }
 
 test "a lost receipt" {
@@ -218,6 +221,34 @@ test "a damaged greeting or answer is refused" {
   answer = each(Answer.all).encode()
   for bytes in spoiled(greeting) + [answer] { expect receiver.answer(bytes) fails Damaged {} }
   for bytes in spoiled(answer) + [greeting] { expect Answer.decode(bytes) fails Damaged {} }
+}
+
+test "a damaged reply is refused" {
+  (sender, receiver) = new_pair()
+  greeting = sender.greeting()
+  reply = receiver.reply(greeting).encode()
+  for bytes in spoiled(greeting) + [reply] { expect receiver.reply(bytes) fails Damaged {} }
+  for bytes in spoiled(reply) + [greeting, Answer.in_step.encode()] {
+    expect Reply.decode(bytes) fails Damaged {}
+  }
+}
+
+test "a reply only has an answer for a Sender that has made no message since its greeting" {
+  var (sender, receiver) = new_pair()
+  greeting = sender.greeting()
+  early = receiver.reply(greeting)
+  expect sender.answer_in(early) == :in_step and Sender(2, 4).answer_in(early) is none
+
+  receipt = receiver.merge(next(edit sender).bytes)
+  late = receiver.reply(greeting)
+  expect sender.answer_in(each(early, late)) is none
+  expect Sender(1, 4).answer_in(late) == :sender_behind
+
+  // Adding and settling don't make it out of date.
+  current = receiver.reply(sender.greeting())
+  sender.add([1, 1, 1, 1])
+  sender.settle(receipt)
+  expect sender.answer_in(current) == :in_step
 }
 
 // These bytes came from a writer in another language. Saves outlive the program, so a change to
