@@ -18,6 +18,7 @@ pub type Worker {
   saved: List<u8>,
   pub readonly log: List<List<u8>> = [],
   updates: List<List<Int>> = [],
+  settled_at_save: List<List<u8>> = [],
 }
 
 pub fn Worker.new(id: u64, dimension: Size, precision: Precision = 4) -> Worker {
@@ -70,7 +71,13 @@ pub fn Worker.receive(edit self, response: Response) {
 // Returns what may now leave.
 pub fn Worker.flush(edit self) -> List<Request> { replace(edit @outbox, []) }
 
-pub fn Worker.save(edit self) { (@saved, @updates) = (@sender.save(), []) }
+pub fn Worker.save(edit self) {
+  (@saved, @updates) = (@sender.save(), [])
+  @settled_at_save = @log.filter(bytes => @sender.resend(sparse.id_of(bytes)) is none)
+}
+
+// Both sides have now saved since these messages were settled.
+pub fn Worker.hear_of_save(edit self) { @log.retain(bytes => not @settled_at_save.has(bytes)) }
 
 pub fn Worker.restart(edit self) {
   (@status, @outbox) = (:joining, [])

@@ -41,7 +41,7 @@ fn is_rejection(response: Response) -> Bool {
 
 // The worker sends until nothing is held or in flight. Returns the total.
 fn finish(edit worker: Worker, edit coordinator: Coordinator) -> List<Int> {
-  join(edit worker, edit coordinator)
+  if worker.status is :joining { join(edit worker, edit coordinator) }
   loop {
     worker.retry()
     exchange(edit worker, edit coordinator)
@@ -50,6 +50,18 @@ fn finish(edit worker: Worker, edit coordinator: Coordinator) -> List<Int> {
 
   expect worker.sender.remainder == [0, 0, 0, 0] and worker.sender.unsettled() == []
   coordinator.receiver.total
+}
+
+test "a late copy can't undo a merge" {
+  var (worker, coordinator) = start()
+  first = next(edit worker)
+  worker.receive(ask(edit coordinator, first))
+  coordinator.restart()
+  receipt = ask(edit coordinator, first, is_late: true)
+  if each(false, true) { coordinator.restart() }
+  worker.receive(receipt)
+  join(edit worker, edit coordinator)
+  expect finish(edit worker, edit coordinator) == update
 }
 
 test "a message that never left counts once" {
@@ -62,6 +74,37 @@ test "a message that never left counts once" {
   expect finish(edit worker, edit coordinator) == update
 }
 
+test "a late receipt is still true" {
+  var (worker, coordinator) = start()
+  receipt = ask(edit coordinator, next(edit worker))
+  coordinator.restart()
+  join(edit worker, edit coordinator)
+  worker.retry()
+  expect worker.flush().size == 1  // The resend is lost.
+  worker.receive(receipt)
+  expect finish(edit worker, edit coordinator) == update
+}
+
+test "trimming loses nothing, and every log can be emptied" {
+  var (worker, coordinator) = start()
+  worker.receive(ask(edit coordinator, next(edit worker)))
+  worker.save()
+  coordinator.restart()
+  coordinator.save()
+  worker.hear_of_save()
+  expect worker.log.is_empty() and coordinator.log.is_empty()
+  expect finish(edit worker, edit coordinator) == update
+
+  worker.save()
+  coordinator.save()
+  worker.hear_of_save()
+  expect worker.log.is_empty() and coordinator.log.is_empty()
+  worker.restart()
+  coordinator.restart()
+  expect coordinator.receiver.total == update
+  expect coordinator.receiver.answer(worker.sender.greeting()) == :in_step
+}
+
 test "a late greeting doesn't make a worker give up" {
   var (worker, coordinator) = start()
   worker.greet()
@@ -72,6 +115,7 @@ test "a late greeting doesn't make a worker give up" {
   // A worker that has restarted is waiting for an answer, but not for this one.
   if each(false, true) { worker.restart() }
   worker.receive(ask(edit coordinator, greeting))
+  join(edit worker, edit coordinator)
   expect finish(edit worker, edit coordinator) == update and worker.sender.id == 1
 }
 
