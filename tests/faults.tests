@@ -24,6 +24,7 @@ type Event =
   | save_worker(Name)
   | restart_worker(Name)
   | save_coordinator
+  | restart_coordinator
 
 type World {
   workers: List<Worker>,
@@ -84,7 +85,14 @@ fn World.run(edit self, event: Event) {
     }
     :save_worker(name) => @workers[Int(name)].save()
     :restart_worker(name) => @workers[Int(name)].restart()
-    :save_coordinator => @coordinator.save()
+    :save_coordinator => {
+      @coordinator.save()
+      for edit worker in @workers { worker.hear_of_save() }
+    }
+    :restart_coordinator => {
+      @coordinator.restart()
+      for edit worker in @workers { worker.greet() }
+    }
   }
 }
 
@@ -128,8 +136,9 @@ fn draw(edit rng: random.Rng) -> Event {
     4 => :save_worker(name)
     5 => :restart_worker(name)
     6 => :save_coordinator
-    7 | 8 => :link_works(name)
-    9..=12 => :send(name)
+    7 => :restart_coordinator
+    8 | 9 => :link_works(name)
+    10..=12 => :send(name)
     13..=15 => :retry(name)
     16..=20 => :flush_worker(name)
     21..=29 => :deliver(back, rng.chance(0.3))
