@@ -1,11 +1,7 @@
 # Notes
 
 ## Open questions about the spec
-- **Should `take_average` throw away what its division leaves over?** Its ticket says that it clears the
-  Receiver, and each of its cases divides exactly. But clearing a total of 3 after averaging it for 4
-  workers would lose those 3 for good, and a small, steady change would never reach the model. Rule 1
-  outranks the ticket, so what's left over stays in the total, and counts toward the next round. A total
-  that divides exactly is cleared. A caller who wants the rest gone can call `take_total` afterward.
+None.
 
 ## Rules that must always hold
 1. **Nothing is lost or invented.** For every coordinate, what's delivered, plus what's in flight,
@@ -27,6 +23,12 @@
    `must terminate` needn't be releasable.
 10. **Averaging for one worker is the same as taking the total.**
 11. **Taking an average never changes a verdict.**
+12. **If I follow README.md's steps, rule 1 holds once recovery is done,** whenever either side restarts,
+    even during a recovery, and however the network loses, delays or repeats anything.
+13. **The steps never have a worker give up its Sender** if it has kept what they told it to store.
+14. **Under the steps, I can always reject a late message, and trim every log.** A worker that never comes
+    back doesn't stop the coordinator from saving, or from serving the others.
+15. **Messages and receipts keep their bytes, and saves from earlier versions still restore.**
 
 ## Other rules that a user would notice
 - A Sender has one Receiver, which takes messages from any number of Senders. A rejection is that
@@ -39,7 +41,7 @@
 - A message that would overflow the total, or is of another dimension, isn't rejected by itself. It
   has no verdict until the caller merges it again or rejects it.
 - What an average leaves over is part of the total like any other sum. It's saved, it can make a merge
-  overflow, and the next average divides it by that call's number of workers.
+  overflow, and the next average divides it by that call's number of workers, even if that has dropped.
 - Averaging for zero or fewer workers is the caller's bug, and not a failure to catch. If the build
   doesn't refuse it, it panics before it changes anything.
 - A rejected message that would overflow the remainder stays in flight. Its receipt can be settled

@@ -69,82 +69,104 @@ receipts. You have to do three things:
 divides exactly. You can use either call in any round, and `take_total` always clears it all.
 
 ## Restarts
+Each side keeps a save and a log of its own, and recovers from those alone. Neither has to know when the
+other saves or restarts. demo/steps.stet follows these steps.
+
+**The coordinator**
+1. **Save** when you start, and then whenever you like. Store the save, your model and a new, empty log
+   in one write, such as a file that you rename into place. Then drop the old save and its log.
+2. **Log** each `merge` (the message's bytes), `reject`, `take_total` and `take_average`, unless it failed.
+3. **Let nothing leave until the log is on disk,** not even a second copy's receipt. One sync can cover
+   many receipts.
+4. **After a restart,** restore the save and the model, and repeat the log's calls in order. Then carry on.
+
+**A worker**
+1. **Save** when you start, and then whenever you like. Store the save and a new, empty log in one write.
+   Then drop the old save and its log.
+2. **Log** each update and each new message's bytes.
+3. **Let nothing leave until the log is on disk.**
+4. **After a restart,** restore the save, `add` the updates again, and `catch_up` on the messages. If that
+   overflows, settle what's in flight, and try again.
+5. **When you start or restart, greet** until `answer_in` gives an answer, and send no message unless
+   it's `in_step`. Then resend whatever is in flight until its receipt comes.
+
 ```stet
-import local/sparse { Receiver, Reply, Sender }
+import local/sparse { MessageId, Receiver, Reply, Sender }
+
+type ReceiverCall = merge(List<u8>) | reject(MessageId)
 
 fn greet(sender: Sender, receiver: Receiver) {
   reply = receiver.reply(sender.greeting()).encode()
-  answer = sender.answer_in(Reply.decode(reply)) else return
+  answer = sender.answer_in(Reply.decode(reply)) else panic("on a real network, greet again")
   Console.print("{answer}: delivered {receiver.total}, held {sender.remainder}")
+  if answer is not :in_step { panic("the id was reused, or a save or a log was lost") }
 }
 
 fn main() {
   var sender = Sender.new(id: 1, dimension: 4), receiver = Receiver.new(dimension: 4)
   sender.add([3, -1000, 0, 70])
   (sender_save, receiver_save) = (sender.save(), receiver.save())  // These go on your disks,
-  var log = List<List<u8>>(), rejections = List<sparse.MessageId>()  // and so do these.
+  var sender_log = List<List<u8>>(), receiver_log = List<ReceiverCall>()  // and so do these.
+  greet(sender, receiver)
 
   for is_late in [true, false] {
     message = sender.send(byte_limit: 16) else break
-    log.push(message.bytes)  // Before the message leaves.
-    receipt = if is_late { receiver.reject(message.id) } else { receiver.merge(message.bytes) }
-    if receipt.verdict is :rejected { rejections.push(receipt.id) }  // Before the receipt leaves.
-    sender.settle(receipt)
-  }
+    sender_log.push(message.bytes)  // It's on disk before the message leaves.
 
-  // The worker restarts.
-  sender = Sender.restore(sender_save, dimension: 4)
-  greet(sender, receiver)
-  for bytes in log { sender.catch_up(bytes) }
-  greet(sender, receiver)
-  for id in sender.unsettled() {
-    if sender.resend(id) is some(message) { sender.settle(receiver.merge(message.bytes)) }
+    receipt = if is_late { receiver.reject(message.id) } else { receiver.merge(message.bytes) }
+    call: ReceiverCall = if is_late { :reject(message.id) } else { :merge(message.bytes) }
+    receiver_log.push(call)  // It's on disk before the receipt leaves.
+
+    sender.settle(receipt)
   }
 
   // The coordinator restarts.
   receiver = Receiver.restore(receiver_save, dimension: 4)
-  for id in rejections { _ = receiver.reject(id) }
+  for call in receiver_log {
+    match call {
+      :merge(bytes) => _ = receiver.merge(bytes)
+      :reject(id) => _ = receiver.reject(id)
+    }
+  }
+
+  // The worker restarts.
+  sender = Sender.restore(sender_save, dimension: 4)
+  for bytes in sender_log { sender.catch_up(bytes) }
   greet(sender, receiver)
-  for bytes in log { _ = receiver.merge(bytes) }
-  greet(sender, receiver)
+  for id in sender.unsettled() {
+    if sender.resend(id) is some(message) { sender.settle(receiver.merge(message.bytes)) }
+  }
 }
 ```
 ```text
-sender_behind: delivered [0, -960, 0, 64], held [3, -1000, 0, 70]
+in_step: delivered [0, 0, 0, 0], held [3, -1000, 0, 70]
 in_step: delivered [0, -960, 0, 64], held [3, 920, 0, -58]
-receiver_behind: delivered [0, 0, 0, 0], held [3, -40, 0, 6]
-in_step: delivered [0, -960, 0, 64], held [3, -40, 0, 6]
 ```
 
-**A worker** saves when it starts, and then as often as it can afford to.
-- Log each message straight after `send`, and have it on disk before it leaves. Keep it until both
-  sides have stored a save that was made after it was settled.
-- After a restart, restore and catch up on the whole log, in order, before you greet or send. A message
-  that skips a number, or is another Sender's, fails with `WrongMessage`, which names the `expected` id.
-- The updates since the save are gone until you add them again. If you don't, later messages take back
-  what was sent of them. If catching up overflows, add them, settle what's in flight, and try again.
+So a verdict that a worker has heard is never forgotten. The coordinator can reject a late message at any
+time, and a receipt is true however late it comes.
 
-**The coordinator** also saves when it starts, and then as often as it can afford to.
-- Log the id of each rejection before its receipt leaves, and keep it until the next save is stored.
-  After a restore, `reject` those again before you merge anything. Otherwise a message that its worker
-  took back can be merged too, and **counts twice, which no greeting can notice.**
-- If you use `take_total` or `take_average`, store your model in the same write as the save, and go back
-  to both together.
-- After a restart, have every worker greet it, and drop any receipts from before that are still to be
-  settled.
+A worker may also greet at any other time. If both sides have followed the steps, the answer is always
+`in_step`. Any other answer means that something is wrong which the steps can't mend, so stop sending.
 
-Read a reply with `answer_in`, and ignore it if that gives none.
-
-| Answer | What it means | What to do |
+| Answer | What it means | Why |
 |-|-|-|
-| `sender_behind` | The Receiver has merged a message under this id that this Sender hasn't made. | Send nothing. Catch up on the log, and greet again. If there's no more log, the id is spent, so start a Sender with a new one. |
-| `receiver_behind` | The Sender has settled a message on which this Receiver has no verdict. | Once the logged rejections are repeated, merge the worker's log, and greet again. If it's still behind, a log is incomplete, and the total may lack those messages. |
-| `in_step` | Neither of those. | Resend what's in flight, and carry on. |
+| `sender_behind` | The Receiver has merged a message under this id that this Sender hasn't made. | The id was used before, or the worker has lost some of what it stored. |
+| `receiver_behind` | The Sender has settled a message on which this Receiver has no verdict. | The coordinator has lost some of what it stored, or a receipt was made up. |
+| `in_step` | Neither of those. | |
 
-**A greeting can't tell apart two messages with the same id.** If a stale Sender sends before catching
-up, it gives an old id to a new message. That one is taken for a copy and lost, and the answer may still
-be `in_step`. Nor does `in_step` mean that a Sender has caught up, since a logged message may still be on
-its way. For the same reason, never use a Sender or a Receiver beside one that's restored from it.
+**The limits that remain:**
+- **The disks have to keep what they were given.** A crash may cut off the end of a log that wasn't on
+  disk yet, so drop an entry that's incomplete. But if a side loses more, or goes back to a backup,
+  changes can be lost or counted twice. Don't try to mend that by merging a worker's messages again,
+  since it may have taken some back.
+- **A greeting doesn't catch every such loss, or every reused id.** It compares numbers and not contents,
+  and a late `in_step` may be from before the loss. If a new Sender gets `sender_behind`, add its
+  remainder to one with a new id. A restored Sender's remainder may include what's already delivered.
+- **A save without its log only holds what came before it.** To move a coordinator that doesn't log its
+  merges onto these steps, stop it straight after a save, made when every worker is in step.
+- **What a worker holds or has in flight waits for that worker,** for good if it never comes back.
+- **Never use a Sender or a Receiver beside one that's restored from it.**
 
 A save takes at most a little over 8 bytes a coordinate, and almost nothing for a run of zeros, plus
 the messages in flight or the verdicts that take memory. A greeting takes under 50 bytes, plus at most 9

@@ -55,13 +55,9 @@ fn distance_from_truth(model: [Int]) -> F64 {
 }
 
 fn join(edit worker: Worker, edit coordinator: Coordinator) {
-  loop {
-    worker.greet()
-    steps.exchange(edit worker, edit coordinator)
-    if worker.status is not :joining { break }
-  }
-
-  if worker.status is :stopped { panic("a log is incomplete") }
+  worker.greet()
+  steps.exchange(edit worker, edit coordinator)
+  if worker.status is not :working { panic("a log is incomplete") }
   worker.retry()
   steps.exchange(edit worker, edit coordinator)
 }
@@ -88,8 +84,7 @@ fn fit(has_restarts: Bool) -> Outcome {
 
     if has_restarts and round == coordinator_restart_round {
       Console.print("round {round}: the coordinator restarts from an older save")
-      coordinator.restart()
-      for edit worker in team { join(edit worker, edit coordinator) }
+      coordinator.restart()  // The workers needn't know.
     }
 
     // The total of all the steps is the model.

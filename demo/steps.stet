@@ -18,7 +18,6 @@ pub type Worker {
   saved: List<u8>,
   pub readonly log: List<List<u8>> = [],
   updates: List<List<Int>> = [],
-  settled_at_save: List<List<u8>> = [],
 }
 
 pub fn Worker.new(id: u64, dimension: Size, precision: Precision = 4) -> Worker {
@@ -59,11 +58,7 @@ pub fn Worker.receive(edit self, response: Response) {
     :receipt(bytes) => @sender.settle(Receipt.decode(bytes))
     :reply(bytes) => match (@sender.answer_in(Reply.decode(bytes)) else return) {
       :in_step => if @status is :joining { @status = :working }
-      :sender_behind => @status = :stopped  // It has already caught up, so its id is spent.
-      :receiver_behind => {
-        @status = :joining
-        for logged in @log { @outbox.push(:message(logged)) }
-      }
+      :sender_behind | :receiver_behind => @status = :stopped
     }
   }
 }
@@ -71,13 +66,7 @@ pub fn Worker.receive(edit self, response: Response) {
 // Returns what may now leave.
 pub fn Worker.flush(edit self) -> List<Request> { replace(edit @outbox, []) }
 
-pub fn Worker.save(edit self) {
-  (@saved, @updates) = (@sender.save(), [])
-  @settled_at_save = @log.filter(bytes => @sender.resend(sparse.id_of(bytes)) is none)
-}
-
-// Both sides have now saved since these messages were settled.
-pub fn Worker.hear_of_save(edit self) { @log.retain(bytes => not @settled_at_save.has(bytes)) }
+pub fn Worker.save(edit self) { (@saved, @updates, @log) = (@sender.save(), [], []) }
 
 pub fn Worker.restart(edit self) {
   (@status, @outbox) = (:joining, [])
@@ -86,19 +75,24 @@ pub fn Worker.restart(edit self) {
   for bytes in @log { @sender.catch_up(bytes) }
 }
 
+// A call that was made on a Receiver, and didn't fail.
+pub type ReceiverCall = merge(List<u8>) | reject(MessageId) | take_average(Int)
+
 pub type Coordinator {
   pub readonly receiver: Receiver,
+  pub readonly model: List<Int>,  // The sum of the averages.
   outbox: List<Response> = [],
 
   // These stand for a disk.
   saved: List<u8>,
-  pub readonly log: List<MessageId> = [],
+  saved_model: List<Int>,
+  pub readonly log: List<ReceiverCall> = [],
 }
 
 pub fn Coordinator.new(dimension: Size) -> Coordinator {
-  receiver = Receiver(dimension)
+  (receiver, model) = (Receiver(dimension), List.filled(dimension, 0))
   saved = receiver.save()
-  Coordinator { receiver, saved }
+  Coordinator { receiver, model, saved, saved_model: model }
 }
 
 pub fn Coordinator.receive(edit self, request: Request, is_late: Bool = false) {
@@ -106,21 +100,38 @@ pub fn Coordinator.receive(edit self, request: Request, is_late: Bool = false) {
     :greeting(bytes) => @outbox.push(:reply(@receiver.reply(bytes).encode()))
     :message(bytes) => {
       receipt = if is_late { @receiver.reject(sparse.id_of(bytes)) } else { @receiver.merge(bytes) }
-      if receipt.verdict is :rejected { @log.push(receipt.id) }
+      @log.push(if is_late { :reject(receipt.id) } else { :merge(bytes) })
       @outbox.push(:receipt(receipt.encode()))
     }
   }
 }
 
+pub fn Coordinator.end_round(edit self, workers: Int) {
+  add_to(edit @model, @receiver.take_average(workers))
+  @log.push(:take_average(workers))
+}
+
 // Returns what may now leave.
 pub fn Coordinator.flush(edit self) -> List<Response> { replace(edit @outbox, []) }
 
-pub fn Coordinator.save(edit self) { (@saved, @log) = (@receiver.save(), []) }
+pub fn Coordinator.save(edit self) {
+  (@saved, @saved_model, @log) = (@receiver.save(), @model, [])
+}
 
 pub fn Coordinator.restart(edit self) {
   @outbox = []
-  @receiver = Receiver.restore(@saved, @receiver.total.size)
-  for id in @log { _ = @receiver.reject(id) }
+  (@receiver, @model) = (Receiver.restore(@saved, @saved_model.size), @saved_model)
+  for call in @log {
+    match call {
+      :merge(bytes) => _ = @receiver.merge(bytes)
+      :reject(id) => _ = @receiver.reject(id)
+      :take_average(workers) => add_to(edit @model, @receiver.take_average(workers))
+    }
+  }
+}
+
+pub fn add_to(edit sums: [Int], values: [Int]) {
+  for i, value in values { sums[i] += value }
 }
 
 // Stands for a good network, until neither side has anything more to say.

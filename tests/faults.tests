@@ -4,7 +4,7 @@
 import arrays
 import random
 import sparse
-import /demo/steps { Coordinator, Request, Response, Worker, exchange }
+import /demo/steps { Coordinator, Request, Response, Worker, add_to, exchange }
 
 const dimension = 4
 
@@ -46,17 +46,13 @@ fn World.new() -> World {
   world
 }
 
-fn add_to(edit sums: [Int], values: [Int]) {
-  for i, value in values { sums[i] += value }
-}
-
 fn pick<T: Copy>(items: [T], back: u8) -> T? {
   if items.is_empty() { none } else { items[items.size - 1 - Int(back) % items.size] }
 }
 
 // For a while, the network is good to one worker.
 fn World.use_good_link(edit self, name: Name) {
-  for _ in 0..3 {
+  for _ in 0..2 {
     @workers[Int(name)].retry()
     exchange(edit @workers[Int(name)], edit @coordinator)
   }
@@ -85,14 +81,8 @@ fn World.run(edit self, event: Event) {
     }
     :save_worker(name) => @workers[Int(name)].save()
     :restart_worker(name) => @workers[Int(name)].restart()
-    :save_coordinator => {
-      @coordinator.save()
-      for edit worker in @workers { worker.hear_of_save() }
-    }
-    :restart_coordinator => {
-      @coordinator.restart()
-      for edit worker in @workers { worker.greet() }
-    }
+    :save_coordinator => @coordinator.save()
+    :restart_coordinator => @coordinator.restart()
   }
 }
 

@@ -1,6 +1,7 @@
 // Two workers and a receiver, on a network that loses, repeats, reorders and damages messages and
-// receipts. Any of them may restart from an older save, and recovers as README.md says. This sees
-// only what a user of the package would, and checks the spec's rules at each step.
+// receipts. Any of them may go back to an older save and be given every message again, which tries
+// each answer to a greeting. This sees only what a user of the package would, and checks the spec's
+// rules at each step. README.md's steps for restarts are tried in faults.tests.
 
 import sparse { Answer, Message, MessageId, Precision, Receipt, Receiver, Sender }
 

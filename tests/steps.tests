@@ -13,13 +13,9 @@ fn start() -> (Worker, Coordinator) {
   (worker, coordinator)
 }
 
-// The worker greets until it may send, on a good network.
 fn join(edit worker: Worker, edit coordinator: Coordinator) {
-  for _ in 0..3 {
-    worker.greet()
-    exchange(edit worker, edit coordinator)
-  }
-
+  worker.greet()
+  exchange(edit worker, edit coordinator)
   expect worker.status == :working
 }
 
@@ -91,13 +87,11 @@ test "trimming loses nothing, and every log can be emptied" {
   worker.save()
   coordinator.restart()
   coordinator.save()
-  worker.hear_of_save()
   expect worker.log.is_empty() and coordinator.log.is_empty()
   expect finish(edit worker, edit coordinator) == update
 
   worker.save()
   coordinator.save()
-  worker.hear_of_save()
   expect worker.log.is_empty() and coordinator.log.is_empty()
   worker.restart()
   coordinator.restart()
@@ -158,4 +152,16 @@ test "a reused id is caught before it sends anything" {
   other.greet()
   exchange(edit other, edit coordinator)
   expect other.status == :stopped and not other.send(16)
+}
+
+test "the rounds since a save are averaged as they were the first time" {
+  var (worker, coordinator) = start()
+  for workers in [2, 1] {
+    worker.receive(ask(edit coordinator, next(edit worker)))
+    coordinator.end_round(workers)
+  }
+
+  _ = coordinator.flush()
+  coordinator.restart()
+  expect coordinator.model == [0, -520, 0, 38] and coordinator.receiver.total == [0, 0, 0, 0]
 }
