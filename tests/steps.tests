@@ -165,3 +165,18 @@ test "the rounds since a save are averaged as they were the first time" {
   coordinator.restart()
   expect coordinator.model == [0, -520, 0, 38] and coordinator.receiver.total == [0, 0, 0, 0]
 }
+
+test "a worker recovers, though its updates since the save add up to more than 64 bits" {
+  var worker = Worker(1, 1), coordinator = Coordinator(1)
+  join(edit worker, edit coordinator)
+  for _ in 0..3 {
+    worker.add([1 << 62])
+    worker.receive(ask(edit coordinator, next(edit worker, 46), is_late: true))
+    worker.receive(ask(edit coordinator, next(edit worker, 46)))
+    coordinator.end_round(4)
+  }
+
+  worker.restart()
+  coordinator.restart()
+  expect worker.sender.remainder == [0] and coordinator.model == [3 << 60]
+}
