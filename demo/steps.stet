@@ -130,7 +130,7 @@ pub fn Coordinator.restart(edit self) {
   }
 }
 
-pub fn add_to(edit sums: [Int], values: [Int]) {
+fn add_to(edit sums: [Int], values: [Int]) {
   for i, value in values { sums[i] += value }
 }
 

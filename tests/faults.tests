@@ -3,16 +3,20 @@
 
 import arrays
 import random
-import sparse
-import /demo/steps { Coordinator, Request, Response, Worker, add_to, exchange }
+import sparse { NeverSent, Overflow }
+import /demo/steps { Coordinator, Request, Response, Worker }
 
 const dimension = 4
+const byte_limit = 24
 
 type Name = ann | bo
 
+// There are enough that the model can't overflow, whatever the updates are.
+type Workers = Int where 1000 <= it <= 2000
+
 // A u8 counts back through all that has ever left, so some things arrive often, and some never.
 type Event =
-  | submit(Name, [i32; dimension])
+  | submit(Name, [Int; dimension])
   | send(Name)
   | greet(Name)
   | retry(Name)
@@ -23,6 +27,7 @@ type Event =
   | hear(Name, u8)
   | save_worker(Name)
   | restart_worker(Name)
+  | end_round(Workers)
   | save_coordinator
   | restart_coordinator
 
@@ -31,7 +36,8 @@ type World {
   coordinator: Coordinator,
   requests: List<Request> = [],
   responses: List<Response> = [],
-  submitted: List<Int> = List.filled(dimension, 0),
+  submitted: List<i128> = List.filled(dimension, 0),
+  taken: List<i128> = List.filled(dimension, 0),  // Each average, times its workers.
 }
 
 fn World.new() -> World {
@@ -50,37 +56,52 @@ fn pick<T: Copy>(items: [T], back: u8) -> T? {
   if items.is_empty() { none } else { items[items.size - 1 - Int(back) % items.size] }
 }
 
+// A call that's refused changes nothing, so it's as if what it was given had been lost.
+fn World.deliver(edit self, request: Request, is_late: Bool) {
+  @coordinator.receive(request, is_late) catch Overflow(_) {}
+}
+
+// A response may be for the other worker.
+fn World.hear(edit self, name: Name, response: Response) {
+  (@workers[Int(name)].receive(response) catch NeverSent(_) {}) catch Overflow(_) {}
+}
+
 // For a while, the network is good to one worker.
 fn World.use_good_link(edit self, name: Name) {
   for _ in 0..2 {
-    @workers[Int(name)].retry()
-    exchange(edit @workers[Int(name)], edit @coordinator)
+    (sent, answered) = (@requests.size, @responses.size)
+    @run(:retry(name))
+    @run(:flush_worker(name))
+    for request in copy @requests[sent..] { @deliver(request, false) }
+    @responses.append(@coordinator.flush())
+    for response in copy @responses[answered..] { @hear(name, response) }
   }
 }
 
 fn World.run(edit self, event: Event) {
   match event {
-    :submit(name, values) => {
-      update = values.map(value => Int(value))
-      @workers[Int(name)].add(update)
-      add_to(edit @submitted, update)
+    :submit(name, update) => {
+      @workers[Int(name)].add(update) catch Overflow(_) { return }
+      for i, change in update { @submitted[i] += change }
     }
-    :send(name) => _ = @workers[Int(name)].send(20)
+    :send(name) => _ = @workers[Int(name)].send(byte_limit)
     :greet(name) => @workers[Int(name)].greet()
     :retry(name) => @workers[Int(name)].retry()
     :flush_worker(name) => @requests.append(@workers[Int(name)].flush())
     :link_fails(name) => _ = @workers[Int(name)].flush()
     :link_works(name) => @use_good_link(name)
     :deliver(back, is_late) => if pick(@requests, back) is some(request) {
-      @coordinator.receive(request, is_late)
+      @deliver(request, is_late)
       @responses.append(@coordinator.flush())
     }
-    :hear(name, back) => if pick(@responses, back) is some(response) {
-      // The other worker's receipts are refused.
-      @workers[Int(name)].receive(response) catch sparse.NeverSent(_) {}
-    }
+    :hear(name, back) => if pick(@responses, back) is some(response) { @hear(name, response) }
     :save_worker(name) => @workers[Int(name)].save()
     :restart_worker(name) => @workers[Int(name)].restart()
+    :end_round(workers) => {
+      before = copy @coordinator.model
+      @coordinator.end_round(workers)
+      for i, value in @coordinator.model { @taken[i] += i128(value - before[i]) * workers }
+    }
     :save_coordinator => @coordinator.save()
     :restart_coordinator => @coordinator.restart()
   }
@@ -93,15 +114,17 @@ fn check(events: [Event]) {
   // The faults end, and each worker sends until it has nothing left.
   for name in Name.all {
     loop {
+      world.run(:end_round(1000))
       world.use_good_link(name)
-      if not world.workers[Int(name)].send(20) { break }
+      edit worker = world.workers[Int(name)]
+      expect worker.status != :stopped
+      if worker.status is :joining { continue }
+      if not worker.send(byte_limit) and worker.sender.unsettled().is_empty() { break }
     }
-
-    expect world.workers[Int(name)].status == :working
-    expect world.workers[Int(name)].sender.unsettled() == []
   }
 
-  expect world.coordinator.receiver.total == world.submitted
+  total = world.coordinator.receiver.total
+  expect List.filled_by(dimension, i => world.taken[i] + total[i]) == world.submitted
 }
 
 test "whatever goes wrong, all that was submitted arrives once, and no worker gives up" (
@@ -111,16 +134,17 @@ test "whatever goes wrong, all that was submitted arrives once, and no worker gi
 }
 
 // A generated list is short, and seldom gets a message there and its receipt back.
-test "the same holds of long runs" (seed: Int) {
+test "the same holds of long runs" (seed: Int, is_huge: Bool) {
   var rng = random.new(seed)
-  check(List.filled_by(500, _ => draw(edit rng)))
+  check(List.filled_by(500, _ => draw(edit rng, is_huge)))
 }
 
-fn draw(edit rng: random.Rng) -> Event {
+fn draw(edit rng: random.Rng, is_huge: Bool) -> Event {
   name = if rng.chance(0.5) { Name.ann } else { Name.bo }
   back = u8(rng.below(if rng.chance(0.6) { 2 } else { 256 }))
+  shift = if is_huge { 0 } else { 48 }
   match rng.below(40) {
-    0 | 1 => :submit(name, arrays.map([0; dimension], _ => i32(rng.between(-9999, 9999))))
+    0 | 1 => :submit(name, arrays.map([0; dimension], _ => Int.wrap(rng.next()) >> shift))
     2 => :greet(name)
     3 => :link_fails(name)
     4 => :save_worker(name)
@@ -130,7 +154,8 @@ fn draw(edit rng: random.Rng) -> Event {
     8 | 9 => :link_works(name)
     10..=12 => :send(name)
     13..=15 => :retry(name)
-    16..=20 => :flush_worker(name)
+    16 => :end_round(rng.between(1000, 2000))
+    17..=20 => :flush_worker(name)
     21..=29 => :deliver(back, rng.chance(0.3))
     else => :hear(name, back)
   }
