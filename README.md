@@ -83,16 +83,17 @@ other saves or restarts. demo/steps.stet follows these steps.
 **A worker**
 1. **Save** when you start, and then whenever you like. Store the save and a new, empty log in one write.
    Then drop the old save and its log.
-2. **Log** each update and each new message's bytes.
+2. **Log** each `add`, `send` (the message's bytes) and `settle`, unless it failed. In place of an update,
+   you can log whatever lets you work it out again exactly.
 3. **Let nothing leave until the log is on disk.**
-4. **After a restart,** restore the save, `add` the updates again, and `catch_up` on the messages. If that
-   overflows, settle what's in flight, and try again.
+4. **After a restart,** restore the save, and repeat the log's calls in order, with `catch_up` for `send`.
 5. **When you start or restart, greet** until `answer_in` gives an answer, and send no message unless
    it's `in_step`. Then resend whatever is in flight until its receipt comes.
 
 ```stet
-import local/sparse { MessageId, Receiver, Reply, Sender }
+import local/sparse { MessageId, Receipt, Receiver, Reply, Sender }
 
+type SenderCall = add(List<Int>) | send(List<u8>) | settle(Receipt)
 type ReceiverCall = merge(List<u8>) | reject(MessageId)
 
 fn greet(sender: Sender, receiver: Receiver) {
@@ -104,20 +105,24 @@ fn greet(sender: Sender, receiver: Receiver) {
 
 fn main() {
   var sender = Sender.new(id: 1, dimension: 4), receiver = Receiver.new(dimension: 4)
-  sender.add([3, -1000, 0, 70])
   (sender_save, receiver_save) = (sender.save(), receiver.save())  // These go on your disks,
-  var sender_log = List<List<u8>>(), receiver_log = List<ReceiverCall>()  // and so do these.
+  var sender_log = List<SenderCall>(), receiver_log = List<ReceiverCall>()  // and so do these.
   greet(sender, receiver)
+
+  update = [3, -1000, 0, 70]
+  sender.add(update)
+  sender_log.push(:add(update))
 
   for is_late in [true, false] {
     message = sender.send(byte_limit: 16) else break
-    sender_log.push(message.bytes)  // It's on disk before the message leaves.
+    sender_log.push(:send(message.bytes))  // It's on disk before the message leaves.
 
     receipt = if is_late { receiver.reject(message.id) } else { receiver.merge(message.bytes) }
     call: ReceiverCall = if is_late { :reject(message.id) } else { :merge(message.bytes) }
     receiver_log.push(call)  // It's on disk before the receipt leaves.
 
     sender.settle(receipt)
+    sender_log.push(:settle(receipt))
   }
 
   // The coordinator restarts.
@@ -131,16 +136,20 @@ fn main() {
 
   // The worker restarts.
   sender = Sender.restore(sender_save, dimension: 4)
-  for bytes in sender_log { sender.catch_up(bytes) }
-  greet(sender, receiver)
-  for id in sender.unsettled() {
-    if sender.resend(id) is some(message) { sender.settle(receiver.merge(message.bytes)) }
+  for call in sender_log {
+    match call {
+      :add(logged) => sender.add(logged)
+      :send(bytes) => sender.catch_up(bytes)
+      :settle(receipt) => sender.settle(receipt)
+    }
   }
+
+  greet(sender, receiver)  // It may now resend whatever `unsettled` lists, and carry on.
 }
 ```
 ```text
-in_step: delivered [0, 0, 0, 0], held [3, -1000, 0, 70]
-in_step: delivered [0, -960, 0, 64], held [3, 920, 0, -58]
+in_step: delivered [0, 0, 0, 0], held [0, 0, 0, 0]
+in_step: delivered [0, -960, 0, 64], held [3, -40, 0, 6]
 ```
 
 So a verdict that a worker has heard is never forgotten. The coordinator can reject a late message at any
@@ -160,6 +169,9 @@ A worker may also greet at any other time. If both sides have followed the steps
   disk yet, so drop an entry that's incomplete. But if a side loses more, or goes back to a backup,
   changes can be lost or counted twice. Don't try to mend that by merging a worker's messages again,
   since it may have taken some back.
+- **An update only counts as submitted once its log entry is on disk.** If a worker logs just its
+  messages, it loses the updates since its save, and later messages take back what was sent of them.
+  Its `catch_up` can then fail with `Overflow`.
 - **A greeting doesn't catch every such loss, or every reused id.** It compares numbers and not contents,
   and a late `in_step` may be from before the loss. If a new Sender gets `sender_behind`, add its
   remainder to one with a new id. A restored Sender's remainder may include what's already delivered.

@@ -9,6 +9,9 @@ pub type Response = reply(List<u8>) | receipt(List<u8>)
 
 pub type Status = joining | working | stopped
 
+// A call that was made on a Sender, and didn't fail. For `send`, it has the message's bytes.
+pub type SenderCall = add(List<Int>) | send(List<u8>) | settle(Receipt)
+
 pub type Worker {
   pub readonly sender: Sender,
   pub readonly status: Status = :joining,
@@ -16,8 +19,7 @@ pub type Worker {
 
   // These stand for a disk.
   saved: List<u8>,
-  pub readonly log: List<List<u8>> = [],
-  updates: List<List<Int>> = [],
+  pub readonly log: List<SenderCall> = [],
 }
 
 pub fn Worker.new(id: u64, dimension: Size, precision: Precision = 4) -> Worker {
@@ -28,14 +30,14 @@ pub fn Worker.new(id: u64, dimension: Size, precision: Precision = 4) -> Worker 
 
 pub fn Worker.add(edit self, update: [Int]) {
   @sender.add(update)
-  @updates.push(update)
+  @log.push(:add(update))
 }
 
 // Returns false if it has nothing to send, or may not send yet.
 pub fn Worker.send(edit self, byte_limit: Size) -> Bool {
   if @status is not :working { return false }
   message = @sender.send(byte_limit) else return false
-  @log.push(message.bytes)
+  @log.push(:send(message.bytes))
   @outbox.push(:message(message.bytes))
   true
 }
@@ -55,7 +57,11 @@ pub fn Worker.retry(edit self) {
 
 pub fn Worker.receive(edit self, response: Response) {
   match response {
-    :receipt(bytes) => @sender.settle(Receipt.decode(bytes))
+    :receipt(bytes) => {
+      receipt = Receipt.decode(bytes)
+      @sender.settle(receipt)
+      @log.push(:settle(receipt))
+    }
     :reply(bytes) => match (@sender.answer_in(Reply.decode(bytes)) else return) {
       :in_step => if @status is :joining { @status = :working }
       :sender_behind | :receiver_behind => @status = :stopped
@@ -66,13 +72,18 @@ pub fn Worker.receive(edit self, response: Response) {
 // Returns what may now leave.
 pub fn Worker.flush(edit self) -> List<Request> { replace(edit @outbox, []) }
 
-pub fn Worker.save(edit self) { (@saved, @updates, @log) = (@sender.save(), [], []) }
+pub fn Worker.save(edit self) { (@saved, @log) = (@sender.save(), []) }
 
 pub fn Worker.restart(edit self) {
   (@status, @outbox) = (:joining, [])
   @sender = Sender.restore(@saved, @sender.remainder.size)
-  for update in @updates { @sender.add(update) }
-  for bytes in @log { @sender.catch_up(bytes) }
+  for call in @log {
+    match call {
+      :add(update) => @sender.add(update)
+      :send(bytes) => @sender.catch_up(bytes)
+      :settle(receipt) => @sender.settle(receipt)
+    }
+  }
 }
 
 // A call that was made on a Receiver, and didn't fail.
