@@ -20,6 +20,7 @@ pub type Worker {
   // These stand for a disk.
   saved: List<u8>,
   pub readonly log: List<SenderCall> = [],
+  synced: Size = 0,  // How much of the log would survive a crash.
 }
 
 pub fn Worker.new(id: u64, dimension: Size, precision: Precision = 4) -> Worker {
@@ -69,13 +70,19 @@ pub fn Worker.receive(edit self, response: Response) {
   }
 }
 
-// Returns what may now leave.
-pub fn Worker.flush(edit self) -> List<Request> { replace(edit @outbox, []) }
+pub fn Worker.sync(edit self) { @synced = @log.size }
 
-pub fn Worker.save(edit self) { (@saved, @log) = (@sender.save(), []) }
+// Returns what's waiting to leave, which it only may once the log is on disk.
+pub fn Worker.flush(edit self) -> List<Request> {
+  @sync()
+  replace(edit @outbox, [])
+}
+
+pub fn Worker.save(edit self) { (@saved, @log, @synced) = (@sender.save(), [], 0) }
 
 pub fn Worker.restart(edit self) {
   (@status, @outbox) = (:joining, [])
+  @log.truncate(@synced)
   @sender = Sender.restore(@saved, @sender.remainder.size)
   for call in @log {
     match call {
@@ -98,6 +105,7 @@ pub type Coordinator {
   saved: List<u8>,
   saved_model: List<Int>,
   pub readonly log: List<ReceiverCall> = [],
+  synced: Size = 0,  // How much of the log would survive a crash.
 }
 
 pub fn Coordinator.new(dimension: Size) -> Coordinator {
@@ -122,15 +130,21 @@ pub fn Coordinator.end_round(edit self, workers: Int) {
   @log.push(:take_average(workers))
 }
 
-// Returns what may now leave.
-pub fn Coordinator.flush(edit self) -> List<Response> { replace(edit @outbox, []) }
+pub fn Coordinator.sync(edit self) { @synced = @log.size }
+
+// Returns what's waiting to leave, which it only may once the log is on disk.
+pub fn Coordinator.flush(edit self) -> List<Response> {
+  @sync()
+  replace(edit @outbox, [])
+}
 
 pub fn Coordinator.save(edit self) {
-  (@saved, @saved_model, @log) = (@receiver.save(), @model, [])
+  (@saved, @saved_model, @log, @synced) = (@receiver.save(), @model, [], 0)
 }
 
 pub fn Coordinator.restart(edit self) {
   @outbox = []
+  @log.truncate(@synced)
   (@receiver, @model) = (Receiver.restore(@saved, @saved_model.size), @saved_model)
   for call in @log {
     match call {

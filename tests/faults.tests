@@ -3,7 +3,7 @@
 
 import arrays
 import random
-import sparse { NeverSent, Overflow }
+import sparse { NeverSent, Overflow, Receiver }
 import /demo/steps { Coordinator, Request, Response, Worker }
 
 const dimension = 4
@@ -25,19 +25,37 @@ type Event =
   | link_works(Name)
   | deliver(u8, Bool)
   | hear(Name, u8)
+  | sync_worker(Name)
   | save_worker(Name)
   | restart_worker(Name)
   | end_round(Workers)
+  | flush_coordinator
+  | sync_coordinator
   | save_coordinator
   | restart_coordinator
+
+// What the test has seen of one side.
+data Books {
+  sums: List<i128> = List.filled(dimension, 0),  // Its updates, or each average times its workers.
+  state: List<u8> = [],  // As it was the last time that all of its log was on disk.
+  sums_on_disk: List<i128> = List.filled(dimension, 0),
+}
+
+fn Books.keep(edit self, state: [u8]) { (@state, @sums_on_disk) = (state, @sums) }
+
+// A crash only undoes the calls that hadn't reached the disk.
+fn Books.go_back(edit self, state: [u8]) {
+  expect state == @state
+  @sums = @sums_on_disk
+}
 
 type World {
   workers: List<Worker>,
   coordinator: Coordinator,
   requests: List<Request> = [],
   responses: List<Response> = [],
-  submitted: List<i128> = List.filled(dimension, 0),
-  taken: List<i128> = List.filled(dimension, 0),  // Each average, times its workers.
+  submitted: List<Books> = List.filled(2, Books {}),
+  taken: Books = Books {},
 }
 
 fn World.new() -> World {
@@ -73,16 +91,20 @@ fn World.use_good_link(edit self, name: Name) {
     @run(:retry(name))
     @run(:flush_worker(name))
     for request in copy @requests[sent..] { @deliver(request, false) }
-    @responses.append(@coordinator.flush())
+    @run(:flush_coordinator)
     for response in copy @responses[answered..] { @hear(name, response) }
   }
+}
+
+fn World.coordinator_state(self) -> List<u8> {
+  concat([@coordinator.receiver.save(), "{@coordinator.model}"])
 }
 
 fn World.run(edit self, event: Event) {
   match event {
     :submit(name, update) => {
       @workers[Int(name)].add(update) catch Overflow(_) { return }
-      for i, change in update { @submitted[i] += change }
+      for i, change in update { @submitted[Int(name)].sums[i] += change }
     }
     :send(name) => _ = @workers[Int(name)].send(byte_limit)
     :greet(name) => @workers[Int(name)].greet()
@@ -92,24 +114,61 @@ fn World.run(edit self, event: Event) {
     :link_works(name) => @use_good_link(name)
     :deliver(back, is_late) => if pick(@requests, back) is some(request) {
       @deliver(request, is_late)
-      @responses.append(@coordinator.flush())
     }
     :hear(name, back) => if pick(@responses, back) is some(response) { @hear(name, response) }
+    :sync_worker(name) => @workers[Int(name)].sync()
     :save_worker(name) => @workers[Int(name)].save()
     :restart_worker(name) => @workers[Int(name)].restart()
     :end_round(workers) => {
       before = copy @coordinator.model
       @coordinator.end_round(workers)
-      for i, value in @coordinator.model { @taken[i] += i128(value - before[i]) * workers }
+      for i, value in @coordinator.model { @taken.sums[i] += i128(value - before[i]) * workers }
     }
+    :flush_coordinator => @responses.append(@coordinator.flush())
+    :sync_coordinator => @coordinator.sync()
     :save_coordinator => @coordinator.save()
     :restart_coordinator => @coordinator.restart()
   }
+
+  match event {
+    :flush_worker(name) | :link_fails(name) | :sync_worker(name) | :save_worker(name) => {
+      @submitted[Int(name)].keep(@workers[Int(name)].sender.save())
+    }
+    :flush_coordinator | :sync_coordinator | :save_coordinator => {
+      @taken.keep(@coordinator_state())
+    }
+    :restart_worker(name) => @submitted[Int(name)].go_back(@workers[Int(name)].sender.save())
+    :restart_coordinator => @taken.go_back(@coordinator_state())
+    else => {}
+  }
+}
+
+// Delivered plus in flight plus held is what was submitted, and no worker has given up.
+fn World.expect_balance(self) {
+  receiver = @coordinator.receiver
+  var sums = List.filled_by(dimension, i => @taken.sums[i] + receiver.total[i])
+  for worker in @workers {
+    expect worker.status != :stopped
+    for i, held in worker.sender.remainder { sums[i] += held }
+
+    // A message that's merged counts as delivered, even while its receipt is on the way.
+    for id in worker.sender.unsettled() {
+      if receiver.verdict(id) is some(:merged) { continue }
+      var reader = Receiver(dimension)
+      _ = reader.merge((worker.sender.resend(id) else panic("it's in flight")).bytes)
+      for i, value in reader.total { sums[i] += value }
+    }
+  }
+
+  expect sums == List.filled_by(dimension, i => @submitted.sum(books => books.sums[i]))
 }
 
 fn check(events: [Event]) {
   var world = World()
-  for event in events { world.run(event) }
+  for event in events {
+    world.run(event)
+    world.expect_balance()
+  }
 
   // The faults end, and each worker sends until it has nothing left.
   for name in Name.all {
@@ -123,8 +182,7 @@ fn check(events: [Event]) {
     }
   }
 
-  total = world.coordinator.receiver.total
-  expect List.filled_by(dimension, i => world.taken[i] + total[i]) == world.submitted
+  world.expect_balance()
 }
 
 test "whatever goes wrong, all that was submitted arrives once, and no worker gives up" (
@@ -143,7 +201,7 @@ fn draw(edit rng: random.Rng, is_huge: Bool) -> Event {
   name = if rng.chance(0.5) { Name.ann } else { Name.bo }
   back = u8(rng.below(if rng.chance(0.6) { 2 } else { 256 }))
   shift = if is_huge { 0 } else { 48 }
-  match rng.below(40) {
+  match rng.below(48) {
     0 | 1 => :submit(name, arrays.map([0; dimension], _ => Int.wrap(rng.next()) >> shift))
     2 => :greet(name)
     3 => :link_fails(name)
@@ -155,8 +213,11 @@ fn draw(edit rng: random.Rng, is_huge: Bool) -> Event {
     10..=12 => :send(name)
     13..=15 => :retry(name)
     16 => :end_round(rng.between(1000, 2000))
-    17..=20 => :flush_worker(name)
-    21..=29 => :deliver(back, rng.chance(0.3))
+    17 => :sync_worker(name)
+    18 => :sync_coordinator
+    19..=23 => :flush_worker(name)
+    24..=28 => :flush_coordinator
+    29..=38 => :deliver(back, rng.chance(0.3))
     else => :hear(name, back)
   }
 }

@@ -161,7 +161,7 @@ test "the rounds since a save are averaged as they were the first time" {
     coordinator.end_round(workers)
   }
 
-  _ = coordinator.flush()
+  coordinator.sync()
   coordinator.restart()
   expect coordinator.model == [0, -520, 0, 38] and coordinator.receiver.total == [0, 0, 0, 0]
 }
@@ -176,7 +176,20 @@ test "a worker recovers, though its updates since the save add up to more than 6
     coordinator.end_round(4)
   }
 
+  worker.sync()
+  coordinator.sync()
   worker.restart()
   coordinator.restart()
   expect worker.sender.remainder == [0] and coordinator.model == [3 << 60]
+}
+
+test "a worker stops if the coordinator has lost its disk, and a late reply doesn't restart it" {
+  var (worker, coordinator) = start()
+  worker.receive(ask(edit coordinator, next(edit worker)))
+  greeting = Request.greeting(worker.sender.greeting())
+  late = ask(edit coordinator, greeting)
+  coordinator = Coordinator(4)
+  worker.receive(ask(edit coordinator, greeting))
+  worker.receive(late)
+  expect worker.status == :stopped and not worker.send(16)
 }
