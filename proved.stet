@@ -7,10 +7,12 @@
 
 import ./core/format { amount_in }
 import ./core/frame
+import ./core/greeting { Greeting }
 import ./core/receipt
+import ./core/sealed
 import ./core/wire { Header }
 import ./sparse {
-  Answer, Damaged, LimitTooSmall, MessageId, Overflow, Precision, Receipt, Receiver, Sender,
+  Answer, Damaged, LimitTooSmall, MessageId, Overflow, Precision, Receipt, Receiver, Reply, Sender,
 }
 
 // Exact totals for each coordinate, of what has gone in and out.
@@ -27,6 +29,8 @@ pub unique type Link {
   receiver: Receiver,
   messages: List<List<u8>>,  // Every message that's been sent, by its sequence.
   receipts: List<Receipt>,   // Every receipt that's been given.
+  greetings: List<Greeting>,
+  replies: List<Reply>,
   books: ProofOnly<Books>,
 }
   claim @has_one_dimension()
@@ -52,6 +56,19 @@ pub unique type Link {
   }
 
   claim every answer in @receipts { @receiver.verdict(answer.id) == answer.verdict }
+
+  // What a greeting says was settled stays settled, and a false alarm is out of date for good.
+  claim every said in @greetings {
+    said.sender == @sender.id and every sequence in 0..said.next_sequence {
+      said.in_flight.has(sequence) or @receiver.verdict(@id_of(sequence)) is not none
+    }
+  }
+
+  claim every reply in @replies {
+    every count: Size {
+      count < @messages.size or (reply.answer_for(@sender.id, count) else :in_step) == :in_step
+    }
+  }
 
   // The rest are why a worker can recover. What's delivered is just the messages that were merged.
   claim every i, sum in @receiver.total {
@@ -144,6 +161,8 @@ pub fn Link.new(id: u64, dimension: Size, precision: Precision) -> Link {
     receiver: Receiver(dimension),
     messages: [],
     receipts: [],
+    greetings: [],
+    replies: [],
     books: proof_only(
       Books { submitted: zeros, submitted_at_save: zeros, from_others: zeros, taken: zeros }
     ),
@@ -307,11 +326,37 @@ spec fn has_replayed(sender: Sender, saved: Sender, log: [List<u8>], count: Int)
     }
 }
 
-// Neither side has forgotten anything, so a greeting never raises a false alarm.
-pub fn Link.greet(self) -> Answer {
+// Neither side has forgotten anything, so a greeting that's answered at once gets `in_step`.
+pub fn Link.greet_at_once(self) -> Answer {
   claim succeeds and result == :in_step
+  claim @sender.answer_in(@receiver.reply(@sender.greeting())) == some(Answer.in_step)
 
   @receiver.answer(@sender.greeting())
+}
+
+pub fn Link.greet(edit self) {
+  claim succeeds
+
+  @greetings.push(sealed.decode<Greeting>(@sender.greeting(), :greeting))
+}
+
+// A copy of any greeting that's been made arrives.
+pub fn Link.deliver_greeting(edit self, index: Size) {
+  require index < @greetings.size
+
+  claim succeeds
+
+  @replies.push(@receiver.reply(sealed.encode(@greetings[index], :greeting)))
+}
+
+// A copy of any reply that's been given arrives. However late it is, it never raises a false alarm.
+pub fn Link.deliver_reply(self, index: Size) -> Answer? {
+  require index < @replies.size
+
+  claim succeeds and (result is none or result is some(:in_step))
+
+  proof @replies[index].reads_back()
+  @sender.answer_in(Reply.decode(@replies[index].encode()))
 }
 
 // If nothing more is submitted or returned, sending again and again leaves nothing held.

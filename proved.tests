@@ -49,7 +49,18 @@ test "a Link's worker recovers from an older save, and loses just the updates si
 
   link.recover_worker()
   link.restart()
-  expect link.greet() == :in_step
+  expect link.greet_at_once() == :in_step
   for index in 0..2 { link.deliver_receipt(index) }
   expect link.receiver.total == [960, 64] and link.sender.remainder == [40, -64]
+}
+
+test "a Link's worker ignores the reply to a greeting that a message overtook" {
+  var link = Link(1, 1, 4)
+  link.greet()
+  link.submit([5])
+  expect link.send(46)
+  link.deliver(0)
+  link.greet()
+  for index in 0..2 { link.deliver_greeting(index) }
+  expect link.deliver_reply(0) is none and link.deliver_reply(1) == :in_step
 }
