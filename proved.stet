@@ -269,6 +269,17 @@ pub fn Link.restart(edit self) {
   prove @spent() == (old self).spent()
 }
 
+// Both sides carry on from what they recovered. SenderLog and ReceiverLog show that a save and its
+// log give what this requires.
+pub fn Link.recover(edit self, take sender: Sender, take receiver: Receiver) {
+  proved require are_alike(sender, @sender) and receiver.has_state_of(@receiver)
+
+  (@sender, @receiver) = (sender, receiver)
+  prove @on_the_way() == (old self).on_the_way()
+  prove @merged() == (old self).merged()
+  prove @spent() == (old self).spent()
+}
+
 pub fn Link.save_worker(edit self) {
   claim succeeds
 
@@ -357,6 +368,87 @@ pub fn Link.deliver_reply(self, index: Size) -> Answer? {
 
   proof @replies[index].reads_back()
   @sender.answer_in(Reply.decode(@replies[index].encode()))
+}
+
+// A worker's Sender, beside the one that a restart would give it: its last save, with the log
+// repeated. Each call that doesn't fail is logged, so it's repeated here, and that never fails.
+pub unique type SenderLog { live: Sender, recovered: Sender }
+  claim are_alike(@recovered, @live)
+
+spec fn are_alike(one: Sender, other: Sender) -> Bool {
+  one.id == other.id
+    and one.precision == other.precision
+    and one.remainder == other.remainder
+    and one.sent_count() == other.sent_count()
+    and every sequence: Size {
+      one.bytes_in_flight(sequence) == other.bytes_in_flight(sequence)
+    }
+}
+
+// Saves any Sender, and starts an empty log.
+pub fn SenderLog.new(take live: Sender) -> SenderLog {
+  claim succeeds
+
+  recovered = Sender.restore(live.save(), live.remainder.size)
+  SenderLog { live, recovered }
+}
+
+pub fn SenderLog.add(edit self, update: [Int]) {
+  claim succeeds
+
+  @live.add(update) catch _ { return }
+  @recovered.add(update)
+}
+
+pub fn SenderLog.send(edit self, byte_limit: Size) {
+  claim succeeds
+
+  sent = @live.send(byte_limit) catch _ { return }
+  if sent is some(message) { @recovered.catch_up(message.bytes) }
+}
+
+pub fn SenderLog.settle(edit self, answer: Receipt) {
+  claim succeeds
+
+  @live.settle(answer) catch _ { return }
+  @recovered.settle(answer)
+}
+
+// The same for a coordinator. What's taken is the same too, so its model is.
+pub unique type ReceiverLog { live: Receiver, recovered: Receiver }
+  claim @recovered.has_state_of(@live)
+
+pub fn ReceiverLog.new(take live: Receiver) -> ReceiverLog {
+  claim succeeds
+
+  recovered = Receiver.restore(live.save(), live.total.size)
+  ReceiverLog { live, recovered }
+}
+
+pub fn ReceiverLog.merge(edit self, bytes: [u8]) {
+  claim succeeds
+
+  _ = @live.merge(bytes) catch _ { return }
+  _ = @recovered.merge(bytes)
+}
+
+pub fn ReceiverLog.reject(edit self, id: MessageId) {
+  _ = @live.reject(id)
+  _ = @recovered.reject(id)
+}
+
+pub fn ReceiverLog.take_total(edit self) -> (List<Int>, List<Int>) {
+  claim result.0 == result.1
+
+  (@live.take_total(), @recovered.take_total())
+}
+
+pub fn ReceiverLog.take_average(edit self, workers: Int) -> (List<Int>, List<Int>) {
+  require workers >= 1
+
+  claim result.0 == result.1
+
+  (@live.take_average(workers), @recovered.take_average(workers))
 }
 
 // If nothing more is submitted or returned, sending again and again leaves nothing held.

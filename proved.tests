@@ -64,3 +64,16 @@ test "a Link's worker ignores the reply to a greeting that a message overtook" {
   for index in 0..2 { link.deliver_greeting(index) }
   expect link.deliver_reply(0) is none and link.deliver_reply(1) == :in_step
 }
+
+test "a save and its log give back each side" {
+  var worker = SenderLog(Sender(1, 2)), coordinator = ReceiverLog(Receiver(2))
+  worker.add([1000, 7])
+  for _ in 0..2 { worker.send(46) }
+  [first, second] = worker.live.unsettled() else panic("two are in flight")
+  coordinator.merge((worker.live.resend(first) else panic("it's in flight")).bytes)
+  coordinator.reject(second)
+  worker.settle(Receipt { id: second, verdict: :rejected })
+  expect worker.recovered.remainder == [40, 0] and worker.recovered.unsettled() == [first]
+  expect coordinator.recovered.verdict(second) == :rejected
+  expect coordinator.take_average(4).1 == [240, 1] and coordinator.take_total().1 == [0, 3]
+}
