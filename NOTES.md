@@ -16,8 +16,8 @@ None.
 6. **A call that fails changes nothing,** and no bytes can crash or hang a call that reads them.
 7. **A restart from a save can't be noticed.** Saving changes nothing, and a restored Sender or Receiver
    answers every later call exactly as the saved one would have, byte for byte.
-8. **An older save loses only the updates since.** After a worker restores and catches up on its whole
-   log, rule 1 holds of what was submitted before the save and since the restore.
+8. **An older save loses only the updates since.** After a worker restores and catches up on all of its
+   messages, rule 1 holds of what was submitted before the save and since the restore.
 9. **A program that imports the package can be released,** with no further steps, whichever calls it
    makes. The release gives the same answers as its ordinary build. One that says `must not panic` or
    `must terminate` needn't be releasable.

@@ -70,22 +70,23 @@ divides exactly. You can use either call in any round, and `take_total` always c
 
 ## Restarts
 Each side keeps a save and a log of its own, and recovers from those alone. Neither has to know when the
-other saves or restarts. demo/steps.stet follows these steps.
+other saves or restarts. Recovering writes nothing, so if it's cut short, just begin it again.
+demo/steps.stet follows these steps.
 
 **The coordinator**
-1. **Save** when you start, and then whenever you like. Store the save, your model and a new, empty log
+1. **Save** when you first start, and then at any time. Store the save, your model and a new, empty log
    in one write, such as a file that you rename into place. Then drop the old save and its log.
 2. **Log** each `merge` (the message's bytes), `reject`, `take_total` and `take_average`, unless it failed.
-3. **Let nothing leave until the log is on disk,** not even a second copy's receipt. One sync can cover
-   many receipts.
+3. **Let nothing leave until the save and the log are on disk,** not even a second copy's receipt. One
+   sync can cover many receipts.
 4. **After a restart,** restore the save and the model, and repeat the log's calls in order. Then carry on.
 
 **A worker**
-1. **Save** when you start, and then whenever you like. Store the save and a new, empty log in one write.
+1. **Save** when you first start, and then at any time. Store the save and a new, empty log in one write.
    Then drop the old save and its log.
 2. **Log** each `add`, `send` (the message's bytes) and `settle`, unless it failed. In place of an update,
    you can log whatever lets you work it out again exactly.
-3. **Let nothing leave until the log is on disk.**
+3. **Let nothing leave until the save and the log are on disk.**
 4. **After a restart,** restore the save, and repeat the log's calls in order, with `catch_up` for `send`.
 5. **When you start or restart, greet** until `answer_in` gives an answer, and send no message unless
    it's `in_step`. Then resend whatever is in flight until its receipt comes.
@@ -153,7 +154,8 @@ in_step: delivered [0, -960, 0, 64], held [3, -40, 0, 6]
 ```
 
 So a verdict that a worker has heard is never forgotten. The coordinator can reject a late message at any
-time, and a receipt is true however late it comes.
+time, and a receipt is true however late it comes. The price is that the coordinator writes each message
+to its disk, until its next save. If a call refuses something that arrived, treat it as lost.
 
 A worker may also greet at any other time. If both sides have followed the steps, the answer is always
 `in_step`. Any other answer means that something is wrong which the steps can't mend, so stop sending.
@@ -182,7 +184,8 @@ A worker may also greet at any other time. If both sides have followed the steps
 
 A save takes at most a little over 8 bytes a coordinate, and almost nothing for a run of zeros, plus
 the messages in flight or the verdicts that take memory. A greeting takes under 50 bytes, plus at most 9
-for each message in flight. The first byte of each gives its kind and its format's version.
+for each message in flight, and a reply takes under 50. The first byte of each gives its kind and its
+format's version.
 
 ## How it works
 A sample of the remainder gives a threshold, and one vectorized scan shortlists what reaches it. If a
@@ -251,10 +254,12 @@ messages and receipts, with other Senders' messages arriving in between:
 - For every coordinate, delivered + in flight + held = submitted, after every call, even one that
   fails. A message that's been merged counts as delivered, even while its receipt is on the way. An
   average that's been taken counts as delivered once for each of its workers.
-- That still holds when both sides restart from saves that are up to date.
-- It also holds once a worker has restored an older save and caught up on its whole log, of what was
-  submitted before the save and since. That recovery can only fail by overflow.
-- A greeting gets `in_step` throughout, except while a worker is still catching up.
+- That still holds when either side restarts from a save of any age and its whole log. Repeating the log
+  never fails, and gives back the same remainder, messages in flight, total, verdicts and averages.
+- It also holds once a worker that logged only its messages has caught up on them all, of what was
+  submitted before the save and since the restart. That recovery can only fail by overflow.
+- Throughout, once a worker has caught up, `answer_in` gives `in_step` or none, however greetings and
+  replies are delayed or repeated. A greeting that's answered at once gets `in_step`.
 - If you only keep sending, with a limit of 46 or more, the remainder reaches zero.
 
 **Of each call:**
@@ -281,21 +286,23 @@ messages and receipts, with other Senders' messages arriving in between:
 - `catch_up` subtracts exactly what the next message holds, and puts its bytes in flight. An earlier
   one changes nothing. It fails only if the bytes are damaged, the id or the length is wrong, or a
   difference wouldn't fit.
-- Any Sender's greeting gets the first answer in the table that applies.
-- A receipt or an answer decodes to what was encoded. Those, a save and a greeting are refused if their
+- Any Sender's greeting gets the first answer in the table that applies. `answer_in` gives it to just a
+  Sender with the same id that has made as many messages.
+- A receipt, a reply or an answer decodes to what was encoded. Those, a save and a greeting are refused if their
   checksum or their kind is wrong.
 - A call that fails leaves the remainder, the total, the messages in flight and the verdicts alone.
 - `add`, `send`, `settle` and `merge` always end. They never panic, whatever bytes arrive, and nor do
   `reject`, `id_of` and `Receipt.decode`. The one exception is checked at run time: after 2^56
   messages a Sender has no more ids, and `send` panics before it changes anything.
-- `save`, `restore`, `catch_up`, `greeting`, `answer` and `Answer.decode` always end, and never panic.
+- `save`, `restore`, `catch_up`, `greeting`, `reply`, `answer_in`, `answer`, `Reply.decode` and
+  `Answer.decode` always end, and never panic.
 - Each section is written in the shortest of its codings.
 - Rounding keeps a value's sign, never overshoots, and leaves behind at most one part in
   2^(precision - 1).
 
 **Where the proofs stop.**
-- They don't cover a coordinator that goes back to an older save. It forgets its later verdicts, so a
-  message can get a different one, and be lost or counted twice.
+- They have no disk. They take a log to hold every call since its save, so they don't cover a crash that
+  cuts off its end, or a coordinator that goes back to a save without its log.
 - The sum assumes that damage spoils the checksum, that no other Sender has the same id, and that every
   receipt comes from the one Receiver. So it doesn't cover a receipt that you make up.
 - Nothing covers running out of memory.
@@ -314,9 +321,10 @@ minutes the first time. Stet won't release most of the calls under `must not pan
   to be nearly full on ten million coordinates.
 - That a restored Sender or Receiver answers later calls with the very same bytes. A save leaves out
   the hints that speed up `send`, and it's only tested that those never change a message.
-- That the sum holds when a coordinator recovers from an older save. In the tests, the workers keep
-  their whole logs, and the coordinator makes no new rejection or save until it's in step with all of
-  them. Otherwise the steps under "Restarts" can lose a message, as REVIEWS.md shows.
+- The steps under "Restarts" as a whole, including when to sync. tests/faults.tests runs demo/steps.stet
+  through drawn mixes of lost, late and repeated traffic, overflows, and crashes that lose the end of a
+  log. After each event it checks the sum, and that no worker has given up. Its disk is simulated, and
+  writes a save whole or not at all.
 - The sizes and the layout of saves and greetings, and that a greeting is answered at once however
   large its numbers are.
 - That the bytes are laid out as core/wire.stet says. It's proved that the writer and the reader agree.

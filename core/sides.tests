@@ -218,4 +218,5 @@ test "a greeting is short, and is answered at once, however many messages there 
   sender.next_sequence = 1 << 56
   expect sender.greeting().size < 50
   expect Receiver(1).answer(sender.greeting()) == :receiver_behind
+  expect Receiver(1).reply(sender.greeting()).encode().size < 50
 }

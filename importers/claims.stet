@@ -2,7 +2,7 @@
 // Each function makes one or two calls, and claims what README.md says of them, as far as a user
 // can put that in words.
 
-import sparse { Answer, Damaged, Message, MessageId, NeverSent, Receipt, Receiver, Sender }
+import sparse { Answer, Damaged, Message, MessageId, NeverSent, Receipt, Receiver, Reply, Sender }
 
 // What's held and what's in flight, for one coordinate.
 spec fn owed(sender: Sender, i: Int) -> Int {
@@ -188,6 +188,14 @@ fn greet(sender: Sender, receiver: Receiver) -> Answer {
   Answer.decode(receiver.answer(sender.greeting()).encode())
 }
 
+fn hear_reply(sender: Sender, receiver: Receiver) -> Answer? {
+  claim succeeds and result == some(receiver.answer(sender.greeting()))
+  claim never panics
+  claim terminates
+
+  sender.answer_in(Reply.decode(receiver.reply(sender.greeting()).encode()))
+}
+
 // A rule on a call has to hold whether or not the code that comes after it returns.
 fn transmit(message: Message, sender: Sender) {
   proved require message.bytes.size <= 16 and sender.unsettled().has(message.id)
@@ -214,6 +222,7 @@ fn main() {
 
   var restarted = restarted_receiver(receiver)
   Console.print("{greet(saved, restarted)}, {greet(sender, restarted)}")
+  if hear_reply(sender, restarted) is some(answer) { Console.print("heard {answer}") }
   Console.print("delivered {take_total(edit restarted)}, held {sender.remainder}")
   Console.print("average {take_average(edit receiver, 7)}, left {receiver.total}")
 }

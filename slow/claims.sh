@@ -12,6 +12,7 @@ both_print <<'END'
 sent 16 bytes
 held -40
 sender_behind, in_step
+heard in_step
 delivered [0, -960, 0, 64], held [3, -40, 0, 6]
 average [0, -137, 0, 9], left [0, -1, 0, 1]
 END
