@@ -366,7 +366,6 @@ pub fn Link.deliver_reply(self, index: Size) -> Answer? {
 
   claim succeeds and (result is none or result is some(:in_step))
 
-  proof @replies[index].reads_back()
   @sender.answer_in(Reply.decode(@replies[index].encode()))
 }
 
