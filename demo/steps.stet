@@ -98,18 +98,18 @@ pub type ReceiverCall = merge(List<u8>) | reject(MessageId) | take_average(Int)
 
 pub type Coordinator {
   pub readonly receiver: Receiver,
-  pub readonly model: List<Int>,  // The sum of the averages.
+  pub readonly model: List<i128>,  // The sum of the averages, which can outgrow any one total.
   outbox: List<Response> = [],
 
   // These stand for a disk.
   saved: List<u8>,
-  saved_model: List<Int>,
+  saved_model: List<i128>,
   pub readonly log: List<ReceiverCall> = [],
   synced: Size = 0,  // How much of the log would survive a crash.
 }
 
 pub fn Coordinator.new(dimension: Size) -> Coordinator {
-  (receiver, model) = (Receiver(dimension), List.filled(dimension, 0))
+  (receiver, model) = (Receiver(dimension), List.filled(dimension, i128(0)))
   saved = receiver.save()
   Coordinator { receiver, model, saved, saved_model: model }
 }
@@ -155,7 +155,7 @@ pub fn Coordinator.restart(edit self) {
   }
 }
 
-fn add_to(edit sums: [Int], values: [Int]) {
+fn add_to(edit sums: [i128], values: [Int]) {
   for i, value in values { sums[i] += value }
 }
 

@@ -10,9 +10,7 @@ const dimension = 4
 const byte_limit = 24
 
 type Name = ann | bo
-
-// There are enough that the model can't overflow, whatever the updates are.
-type Workers = Int where 1000 <= it <= 2000
+type Workers = Int where 1 <= it <= 2000
 
 // A u8 counts back through all that has ever left, so some things arrive often, and some never.
 type Event =
@@ -122,7 +120,7 @@ fn World.run(edit self, event: Event) {
     :end_round(workers) => {
       before = copy @coordinator.model
       @coordinator.end_round(workers)
-      for i, value in @coordinator.model { @taken.sums[i] += i128(value - before[i]) * workers }
+      for i, value in @coordinator.model { @taken.sums[i] += (value - before[i]) * workers }
     }
     :flush_coordinator => @responses.append(@coordinator.flush())
     :sync_coordinator => @coordinator.sync()
@@ -173,7 +171,7 @@ fn check(events: [Event]) {
   // The faults end, and each worker sends until it has nothing left.
   for name in Name.all {
     loop {
-      world.run(:end_round(1000))
+      world.run(:end_round(1))  // This clears the total, so that any message fits.
       world.use_good_link(name)
       edit worker = world.workers[Int(name)]
       expect worker.status != :stopped
@@ -189,6 +187,20 @@ test "whatever goes wrong, all that was submitted arrives once, and no worker gi
   events: List<Event>,
 ) {
   check(events)
+}
+
+test "a message that overflows with what an average left over arrives once the total is cleared" {
+  check([
+    :submit(:ann, [0, 1, 0, 0]),
+    :send(:ann),
+    :send(:ann),
+    :send(:ann),
+    :link_works(:ann),
+    :end_round(1000),
+    :submit(:ann, [0, Int.min_value(), 0, 0]),
+    :send(:ann),
+    :link_works(:ann),
+  ])
 }
 
 // A generated list is short, and seldom gets a message there and its receipt back.
@@ -212,7 +224,7 @@ fn draw(edit rng: random.Rng, is_huge: Bool) -> Event {
     8 | 9 => :link_works(name)
     10..=12 => :send(name)
     13..=15 => :retry(name)
-    16 => :end_round(rng.between(1000, 2000))
+    16 => :end_round(rng.between(1, 2000))
     17 => :sync_worker(name)
     18 => :sync_coordinator
     19..=23 => :flush_worker(name)
