@@ -1,7 +1,6 @@
 // Two workers and a coordinator follow README.md's steps, as demo/steps.stet has them, through any
 // mix of faults. This knows nothing of how they recover. It only checks what a user cares about.
 
-import arrays
 import random
 import sparse { NeverSent, Overflow, Receiver }
 import /demo/steps { Coordinator, Request, Response, Worker }
@@ -212,9 +211,15 @@ test "the same holds of long runs" (seed: Int, is_huge: Bool) {
 fn draw(edit rng: random.Rng, is_huge: Bool) -> Event {
   name = if rng.chance(0.5) { Name.ann } else { Name.bo }
   back = u8(rng.below(if rng.chance(0.6) { 2 } else { 256 }))
-  shift = if is_huge { 0 } else { 48 }
   match rng.below(48) {
-    0 | 1 => :submit(name, arrays.map([0; dimension], _ => Int.wrap(rng.next()) >> shift))
+    0 | 1 => {
+      var update = [0; dimension]
+      for edit change in update {
+        change = Int.wrap(rng.next()) >> if is_huge { 0 } else { 48 }
+      }
+
+      :submit(name, update)
+    }
     2 => :greet(name)
     3 => :link_fails(name)
     4 => :save_worker(name)
