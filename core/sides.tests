@@ -1,23 +1,14 @@
 import codec
 import ./plain
-
-fn sender_with(update: [Int]) -> Sender {
-  var sender = Sender(1, update.size)
-  sender.add(update)
-  sender
-}
-
-fn Sender.next(edit self, byte_limit: Size = 1000) -> Message {
-  @send(byte_limit) else panic("there's nothing to send")
-}
+import /tests/helpers { next_message, sender_with }
 
 test "what doesn't fit, and what's rounded off, stays in the remainder" {
   var sender = sender_with([3, -1000, 0, 70])
-  expect sender.next(14).bytes.size == 14
+  expect next_message(edit sender, 14).bytes.size == 14
   expect sender.remainder == [3, -40, 0, 70]
-  _ = sender.next()
+  _ = next_message(edit sender)
   expect sender.remainder == [0, 0, 0, 6]
-  _ = sender.next()
+  _ = next_message(edit sender)
   expect sender.send(1000) is none
 }
 
@@ -41,7 +32,7 @@ test "a bad update changes nothing" {
 
 test "a rejected message is returned once" {
   var sender = sender_with([3, -1000, Int.min_value()])
-  answer = Receipt { id: sender.next().id, verdict: :rejected }
+  answer = Receipt { id: next_message(edit sender).id, verdict: :rejected }
   sender.add([1, 1, 1])
   sender.settle(answer)
   sender.settle(answer)
@@ -50,18 +41,18 @@ test "a rejected message is returned once" {
 
 test "a message that can't be returned yet stays in flight" {
   var sender = sender_with([5, 1 << 62])
-  answer = Receipt { id: sender.next().id, verdict: :rejected }
+  answer = Receipt { id: next_message(edit sender).id, verdict: :rejected }
   sender.add([0, 1 << 62])
   expect sender.settle(answer) fails Overflow { position: 1 }
   expect sender.remainder == [0, 1 << 62] and sender.unsettled() == [answer.id]
-  _ = sender.next()
+  _ = next_message(edit sender)
   sender.settle(answer)
   expect sender.remainder == [5, 1 << 62]
 }
 
 test "a message can be sent again until it's settled" {
   var sender = sender_with([0xffff])
-  messages = [sender.next(), sender.next(), sender.next()]
+  messages = [next_message(edit sender), next_message(edit sender), next_message(edit sender)]
   sender.settle(Receipt { id: messages[0].id, verdict: :merged })
   expect sender.unsettled() == [messages[1].id, messages[2].id]
   expect sender.resend(messages[0].id) is none and sender.resend(messages[1].id) == messages[1]
@@ -70,7 +61,7 @@ test "a message can be sent again until it's settled" {
 
 test "a receipt for a message that wasn't sent from here is refused" {
   var sender = sender_with([5])
-  sent = sender.next().id
+  sent = next_message(edit sender).id
   id = each(MessageId { sender: 2, sequence: 0 }, MessageId { sender: 1, sequence: 1 })
   expect sender.settle(Receipt { id, verdict: :rejected }) fails NeverSent { .. }
   expect sender.unsettled() == [sent]
@@ -80,7 +71,7 @@ test "messages from several senders add up, in any order" {
   var ann = Sender(1, 3), bo = Sender(2, 3), receiver = Receiver(3)
   ann.add([1000, 0, -2])
   bo.add([-8, 5, 0])
-  for message in reverse [ann.next(), ann.next(), bo.next()] {
+  for message in reverse [next_message(edit ann), next_message(edit ann), next_message(edit bo)] {
     expect id_of(message.bytes) == message.id
     expect receiver.merge(message.bytes) == Receipt { id: message.id, verdict: :merged }
   }
@@ -90,7 +81,7 @@ test "messages from several senders add up, in any order" {
 
 test "a message that's delivered twice is counted once, even after the total is taken" {
   var sender = sender_with([5, -6]), receiver = Receiver(2)
-  bytes = sender.next().bytes
+  bytes = next_message(edit sender).bytes
   first = receiver.merge(bytes)
   expect receiver.merge(bytes) == first and receiver.take_total() == [5, -6]
   expect receiver.merge(bytes) == first and receiver.total == [0, 0]
@@ -98,7 +89,7 @@ test "a message that's delivered twice is counted once, even after the total is 
 
 test "a late copy of a rejected message isn't merged" {
   var sender = sender_with([5, -6]), receiver = Receiver(2)
-  message = sender.next()
+  message = next_message(edit sender)
   sender.settle(receiver.reject(message.id))
   expect receiver.merge(message.bytes).verdict == :rejected
   expect receiver.total == [0, 0] and sender.remainder == [5, -6]
@@ -106,7 +97,7 @@ test "a late copy of a rejected message isn't merged" {
 
 test "a message that has been merged can't be rejected" {
   var sender = sender_with([5, -6]), receiver = Receiver(2)
-  message = sender.next()
+  message = next_message(edit sender)
   _ = receiver.merge(message.bytes)
   sender.settle(receiver.reject(message.id))
   expect receiver.total == [5, -6] and sender.remainder == [0, 0]
@@ -114,7 +105,7 @@ test "a message that has been merged can't be rejected" {
 
 test "a message that's damaged or of another length gets no verdict" {
   var sender = sender_with([5, -6]), receiver = Receiver(3)
-  message = sender.next()
+  message = next_message(edit sender)
   expect receiver.merge(message.bytes[1..]) fails Damaged {}
   expect receiver.merge(message.bytes) fails WrongDimension { expected: 3, found: 2 }
   expect receiver.total == [0, 0, 0] and receiver.verdict(message.id) is none
@@ -122,9 +113,9 @@ test "a message that's damaged or of another length gets no verdict" {
 
 test "a message that would overflow the total can be merged once there's room" {
   var sender = sender_with([1, 1 << 62]), receiver = Receiver(2)
-  _ = receiver.merge(sender.next().bytes)
+  _ = receiver.merge(next_message(edit sender).bytes)
   sender.add([1, 1 << 62])
-  bytes = sender.next().bytes
+  bytes = next_message(edit sender).bytes
   expect receiver.merge(bytes) fails Overflow { position: 1 }
   expect receiver.take_total() == [1, 1 << 62]
   expect receiver.merge(bytes).verdict == :merged and receiver.total == [1, 1 << 62]
@@ -138,7 +129,7 @@ test "a whole message and its receipt, as another implementation wrote them" {
   (update[5], update[9000]) = (1000, -70)
   update[16_384..].copy_from([96, -128, 0, 200, -333, 0, 64, 777])
   sender.add(update)
-  expect codec.hex(sender.next().bytes) == message
+  expect codec.hex(next_message(edit sender).bytes) == message
 
   answer = receiver.merge(codec.from_hex(message) else panic("it's hex"))
   expect codec.hex(answer.encode()) == "52ac020000bc7fafca"
@@ -163,8 +154,7 @@ test "a restored Sender has what the saved one had" (
   precision: Precision,
   update: List<Int>,
 ) {
-  var sender = Sender(id, update.size, precision)
-  sender.add(update)
+  var sender = sender_with(update, id, precision)
   for _ in 0..3 { _ = sender.send(46) }
   if sender.unsettled() is [first, ..] { sender.settle(Receipt { id: first, verdict: :merged }) }
 
@@ -180,13 +170,13 @@ type Forgery = other_sender | other_dimension | other_number | not_made_yet | cu
 
 test "a save with a good checksum is refused if a message in flight is unreadable, or isn't its own" {
   var sender = sender_with([3, -1000, 0, 70])
-  message = sender.next(16).bytes
+  message = next_message(edit sender, 16).bytes
   var saved = sealed.decode<SavedSender>(sender.save(), :sender_save)
   match each(Forgery.all) {
     :other_sender => saved.id = 2
     :other_dimension => {
       var longer = sender_with([3, -1000, 0, 70, 0])
-      saved.in_flight[0] = longer.next().bytes
+      saved.in_flight[0] = next_message(edit longer).bytes
     }
     :other_number => (saved.next_sequence, saved.in_flight) = (2, Map.of_pairs([(1, message)]))
     :not_made_yet => saved.next_sequence = 0

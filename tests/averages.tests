@@ -1,25 +1,19 @@
 // Taking the average of the workers' updates, as a user of the package sees it.
 
-import sparse { Message, MessageId, Receiver, Sender }
-
-fn message_of(id: u64, update: [Int]) -> Message {
-  var sender = Sender(id, update.size, 16)
-  sender.add(update)
-  sender.send(100) else panic("there's nothing to send")
-}
+import sparse { MessageId, Receiver }
+import ./helpers { first_message, next_message, sender_with }
 
 // Any total at all, though it may take several messages.
 fn receiver_with(total: [Int]) -> Receiver {
-  var sender = Sender(1, total.size, 16), receiver = Receiver(total.size)
-  sender.add(total)
+  var sender = sender_with(total, precision: 16), receiver = Receiver(total.size)
   while sender.send(1 << 20) is some(message) { _ = receiver.merge(message.bytes) }
   receiver
 }
 
 fn two_workers() -> Receiver {
   var receiver = Receiver(4)
-  _ = receiver.merge(message_of(1, [8, -1000, 0, 70]).bytes)
-  _ = receiver.merge(message_of(2, [4, 200, 0, -70]).bytes)
+  _ = receiver.merge(first_message([8, -1000, 0, 70], precision: 16).bytes)
+  _ = receiver.merge(first_message([4, 200, 0, -70], id: 2, precision: 16).bytes)
   receiver
 }
 
@@ -28,15 +22,14 @@ test "two workers, and then a late copy" {
   expect receiver.take_average(2) == [6, -400, 0, 0]
   expect receiver.total == [0, 0, 0, 0]
 
-  expect receiver.merge(message_of(1, [8, -1000, 0, 70]).bytes).verdict == :merged
+  expect receiver.merge(first_message([8, -1000, 0, 70], precision: 16).bytes).verdict == :merged
   expect receiver.take_average(2) == [0, 0, 0, 0]
 }
 
 test "the number of workers changes" {
-  var sender = Sender(1, 4, 4), receiver = Receiver(4)
-  sender.add([3, -1000, 0, 70])
+  var sender = sender_with([3, -1000, 0, 70]), receiver = Receiver(4)
   for (workers, average) in [(4, [0, -240, 0, 16]), (2, [0, -20, 0, 3]), (3, [1, 0, 0, 0])] {
-    _ = receiver.merge((sender.send(16) else panic("there's more to send")).bytes)
+    _ = receiver.merge(next_message(edit sender, 16).bytes)
     expect receiver.take_average(workers) == average
   }
 }
@@ -45,7 +38,7 @@ test "the ends of the range" {
   ends = [Int.min_value(), 4611686018427387904]
   (workers, average) = each((1, ends), (2, [-4611686018427387904, 2305843009213693952]))
   var receiver = Receiver(2)
-  _ = receiver.merge(message_of(1, ends).bytes)
+  _ = receiver.merge(first_message(ends, precision: 16).bytes)
   expect receiver.take_average(workers) == average and receiver.total == [0, 0]
 }
 
@@ -65,7 +58,7 @@ test "an average rounds toward zero, and what's left over waits, even through a 
   expect receiver.take_average(4) == [2, -1, 0] and receiver.total == [0, -3, 3]
 
   receiver = Receiver.restore(receiver.save(), 3)
-  _ = receiver.merge(message_of(2, [1, 0, 1]).bytes)
+  _ = receiver.merge(first_message([1, 0, 1], id: 2, precision: 16).bytes)
   expect receiver.take_average(2) == [0, -1, 2]
   expect receiver.take_total() == [1, -1, 0] and receiver.total == [0, 0, 0]
 }
@@ -73,7 +66,7 @@ test "an average rounds toward zero, and what's left over waits, even through a 
 test "a steady change that's smaller than the number of workers still reaches the model" {
   var receiver = Receiver(2), model = [0, 0]
   for id in 0..100 {
-    _ = receiver.merge(message_of(u64(id), [1, -3]).bytes)
+    _ = receiver.merge(first_message([1, -3], id: u64(id), precision: 16).bytes)
     for i, step in receiver.take_average(4) { model[i] += step }
   }
 

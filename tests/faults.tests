@@ -2,7 +2,8 @@
 // mix of faults. This knows nothing of how they recover. It only checks what a user cares about.
 
 import random
-import sparse { NeverSent, Overflow, Receiver }
+import sparse { NeverSent, Overflow }
+import ./helpers { contents }
 import /demo/steps { Coordinator, Request, Response, Worker }
 
 const dimension = 4
@@ -151,9 +152,8 @@ fn World.expect_balance(self) {
     // A message that's merged counts as delivered, even while its receipt is on the way.
     for id in worker.sender.unsettled() {
       if receiver.verdict(id) is some(:merged) { continue }
-      var reader = Receiver(dimension)
-      _ = reader.merge((worker.sender.resend(id) else panic("it's in flight")).bytes)
-      for i, value in reader.total { sums[i] += value }
+      message = worker.sender.resend(id) else panic("it's in flight")
+      for i, value in contents(message, dimension) { sums[i] += value }
     }
   }
 

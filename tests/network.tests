@@ -4,6 +4,7 @@
 // rules at each step. README.md's steps for restarts are tried in faults.tests.
 
 import sparse { Answer, Message, MessageId, Precision, Receipt, Receiver, Sender }
+import ./helpers { contents, next_message }
 
 const dimension = 12
 
@@ -61,12 +62,6 @@ fn World.new(precision: Precision) -> World {
   World { senders, receiver, worker_saves, coordinator_save }
 }
 
-fn contents(message: Message) -> List<Int> {
-  var receiver = Receiver(dimension)
-  _ = receiver.merge(message.bytes)
-  receiver.take_total()
-}
-
 fn add_to(edit sums: [Int], values: [Int]) {
   for i, value in values { sums[i] += value }
 }
@@ -81,7 +76,7 @@ fn World.send(edit self, worker: Worker, limit: Size) -> Bool {
   }
 
   expect message.bytes.size <= limit
-  sent = contents(message)
+  sent = contents(message, dimension)
   for chosen in 0..dimension {
     if sent[chosen] == 0 { continue }
     for other in 0..dimension {
@@ -220,7 +215,7 @@ fn World.delivered(self) -> List<Int> {
 fn World.expect_balance(self) {
   var merged = List.filled(dimension, 0)
   for message in @messages {
-    if @merged.has(message.id) { add_to(edit merged, contents(message)) }
+    if @merged.has(message.id) { add_to(edit merged, contents(message, dimension)) }
   }
 
   expect @delivered() == merged
@@ -233,7 +228,7 @@ fn World.expect_balance(self) {
     for id in sender.unsettled() {
       message = sender.resend(id) else panic("a message in flight can be sent again")
       expect @messages.has(message)
-      if not @merged.has(id) { add_to(edit sums, contents(message)) }
+      if not @merged.has(id) { add_to(edit sums, contents(message, dimension)) }
     }
   }
 
@@ -274,8 +269,7 @@ test "a small, steady change gets through beside a large one" {
   var sender = Sender(1, 2), receiver = Receiver(2)
   for _ in 0..2000 {
     sender.add([1024, 1])
-    message = sender.send(15) else panic("there's always something to send")
-    sender.settle(receiver.merge(message.bytes))
+    sender.settle(receiver.merge(next_message(edit sender, 15).bytes))
   }
 
   expect receiver.total[1] >= 1024

@@ -2,26 +2,12 @@
 
 import codec
 import sparse {
-  Answer, Damaged, Message, MessageId, Overflow, Receiver, Reply, Sender, WrongDimension,
-  WrongMessage,
+  Answer, Damaged, MessageId, Overflow, Receiver, Reply, Sender, WrongDimension, WrongMessage,
 }
+import ./helpers { contents, first_message, next_message, sender_with }
 import /core/frame
 
-fn new_pair() -> (Sender, Receiver) {
-  var sender = Sender(1, 4, 4)
-  sender.add([3, -1000, 0, 70])
-  (sender, Receiver(4))
-}
-
-fn next(edit sender: Sender, byte_limit: Size = 16) -> Message {
-  sender.send(byte_limit) else panic("there's nothing to send")
-}
-
-fn contents(message: Message) -> List<Int> {
-  var receiver = Receiver(4)
-  _ = receiver.merge(message.bytes)
-  receiver.take_total()
-}
+fn new_pair() -> (Sender, Receiver) { (sender_with([3, -1000, 0, 70]), Receiver(4)) }
 
 fn greet(sender: Sender, receiver: Receiver) -> Answer {
   answer = Answer.decode(receiver.answer(sender.greeting()).encode())
@@ -31,7 +17,7 @@ fn greet(sender: Sender, receiver: Receiver) -> Answer {
 
 test "a lost receipt" {
   var (sender, receiver) = new_pair()
-  first = next(edit sender)
+  first = next_message(edit sender, 16)
   _ = receiver.merge(first.bytes)
   sender = Sender.restore(sender.save(), 4)
   receiver = Receiver.restore(receiver.save(), 4)
@@ -39,15 +25,15 @@ test "a lost receipt" {
   expect greet(sender, receiver) == :in_step and sender.resend(first.id) == first
   expect receiver.merge(first.bytes).verdict == :merged and receiver.total == [0, -960, 0, 64]
 
-  later = [next(edit sender), next(edit sender)]
-  expect contents(later[0]) == [0, -40, 0, 6] and contents(later[1]) == [3, 0, 0, 0]
+  later = [next_message(edit sender, 16), next_message(edit sender, 16)]
+  expect contents(later[0], 4) == [0, -40, 0, 6] and contents(later[1], 4) == [3, 0, 0, 0]
   for message in later { _ = receiver.merge(message.bytes) }
   expect receiver.total == [3, -1000, 0, 70]
 }
 
 test "a rejection lasts" {
   var (sender, receiver) = new_pair()
-  first = next(edit sender)
+  first = next_message(edit sender, 16)
   _ = receiver.reject(first.id)
   sender = Sender.restore(sender.save(), 4)
   receiver = Receiver.restore(receiver.save(), 4)
@@ -64,7 +50,7 @@ data Samples { sender_save: List<u8>, receiver_save: List<u8>, others: List<List
 
 fn samples() -> Samples {
   var (sender, receiver) = new_pair()
-  message = next(edit sender).bytes
+  message = next_message(edit sender, 16).bytes
   receipt = receiver.merge(message).encode()
   Samples {
     sender_save: sender.save(),
@@ -115,10 +101,10 @@ test "a save of another dimension is refused" {
 test "an older save" {
   var (sender, receiver) = new_pair()
   save = sender.save()
-  first = next(edit sender)
+  first = next_message(edit sender, 16)
   sender.add([0, 0, 500, 0])
-  second = next(edit sender)
-  expect contents(second) == [0, -40, 480, 0]
+  second = next_message(edit sender, 16)
+  expect contents(second, 4) == [0, -40, 480, 0]
   for message in [first, second] { sender.settle(receiver.merge(message.bytes)) }
 
   sender = Sender.restore(save, 4)
@@ -144,7 +130,7 @@ test "catching up overflows until the update is added again" {
   var sender = Sender(1, 1)
   save = sender.save()
   sender.add([Int.min_value()])
-  message = next(edit sender, 46)
+  message = next_message(edit sender, 46)
 
   sender = Sender.restore(save, 1)
   expect sender.catch_up(message.bytes) fails Overflow { position: 0 }
@@ -154,36 +140,32 @@ test "catching up overflows until the update is added again" {
   expect sender.remainder == [0] and sender.unsettled() == [message.id]
 }
 
-fn first_message(id: u64, update: [Int]) -> List<u8> {
-  var sender = Sender(id, update.size)
-  sender.add(update)
-  next(edit sender, 100).bytes
-}
-
 test "a logged message that's refused changes nothing" {
   var (sender, _) = new_pair()
   before = sender.save()
-  own = first_message(1, [1, 2, 3, 4])
+  own = first_message([1, 2, 3, 4]).bytes
   expect sender.catch_up(own[..each(0..own.size)]) fails Damaged {}
   expect sender.catch_up(frame.seal(own[..own.size - 5])) fails Damaged {}
-  expect sender.catch_up(first_message(2, [1, 2, 3, 4])) fails WrongMessage { .. }
-  expect sender.catch_up(first_message(1, [1, 2])) fails WrongDimension { expected: 4, found: 2 }
-  too_much = first_message(1, [1, 2, Int.min_value(), Int.min_value()])
+  expect sender.catch_up(first_message([1, 2, 3, 4], id: 2).bytes) fails WrongMessage { .. }
+  expect sender.catch_up(first_message([1, 2]).bytes) fails WrongDimension { expected: 4, found: 2 }
+  too_much = first_message([1, 2, Int.min_value(), Int.min_value()]).bytes
   expect sender.catch_up(too_much) fails Overflow { position: 2 }
   expect sender.save() == before
 }
 
 test "another Sender's message is refused even if its number is an earlier one" {
   var (sender, _) = new_pair()
-  _ = next(edit sender)
-  expect sender.catch_up(first_message(2, [1, 2, 3, 4])) fails WrongMessage { expected, .. }
-    and expected == MessageId { sender: 1, sequence: 1 }
+  _ = next_message(edit sender, 16)
+  expect sender.catch_up(first_message([1, 2, 3, 4], id: 2).bytes) fails WrongMessage {
+    expected,
+    ..,
+  } and expected == MessageId { sender: 1, sequence: 1 }
 }
 
 test "an older Receiver" {
   var (sender, receiver) = new_pair()
   var restored = Receiver.restore(receiver.save(), 4)
-  logged = next(edit sender).bytes
+  logged = next_message(edit sender, 16).bytes
   receipt = receiver.merge(logged)
   expect greet(sender, restored) == :in_step
   sender.settle(receipt)
@@ -195,7 +177,7 @@ test "an older Receiver" {
 test "a reused id" {
   var (sender, merging) = new_pair()
   var rejecting = Receiver(4)
-  first = next(edit sender)
+  first = next_message(edit sender, 16)
   _ = merging.merge(first.bytes)
   expect greet(Sender(1, 4), merging) == :sender_behind and greet(Sender(2, 4), merging) == :in_step
   _ = rejecting.reject(first.id)
@@ -205,9 +187,9 @@ test "a reused id" {
 test "if both sides are behind, the Sender is named first" {
   var (sender, receiver) = new_pair()
   var forgetful = Receiver(4)
-  sender.settle(receiver.merge(next(edit sender).bytes))
+  sender.settle(receiver.merge(next_message(edit sender, 16).bytes))
   var restored = Sender.restore(sender.save(), 4)
-  second = next(edit sender).bytes
+  second = next_message(edit sender, 16).bytes
   _ = forgetful.merge(second)
   expect greet(restored, forgetful) == :sender_behind
   restored.catch_up(second)
@@ -216,7 +198,7 @@ test "if both sides are behind, the Sender is named first" {
 
 test "a damaged greeting or answer is refused" {
   var (sender, receiver) = new_pair()
-  _ = next(edit sender)
+  _ = next_message(edit sender, 16)
   greeting = sender.greeting()
   answer = each(Answer.all).encode()
   for bytes in spoiled(greeting) + [answer] { expect receiver.answer(bytes) fails Damaged {} }
@@ -239,7 +221,7 @@ test "a reply only has an answer for a Sender that has made no message since its
   early = receiver.reply(greeting)
   expect sender.answer_in(early) == :in_step and Sender(2, 4).answer_in(early) is none
 
-  receipt = receiver.merge(next(edit sender).bytes)
+  receipt = receiver.merge(next_message(edit sender, 16).bytes)
   late = receiver.reply(greeting)
   expect sender.answer_in(each(early, late)) is none
   expect Sender(1, 4).answer_in(late) == :sender_behind

@@ -19,7 +19,7 @@ fn join(edit worker: Worker, edit coordinator: Coordinator) {
   expect worker.status == :working
 }
 
-fn next(edit worker: Worker, byte_limit: Size = 16) -> Request {
+fn next_request(edit worker: Worker, byte_limit: Size = 16) -> Request {
   expect worker.send(byte_limit)
   [request] = worker.flush() else panic("one message leaves")
   request
@@ -50,7 +50,7 @@ fn finish(edit worker: Worker, edit coordinator: Coordinator) -> List<Int> {
 
 test "a late copy can't undo a merge" {
   var (worker, coordinator) = start()
-  first = next(edit worker)
+  first = next_request(edit worker)
   worker.receive(ask(edit coordinator, first))
   coordinator.restart()
   receipt = ask(edit coordinator, first, is_late: true)
@@ -72,7 +72,7 @@ test "a message that never left counts once" {
 
 test "a late receipt is still true" {
   var (worker, coordinator) = start()
-  receipt = ask(edit coordinator, next(edit worker))
+  receipt = ask(edit coordinator, next_request(edit worker))
   coordinator.restart()
   join(edit worker, edit coordinator)
   worker.retry()
@@ -83,7 +83,7 @@ test "a late receipt is still true" {
 
 test "trimming loses nothing, and every log can be emptied" {
   var (worker, coordinator) = start()
-  worker.receive(ask(edit coordinator, next(edit worker)))
+  worker.receive(ask(edit coordinator, next_request(edit worker)))
   worker.save()
   coordinator.restart()
   coordinator.save()
@@ -103,7 +103,7 @@ test "a late greeting doesn't make a worker give up" {
   var (worker, coordinator) = start()
   worker.greet()
   [greeting] = worker.flush() else panic("one greeting leaves")
-  worker.receive(ask(edit coordinator, next(edit worker)))
+  worker.receive(ask(edit coordinator, next_request(edit worker)))
   if each(false, true) { coordinator.restart() }
 
   // A worker that has restarted is waiting for an answer, but not for this one.
@@ -115,7 +115,7 @@ test "a late greeting doesn't make a worker give up" {
 
 test "a true rejection lasts" {
   var (worker, coordinator) = start()
-  first = next(edit worker)
+  first = next_request(edit worker)
   worker.receive(ask(edit coordinator, first, is_late: true))
   expect worker.sender.remainder == update
   coordinator.restart()
@@ -128,13 +128,13 @@ test "a worker that's gone holds nobody up" {
   var gone = Worker(2, 4, 16)
   gone.add([4, 200, 0, -70])
   join(edit gone, edit coordinator)
-  gone.receive(ask(edit coordinator, next(edit gone, 100)))
+  gone.receive(ask(edit coordinator, next_request(edit gone, 100)))
   coordinator.save()
 
-  worker.receive(ask(edit coordinator, next(edit worker)))
+  worker.receive(ask(edit coordinator, next_request(edit worker)))
   coordinator.restart()
   join(edit worker, edit coordinator)
-  receipt = ask(edit coordinator, next(edit worker), is_late: true)
+  receipt = ask(edit coordinator, next_request(edit worker), is_late: true)
   expect is_rejection(receipt)
   worker.receive(receipt)
   coordinator.save()
@@ -143,7 +143,7 @@ test "a worker that's gone holds nobody up" {
 
 test "a reused id is caught before it sends anything" {
   var (worker, coordinator) = start()
-  _ = ask(edit coordinator, next(edit worker))
+  _ = ask(edit coordinator, next_request(edit worker))
   expect coordinator.receiver.answer(Sender(1, 4).greeting()) == :sender_behind
 
   var other = Worker(1, 4)
@@ -157,7 +157,7 @@ test "a reused id is caught before it sends anything" {
 test "the rounds since a save are averaged as they were the first time" {
   var (worker, coordinator) = start()
   for workers in [2, 1] {
-    worker.receive(ask(edit coordinator, next(edit worker)))
+    worker.receive(ask(edit coordinator, next_request(edit worker)))
     coordinator.end_round(workers)
   }
 
@@ -171,8 +171,8 @@ test "a worker recovers, though its updates since the save add up to more than 6
   join(edit worker, edit coordinator)
   for _ in 0..3 {
     worker.add([1 << 62])
-    worker.receive(ask(edit coordinator, next(edit worker, 46), is_late: true))
-    worker.receive(ask(edit coordinator, next(edit worker, 46)))
+    worker.receive(ask(edit coordinator, next_request(edit worker, 46), is_late: true))
+    worker.receive(ask(edit coordinator, next_request(edit worker, 46)))
     coordinator.end_round(4)
   }
 
@@ -185,7 +185,7 @@ test "a worker recovers, though its updates since the save add up to more than 6
 
 test "a worker stops if the coordinator has lost its disk, and a late reply doesn't restart it" {
   var (worker, coordinator) = start()
-  worker.receive(ask(edit coordinator, next(edit worker)))
+  worker.receive(ask(edit coordinator, next_request(edit worker)))
   greeting = Request.greeting(worker.sender.greeting())
   late = ask(edit coordinator, greeting)
   coordinator = Coordinator(4)
