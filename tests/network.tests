@@ -1,9 +1,12 @@
 // Two workers and a receiver, on a network that loses, repeats, reorders and damages messages and
-// receipts. Any of them may go back to an older save and be given every message again, which tries
-// each answer to a greeting. This sees only what a user of the package would, and checks the spec's
-// rules at each step. README.md's steps for restarts are tried in faults.tests.
+// receipts. This sees only what a user of the package would, and checks each call against a model,
+// and the spec's rules at each step.
+//
+// The coordinator restarts as README.md's steps say, from its save and its own log. A worker uses
+// README.md's fallback, and logs only its messages. Greeting a side that's partway through its log
+// tries each answer. faults.tests tries the steps as a whole, with crashes that cut off a log.
 
-import sparse { Answer, Message, MessageId, Precision, Receipt, Receiver, Sender }
+import sparse { Answer, Message, MessageId, Precision, Receipt, Receiver, Sender, Verdict }
 import ./helpers { contents, next_message }
 
 const dimension = 12
@@ -28,6 +31,8 @@ type Step =
   | save_coordinator
   | restart_coordinator
 
+type ReceiverCall = merge(Message) | reject(MessageId) | take_total | take_average(Workers)
+
 data WorkerSave {
   bytes: List<u8>,
   log_size: Size = 0,
@@ -38,6 +43,8 @@ data CoordinatorSave {
   bytes: List<u8>,
   taken: List<Int> = List.filled(dimension, 0),
   merged: Set<MessageId> = Set(),
+  rejected: Set<MessageId> = Set(),
+  log: List<ReceiverCall> = [],
 }
 
 type World {
@@ -88,16 +95,35 @@ fn World.send(edit self, worker: Worker, limit: Size) -> Bool {
   true
 }
 
-// The model of the receiver: whichever of a delivery and a rejection comes first decides.
-fn World.answer(edit self, message: Message, is_delivery: Bool) {
-  id = message.id
-  if not @merged.has(id) and not @rejected.has(id) {
-    if is_delivery { @merged.add(id) } else { @rejected.add(id) }
+// Makes a call on the receiver and on its model. Returns the receipt, if the call gives one.
+fn World.apply(edit self, call: ReceiverCall) -> Receipt? {
+  match call {
+    :merge(message) => return @check(@receiver.merge(message.bytes), message.id, :merged)
+    :reject(id) => return @check(@receiver.reject(id), id, :rejected)
+    :take_total => add_to(edit @taken, @receiver.take_total())
+    :take_average(workers) => {
+      add_to(edit @taken, @receiver.take_average(workers).map(share => share * workers))
+    }
   }
 
-  receipt = if is_delivery { @receiver.merge(message.bytes) } else { @receiver.reject(id) }
+  none
+}
+
+// The model of the verdicts: whichever of a delivery and a rejection comes first decides.
+fn World.check(edit self, receipt: Receipt, id: MessageId, asked: Verdict) -> Receipt {
+  if not @merged.has(id) and not @rejected.has(id) {
+    if asked is :merged { @merged.add(id) } else { @rejected.add(id) }
+  }
+
   expect receipt == Receipt { id, verdict: if @merged.has(id) { :merged } else { :rejected } }
-  @receipts.push(receipt.encode())
+  receipt
+}
+
+// The coordinator logs each call before its receipt leaves.
+fn World.call(edit self, call: ReceiverCall) {
+  receipt = @apply(call)
+  @coordinator_save.log.push(call)
+  if receipt is some(given) { @receipts.push(given.encode()) }
 }
 
 fn World.deliver_receipt(edit self, index: Size) {
@@ -111,7 +137,7 @@ fn World.pick_message(self, pick: u8) -> Message? {
 
 fn World.resend_all(edit self, worker: Worker) {
   for id in @senders[Int(worker)].unsettled() {
-    @answer(@senders[Int(worker)].resend(id) else panic("it's in flight"), true)
+    @call(:merge(@senders[Int(worker)].resend(id) else panic("it's in flight")))
     @deliver_receipt(@receipts.size - 1)
   }
 }
@@ -137,6 +163,7 @@ fn World.greet(self, worker: Worker, count: Size) -> Answer {
   answer
 }
 
+// This loses the updates since the save, which are taken off the books.
 fn World.restart_worker(edit self, worker: Worker) {
   save = copy @worker_saves[Int(worker)]
   @senders[Int(worker)] = Sender.restore(save.bytes, dimension)
@@ -151,17 +178,18 @@ fn World.restart_worker(edit self, worker: Worker) {
 }
 
 fn World.restart_coordinator(edit self) {
-  @receiver = Receiver.restore(@coordinator_save.bytes, dimension)
-  expect @receiver.save() == @coordinator_save.bytes
-  (@taken, @merged) = (@coordinator_save.taken, @coordinator_save.merged)
-  for id in @rejected { _ = @receiver.reject(id) }
-  for worker in Worker.all {
-    log = @log_of(worker)
-    if @greet(worker, log.size) == :receiver_behind {
-      for message in log { @answer(message, true) }
-    }
+  (save, state_before) = (copy @coordinator_save, @receiver.save())
+  @receiver = Receiver.restore(save.bytes, dimension)
+  expect @receiver.save() == save.bytes
+  (@taken, @merged, @rejected) = (save.taken, save.merged, save.rejected)
+  for call in save.log {
+    for worker in Worker.all { _ = @greet(worker, @log_of(worker).size) }
+    _ = @apply(call)
+  }
 
-    expect @greet(worker, log.size) == :in_step
+  expect @receiver.save() == state_before
+  for worker in Worker.all {
+    expect @greet(worker, @log_of(worker).size) == :in_step
     @resend_all(worker)
   }
 }
@@ -175,8 +203,8 @@ fn World.run(edit self, step: Step) {
       add_to(edit @worker_saves[Int(worker)].submitted_since, update)
     }
     :send(worker, limit) => _ = @send(worker, limit)
-    :deliver(pick) => if @pick_message(pick) is some(message) { @answer(message, true) }
-    :reject(pick) => if @pick_message(pick) is some(message) { @answer(message, false) }
+    :deliver(pick) => if @pick_message(pick) is some(message) { @call(:merge(message)) }
+    :reject(pick) => if @pick_message(pick) is some(message) { @call(:reject(message.id)) }
     :deliver_damaged(pick, at) => if @pick_message(pick) is some(message) {
       var bytes = copy message.bytes
       bytes[Int(at) % bytes.size] ^= 0x11
@@ -190,10 +218,8 @@ fn World.run(edit self, step: Step) {
       bytes[Int(bit) / 8 % bytes.size] ^= u8(1) << (bit % 8)
       expect Receipt.decode(bytes) fails sparse.Damaged {}
     }
-    :take_total => add_to(edit @taken, @receiver.take_total())
-    :take_average(workers) => {
-      add_to(edit @taken, @receiver.take_average(workers).map(share => share * workers))
-    }
+    :take_total => @call(:take_total)
+    :take_average(workers) => @call(:take_average(workers))
     :save_worker(worker) => @worker_saves[Int(worker)] = WorkerSave {
       bytes: @senders[Int(worker)].save(),
       log_size: @log_of(worker).size,
@@ -203,6 +229,7 @@ fn World.run(edit self, step: Step) {
       bytes: @receiver.save(),
       taken: @taken,
       merged: @merged,
+      rejected: @rejected,
     }
     :restart_coordinator => @restart_coordinator()
   }

@@ -1,4 +1,5 @@
-// Worked cases of restarts, as a user of the package sees them.
+// Worked cases of the calls that a restart uses, as a user of the package sees them. steps.tests
+// has those of README.md's steps as a whole.
 
 import codec
 import sparse {
@@ -98,7 +99,7 @@ test "a save of another dimension is refused" {
   expect Receiver.restore(samples().receiver_save, 5) fails WrongDimension { expected: 5, found: 4 }
 }
 
-test "an older save" {
+test "a worker that logged only its messages catches up from an older save" {
   var (sender, receiver) = new_pair()
   save = sender.save()
   first = next_message(edit sender, 16)
@@ -162,7 +163,7 @@ test "another Sender's message is refused even if its number is an earlier one" 
   } and expected == MessageId { sender: 1, sequence: 1 }
 }
 
-test "an older Receiver" {
+test "a restored Receiver is behind until it has repeated its own log" {
   var (sender, receiver) = new_pair()
   var restored = Receiver.restore(receiver.save(), 4)
   logged = next_message(edit sender, 16).bytes
