@@ -4,6 +4,7 @@
 
 import random
 import sparse { Receiver, Sender }
+import ./common { median_ms, size_of }
 
 const rounds = 15
 
@@ -33,10 +34,6 @@ fn draw_messages(workers: Size, dimension: Size, limit: Size) -> List<List<List<
   })
 }
 
-fn median_ms(times: [Duration]) -> Text {
-  (times.sorted()[times.size / 2].float_seconds() * 1000.0).to_fixed(3).pad_start(10)
-}
-
 fn run(way: Way, messages: [List<List<u8>>], dimension: Size) {
   var receiver = Receiver(dimension), digest: u32 = 0
   var calls = List<Duration>(), whole_rounds = List<Duration>()
@@ -51,11 +48,9 @@ fn run(way: Way, messages: [List<List<u8>>], dimension: Size) {
     for share in average { digest = (digest *% 31) +% u32.wrap(share) }
   }
 
-  times = median_ms(calls) + median_ms(whole_rounds)
+  times = [calls, whole_rounds].map(all => median_ms(all).to_fixed(3).pad_start(10)).join("")
   Console.print("{way.name.pad_end(20)}{times}  {digest.hex(8)}")
 }
-
-fn size_of(argument: [u8]) -> Size? { Size.of(try argument.to_int()) }
 
 fn main() -> u8 {
   [some(workers), some(dimension), some(limit)] = Env.args().map(text => size_of(text)) else {

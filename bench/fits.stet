@@ -5,6 +5,7 @@
 import crc
 import random { Rng }
 import sparse { Message, Receipt, Receiver, Sender }
+import ./common { size_of }
 
 data Fit { workers: Size, dimension: Size, byte_limit: Size, rounds: Size }
 
@@ -92,8 +93,6 @@ fn run(fit: Fit) -> Duration {
   Console.print("{fit.dimension.with_commas().pad_start(11)}{times}  {digest.hex(8)}")
   all
 }
-
-fn size_of(argument: [u8]) -> Size? { Size.of(try argument.to_int()) }
 
 fn main() -> u8 {
   fits: List<Fit> = match Env.args().map(argument => size_of(argument)) {

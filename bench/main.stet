@@ -3,6 +3,7 @@
 
 import random
 import sparse { Receiver, Sender }
+import ./common { median_ms, size_of }
 
 const rounds = 9
 
@@ -22,10 +23,6 @@ fn update_of(shape: Shape, dimension: Size, seed: Int) -> List<Int> {
       :rising => i
     }
   })
-}
-
-fn median_ms(times: [Duration]) -> Text {
-  (times.sorted()[times.size / 2].float_seconds() * 1000.0).to_fixed(2).pad_start(9)
 }
 
 fn run(shape: Shape, dimension: Size, limit: Size) {
@@ -58,13 +55,11 @@ fn run(shape: Shape, dimension: Size, limit: Size) {
   }
 
   bits = (8.0 * F64(bytes) / F64(entries)).to_fixed(1)
-  times = median_ms(adds) + median_ms(sends) + median_ms(merges)
+  times = [adds, sends, merges].map(all => median_ms(all).to_fixed(2).pad_start(9)).join("")
   Console.print(
     "{shape.name.pad_end(12)}{times}{entries.with_commas().pad_start(12)}{bits.pad_start(11)}"
   )
 }
-
-fn size_of(argument: [u8]) -> Size? { Size.of(try argument.to_int()) }
 
 fn main() -> u8 {
   [some(dimension), some(limit)] = Env.args().map(argument => size_of(argument)) else {

@@ -2,12 +2,9 @@
 
 import random
 import sparse { Message, Receiver, Sender }
+import ./checks { insist }
 
 const dimension = 10_000_000
-
-fn insist(holds: Bool, rule: Str) {
-  if not holds { panic("{rule}") }
-}
 
 fn main() {
   var rng = random.new(1)

@@ -1,12 +1,9 @@
 // Checks the sizes of saves and greetings, on ten million coordinates and after a million messages.
 
 import sparse { Receiver, Sender }
+import ./checks { insist }
 
 const dimension = 10_000_000
-
-fn insist(holds: Bool, rule: Str) {
-  if not holds { panic("{rule}") }
-}
 
 // Returns the size of the save of a Sender that holds these values.
 fn save_size(held: [Int]) -> Size {
