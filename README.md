@@ -246,7 +246,7 @@ On ten million coordinates, `save` takes up to 0.2 s and `restore` about 0.1 s. 
 take about 12 more bytes a coordinate. `catch_up` takes 7 ms for a 160,000-byte message.
 
 ## What's proved
-The claims are in core/sides.stet, and those about several calls are in proved.stet. They're about the
+The claims are in core/sender.stet, core/receiver.stet and core/restarts/, and those about several calls are in proved.stet. They're about the
 tuned code itself. What a message "holds" is defined by core/format.stet, a plain reading of its bytes.
 
 **From end to end,** for a Sender and a Receiver on a network that loses, repeats, reorders or damages

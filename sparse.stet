@@ -11,19 +11,20 @@ import ./core/format
 import ./core/frame
 import ./core/greeting
 import ./core/receipt
+import ./core/receiver
 import ./core/rounding
-import ./core/sides
+import ./core/sender
 import ./core/vector
 import ./core/wire
 
 // One worker's side, which has `add`, `send` and `settle`.
-pub type Sender = sides.Sender
+pub type Sender = sender.Sender
 
 // The side that adds up the messages of any number of Senders, with `merge` and `reject`.
-pub type Receiver = sides.Receiver
+pub type Receiver = receiver.Receiver
 
 // What `send` returns: the bytes to send, and their id.
-pub type Message = sides.Message
+pub type Message = sender.Message
 
 // How many significant bits of a value are sent, from 1 to 16. The other bits stay behind.
 pub type Precision = rounding.Precision
@@ -46,9 +47,9 @@ pub type Reply = greeting.Reply
 pub type Damaged = frame.Damaged
 pub type LimitTooSmall = budget.LimitTooSmall
 pub type Overflow = vector.Overflow
-pub type WrongDimension = sides.WrongDimension
-pub type NeverSent = sides.NeverSent
-pub type WrongMessage = sides.WrongMessage
+pub type WrongDimension = vector.WrongDimension
+pub type NeverSent = sender.NeverSent
+pub type WrongMessage = sender.WrongMessage
 
 // Reads a message's id, so that a caller can decide whether to merge it or reject it.
 pub fn id_of(bytes: [u8]) -> MessageId fails Damaged {
@@ -56,5 +57,5 @@ pub fn id_of(bytes: [u8]) -> MessageId fails Damaged {
   claim if succeeds { result.is_on(bytes) }
   claim never panics
 
-  sides.id_of(bytes)
+  wire.id_of(bytes)
 }

@@ -8,6 +8,7 @@ import ./history { History }
 import ./packed { Packed }
 import ./receipt { Verdict }
 import ./rounding { Precision }
+import ./vector { WrongDimension }
 import ./wire { Header, MessageId }
 
 pub data SavedSender {
@@ -49,4 +50,13 @@ pub SavedReceiver is Bytes
 
 pub spec fn SavedReceiver.verdict(self, id: MessageId) -> Verdict? {
   (try @histories.get(id.sender)).verdict(id.sequence)
+}
+
+// Returns a saved vector, unless it has another dimension.
+pub fn unpack(saved: Packed, dimension: Size) -> List<Int> fails Damaged | WrongDimension {
+  if saved.dimension != dimension {
+    fail WrongDimension { expected: dimension, found: saved.dimension }
+  }
+
+  saved.unpack()
 }

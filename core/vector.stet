@@ -24,6 +24,15 @@ Overflow is Shown {
   fn text(self) -> Text { "the sum at position {@position} doesn't fit in 64 bits" }
 }
 
+// An update, a message or a save is for a vector of another length.
+pub data WrongDimension { expected: Size, found: Size }
+
+WrongDimension is Shown {
+  fn text(self) -> Text {
+    "expected a vector of length {@expected}, but found one of {@found}"
+  }
+}
+
 pub spec fn fits_in_int(n: Int) -> Bool { Int.min_value() <= n <= Int.max_value() }
 
 pub spec fn all_fit(values: [Int], update: [Int]) -> Bool {

@@ -216,6 +216,14 @@ pub fn open(bytes: [u8]) -> Opened fails Damaged {
   Opened { header: Header { id, dimension }, count, body: inside[at..] }
 }
 
+pub fn id_of(bytes: [u8]) -> MessageId fails Damaged {
+  claim succeeds == format.has_header(bytes)
+  claim if succeeds { result.is_on(bytes) }
+  claim never panics
+
+  open(bytes).header.id
+}
+
 pub fn Opened.contents(self) -> Contents fails Damaged {
   claim succeeds == (@meaning() is not none)
   claim if succeeds {
