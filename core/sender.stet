@@ -3,17 +3,15 @@
 import ./budget { Budget, LimitTooSmall }
 import ./choice
 import ./contents { Contents }
-import ./density { Density }
-import ./floor
 import ./format { amount_in }
 import ./frame { Damaged }
 import ./greeting { Answer, Greeting, Reply }
+import ./hints { Hints }
 import ./packed { Packed }
 import ./receipt { Receipt }
 import ./rounding { Precision }
 import ./saves { SavedSender }
 import ./sealed
-import ./select { Shortlist }
 import ./vector { Overflow, WrongDimension, fits_in_int }
 import ./wire { Header, MessageId }
 
@@ -38,12 +36,7 @@ pub unique type Sender {
   pub readonly remainder: List<Int>,  // What has been submitted and is still held.
   next_sequence: Size,
   in_flight: Map<Size, List<u8>>,  // The bytes of each message, by its sequence.
-
-  // The rest are only here for speed.
-  last_density: Density = density.typical,
-  forecast: Forecast? = none,
-  adds_since_send: Size = 0,
-  shortlist: Shortlist? = none,  // Anything that changes the remainder has to replace this.
+  hints: Hints = Hints(),
 }
   // What's in flight under an id is an undamaged message that has that id.
   claim every sequence, bytes in @in_flight {
@@ -59,10 +52,7 @@ pub unique type Sender {
   }
 
   claim every pub method except [send, catch_up] { @next_sequence == old @next_sequence }
-  claim select.is_current(@shortlist, @remainder)
-
-// The next send will probably come after as many adds as the last did, and have the same limit.
-data Forecast { adds: Size, byte_limit: Size }
+  claim @hints.are_for(@remainder)
 
 // No other Sender may ever use this id with the same Receiver, since its messages would be taken
 // for copies of this one's. To carry on after a restart, use `restore`.
@@ -96,17 +86,7 @@ pub fn Sender.add(edit self, update: [Int]) fails WrongDimension | Overflow {
     fail WrongDimension { expected: @remainder.size, found: update.size }
   }
 
-  // If a send is likely to come next, this pass over the remainder saves it from making one.
-  if @forecast is some(next) and next.adds == @adds_since_send + 1 {
-    wanted = @last_density.count_for(next.byte_limit, update.size)
-    cutoff = floor.estimate(@remainder, wanted, update)
-    @shortlist = select.add_and_shortlist(edit @remainder, update, cutoff)
-  } else {
-    vector.add_dense(edit @remainder, update)
-    @shortlist = none
-  }
-
-  @adds_since_send = Size.of(@adds_since_send + 1) else 0  // It's only a hint.
+  @hints.add(edit @remainder, update)
 }
 
 // Moves as many of the largest entries as fit into a message, which is in flight until it's
@@ -165,12 +145,9 @@ pub fn Sender.send(edit self, byte_limit: Size) -> Message? fails LimitTooSmall 
 
   sequence = @next_sequence
   next_sequence = Size.of(sequence + 1) else out_of_ids()
-  if @adds_since_send > 0 { @forecast = Forecast { adds: @adds_since_send, byte_limit } }
-  @adds_since_send = 0
-
   header = Header { id: MessageId { sender: @id, sequence }, dimension: @remainder.size }
   allowed = Budget { header, precision: @precision, limit: byte_limit }
-  chosen = try allowed.choose(@remainder, edit @last_density, @shortlist.take())
+  chosen = try @hints.choose(allowed, @remainder)
   proof choice.count_has_entry(chosen.shares, @remainder.size)
   prove every i, held in @remainder {
     held != 0 or not choice.have(chosen.shares, @remainder.size, i)
@@ -235,7 +212,7 @@ pub fn Sender.settle(edit self, answer: Receipt) fails NeverSent | Overflow {
   sent = @in_flight.get(sequence) else return
   if answer.verdict is :rejected {
     own_contents(sent, @remainder.size).add_to(edit @remainder)
-    @shortlist = none
+    @hints.note_return()
   }
 
   _ = @in_flight.swap_remove(sequence)

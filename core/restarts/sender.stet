@@ -69,7 +69,7 @@ pub proof fn Sender.is_restored(self, other: Size) {
   claim Sender.restore(@save(), other) fails WrongDimension
 }
 
-// Whether the two differ only in the fields that are there for speed.
+// Whether the two differ only in their hints.
 pub spec fn Sender.has_state_of(self, other: Sender) -> Bool {
   @id == other.id
     and @precision == other.precision
@@ -141,8 +141,7 @@ pub fn Sender.catch_up(edit self, bytes: [u8])
 
   next_sequence = Size.of(id.sequence + 1) else fail Damaged {}  // `send` never uses the last id.
   opened.contents().subtract_from(edit @remainder)
-  @shortlist = none
-  @adds_since_send = 0
+  @hints.note_catch_up()
   @in_flight[id.sequence] = bytes
   @next_sequence = next_sequence
 }
