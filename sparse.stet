@@ -14,6 +14,7 @@ import ./core/receipt
 import ./core/receiver
 import ./core/rounding
 import ./core/sender
+import ./core/sides
 import ./core/vector
 import ./core/wire
 
@@ -24,7 +25,7 @@ pub type Sender = sender.Sender
 pub type Receiver = receiver.Receiver
 
 // What `send` returns: the bytes to send, and their id.
-pub type Message = sender.Message
+pub type Message = sides.Message
 
 // How many significant bits of a value are sent, from 1 to 16. The other bits stay behind.
 pub type Precision = rounding.Precision

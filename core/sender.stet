@@ -12,6 +12,7 @@ import ./receipt { Receipt }
 import ./rounding { Precision }
 import ./saves { SavedSender }
 import ./sealed
+import ./sides { Message }
 import ./vector { Overflow, WrongDimension, fits_in_int }
 import ./wire { Header, MessageId }
 
@@ -25,9 +26,6 @@ NeverSent is Shown {
     "message {@id.sequence} of sender {@id.sender} wasn't sent from here"
   }
 }
-
-// Only the bytes need to be sent, since the id is in them too.
-pub data Message { id: MessageId, bytes: List<u8> }
 
 // It can't be copied, since two copies would give different messages the same id.
 pub unique type Sender {
