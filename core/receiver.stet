@@ -19,9 +19,12 @@ part restarts/receiver
 pub unique type Receiver {
   pub readonly total: List<Int>,  // The sum of what has been merged and not yet taken.
   histories: Map<u64, History>,
-  is_untouched: Bool = true,  // Whether the total's memory is still unused.
+
+  // Whether the total is still the vector that `new` or `take_total` made. If so, it's all zeros,
+  // and its memory hasn't been used yet. This is only here for speed, so false is always safe.
+  is_fresh: Bool = true,
 }
-  claim if @is_untouched {
+  claim if @is_fresh {
     every sum in @total { sum == 0 }
   }
   claim every pub method { @total.size == old @total.size }
@@ -87,14 +90,18 @@ pub fn Receiver.merge(edit self, bytes: [u8]) -> Receipt fails Damaged | WrongDi
   }
 
   found = opened.contents()
-  if @is_untouched and found.positions.offsets.size >= @total.size / vector.page_length {
-    vector.touch_pages(edit @total)
-  }
-
-  @is_untouched = false
+  if @is_fresh { prepare_pages(edit @total, found.positions.offsets.size) }
+  @is_fresh = false
   found.add_to(edit @total)
   @histories.get_or_insert(id.sender, History()).record(id.sequence, :merged)
   Receipt { id, verdict: :merged }
+}
+
+// `touch_pages` halves the page faults of a fresh total, but pays for every page. That's
+// only worth it if the message has at least as many entries as there are pages. A smaller one
+// leaves many pages alone, and those cost no time or memory.
+inline fn prepare_pages(edit zeros: [Int], entry_count: Size) {
+  if entry_count >= zeros.size / vector.page_length { vector.touch_pages(edit zeros) }
 }
 
 // Refuses a message for good, whether or not it has arrived, so that its Sender can take it back.
@@ -121,7 +128,7 @@ pub fn Receiver.take_total(edit self) -> List<Int> {
   claim every sum in @total { sum == 0 }
   claim every id: MessageId { @verdict(id) == (old self).verdict(id) }
 
-  @is_untouched = true
+  @is_fresh = true
   replace(edit @total, List.filled(@total.size, 0))
 }
 
@@ -145,6 +152,7 @@ pub fn Receiver.take_average(edit self, workers: Int) -> List<Int> {
   claim never panics
   claim terminates
 
-  if workers == 1 or @is_untouched { return @take_total() }
+  // Zeros are their own average, and leave nothing over.
+  if workers == 1 or @is_fresh { return @take_total() }
   vector.divide(edit @total, Divisor(workers))
 }

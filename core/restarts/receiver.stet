@@ -41,7 +41,7 @@ pub fn Receiver.restore(bytes: [u8], dimension: Size) -> Receiver fails Damaged 
   Receiver {
     total: saves.unpack(saved.total, dimension),
     histories: saved.histories,
-    is_untouched: false,
+    is_fresh: false,
   }
 }
 
