@@ -4,6 +4,10 @@
 //
 // The network may lose, repeat, reorder or damage anything. It's assumed that damage spoils the
 // checksum, and that nobody else uses this Sender's id.
+//
+// A restart is one more thing that can happen, and there are two kinds:
+// - proved/steps.stet has README.md's steps, in which each side repeats a log of all of its calls.
+// - proved/fallback.stet has a worker that logged only its messages, and so loses some updates.
 
 import ./core/format { amount_in }
 import ./core/frame
@@ -15,6 +19,8 @@ import ./sparse {
   Answer, Damaged, LimitTooSmall, MessageId, Overflow, Precision, Receipt, Receiver, Reply, Sender,
 }
 
+part proved/steps, proved/fallback, core/proofs/sums
+
 // Exact totals for each coordinate, of what has gone in and out.
 spec data Books {
   submitted: List<Int>,
@@ -25,7 +31,7 @@ spec data Books {
 
 pub unique type Link {
   sender: Sender,
-  saved: Sender,  // The Sender as it was at the worker's last save.
+  saved: Sender,  // For the fallback, the Sender as it was at the worker's last save.
   receiver: Receiver,
   messages: List<List<u8>>,  // Every message that's been sent, by its sequence.
   receipts: List<Receipt>,   // Every receipt that's been given.
@@ -70,7 +76,7 @@ pub unique type Link {
     }
   }
 
-  // The rest are why a worker can recover. What's delivered is just the messages that were merged.
+  // The rest are why the fallback works. What's delivered is just the messages that were merged.
   claim every i, sum in @receiver.total {
     sum + @books.taken[i] - @books.from_others[i] == sum_at(@messages, @merged(), i, @messages.size)
   }
@@ -124,7 +130,7 @@ spec fn Link.merged(self) -> List<Bool> {
   range_list(0, @messages.size).map(sequence => @is_merged(sequence))
 }
 
-// Whether each message would be out of the remainder after a recovery. They all would, but for
+// Whether each message would be out of the remainder after the fallback. They all would, but for
 // those that had been returned by the time of the save.
 spec fn Link.spent(self) -> List<Bool> {
   range_list(0, @messages.size).map(sequence => {
@@ -134,16 +140,11 @@ spec fn Link.spent(self) -> List<Bool> {
   })
 }
 
+// What the first `count` messages hold for a position, leaving out those that aren't counted.
 spec fn sum_at(messages: [List<u8>], counted: [Bool], position: Int, count: Int) -> Int {
   if not 0 < count <= min(messages.size, counted.size) { return 0 }
   last = if counted[count - 1] { amount_in(messages[count - 1], position) } else { 0 }
   sum_at(messages, counted, position, count - 1) + last
-}
-
-// The same, of every message from `first` on.
-spec fn sum_from(messages: [List<u8>], first: Int, position: Int, count: Int) -> Int {
-  if not max(first, 0) < count <= messages.size { return 0 }
-  sum_from(messages, first, position, count - 1) + amount_in(messages[count - 1], position)
 }
 
 spec fn plus(sums: [Int], more: [Int]) -> List<Int> {
@@ -258,85 +259,6 @@ pub fn Link.take_average(edit self, workers: Int) {
   @books = proof_only(Books { ..@books, taken: plus(@books.taken, shared_out) })
 }
 
-// Both sides stop, and carry on from saves that are up to date.
-pub fn Link.restart(edit self) {
-  claim succeeds
-
-  @sender = Sender.restore(@sender.save(), @receiver.total.size)
-  @receiver = Receiver.restore(@receiver.save(), @receiver.total.size)
-  prove @on_the_way() == (old self).on_the_way()
-  prove @merged() == (old self).merged()
-  prove @spent() == (old self).spent()
-}
-
-// Both sides carry on from what they recovered. SenderLog and ReceiverLog show that a save and its
-// log give what this requires.
-pub fn Link.recover(edit self, take sender: Sender, take receiver: Receiver) {
-  proved require are_alike(sender, @sender) and receiver.has_state_of(@receiver)
-
-  (@sender, @receiver) = (sender, receiver)
-  prove @on_the_way() == (old self).on_the_way()
-  prove @merged() == (old self).merged()
-  prove @spent() == (old self).spent()
-}
-
-pub fn Link.save_worker(edit self) {
-  claim succeeds
-
-  @saved = Sender.restore(@sender.save(), @receiver.total.size)
-  @books = proof_only(Books { ..@books, submitted_at_save: @books.submitted })
-  proof sums_add(@messages, @spent(), @merged(), @on_the_way())
-}
-
-// The worker restores its last save, however old, and catches up on its whole log. Just the updates
-// since that save are gone.
-pub fn Link.recover_worker(edit self) {
-  claim succeeds or fails Overflow
-
-  @sender = caught_up(@saved, @messages)
-  @books = proof_only(Books { ..@books, submitted: @books.submitted_at_save })
-  proof sums_add(@messages, @spent(), @merged(), @on_the_way())
-  proof rest_is_counted(@messages, @spent(), @saved.sent_count())
-}
-
-fn caught_up(saved: Sender, log: [List<u8>]) -> Sender {
-  proved require saved.sent_count() <= log.size
-  proved require every sequence, bytes in log {
-    Header { id: MessageId { sender: saved.id, sequence }, dimension: saved.remainder.size }.is_on(
-      bytes
-    ) and format.entries_in(bytes) is not none
-  }
-
-  claim succeeds or fails Overflow
-  claim if succeeds { has_replayed(result, saved, log, log.size) }
-
-  var sender = Sender.restore(saved.save(), saved.remainder.size)
-  for k, bytes in log {
-    invariant has_replayed(sender, saved, log, max(k, saved.sent_count()))
-
-    sender.catch_up(bytes)
-  }
-
-  sender
-}
-
-spec fn has_replayed(sender: Sender, saved: Sender, log: [List<u8>], count: Int) -> Bool {
-  first = saved.sent_count()
-  sender.id == saved.id
-    and sender.sent_count() == count
-    and sender.remainder.size == saved.remainder.size
-    and (every i, held in sender.remainder {
-      held == saved.remainder[i] - sum_from(log, first, i, count)
-    })
-    and every sequence: Size {
-      if first <= sequence < min(count, log.size) {
-        sender.bytes_in_flight(sequence) == log[sequence]
-      } else {
-        sender.bytes_in_flight(sequence) == saved.bytes_in_flight(sequence)
-      }
-    }
-}
-
 // Neither side has forgotten anything, so a greeting that's answered at once gets `in_step`.
 pub fn Link.greet_at_once(self) -> Answer {
   claim succeeds and result == :in_step
@@ -369,87 +291,6 @@ pub fn Link.deliver_reply(self, index: Size) -> Answer? {
   @sender.answer_in(Reply.decode(@replies[index].encode()))
 }
 
-// A worker's Sender, beside the one that a restart would give it: its last save, with the log
-// repeated. Each call that doesn't fail is logged, so it's repeated here, and that never fails.
-pub unique type SenderLog { live: Sender, recovered: Sender }
-  claim are_alike(@recovered, @live)
-
-spec fn are_alike(one: Sender, other: Sender) -> Bool {
-  one.id == other.id
-    and one.precision == other.precision
-    and one.remainder == other.remainder
-    and one.sent_count() == other.sent_count()
-    and every sequence: Size {
-      one.bytes_in_flight(sequence) == other.bytes_in_flight(sequence)
-    }
-}
-
-// Saves any Sender, and starts an empty log.
-pub fn SenderLog.new(take live: Sender) -> SenderLog {
-  claim succeeds
-
-  recovered = Sender.restore(live.save(), live.remainder.size)
-  SenderLog { live, recovered }
-}
-
-pub fn SenderLog.add(edit self, update: [Int]) {
-  claim succeeds
-
-  @live.add(update) catch _ { return }
-  @recovered.add(update)
-}
-
-pub fn SenderLog.send(edit self, byte_limit: Size) {
-  claim succeeds
-
-  sent = @live.send(byte_limit) catch _ { return }
-  if sent is some(message) { @recovered.catch_up(message.bytes) }
-}
-
-pub fn SenderLog.settle(edit self, answer: Receipt) {
-  claim succeeds
-
-  @live.settle(answer) catch _ { return }
-  @recovered.settle(answer)
-}
-
-// The same for a coordinator. What's taken is the same too, so its model is.
-pub unique type ReceiverLog { live: Receiver, recovered: Receiver }
-  claim @recovered.has_state_of(@live)
-
-pub fn ReceiverLog.new(take live: Receiver) -> ReceiverLog {
-  claim succeeds
-
-  recovered = Receiver.restore(live.save(), live.total.size)
-  ReceiverLog { live, recovered }
-}
-
-pub fn ReceiverLog.merge(edit self, bytes: [u8]) {
-  claim succeeds
-
-  _ = @live.merge(bytes) catch _ { return }
-  _ = @recovered.merge(bytes)
-}
-
-pub fn ReceiverLog.reject(edit self, id: MessageId) {
-  _ = @live.reject(id)
-  _ = @recovered.reject(id)
-}
-
-pub fn ReceiverLog.take_total(edit self) -> (List<Int>, List<Int>) {
-  claim result.0 == result.1
-
-  (@live.take_total(), @recovered.take_total())
-}
-
-pub fn ReceiverLog.take_average(edit self, workers: Int) -> (List<Int>, List<Int>) {
-  require workers >= 1
-
-  claim result.0 == result.1
-
-  (@live.take_average(workers), @recovered.take_average(workers))
-}
-
 // If nothing more is submitted or returned, sending again and again leaves nothing held.
 pub fn drain(edit sender: Sender, byte_limit: Size) {
   require byte_limit >= 46
@@ -463,107 +304,5 @@ pub fn drain(edit sender: Sender, byte_limit: Size) {
     spec before = sender.remainder
     if sender.send(byte_limit) is none { return }
     proof size_shrinks(sender.remainder, before, before.size)
-  }
-}
-
-// The sum of the first few magnitudes.
-spec fn size_of(values: [Int], count: Int) -> Int {
-  claim result >= 0
-
-  if 0 < count <= values.size {
-    size_of(values, count - 1) + max(values[count - 1], -values[count - 1])
-  } else {
-    0
-  }
-}
-
-proof fn size_shrinks(values: [Int], before: [Int], count: Int) {
-  require values.size == before.size, 0 <= count <= values.size
-  require every i, value in values {
-    value == before[i] or max(value, -value) < max(before[i], -before[i])
-  }
-
-  claim size_of(values, count) <= size_of(before, count)
-  claim if any i in 0..count { values[i] != before[i] } {
-    size_of(values, count) < size_of(before, count)
-  }
-
-  if count > 0 { size_shrinks(values, before, count - 1) }
-}
-
-// How a sum changes if a message is added, or one of them starts or stops being counted.
-proof fn one_changes(
-  messages: [List<u8>],
-  counted: [Bool],
-  messages_before: [List<u8>],
-  counted_before: [Bool],
-  sequence: Int,
-) {
-  require messages_before.is_prefix_of(messages), counted.size == messages.size
-  require counted_before.size == messages_before.size
-  require every i, is_counted in counted { i == sequence or counted_before.get(i) == is_counted }
-
-  spec bytes = messages.get(sequence) else []
-  spec change = Int(counted.get(sequence) else false) - Int(counted_before.get(sequence) else false)
-
-  claim every position in 0..1 << 56 {
-    sum_at(messages, counted, position, messages.size)
-      == sum_at(messages_before, counted_before, position, messages_before.size)
-        + change * amount_in(bytes, position)
-  } by {
-    prove every n in 0..messages.size + 1 {
-      sum_at(messages, counted, position, n)
-        == sum_at(messages_before, counted_before, position, min(n, messages_before.size))
-          + if 0 <= sequence < n { change * amount_in(bytes, position) } else { 0 }
-    }
-  }
-}
-
-// A sum of the first few messages doesn't depend on the later ones.
-proof fn same_start(
-  messages: [List<u8>],
-  counted: [Bool],
-  messages_before: [List<u8>],
-  counted_before: [Bool],
-  count: Int,
-) {
-  require messages_before.is_prefix_of(messages), counted_before.is_prefix_of(counted)
-  require count <= min(messages_before.size, counted_before.size)
-
-  claim every position in 0..1 << 56 {
-    sum_at(messages, counted, position, count)
-      == sum_at(messages_before, counted_before, position, count)
-  }
-
-  if count > 0 {
-    same_start(messages, counted, messages_before, counted_before, count - 1)
-  }
-}
-
-proof fn sums_add(messages: [List<u8>], both: [Bool], one: [Bool], other: [Bool]) {
-  spec count = messages.size
-
-  require both.size == count, one.size == count, other.size == count
-  require every k in 0..count { Int(both[k]) == Int(one[k]) + Int(other[k]) }
-
-  claim every position in 0..1 << 56 {
-    sum_at(messages, both, position, count)
-      == sum_at(messages, one, position, count) + sum_at(messages, other, position, count)
-  } by {
-    prove every n in 0..count + 1 {
-      sum_at(messages, both, position, n)
-        == sum_at(messages, one, position, n) + sum_at(messages, other, position, n)
-    }
-  }
-}
-
-proof fn rest_is_counted(messages: [List<u8>], counted: [Bool], first: Int) {
-  spec count = messages.size
-
-  require counted.size == count, 0 <= first <= count, every k in first..count { counted[k] }
-
-  claim every position in 0..1 << 56 {
-    sum_at(messages, counted, position, count)
-      == sum_at(messages, counted, position, first) + sum_from(messages, first, position, count)
   }
 }

@@ -1,4 +1,6 @@
-// The proofs would hold of a Link that could never get anywhere, so this takes each kind of step.
+// The proofs would hold of a Link that could never get anywhere, so between them these tests take
+// each kind of step.
+
 test "a Link delivers what was submitted, despite a rejection, copies and damage" {
   var link = Link(1, 3, 16), other = Sender(2, 3)
   link.submit([5, -700, 0])
@@ -36,19 +38,38 @@ test "any remainder drains" (id: u64, update: List<Int>, precision: Precision) {
   expect receiver.total == update
 }
 
-test "a Link's worker recovers from an older save, and loses just the updates since" {
+test "a Link recovers from its first saves and its logs, and loses nothing" {
+  var link = Link(1, 2, 4), worker = SenderLog(Sender(1, 2)), coordinator = ReceiverLog(Receiver(2))
+  link.submit([1000, 7])
+  worker.add([1000, 7])
+  expect link.send(46)
+  worker.send(46)
+  link.deliver(0)
+  coordinator.merge(link.messages[0])
+
+  link.recover(worker, coordinator)
+  expect link.greet_at_once() == :in_step and link.sender.unsettled().size == 1
+  link.deliver_receipt(0)
+  expect link.receiver.total == [960, 7] and link.sender.remainder == [40, 0]
+  expect link.sender.unsettled() == []
+}
+
+test "a Link's worker falls back to an older save, and loses just the updates since" {
   var link = Link(1, 2, 4)
   link.submit([1000, 0])
   expect link.send(46)
-  link.save_worker()
+  link.save_for_fallback()
   link.reject(MessageId { sender: 1, sequence: 0 })
   link.deliver_receipt(0)
   link.submit([0, 64])
   expect link.send(46)
   link.deliver(1)
 
-  link.recover_worker()
-  link.restart()
+  link.fall_back()
+  link.recover(
+    SenderLog(Sender.restore(link.sender.save(), 2)),
+    ReceiverLog(Receiver.restore(link.receiver.save(), 2)),
+  )
   expect link.greet_at_once() == :in_step
   for index in 0..2 { link.deliver_receipt(index) }
   expect link.receiver.total == [960, 64] and link.sender.remainder == [40, -64]
