@@ -4,7 +4,7 @@
 import ./budget { Budget, LimitTooSmall }
 import ./choice { Choice }
 import ./density { Density }
-import ./floor
+import ./floor { Floor }
 import ./select { Shortlist }
 import ./vector { Overflow, all_fit }
 
@@ -37,15 +37,13 @@ pub fn Hints.add(edit self, edit remainder: [Int], update: [Int]) fails Overflow
 
   claim if fails { remainder == old remainder and identical(self, old self) }
 
-  if @forecast is some(next) and next.adds == @adds_since_send + 1 {
-    wanted = @last_density.count_for(next.byte_limit, update.size)
-    cutoff = floor.estimate(remainder, wanted, update)
-    @shortlist = select.add_and_shortlist(edit remainder, update, cutoff)
+  cutoff: Floor? = if @forecast is some(next) and next.adds == @adds_since_send + 1 {
+    floor.estimate(remainder, @last_density.count_for(next.byte_limit, update.size), update)
   } else {
-    vector.add_dense(edit remainder, update)
-    @shortlist = none
+    none
   }
 
+  @shortlist = select.add_and_shortlist(edit remainder, update, cutoff)
   @adds_since_send = Size.of(@adds_since_send + 1) else 0  // It's only a hint.
 }
 

@@ -77,8 +77,9 @@ pub spec fn is_current(ready: Shortlist?, values: [Int]) -> Bool {
   if ready is some(made) { made.is_for(values) } else { true }
 }
 
-// Adds an update as `vector.add_dense` does, and returns the shortlist of the sums.
-pub fn add_and_shortlist(edit values: [Int], update: [Int], cutoff: Floor) -> Shortlist
+// Adds an update. If it's given a floor, the same pass makes the shortlist of the sums. Overflow is
+// rare, so this makes one pass, and undoes it if it has to.
+pub fn add_and_shortlist(edit values: [Int], update: [Int], wanted: Floor?) -> Shortlist?
     fails Overflow {
   require update.size == values.size
 
@@ -88,15 +89,17 @@ pub fn add_and_shortlist(edit values: [Int], update: [Int], cutoff: Floor) -> Sh
   }
 
   claim if fails { values == old values }
-  claim if succeeds { result.floor == cutoff and result.is_for(values) }
+  claim if succeeds { result?.floor == wanted and is_current(result, values) }
 
   length = pieces.length_for(values.size)
-  var found = List.filled(pieces.count_for(values.size), Found {})
-  var fitted = List.filled(found.size, true)
+  var fitted = List.filled(pieces.count_for(values.size), true)
+  var found = List.filled(if wanted is none { 0 } else { fitted.size }, Found {})
   spec sums = vector.wrapped_sums(values, update)
-  parallel.each_index(found.size, k => {
-    invariant every j in 0..k {
-      found[j].is_for(pieces.piece_of(sums, j), pieces.start_of(values.size, j), cutoff)
+  parallel.each_index(fitted.size, k => {
+    invariant if wanted is some(cutoff) {
+      every j in 0..k {
+        found[j].is_for(pieces.piece_of(sums, j), pieces.start_of(values.size, j), cutoff)
+      }
     }
 
     invariant every i in 0..values.size {
@@ -107,13 +110,18 @@ pub fn add_and_shortlist(edit values: [Int], update: [Int], cutoff: Floor) -> Sh
       == every i in 0..min(k * length, values.size) { fits_in_int((old values)[i] + update[i]) }
 
     changes = update.chunk_up_to(k, length)
-    (found[k], fitted[k]) =
-      add_and_scan(edit values.chunk_up_to(k, length), changes, k * length, cutoff)
+    if wanted is some(cutoff) {
+      (found[k], fitted[k]) =
+        add_and_scan(edit values.chunk_up_to(k, length), changes, k * length, cutoff)
+    } else {
+      fitted[k] = vector.add_wrapping(edit values.chunk_up_to(k, length), changes)
+    }
+
     prove values.chunk_up_to(k, length) == pieces.piece_of(sums, k)
   })
 
   if fitted.has(false) { fail vector.undo(edit values, update) }
-  Shortlist { floor: cutoff, pieces: found }
+  Shortlist { floor: try wanted, pieces: found }
 }
 
 simd fn scan(piece: [Int], piece_start: Size, cutoff: Floor) -> Found {
@@ -163,7 +171,11 @@ simd fn scan(piece: [Int], piece_start: Size, cutoff: Floor) -> Found {
   found
 }
 
-// Also returns whether every sum fitted.
+// Adds an update as it scans, and also returns whether every sum fitted.
+//
+// This repeats the loop of `scan` for speed, so change the two together. It tests each block as
+// soon as it has added it. Adding a whole section first, and then sharing the code that scans it,
+// made `add` 8% to 28% slower in bench/fits.stet. Nor can `scan` call this, since it may only read.
 simd fn add_and_scan(
   edit piece: [Int],
   update: [Int],

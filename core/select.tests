@@ -39,3 +39,20 @@ test "it finds exactly what reaches a floor, up to the ends of an Int's range" {
 test "a vector of ties isn't all shortlisted" {
   expect expect_largest(List.filled(100_000, -7), 1000) == section.full_length
 }
+
+test "a dense sum is exact, or changes nothing, with or without a shortlist" (
+  pairs: List<(Int, Int)>,
+) {
+  before = pairs.map(pair => pair.0)
+  update = pairs.map(pair => pair.1)
+  wanted: Floor? = each(none, some(floor.lowest))
+  var values = copy before
+  if pairs.find_where(((a, b)) => a.checked_add(b) is none) is some(first) {
+    expect add_and_shortlist(edit values, update, wanted) fails Overflow { position }
+      and position == first
+    expect values == before
+  } else {
+    expect add_and_shortlist(edit values, update, wanted)?.floor == wanted
+    expect values == pairs.map(((a, b)) => a + b)
+  }
+}

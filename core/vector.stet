@@ -75,33 +75,6 @@ pub fn touch_pages(edit zeros: [Int]) {
   })
 }
 
-// Adds a dense update. Overflow is rare, so this makes one pass, and undoes it if it has to.
-pub fn add_dense(edit values: [Int], update: [Int]) fails Overflow {
-  require update.size == values.size
-
-  claim succeeds == all_fit(old values, update)
-  claim if succeeds {
-    every i in 0..values.size { values[i] == (old values)[i] + update[i] }
-  }
-
-  claim if fails { values == old values }
-
-  length = pieces.length_for(values.size)
-  var fitted = List.filled(pieces.count_for(values.size), true)
-  parallel.each_index(fitted.size, k => {
-    invariant every i in 0..values.size {
-      values[i] == if i < k * length { (old values)[i] +% update[i] } else { (old values)[i] }
-    }
-
-    invariant (not fitted.has(false))
-      == every i in 0..min(k * length, values.size) { fits_in_int((old values)[i] + update[i]) }
-
-    fitted[k] = add_wrapping(edit values.chunk_up_to(k, length), update.chunk_up_to(k, length))
-  })
-
-  if fitted.has(false) { fail undo(edit values, update) }
-}
-
 // Returns whether every sum fitted.
 pub simd fn add_wrapping(edit values: [Int], update: [Int]) -> Bool {
   require update.size == values.size
@@ -118,7 +91,8 @@ pub simd fn add_wrapping(edit values: [Int], update: [Int]) -> Bool {
   flags >= 0
 }
 
-// Adds the block that begins at `start`. If a sum wraps, one of the flags becomes negative.
+// Adds the block that begins at `start`. If a sum wraps, one of the flags becomes negative. It does
+// the work of `add_wrapping` for a caller's own loop, which only has to test the flags at its end.
 pub inline fn add_block(edit values: [Int], update: [Int], start: Size, edit flags: [Int; 8]) {
   require update.size == values.size, start + block_length <= values.size
 
