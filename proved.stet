@@ -12,7 +12,7 @@
 import ./core/format { amount_in }
 import ./core/frame
 import ./core/greeting { Greeting }
-import ./core/receipt
+import ./core/receipt { reads_back }
 import ./core/sealed
 import ./core/wire { Header }
 import ./sparse {
@@ -61,7 +61,7 @@ pub unique type Link {
     sequence < @messages.size or @receiver.verdict(@id_of(sequence)) is not some(:merged)
   }
 
-  claim every answer in @receipts { @receiver.verdict(answer.id) == answer.verdict }
+  claim every receipt in @receipts { @receiver.verdict(receipt.id) == receipt.verdict }
 
   // What a greeting says was settled stays settled, and a false alarm is out of date for good.
   claim every said in @greetings {
@@ -220,20 +220,20 @@ pub fn Link.reject(edit self, id: MessageId) { @receipts.push(@receiver.reject(i
 // A copy of any receipt that's been given arrives.
 pub fn Link.deliver_receipt(edit self, index: Size) {
   require index < @receipts.size
-  spec answer = (old @receipts)[index]
+  spec receipt = (old @receipts)[index]
 
-  claim if answer.id.sender == @sender.id and answer.id.sequence < @messages.size {
-    (succeeds and @sender.bytes_in_flight(answer.id.sequence) is none) or fails Overflow
+  claim if receipt.id.sender == @sender.id and receipt.id.sequence < @messages.size {
+    (succeeds and @sender.bytes_in_flight(receipt.id.sequence) is none) or fails Overflow
   }
 
-  proof receipt.reads_back(answer)
+  proof reads_back(receipt)
   @sender.settle(Receipt.decode(@receipts[index].encode()))
   proof one_changes(
     @messages,
     @on_the_way(),
     old @messages,
     (old self).on_the_way(),
-    answer.id.sequence,
+    receipt.id.sequence,
   )
 }
 

@@ -9,9 +9,9 @@ import ./section
 part proofs/bits
 
 // The most bits that one store can add, since up to 7 of its 64 may be in use already.
-pub const max_width = 56
+pub const max_put_width = 56
 
-pub type Width = Int where 0 <= it <= max_width
+pub type Width = Int where 0 <= it <= max_put_width
 
 pub type Writer { bytes: List<u8>, pub readonly size: Size }
   claim is_clear_from(@bytes, @size)
@@ -87,13 +87,13 @@ internal inline fn Writer.put_bitmap(edit self, offsets: [u16], count: Size) {
   claim @bits() == (old self).bits() + bitmap_of(offsets, count) and @size == old @size + count
 
   var done = 0
-  for start in 0..count by max_width {
+  for start in 0..count by max_put_width {
     invariant @bits() == (old self).bits() + bitmap_of(offsets, start)
       and @size == old @size + start
     invariant 0 <= done <= offsets.size
       and every i, offset in offsets { (i < done) == (offset < start) }
 
-    width = min(count - start, max_width)
+    width = min(count - start, max_put_width)
     var word = u64(0)
     spec first = done
     while done < offsets.size and offsets[done] < start + width {
@@ -124,10 +124,10 @@ pub simd fn Writer.append(edit self, other: Writer) {
   copy_words(edit @bytes[@size / 8..][..8 * words], other.bytes, done & 7)
 
   @size += 64 * words
-  for at in done + 64 * words..other.size by max_width {
+  for at in done + 64 * words..other.size by max_put_width {
     invariant @bits() == (old self).bits() + bits_in(other.bytes, at) and @size == old @size + at
 
-    @put_from(other, at, min(other.size - at, max_width))
+    @put_from(other, at, min(other.size - at, max_put_width))
   }
 }
 

@@ -251,7 +251,7 @@ simd fn write_codes(edit writer: Writer, held: [Int], edit left: [Int], scale: S
 
   width = scale.width + 1
   count = held.size - lanes
-  group = min(bits.max_width / width, lanes)
+  group = min(bits.max_put_width / width, lanes)
   var last = writer.last_byte()
   for first in 0..count by group {
     invariant writer.size == old writer.size + first * width

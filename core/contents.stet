@@ -7,7 +7,7 @@ import ./format { Entries, are_rising }
 import ./pieces
 import ./reader
 import ./scale { Scale, lanes }
-import ./section { Positions, Run }
+import ./section { Positions, SectionRun }
 import ./vector { Entry, Overflow, fits_in_int, overflow_flag, wrapped }
 
 part proofs/contents
@@ -185,14 +185,14 @@ fn Contents.add_to_piece(self, edit piece: [Int], start: Size) -> Bool {
 }
 
 // Writes the values of a run's entries, and up to `lanes` more that mean nothing.
-simd fn Contents.unpack(self, run: Run, edit values: [Int]) {
+simd fn Contents.unpack(self, run: SectionRun, edit values: [Int]) {
   require run.end - run.first + lanes <= values.size
   proved require @is_for(1 << 56), run.end <= @positions.offsets.size
 
   claim every i in 0..run.end - run.first { values[i] == @meaning.values[run.first + i] }
 
   width = @scale.width + 1
-  group = min(57 / width, lanes)
+  group = min(reader.max_peek_width / width, lanes)
   mask = (u64(1) << width) - 1
   for i in run.first..run.end by group {
     invariant every j in 0..min(i, run.end) - run.first {
@@ -216,8 +216,8 @@ simd fn Contents.unpack(self, run: Run, edit values: [Int]) {
 simd fn add_run(
   edit values: [Int],
   positions: Positions,
-  run: Run,
-  next: Run,
+  run: SectionRun,
+  next: SectionRun,
   changes: [Int],
 ) -> Bool {
   spec places = positions.offsets_in(run)

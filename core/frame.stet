@@ -1,4 +1,5 @@
-// What surrounds everything that's sent: a byte that says what it is, and a checksum at the end.
+// What surrounds everything that's sent or saved: a byte that says what it is, and a checksum at
+// the end.
 
 must not panic
 

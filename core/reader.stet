@@ -6,7 +6,7 @@ import ./format { zeros_at }
 import ./frame { Damaged }
 
 // How many of a loaded word's bits can be relied on, wherever in a byte it starts.
-pub const max_width = 57
+pub const max_peek_width = 57
 
 pub data Reader { bytes: [u8], position: Size = 0 } where position <= 8 * bytes.size
 
@@ -23,7 +23,7 @@ pub inline fn Reader.skip(edit self, count: Int) fails Damaged {
 }
 
 pub inline fn Reader.unsigned(edit self, width: Int) -> Int fails Damaged {
-  require 0 <= width <= max_width
+  require 0 <= width <= max_peek_width
 
   claim succeeds == (width <= (old self).remaining())
   claim @bytes == old @bytes
@@ -54,19 +54,19 @@ pub fn Reader.unary(edit self) -> Size fails Damaged {
     word = low_bits.peek_at(@bytes, @position)
     more = word.trailing_zeros()
     proof peeked_word_matches(@bytes, @position)
-    proof trailing_zeros_match(word, @bytes, @position, max_width)
-    if more < max_width {
+    proof trailing_zeros_match(word, @bytes, @position, max_peek_width)
+    if more < max_peek_width {
       @skip(more + 1)
       return @position - start - 1
     }
 
-    @skip(max_width)
+    @skip(max_peek_width)
   }
 }
 
 // Returns the number in some bits. Those past the end are zeros.
 pub inline fn field_at(bytes: [u8], at: Int, width: Int) -> u64 {
-  require at >= 0, 0 <= width <= max_width
+  require at >= 0, 0 <= width <= max_peek_width
 
   claim result == number_at(bytes, at, width) and result < 1 << width
 
@@ -78,7 +78,7 @@ pub inline fn field_at(bytes: [u8], at: Int, width: Int) -> u64 {
 pub proof fn peeked_word_matches(bytes: [u8], at: Int) {
   require at >= 0
 
-  claim low_bits.word_matches(low_bits.peek_at(bytes, at), bytes, at, 0, max_width)
+  claim low_bits.word_matches(low_bits.peek_at(bytes, at), bytes, at, 0, max_peek_width)
 }
 
 // A word that has `known` of the bits from `at` on shows where their first one is.

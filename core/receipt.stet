@@ -1,4 +1,4 @@
-// A receiver's answer to a message. Inside its frame (frame.stet) are the sender and the sequence
+// A receiver's verdict on a message. Inside its frame (frame.stet) are the sender and the sequence
 // as LEB128 numbers, and then a byte that's 0 for merged or 1 for rejected.
 
 import ./format
@@ -32,4 +32,4 @@ pub fn Receipt.decode(bytes: [u8]) -> Receipt fails Damaged {
 }
 
 // A receipt decodes to what was encoded.
-pub proof fn reads_back(answer: Receipt) { claim Receipt.decode(answer.encode()) == answer }
+pub proof fn reads_back(receipt: Receipt) { claim Receipt.decode(receipt.encode()) == receipt }

@@ -66,8 +66,8 @@ test "a whole message and its receipt, as another implementation wrote them" {
   sender.add(update)
   expect codec.hex(next_message(edit sender).bytes) == message
 
-  answer = receiver.merge(codec.from_hex(message) else panic("it's hex"))
-  expect codec.hex(answer.encode()) == "52ac020000bc7fafca"
+  receipt = receiver.merge(codec.from_hex(message) else panic("it's hex"))
+  expect codec.hex(receipt.encode()) == "52ac020000bc7fafca"
   expect receiver.total.filter(sum => sum != 0) == [960, -64, 96, -128, 192, -320, 64, 768]
   for i, sum in receiver.total { expect sum + sender.remainder[i] == update[i] }
 }

@@ -9,10 +9,10 @@
 
 import masks
 import cursor/low_bits { bit_at, word_matches }
-import ./bits { Writer, field, has_at, max_width }
+import ./bits { Writer, field, has_at, max_put_width }
 import ./format { gap_at, gaps_end, gaps_span, ones_at, zeros_at }
 import ./frame { Damaged }
-import ./reader { Reader, trailing_zeros_match }
+import ./reader { Reader, max_peek_width, trailing_zeros_match }
 
 part proofs/section, proofs/section_bits
 
@@ -27,7 +27,7 @@ const bitmap = 0
 // How many gaps are tallied side by side.
 const lanes = 32
 
-// How many gap codes nearly always fit in 56 bits, for each r.
+// How many gap codes nearly always fit in `max_put_width` bits, for each r.
 const group_sizes: [u8; codings] = [16, 12, 10, 8, 7, 6, 5, 5, 4, 4, 4, 3, 3, 3, 3, 3]
 
 // The last section of a vector may be short.
@@ -35,12 +35,12 @@ pub type Length = Int where 0 <= it <= full_length
 type Coding = Int where 0 <= it < codings
 
 // Some of a vector's positions, in order. Each is kept as an offset from the start of its section.
-pub data Positions { runs: List<Run> = [], offsets: List<u16> = [] }
+pub data Positions { runs: List<SectionRun> = [], offsets: List<u16> = [] }
 
 // The offsets from `first` up to `end` are in the section that begins at the position `start`.
-pub data Run { start: Size, first: Size, end: Size }
+pub data SectionRun { start: Size, first: Size, end: Size }
 
-pub inline fn Positions.offsets_in(self, run: Run) -> [u16] { @offsets[run.first..run.end] }
+pub inline fn Positions.offsets_in(self, run: SectionRun) -> [u16] { @offsets[run.first..run.end] }
 
 pub fn Positions.list(self) -> List<Size> {
   @runs.flat_map(run => @offsets_in(run).map(offset => Size(run.start + offset)))
@@ -132,7 +132,7 @@ pub fn Positions.runs_before(self, position: Int) -> Size {
 }
 
 // Returns the most offsets that any of the runs has.
-pub fn longest(runs: [Run]) -> Size {
+pub fn longest(runs: [SectionRun]) -> Size {
   claim every run in runs { run.end - run.first <= result }
 
   var most: Size = 0
@@ -435,7 +435,7 @@ simd fn write_groups(
     var word = u64(0), used = 0
     for i in done..end {
       invariant previous == offsets[i - 1] and 0 <= used <= (i - done) << 15
-      invariant if used <= max_width {
+      invariant if used <= max_put_width {
         word >> used == 0
           and gap_codes(offsets, r, i) == gap_codes(offsets, r, done) + field(word, used)
       }
@@ -443,14 +443,17 @@ simd fn write_groups(
       spec gap = gaps_of(offsets)[i]
       marked = u64.wrap(2 * (Int(offsets[i]) - previous) - 1)  // The gap, above a one.
       prove marked == 2 * gap + 1 and marked >> (r + 1) == quotient(gap, r)
-      proof if used + quotient(gap, r) + r + 1 <= max_width { code_is_joined(word, used, gap, r) }
+      proof if used + quotient(gap, r) + r + 1 <= max_put_width {
+        code_is_joined(word, used, gap, r)
+      }
+
       used += Int(marked >> (r + 1))
       word |= (marked & mask) <<% (used & 63)
       used += r + 1
       previous = offsets[i]
     }
 
-    if not 0 <= used <= max_width { break }
+    if not 0 <= used <= max_put_width { break }
     proof codes_only_grow(offsets, r, end, offsets.size)
     writer.put_reserved(edit last, word, used)
     done = end
@@ -512,11 +515,11 @@ simd fn read_bitmap(edit input: Reader, edit offsets: [u16], length: Length) fai
   }
 
   var done = 0
-  for base in 0..length by max_width {
+  for base in 0..length by max_peek_width {
     invariant input.bytes == body and input.position == at + base
     invariant 0 <= done <= offsets.size and widened(offsets[..done]) == ones_at(body, at, base)
 
-    width = min(length - base, max_width)
+    width = min(length - base, max_peek_width)
     var word = reader.field_at(input.bytes, input.position, width)
     proof field_has_bits(body, at + base, width)
     input.skip(width)
@@ -629,25 +632,28 @@ simd fn read_groups(
       spec next = gaps_end(body, position, r, i)
 
       invariant 0 <= used <= 256 + 64 * (i - done) and doubled <= (1 + i - done) << 24
-      invariant if used <= 57 {
+      invariant if used <= max_peek_width {
         used == next - at + (end - i) * (r + 1)
-          and word_matches(word, body, next, 0, 57 - (next - at))
+          and word_matches(word, body, next, 0, max_peek_width - (next - at))
           and doubled == 2 * (previous + gaps_span(body, position, r, i))
       }
 
-      invariant if used <= 57 and doubled < 2 * length {
+      invariant if used <= max_peek_width and doubled < 2 * length {
         every j in done..i { offsets[j] == previous + gaps_span(body, position, r, j + 1) }
       }
 
       zeros = word.trailing_zeros()  // If this is 64, the group is thrown away.
-      proof if used + zeros <= 57 { code_is_in_word(word, body, next, 57 - (next - at), r) }
+      proof if used + zeros <= max_peek_width {
+        code_is_in_word(word, body, next, max_peek_width - (next - at), r)
+      }
+
       doubled += (u64(zeros) << (r + 1)) + ((word >> (zeros & 63)) & mask) + 1
       word = word >> (r + 1) >> (zeros & 63)
       used += zeros
       offsets[i] = u16.wrap(doubled >> 1)
     }
 
-    if not 0 <= used <= 57 or doubled >= u64(2 * length) { break }
+    if not 0 <= used <= max_peek_width or doubled >= u64(2 * length) { break }
     (done, at) = (end, at + used)
   }
 

@@ -8,7 +8,7 @@ import ./format
 import ./keys { Bound }
 import ./pieces
 import ./rounding { magnitude }
-import ./section { Positions, Run }
+import ./section { Positions, SectionRun }
 import ./vector { Overflow, all_fit, are_clear, block_length, fits_in_int }
 
 part proofs/select
@@ -342,7 +342,7 @@ simd fn Found.add_run(edit self, start: Size, values: [Int], offsets: [u16], sec
     @keys.reserve(likely + block_length)
   }
 
-  @positions.runs.push(Run { start, first, end: first + offsets.size })
+  @positions.runs.push(SectionRun { start, first, end: first + offsets.size })
   @positions.offsets.extend(offsets)
   @most = add_keys(edit @keys, values, offsets, @most)
 }

@@ -165,23 +165,27 @@ fn out_of_ids() -> never { panic("a Sender has sent 2^56 messages") }
 // Forgets a message that was merged, or returns a rejected one to the remainder. A receipt that
 // comes again does nothing. After an Overflow the message is still in flight, so send more, and try
 // again.
+//
+// The receipt isn't a greeting's Answer. Its parameter keeps that name since callers may write it.
 pub fn Sender.settle(edit self, answer: Receipt) fails NeverSent | Overflow {
+  spec receipt = answer
+
   // A receipt is only refused if it's for a message that was never sent, or can't be returned yet.
-  claim (fails NeverSent) == not (old self).has_sent(answer.id)
+  claim (fails NeverSent) == not (old self).has_sent(receipt.id)
   claim (fails Overflow)
-    == ((old self).has_sent(answer.id)
-      and answer.verdict is :rejected
+    == ((old self).has_sent(receipt.id)
+      and receipt.verdict is :rejected
       and any i, held in old @remainder {
-        not fits_in_int(held + (old self).sent_at(answer.id.sequence, i))
+        not fits_in_int(held + (old self).sent_at(receipt.id.sequence, i))
       })
 
   claim if succeeds {
     every i, held in @remainder {
-      @in_flight_at(i) == (old self).in_flight_at(i) - (old self).sent_at(answer.id.sequence, i)
+      @in_flight_at(i) == (old self).in_flight_at(i) - (old self).sent_at(receipt.id.sequence, i)
         and held
           == (old @remainder)[i]
-            + if answer.verdict is :rejected {
-              (old self).sent_at(answer.id.sequence, i)
+            + if receipt.verdict is :rejected {
+              (old self).sent_at(receipt.id.sequence, i)
             } else {
               0
             }
@@ -189,31 +193,31 @@ pub fn Sender.settle(edit self, answer: Receipt) fails NeverSent | Overflow {
   }
 
   // Only the first rejection of a message moves anything.
-  claim if answer.verdict is :merged or not (old @in_flight).has(answer.id.sequence) {
+  claim if receipt.verdict is :merged or not (old @in_flight).has(receipt.id.sequence) {
     @remainder == old @remainder
   }
 
   claim every other: Size {
-    other == answer.id.sequence or @in_flight.get(other) == (old @in_flight).get(other)
+    other == receipt.id.sequence or @in_flight.get(other) == (old @in_flight).get(other)
   }
 
   claim if succeeds {
-    answer.id.sender == @id and not @in_flight.has(answer.id.sequence)
+    receipt.id.sender == @id and not @in_flight.has(receipt.id.sequence)
   }
 
   claim if fails { identical(self, old self) }
   claim never panics
   claim terminates
 
-  sequence = answer.id.sequence
-  if answer.id.sender != @id or sequence >= @next_sequence { fail NeverSent { id: answer.id } }
-  sent = @in_flight.get(sequence) else return
-  if answer.verdict is :rejected {
+  Receipt { id, verdict } = answer
+  if id.sender != @id or id.sequence >= @next_sequence { fail NeverSent { id } }
+  sent = @in_flight.get(id.sequence) else return
+  if verdict is :rejected {
     own_contents(sent, @remainder.size).add_to(edit @remainder)
     @hints.note_return()
   }
 
-  _ = @in_flight.swap_remove(sequence)
+  _ = @in_flight.swap_remove(id.sequence)
 }
 
 // Returns the ids of the messages in flight, oldest first.

@@ -32,21 +32,21 @@ test "a bad update changes nothing" {
 
 test "a rejected message is returned once" {
   var sender = sender_with([3, -1000, Int.min_value()])
-  answer = Receipt { id: next_message(edit sender).id, verdict: :rejected }
+  receipt = Receipt { id: next_message(edit sender).id, verdict: :rejected }
   sender.add([1, 1, 1])
-  sender.settle(answer)
-  sender.settle(answer)
+  sender.settle(receipt)
+  sender.settle(receipt)
   expect sender.remainder == [4, -999, Int.min_value() + 1] and sender.unsettled() == []
 }
 
 test "a message that can't be returned yet stays in flight" {
   var sender = sender_with([5, 1 << 62])
-  answer = Receipt { id: next_message(edit sender).id, verdict: :rejected }
+  receipt = Receipt { id: next_message(edit sender).id, verdict: :rejected }
   sender.add([0, 1 << 62])
-  expect sender.settle(answer) fails Overflow { position: 1 }
-  expect sender.remainder == [0, 1 << 62] and sender.unsettled() == [answer.id]
+  expect sender.settle(receipt) fails Overflow { position: 1 }
+  expect sender.remainder == [0, 1 << 62] and sender.unsettled() == [receipt.id]
   _ = next_message(edit sender)
-  sender.settle(answer)
+  sender.settle(receipt)
   expect sender.remainder == [5, 1 << 62]
 }
 

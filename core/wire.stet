@@ -19,7 +19,7 @@ import ./frame { Damaged }
 import ./reader { Reader }
 import ./rounding { Precision, max_level_width, rounded }
 import ./scale { Scale, Width }
-import ./section { Positions, Run, Tally }
+import ./section { Positions, SectionRun, Tally }
 import ./vector { Entry, fits_in_int }
 
 part proofs/wire
@@ -306,7 +306,7 @@ fn read_sections(edit input: Reader, count: Size, dimension: Size) -> Positions 
     spec found = format.section_at(body, input.position, length)
     first = positions.offsets.size
     section.read(edit input, edit positions.offsets, length)
-    positions.runs.push(Run { start, first, end: positions.offsets.size })
+    positions.runs.push(SectionRun { start, first, end: positions.offsets.size })
     least = start + section.full_length
     spec offsets = found?.positions else []
     proof section.run_is_added(before, positions, done, offsets, start)

@@ -43,11 +43,11 @@ pub fn SenderLog.send(edit self, byte_limit: Size) {
   if sent is some(message) { @recovered.catch_up(message.bytes) }
 }
 
-pub fn SenderLog.settle(edit self, answer: Receipt) {
+pub fn SenderLog.settle(edit self, receipt: Receipt) {
   claim succeeds
 
-  @live.settle(answer) catch _ { return }
-  @recovered.settle(answer)
+  @live.settle(receipt) catch _ { return }
+  @recovered.settle(receipt)
 }
 
 // The same for a coordinator. What's taken is the same too, so its model is.

@@ -85,12 +85,12 @@ fn World.hear(edit self, name: Name, response: Response) {
 // For a while, the network is good to one worker.
 fn World.use_good_link(edit self, name: Name) {
   for _ in 0..2 {
-    (sent, answered) = (@requests.size, @responses.size)
+    (sent, responded) = (@requests.size, @responses.size)
     @run(:retry(name))
     @run(:flush_worker(name))
     for request in copy @requests[sent..] { @deliver(request, false) }
     @run(:flush_coordinator)
-    for response in copy @responses[answered..] { @hear(name, response) }
+    for response in copy @responses[responded..] { @hear(name, response) }
   }
 }
 

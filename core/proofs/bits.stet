@@ -91,7 +91,7 @@ proof fn word_is_stored(bytes: [u8], before: [u8], at: Int, word: u64) {
 }
 
 proof fn field_is_stored(bytes: [u8], before: [u8], size: Int, word: u64, width: Int) {
-  require 0 <= size, size / 8 < before.size, 0 <= width <= max_width, word >> width == 0
+  require 0 <= size, size / 8 < before.size, 0 <= width <= max_put_width, word >> width == 0
 
   spec last = u64(before[size / 8])
   spec joined = last | (word <<% (size % 8))

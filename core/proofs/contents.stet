@@ -104,7 +104,10 @@ proof fn run_is_added(
 
 // The word that's loaded for one code has the next few too.
 proof fn code_is_in_word(body: [u8], codes_at: Int, index: Int, k: Int, width: Int) {
-  require codes_at >= 0, index >= 0, width == format.scale_of(body).width + 1, 0 <= k < 57 / width
+  require codes_at >= 0,
+    index >= 0,
+    width == format.scale_of(body).width + 1,
+    0 <= k < reader.max_peek_width / width
   require body.size <= Size.max_items(), codes_at + index * width < 1 << 62
 
   spec word = low_bits.peek_at(body, codes_at + index * width)

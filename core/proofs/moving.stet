@@ -20,7 +20,7 @@ proof fn first_codes_are_joined(codes: [u64], values: [Int], taken: Int, scale: 
   spec width = scale.width + 1
 
   require codes.size == lanes, values.size == lanes, 0 <= count <= lanes
-  require 0 < taken <= lanes, taken * width <= bits.max_width
+  require 0 < taken <= lanes, taken * width <= bits.max_put_width
   require every k in 0..taken { scale.fits(values[k]) }
   require every k, value in values {
     vector.fits_in_int(value) and codes[k] == scale.code_of(value) <<% min(k * width, 63)
@@ -48,7 +48,7 @@ proof fn codes_are_joined(codes: [u64], held: [Int], first: Int, taken: Int, sca
   spec width = scale.width + 1
 
   require codes.size == lanes, 0 <= first <= held.size - lanes
-  require 0 < taken <= lanes, taken * width <= bits.max_width
+  require 0 < taken <= lanes, taken * width <= bits.max_put_width
   require every i in first..first + taken { scale.fits(held[i]) }
   require every k in 0..lanes {
     vector.fits_in_int(held[first + k])

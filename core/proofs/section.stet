@@ -8,7 +8,7 @@ spec fn has_ones_left(word: u64, body: [u8], at: Int, seen: Int, width: Int) -> 
 }
 
 proof fn field_has_bits(body: [u8], at: Int, width: Int) {
-  require body.size <= Size.max_items(), 0 <= at <= Int.max_value(), 0 <= width <= max_width
+  require body.size <= Size.max_items(), 0 <= at <= Int.max_value(), 0 <= width <= max_peek_width
 
   claim has_ones_left(reader.field_at(body, at, width), body, at, 0, width)
 
@@ -34,7 +34,7 @@ proof fn no_more_ones(body: [u8], at: Int, base: Int, seen: Int, width: Int) {
 // One step of `read_groups`, on a word that has `known` of the bits from `at` on.
 proof fn code_is_in_word(word: u64, body: [u8], at: Int, known: Int, r: Int) {
   require 0 <= r < codings, word_matches(word, body, at, 0, known)
-  require word.trailing_zeros() + r + 1 <= known <= 57
+  require word.trailing_zeros() + r + 1 <= known <= max_peek_width
 
   spec zeros = word.trailing_zeros()
 
@@ -61,7 +61,7 @@ pub proof fn run_is_added(
   require offsets.size > 0, format.are_rising(offsets, 0, full_length)
   require widened(after.offsets) == widened(before.offsets) + offsets
   require after.runs
-    == before.runs + [Run { start, first: before.offsets.size, end: after.offsets.size }]
+    == before.runs + [SectionRun { start, first: before.offsets.size, end: after.offsets.size }]
 
   claim after.are_just(done + format.shifted(offsets, start))
 }

@@ -76,7 +76,7 @@ proof fn code_is_joined(word: u64, used: Int, gap: Int, r: Int) {
   require 0 <= gap < full_length,
     0 <= r < codings,
     0 <= used,
-    used + quotient(gap, r) + r + 1 <= max_width
+    used + quotient(gap, r) + r + 1 <= max_put_width
   require word >> used == 0
 
   spec at = used + quotient(gap, r)

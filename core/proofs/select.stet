@@ -134,7 +134,7 @@ spec fn has_new_run(
   first = before.positions.offsets.size
   found.positions.offsets == before.positions.offsets + offsets
     and found.positions.runs
-      == before.positions.runs + [Run { start, first, end: found.positions.offsets.size }]
+      == before.positions.runs + [SectionRun { start, first, end: found.positions.offsets.size }]
     and found.keys.size == found.positions.offsets.size
     and has_new_keys(found.keys, before.keys, values, offsets, offsets.size)
     and found.most >= before.most
@@ -202,7 +202,13 @@ spec fn kept_offsets(offsets: [u16], run_keys: [u16], least: Int, count: Int) ->
 }
 
 // Whether the first `count` runs have what this keeps of its own, one after another.
-pub spec fn Found.has_kept(self, runs: [Run], offsets: [u16], least: Int, count: Int) -> Bool {
+pub spec fn Found.has_kept(
+  self,
+  runs: [SectionRun],
+  offsets: [u16],
+  least: Int,
+  count: Int,
+) -> Bool {
   0 <= count <= min(runs.size, @positions.runs.size)
     and offsets.size == (if count == 0 { 0 } else { runs[count - 1].end })
     and every r in 0..count {
