@@ -1,6 +1,6 @@
 import random
 import ./plain
-import ./samples { Shape, first_by_position, ranked, sample_vector }
+import ./samples { Shape, first_by_position, listed, ranked, sample_vector }
 import ./wire { MessageId }
 import ./section
 import ./vector { Entry }
@@ -18,7 +18,8 @@ fn choose(
 ) -> List<Entry> {
   var guess = likely
   chosen = Budget { header, precision, limit }.choose(values, edit guess) else return []
-  chosen.positions().map(position => Entry { position, value: values[position] })
+  positions = chosen.shares.flat_map(share => listed(share.positions))
+  positions.map(position => Entry { position, value: values[position] })
 }
 
 // The size of the real message that has the first `count` of the ranked entries.

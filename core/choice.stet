@@ -117,8 +117,6 @@ internal simd fn Share.section_bits(self, dimension: Size) -> Size {
   sum
 }
 
-pub fn Choice.positions(self) -> List<Size> { @shares.flat_map(share => share.positions.list()) }
-
 // Subtracts the chosen entries, rounded, from the values, and returns the message that holds them.
 internal fn Choice.move_out(self, edit values: [Int], header: Header) -> List<u8> {
   proved require @is_for(values), header.dimension == values.size

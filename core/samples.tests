@@ -1,6 +1,7 @@
-// Vectors for tests, and the slow and obvious way to rank their entries.
+// Vectors for tests, and the slow and obvious ways to rank their entries and to list positions.
 
 import random
+import ./section { Positions }
 import ./vector { Entry }
 
 pub type Shape =
@@ -37,4 +38,8 @@ pub fn ranked(values: [Int]) -> List<Entry> {
 
 pub fn first_by_position(entries: [Entry], count: Size) -> List<Entry> {
   entries.first_items(count).sorted_by(entry => entry.position)
+}
+
+pub fn listed(positions: Positions) -> List<Size> {
+  positions.runs.flat_map(run => positions.offsets_in(run).map(offset => Size(run.start + offset)))
 }

@@ -42,10 +42,6 @@ pub data SectionRun { start: Size, first: Size, end: Size }
 
 pub inline fn Positions.offsets_in(self, run: SectionRun) -> [u16] { @offsets[run.first..run.end] }
 
-pub fn Positions.list(self) -> List<Size> {
-  @runs.flat_map(run => @offsets_in(run).map(offset => Size(run.start + offset)))
-}
-
 // Whether these are just the positions in `all`, with no room between the runs.
 pub spec fn Positions.are_just(self, all: [Int]) -> Bool {
   all.size == @offsets.size and @end_of_runs(@runs.size) == all.size and every r, run in @runs {

@@ -1,7 +1,7 @@
-import ./samples { Shape, first_by_position, ranked, sample_vector }
+import ./samples { Shape, first_by_position, listed, ranked, sample_vector }
 
 fn positions_in(found: Shortlist) -> List<Size> {
-  found.pieces.flat_map(piece => piece.positions.list())
+  found.pieces.flat_map(piece => listed(piece.positions))
 }
 
 // Returns the shortlist's length.

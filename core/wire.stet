@@ -13,14 +13,14 @@
 
 import leb128
 import ./bits { Writer, field, has_at }
-import ./contents { Contents, are_listed }
+import ./contents { Contents }
 import ./format { Entries, after_number, has_number, has_size }
 import ./frame { Damaged }
 import ./reader { Reader }
 import ./rounding { Precision, max_level_width, rounded }
 import ./scale { Scale, Width }
 import ./section { Positions, SectionRun, Tally }
-import ./vector { Entry, fits_in_int }
+import ./vector { fits_in_int }
 
 part proofs/wire
 
@@ -260,22 +260,6 @@ pub fn Opened.contents(self) -> Contents fails Damaged {
   }
 
   found
-}
-
-// Returns the entries, in order of position.
-pub fn Opened.entries(self) -> List<Entry> fails Damaged {
-  claim succeeds == (@meaning() is not none)
-  claim if succeeds and @meaning() is some(all) {
-    are_listed(result, all) and result.size == all.positions.size
-  }
-
-  claim if succeeds {
-    every entry in result { entry.position < @header.dimension }
-  }
-
-  claim never panics
-
-  @contents().entries()
 }
 
 fn read_sections(edit input: Reader, count: Size, dimension: Size) -> Positions fails Damaged {

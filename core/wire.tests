@@ -1,6 +1,7 @@
 import ./plain
 import ./rounding { Precision, magnitude, rounded }
 import ./samples { Shape, first_by_position, ranked, sample_vector }
+import ./vector { Entry }
 
 fn header_for(dimension: Size) -> Header {
   Header { id: MessageId { sender: 7, sequence: 300 }, dimension }
@@ -24,14 +25,14 @@ fn encoded(header: Header, entries: [Entry], precision: Precision) -> List<u8> {
   encode(header, scale, parts)
 }
 
-fn decode(bytes: [u8]) -> List<Entry> { open(bytes).entries() }
+fn decode(bytes: [u8]) -> List<Entry> { open(bytes).contents().entries() }
 
 fn expect_round_trip(header: Header, entries: [Entry], precision: Precision) {
   bytes = encoded(header, entries, precision)
   expect bytes == plain.encode(header, entries, precision)
   opened = open(bytes)
   expect opened.header == header
-  expect opened.entries()
+  expect opened.contents().entries()
     == entries.map(entry => { Entry { ..entry, value: rounded(entry.value, precision) } })
 }
 
@@ -84,7 +85,7 @@ test "a message that's changed and sealed again is refused, or is still well for
   contents[at] ^= u8(1) << each(0..8)
   changed = frame.seal(contents)
   opened = open(changed) catch _ { return }
-  found = opened.entries() catch _ { return }
+  found = opened.contents().entries() catch _ { return }
   expect found.all(entry => entry.value != 0 and entry.position < opened.header.dimension)
   for i in 1..found.size { expect found[i - 1].position < found[i].position }
 }
